@@ -1,0 +1,33 @@
+// Checks what the caller passes in, so that the rest of the package never meets a NaN.
+
+import ../nametags { Options, Target, Problem }
+import ./geometry { Point }
+
+// Much past this an F64 can't hold a fraction of a pixel. Under it, no product can overflow.
+pub const largest_number = 1e15
+
+pub fn check_options(options: Options) fails Problem {
+  if not is_length(options.gap) { fail :bad_option("gap") }
+}
+
+pub fn check_targets(targets: [Target]) fails Problem {
+  var ids = Set<Int>()
+  for target in targets {
+    if bad_field(target) is some(field) { fail :bad_target(target.id, field) }
+    if ids.has(target.id) { fail :duplicate_id(target.id) }
+    ids.add(target.id)
+  }
+}
+
+fn bad_field(target: Target) -> Text? {
+  if not is_in_range(target.position) { return "position" }
+  if not is_length(target.tag_size.x) or not is_length(target.tag_size.y) { return "tag_size" }
+  if not is_length(target.radius) { return "radius" }
+  none
+}
+
+fn is_in_range(point: Point) -> Bool {
+  point.x.abs() <= largest_number and point.y.abs() <= largest_number
+}
+
+fn is_length(number: F64) -> Bool { 0.0 <= number <= largest_number }
