@@ -5,9 +5,11 @@
 pub module
 
 import vectors { vec2 }
+import ./layout/arrange { arrange }
 import ./layout/geometry
 import ./layout/input
-import ./layout/orbit { Orbit }
+import ./layout/orbit
+import ./layout/track { Track, Tick }
 
 pub type Point = geometry.Point
 pub type Rect = geometry.Rect
@@ -16,6 +18,10 @@ pub type Side = orbit.Side
 pub fn point(x: F64, y: F64) -> Point { vec2(x, y) }
 
 pub data Options {
+  // How long a tag takes to fade all the way in or out.
+  fade_time: Duration = 200ms,
+  // How long a tag stays hidden before it may return.
+  min_hidden_time: Duration = 1s,
   // The distance between a target's edge and its tag.
   gap: F64 = 10.0,
   // Where a tag appears if it has the choice.
@@ -29,21 +35,35 @@ pub data Target {
   position: Point,
   // The tag's width and height.
   tag_size: Point,
+  // When one of two tags must yield, the one with the lower number does.
+  priority: Int = 0,
   // The size of the target itself, which its own tag keeps clear of.
   radius: F64 = 0.0,
+  // Make this false to fade the tag out. If you leave the target out, its tag goes at once.
+  is_wanted: Bool = true,
 }
 
 // A line from a target's edge to the nearest point of its tag.
 pub data Leader { from: Point, to: Point }
+
+// Why a tag is coming or going. It fades in while it's `showing`, and fades out otherwise.
+pub type Status =
+  | showing
+  | yielding_to(Int)  // This is the index, in the same frame, of a tag that's in its way.
+  | waiting           // It hasn't yet been hidden for `min_hidden_time`.
+  | unwanted
 
 // What to draw for one target.
 pub data Tag {
   id: Int,
   rect: Rect,
   leader: Leader,
+  // From 0, which is hidden, to 1, which is fully visible.
+  opacity: F64,
   // The center of `rect`, relative to the target's position.
   offset: Point,
   side: Side,
+  status: Status,
 }
 
 pub data Frame {
@@ -53,7 +73,7 @@ pub data Frame {
   state: State,
 }
 
-pub type Problem = bad_option(Text) | bad_target(Int, Text) | duplicate_id(Int)
+pub type Problem = bad_option(Text) | bad_target(Int, Text) | duplicate_id(Int) | time_went_back
 
 pub Problem is Shown {
   fn text(self) -> Text {
@@ -61,34 +81,45 @@ pub Problem is Shown {
       :bad_option(name) => "the option {name} is out of range"
       :bad_target(id, field) => "the {field} of target {id} is out of range"
       :duplicate_id(id) => "two targets have the id {id}"
+      :time_went_back => "the time is earlier than the last frame's"
     }
   }
 }
 
-// What one frame passes on to the next.
-pub type State { pub readonly options: Options }
+// What one frame passes on to the next. It's a plain value, so you can keep one to rewind to.
+pub type State {
+  pub readonly options: Options,
+  // The time of the last frame, if there has been one.
+  pub readonly time: Duration?,
+  tracks: Map<Int, Track>,
+}
 
 pub fn State.new(options: Options = Options {}) -> State fails Problem {
   input.check_options(options)
-  State { options }
+  State { options, time: none, tracks: Map() }
 }
 
-// Lays out one frame.
-pub fn State.next_frame(self, targets: [Target]) -> Frame fails Problem {
+// Lays out the frame at `now`, which counts from any start that you like.
+pub fn State.next_frame(self, now: Duration, targets: [Target]) -> Frame fails Problem {
+  if @time is some(previous) and now < previous { fail :time_went_back }
   input.check_targets(targets)
-  Frame { tags: targets.map(target => tag_for(target, @options)), state: self }
+
+  var tracks = targets.map(target => @tracks.get(target.id) else Track {})
+  tags = arrange(targets, edit tracks, Tick(@time, now, @options), @options)
+  Frame { tags, state: @after_frame(now, targets, tracks) }
 }
 
-fn tag_for(target: Target, options: Options) -> Tag {
-  side = options.preferred_side
-  offset = Orbit(target.tag_size, target.radius + options.gap).offset(side)
-  rect = Rect.around(target.position + offset, target.tag_size)
-  Tag { id: target.id, rect, leader: leader_to(rect, target), offset, side }
-}
+fn State.after_frame(self, now: Duration, targets: [Target], present: [Track]) -> State {
+  var tracks = Map<Int, Track>()
+  for index, target in targets { tracks[target.id] = present[index] }
 
-fn leader_to(rect: Rect, target: Target) -> Leader {
-  to = rect.nearest_to(target.position)
-  line = to - target.position
-  if line.length() <= target.radius { return Leader { from: to, to } }
-  Leader { from: target.position + line.scale(target.radius / line.length()), to }
+  // A target that has gone is remembered until its wait is over, in case it comes straight back.
+  for id, track in @tracks {
+    if tracks.has(id) { continue }
+    var absent = track
+    absent.hide(now)
+    if absent.is_waiting(now, @options) { tracks[id] = absent }
+  }
+
+  State { options: @options, time: now, tracks }
 }

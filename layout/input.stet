@@ -7,6 +7,8 @@ import ./geometry { Point }
 pub const largest_number = 1e15
 
 pub fn check_options(options: Options) fails Problem {
+  if options.fade_time < 0s { fail :bad_option("fade_time") }
+  if options.min_hidden_time < 0s { fail :bad_option("min_hidden_time") }
   if not is_length(options.gap) { fail :bad_option("gap") }
 }
 

@@ -5,40 +5,51 @@ import nametags { State, Options, Target, Rect, Leader, Side, point }
 const ship = Target { id: 7, position: point(100.0, 100.0), tag_size: point(60.0, 16.0) }
 
 test "a tag sits above its target, with a leader line between them" {
-  [tag] = State().next_frame([Target { ..ship, radius: 5.0 }]).tags else panic("one tag")
+  [tag] = State().next_frame(0s, [Target { ..ship, radius: 5.0 }]).tags else panic("one tag")
   expect tag.id == 7
   expect tag.rect == Rect { left: 70.0, top: 69.0, right: 130.0, bottom: 85.0 }
   expect tag.leader == Leader { from: point(100.0, 95.0), to: point(100.0, 85.0) }
 }
 
 test "on every side, a tag is the gap away from its target" (side: Side) {
-  tag = State(Options { preferred_side: side }).next_frame([ship]).tags[0]
+  tag = State(Options { preferred_side: side }).next_frame(0s, [ship]).tags[0]
   expect tag.side == side
   expect tag.leader.from == ship.position
   expect tag.leader.to == ship.position + point(side.x * 10.0, side.y * 10.0)
 }
 
 test "a leader line has no length if the tag touches its target" {
-  tag = State(Options { gap: 0.0 }).next_frame([ship]).tags[0]
+  tag = State(Options { gap: 0.0 }).next_frame(0s, [ship]).tags[0]
   expect tag.leader == Leader { from: ship.position, to: ship.position }
 }
 
-expect State().next_frame([]).tags.is_empty()
+expect State().next_frame(0s, []).tags.is_empty()
 
 test "two targets can't share an id" {
-  expect State().next_frame([ship, Target { ..ship, id: 8 }, ship]) fails :duplicate_id(7)
+  expect State().next_frame(0s, [ship, Target { ..ship, id: 8 }, ship]) fails :duplicate_id(7)
 }
 
 test "a position that's out of range is refused" {
   bad = each(F64.nan(), F64.infinity(), -2e15)
   position = each(point(bad, 0.0), point(0.0, bad))
-  expect State().next_frame([Target { ..ship, position }]) fails :bad_target(7, "position")
+  expect State().next_frame(0s, [Target { ..ship, position }]) fails :bad_target(7, "position")
 }
 
 test "a length that's out of range is refused" {
   bad = each(F64.nan(), F64.infinity(), -1.0)
   tag_size = each(point(bad, 1.0), point(1.0, bad))
-  expect State().next_frame([Target { ..ship, tag_size }]) fails :bad_target(7, "tag_size")
-  expect State().next_frame([Target { ..ship, radius: bad }]) fails :bad_target(7, "radius")
+  expect State().next_frame(0s, [Target { ..ship, tag_size }]) fails :bad_target(7, "tag_size")
+  expect State().next_frame(0s, [Target { ..ship, radius: bad }]) fails :bad_target(7, "radius")
   expect State(Options { gap: bad }) fails :bad_option("gap")
+}
+
+test "a length of time can't be negative" {
+  expect State(Options { fade_time: -1us }) fails :bad_option("fade_time")
+  expect State(Options { min_hidden_time: -1us }) fails :bad_option("min_hidden_time")
+}
+
+test "time can stand still, but can't go back" {
+  state = State().next_frame(5s, [ship]).state
+  expect state.next_frame(5s, [ship]).tags[0].opacity == 1.0
+  expect state.next_frame(5s - 1us, [ship]) fails :time_went_back
 }

@@ -1,0 +1,54 @@
+// What's remembered about one tag between frames, and the limits on how quickly that can change.
+
+import ../nametags { Options }
+
+// The most opacity that a tag can have once it has given up its space. This keeps it from looking
+// fully visible when frames are very close together.
+const yielding_opacity = 0.99
+
+// One frame's time, and how much a tag may change in it.
+pub data Tick { now: Duration, max_fade: F64 }
+
+pub fn Tick.new(previous: Duration?, now: Duration, options: Options) -> Tick {
+  // Nothing was on show before the first frame, so its tags needn't fade in.
+  elapsed = now - (previous else return Tick { now, max_fade: 1.0 })
+  max_fade = if elapsed >= options.fade_time {
+    1.0
+  } else {
+    elapsed.float_seconds() / options.fade_time.float_seconds()
+  }
+
+  Tick { now, max_fade }
+}
+
+pub data Track {
+  opacity: F64 = 0.0,
+  // When the tag took the space that it holds. It's none while the tag is hidden or fading out.
+  held_since: Duration? = none,
+  // When the tag last went from visible to hidden.
+  hidden_at: Duration? = none,
+}
+
+pub fn Track.is_visible(self) -> Bool { @opacity > 0.0 }
+
+// Says whether the tag was hidden too recently to return.
+pub fn Track.is_waiting(self, now: Duration, options: Options) -> Bool {
+  not @is_visible() and @hidden_at is some(time) and now - time < options.min_hidden_time
+}
+
+pub fn Track.fade_in(edit self, tick: Tick) {
+  @held_since = @held_since else tick.now
+  @opacity = min(@opacity + tick.max_fade, 1.0)
+}
+
+pub fn Track.fade_out(edit self, tick: Tick) {
+  if @opacity <= tick.max_fade { return @hide(tick.now) }
+  @held_since = none
+  @opacity = min(@opacity - tick.max_fade, yielding_opacity)
+}
+
+pub fn Track.hide(edit self, now: Duration) {
+  if @is_visible() { @hidden_at = now }
+  @held_since = none
+  @opacity = 0.0
+}

@@ -1,0 +1,83 @@
+// Which tag fades when there's no room for both, how quickly, and when it returns.
+
+import nametags { State, Options, Target }
+import ./helpers { target, giant, step, opacities }
+
+const options = Options { fade_time: 1s, min_hidden_time: 2s }
+const small = target(1, 0.0, 0.0)
+
+test "the lower priority yields, wherever it is in the list" {
+  big = giant(2, each(1, Int.max_value()))
+  lesser = Target { ..small, priority: each(0, Int.min_value()) }
+  tags = State().next_frame(0s, [lesser, big]).tags
+  expect opacities(tags) == [0.0, 1.0]
+  expect tags[0].status == :yielding_to(1)
+  expect opacities(State().next_frame(0s, [big, lesser]).tags) == [1.0, 0.0]
+}
+
+test "a newcomer fades in as the tag that it displaces fades out" {
+  var state = State(options)
+  expect opacities(step(edit state, 0s, [small])) == [1.0]
+  expect opacities(step(edit state, 250ms, [small, giant(2, 1)])) == [0.75, 0.25]
+  expect opacities(step(edit state, 750ms, [small, giant(2, 1)])) == [0.25, 0.75]
+  expect opacities(step(edit state, 9s, [small, giant(2, 1)])) == [0.0, 1.0]
+}
+
+test "of equal priorities, the tag that was there first stays, and then the lowest id" {
+  var state = State(options)
+  _ = step(edit state, 0s, [giant(2, 0)])
+  expect opacities(step(edit state, 5s, [small, giant(2, 0)])) == [0.0, 1.0]
+  expect opacities(State().next_frame(0s, [small, giant(0, 0)]).tags) == [0.0, 1.0]
+}
+
+test "a collision dims a tag even if no time has passed" {
+  var state = State(options)
+  _ = step(edit state, 0s, [target(1, 9000.0, 0.0), giant(2, 1)])
+  expect opacities(step(edit state, 0s, [small, giant(2, 1)])) == [0.99, 1.0]
+}
+
+test "a hidden tag waits the minimum time, and no longer" {
+  var state = State(options)
+  _ = step(edit state, 0s, [small])
+  expect step(edit state, 1s, [small, giant(2, 1)])[0].opacity == 0.0
+
+  waiting = step(edit state, 3s - 1us, [small])[0]
+  expect waiting.status == :waiting and waiting.opacity == 0.0
+  expect step(edit state, 3s, [small])[0].opacity > 0.0
+}
+
+test "leaving a target out of a frame doesn't get around the wait" {
+  var state = State(options)
+  _ = step(edit state, 0s, [small])
+  _ = step(edit state, 1s, [])
+  _ = step(edit state, 2s, [])
+  expect opacities(step(edit state, 2.5s, [small])) == [0.0]
+  expect opacities(step(edit state, 3s, [small])) == [0.5]
+}
+
+test "a tag that has never been seen doesn't have to wait" {
+  var state = State(options)
+  _ = step(edit state, 0s, [small, giant(2, 1)])
+  expect opacities(step(edit state, 250ms, [small])) == [0.25]
+}
+
+test "a tag that's still fading out recovers if its space comes free" {
+  var state = State(options)
+  _ = step(edit state, 0s, [small])
+  expect step(edit state, 500ms, [small, giant(2, 1)])[0].opacity == 0.5
+  expect opacities(step(edit state, 750ms, [small])) == [0.75]
+}
+
+test "an unwanted tag fades out, and gives up its space" {
+  var state = State(options)
+  _ = step(edit state, 0s, [small, giant(2, 1)])
+  tags = step(edit state, 250ms, [small, Target { ..giant(2, 1), is_wanted: false }])
+  expect opacities(tags) == [0.25, 0.75]
+  expect tags[1].status == :unwanted
+}
+
+test "with no fade time, tags switch at once" {
+  var state = State(Options { fade_time: 0s })
+  _ = step(edit state, 0s, [small])
+  expect opacities(step(edit state, 0s, [small, giant(2, 1)])) == [0.0, 1.0]
+}
