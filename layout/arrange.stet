@@ -3,6 +3,7 @@
 import ../nametags { Options, Target, Tag, Status, Leader }
 import ./geometry { Rect }
 import ./orbit { Orbit }
+import ./rect_index { RectIndex }
 import ./track { Track, Tick }
 
 // Takes each target's track from the last frame to this one, and returns its tag.
@@ -13,7 +14,7 @@ pub fn arrange(
   options: Options,
 ) -> List<Tag> {
   var tags: List<Tag?> = List.filled(targets.size, none)
-  var taken = List<(Int, Rect)>()
+  var taken = RectIndex(targets.map(target => target.position))
   for index in by_importance(targets, tracks) {
     target = targets[index]
     edit track = tracks[index]
@@ -25,7 +26,7 @@ pub fn arrange(
       :unwanted
     } else if track.is_waiting(tick.now, options) {
       :waiting
-    } else if taken.first_where(((_, held)) => held.overlaps(rect)) is some((rival, _)) {
+    } else if taken.overlapping(rect).first() is some(rival) {
       :yielding_to(rival)
     } else {
       :showing
@@ -33,7 +34,7 @@ pub fn arrange(
 
     if status is :showing {
       track.fade_in(tick)
-      taken.push((index, rect))
+      taken.put(index, rect)
     } else {
       track.fade_out(tick)
     }

@@ -16,6 +16,22 @@ pub fn Rect.around(center: Point, size: Point) -> Rect {
   }
 }
 
+// Returns a rectangle that overlaps nothing, and adds nothing to a union.
+pub fn Rect.empty() -> Rect {
+  far = F64.infinity()
+  Rect { left: far, top: far, right: -far, bottom: -far }
+}
+
+// Returns the smallest rectangle that holds both.
+pub fn Rect.union(self, other: Rect) -> Rect {
+  Rect {
+    left: if other.left < @left { other.left } else { @left },
+    top: if other.top < @top { other.top } else { @top },
+    right: if other.right > @right { other.right } else { @right },
+    bottom: if other.bottom > @bottom { other.bottom } else { @bottom },
+  }
+}
+
 // Rectangles that only share an edge don't overlap.
 pub fn Rect.overlaps(self, other: Rect) -> Bool {
   @left < other.right and other.left < @right and @top < other.bottom and other.top < @bottom
