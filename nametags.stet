@@ -18,12 +18,16 @@ pub type Side = orbit.Side
 pub fn point(x: F64, y: F64) -> Point { vec2(x, y) }
 
 pub data Options {
+  // How far ahead collisions are foreseen. A tag only appears if it has room for this long.
+  look_ahead: Duration = 1s,
   // How long a tag takes to fade all the way in or out.
   fade_time: Duration = 200ms,
   // How long a tag stays hidden before it may return.
   min_hidden_time: Duration = 1s,
   // The distance between a target's edge and its tag.
   gap: F64 = 10.0,
+  // The distance that a tag wants from other tags when it takes a new place.
+  spacing: F64 = 4.0,
   // Where a tag appears if it has the choice.
   preferred_side: Side = :above,
 }
@@ -33,6 +37,8 @@ pub data Target {
   // This has to be the same in every frame, and differ from every other target's.
   id: Int,
   position: Point,
+  // In units a second.
+  velocity: Point = vec2(0.0, 0.0),
   // The tag's width and height.
   tag_size: Point,
   // When one of two tags must yield, the one with the lower number does.

@@ -3,6 +3,7 @@
 import ../nametags { Options, Target, Tag, Status, Leader }
 import ./geometry { Rect }
 import ./orbit { Orbit }
+import ./planner { Planner }
 import ./rect_index { RectIndex }
 import ./track { Track, Tick }
 
@@ -15,18 +16,21 @@ pub fn arrange(
 ) -> List<Tag> {
   var tags: List<Tag?> = List.filled(targets.size, none)
   var taken = RectIndex(targets.map(target => target.position))
+  var planner = Planner(taken, options)
   for index in by_importance(targets, tracks) {
     target = targets[index]
     edit track = tracks[index]
     side = options.preferred_side
     offset = Orbit(target.tag_size, target.radius + options.gap).offset(side)
     rect = Rect.around(target.position + offset, target.tag_size)
+    plan = planner.plan(target, offset, track)
 
     status: Status = if not target.is_wanted {
       :unwanted
     } else if track.is_waiting(tick.now, options) {
       :waiting
-    } else if taken.overlapping(rect).first() is some(rival) {
+    } else if (plan.rival else taken.overlapping(rect).first()) is some(rival) {
+      // The planner's sums are rounded, so the rectangles that will be drawn have the last word.
       :yielding_to(rival)
     } else {
       :showing
@@ -35,6 +39,7 @@ pub fn arrange(
     if status is :showing {
       track.fade_in(tick)
       taken.put(index, rect)
+      planner.reserve(index, plan.course)
     } else {
       track.fade_out(tick)
     }

@@ -32,6 +32,15 @@ pub fn Rect.union(self, other: Rect) -> Rect {
   }
 }
 
+pub fn Rect.grown_by(self, margin: F64) -> Rect {
+  Rect {
+    left: @left - margin,
+    top: @top - margin,
+    right: @right + margin,
+    bottom: @bottom + margin,
+  }
+}
+
 // Rectangles that only share an edge don't overlap.
 pub fn Rect.overlaps(self, other: Rect) -> Bool {
   @left < other.right and other.left < @right and @top < other.bottom and other.top < @bottom

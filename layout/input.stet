@@ -7,9 +7,11 @@ import ./geometry { Point }
 pub const largest_number = 1e15
 
 pub fn check_options(options: Options) fails Problem {
+  if options.look_ahead < 0s { fail :bad_option("look_ahead") }
   if options.fade_time < 0s { fail :bad_option("fade_time") }
   if options.min_hidden_time < 0s { fail :bad_option("min_hidden_time") }
   if not is_length(options.gap) { fail :bad_option("gap") }
+  if not is_length(options.spacing) { fail :bad_option("spacing") }
 }
 
 pub fn check_targets(targets: [Target]) fails Problem {
@@ -23,6 +25,7 @@ pub fn check_targets(targets: [Target]) fails Problem {
 
 fn bad_field(target: Target) -> Text? {
   if not is_in_range(target.position) { return "position" }
+  if not is_in_range(target.velocity) { return "velocity" }
   if not is_length(target.tag_size.x) or not is_length(target.tag_size.y) { return "tag_size" }
   if not is_length(target.radius) { return "radius" }
   none

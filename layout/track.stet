@@ -31,6 +31,9 @@ pub data Track {
 
 pub fn Track.is_visible(self) -> Bool { @opacity > 0.0 }
 
+// Says whether the tag is on show, and isn't fading out.
+pub fn Track.has_place(self) -> Bool { @is_visible() and @held_since is not none }
+
 // Says whether the tag was hidden too recently to return.
 pub fn Track.is_waiting(self, now: Duration, options: Options) -> Bool {
   not @is_visible() and @hidden_at is some(time) and now - time < options.min_hidden_time

@@ -29,10 +29,14 @@ test "two targets can't share an id" {
   expect State().next_frame(0s, [ship, Target { ..ship, id: 8 }, ship]) fails :duplicate_id(7)
 }
 
-test "a position that's out of range is refused" {
+test "a position or a velocity that's out of range is refused" {
   bad = each(F64.nan(), F64.infinity(), -2e15)
   position = each(point(bad, 0.0), point(0.0, bad))
   expect State().next_frame(0s, [Target { ..ship, position }]) fails :bad_target(7, "position")
+  expect State().next_frame(0s, [Target { ..ship, velocity: position }]) fails :bad_target(
+    7,
+    "velocity",
+  )
 }
 
 test "a length that's out of range is refused" {
@@ -41,9 +45,11 @@ test "a length that's out of range is refused" {
   expect State().next_frame(0s, [Target { ..ship, tag_size }]) fails :bad_target(7, "tag_size")
   expect State().next_frame(0s, [Target { ..ship, radius: bad }]) fails :bad_target(7, "radius")
   expect State(Options { gap: bad }) fails :bad_option("gap")
+  expect State(Options { spacing: bad }) fails :bad_option("spacing")
 }
 
 test "a length of time can't be negative" {
+  expect State(Options { look_ahead: -1us }) fails :bad_option("look_ahead")
   expect State(Options { fade_time: -1us }) fails :bad_option("fade_time")
   expect State(Options { min_hidden_time: -1us }) fails :bad_option("min_hidden_time")
 }

@@ -1,0 +1,59 @@
+// Where a tag is expected to be over the look-ahead, and when two tags will touch. Times here are
+// in seconds from now.
+
+import ./geometry { Point, Rect }
+
+// Between `from` and `until`, the tag's center is at `origin + velocity * time`.
+pub data Leg { from: F64, until: F64, origin: Point, velocity: Point }
+
+pub fn Leg.at(self, time: F64) -> Point { @origin + @velocity.scale(time) }
+
+pub type Course { size: Point, legs: List<Leg>, pub readonly bounds: Rect }
+
+pub fn Course.new(size: Point, take legs: List<Leg>) -> Course {
+  var bounds = Rect.empty()
+  for leg in legs {
+    bounds = bounds.union(Rect.around(leg.at(leg.from), size))
+    bounds = bounds.union(Rect.around(leg.at(leg.until), size))
+  }
+
+  Course { size, legs, bounds }
+}
+
+// Returns when the two tags first come closer than `margin`, if they do. It solves for that time
+// and doesn't sample, so fast tags can't pass through each other unnoticed.
+pub fn Course.first_contact(self, other: Course, margin: F64) -> F64? {
+  if not @bounds.grown_by(margin).overlaps(other.bounds) { return none }
+  reach_x = (@size.x + other.size.x) / 2.0 + margin
+  reach_y = (@size.y + other.size.y) / 2.0 + margin
+
+  // The legs are in order of time, so the first contact that's found is the earliest.
+  for mine in @legs {
+    for theirs in other.legs {
+      from = max(mine.from, theirs.from)
+      until = min(mine.until, theirs.until)
+      if from > until { continue }
+
+      apart = mine.origin - theirs.origin
+      velocity = mine.velocity - theirs.velocity
+      (enter_x, leave_x) = times_within(reach_x, apart.x, velocity.x) else continue
+      (enter_y, leave_y) = times_within(reach_y, apart.y, velocity.y) else continue
+      enter = max(enter_x, enter_y)
+      leave = min(leave_x, leave_y)
+      if enter < leave and enter < until and from < leave { return max(enter, from) }
+    }
+  }
+
+  none
+}
+
+// Returns the times between which `start + speed * time` is less than `reach` from zero.
+fn times_within(reach: F64, start: F64, speed: F64) -> (F64, F64)? {
+  if speed == 0.0 {
+    return if start.abs() < reach { (-F64.infinity(), F64.infinity()) } else { none }
+  }
+
+  low = (-reach - start) / speed
+  high = (reach - start) / speed
+  if speed > 0.0 { (low, high) } else { (high, low) }
+}
