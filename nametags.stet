@@ -20,6 +20,10 @@ pub fn point(x: F64, y: F64) -> Point { vec2(x, y) }
 pub data Options {
   // How far ahead collisions are foreseen. A tag only appears if it has room for this long.
   look_ahead: Duration = 1s,
+  // The fastest that a visible tag may move relative to its target, in units a second.
+  max_speed: F64 = 180.0,
+  // The least time between one change of a visible tag's side and the next.
+  min_swap_time: Duration = 400ms,
   // How long a tag takes to fade all the way in or out.
   fade_time: Duration = 200ms,
   // How long a tag stays hidden before it may return.
@@ -68,6 +72,7 @@ pub data Tag {
   opacity: F64,
   // The center of `rect`, relative to the target's position.
   offset: Point,
+  // The side that the tag is on, or is sliding to.
   side: Side,
   status: Status,
 }
@@ -110,7 +115,7 @@ pub fn State.next_frame(self, now: Duration, targets: [Target]) -> Frame fails P
   if @time is some(previous) and now < previous { fail :time_went_back }
   input.check_targets(targets)
 
-  var tracks = targets.map(target => @tracks.get(target.id) else Track {})
+  var tracks = targets.map(target => @tracks.get(target.id) else Track(@options.preferred_side))
   tags = arrange(targets, edit tracks, Tick(@time, now, @options), @options)
   Frame { tags, state: @after_frame(now, targets, tracks) }
 }

@@ -20,16 +20,15 @@ pub fn arrange(
   for index in by_importance(targets, tracks) {
     target = targets[index]
     edit track = tracks[index]
-    side = options.preferred_side
-    offset = Orbit(target.tag_size, target.radius + options.gap).offset(side)
-    rect = Rect.around(target.position + offset, target.tag_size)
-    plan = planner.plan(target, offset, track)
+    track.slide(Orbit(target, options), tick)
+    (plan, foreseen) = planner.plan(target, track, tick.now)
+    rect = Rect.around(target.position + track.offset, target.tag_size)
 
     status: Status = if not target.is_wanted {
       :unwanted
     } else if track.is_waiting(tick.now, options) {
       :waiting
-    } else if (plan.rival else taken.overlapping(rect).first()) is some(rival) {
+    } else if (foreseen else taken.overlapping(rect).first()) is some(rival) {
       // The planner's sums are rounded, so the rectangles that will be drawn have the last word.
       :yielding_to(rival)
     } else {
@@ -37,6 +36,7 @@ pub fn arrange(
     }
 
     if status is :showing {
+      track.steer(plan.route, tick.now)
       track.fade_in(tick)
       taken.put(index, rect)
       planner.reserve(index, plan.course)
@@ -44,8 +44,15 @@ pub fn arrange(
       track.fade_out(tick)
     }
 
-    leader = leader_to(rect, target)
-    tags[index] = Tag { id: target.id, rect, leader, opacity: track.opacity, offset, side, status }
+    tags[index] = Tag {
+      id: target.id,
+      rect,
+      leader: leader_to(rect, target),
+      opacity: track.opacity,
+      offset: track.offset,
+      side: track.route.goal,
+      status,
+    }
   }
 
   tags.map(tag => tag else panic("every target has a turn"))

@@ -1,7 +1,13 @@
-// Where a tag is expected to be over the look-ahead, and when two tags will touch. Times here are
+// Where a tag is expected to be in the near future, and when two tags will touch. Times here are
 // in seconds from now.
 
+import ../nametags { Options, Target }
 import ./geometry { Point, Rect }
+import ./orbit { Orbit, Route }
+
+// Courses run on past the look-ahead. Otherwise a collision that had just come into sight could be
+// "avoided" by any slide that put it off for an instant.
+pub fn horizon_of(options: Options) -> F64 { 2.0 * options.look_ahead.float_seconds() }
 
 // Between `from` and `until`, the tag's center is at `origin + velocity * time`.
 pub data Leg { from: F64, until: F64, origin: Point, velocity: Point }
@@ -18,6 +24,33 @@ pub fn Course.new(size: Point, take legs: List<Leg>) -> Course {
   }
 
   Course { size, legs, bounds }
+}
+
+// Returns the course of a tag that slides along a route from `start` while its target flies
+// straight.
+pub fn Course.along(route: Route, start: Point, target: Target, options: Options) -> Course {
+  orbit = Orbit(target, options)
+  horizon = horizon_of(options)
+  var legs = List<Leg>(), offset = start, time = 0.0, remaining: Route? = route
+  while remaining is some(rest) and options.max_speed > 0.0 {
+    corner = orbit.offset(rest.next)
+    length = (corner - offset).length()
+    if length > 0.0 {
+      slide = (corner - offset).scale(options.max_speed / length)
+      until = min(time + length / options.max_speed, horizon)
+      origin = target.position + offset - slide.scale(time)
+      legs.push(Leg { from: time, until, origin, velocity: target.velocity + slide })
+      if until == horizon { return Course(target.tag_size, legs) }
+      time = until
+    }
+
+    offset = corner
+    remaining = rest.onward()
+  }
+
+  origin = target.position + offset
+  legs.push(Leg { from: time, until: horizon, origin, velocity: target.velocity })
+  Course(target.tag_size, legs)
 }
 
 // Returns when the two tags first come closer than `margin`, if they do. It solves for that time

@@ -1,5 +1,6 @@
 import random
 import vectors { vec2 }
+import ./orbit { Side }
 
 fn straight(origin: Point, velocity: Point) -> Course {
   Course(vec2(10.0, 10.0), [Leg { from: 0.0, until: 1.0, origin, velocity }])
@@ -46,5 +47,25 @@ test "two courses touch at their first contact, and not before" (seed: u32) {
     time = F64(sample) / 200.0
     if contact is some(first) and time >= first { break }
     expect not a.rect_at(time).overlaps(b.rect_at(time))
+  }
+}
+
+test "a course foresees where a sliding tag will be" (from: Side, seed: u32) {
+  var rng = random.new(seed)
+  options = Options { max_speed: rng.float() * 300.0 }
+  target = Target {
+    id: 1,
+    position: random_point(edit rng, 100.0),
+    velocity: random_point(edit rng, 100.0),
+    tag_size: vec2(rng.float(), rng.float()).scale(80.0),
+  }
+
+  orbit = Orbit(target, options)
+  for route in Route.resting_at(from).alternatives() {
+    time = rng.float()
+    (offset, _) = orbit.slide(orbit.offset(from), route, options.max_speed * time)
+    actual = Rect.around(target.position + target.velocity.scale(time) + offset, target.tag_size)
+    foreseen = Course.along(route, orbit.offset(from), target, options).rect_at(time)
+    expect (actual.left - foreseen.left).abs() < 1e-9 and (actual.top - foreseen.top).abs() < 1e-9
   }
 }

@@ -8,6 +8,8 @@ pub const largest_number = 1e15
 
 pub fn check_options(options: Options) fails Problem {
   if options.look_ahead < 0s { fail :bad_option("look_ahead") }
+  if not is_length(options.max_speed) { fail :bad_option("max_speed") }
+  if options.min_swap_time < 0s { fail :bad_option("min_swap_time") }
   if options.fade_time < 0s { fail :bad_option("fade_time") }
   if options.min_hidden_time < 0s { fail :bad_option("min_hidden_time") }
   if not is_length(options.gap) { fail :bad_option("gap") }

@@ -1,6 +1,7 @@
-// The places that a tag can take around its target.
+// The places that a tag can take around its target, and the routes between them.
 
 import vectors { vec2 }
+import ../nametags { Options, Target }
 import ./geometry { Point }
 
 // The sides of a target, in clockwise order.
@@ -19,11 +20,77 @@ pub table Side | x: F64 | y: F64 {
 // the middles of its edges, and anywhere on it the tag is clear of the target.
 pub data Orbit { half_size: Point }
 
-pub fn Orbit.new(tag_size: Point, clearance: F64) -> Orbit {
-  Orbit { half_size: vec2(tag_size.x / 2.0 + clearance, tag_size.y / 2.0 + clearance) }
+pub fn Orbit.new(target: Target, options: Options) -> Orbit {
+  clearance = target.radius + options.gap
+  Orbit { half_size: target.tag_size.scale(0.5) + vec2(clearance, clearance) }
+}
+
+// Returns the size of a rectangle around the target that holds both the orbit and this offset.
+pub fn Orbit.bounding_size(self, offset: Point) -> Point {
+  vec2(max(@half_size.x, offset.x.abs()), max(@half_size.y, offset.y.abs())).scale(2.0)
 }
 
 // Returns the offset from the target to the center of a tag on that side.
 pub fn Orbit.offset(self, side: Side) -> Point {
   vec2(side.x * @half_size.x, side.y * @half_size.y)
+}
+
+pub table Turn  | step: Int | reversed: Turn {
+  clockwise     | 1         | :anticlockwise
+  anticlockwise | -1        | :clockwise
+}
+
+fn turned(side: Side, turn: Turn, steps: Int = 1) -> Side {
+  Side.all[(Int(side) + turn.step * steps).floor_mod(Side.all.size)]
+}
+
+// A way around the orbit: straight to `next`, and then from side to side until `goal`.
+pub data Route { next: Side, goal: Side, turn: Turn }
+
+pub fn Route.resting_at(side: Side) -> Route { Route { next: side, goal: side, turn: :clockwise } }
+
+// Returns what's left of the route once `next` has been reached, unless that's the end of it.
+pub fn Route.onward(self) -> Route? {
+  if @next == @goal { none } else { Route { ..self, next: turned(@next, @turn) } }
+}
+
+// Returns the routes that a tag on this one could change to. They go up to halfway round, each way.
+pub fn Route.alternatives(self) -> List<Route> {
+  var routes = List<Route>()
+  back = @turn.reversed
+  for steps in 0..=4 {
+    routes.push(Route { ..self, goal: turned(@next, @turn, steps) })
+    if steps > 0 {
+      routes.push(Route { next: turned(@next, back), goal: turned(@next, back, steps), turn: back })
+    }
+  }
+
+  routes.retain(route => route.goal != @goal)
+  routes
+}
+
+// Returns where a tag at `start` gets to in `distance`, and what's left of its route. A tag whose
+// size has changed starts off the orbit, and rejoins it at the next side.
+pub fn Orbit.slide(self, start: Point, route: Route, distance: F64) -> (Point, Route) {
+  var offset = start, rest = route, left = distance
+  loop {
+    corner = @offset(rest.next)
+    length = (corner - offset).length()
+    if length > left {
+      return (offset + (corner - offset).scale(left / length), rest)
+    }
+
+    offset = corner
+    left -= length
+    rest = rest.onward() else return (offset, rest)
+  }
+}
+
+pub fn Orbit.length_of(self, start: Point, route: Route) -> F64 {
+  var offset = start, rest = route, length = 0.0
+  loop {
+    length += (@offset(rest.next) - offset).length()
+    offset = @offset(rest.next)
+    rest = rest.onward() else return length
+  }
 }

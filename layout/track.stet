@@ -1,33 +1,44 @@
 // What's remembered about one tag between frames, and the limits on how quickly that can change.
 
 import ../nametags { Options }
+import ./geometry { Point }
+import ./orbit { Orbit, Route, Side }
 
 // The most opacity that a tag can have once it has given up its space. This keeps it from looking
 // fully visible when frames are very close together.
 const yielding_opacity = 0.99
 
+// Tags slide at this share of the limit, so that rounding doesn't take them over it.
+const cruising_share = 0.9999
+
 // One frame's time, and how much a tag may change in it.
-pub data Tick { now: Duration, max_fade: F64 }
+pub data Tick { now: Duration, max_slide: F64, max_fade: F64 }
 
 pub fn Tick.new(previous: Duration?, now: Duration, options: Options) -> Tick {
   // Nothing was on show before the first frame, so its tags needn't fade in.
-  elapsed = now - (previous else return Tick { now, max_fade: 1.0 })
+  elapsed = now - (previous else return Tick { now, max_slide: 0.0, max_fade: 1.0 })
   max_fade = if elapsed >= options.fade_time {
     1.0
   } else {
     elapsed.float_seconds() / options.fade_time.float_seconds()
   }
 
-  Tick { now, max_fade }
+  Tick { now, max_slide: options.max_speed * elapsed.float_seconds(), max_fade }
 }
 
 pub data Track {
+  offset: Point = Point.zero(),
+  route: Route,
   opacity: F64 = 0.0,
   // When the tag took the space that it holds. It's none while the tag is hidden or fading out.
   held_since: Duration? = none,
   // When the tag last went from visible to hidden.
   hidden_at: Duration? = none,
+  // When the tag last set off for another side.
+  swapped_at: Duration? = none,
 }
+
+pub fn Track.new(side: Side) -> Track { Track { route: Route.resting_at(side) } }
 
 pub fn Track.is_visible(self) -> Bool { @opacity > 0.0 }
 
@@ -37,6 +48,31 @@ pub fn Track.has_place(self) -> Bool { @is_visible() and @held_since is not none
 // Says whether the tag was hidden too recently to return.
 pub fn Track.is_waiting(self, now: Duration, options: Options) -> Bool {
   not @is_visible() and @hidden_at is some(time) and now - time < options.min_hidden_time
+}
+
+pub fn Track.may_swap(self, now: Duration, options: Options) -> Bool {
+  not (@swapped_at is some(time) and now - time < options.min_swap_time)
+}
+
+// Moves the tag along its route. One that can't be seen goes straight to the end.
+pub fn Track.slide(edit self, orbit: Orbit, tick: Tick) {
+  if not @is_visible() {
+    @offset = orbit.offset(@route.goal)
+    @route = Route.resting_at(@route.goal)
+    return
+  }
+
+  // A step so tiny that rounding takes it over the limit after all isn't taken.
+  (offset, route) = orbit.slide(@offset, @route, tick.max_slide * cruising_share)
+  if (offset - @offset).length() <= tick.max_slide {
+    @offset = offset
+    @route = route
+  }
+}
+
+pub fn Track.steer(edit self, route: Route, now: Duration) {
+  if route.goal != @route.goal { @swapped_at = now }
+  @route = route
 }
 
 pub fn Track.fade_in(edit self, tick: Tick) {

@@ -10,6 +10,12 @@ pub fn giant(id: Int, priority: Int) -> Target {
   Target { id, position: point(0.0, 500.0), tag_size: point(1000.0, 1000.0), priority }
 }
 
+// It's at `start` at time 0, and moves along the x axis.
+pub fn moving(start: Target, speed: F64, now: Duration) -> Target {
+  velocity = point(speed, 0.0)
+  Target { ..start, position: start.position + velocity.scale(now.float_seconds()), velocity }
+}
+
 // Lays out a frame, and moves the state on.
 pub fn step(edit state: State, now: Duration, targets: [Target]) -> List<Tag> {
   frame = state.next_frame(now, targets)

@@ -1,13 +1,7 @@
 // What's done about a collision that can be seen coming.
 
 import nametags { State, Options, Target, point }
-import ./helpers { target, giant, step }
-
-// It's at `start` at time 0, and moves along the x axis.
-fn moving(start: Target, speed: F64, now: Duration) -> Target {
-  velocity = point(speed, 0.0)
-  Target { ..start, position: start.position + velocity.scale(now.float_seconds()), velocity }
-}
+import ./helpers { target, giant, moving, step }
 
 test "a tag with no way out has gone by the time that it would be hit, but stays till then" {
   var state = State(Options { fade_time: 200ms })

@@ -46,10 +46,12 @@ test "a length that's out of range is refused" {
   expect State().next_frame(0s, [Target { ..ship, radius: bad }]) fails :bad_target(7, "radius")
   expect State(Options { gap: bad }) fails :bad_option("gap")
   expect State(Options { spacing: bad }) fails :bad_option("spacing")
+  expect State(Options { max_speed: bad }) fails :bad_option("max_speed")
 }
 
 test "a length of time can't be negative" {
   expect State(Options { look_ahead: -1us }) fails :bad_option("look_ahead")
+  expect State(Options { min_swap_time: -1us }) fails :bad_option("min_swap_time")
   expect State(Options { fade_time: -1us }) fails :bad_option("fade_time")
   expect State(Options { min_hidden_time: -1us }) fails :bad_option("min_hidden_time")
 }

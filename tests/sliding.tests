@@ -1,0 +1,56 @@
+// How a tag gets out of the way.
+
+import nametags { State, Options, Target, Rect, point }
+import ./helpers { target, moving, step }
+
+test "when two targets pass, the lesser's tag slides around its target and neither fades" {
+  speed = each(10.0, 60.0, 250.0)
+  frame_time = each(4ms, 16ms, 50ms)
+  var state = State(), last_offset = point(0.0, -18.0)
+  for frame in 0..4s / frame_time {
+    // The tags would touch at 2s.
+    now = frame_time * frame
+    start = speed * 2.0 + 30.0
+    lesser = moving(target(1, -start, 0.0), speed, now)
+    greater = moving(target(2, start, 0.0, priority: 1), -speed, now)
+    [low, high] = step(edit state, now, [lesser, greater]) else panic("two tags")
+
+    expect low.opacity == 1.0 and high.opacity == 1.0
+    expect not low.rect.overlaps(high.rect)
+    expect high.offset == point(0.0, -18.0)
+    expect (low.offset - last_offset).length() <= 180.0 * frame_time.float_seconds()
+    expect not low.rect.overlaps(Rect.around(lesser.position, point(19.9, 19.9)))
+    last_offset = low.offset
+  }
+
+  expect last_offset != point(0.0, -18.0)
+}
+
+test "a tag that can't slide quickly enough fades instead" {
+  var state = State(Options { max_speed: each(0.0, 5.0) }), least_opacity = 1.0
+  for frame in 0..150 {
+    now = 20ms * frame
+    passing = moving(target(2, -460.0, 0.0, priority: 1), 200.0, now)
+    tag = step(edit state, now, [target(1, 0.0, 0.0), passing])[0]
+    expect tag.offset == point(0.0, -18.0)
+    least_opacity = min(least_opacity, tag.opacity)
+  }
+
+  expect least_opacity == 0.0
+}
+
+test "a tag whose size changes slides to its new place" {
+  var state = State(Options { max_speed: 100.0, preferred_side: :right })
+  short = target(1, 0.0, 0.0)
+  long = Target { ..short, tag_size: point(260.0, 16.0) }
+  expect step(edit state, 0s, [short])[0].offset == point(40.0, 0.0)
+  expect 89.9 < step(edit state, 500ms, [long])[0].offset.x <= 90.0
+  expect step(edit state, 2s, [long])[0].offset == point(140.0, 0.0)
+}
+
+test "a tag stays with a target that jumps" {
+  var state = State()
+  _ = step(edit state, 0s, [target(1, 0.0, 0.0)])
+  tag = step(edit state, 1ms, [target(1, 5000.0, 0.0)])[0]
+  expect tag.opacity == 1.0 and tag.rect.left == 4970.0
+}
