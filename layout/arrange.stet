@@ -14,48 +14,47 @@ pub fn arrange(
   tick: Tick,
   options: Options,
 ) -> List<Tag> {
-  var tags: List<Tag?> = List.filled(targets.size, none)
+  for index, target in targets { tracks[index].slide(Orbit(target, options), tick) }
+
   var taken = RectIndex(targets.map(target => target.position))
-  var planner = Planner(taken, options)
+  var planner = Planner(targets, tracks, taken, options)
+  var tags: List<Tag?> = List.filled(targets.size, none)
   for index in by_importance(targets, tracks) {
     target = targets[index]
     edit track = tracks[index]
-    track.slide(Orbit(target, options), tick)
-    (plan, foreseen) = planner.plan(target, track, tick.now)
-    rect = Rect.around(target.position + track.offset, target.tag_size)
-
-    status: Status = if not target.is_wanted {
-      :unwanted
-    } else if track.is_waiting(tick.now, options) {
-      :waiting
-    } else if (foreseen else taken.overlapping(rect).first()) is some(rival) {
-      // The planner's sums are rounded, so the rectangles that will be drawn have the last word.
-      :yielding_to(rival)
-    } else {
-      :showing
-    }
-
-    if status is :showing {
-      track.steer(plan.route, tick.now)
-      track.fade_in(tick)
-      taken.put(index, rect)
-      planner.reserve(index, plan.course)
-    } else {
-      track.fade_out(tick)
-    }
-
-    tags[index] = Tag {
-      id: target.id,
-      rect,
-      leader: leader_to(rect, target),
-      opacity: track.opacity,
-      offset: track.offset,
-      side: track.route.goal,
-      status,
-    }
+    status = find_room(index, target, edit track, edit planner, edit taken, tick.now, options)
+    if status is :showing { track.fade_in(tick) } else { track.fade_out(tick) }
+    tags[index] = tag_for(target, track, status)
   }
 
   tags.map(tag => tag else panic("every target has a turn"))
+}
+
+// Steers a tag, and takes the space for it if it's to be shown.
+fn find_room(
+  index: Int,
+  target: Target,
+  edit track: Track,
+  edit planner: Planner,
+  edit taken: RectIndex,
+  now: Duration,
+  options: Options,
+) -> Status {
+  planner.release(index)
+  if not target.is_wanted { return :unwanted }
+  if track.is_waiting(now, options) { return :waiting }
+
+  (plan, foreseen) = planner.plan(target, track, now)
+  if foreseen is some(rival) { return :yielding_to(rival) }
+  track.steer(plan.route, Orbit(target, options), now)
+
+  // The planner's sums are rounded, so the rectangles that will be drawn have the last word.
+  rect = rect_for(target, track)
+  if taken.overlapping(rect).first() is some(rival) { return :yielding_to(rival) }
+
+  taken.put(index, rect)
+  planner.reserve(index, plan.course)
+  :showing
 }
 
 // Returns the targets' indexes, most important first. Among equal priorities, the tag that has held
@@ -68,6 +67,23 @@ fn by_importance(targets: [Target], tracks: [Track]) -> List<Int> {
   })
 
   order
+}
+
+fn tag_for(target: Target, track: Track, status: Status) -> Tag {
+  rect = rect_for(target, track)
+  Tag {
+    id: target.id,
+    rect,
+    leader: leader_to(rect, target),
+    opacity: track.opacity,
+    offset: track.offset,
+    side: track.route.goal,
+    status,
+  }
+}
+
+fn rect_for(target: Target, track: Track) -> Rect {
+  Rect.around(target.position + track.offset, target.tag_size)
 }
 
 fn leader_to(rect: Rect, target: Target) -> Leader {

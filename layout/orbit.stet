@@ -16,6 +16,12 @@ pub table Side | x: F64 | y: F64 {
   above_left   | -1.0   | -1.0
 }
 
+// Returns how many sides apart the two are, by the shorter way round.
+pub fn Side.steps_from(self, other: Side) -> Int {
+  steps = (Int(self) - Int(other)).abs()
+  min(steps, Side.all.size - steps)
+}
+
 // The rectangle around a target that its tag's center keeps to. The sides are at its corners and
 // the middles of its edges, and anywhere on it the tag is clear of the target.
 pub data Orbit { half_size: Point }

@@ -1,14 +1,23 @@
 // Looks ahead for each tag in turn, and decides where it should head and whether it has room.
+//
+// Only a more important tag can make a tag move or fade. But one that has to choose a side anyway
+// takes the one that troubles the fewest lesser tags.
 
 import ../nametags { Options, Target }
 import ./course { Course, horizon_of }
 import ./geometry { Point, Rect }
-import ./orbit { Orbit, Route }
+import ./orbit { Orbit, Route, Side }
 import ./rect_index { RectIndex }
 import ./track { Track }
 
-// The courses of the tags that hold space, by their targets' indexes.
-pub type Planner { options: Options, courses: List<Course?>, nearby: RectIndex }
+pub type Planner {
+  options: Options,
+  // The courses of the tags that hold space, by their targets' indexes.
+  courses: List<Course?>,
+  // True for a tag that has had its turn and holds space. Any other course is a lesser tag's.
+  pub readonly is_reserved: List<Bool>,
+  nearby: RectIndex,
+}
 
 // One thing that a tag could do, and what would come of it.
 pub data Plan {
@@ -22,34 +31,90 @@ pub data Contact { time: F64, rival: Int }
 
 fn Plan.clear_time(self) -> F64 { @contact?.time else F64.infinity() }
 
-pub fn Planner.new(take empty: RectIndex, options: Options) -> Planner {
-  Planner { options, courses: List.filled(empty.rects.size, none), nearby: empty }
+pub fn Planner.new(
+  targets: [Target],
+  tracks: [Track],
+  take empty: RectIndex,
+  options: Options,
+) -> Planner {
+  var nearby = empty, courses: List<Course?> = List.filled(targets.size, none)
+  for index, track in tracks {
+    if not track.has_place() { continue }
+    course = Course.along(track.route, track.offset, targets[index], options)
+    nearby.put(index, course.bounds)
+    courses[index] = course
+  }
+
+  Planner { options, courses, is_reserved: List.filled(targets.size, false), nearby }
+}
+
+// Forgets a tag's course, as its turn begins.
+pub fn Planner.release(edit self, index: Int) { @courses[index] = none }
+
+// Records that a tag holds space, which every tag that's planned later has to avoid.
+pub fn Planner.reserve(edit self, index: Int, take course: Course) {
+  @nearby.put(index, course.bounds)
+  @courses[index] = course
+  @is_reserved[index] = true
 }
 
 // Returns the best plan for a tag, and the tag that it has to yield to, if there is one.
 pub fn Planner.plan(self, target: Target, track: Track, now: Duration) -> (Plan, Int?) {
-  orbit = Orbit(target, @options)
-  neighbors = @nearby.overlapping(@range_of(target, orbit, track.offset))
-
-  // It takes more room to gain a place than to keep one, so that tags don't flicker.
-  margin = if track.has_place() { 0.0 } else { @options.spacing }
-  var plan = @try_route(target, track.offset, track.route, neighbors, margin)
-  if @foresees_contact(plan) and track.is_visible() and track.may_swap(now, @options) {
-    best = track.route.alternatives()
-      .map(route => @try_route(target, track.offset, route, neighbors, margin))
-      .min_by(other => (-other.clear_time(), orbit.length_of(track.offset, other.route)))
-
-    if best is some(other) and @is_worth_swapping(track, plan, other) { plan = other }
+  neighbors = @nearby.overlapping(@range_of(target, track.offset))
+  plan = if track.is_visible() {
+    @plan_slide(target, track, neighbors, now)
+  } else {
+    @plan_appearance(target, neighbors)
   }
 
   rival = if @must_yield(track, plan) { plan.contact?.rival } else { none }
   (plan, rival)
 }
 
-// Records that a tag holds space, which every tag that's planned later has to avoid.
-pub fn Planner.reserve(edit self, index: Int, take course: Course) {
-  @nearby.put(index, course.bounds)
-  @courses[index] = course
+// A visible tag keeps to its route until it sees a collision coming.
+fn Planner.plan_slide(self, target: Target, track: Track, neighbors: [Int], now: Duration) -> Plan {
+  // It takes more room to gain a place than to keep one, so that tags don't flicker.
+  margin = if track.has_place() { 0.0 } else { @options.spacing }
+  current = @try_route(target, track.offset, track.route, neighbors, margin)
+  if not @foresees_contact(current) or not track.may_swap(now, @options) { return current }
+
+  orbit = Orbit(target, @options)
+  var others = track.route.alternatives()
+    .map(route => @try_route(target, track.offset, route, neighbors, margin))
+
+  others.retain(other => @is_worth_swapping(track, current, other))
+  best = others.find_min_by(other => {
+    (@drawbacks(other, neighbors), orbit.length_of(track.offset, other.route))
+  })
+
+  others.swap_remove(best else return current)
+}
+
+// A hidden tag can appear on any side.
+fn Planner.plan_appearance(self, target: Target, neighbors: [Int]) -> Plan {
+  orbit = Orbit(target, @options)
+  var plans = Side.all.map(side => {
+    @try_route(target, orbit.offset(side), Route.resting_at(side), neighbors, @options.spacing)
+  })
+
+  best = plans.find_min_by(plan => {
+    (@drawbacks(plan, neighbors), plan.route.goal.steps_from(@options.preferred_side))
+  })
+
+  plans.swap_remove(best else panic("there's a plan for each side"))
+}
+
+// Returns a key that sorts better plans first. What matters most is to avoid more important tags
+// for the look-ahead, then to spare lesser ones, and then to stay clear for longer still.
+fn Planner.drawbacks(self, plan: Plan, neighbors: [Int]) -> (Bool, Int, F64) {
+  if @foresees_contact(plan) { return (true, 0, -plan.clear_time()) }
+  (false, neighbors.count(neighbor => @troubles(plan.course, neighbor)), -plan.clear_time())
+}
+
+fn Planner.troubles(self, course: Course, neighbor: Int) -> Bool {
+  theirs = @courses[neighbor] else return false
+  time = course.first_contact(theirs, @options.spacing) else return false
+  time <= @options.look_ahead.float_seconds()
 }
 
 // A tag that has a place keeps it until there's only just time to fade. Any other needs a clear
@@ -71,9 +136,9 @@ fn Planner.is_worth_swapping(self, track: Track, current: Plan, other: Plan) -> 
 }
 
 // Returns all the space that a tag could want before the horizon, whichever route it takes.
-fn Planner.range_of(self, target: Target, orbit: Orbit, offset: Point) -> Rect {
+fn Planner.range_of(self, target: Target, offset: Point) -> Rect {
   later = target.position + target.velocity.scale(horizon_of(@options))
-  size = orbit.bounding_size(offset) + target.tag_size
+  size = Orbit(target, @options).bounding_size(offset) + target.tag_size
   Rect.around(target.position, size).union(Rect.around(later, size)).grown_by(@options.spacing)
 }
 
@@ -88,7 +153,8 @@ fn Planner.try_route(
   course = Course.along(route, offset, target, @options)
   var contact: Contact? = none
   for rival in neighbors {
-    theirs = @courses[rival] else continue
+    if not @is_reserved[rival] { continue }
+    theirs = @courses[rival] else panic("a tag that's reserved has a course")
     time = course.first_contact(theirs, margin) else continue
     if contact is some(earlier) and earlier.time <= time { continue }
     contact = Contact { time, rival }

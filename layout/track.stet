@@ -70,8 +70,14 @@ pub fn Track.slide(edit self, orbit: Orbit, tick: Tick) {
   }
 }
 
-pub fn Track.steer(edit self, route: Route, now: Duration) {
-  if route.goal != @route.goal { @swapped_at = now }
+// Puts the tag on a route. One that can't be seen goes straight to the end, and that's not a swap.
+pub fn Track.steer(edit self, route: Route, orbit: Orbit, now: Duration) {
+  if not @is_visible() {
+    @offset = orbit.offset(route.goal)
+  } else if route.goal != @route.goal {
+    @swapped_at = now
+  }
+
   @route = route
 }
 

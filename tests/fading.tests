@@ -1,10 +1,17 @@
 // Which tag fades when there's no room for both, how quickly, and when it returns.
 
-import nametags { State, Options, Target }
+import nametags { State, Options, Target, point }
 import ./helpers { target, giant, step, opacities }
 
 const options = Options { fade_time: 1s, min_hidden_time: 2s }
 const small = target(1, 0.0, 0.0)
+
+// A state in which the small tag and the giant's are both fully visible, far apart. When the giant
+// then jumps into place, one of them has to go.
+fn both_shown(chosen: Options) -> State {
+  State(chosen)
+    .next_frame(0s, [small, Target { ..giant(2, 1), position: point(9000.0, 0.0) }]).state
+}
 
 test "the lower priority yields, wherever it is in the list" {
   big = giant(2, each(1, Int.max_value()))
@@ -17,10 +24,10 @@ test "the lower priority yields, wherever it is in the list" {
 
 test "a newcomer fades in as the tag that it displaces fades out" {
   var state = State(options)
-  expect opacities(step(edit state, 0s, [small])) == [1.0]
-  expect opacities(step(edit state, 250ms, [small, giant(2, 1)])) == [0.75, 0.25]
-  expect opacities(step(edit state, 750ms, [small, giant(2, 1)])) == [0.25, 0.75]
-  expect opacities(step(edit state, 9s, [small, giant(2, 1)])) == [0.0, 1.0]
+  expect opacities(step(edit state, 0s, [giant(2, -1)])) == [1.0]
+  expect opacities(step(edit state, 250ms, [giant(2, -1), small])) == [0.75, 0.25]
+  expect opacities(step(edit state, 750ms, [giant(2, -1), small])) == [0.25, 0.75]
+  expect opacities(step(edit state, 9s, [giant(2, -1), small])) == [0.0, 1.0]
 }
 
 test "of equal priorities, the tag that was there first stays, and then the lowest id" {
@@ -31,14 +38,12 @@ test "of equal priorities, the tag that was there first stays, and then the lowe
 }
 
 test "a collision dims a tag even if no time has passed" {
-  var state = State(options)
-  _ = step(edit state, 0s, [target(1, 9000.0, 0.0), giant(2, 1)])
+  var state = both_shown(options)
   expect opacities(step(edit state, 0s, [small, giant(2, 1)])) == [0.99, 1.0]
 }
 
 test "a hidden tag waits the minimum time, and no longer" {
-  var state = State(options)
-  _ = step(edit state, 0s, [small])
+  var state = both_shown(options)
   expect step(edit state, 1s, [small, giant(2, 1)])[0].opacity == 0.0
 
   waiting = step(edit state, 3s - 1us, [small])[0]
@@ -62,8 +67,7 @@ test "a tag that has never been seen doesn't have to wait" {
 }
 
 test "a tag that's still fading out recovers if its space comes free" {
-  var state = State(options)
-  _ = step(edit state, 0s, [small])
+  var state = both_shown(options)
   expect step(edit state, 500ms, [small, giant(2, 1)])[0].opacity == 0.5
   expect opacities(step(edit state, 750ms, [small])) == [0.75]
 }
@@ -77,7 +81,6 @@ test "an unwanted tag fades out, and gives up its space" {
 }
 
 test "with no fade time, tags switch at once" {
-  var state = State(Options { fade_time: 0s })
-  _ = step(edit state, 0s, [small])
+  var state = both_shown(Options { fade_time: 0s })
   expect opacities(step(edit state, 0s, [small, giant(2, 1)])) == [0.0, 1.0]
 }

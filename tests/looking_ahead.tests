@@ -27,7 +27,7 @@ test "a tag needs the spacing to appear, but not to stay" {
   options = Options { spacing: 4.0 }
   close = [target(1, 0.0, 0.0, priority: 1), target(2, 62.0, 0.0)]
   fresh = State(options).next_frame(0s, close).tags
-  expect fresh[1].opacity == 0.0 or fresh[1].side != :above
+  expect fresh[1].opacity == 1.0 and fresh[1].side != :above
 
   var state = State(options)
   _ = step(edit state, 0s, [close[0], target(2, 64.0, 0.0)])

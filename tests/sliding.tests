@@ -7,10 +7,10 @@ test "when two targets pass, the lesser's tag slides around its target and neith
   speed = each(10.0, 60.0, 250.0)
   frame_time = each(4ms, 16ms, 50ms)
   var state = State(), last_offset = point(0.0, -18.0)
-  for frame in 0..4s / frame_time {
-    // The tags would touch at 2s.
+  for frame in 0..5s / frame_time {
+    // The tags would touch at 3s.
     now = frame_time * frame
-    start = speed * 2.0 + 30.0
+    start = speed * 3.0 + 30.0
     lesser = moving(target(1, -start, 0.0), speed, now)
     greater = moving(target(2, start, 0.0, priority: 1), -speed, now)
     [low, high] = step(edit state, now, [lesser, greater]) else panic("two tags")
@@ -28,9 +28,9 @@ test "when two targets pass, the lesser's tag slides around its target and neith
 
 test "a tag that can't slide quickly enough fades instead" {
   var state = State(Options { max_speed: each(0.0, 5.0) }), least_opacity = 1.0
-  for frame in 0..150 {
+  for frame in 0..200 {
     now = 20ms * frame
-    passing = moving(target(2, -460.0, 0.0, priority: 1), 200.0, now)
+    passing = moving(target(2, -660.0, 0.0, priority: 1), 200.0, now)
     tag = step(edit state, now, [target(1, 0.0, 0.0), passing])[0]
     expect tag.offset == point(0.0, -18.0)
     least_opacity = min(least_opacity, tag.opacity)

@@ -1,0 +1,47 @@
+// Which side a tag takes when it has to choose.
+
+import nametags { State, Options, Target, point }
+import ./helpers { target, step, opacities }
+
+test "a tag appears on the free side that's nearest the preferred one" {
+  tags = State().next_frame(0s, [target(1, 0.0, 0.0), target(2, 40.0, 0.0)]).tags
+  expect opacities(tags) == [1.0, 1.0]
+  expect tags[0].side == :above and tags[1].side == :above_right
+}
+
+test "when targets are piled on one spot, the most important get the sides" {
+  pile = List.filled_by(20, id => target(id, 0.0, 0.0, priority: id))
+  tags = State(Options { spacing: 1.0 }).next_frame(0s, pile).tags
+  shown = tags.filter(tag => tag.opacity > 0.0)
+  expect shown.map(tag => tag.id) == [15, 16, 17, 18, 19]
+  expect shown.map(tag => tag.side) == [:below_left, :below_right, :left, :right, :above]
+}
+
+test "a more important tag doesn't appear on a lesser one if there's room elsewhere" {
+  var state = State()
+  lesser = target(1, 0.0, 0.0)
+  _ = step(edit state, 0s, [lesser])
+  tags = step(edit state, 1s, [lesser, target(2, 5.0, 0.0, priority: 1)])
+  expect opacities(tags) == [1.0, 1.0]
+  expect tags[0].side == :above and tags[1].side != :above
+}
+
+test "a tag that has to dodge goes the way that spares a lesser one" {
+  // The bystander's tag is where the dodger's would be on one side or the other.
+  bystander_x = each(-66.0, 66.0)
+  var state = State(Options { spacing: 1.0 })
+  for frame in 0..200 {
+    now = 20ms * frame
+    falling = Target {
+      ..target(3, 0.0, -220.0 + 50.0 * now.float_seconds(), priority: 2),
+      velocity: point(0.0, 50.0),
+      tag_size: point(4.0, 16.0),
+    }
+
+    dodger = target(2, 0.0, 0.0, priority: 1)
+    tags = step(edit state, now, [target(1, bystander_x, 0.0), dodger, falling])
+    expect opacities(tags) == [1.0, 1.0, 1.0]
+    expect tags[0].side == :above
+    if frame == 199 { expect tags[1].offset.x * bystander_x < 0.0 }
+  }
+}
