@@ -1,7 +1,7 @@
 // Looks ahead for each tag in turn, and decides where it should head and whether it has room.
 //
 // Only a more important tag can make a tag move or fade. But one that has to choose a side anyway
-// takes the one that troubles the fewest lesser tags.
+// takes the one that does the least harm to lesser tags.
 
 import ../nametags { Options, Target }
 import ./course { Course, horizon_of }
@@ -12,6 +12,7 @@ import ./track { Track }
 
 pub type Planner {
   options: Options,
+  priorities: List<Int>,
   // The courses of the tags that hold space, by their targets' indexes.
   courses: List<Course?>,
   // True for a tag that has had its turn and holds space. Any other course is a lesser tag's.
@@ -45,7 +46,8 @@ pub fn Planner.new(
     courses[index] = course
   }
 
-  Planner { options, courses, is_reserved: List.filled(targets.size, false), nearby }
+  priorities = targets.map(target => target.priority)
+  Planner { options, priorities, courses, is_reserved: List.filled(targets.size, false), nearby }
 }
 
 // Forgets a tag's course, as its turn begins.
@@ -105,10 +107,19 @@ fn Planner.plan_appearance(self, target: Target, neighbors: [Int]) -> Plan {
 }
 
 // Returns a key that sorts better plans first. What matters most is to avoid more important tags
-// for the look-ahead, then to spare lesser ones, and then to stay clear for longer still.
-fn Planner.drawbacks(self, plan: Plan, neighbors: [Int]) -> (Bool, Int, F64) {
-  if @foresees_contact(plan) { return (true, 0, -plan.clear_time()) }
-  (false, neighbors.count(neighbor => @troubles(plan.course, neighbor)), -plan.clear_time())
+// for the look-ahead, then to spare lesser ones, by priority and then by number, and then to stay
+// clear for longer still.
+fn Planner.drawbacks(self, plan: Plan, neighbors: [Int]) -> (Bool, Int, Int, F64) {
+  if @foresees_contact(plan) { return (true, 0, 0, -plan.clear_time()) }
+
+  var top_priority = Int.min_value(), troubled = 0
+  for neighbor in neighbors {
+    if not @troubles(plan.course, neighbor) { continue }
+    top_priority = max(top_priority, @priorities[neighbor])
+    troubled += 1
+  }
+
+  (false, top_priority, troubled, -plan.clear_time())
 }
 
 fn Planner.troubles(self, course: Course, neighbor: Int) -> Bool {

@@ -45,3 +45,13 @@ test "a tag that has to dodge goes the way that spares a lesser one" {
     if frame == 199 { expect tags[1].offset.x * bystander_x < 0.0 }
   }
 }
+
+test "a tag displaces two unimportant tags sooner than one that's more important" {
+  // Wherever the newcomer goes, it covers the middling tag above it, or both of those below.
+  others = [target(1, 0.0, -100.0, priority: 1), target(2, 0.0, 130.0), target(3, 0.0, 160.0)]
+  newcomer = Target { ..target(4, 0.0, 0.0, priority: 2), tag_size: point(400.0, 400.0) }
+
+  var state = State()
+  _ = step(edit state, 0s, others)
+  expect opacities(step(edit state, 1s, others + [newcomer])) == [1.0, 0.0, 0.0, 1.0]
+}
