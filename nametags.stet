@@ -124,12 +124,14 @@ fn State.after_frame(self, now: Duration, targets: [Target], present: [Track]) -
   var tracks = Map<Int, Track>()
   for index, target in targets { tracks[target.id] = present[index] }
 
-  // A target that has gone is remembered until its wait is over, in case it comes straight back.
+  // A target that has gone is remembered until its waits are over, in case it comes straight back.
   for id, track in @tracks {
     if tracks.has(id) { continue }
     var absent = track
     absent.hide(now)
-    if absent.is_waiting(now, @options) { tracks[id] = absent }
+    if absent.is_waiting(now, @options) or not absent.may_swap(now, @options) {
+      tracks[id] = absent
+    }
   }
 
   State { options: @options, time: now, tracks }

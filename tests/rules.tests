@@ -1,0 +1,244 @@
+// Holds random scenes to the rules in NOTES.md. The referee goes by what's drawn, and uses none of
+// the package's own geometry.
+
+import nametags { State, Options, Target, Tag, Rect, Point, Side, point }
+import random
+import ./helpers { step }
+
+fn overlap(a: Rect, b: Rect) -> Bool {
+  min(a.right, b.right) > max(a.left, b.left) and min(a.bottom, b.bottom) > max(a.top, b.top)
+}
+
+// How a tag looked in the last frame that had its target, and when things last happened to it.
+data History {
+  opacity: F64,
+  offset: Point,
+  side: Side,
+  hidden_at: Duration?,
+  swapped_at: Duration?,
+}
+
+data Referee { options: Options, time: Duration? = none, histories: Map<Int, History> = Map() }
+
+fn Referee.watch(edit self, now: Duration, targets: [Target], tags: [Tag]) {
+  expect tags.map(tag => tag.id) == targets.map(target => target.id)
+  check_space(targets, tags)
+  for index, tag in tags { @watch_tag(now, targets[index], tag) }
+  for id in @histories.keys() {
+    edit history = @histories[id]
+    if history.opacity > 0.0 and not tags.any(tag => tag.id == id) {
+      history.opacity = 0.0
+      history.hidden_at = now
+    }
+  }
+
+  @time = now
+}
+
+fn check_space(targets: [Target], tags: [Tag]) {
+  for index, tag in tags {
+    expect 0.0 <= tag.opacity <= 1.0
+    if tag.status is not :showing { expect tag.opacity <= 0.99 }
+    for other in tags[..index] {
+      if overlap(tag.rect, other.rect) { expect tag.status != :showing or other.status != :showing }
+    }
+
+    if tag.status is :yielding_to(rival) {
+      expect tags[rival].status == :showing and targets[rival].priority >= targets[index].priority
+    }
+
+    expect (tag.status == :unwanted) == not targets[index].is_wanted
+  }
+}
+
+fn Referee.watch_tag(edit self, now: Duration, target: Target, tag: Tag) {
+  rect = tag.rect
+  offset = point(rect.left + rect.right, rect.top + rect.bottom).scale(0.5) - target.position
+  expect (offset - tag.offset).length() < 1e-9
+  expect (point(rect.right - rect.left, rect.bottom - rect.top) - target.tag_size).length() < 1e-9
+
+  unseen = History { opacity: 0.0, offset, side: tag.side, hidden_at: none, swapped_at: none }
+  before = @histories.get(tag.id) else unseen
+  var after = History { ..before, opacity: tag.opacity, offset, side: tag.side }
+  if @time is some(previous) {
+    elapsed = (now - previous).float_seconds()
+    if before.opacity > 0.0 {
+      expect (offset - before.offset).length() <= @options.max_speed * elapsed + 1e-9
+    }
+
+    change = (tag.opacity - before.opacity).abs()
+    is_first_dip = tag.opacity == 0.99 and before.opacity > 0.99
+    expect is_first_dip or change * @options.fade_time.float_seconds() <= elapsed + 1e-12
+  }
+
+  if before.opacity > 0.0 and tag.side != before.side {
+    if before.swapped_at is some(time) { expect now - time >= @options.min_swap_time }
+    after.swapped_at = now
+  }
+
+  must_wait = before.opacity == 0.0
+    and before.hidden_at is some(time)
+    and now - time < @options.min_hidden_time
+
+  if must_wait { expect tag.opacity == 0.0 }
+  if target.is_wanted { expect (tag.status == :waiting) == must_wait }
+  if before.opacity > 0.0 and tag.opacity == 0.0 { after.hidden_at = now }
+
+  @histories[tag.id] = after
+}
+
+fn pick<T: Copy>(edit rng: random.Rng, choices: [T]) -> T { choices[rng.below(choices.size)] }
+
+fn random_point(edit rng: random.Rng, spread: F64) -> Point {
+  point(rng.float() - 0.5, rng.float() - 0.5).scale(spread)
+}
+
+fn random_options(edit rng: random.Rng) -> Options {
+  Options {
+    look_ahead: pick(edit rng, [0s, 100ms, 1s, 1s, 24h]),
+    max_speed: pick(edit rng, [0.0, 1e-9, 40.0, 180.0, 180.0, 1e15]),
+    min_swap_time: pick(edit rng, [0s, 100ms, 400ms]),
+    fade_time: pick(edit rng, [0s, 50ms, 200ms, 3s]),
+    min_hidden_time: pick(edit rng, [0s, 100ms, 1s]),
+    gap: pick(edit rng, [0.0, 10.0]),
+    spacing: pick(edit rng, [0.0, 4.0]),
+    preferred_side: pick(edit rng, Side.all),
+  }
+}
+
+fn random_target(edit rng: random.Rng, id: Int) -> Target {
+  Target {
+    id,
+    position: random_point(edit rng, 200.0),
+    velocity: random_point(edit rng, 150.0),
+    tag_size: point(1.0 + rng.float() * 90.0, 1.0 + rng.float() * 30.0),
+    priority: rng.below(4),
+    radius: pick(edit rng, [0.0, 6.0]),
+  }
+}
+
+// Moves a target on, and now and then changes it with no warning.
+fn disturb(edit rng: random.Rng, edit target: Target, elapsed: Duration) {
+  other = random_target(edit rng, target.id)
+  target.position += target.velocity.scale(elapsed.float_seconds())
+  if rng.chance(0.02) or target.position.length() > 200.0 { target.position = other.position }
+  if rng.chance(0.05) { target.velocity = other.velocity }
+  if rng.chance(0.02) { target.tag_size = other.tag_size }
+  if rng.chance(0.02) { target.priority = other.priority }
+  if rng.chance(0.1) { target.is_wanted = rng.chance(0.9) }
+}
+
+test "the rules hold whatever the targets and the clock do" (seed: u32) { play_scene(seed) }
+
+test "leaving a target out of a frame doesn't let its tag swap sides any sooner" {
+  play_scene(2759171654)
+}
+
+fn play_scene(seed: u32) {
+  var rng = random.new(seed)
+  options = random_options(edit rng)
+  var state = State(options), referee = Referee { options }
+  var targets = List.filled_by(12, id => random_target(edit rng, id))
+  var now = pick(edit rng, [0s, -1s, 24h * 365_000])
+  for _ in 0..60 {
+    elapsed = pick(edit rng, [0s, 1us, 16ms, 16ms, 16ms, 50ms, 50ms, 100ms, 700ms])
+    now += elapsed
+    for edit target in targets { disturb(edit rng, edit target, elapsed) }
+    present = targets.filter(_ => rng.chance(0.98))
+    referee.watch(now, present, step(edit state, now, present))
+  }
+}
+
+test "the most important tag never moves or dims" (seed: u32) {
+  var rng = random.new(seed), state = State(random_options(edit rng))
+  var targets = List.filled_by(12, id => random_target(edit rng, id))
+  var first: Tag? = none
+  for frame in 0..40 {
+    for edit target in targets[1..] { disturb(edit rng, edit target, 50ms) }
+    targets[0].priority = 4
+    tag = step(edit state, 50ms * frame, targets)[0]
+    first = first else tag
+    expect tag == first and tag.opacity == 1.0
+  }
+}
+
+test "the order of the list makes no difference to what's drawn" (seed: u32) {
+  var rng = random.new(seed), state = State(random_options(edit rng)), other_state = copy state
+  var targets = List.filled_by(12, id => random_target(edit rng, id))
+  for frame in 0..30 {
+    for edit target in targets { disturb(edit rng, edit target, 50ms) }
+    var shuffled = copy targets
+    rng.shuffle(edit shuffled)
+    tags = step(edit state, 50ms * frame, targets)
+    for tag in step(edit other_state, 50ms * frame, shuffled) {
+      expect tag.rect == tags[tag.id].rect and tag.opacity == tags[tag.id].opacity
+    }
+  }
+}
+
+// Returns the space that a tag needs in order to appear on that side, with the default options.
+fn space_needed(target: Target, side: Side) -> Rect {
+  (width, height) = (target.tag_size.x, target.tag_size.y)
+  x = target.position.x + side.x * (width / 2.0 + target.radius + 10.0)
+  y = target.position.y + side.y * (height / 2.0 + target.radius + 10.0)
+  (reach_x, reach_y) = (width / 2.0 + 4.0, height / 2.0 + 4.0)
+  Rect { left: x - reach_x, top: y - reach_y, right: x + reach_x, bottom: y + reach_y }
+}
+
+test "once the targets stop, the tags settle, and only those with no room are hidden" (seed: u32) {
+  var rng = random.new(seed), state = State()
+  var targets = List.filled_by(24, id => random_target(edit rng, id))
+  for frame in 0..10 {
+    for edit target in targets { disturb(edit rng, edit target, 100ms) }
+    _ = step(edit state, 100ms * frame, targets)
+  }
+
+  still = targets.map(target => Target { ..target, velocity: point(0.0, 0.0), is_wanted: true })
+  for frame in 0..40 { _ = step(edit state, 1s + 250ms * frame, still) }
+  tags = step(edit state, 11s, still)
+  expect step(edit state, 20s, still) == tags
+
+  for tag in tags {
+    if tag.opacity == 1.0 { continue }
+    expect tag.opacity == 0.0
+    target = still[tag.id]
+    rivals =
+      tags.filter(other => other.opacity == 1.0 and still[other.id].priority >= target.priority)
+    for side in Side.all {
+      expect rivals.any(rival => overlap(rival.rect, space_needed(target, side)))
+    }
+  }
+}
+
+test "the largest and smallest numbers that are allowed give finite answers" (seed: u32) {
+  var rng = random.new(seed)
+  lengths = [0.0, 5e-324, 1e-160, 1.0, 1e15]
+  numbers = [-1e15, -1.0, 0.0, 5e-324, 1e15]
+  times = [0s, 1us, 1s, Duration.from_seconds(Int.max_value())]
+  var now = pick(edit rng, [0s, -times[3]])
+  var state = State(Options {
+    look_ahead: pick(edit rng, times),
+    max_speed: pick(edit rng, lengths),
+    fade_time: pick(edit rng, times),
+    gap: pick(edit rng, lengths),
+    spacing: pick(edit rng, lengths),
+  })
+
+  for _ in 0..10 {
+    now += pick(edit rng, times)
+    targets = List.filled_by(5, id => Target {
+      id,
+      position: point(pick(edit rng, numbers), pick(edit rng, numbers)),
+      velocity: point(pick(edit rng, numbers), pick(edit rng, numbers)),
+      tag_size: point(pick(edit rng, lengths), pick(edit rng, lengths)),
+      radius: pick(edit rng, lengths),
+    })
+
+    tags = step(edit state, now, targets)
+    check_space(targets, tags)
+    for tag in tags {
+      corners = [point(tag.rect.left, tag.rect.top), point(tag.rect.right, tag.rect.bottom)]
+      expect (corners[..] + [tag.leader.from, tag.leader.to]).all(end => end.length().is_finite())
+    }
+  }
+}
