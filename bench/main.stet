@@ -1,0 +1,73 @@
+// Times frames of wandering targets, and reports how calm their tags were.
+
+import math { tau }
+import nametags { State, Target, Tag, point }
+import random
+
+const frames_per_second = 60
+
+data Tally { shown: Int = 0, swaps: Int = 0, hides: Int = 0, overlaps: Int = 0 }
+
+fn Tally.add(edit self, before: [Tag], after: [Tag]) {
+  for index, tag in after {
+    if tag.opacity == 1.0 { @shown += 1 }
+    earlier = before.get(index) else continue
+    if earlier.opacity > 0.0 and tag.side != earlier.side { @swaps += 1 }
+    if earlier.opacity > 0.0 and tag.opacity == 0.0 { @hides += 1 }
+    if tag.status is :yielding_to(rival) and tag.opacity > 0.0 {
+      if tag.rect.overlaps(after[rival].rect) { @overlaps += 1 }
+    }
+  }
+}
+
+fn scatter(count: Size, width: F64, height: F64) -> List<Target> {
+  var rng = random.new(1)
+  List.filled_by(count, id => {
+    heading = rng.float() * tau
+    Target {
+      id,
+      position: point(rng.float() * width, rng.float() * height),
+      velocity: point(heading.cos(), heading.sin()).scale(20.0 + rng.float() * 60.0),
+      tag_size: point(40.0 + rng.float() * 50.0, 16.0),
+      priority: rng.below(100),
+    }
+  })
+}
+
+// Each target turns gently, so that no forecast is quite right.
+fn wander(edit target: Target) {
+  turn = F64(target.id % 7 - 3) / 6.0 / F64(frames_per_second)
+  (x, y) = (target.velocity.x, target.velocity.y)
+  target.velocity = point(x * turn.cos() - y * turn.sin(), x * turn.sin() + y * turn.cos())
+  target.position += target.velocity.scale(1.0 / F64(frames_per_second))
+}
+
+fn run(count: Size, width: F64, height: F64, seconds: Int) {
+  var targets = scatter(count, width, height), state = State(), last = List<Tag>()
+  var tally = Tally {}, spent = 0s
+  frames = seconds * frames_per_second
+  for number in 0..frames {
+    start = Clock.monotonic()
+    frame = state.next_frame(1s * number / frames_per_second, targets)
+    spent += Clock.monotonic() - start
+
+    tally.add(last, frame.tags)
+    state = frame.state
+    last = frame.tags
+    for edit target in targets { wander(edit target) }
+  }
+
+  shown_minutes = F64(tally.shown) / F64(frames_per_second * 60)
+  Console.print("""
+    {count} targets in {width} by {height}: {spent / frames} a frame, {tally.shown / frames} shown
+      for each minute shown: {(F64(tally.swaps) / shown_minutes).to_fixed(1)} swaps, {(F64(tally.hides) / shown_minutes).to_fixed(1)} hides, {(F64(tally.overlaps) / shown_minutes).to_fixed(1)} frames overlapped while fading
+    """)
+}
+
+fn main() {
+  run(100, 1920.0, 1080.0, 10)
+  run(1000, 1920.0, 1080.0, 10)
+  run(10_000, 1920.0, 1080.0, 2)
+  run(10_000, 19_200.0, 10_800.0, 2)
+  run(100_000, 60_000.0, 34_000.0, 1)
+}
