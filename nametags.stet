@@ -84,7 +84,12 @@ pub data Frame {
   state: State,
 }
 
-pub type Problem = bad_option(Text) | bad_target(Int, Text) | duplicate_id(Int) | time_went_back
+pub type Problem =
+  | bad_option(Text)
+  | bad_target(Int, Text)
+  | duplicate_id(Int)
+  | bad_view
+  | time_went_back
 
 pub Problem is Shown {
   fn text(self) -> Text {
@@ -92,6 +97,7 @@ pub Problem is Shown {
       :bad_option(name) => "the option {name} is out of range"
       :bad_target(id, field) => "the {field} of target {id} is out of range"
       :duplicate_id(id) => "two targets have the id {id}"
+      :bad_view => "the view's edges are out of order, or aren't numbers"
       :time_went_back => "the time is earlier than the last frame's"
     }
   }
@@ -110,13 +116,16 @@ pub fn State.new(options: Options = Options {}) -> State fails Problem {
   State { options, time: none, tracks: Map() }
 }
 
-// Lays out the frame at `now`, which counts from any start that you like.
-pub fn State.next_frame(self, now: Duration, targets: [Target]) -> Frame fails Problem {
+// Lays out the frame at `now`, which counts from any start that you like. If you give a `view`,
+// tags slide to stay inside it where they can, but never fade because of it.
+pub fn State.next_frame(self, now: Duration, targets: [Target], view: Rect? = none) -> Frame
+    fails Problem {
   if @time is some(previous) and now < previous { fail :time_went_back }
   input.check_targets(targets)
+  if view is some(rect) { input.check_view(rect) }
 
   var tracks = targets.map(target => @tracks.get(target.id) else Track(@options.preferred_side))
-  tags = arrange(targets, edit tracks, Tick(@time, now, @options), @options)
+  tags = arrange(targets, edit tracks, Tick(@time, now, @options), view, @options)
   Frame { tags, state: @after_frame(now, targets, tracks) }
 }
 

@@ -1,11 +1,12 @@
 // Prints an animated SVG of aircraft circling an airfield, each with its call sign.
 
 import math { tau }
-import nametags { State, Target, Tag, point }
+import nametags { State, Target, Tag, Rect, point }
 import random
 
 const width = 720.0
 const height = 480.0
+const view = Rect { left: 0.0, top: 0.0, right: width, bottom: height }
 const seconds = 24
 const frames_per_second = 25
 const airlines = ["Heron", "Tern", "Albatross", "Kite", "Swift", "Osprey", "Wren", "Petrel"]
@@ -49,7 +50,7 @@ fn film(aircraft: [Aircraft]) -> List<List<Shot>> {
   for number in 0..=seconds * frames_per_second {
     now = 1s * number / frames_per_second
     targets = List.filled_by(aircraft.size, id => aircraft[id].target(id, now))
-    frame = state.next_frame(now, targets)
+    frame = state.next_frame(now, targets, view)
     for index, tag in frame.tags { shots[index].push(Shot { target: targets[index], tag }) }
     state = frame.state
   }

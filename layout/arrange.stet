@@ -12,12 +12,13 @@ pub fn arrange(
   targets: [Target],
   edit tracks: List<Track>,
   tick: Tick,
+  view: Rect?,
   options: Options,
 ) -> List<Tag> {
   for index, target in targets { tracks[index].slide(Orbit(target, options), tick) }
 
   var taken = RectIndex(targets.map(target => target.position))
-  var planner = Planner(targets, tracks, taken, options)
+  var planner = Planner(targets, tracks, taken, view, options)
   var tags: List<Tag?> = List.filled(targets.size, none)
   for index in by_importance(targets, tracks) {
     target = targets[index]

@@ -46,6 +46,10 @@ pub fn Rect.overlaps(self, other: Rect) -> Bool {
   @left < other.right and other.left < @right and @top < other.bottom and other.top < @bottom
 }
 
+pub fn Rect.contains(self, other: Rect) -> Bool {
+  @left <= other.left and other.right <= @right and @top <= other.top and other.bottom <= @bottom
+}
+
 // Returns the point in the rectangle that's closest to this one.
 pub fn Rect.nearest_to(self, point: Point) -> Point {
   vec2(min(max(point.x, @left), @right), min(max(point.y, @top), @bottom))

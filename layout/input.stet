@@ -1,7 +1,7 @@
 // Checks what the caller passes in, so that the rest of the package never meets a NaN.
 
 import ../nametags { Options, Target, Problem }
-import ./geometry { Point }
+import ./geometry { Point, Rect }
 
 // Much past this an F64 can't hold a fraction of a pixel. Under it, no product can overflow.
 pub const largest_number = 1e15
@@ -23,6 +23,11 @@ pub fn check_targets(targets: [Target]) fails Problem {
     if ids.has(target.id) { fail :duplicate_id(target.id) }
     ids.add(target.id)
   }
+}
+
+// A view may be infinite in any direction.
+pub fn check_view(view: Rect) fails Problem {
+  if not (view.left <= view.right and view.top <= view.bottom) { fail :bad_view }
 }
 
 fn bad_field(target: Target) -> Text? {

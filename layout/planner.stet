@@ -1,7 +1,7 @@
 // Looks ahead for each tag in turn, and decides where it should head and whether it has room.
 //
-// Only a more important tag can make a tag move or fade. But one that has to choose a side anyway
-// takes the one that does the least harm to lesser tags.
+// A lesser tag can't make a tag move or fade. But one that has to choose a side anyway takes the
+// one that does the least harm to lesser tags.
 
 import ../nametags { Options, Target }
 import ./course { Course, horizon_of }
@@ -12,6 +12,7 @@ import ./track { Track }
 
 pub type Planner {
   options: Options,
+  view: Rect?,
   priorities: List<Int>,
   // The courses of the tags that hold space, by their targets' indexes.
   courses: List<Course?>,
@@ -36,6 +37,7 @@ pub fn Planner.new(
   targets: [Target],
   tracks: [Track],
   take empty: RectIndex,
+  view: Rect?,
   options: Options,
 ) -> Planner {
   var nearby = empty, courses: List<Course?> = List.filled(targets.size, none)
@@ -47,7 +49,14 @@ pub fn Planner.new(
   }
 
   priorities = targets.map(target => target.priority)
-  Planner { options, priorities, courses, is_reserved: List.filled(targets.size, false), nearby }
+  Planner {
+    options,
+    view,
+    priorities,
+    courses,
+    is_reserved: List.filled(targets.size, false),
+    nearby,
+  }
 }
 
 // Forgets a tag's course, as its turn begins.
@@ -73,20 +82,21 @@ pub fn Planner.plan(self, target: Target, track: Track, now: Duration) -> (Plan,
   (plan, rival)
 }
 
-// A visible tag keeps to its route until it sees a collision coming.
+// A visible tag keeps to its route until it sees a collision or the edge of the view coming.
 fn Planner.plan_slide(self, target: Target, track: Track, neighbors: [Int], now: Duration) -> Plan {
   // It takes more room to gain a place than to keep one, so that tags don't flicker.
   margin = if track.has_place() { 0.0 } else { @options.spacing }
   current = @try_route(target, track.offset, track.route, neighbors, margin)
-  if not @foresees_contact(current) or not track.may_swap(now, @options) { return current }
+  is_content = not @foresees_contact(current) and @clipping(target, current.route) == 0
+  if is_content or not track.may_swap(now, @options) { return current }
 
   orbit = Orbit(target, @options)
   var others = track.route.alternatives()
     .map(route => @try_route(target, track.offset, route, neighbors, margin))
 
-  others.retain(other => @is_worth_swapping(track, current, other))
+  others.retain(other => @is_worth_swapping(target, track, current, other))
   best = others.find_min_by(other => {
-    (@drawbacks(other, neighbors), orbit.length_of(track.offset, other.route))
+    (@drawbacks(target, other, neighbors), orbit.length_of(track.offset, other.route))
   })
 
   others.swap_remove(best else return current)
@@ -100,17 +110,22 @@ fn Planner.plan_appearance(self, target: Target, neighbors: [Int]) -> Plan {
   })
 
   best = plans.find_min_by(plan => {
-    (@drawbacks(plan, neighbors), plan.route.goal.steps_from(@options.preferred_side))
+    (@drawbacks(target, plan, neighbors), plan.route.goal.steps_from(@options.preferred_side))
   })
 
   plans.swap_remove(best else panic("there's a plan for each side"))
 }
 
 // Returns a key that sorts better plans first. What matters most is to avoid more important tags
-// for the look-ahead, then to spare lesser ones, by priority and then by number, and then to stay
-// clear for longer still.
-fn Planner.drawbacks(self, plan: Plan, neighbors: [Int]) -> (Bool, Int, Int, F64) {
-  if @foresees_contact(plan) { return (true, 0, 0, -plan.clear_time()) }
+// for the look-ahead, then to stay in view, then to spare lesser ones, by priority and then by
+// number, and then to stay clear for longer still.
+fn Planner.drawbacks(
+  self,
+  target: Target,
+  plan: Plan,
+  neighbors: [Int],
+) -> (Bool, Int, Int, Int, F64) {
+  if @foresees_contact(plan) { return (true, 0, 0, 0, -plan.clear_time()) }
 
   var top_priority = Int.min_value(), troubled = 0
   for neighbor in neighbors {
@@ -119,7 +134,17 @@ fn Planner.drawbacks(self, plan: Plan, neighbors: [Int]) -> (Bool, Int, Int, F64
     troubled += 1
   }
 
-  (false, top_priority, troubled, -plan.clear_time())
+  (false, @clipping(target, plan.route), top_priority, troubled, -plan.clear_time())
+}
+
+// Counts the times, of now and the end of the look-ahead, when a tag at the end of this route would
+// stick out of the view.
+fn Planner.clipping(self, target: Target, route: Route) -> Int {
+  view = @view else return 0
+  center = target.position + Orbit(target, @options).offset(route.goal)
+  [0.0, @options.look_ahead.float_seconds()].count(time => {
+    not view.contains(Rect.around(center + target.velocity.scale(time), target.tag_size))
+  })
 }
 
 fn Planner.troubles(self, course: Course, neighbor: Int) -> Bool {
@@ -139,9 +164,20 @@ fn Planner.foresees_contact(self, plan: Plan) -> Bool {
   plan.clear_time() <= @options.look_ahead.float_seconds()
 }
 
-// A swap that only puts a collision off a little would be a twitch, and would use up the swap that
-// might have avoided it.
-fn Planner.is_worth_swapping(self, track: Track, current: Plan, other: Plan) -> Bool {
+fn Planner.is_worth_swapping(
+  self,
+  target: Target,
+  track: Track,
+  current: Plan,
+  other: Plan,
+) -> Bool {
+  if not @foresees_contact(current) {
+    is_more_in_view = @clipping(target, other.route) < @clipping(target, current.route)
+    return is_more_in_view and not @foresees_contact(other)
+  }
+
+  // A swap that only puts a collision off a little would be a twitch, and would use up the swap
+  // that might have avoided it.
   gain = other.clear_time() - current.clear_time()
   gain > @options.min_swap_time.float_seconds() and not @must_yield(track, other)
 }

@@ -140,12 +140,18 @@ fn play_scene(seed: u32) {
   var state = State(options), referee = Referee { options }
   var targets = List.filled_by(12, id => random_target(edit rng, id))
   var now = pick(edit rng, [0s, -1s, 24h * 365_000])
+  view = if seed % 3 == 0 {
+    Rect { left: -90.0, top: -90.0, right: 90.0, bottom: 90.0 }
+  } else {
+    none
+  }
+
   for _ in 0..60 {
     elapsed = pick(edit rng, [0s, 1us, 16ms, 16ms, 16ms, 50ms, 50ms, 100ms, 700ms])
     now += elapsed
     for edit target in targets { disturb(edit rng, edit target, elapsed) }
     present = targets.filter(_ => rng.chance(0.98))
-    referee.watch(now, present, step(edit state, now, present))
+    referee.watch(now, present, step(edit state, now, present, view))
   }
 }
 
