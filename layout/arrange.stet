@@ -5,7 +5,7 @@ import ./geometry { Rect }
 import ./orbit { Orbit }
 import ./planner { Planner }
 import ./rect_index { RectIndex }
-import ./track { Track, Tick }
+import ./track { Track, Tick, is_paced }
 
 // Takes each target's track from the last frame to this one, and returns its tag.
 pub fn arrange(
@@ -15,12 +15,70 @@ pub fn arrange(
   view: Rect?,
   options: Options,
 ) -> List<Tag> {
+  proved require tracks.size == targets.size
+
+  claim result.size == targets.size and tracks.size == targets.size
+  claim every index, tag in result {
+    is_right(tag, targets[index], (old tracks)[index], tracks[index], tick, options)
+  }
+
+  claim every i, a in result {
+    every j, b in result { i == j or not clash(a, b) }
+  }
+
+  claim every index, tag in result {
+    if tag.status is :yielding_to(rival) {
+      0 <= rival < result.size
+        and result[rival].status is :showing
+        and targets[rival].priority >= targets[index].priority
+    }
+  }
+
   for index, target in targets { tracks[index].slide(Orbit(target, options), tick) }
 
   var taken = RectIndex(targets.map(target => target.position))
   var planner = Planner(targets, tracks, taken, view, options)
   var tags: List<Tag?> = List.filled(targets.size, none)
-  for index in by_importance(targets, tracks) {
+  order = by_importance(targets, tracks)
+  spec slid = tracks
+  for turn, index in order {
+    invariant tags.size == targets.size and tracks.size == targets.size
+    invariant taken.rects.size == targets.size and planner.is_reserved.size == targets.size
+    invariant every later in turn..order.size { tags[order[later]] is none }
+    invariant every i, placed in tags {
+      if placed is some(tag) {
+        is_right(tag, targets[i], (old tracks)[i], tracks[i], tick, options)
+          and every later in turn..order.size {
+            targets[i].priority >= targets[order[later]].priority
+          }
+      } else {
+        identical(tracks[i], slid[i])
+      }
+    }
+
+    invariant every i, placed in tags {
+      if placed is some(tag) and tag.status is :showing {
+        identical(taken.rects[i], some(tag.rect))
+      } else {
+        taken.rects[i] is none and not planner.is_reserved[i]
+      }
+    }
+
+    invariant every i, first in tags {
+      every j, second in tags {
+        if i != j and first is some(a) and second is some(b) { not clash(a, b) }
+      }
+    }
+
+    invariant every i, placed in tags {
+      if placed is some(tag) and tag.status is :yielding_to(rival) {
+        0 <= rival < tags.size
+          and tags[rival] is some(other)
+          and other.status is :showing
+          and targets[rival].priority >= targets[i].priority
+      }
+    }
+
     target = targets[index]
     edit track = tracks[index]
     status = find_room(index, target, edit track, edit planner, edit taken, tick.now, options)
@@ -29,6 +87,29 @@ pub fn arrange(
   }
 
   tags.map(tag => tag else panic("every target has a turn"))
+}
+
+pub spec fn clash(a: Tag, b: Tag) -> Bool {
+  a.status is :showing and b.status is :showing and a.rect.overlaps(b.rect)
+}
+
+// Says whether a tag shows its track truly, and whether that has kept to the limits.
+pub spec fn is_right(
+  tag: Tag,
+  target: Target,
+  before: Track,
+  after: Track,
+  tick: Tick,
+  options: Options,
+) -> Bool {
+  tag.id == target.id
+    and identical(tag.rect, rect_for(target, after))
+    and identical(tag.offset, after.offset)
+    and identical(tag.opacity, after.opacity)
+    and is_paced(before, after, tick, options)
+    and (tag.status is :showing or not (tag.opacity > 0.99))
+    and (tag.status is :unwanted) == not target.is_wanted
+    and (tag.status is :waiting) == (target.is_wanted and before.is_waiting(tick.now, options))
 }
 
 // Steers a tag, and takes the space for it if it's to be shown.
@@ -41,6 +122,34 @@ fn find_room(
   now: Duration,
   options: Options,
 ) -> Status {
+  claim identical(track.opacity, old track.opacity) and track.hidden_at == old track.hidden_at
+  claim if track.is_visible() { identical(track.offset, old track.offset) }
+  claim (result is :unwanted) == not target.is_wanted
+  claim (result is :waiting) == (target.is_wanted and track.is_waiting(now, options))
+  claim if result is :yielding_to(rival) {
+    (old planner).is_reserved.get(rival) == some(true)
+      or (old taken).rects.get(rival) is some(some(_))
+  }
+
+  claim taken.rects.size == old taken.rects.size
+    and planner.is_reserved.size == old planner.is_reserved.size
+  claim every other, held in old taken.rects {
+    identical(
+      taken.rects[other],
+      if other == index and result is :showing { some(rect_for(target, track)) } else { held },
+    )
+  }
+
+  claim every other, was in old planner.is_reserved {
+    planner.is_reserved[other] == (was or (other == index and result is :showing))
+  }
+
+  claim if result is :showing {
+    every held in old taken.rects {
+      not (held is some(other) and other.overlaps(rect_for(target, track)))
+    }
+  }
+
   planner.release(index)
   if not target.is_wanted { return :unwanted }
   if track.is_waiting(now, options) { return :waiting }
@@ -61,6 +170,14 @@ fn find_room(
 // Returns the targets' indexes, most important first. Among equal priorities, the tag that has held
 // its space longest comes first, so that a newcomer can't push it out, and then the lowest id.
 fn by_importance(targets: [Target], tracks: [Track]) -> List<Int> {
+  claim every index in result { 0 <= index < targets.size }
+  claim every later in 0..result.size {
+    every earlier in 0..later {
+      result[earlier] != result[later]
+        and targets[result[earlier]].priority >= targets[result[later]].priority
+    }
+  }
+
   var order = List.filled_by(targets.size, index => index)
   order.sort_by(index => {
     held_since = tracks[index].held_since

@@ -40,6 +40,8 @@ pub fn Planner.new(
   view: Rect?,
   options: Options,
 ) -> Planner {
+  claim result.is_reserved.size == targets.size and not result.is_reserved.has(true)
+
   var nearby = empty, courses: List<Course?> = List.filled(targets.size, none)
   for index, track in tracks {
     if not track.has_place() { continue }
@@ -71,6 +73,8 @@ pub fn Planner.reserve(edit self, index: Int, take course: Course) {
 
 // Returns the best plan for a tag, and the tag that it has to yield to, if there is one.
 pub fn Planner.plan(self, target: Target, track: Track, now: Duration) -> (Plan, Int?) {
+  claim if result.1 is some(rival) { @is_reserved.get(rival) == some(true) }
+
   neighbors = @nearby.overlapping(@range_of(target, track.offset))
   plan = if track.is_visible() {
     @plan_slide(target, track, neighbors, now)
@@ -82,8 +86,14 @@ pub fn Planner.plan(self, target: Target, track: Track, now: Duration) -> (Plan,
   (plan, rival)
 }
 
+spec fn Planner.has_reserved_rival(self, plan: Plan) -> Bool {
+  if plan.contact is some(contact) { @is_reserved.get(contact.rival) == some(true) } else { true }
+}
+
 // A visible tag keeps to its route until it sees a collision or the edge of the view coming.
 fn Planner.plan_slide(self, target: Target, track: Track, neighbors: [Int], now: Duration) -> Plan {
+  claim @has_reserved_rival(result)
+
   // It takes more room to gain a place than to keep one, so that tags don't flicker.
   margin = if track.has_place() { 0.0 } else { @options.spacing }
   current = @try_route(target, track.offset, track.route, neighbors, margin)
@@ -104,6 +114,8 @@ fn Planner.plan_slide(self, target: Target, track: Track, neighbors: [Int], now:
 
 // A hidden tag can appear on any side.
 fn Planner.plan_appearance(self, target: Target, neighbors: [Int]) -> Plan {
+  claim @has_reserved_rival(result)
+
   orbit = Orbit(target, @options)
   var plans = Side.all.map(side => {
     @try_route(target, orbit.offset(side), Route.resting_at(side), neighbors, @options.spacing)
@@ -197,6 +209,8 @@ fn Planner.try_route(
   neighbors: [Int],
   margin: F64,
 ) -> Plan {
+  claim @has_reserved_rival(result)
+
   course = Course.along(route, offset, target, @options)
   var contact: Contact? = none
   for rival in neighbors {

@@ -12,7 +12,7 @@ const yielding_opacity = 0.99
 const cruising_share = 0.9999
 
 // One frame's time, and how much a tag may change in it.
-pub data Tick { now: Duration, max_slide: F64, max_fade: F64 }
+pub data Tick { now: Duration, max_slide: F64, max_fade: F64 } where not (max_fade < 0.0)
 
 pub fn Tick.new(previous: Duration?, now: Duration, options: Options) -> Tick {
   // Nothing was on show before the first frame, so its tags needn't fade in.
@@ -54,8 +54,26 @@ pub fn Track.may_swap(self, now: Duration, options: Options) -> Bool {
   not (@swapped_at is some(time) and now - time < options.min_swap_time)
 }
 
+// Says whether a tag has kept to the speed limit and to its wait, from one frame to the next.
+pub spec fn is_paced(before: Track, after: Track, tick: Tick, options: Options) -> Bool {
+  if before.is_visible() {
+    is_within(tick.max_slide, before.offset, after.offset)
+      and (after.is_visible() or after.hidden_at == some(tick.now))
+  } else {
+    after.hidden_at == before.hidden_at
+      and not (before.is_waiting(tick.now, options) and after.is_visible())
+  }
+}
+
+pub spec fn is_within(distance: F64, from: Point, to: Point) -> Bool {
+  identical(from, to) or (to - from).length() <= distance
+}
+
 // Moves the tag along its route. One that can't be seen goes straight to the end.
 pub fn Track.slide(edit self, orbit: Orbit, tick: Tick) {
+  claim identical(self, Track { ..old self, offset: @offset, route: @route })
+  claim if @is_visible() { is_within(tick.max_slide, old @offset, @offset) }
+
   if not @is_visible() {
     @offset = orbit.offset(@route.goal)
     @route = Route.resting_at(@route.goal)
@@ -83,17 +101,24 @@ pub fn Track.steer(edit self, route: Route, orbit: Orbit, now: Duration) {
 
 pub fn Track.fade_in(edit self, tick: Tick) {
   @held_since = @held_since else tick.now
-  @opacity = min(@opacity + tick.max_fade, 1.0)
+  @set_opacity(min(@opacity + tick.max_fade, 1.0), tick.now)
 }
 
 pub fn Track.fade_out(edit self, tick: Tick) {
-  if @opacity <= tick.max_fade { return @hide(tick.now) }
+  claim not (@opacity > 0.99) and if @is_visible() { (old self).is_visible() }
+
   @held_since = none
-  @opacity = min(@opacity - tick.max_fade, yielding_opacity)
+  @set_opacity(min(max(@opacity - tick.max_fade, 0.0), yielding_opacity), tick.now)
 }
 
 pub fn Track.hide(edit self, now: Duration) {
-  if @is_visible() { @hidden_at = now }
   @held_since = none
-  @opacity = 0.0
+  @set_opacity(0.0, now)
+}
+
+// Every change of opacity comes through here, so that no tag is hidden without its wait starting.
+fn Track.set_opacity(edit self, opacity: F64, now: Duration) {
+  was_visible = @is_visible()
+  @opacity = opacity
+  if was_visible and not @is_visible() { @hidden_at = now }
 }
