@@ -5,11 +5,11 @@
 pub module
 
 import vectors { vec2 }
-import ./layout/arrange { arrange }
+import ./layout/arrange { arrange, is_right, shares_space_rightly }
 import ./layout/geometry
 import ./layout/input
 import ./layout/orbit
-import ./layout/track { Track, Tick }
+import ./layout/track { Track, Tick, is_left_out }
 
 pub type Point = geometry.Point
 pub type Rect = geometry.Rect
@@ -120,21 +120,86 @@ pub fn State.new(options: Options = Options {}) -> State fails Problem {
 // tags slide to stay inside it where they can, but never fade because of it.
 pub fn State.next_frame(self, now: Duration, targets: [Target], view: Rect? = none) -> Frame
     fails Problem {
+  // Good input is never refused. proved.stet puts the other claims in a caller's terms.
+  claim succeeds
+    == (not (@time is some(previous) and now < previous)
+      and input.are_valid(targets)
+      and not (view is some(rect) and not (rect.left <= rect.right and rect.top <= rect.bottom)))
+
+  claim if succeeds {
+    result.state.time == some(now) and identical(result.state.options, @options)
+  }
+
+  claim if succeeds { shares_space_rightly(result.tags, targets) }
+  claim if succeeds {
+    every index, target in targets {
+      is_right(
+        result.tags[index],
+        target,
+        @track_of(target.id),
+        result.state.track_of(target.id),
+        Tick(@time, now, @options),
+        @options,
+      )
+    }
+  }
+
+  claim if succeeds {
+    every id: Int {
+      targets.any(target => target.id == id)
+        or is_left_out(@tracks.get(id), result.state.tracks.get(id), now, @options)
+    }
+  }
+
   if @time is some(previous) and now < previous { fail :time_went_back }
   input.check_targets(targets)
   if view is some(rect) { input.check_view(rect) }
 
-  var tracks = targets.map(target => @tracks.get(target.id) else Track(@options.preferred_side))
+  var tracks = targets.map(target => @track_of(target.id))
   tags = arrange(targets, edit tracks, Tick(@time, now, @options), view, @options)
   Frame { tags, state: @after_frame(now, targets, tracks) }
 }
 
+internal fn State.track_of(self, id: Int) -> Track {
+  @tracks.get(id) else Track(@options.preferred_side)
+}
+
 fn State.after_frame(self, now: Duration, targets: [Target], present: [Track]) -> State {
+  proved require present.size == targets.size and input.are_valid(targets)
+
+  claim result.time == some(now) and identical(result.options, @options)
+  claim every index, target in targets { identical(result.track_of(target.id), present[index]) }
+  claim every id: Int {
+    targets.any(target => target.id == id)
+      or is_left_out(@tracks.get(id), result.tracks.get(id), now, @options)
+  }
+
   var tracks = Map<Int, Track>()
-  for index, target in targets { tracks[target.id] = present[index] }
+  for index, target in targets {
+    invariant every done in 0..index {
+      identical(tracks.get(targets[done].id), some(present[done]))
+    }
+
+    invariant every id, _ in tracks { targets.any(other => other.id == id) }
+
+    tracks[target.id] = present[index]
+  }
 
   // A target that has gone is remembered until its waits are over, in case it comes straight back.
   for id, track in @tracks {
+    invariant every index, target in targets {
+      identical(tracks.get(target.id), some(present[index]))
+    }
+
+    invariant every other: Int {
+      targets.any(target => target.id == other)
+        or if _rest.has(other) {
+          not tracks.has(other)
+        } else {
+          is_left_out(@tracks.get(other), tracks.get(other), now, @options)
+        }
+    }
+
     if tracks.has(id) { continue }
     var absent = track
     absent.hide(now)

@@ -17,21 +17,9 @@ pub fn arrange(
 ) -> List<Tag> {
   proved require tracks.size == targets.size
 
-  claim result.size == targets.size and tracks.size == targets.size
+  claim tracks.size == targets.size and shares_space_rightly(result, targets)
   claim every index, tag in result {
     is_right(tag, targets[index], (old tracks)[index], tracks[index], tick, options)
-  }
-
-  claim every i, a in result {
-    every j, b in result { i == j or not clash(a, b) }
-  }
-
-  claim every index, tag in result {
-    if tag.status is :yielding_to(rival) {
-      0 <= rival < result.size
-        and result[rival].status is :showing
-        and targets[rival].priority >= targets[index].priority
-    }
   }
 
   for index, target in targets { tracks[index].slide(Orbit(target, options), tick) }
@@ -83,13 +71,27 @@ pub fn arrange(
     edit track = tracks[index]
     status = find_room(index, target, edit track, edit planner, edit taken, tick.now, options)
     if status is :showing { track.fade_in(tick) } else { track.fade_out(tick) }
-    tags[index] = tag_for(target, track, status)
+    tag = tag_for(target, track, status)
+    prove is_right(tag, target, (old tracks)[index], track, tick, options)
+    tags[index] = tag
   }
 
   tags.map(tag => tag else panic("every target has a turn"))
 }
 
-pub spec fn clash(a: Tag, b: Tag) -> Bool {
+// Says whether the tags that are showing keep apart, and the others yield to no lower priority.
+pub spec fn shares_space_rightly(tags: [Tag], targets: [Target]) -> Bool {
+  tags.size == targets.size and every index, tag in tags {
+    (every place, other in tags { place == index or not clash(tag, other) })
+      and if tag.status is :yielding_to(rival) {
+        0 <= rival < tags.size
+          and tags[rival].status is :showing
+          and targets[rival].priority >= targets[index].priority
+      }
+  }
+}
+
+spec fn clash(a: Tag, b: Tag) -> Bool {
   a.status is :showing and b.status is :showing and a.rect.overlaps(b.rect)
 }
 
@@ -108,6 +110,7 @@ pub spec fn is_right(
     and identical(tag.opacity, after.opacity)
     and is_paced(before, after, tick, options)
     and (tag.status is :showing or not (tag.opacity > 0.99))
+    and not (tag.status is :showing and before.opacity == 1.0 and tag.opacity < 1.0)
     and (tag.status is :unwanted) == not target.is_wanted
     and (tag.status is :waiting) == (target.is_wanted and before.is_waiting(tick.now, options))
 }

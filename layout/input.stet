@@ -16,9 +16,20 @@ pub fn check_options(options: Options) fails Problem {
   if not is_length(options.spacing) { fail :bad_option("spacing") }
 }
 
+pub spec fn are_valid(targets: [Target]) -> Bool {
+  every i, target in targets {
+    bad_field(target) is none and every j in 0..i { targets[j].id != target.id }
+  }
+}
+
 pub fn check_targets(targets: [Target]) fails Problem {
+  claim succeeds == are_valid(targets)
+
   var ids = Set<Int>()
-  for target in targets {
+  for at, target in targets {
+    invariant are_valid(targets[..at])
+    invariant every id: Int { ids.has(id) == targets[..at].any(seen => seen.id == id) }
+
     if bad_field(target) is some(field) { fail :bad_target(target.id, field) }
     if ids.has(target.id) { fail :duplicate_id(target.id) }
     ids.add(target.id)

@@ -65,6 +65,14 @@ pub spec fn is_paced(before: Track, after: Track, tick: Tick, options: Options) 
   }
 }
 
+// Says whether the tag of a target that was left out is hidden, and still has its wait to serve.
+pub spec fn is_left_out(before: Track?, after: Track?, now: Duration, options: Options) -> Bool {
+  earlier = before else return after is none
+  hidden_at = if earlier.is_visible() { some(now) } else { earlier.hidden_at }
+  later = after else return not (hidden_at is some(time) and now - time < options.min_hidden_time)
+  not later.is_visible() and later.hidden_at == hidden_at
+}
+
 pub spec fn is_within(distance: F64, from: Point, to: Point) -> Bool {
   identical(from, to) or (to - from).length() <= distance
 }
