@@ -74,9 +74,7 @@ pub fn RectIndex.overlapping(self, area: Rect) -> List<Int> {
     }
 
     if not group.bounds.overlaps(area) { continue }
-    spec earlier = found
     for at, item in group.items {
-      invariant every other in earlier { found.has(other) }
       invariant every other in group.items[..at] {
         if @rects.get(other) is some(some(rect)) and rect.overlaps(area) { found.has(other) }
       }
