@@ -5,7 +5,7 @@
 pub module
 
 import vectors { vec2 }
-import ./layout/arrange { arrange, is_right, shares_space_rightly }
+import ./layout/arrange { arrange, follows_rules, shares_space_rightly }
 import ./layout/geometry
 import ./layout/input
 import ./layout/orbit
@@ -133,7 +133,7 @@ pub fn State.next_frame(self, now: Duration, targets: [Target], view: Rect? = no
   claim if succeeds { shares_space_rightly(result.tags, targets) }
   claim if succeeds {
     every index, target in targets {
-      is_right(
+      follows_rules(
         result.tags[index],
         target,
         @track_of(target.id),

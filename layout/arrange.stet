@@ -19,7 +19,7 @@ pub fn arrange(
 
   claim tracks.size == targets.size and shares_space_rightly(result, targets)
   claim every index, tag in result {
-    is_right(tag, targets[index], (old tracks)[index], tracks[index], tick, options)
+    follows_rules(tag, targets[index], (old tracks)[index], tracks[index], tick, options)
   }
 
   for index, target in targets { tracks[index].slide(Orbit(target, options), tick) }
@@ -32,10 +32,12 @@ pub fn arrange(
   for turn, index in order {
     invariant tags.size == targets.size and tracks.size == targets.size
     invariant taken.rects.size == targets.size and planner.is_reserved.size == targets.size
+
+    // The tags that have had their turns follow the rules, and none of the rest outranks them.
     invariant every later in turn..order.size { tags[order[later]] is none }
     invariant every i, placed in tags {
       if placed is some(tag) {
-        is_right(tag, targets[i], (old tracks)[i], tracks[i], tick, options)
+        follows_rules(tag, targets[i], (old tracks)[i], tracks[i], tick, options)
           and every later in turn..order.size {
             targets[i].priority >= targets[order[later]].priority
           }
@@ -44,6 +46,7 @@ pub fn arrange(
       }
     }
 
+    // Space is held by just the tags that are showing.
     invariant every i, placed in tags {
       if placed is some(tag) and tag.status is :showing {
         identical(taken.rects[i], some(tag.rect))
@@ -70,10 +73,8 @@ pub fn arrange(
     target = targets[index]
     edit track = tracks[index]
     status = find_room(index, target, edit track, edit planner, edit taken, tick.now, options)
-    if status is :showing { track.fade_in(tick) } else { track.fade_out(tick) }
-    tag = tag_for(target, track, status)
-    prove is_right(tag, target, (old tracks)[index], track, tick, options)
-    tags[index] = tag
+    track.fade(status is :showing, tick)
+    tags[index] = tag_for(target, track, status)
   }
 
   tags.map(tag => tag else panic("every target has a turn"))
@@ -96,7 +97,7 @@ spec fn clash(a: Tag, b: Tag) -> Bool {
 }
 
 // Says whether a tag shows its track truly, and whether that has kept to the limits.
-pub spec fn is_right(
+pub spec fn follows_rules(
   tag: Tag,
   target: Target,
   before: Track,

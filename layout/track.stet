@@ -107,16 +107,26 @@ pub fn Track.steer(edit self, route: Route, orbit: Orbit, now: Duration) {
   @route = route
 }
 
-pub fn Track.fade_in(edit self, tick: Tick) {
-  @held_since = @held_since else tick.now
-  @set_opacity(min(@opacity + tick.max_fade, 1.0), tick.now)
-}
+// Fades the tag in if it holds space in this frame, and out if it doesn't.
+pub fn Track.fade(edit self, holds_space: Bool, tick: Tick) {
+  spec was_visible = (old self).is_visible()
 
-pub fn Track.fade_out(edit self, tick: Tick) {
-  claim not (@opacity > 0.99) and if @is_visible() { (old self).is_visible() }
+  claim identical(@offset, old @offset)
+  claim @hidden_at
+    == if was_visible and not @is_visible() { some(tick.now) } else { old @hidden_at }
+  claim if holds_space {
+    not (old @opacity == 1.0 and @opacity < 1.0)
+  } else {
+    not (@opacity > 0.99) and (was_visible or not @is_visible())
+  }
 
-  @held_since = none
-  @set_opacity(min(max(@opacity - tick.max_fade, 0.0), yielding_opacity), tick.now)
+  if holds_space {
+    @held_since = @held_since else tick.now
+    @set_opacity(min(@opacity + tick.max_fade, 1.0), tick.now)
+  } else {
+    @held_since = none
+    @set_opacity(min(max(@opacity - tick.max_fade, 0.0), yielding_opacity), tick.now)
+  }
 }
 
 pub fn Track.hide(edit self, now: Duration) {
