@@ -12,3 +12,14 @@
 4. When one of two tags must yield, the one with the lower priority does.
 5. A tag never swaps sides or fades more quickly than the limits allow.
 6. A tag that has room is shown.
+
+## Other rules
+- Among equal priorities, the tag that has held its space longest stays, and then the lowest id. The order of the list makes no difference.
+- In the very first frame, tags that have room are fully visible. After that, new tags fade in.
+- A tag that has never been visible has no wait.
+- A tag that can't get out of the way stays until there's just `fade_time` left before the collision.
+- A tag that's fading out comes back without a wait if it finds room before it has gone.
+- A tag stays on its new side until something moves it again. It doesn't drift back to the preferred side.
+- A lesser tag never makes a tag move or fade. But a tag that has to choose a side anyway spares lesser tags if it can, the more important first.
+- A tag would sooner stick out of the view than fade, and would sooner displace a lesser tag than stick out.
+- When a tag's size changes, its edges move at once and its center slides, so it may cover its own target for a moment.
