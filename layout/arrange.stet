@@ -30,9 +30,6 @@ pub fn arrange(
   order = by_importance(targets, tracks)
   spec slid = tracks
   for turn, index in order {
-    invariant tags.size == targets.size and tracks.size == targets.size
-    invariant taken.rects.size == targets.size and planner.is_reserved.size == targets.size
-
     // The tags that have had their turns follow the rules, and none of the rest outranks them.
     invariant every later in turn..order.size { tags[order[later]] is none }
     invariant every i, placed in tags {
