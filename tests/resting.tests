@@ -1,0 +1,101 @@
+// How tags near the edge of the view come to rest, when their targets stand still.
+
+import nametags { State, Options, Target, Tag, Rect, point }
+import ./helpers { step }
+
+const screen = Rect { left: 0.0, top: 0.0, right: 800.0, bottom: 450.0 }
+
+fn still(id: Int, x: F64, y: F64, width: F64, priority: Int = 0) -> Target {
+  Target { id, position: point(x, y), tag_size: point(width, 20.0), priority }
+}
+
+fn rect(left: F64, top: F64, right: F64, bottom: F64) -> Rect { Rect { left, top, right, bottom } }
+
+// One tag, as it is in one frame.
+data Shot { now: Duration, tag: Tag }
+
+// Plays frames 20 ms apart for 20 s, and returns each id's shots.
+fn film(
+  options: Options,
+  targets_at: fn(Duration) -> List<Target>,
+  view_at: fn(Duration) -> Rect?,
+) -> Map<Int, List<Shot>> {
+  var state = State(options), shots = Map<Int, List<Shot>>()
+  for frame in 0..=1000 {
+    now = 20ms * frame
+    for tag in step(edit state, now, targets_at(now), view_at(now)) {
+      shots.get_or_insert(tag.id, []).push(Shot { now, tag })
+    }
+  }
+
+  shots
+}
+
+// Expects a tag never to dim, and to keep its place and side from `time` on. Returns that place.
+fn resting_place(shots: [Shot], time: Duration) -> Rect {
+  last = shots[shots.size - 1].tag
+  for shot in shots {
+    expect shot.tag.opacity == 1.0
+    if shot.now >= time {
+      expect shot.tag.rect == last.rect and shot.tag.side == last.side
+    }
+  }
+
+  last.rect
+}
+
+test "a tag whose ways into view are blocked rests, and sticks out" {
+  targets = [still(1, 150.0, 20.0, 100.0, priority: 1), still(2, 120.0, 10.0, 180.0)]
+  shots = film(Options {}, _ => targets, _ => screen)
+  expect resting_place(shots[1], 0s) == rect(160.0, 10.0, 260.0, 30.0)
+  expect not screen.contains(resting_place(shots[2], 5s))
+}
+
+test "a slow tag rests though its way is only blocked beyond the look-ahead" {
+  targets = [still(1, 170.0, 50.0, 100.0, priority: 1), still(2, 110.0, 20.0, 140.0)]
+  shots = film(Options { max_speed: 120.0 }, _ => targets, _ => screen)
+  expect resting_place(shots[1], 0s) == rect(120.0, 20.0, 220.0, 40.0)
+  expect not screen.contains(resting_place(shots[2], 5s))
+}
+
+const close_pair = [still(1, 120.0, 50.0, 80.0, priority: 1), still(2, 110.0, 20.0, 80.0)]
+
+test "with a short look-ahead or none, a tag doesn't fade by trying to get into view" {
+  shots = film(Options { look_ahead: each(300ms, 0s) }, _ => close_pair, _ => screen)
+  expect resting_place(shots[1], 0s) == rect(80.0, 20.0, 160.0, 40.0)
+  expect not screen.contains(resting_place(shots[2], 5s))
+}
+
+test "without a view, those tags never move" {
+  shots = film(Options { look_ahead: 300ms }, _ => close_pair, _ => none)
+  expect resting_place(shots[1], 0s) == rect(80.0, 20.0, 160.0, 40.0)
+  expect resting_place(shots[2], 0s) == rect(70.0, -10.0, 150.0, 10.0)
+}
+
+// The first frame has no view, so that tags appear on the preferred side.
+fn screen_after_start(now: Duration) -> Rect? {
+  if now == 0s { none } else { screen }
+}
+
+test "a tag takes a clear way into view, even if the slide is long" {
+  shots = film(Options { max_speed: 60.0 }, _ => [still(1, 400.0, 10.0, 200.0)], screen_after_start)
+  expect shots[1][0].tag.rect == rect(300.0, -20.0, 500.0, 0.0)
+  expect screen.contains(resting_place(shots[1], 10s))
+}
+
+test "a tag takes a way into view that only clears later" {
+  targets = [still(1, 150.0, 20.0, 100.0, priority: 1), still(2, 120.0, 10.0, 180.0)]
+  shots = film(Options {}, now => targets.filter(one => one.id == 2 or now < 10s), _ => screen)
+  expect resting_place(shots[1], 0s) == rect(160.0, 10.0, 260.0, 30.0)
+  expect screen.contains(resting_place(shots[2], 15s))
+}
+
+test "a more important tag displaces a lesser one to get into view" {
+  // The lesser tag covers every side of the other's target that's in view.
+  lesser = Target { ..still(2, 400.0, 115.0, 400.0), tag_size: point(400.0, 100.0) }
+  targets = [still(1, 400.0, 10.0, 80.0, priority: 1), lesser]
+  shots = film(Options {}, _ => targets, screen_after_start)
+  expect shots[2][0].tag.rect == rect(200.0, 5.0, 600.0, 105.0) and shots[2][0].tag.opacity == 1.0
+  expect screen.contains(resting_place(shots[1], 5s))
+  expect shots[2][1000].tag.side != :above
+}
