@@ -216,6 +216,102 @@ test "once the targets stop, the tags settle, and only those with no room are hi
   }
 }
 
+const window = Rect { left: -150.0, top: -60.0, right: 150.0, bottom: 60.0 }
+
+fn is_in_window(rect: Rect) -> Bool {
+  min(rect.left - window.left, window.right - rect.right) >= 0.0
+    and min(rect.top - window.top, window.bottom - rect.bottom) >= 0.0
+}
+
+// Any options under which a slide ends while a test can watch.
+fn brisk_options(edit rng: random.Rng) -> Options {
+  Options { ..random_options(edit rng), max_speed: pick(edit rng, [40.0, 60.0, 180.0, 1e15]) }
+}
+
+fn still_target(edit rng: random.Rng, id: Int) -> Target {
+  Target {
+    ..random_target(edit rng, id),
+    position: point((rng.float() - 0.5) * 300.0, (rng.float() - 0.5) * 120.0),
+    velocity: point(0.0, 0.0),
+  }
+}
+
+// Plays frames that are all alike, until the tags have kept still for longer than any wait. Returns
+// each frame's tags.
+fn play_until_rest(edit state: State, targets: [Target]) -> List<List<Tag>> {
+  start = state.time else 0s
+  var frames = List<List<Tag>>(), changed_at = start, now = start
+  while now - changed_at <= 1.5s {
+    now += 100ms
+    expect now - start < 60s
+    tags = step(edit state, now, targets, window)
+    if frames.last() != some(tags) { changed_at = now }
+    frames.push(tags)
+  }
+
+  expect frames.last() == some(step(edit state, now + 1h, targets, window))
+  frames
+}
+
+fn rect_on(side: Side, target: Target, options: Options) -> Rect {
+  (width, height) = (target.tag_size.x, target.tag_size.y)
+  x = target.position.x + side.x * (width / 2.0 + target.radius + options.gap)
+  y = target.position.y + side.y * (height / 2.0 + target.radius + options.gap)
+  Rect {
+    left: x - width / 2.0,
+    top: y - height / 2.0,
+    right: x + width / 2.0,
+    bottom: y + height / 2.0,
+  }
+}
+
+// Says whether a tag could slide from its side into the window, and overlap no wall on the way.
+fn has_way_in(from: Side, target: Target, walls: [Tag], options: Options) -> Bool {
+  for turn in [1, -1] {
+    var here = rect_on(from, target, options)
+    for steps in 0..=4 {
+      there = rect_on(Side.all[(Int(from) + turn * steps).floor_mod(8)], target, options)
+      swept = Rect {
+        left: min(here.left, there.left),
+        top: min(here.top, there.top),
+        right: max(here.right, there.right),
+        bottom: max(here.bottom, there.bottom),
+      }
+
+      if walls.any(wall => overlap(wall.rect, swept)) { break }
+      if is_in_window(there) { return true }
+      here = there
+    }
+  }
+
+  false
+}
+
+test "among tags that keep still, one gets into view if it can, and never fades" (seed: u32) {
+  var rng = random.new(seed)
+  for _ in 0..20 { play_way_in(edit rng) }
+}
+
+fn play_way_in(edit rng: random.Rng) {
+  options = brisk_options(edit rng)
+  var state = State(options), targets = List.filled_by(9, id => still_target(edit rng, id))
+  targets[0].priority = -1
+
+  // The first frame has no view. The tags that are in the window then have no reason to move.
+  first = step(edit state, 0s, targets)
+  if first[0].opacity == 0.0 { return }
+  walls = first[1..].filter(tag => tag.opacity == 1.0 and is_in_window(tag.rect))
+  frames = play_until_rest(edit state, targets[..1] + walls.map(wall => targets[wall.id]))
+
+  for tags in frames { expect tags[0].opacity == 1.0 and tags[1..] == walls }
+  last = frames[frames.size - 1][0]
+  if has_way_in(first[0].side, targets[0], walls, options) {
+    expect is_in_window(last.rect)
+  } else {
+    expect frames.all(tags => tags[0] == first[0])
+  }
+}
+
 test "the largest and smallest numbers that are allowed give finite answers" (seed: u32) {
   var rng = random.new(seed)
   lengths = [0.0, 5e-324, 1e-160, 1.0, 1e15]
