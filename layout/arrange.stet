@@ -157,14 +157,14 @@ fn find_room(
 
   (plan, foreseen) = planner.plan(target, track, now)
   if foreseen is some(rival) { return :yielding_to(rival) }
-  track.steer(plan.route, Orbit(target, options), now)
+  track.steer(plan.way.route, Orbit(target, options), now)
 
   // The planner's sums are rounded, so the rectangles that will be drawn have the last word.
   rect = rect_for(target, track)
   if taken.overlapping(rect).first() is some(rival) { return :yielding_to(rival) }
 
   taken.put(index, rect)
-  planner.reserve(index, plan.course)
+  planner.reserve(index, plan)
   :showing
 }
 

@@ -29,8 +29,17 @@ pub fn Course.new(size: Point, take legs: List<Leg>) -> Course {
 // Returns the course of a tag that slides along a route from `start` while its target flies
 // straight.
 pub fn Course.along(route: Route, start: Point, target: Target, options: Options) -> Course {
+  Course.until(horizon_of(options), route, start, target, options)
+}
+
+pub fn Course.until(
+  horizon: F64,
+  route: Route,
+  start: Point,
+  target: Target,
+  options: Options,
+) -> Course {
   orbit = Orbit(target, options)
-  horizon = horizon_of(options)
   var legs = List<Leg>(), offset = start, time = 0.0, remaining: Route? = route
   while remaining is some(rest) and options.max_speed > 0.0 {
     corner = orbit.offset(rest.next)

@@ -2,13 +2,20 @@
 //
 // A lesser tag can't make a tag move or fade. But one that has to choose a side anyway takes the
 // one that does the least harm to lesser tags.
+//
+// The look-ahead says when to dodge. It can't say whether a slide leads into view, since a slide
+// may last longer, so that's judged on the whole way.
 
 import ../nametags { Options, Target }
 import ./course { Course, horizon_of }
-import ./geometry { Point, Rect }
+import ./geometry { Rect }
 import ./orbit { Orbit, Route, Side }
 import ./rect_index { RectIndex }
 import ./track { Track }
+import ./way { Way }
+
+// A way that's blocked counts as further from view than any that only sticks out.
+const blocked_cost = 3
 
 pub type Planner {
   options: Options,
@@ -18,12 +25,17 @@ pub type Planner {
   courses: List<Course?>,
   // True for a tag that has had its turn and holds space. Any other course is a lesser tag's.
   pub readonly is_reserved: List<Bool>,
+  // The whole ways of the tags that are reserved.
+  ways: List<Way?>,
   nearby: RectIndex,
+  // The fastest target's speed, and the most that a slide can move any tag along either axis.
+  top_speed: F64,
+  widest_orbit: F64,
 }
 
 // One thing that a tag could do, and what would come of it.
 pub data Plan {
-  route: Route,
+  way: Way,
   course: Course,
   // The first more important tag that it would run into.
   contact: Contact?,
@@ -43,7 +55,11 @@ pub fn Planner.new(
   claim result.is_reserved.size == targets.size and not result.is_reserved.has(true)
 
   var nearby = empty, courses: List<Course?> = List.filled(targets.size, none)
+  var top_speed = 0.0, widest_orbit = 0.0
   for index, track in tracks {
+    span = Orbit(targets[index], options).bounding_size(track.offset)
+    widest_orbit = max(widest_orbit, max(span.x, span.y))
+    top_speed = max(top_speed, targets[index].velocity.length())
     if not track.has_place() { continue }
     course = Course.along(track.route, track.offset, targets[index], options)
     nearby.put(index, course.bounds)
@@ -57,7 +73,10 @@ pub fn Planner.new(
     priorities,
     courses,
     is_reserved: List.filled(targets.size, false),
+    ways: List.filled(targets.size, none),
     nearby,
+    top_speed,
+    widest_orbit,
   }
 }
 
@@ -65,9 +84,10 @@ pub fn Planner.new(
 pub fn Planner.release(edit self, index: Int) { @courses[index] = none }
 
 // Records that a tag holds space, which every tag that's planned later has to avoid.
-pub fn Planner.reserve(edit self, index: Int, take course: Course) {
-  @nearby.put(index, course.bounds)
-  @courses[index] = course
+pub fn Planner.reserve(edit self, index: Int, take plan: Plan) {
+  @nearby.put(index, plan.course.bounds)
+  @ways[index] = plan.way
+  @courses[index] = take plan.course
   @is_reserved[index] = true
 }
 
@@ -75,9 +95,11 @@ pub fn Planner.reserve(edit self, index: Int, take course: Course) {
 pub fn Planner.plan(self, target: Target, track: Track, now: Duration) -> (Plan, Int?) {
   claim if result.1 is some(rival) { @is_reserved.get(rival) == some(true) }
 
-  neighbors = @nearby.overlapping(@range_of(target, track.offset))
+  way = Way { target, start: track.offset, route: track.route }
+  neighbors =
+    @nearby.overlapping(way.range(horizon_of(@options), @options).grown_by(@options.spacing))
   plan = if track.is_visible() {
-    @plan_slide(target, track, neighbors, now)
+    @plan_slide(way, track, neighbors, now)
   } else {
     @plan_appearance(target, neighbors)
   }
@@ -91,24 +113,19 @@ spec fn Planner.has_reserved_rival(self, plan: Plan) -> Bool {
 }
 
 // A visible tag keeps to its route until it sees a collision or the edge of the view coming.
-fn Planner.plan_slide(self, target: Target, track: Track, neighbors: [Int], now: Duration) -> Plan {
+fn Planner.plan_slide(self, way: Way, track: Track, neighbors: [Int], now: Duration) -> Plan {
   claim @has_reserved_rival(result)
 
   // It takes more room to gain a place than to keep one, so that tags don't flicker.
   margin = if track.has_place() { 0.0 } else { @options.spacing }
-  current = @try_route(target, track.offset, track.route, neighbors, margin)
-  is_content = not @foresees_contact(current) and @clipping(target, current.route) == 0
+  current = @try_way(way, neighbors, margin)
+  is_content = not @foresees_contact(current) and @clipping(way) == 0
   if is_content or not track.may_swap(now, @options) { return current }
 
-  orbit = Orbit(target, @options)
-  var others = track.route.alternatives()
-    .map(route => @try_route(target, track.offset, route, neighbors, margin))
-
-  others.retain(other => @is_worth_swapping(target, track, current, other))
-  best = others.find_min_by(other => {
-    (@drawbacks(target, other, neighbors), orbit.length_of(track.offset, other.route))
-  })
-
+  var others =
+    way.route.alternatives().map(route => @try_way(Way { ..way, route }, neighbors, margin))
+  others.retain(other => @is_worth_swapping(track, current, other))
+  best = others.find_min_by(other => (@drawbacks(other, neighbors), other.way.length(@options)))
   others.swap_remove(best else return current)
 }
 
@@ -118,11 +135,12 @@ fn Planner.plan_appearance(self, target: Target, neighbors: [Int]) -> Plan {
 
   orbit = Orbit(target, @options)
   var plans = Side.all.map(side => {
-    @try_route(target, orbit.offset(side), Route.resting_at(side), neighbors, @options.spacing)
+    way = Way { target, start: orbit.offset(side), route: Route.resting_at(side) }
+    @try_way(way, neighbors, @options.spacing)
   })
 
   best = plans.find_min_by(plan => {
-    (@drawbacks(target, plan, neighbors), plan.route.goal.steps_from(@options.preferred_side))
+    (@drawbacks(plan, neighbors), plan.way.route.goal.steps_from(@options.preferred_side))
   })
 
   plans.swap_remove(best else panic("there's a plan for each side"))
@@ -131,12 +149,7 @@ fn Planner.plan_appearance(self, target: Target, neighbors: [Int]) -> Plan {
 // Returns a key that sorts better plans first. What matters most is to avoid more important tags
 // for the look-ahead, then to stay in view, then to spare lesser ones, by priority and then by
 // number, and then to stay clear for longer still.
-fn Planner.drawbacks(
-  self,
-  target: Target,
-  plan: Plan,
-  neighbors: [Int],
-) -> (Bool, Int, Int, Int, F64) {
+fn Planner.drawbacks(self, plan: Plan, neighbors: [Int]) -> (Bool, Int, Int, Int, F64) {
   if @foresees_contact(plan) { return (true, 0, 0, 0, -plan.clear_time()) }
 
   var top_priority = Int.min_value(), troubled = 0
@@ -146,14 +159,39 @@ fn Planner.drawbacks(
     troubled += 1
   }
 
-  (false, @clipping(target, plan.route), top_priority, troubled, -plan.clear_time())
+  (false, @view_cost(plan.way), top_priority, troubled, -plan.clear_time())
 }
 
-// Counts the times, of now and the end of the look-ahead, when a tag at the end of this route would
+// Says how badly a way does at keeping its tag in view. At 0 it's clear, and ends inside.
+fn Planner.view_cost(self, way: Way) -> Int {
+  if @is_blocked(way) { blocked_cost } else { @clipping(way) }
+}
+
+// Says whether a more important tag is anywhere in the way.
+fn Planner.is_blocked(self, way: Way) -> Bool {
+  if not @minds_whole_way(way) { return false }
+
+  // The index only has each tag's next moments, so the search allows for how far one can stray.
+  horizon = way.time_needed(@options)
+  area = way.range(horizon, @options).grown_by(@top_speed * horizon + @widest_orbit)
+  @nearby.overlapping(area).any(rival => {
+    @ways[rival] is some(theirs) and way.first_contact(theirs, horizon, @options) is not none
+  })
+}
+
+// A tag minds its whole way where the view favors some of its sides over others.
+fn Planner.minds_whole_way(self, way: Way) -> Bool {
+  if @view is none { return false }
+  clipping = @clipping(way)
+  Side.all.any(side => @clipping(Way { ..way, route: Route.resting_at(side) }) != clipping)
+}
+
+// Counts the times, of now and the end of the look-ahead, when a tag at the end of this way would
 // stick out of the view.
-fn Planner.clipping(self, target: Target, route: Route) -> Int {
+fn Planner.clipping(self, way: Way) -> Int {
   view = @view else return 0
-  center = target.position + Orbit(target, @options).offset(route.goal)
+  target = way.target
+  center = target.position + Orbit(target, @options).offset(way.route.goal)
   [0.0, @options.look_ahead.float_seconds()].count(time => {
     not view.contains(Rect.around(center + target.velocity.scale(time), target.tag_size))
   })
@@ -176,16 +214,10 @@ fn Planner.foresees_contact(self, plan: Plan) -> Bool {
   plan.clear_time() <= @options.look_ahead.float_seconds()
 }
 
-fn Planner.is_worth_swapping(
-  self,
-  target: Target,
-  track: Track,
-  current: Plan,
-  other: Plan,
-) -> Bool {
+fn Planner.is_worth_swapping(self, track: Track, current: Plan, other: Plan) -> Bool {
   if not @foresees_contact(current) {
-    is_more_in_view = @clipping(target, other.route) < @clipping(target, current.route)
-    return is_more_in_view and not @foresees_contact(other)
+    is_more_in_view = @clipping(other.way) < @clipping(current.way)
+    return is_more_in_view and not @foresees_contact(other) and not @is_blocked(other.way)
   }
 
   // A swap that only puts a collision off a little would be a twitch, and would use up the swap
@@ -194,24 +226,10 @@ fn Planner.is_worth_swapping(
   gain > @options.min_swap_time.float_seconds() and not @must_yield(track, other)
 }
 
-// Returns all the space that a tag could want before the horizon, whichever route it takes.
-fn Planner.range_of(self, target: Target, offset: Point) -> Rect {
-  later = target.position + target.velocity.scale(horizon_of(@options))
-  size = Orbit(target, @options).bounding_size(offset) + target.tag_size
-  Rect.around(target.position, size).union(Rect.around(later, size)).grown_by(@options.spacing)
-}
-
-fn Planner.try_route(
-  self,
-  target: Target,
-  offset: Point,
-  route: Route,
-  neighbors: [Int],
-  margin: F64,
-) -> Plan {
+fn Planner.try_way(self, way: Way, neighbors: [Int], margin: F64) -> Plan {
   claim @has_reserved_rival(result)
 
-  course = Course.along(route, offset, target, @options)
+  course = Course.along(way.route, way.start, way.target, @options)
   var contact: Contact? = none
   for rival in neighbors {
     if not @is_reserved[rival] { continue }
@@ -221,5 +239,5 @@ fn Planner.try_route(
     contact = Contact { time, rival }
   }
 
-  Plan { route, course, contact }
+  Plan { way, course, contact }
 }

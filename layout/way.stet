@@ -1,0 +1,42 @@
+// The whole of a tag's slide, which may last far longer than the look-ahead. Times here are in
+// seconds from now.
+
+import ../nametags { Options, Target }
+import ./course { Course }
+import ./geometry { Point, Rect }
+import ./orbit { Orbit, Route }
+
+const for_ever = F64.max_value()
+
+pub data Way { target: Target, start: Point, route: Route }
+
+pub fn Way.length(self, options: Options) -> F64 {
+  Orbit(@target, options).length_of(@start, @route)
+}
+
+// Returns how long the way has to be clear for: until the tag arrives, and a look-ahead after.
+pub fn Way.time_needed(self, options: Options) -> F64 {
+  slide_time = if options.max_speed > 0.0 { @length(options) / options.max_speed } else { 0.0 }
+  min(slide_time + options.look_ahead.float_seconds(), for_ever)
+}
+
+// Returns all the space that the tag could cover before the horizon, on this route or any other.
+pub fn Way.range(self, horizon: F64, options: Options) -> Rect {
+  later = @target.position + @target.velocity.scale(horizon)
+  size = Orbit(@target, options).bounding_size(@start) + @target.tag_size
+  Rect.around(@target.position, size).union(Rect.around(later, size))
+}
+
+// Returns when the two tags first overlap, if they do before the horizon. Where both targets stand
+// still, there's no horizon, since all that's to come is known.
+pub fn Way.first_contact(self, other: Way, horizon: F64, options: Options) -> F64? {
+  if not @range(horizon, options).overlaps(other.range(horizon, options)) { return none }
+  until = if @is_still() and other.is_still() { for_ever } else { horizon }
+  @course(until, options).first_contact(other.course(until, options), 0.0)
+}
+
+fn Way.is_still(self) -> Bool { @target.velocity == Point.zero() }
+
+fn Way.course(self, horizon: F64, options: Options) -> Course {
+  Course.until(horizon, @route, @start, @target, options)
+}
