@@ -99,3 +99,42 @@ test "a more important tag displaces a lesser one to get into view" {
   expect screen.contains(resting_place(shots[1], 5s))
   expect shots[2][1000].tag.side != :above
 }
+
+test "a tag doesn't fade if its way into view closes after it has set off" {
+  // At 100 ms it's too soon to swap sides again, and at 500 ms it isn't.
+  closing_time = each(100ms, 500ms)
+  options = Options { look_ahead: each(0s, 50ms), max_speed: 60.0 }
+  runner = still(1, 50.0, 200.0, 200.0)
+
+  // The wall's tag lands just ahead of the runner's, since the view has no room for it lower down.
+  wall = still(2, 180.0 + 60.0 * closing_time.float_seconds(), 200.0, 40.0, priority: 1)
+  view = rect(0.0, 170.0, 800.0, 190.0)
+  shots = film(
+    options,
+    now => if now < closing_time { [runner] } else { [runner, wall] },
+    now => if now == 0s { none } else { view },
+  )
+
+  expect shots[1][3].tag.side == :above_right
+  expect not view.contains(resting_place(shots[1], 10s))
+}
+
+test "a tag that's shut in between two sides waits there, and goes on once it can" {
+  // A narrow view sets the tag sliding from above its target. Then a wall lands on each end.
+  runner = still(1, 400.0, 200.0, 200.0)
+  walls = [still(2, 290.0, 200.0, 40.0, priority: 1), still(3, 620.0, 200.0, 40.0, priority: 1)]
+  shots = film(
+    Options { max_speed: 30.0 },
+    now => if 1.8s <= now < 15s { [runner] + walls[..] } else { [runner] },
+    now => if now == 0s {
+      none
+    } else if now < 1.8s {
+      Rect { ..screen, left: 390.0 }
+    } else {
+      screen
+    },
+  )
+
+  expect 310.0 < resting_place(shots[1].filter(shot => shot.now < 15s), 5s).left < 400.0
+  expect resting_place(shots[1], 18s) == rect(410.0, 170.0, 610.0, 190.0)
+}
