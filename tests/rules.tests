@@ -312,6 +312,76 @@ fn play_way_in(edit rng: random.Rng) {
   }
 }
 
+test "with a view, tags come to rest wherever a stop finds them" (seed: u32) {
+  var rng = random.new(seed)
+  for _ in 0..5 { play_stop(edit rng) }
+}
+
+fn play_stop(edit rng: random.Rng) {
+  options = brisk_options(edit rng)
+  var state = State(options), targets = List.filled_by(16, id => random_target(edit rng, id))
+  for frame in 0..10 {
+    for edit target in targets { disturb(edit rng, edit target, 100ms) }
+    _ = step(edit state, 100ms * frame, targets, window)
+  }
+
+  for edit target in targets { target.velocity = point(0.0, 0.0) }
+  tags = play_until_rest(edit state, targets).pop() else panic("there were frames")
+
+  // No tag that rests on a side is left outside with a way in.
+  for index, tag in tags {
+    target = targets[index]
+    place = rect_on(tag.side, target, options)
+    is_on_side = point(tag.rect.left - place.left, tag.rect.top - place.top).length() < 1e-9
+    if tag.opacity == 0.0 or is_in_window(tag.rect) or not is_on_side { continue }
+    walls = tags.filter(other => {
+      other.id != tag.id and other.opacity == 1.0 and targets[other.id].priority >= target.priority
+    })
+
+    expect not has_way_in(tag.side, target, walls, options)
+  }
+}
+
+test "among still targets, a tag never fades by sliding into tags that keep still" (seed: u32) {
+  var rng = random.new(seed)
+  for _ in 0..5 { play_arrivals(edit rng) }
+}
+
+fn play_arrivals(edit rng: random.Rng) {
+  // The first frame has no view, so that tags set off together. The rest arrive while they slide.
+  var state = State(brisk_options(edit rng))
+  targets = List.filled_by(16, id => still_target(edit rng, id))
+  frames = List.filled_by(40, frame => {
+    step(
+      edit state,
+      50ms * frame,
+      targets.first_items(6 + frame),
+      if frame > 0 { window } else { none },
+    )
+  })
+
+  for frame in 1..frames.size - 1 {
+    (before, tags, after) = (frames[frame - 1], frames[frame], frames[frame + 1])
+    for id, earlier in before {
+      if earlier.opacity < 1.0 or tags[id].opacity == 1.0 { continue }
+
+      // A tag that's as important has come down on it, or is on the move.
+      expect tags.any(other => {
+        is_moving = other.rect != after[other.id].rect
+          or (before.get(other.id) is some(last) and last.rect != other.rect)
+
+        other.id != id
+          and other.status == :showing
+          and targets[other.id].priority >= targets[id].priority
+          and (is_moving
+            or (not had_place(before, other.id) and overlap(other.rect, tags[id].rect)))
+      })
+    }
+  }
+}
+
+fn had_place(tags: [Tag], id: Int) -> Bool { tags.get(id) is some(tag) and tag.status == :showing }
+
 test "the largest and smallest numbers that are allowed give finite answers" (seed: u32) {
   var rng = random.new(seed)
   lengths = [0.0, 5e-324, 1e-160, 1.0, 1e15]
