@@ -41,7 +41,7 @@ pub fn Course.until(
 ) -> Course {
   orbit = Orbit(target, options)
   var legs = List<Leg>(), offset = start, time = 0.0, remaining: Route? = route
-  while remaining is some(rest) and options.max_speed > 0.0 {
+  while remaining is some(rest) and not route.is_paused and options.max_speed > 0.0 {
     corner = orbit.offset(rest.next)
     length = (corner - offset).length()
     if length > 0.0 {

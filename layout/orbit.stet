@@ -36,6 +36,11 @@ pub fn Orbit.bounding_size(self, offset: Point) -> Point {
   vec2(max(@half_size.x, offset.x.abs()), max(@half_size.y, offset.y.abs())).scale(2.0)
 }
 
+// Says whether a tag at this offset is too close to its target, as it can be after it has grown.
+pub fn Orbit.encloses(self, offset: Point) -> Bool {
+  offset.x.abs() < @half_size.x and offset.y.abs() < @half_size.y
+}
+
 // Returns the offset from the target to the center of a tag on that side.
 pub fn Orbit.offset(self, side: Side) -> Point {
   vec2(side.x * @half_size.x, side.y * @half_size.y)
@@ -50,8 +55,9 @@ fn turned(side: Side, turn: Turn, steps: Int = 1) -> Side {
   Side.all[(Int(side) + turn.step * steps).floor_mod(Side.all.size)]
 }
 
-// A way around the orbit: straight to `next`, and then from side to side until `goal`.
-pub data Route { next: Side, goal: Side, turn: Turn }
+// A way around the orbit: straight to `next`, and then from side to side until `goal`. A tag
+// whose route is paused stays where it is.
+pub data Route { next: Side, goal: Side, turn: Turn, is_paused: Bool = false }
 
 pub fn Route.resting_at(side: Side) -> Route { Route { next: side, goal: side, turn: :clockwise } }
 
@@ -78,6 +84,7 @@ pub fn Route.alternatives(self) -> List<Route> {
 // Returns where a tag at `start` gets to in `distance`, and what's left of its route. A tag whose
 // size has changed starts off the orbit, and rejoins it at the next side.
 pub fn Orbit.slide(self, start: Point, route: Route, distance: F64) -> (Point, Route) {
+  if route.is_paused { return (start, route) }
   var offset = start, rest = route, left = distance
   loop {
     corner = @offset(rest.next)

@@ -95,7 +95,7 @@ pub fn Planner.reserve(edit self, index: Int, take plan: Plan) {
 pub fn Planner.plan(self, target: Target, track: Track, now: Duration) -> (Plan, Int?) {
   claim if result.1 is some(rival) { @is_reserved.get(rival) == some(true) }
 
-  way = Way { target, start: track.offset, route: track.route }
+  way = Way { target, start: track.offset, route: Route { ..track.route, is_paused: false } }
   neighbors =
     @nearby.overlapping(way.range(horizon_of(@options), @options).grown_by(@options.spacing))
   plan = if track.is_visible() {
@@ -112,21 +112,55 @@ spec fn Planner.has_reserved_rival(self, plan: Plan) -> Bool {
   if plan.contact is some(contact) { @is_reserved.get(contact.rival) == some(true) } else { true }
 }
 
-// A visible tag keeps to its route until it sees a collision or the edge of the view coming.
+// A visible tag keeps to its route until it sees a collision or the edge of the view coming, or
+// finds that its slide is blocked.
 fn Planner.plan_slide(self, way: Way, track: Track, neighbors: [Int], now: Duration) -> Plan {
   claim @has_reserved_rival(result)
 
   // It takes more room to gain a place than to keep one, so that tags don't flicker.
   margin = if track.has_place() { 0.0 } else { @options.spacing }
   current = @try_way(way, neighbors, margin)
-  is_content = not @foresees_contact(current) and @clipping(way) == 0
-  if is_content or not track.may_swap(now, @options) { return current }
+  cost = if way.length(@options) > 0.0 { @view_cost(way) } else { @clipping(way) }
+  if cost == 0 and not @foresees_contact(current) { return current }
 
+  swap = if track.may_swap(now, @options) {
+    @best_swap(track, current, cost, neighbors, margin)
+  } else {
+    none
+  }
+
+  if not @is_better_paused(swap?.way else way) { return swap else current }
+
+  // A tag that's too close to its own target can't wait there.
+  if Orbit(way.target, @options).encloses(way.start) { return current }
+  @try_way(way.paused(), neighbors, margin)
+}
+
+// Returns the best change of route, if any is worth making. `cost` is the current one's view cost.
+fn Planner.best_swap(
+  self,
+  track: Track,
+  current: Plan,
+  cost: Int,
+  neighbors: [Int],
+  margin: F64,
+) -> Plan? {
+  claim if result is some(plan) { @has_reserved_rival(plan) }
+
+  way = current.way
   var others =
     way.route.alternatives().map(route => @try_way(Way { ..way, route }, neighbors, margin))
-  others.retain(other => @is_worth_swapping(track, current, other))
+  others.retain(other => @is_worth_swapping(track, current, cost, other))
   best = others.find_min_by(other => (@drawbacks(other, neighbors), other.way.length(@options)))
-  others.swap_remove(best else return current)
+  others.swap_remove(try best)
+}
+
+// Says whether a tag would stay clear for longer if it didn't slide this way, but kept its offset.
+fn Planner.is_better_paused(self, way: Way) -> Bool {
+  if way.length(@options) == 0.0 { return false }
+  horizon = way.time_needed(@options)
+  time = @blocked_at(way, horizon) else return false
+  time < (@blocked_at(way.paused(), horizon) else F64.infinity())
 }
 
 // A hidden tag can appear on any side.
@@ -164,24 +198,29 @@ fn Planner.drawbacks(self, plan: Plan, neighbors: [Int]) -> (Bool, Int, Int, Int
 
 // Says how badly a way does at keeping its tag in view. At 0 it's clear, and ends inside.
 fn Planner.view_cost(self, way: Way) -> Int {
-  if @is_blocked(way) { blocked_cost } else { @clipping(way) }
+  if @blocked_at(way, way.time_needed(@options)) is not none {
+    blocked_cost
+  } else {
+    @clipping(way)
+  }
 }
 
-// Says whether a more important tag is anywhere in the way.
-fn Planner.is_blocked(self, way: Way) -> Bool {
-  if not @minds_whole_way(way) { return false }
+// Returns when a tag that minds its whole way would first run into a more important one.
+fn Planner.blocked_at(self, way: Way, horizon: F64) -> F64? {
+  if not @minds_whole_way(way) { return none }
 
   // The index only has each tag's next moments, so the search allows for how far one can stray.
-  horizon = way.time_needed(@options)
   area = way.range(horizon, @options).grown_by(@top_speed * horizon + @widest_orbit)
-  @nearby.overlapping(area).any(rival => {
-    @ways[rival] is some(theirs) and way.first_contact(theirs, horizon, @options) is not none
-  })
+  @nearby.overlapping(area)
+    .filter_map(rival => way.first_contact(try @ways[rival], horizon, @options))
+    .min()
 }
 
-// A tag minds its whole way where the view favors some of its sides over others.
+// A tag minds its whole way where the view favors some of its sides over others. So does every
+// tag once nothing moves, or it could swing between two that are out of its sight.
 fn Planner.minds_whole_way(self, way: Way) -> Bool {
   if @view is none { return false }
+  if @top_speed == 0.0 { return true }
   clipping = @clipping(way)
   Side.all.any(side => @clipping(Way { ..way, route: Route.resting_at(side) }) != clipping)
 }
@@ -214,10 +253,11 @@ fn Planner.foresees_contact(self, plan: Plan) -> Bool {
   plan.clear_time() <= @options.look_ahead.float_seconds()
 }
 
-fn Planner.is_worth_swapping(self, track: Track, current: Plan, other: Plan) -> Bool {
+fn Planner.is_worth_swapping(self, track: Track, current: Plan, cost: Int, other: Plan) -> Bool {
   if not @foresees_contact(current) {
-    is_more_in_view = @clipping(other.way) < @clipping(current.way)
-    return is_more_in_view and not @foresees_contact(other) and not @is_blocked(other.way)
+    // The view cost is slow to find, and is never less than the clipping.
+    is_promising = @clipping(other.way) < cost and not @foresees_contact(other)
+    return is_promising and @view_cost(other.way) < cost
   }
 
   // A swap that only puts a collision off a little would be a twitch, and would use up the swap

@@ -10,6 +10,8 @@ const for_ever = F64.max_value()
 
 pub data Way { target: Target, start: Point, route: Route }
 
+pub fn Way.paused(self) -> Way { Way { ..self, route: Route { ..@route, is_paused: true } } }
+
 pub fn Way.length(self, options: Options) -> F64 {
   Orbit(@target, options).length_of(@start, @route)
 }
