@@ -138,3 +138,26 @@ test "a tag that's shut in between two sides waits there, and goes on once it ca
   expect 310.0 < resting_place(shots[1].filter(shot => shot.now < 15s), 5s).left < 400.0
   expect resting_place(shots[1], 18s) == rect(410.0, 170.0, 610.0, 190.0)
 }
+
+// The runner's nearest side in this view is above and to the right, where its tag is 60 to 260.
+fn film_near_miss(shift: F64, wall_x: F64, wall_y: F64, options: Options) -> List<Shot> {
+  targets = [
+    still(1, 50.0 + shift, 200.0 + shift, 200.0),
+    still(2, wall_x + shift, wall_y + shift, 40.0, priority: 1),
+  ]
+
+  view = rect(0.0, 0.0, 800.0, 211.0)
+  film(options, _ => targets, now => if now == 0s { none } else { view })[1]
+}
+
+test "a tag takes a way into view that just touches a more important one" {
+  // The wall's tag is along the way, or at its end.
+  (x, y) = each((200.0, 220.0), (280.0, 200.0))
+  options = Options { look_ahead: each(0s, 1s), max_speed: each(70.0, 180.0) }
+  expect resting_place(film_near_miss(0.0, x, y, options), 5s) == rect(60.0, 170.0, 260.0, 190.0)
+}
+
+test "a tag rests and never fades, whichever way rounding settles such a touch" {
+  (x, y) = each((200.0, 220.0), (280.0, 200.0))
+  _ = resting_place(film_near_miss(0.1 * F64(each(1..10)), x, y, Options {}), 5s)
+}
