@@ -265,17 +265,23 @@ fn rect_on(side: Side, target: Target, options: Options) -> Rect {
   }
 }
 
-// Says whether a tag could slide from its side into the window, and overlap no wall on the way.
-fn has_way_in(from: Side, target: Target, walls: [Tag], options: Options) -> Bool {
+// Says whether a tag could slide from its side into the window, and keep `margin` from every wall.
+fn has_way_in(
+  from: Side,
+  target: Target,
+  walls: [Tag],
+  options: Options,
+  margin: F64 = 0.0,
+) -> Bool {
   for turn in [1, -1] {
     var here = rect_on(from, target, options)
     for steps in 0..=4 {
       there = rect_on(Side.all[(Int(from) + turn * steps).floor_mod(8)], target, options)
       swept = Rect {
-        left: min(here.left, there.left),
-        top: min(here.top, there.top),
-        right: max(here.right, there.right),
-        bottom: max(here.bottom, there.bottom),
+        left: min(here.left, there.left) - margin,
+        top: min(here.top, there.top) - margin,
+        right: max(here.right, there.right) + margin,
+        bottom: max(here.bottom, there.bottom) + margin,
       }
 
       if walls.any(wall => overlap(wall.rect, swept)) { break }
@@ -289,12 +295,31 @@ fn has_way_in(from: Side, target: Target, walls: [Tag], options: Options) -> Boo
 
 test "among tags that keep still, one gets into view if it can, and never fades" (seed: u32) {
   var rng = random.new(seed)
-  for _ in 0..20 { play_way_in(edit rng) }
+  for _ in 0..20 {
+    options = brisk_options(edit rng)
+    play_way_in(options, List.filled_by(9, id => still_target(edit rng, id)), 0.0)
+  }
 }
 
-fn play_way_in(edit rng: random.Rng) {
-  options = brisk_options(edit rng)
-  var state = State(options), targets = List.filled_by(9, id => still_target(edit rng, id))
+test "a tag gets into view past rows of tags that it just touches, and never fades" (seed: u32) {
+  var rng = random.new(seed)
+  for _ in 0..20 {
+    // Sums of whole numbers are exact. With a fraction, a way that just touches may count as
+    // either.
+    shift = pick(edit rng, [0.0, rng.float()])
+    targets = List.filled_by(9, id => Target {
+      id,
+      position: point(F64(rng.below(15) * 20 - 140) + shift, F64(rng.below(11) * 10 - 50) + shift),
+      tag_size: point(pick(edit rng, [40.0, 80.0]), 20.0),
+    })
+
+    play_way_in(brisk_options(edit rng), targets, if shift == 0.0 { 0.0 } else { 1e-9 })
+  }
+}
+
+// The first target's tag is the least important, and the model may be out by `rounding`.
+fn play_way_in(options: Options, take targets: List<Target>, rounding: F64) {
+  var state = State(options)
   targets[0].priority = -1
 
   // The first frame has no view. The tags that are in the window then have no reason to move.
@@ -305,9 +330,9 @@ fn play_way_in(edit rng: random.Rng) {
 
   for tags in frames { expect tags[0].opacity == 1.0 and tags[1..] == walls }
   last = frames[frames.size - 1][0]
-  if has_way_in(first[0].side, targets[0], walls, options) {
+  if has_way_in(first[0].side, targets[0], walls, options, rounding) {
     expect is_in_window(last.rect)
-  } else {
+  } else if not has_way_in(first[0].side, targets[0], walls, options, -rounding) {
     expect frames.all(tags => tags[0] == first[0])
   }
 }
