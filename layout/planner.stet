@@ -276,8 +276,14 @@ fn Planner.try_way(self, way: Way, neighbors: [Int], margin: F64) -> Plan {
     theirs = @courses[rival] else panic("a tag that's reserved has a course")
     time = course.first_contact(theirs, margin) else continue
     if contact is some(earlier) and earlier.time <= time { continue }
+    if margin == 0.0 and @only_touches(way, rival) { continue }
     contact = Contact { time, rival }
   }
 
   Plan { way, course, contact }
+}
+
+// Says whether a contact comes only from rounding, which mustn't turn a tag back from a clear way.
+fn Planner.only_touches(self, way: Way, rival: Int) -> Bool {
+  @minds_whole_way(way) and @ways[rival] is some(theirs) and way.stays_clear_of(theirs, @options)
 }
