@@ -161,3 +161,10 @@ test "a tag rests and never fades, whichever way rounding settles such a touch" 
   (x, y) = each((200.0, 220.0), (280.0, 200.0))
   _ = resting_place(film_near_miss(0.1 * F64(each(1..10)), x, y, Options {}), 5s)
 }
+
+test "a tag goes the long way round, if that's its only way into view" {
+  // Only the sides on the right are in view, and the wall is on the first of them.
+  targets = [still(1, 50.0, 200.0, 200.0), still(2, 200.0, 200.0, 40.0, priority: 1)]
+  shots = film(Options {}, _ => targets, screen_after_start)
+  expect resting_place(shots[1], 5s) == rect(60.0, 210.0, 260.0, 230.0)
+}
