@@ -275,7 +275,7 @@ fn has_way_in(
 ) -> Bool {
   for turn in [1, -1] {
     var here = rect_on(from, target, options)
-    for steps in 0..=4 {
+    for steps in 0..8 {
       there = rect_on(Side.all[(Int(from) + turn * steps).floor_mod(8)], target, options)
       swept = Rect {
         left: min(here.left, there.left) - margin,
