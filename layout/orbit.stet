@@ -67,10 +67,15 @@ pub fn Route.onward(self) -> Route? {
 }
 
 // Returns the routes that a tag on this one could change to. They go up to halfway round, each way.
-pub fn Route.alternatives(self) -> List<Route> {
+pub fn Route.alternatives(self) -> List<Route> { @branches(0, 4) }
+
+// Returns the routes that it could change to that go further round than that.
+pub fn Route.detours(self) -> List<Route> { @branches(5, 7) }
+
+fn Route.branches(self, fewest_steps: Int, most_steps: Int) -> List<Route> {
   var routes = List<Route>()
   back = @turn.reversed
-  for steps in 0..=4 {
+  for steps in fewest_steps..=most_steps {
     routes.push(Route { ..self, goal: turned(@next, @turn, steps) })
     if steps > 0 {
       routes.push(Route { next: turned(@next, back), goal: turned(@next, back, steps), turn: back })

@@ -123,10 +123,13 @@ fn Planner.plan_slide(self, way: Way, track: Track, neighbors: [Int], now: Durat
   cost = if way.length(@options) > 0.0 { @view_cost(way) } else { @clipping(way) }
   if cost == 0 and not @foresees_contact(current) { return current }
 
-  swap = if track.may_swap(now, @options) {
-    @best_swap(track, current, cost, neighbors, margin)
-  } else {
+  swap = if not track.may_swap(now, @options) {
     none
+  } else if @foresees_contact(current) {
+    @plan_dodge(current, track, neighbors, margin)
+  } else {
+    @plan_way_in(way, cost, way.route.alternatives(), neighbors, margin)
+      else @plan_way_in(way, cost, way.route.detours(), neighbors, margin)
   }
 
   if not @is_better_paused(swap?.way else way) { return swap else current }
@@ -136,23 +139,46 @@ fn Planner.plan_slide(self, way: Way, track: Track, neighbors: [Int], now: Durat
   @try_way(way.paused(), neighbors, margin)
 }
 
-// Returns the best change of route, if any is worth making. `cost` is the current one's view cost.
-fn Planner.best_swap(
+// Returns the best way to avoid the collision that the current plan foresees, if any is worth
+// taking.
+fn Planner.plan_dodge(self, current: Plan, track: Track, neighbors: [Int], margin: F64) -> Plan? {
+  claim if result is some(plan) { @has_reserved_rival(plan) }
+
+  var plans = current.way.route.alternatives()
+    .map(route => @try_way(Way { ..current.way, route }, neighbors, margin))
+
+  // A swap that only puts a collision off a little would be a twitch, and would use up the swap
+  // that might have avoided it.
+  plans.retain(plan => {
+    gain = plan.clear_time() - current.clear_time()
+    gain > @options.min_swap_time.float_seconds() and not @must_yield(track, plan)
+  })
+
+  plans.swap_remove(try @find_best(plans, neighbors))
+}
+
+// Returns the best of these routes that's clear, and whose view cost is less than `cost`.
+fn Planner.plan_way_in(
   self,
-  track: Track,
-  current: Plan,
+  way: Way,
   cost: Int,
+  routes: [Route],
   neighbors: [Int],
   margin: F64,
 ) -> Plan? {
   claim if result is some(plan) { @has_reserved_rival(plan) }
 
-  way = current.way
-  var others =
-    way.route.alternatives().map(route => @try_way(Way { ..way, route }, neighbors, margin))
-  others.retain(other => @is_worth_swapping(track, current, cost, other))
-  best = others.find_min_by(other => (@drawbacks(other, neighbors), other.way.length(@options)))
-  others.swap_remove(try best)
+  // The clipping is quick to find, and the view cost is never less.
+  var plans = routes
+    .filter(route => @clipping(Way { ..way, route }) < cost)
+    .map(route => @try_way(Way { ..way, route }, neighbors, margin))
+
+  plans.retain(plan => not @foresees_contact(plan) and @view_cost(plan.way) < cost)
+  plans.swap_remove(try @find_best(plans, neighbors))
+}
+
+fn Planner.find_best(self, plans: [Plan], neighbors: [Int]) -> Int? {
+  plans.find_min_by(plan => (@drawbacks(plan, neighbors), plan.way.length(@options)))
 }
 
 // Says whether a tag would stay clear for longer if it didn't slide this way, but kept its offset.
@@ -251,19 +277,6 @@ fn Planner.must_yield(self, track: Track, plan: Plan) -> Bool {
 
 fn Planner.foresees_contact(self, plan: Plan) -> Bool {
   plan.clear_time() <= @options.look_ahead.float_seconds()
-}
-
-fn Planner.is_worth_swapping(self, track: Track, current: Plan, cost: Int, other: Plan) -> Bool {
-  if not @foresees_contact(current) {
-    // The view cost is slow to find, and is never less than the clipping.
-    is_promising = @clipping(other.way) < cost and not @foresees_contact(other)
-    return is_promising and @view_cost(other.way) < cost
-  }
-
-  // A swap that only puts a collision off a little would be a twitch, and would use up the swap
-  // that might have avoided it.
-  gain = other.clear_time() - current.clear_time()
-  gain > @options.min_swap_time.float_seconds() and not @must_yield(track, other)
 }
 
 fn Planner.try_way(self, way: Way, neighbors: [Int], margin: F64) -> Plan {
