@@ -25,12 +25,11 @@ pub type Planner {
   courses: List<Course?>,
   // True for a tag that has had its turn and holds space. Any other course is a lesser tag's.
   pub readonly is_reserved: List<Bool>,
-  // The whole ways of the tags that are reserved.
+  // The whole ways of the tags that are reserved. It's empty if there's no view.
   ways: List<Way?>,
   nearby: RectIndex,
-  // The fastest target's speed, and the most that a slide can move any tag along either axis.
+  // The fastest target's speed.
   top_speed: F64,
-  widest_orbit: F64,
 }
 
 // One thing that a tag could do, and what would come of it.
@@ -55,10 +54,8 @@ pub fn Planner.new(
   claim result.is_reserved.size == targets.size and not result.is_reserved.has(true)
 
   var nearby = empty, courses: List<Course?> = List.filled(targets.size, none)
-  var top_speed = 0.0, widest_orbit = 0.0
+  var top_speed = 0.0
   for index, track in tracks {
-    span = Orbit(targets[index], options).bounding_size(track.offset)
-    widest_orbit = max(widest_orbit, max(span.x, span.y))
     top_speed = max(top_speed, targets[index].velocity.length())
     if not track.has_place() { continue }
     course = Course.along(track.route, track.offset, targets[index], options)
@@ -73,10 +70,9 @@ pub fn Planner.new(
     priorities,
     courses,
     is_reserved: List.filled(targets.size, false),
-    ways: List.filled(targets.size, none),
+    ways: if view is none { [] } else { List.filled(targets.size, none) },
     nearby,
     top_speed,
-    widest_orbit,
   }
 }
 
@@ -85,8 +81,15 @@ pub fn Planner.release(edit self, index: Int) { @courses[index] = none }
 
 // Records that a tag holds space, which every tag that's planned later has to avoid.
 pub fn Planner.reserve(edit self, index: Int, take plan: Plan) {
-  @nearby.put(index, plan.course.bounds)
-  @ways[index] = plan.way
+  var bounds = plan.course.bounds
+  if @view is not none {
+    @ways[index] = plan.way
+
+    // The slide may outlast the course.
+    if plan.way.length(@options) > 0.0 { bounds = bounds.union(plan.way.safe_range(0.0, @options)) }
+  }
+
+  @nearby.put(index, bounds)
   @courses[index] = take plan.course
   @is_reserved[index] = true
 }
@@ -235,8 +238,8 @@ fn Planner.view_cost(self, way: Way) -> Int {
 fn Planner.blocked_at(self, way: Way, horizon: F64) -> F64? {
   if not @minds_whole_way(way) { return none }
 
-  // The index only has each tag's next moments, so the search allows for how far one can stray.
-  area = way.range(horizon, @options).grown_by(@top_speed * horizon + @widest_orbit)
+  // The index only follows each target for a moment, so the search allows for how far one can go.
+  area = way.safe_range(horizon, @options).grown_by(@top_speed * horizon)
   @nearby.overlapping(area)
     .filter_map(rival => way.first_contact(try @ways[rival], horizon, @options))
     .min()

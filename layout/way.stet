@@ -29,16 +29,26 @@ pub fn Way.range(self, horizon: F64, options: Options) -> Rect {
   Rect.around(@target.position, size).union(Rect.around(later, size))
 }
 
+// Returns the range, with enough to spare that rounding can't put the tag outside it.
+pub fn Way.safe_range(self, horizon: F64, options: Options) -> Rect {
+  range = @range(horizon, options)
+  range.grown_by(rounding_within(range))
+}
+
 // Returns when the two tags first overlap, if they do before the horizon. Where both targets stand
 // still, there's no horizon, since all that's to come is known.
 pub fn Way.first_contact(self, other: Way, horizon: F64, options: Options) -> F64? {
-  (mine, theirs) = (@range(horizon, options), other.range(horizon, options))
-  are_still = @is_still() and other.is_still()
+  (mine, theirs) = (@safe_range(horizon, options), other.safe_range(horizon, options))
+  if not mine.overlaps(theirs) or @stays_clear_of(other, options) { return none }
 
-  // Still tags that might just touch count as meeting, unless their rectangles show otherwise.
-  margin = if are_still { rounding_within(mine.union(theirs)) } else { 0.0 }
-  if not mine.grown_by(margin).overlaps(theirs) or @stays_clear_of(other, options) { return none }
-  until = if are_still { for_ever } else { horizon }
+  // Still tags that might just touch count as meeting, since their rectangles don't rule it out.
+  are_still = @is_still() and other.is_still()
+  (until, margin) = if are_still {
+    (for_ever, rounding_within(mine.union(theirs)))
+  } else {
+    (horizon, 0.0)
+  }
+
   @course(until, options).first_contact(other.course(until, options), margin)
 }
 
