@@ -168,3 +168,13 @@ test "a tag goes the long way round, if that's its only way into view" {
   shots = film(Options {}, _ => targets, screen_after_start)
   expect resting_place(shots[1], 5s) == rect(60.0, 210.0, 260.0, 230.0)
 }
+
+test "a tag doesn't head for a place that a more important one is on its way to" {
+  // The lesser tag could be there in 1.4s, and the other only gets there after 2.5s.
+  targets = [still(1, 50.0, 200.0, 400.0, priority: 1), still(2, 430.0, 160.0, 20.0)]
+  view = Rect { ..screen, top: 165.0 }
+  options = Options { look_ahead: each(0s, 300ms), max_speed: 60.0 }
+  shots = film(options, _ => targets, now => if now == 0s { none } else { view })
+  expect resting_place(shots[1], 5s) == rect(60.0, 170.0, 460.0, 190.0)
+  expect resting_place(shots[2], 0s) == rect(420.0, 130.0, 440.0, 150.0)
+}

@@ -182,6 +182,17 @@ test "the order of the list makes no difference to what's drawn" (seed: u32) {
   }
 }
 
+test "a view makes no difference to moving targets that are far from its edges" (seed: u32) {
+  var rng = random.new(seed), state = State(random_options(edit rng)), other_state = copy state
+  var targets = List.filled_by(12, id => random_target(edit rng, id))
+  view = Rect { left: -1e9, top: -1e9, right: 1e9, bottom: 1e9 }
+  for frame in 0..30 {
+    for edit target in targets { disturb(edit rng, edit target, 50ms) }
+    now = 50ms * frame
+    expect step(edit state, now, targets, view) == step(edit other_state, now, targets)
+  }
+}
+
 // Returns the space that a tag needs in order to appear on that side, with the default options.
 fn space_needed(target: Target, side: Side) -> Rect {
   (width, height) = (target.tag_size.x, target.tag_size.y)
@@ -408,6 +419,7 @@ fn play_arrivals(edit rng: random.Rng) {
 fn had_place(tags: [Tag], id: Int) -> Bool { tags.get(id) is some(tag) and tag.status == :showing }
 
 test "the largest and smallest numbers that are allowed give finite answers" (seed: u32) {
+  view: Rect? = each(none, Rect { left: 0.0, top: -1e15, right: F64.infinity(), bottom: 1.0 })
   var rng = random.new(seed)
   lengths = [0.0, 5e-324, 1e-160, 1.0, 1e15]
   numbers = [-1e15, -1.0, 0.0, 5e-324, 1e15]
@@ -431,7 +443,7 @@ test "the largest and smallest numbers that are allowed give finite answers" (se
       radius: pick(edit rng, lengths),
     })
 
-    tags = step(edit state, now, targets)
+    tags = step(edit state, now, targets, view)
     check_space(targets, tags)
     for tag in tags {
       corners = [point(tag.rect.left, tag.rect.top), point(tag.rect.right, tag.rect.bottom)]
