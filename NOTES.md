@@ -1,9 +1,7 @@
 # Notes
 
 ## Open questions about the spec
-- **Should a tag outlive its target?** The spec limits how quickly tags disappear, but a target that's left out of a frame has no position to put a tag beside. Its tag goes at once, and counts as hidden from then. A caller that wants a fade keeps passing the target, with `is_wanted: false`.
-- **Does a wait outrank priority?** It does here. A hidden tag waits out the minimum time even if it has become the most important, and others may use its space till then.
-- **What if tags collide with no warning,** as when a target jumps? They can't both stay fully visible, and neither may jump or vanish. So the lesser one starts to fade in that frame, and overlaps the other until it has gone. Its opacity drops to 0.99 or less, even if no time has passed.
+- **Should tags also come to rest in every frame without a view?** They're meant to whenever nothing moves, but such frames are also meant to keep their answers, and the two can clash. A tag that's caught between two more important ones when the targets stop may swing between them for ever. That happened in 15 of 3,000 drawn scenes with mixed options, and in none of 3,000 with the defaults. The answers are kept. Any view, even an infinite one, brings such a tag to rest.
 
 ## Rules that must always hold
 1. Two fully visible tags never overlap.
@@ -12,8 +10,13 @@
 4. When one of two tags must yield, the one with the lower priority does.
 5. A tag never swaps sides or fades more quickly than the limits allow.
 6. A tag that has room is shown.
+7. When nothing moves, the tags come to rest and stay there. Without a view, see the open question.
+8. A tag never fades because it tried to get into view.
 
 ## Other rules
+- A target that's left out of a frame loses its tag at once, and the tag counts as hidden from then.
+- The hidden wait outranks priority. A hidden tag waits out the minimum time even if it has become the most important, and others may use its space till then.
+- In a collision with no warning, the lesser tag starts to fade in that frame, and overlaps the other until it has gone. Its opacity drops to 0.99 or less, even if no time has passed.
 - Among equal priorities, the tag that has held its space longest stays, and then the lowest id. The order of the list makes no difference.
 - In the very first frame, tags that have room are fully visible. After that, new tags fade in.
 - A tag that has never been visible has no wait.
@@ -22,4 +25,7 @@
 - A tag stays on its new side until something moves it again. It doesn't drift back to the preferred side.
 - A lesser tag never makes a tag move or fade. But a tag that has to choose a side anyway spares lesser tags if it can, the more important first.
 - A tag would sooner stick out of the view than fade, and would sooner displace a lesser tag than stick out.
-- When a tag's size changes, its edges move at once and its center slides, so it may cover its own target for a moment.
+- A way into view ends on one of the eight sides. It's clear if no more important tag would be overlapped during the slide, or for a look-ahead after it. Between still targets, the other tag's whole slide counts too. Touching doesn't block it.
+- A tag only goes more than halfway round its target if no shorter way into view is clear.
+- Near an edge of the view, or anywhere in a frame with a view once nothing moves, a tag whose slide is blocked changes to a clear one. If there's none, or it's too soon to swap, it waits where it is. So it may rest between two sides, with `side` naming the one that it's heading for.
+- When a tag's size changes, its edges move at once and its center slides, so it may cover its own target for a moment. It never waits there, so it fades if it can't slide clear.

@@ -117,7 +117,8 @@ pub fn State.new(options: Options = Options {}) -> State fails Problem {
 }
 
 // Lays out the frame at `now`, which counts from any start that you like. If you give a `view`,
-// tags slide to stay inside it where they can, but never fade because of it.
+// tags slide into it where they have a clear way, and never fade by trying. One may displace a
+// lesser tag to get there.
 pub fn State.next_frame(self, now: Duration, targets: [Target], view: Rect? = none) -> Frame
     fails Problem {
   // Good input is never refused. proved.stet puts the other claims in a caller's terms.

@@ -246,7 +246,7 @@ fn Planner.blocked_at(self, way: Way, horizon: F64) -> F64? {
 }
 
 // A tag minds its whole way where the view favors some of its sides over others. So does every
-// tag once nothing moves, or it could swing between two that are out of its sight.
+// tag once nothing moves, or it could swing between two tags that are beyond its look-ahead.
 fn Planner.minds_whole_way(self, way: Way) -> Bool {
   if @view is none { return false }
   if @top_speed == 0.0 { return true }
