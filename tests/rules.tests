@@ -1,131 +1,11 @@
-// Holds random scenes to the rules in NOTES.md. The referee goes by what's drawn, and uses none of
-// the package's own geometry.
+// Holds random scenes to the rules in NOTES.md.
 
-import nametags { State, Options, Target, Tag, Rect, Point, Side, point }
+import nametags { State, Options, Target, Tag, Rect, Side, point }
 import random
 import ./helpers { step }
-
-fn overlap(a: Rect, b: Rect) -> Bool {
-  min(a.right, b.right) > max(a.left, b.left) and min(a.bottom, b.bottom) > max(a.top, b.top)
-}
-
-// How a tag looked in the last frame that had its target, and when things last happened to it.
-data History {
-  opacity: F64,
-  offset: Point,
-  side: Side,
-  hidden_at: Duration?,
-  swapped_at: Duration?,
-}
-
-data Referee { options: Options, time: Duration? = none, histories: Map<Int, History> = Map() }
-
-fn Referee.watch(edit self, now: Duration, targets: [Target], tags: [Tag]) {
-  expect tags.map(tag => tag.id) == targets.map(target => target.id)
-  check_space(targets, tags)
-  for index, tag in tags { @watch_tag(now, targets[index], tag) }
-  for id in @histories.keys() {
-    edit history = @histories[id]
-    if history.opacity > 0.0 and not tags.any(tag => tag.id == id) {
-      history.opacity = 0.0
-      history.hidden_at = now
-    }
-  }
-
-  @time = now
-}
-
-fn check_space(targets: [Target], tags: [Tag]) {
-  for index, tag in tags {
-    expect 0.0 <= tag.opacity <= 1.0
-    if tag.status is not :showing { expect tag.opacity <= 0.99 }
-    for other in tags[..index] {
-      if overlap(tag.rect, other.rect) { expect tag.status != :showing or other.status != :showing }
-    }
-
-    if tag.status is :yielding_to(rival) {
-      expect tags[rival].status == :showing and targets[rival].priority >= targets[index].priority
-    }
-
-    expect (tag.status == :unwanted) == not targets[index].is_wanted
-  }
-}
-
-fn Referee.watch_tag(edit self, now: Duration, target: Target, tag: Tag) {
-  rect = tag.rect
-  offset = point(rect.left + rect.right, rect.top + rect.bottom).scale(0.5) - target.position
-  expect (offset - tag.offset).length() < 1e-9
-  expect (point(rect.right - rect.left, rect.bottom - rect.top) - target.tag_size).length() < 1e-9
-
-  unseen = History { opacity: 0.0, offset, side: tag.side, hidden_at: none, swapped_at: none }
-  before = @histories.get(tag.id) else unseen
-  var after = History { ..before, opacity: tag.opacity, offset, side: tag.side }
-  if @time is some(previous) {
-    elapsed = (now - previous).float_seconds()
-    if before.opacity > 0.0 {
-      expect (offset - before.offset).length() <= @options.max_speed * elapsed + 1e-9
-    }
-
-    change = (tag.opacity - before.opacity).abs()
-    is_first_dip = tag.opacity == 0.99 and before.opacity > 0.99
-    expect is_first_dip or change * @options.fade_time.float_seconds() <= elapsed + 1e-12
-  }
-
-  if before.opacity > 0.0 and tag.side != before.side {
-    if before.swapped_at is some(time) { expect now - time >= @options.min_swap_time }
-    after.swapped_at = now
-  }
-
-  must_wait = before.opacity == 0.0
-    and before.hidden_at is some(time)
-    and now - time < @options.min_hidden_time
-
-  if must_wait { expect tag.opacity == 0.0 }
-  if target.is_wanted { expect (tag.status == :waiting) == must_wait }
-  if before.opacity > 0.0 and tag.opacity == 0.0 { after.hidden_at = now }
-
-  @histories[tag.id] = after
-}
-
-fn pick<T: Copy>(edit rng: random.Rng, choices: [T]) -> T { choices[rng.below(choices.size)] }
-
-fn random_point(edit rng: random.Rng, spread: F64) -> Point {
-  point(rng.float() - 0.5, rng.float() - 0.5).scale(spread)
-}
-
-fn random_options(edit rng: random.Rng) -> Options {
-  Options {
-    look_ahead: pick(edit rng, [0s, 100ms, 1s, 1s, 24h]),
-    max_speed: pick(edit rng, [0.0, 1e-9, 40.0, 180.0, 180.0, 1e15]),
-    min_swap_time: pick(edit rng, [0s, 100ms, 400ms]),
-    fade_time: pick(edit rng, [0s, 50ms, 200ms, 3s]),
-    min_hidden_time: pick(edit rng, [0s, 100ms, 1s]),
-    gap: pick(edit rng, [0.0, 10.0]),
-    spacing: pick(edit rng, [0.0, 4.0]),
-    preferred_side: pick(edit rng, Side.all),
-  }
-}
-
-fn random_target(edit rng: random.Rng, id: Int) -> Target {
-  Target {
-    id,
-    position: random_point(edit rng, 200.0),
-    velocity: random_point(edit rng, 150.0),
-    tag_size: point(1.0 + rng.float() * 90.0, 1.0 + rng.float() * 30.0),
-    priority: rng.below(4),
-    radius: pick(edit rng, [0.0, 6.0]),
-  }
-}
-
-// Moves a target on, and now and then changes it with no warning.
-fn disturb(edit rng: random.Rng, edit target: Target, elapsed: Duration) {
-  other = random_target(edit rng, target.id)
-  target.position += target.velocity.scale(elapsed.float_seconds())
-  if rng.chance(0.02) or target.position.length() > 200.0 { target.position = other.position }
-  if rng.chance(0.05) { target.velocity = other.velocity }
-  if rng.chance(0.02) { target.tag_size = other.tag_size }
-  if rng.chance(0.02) { target.priority = other.priority }
-  if rng.chance(0.1) { target.is_wanted = rng.chance(0.9) }
+import ./referee { Referee, check_space, overlap }
+import ./scenes {
+  pick, random_options, brisk_options, random_target, disturb, window, is_in_window,
 }
 
 test "the rules hold whatever the targets and the clock do" (seed: u32) { play_scene(seed) }
@@ -225,18 +105,6 @@ test "once the targets stop, the tags settle, and only those with no room are hi
       expect rivals.any(rival => overlap(rival.rect, space_needed(target, side)))
     }
   }
-}
-
-const window = Rect { left: -150.0, top: -60.0, right: 150.0, bottom: 60.0 }
-
-fn is_in_window(rect: Rect) -> Bool {
-  min(rect.left - window.left, window.right - rect.right) >= 0.0
-    and min(rect.top - window.top, window.bottom - rect.bottom) >= 0.0
-}
-
-// Any options under which a slide ends while a test can watch.
-fn brisk_options(edit rng: random.Rng) -> Options {
-  Options { ..random_options(edit rng), max_speed: pick(edit rng, [40.0, 60.0, 180.0, 1e15]) }
 }
 
 fn still_target(edit rng: random.Rng, id: Int) -> Target {

@@ -1,0 +1,57 @@
+// The parts that random scenes are drawn from.
+
+import nametags { Options, Target, Rect, Point, Side, point }
+import random
+
+pub fn pick<T: Copy>(edit rng: random.Rng, choices: [T]) -> T { choices[rng.below(choices.size)] }
+
+pub fn random_point(edit rng: random.Rng, spread: F64) -> Point {
+  point(rng.float() - 0.5, rng.float() - 0.5).scale(spread)
+}
+
+pub fn random_options(edit rng: random.Rng) -> Options {
+  Options {
+    look_ahead: pick(edit rng, [0s, 100ms, 1s, 1s, 24h]),
+    max_speed: pick(edit rng, [0.0, 1e-9, 40.0, 180.0, 180.0, 1e15]),
+    min_swap_time: pick(edit rng, [0s, 100ms, 400ms]),
+    fade_time: pick(edit rng, [0s, 50ms, 200ms, 3s]),
+    min_hidden_time: pick(edit rng, [0s, 100ms, 1s]),
+    gap: pick(edit rng, [0.0, 10.0]),
+    spacing: pick(edit rng, [0.0, 4.0]),
+    preferred_side: pick(edit rng, Side.all),
+  }
+}
+
+pub fn random_target(edit rng: random.Rng, id: Int) -> Target {
+  Target {
+    id,
+    position: random_point(edit rng, 200.0),
+    velocity: random_point(edit rng, 150.0),
+    tag_size: point(1.0 + rng.float() * 90.0, 1.0 + rng.float() * 30.0),
+    priority: rng.below(4),
+    radius: pick(edit rng, [0.0, 6.0]),
+  }
+}
+
+// Moves a target on, and now and then changes it with no warning.
+pub fn disturb(edit rng: random.Rng, edit target: Target, elapsed: Duration) {
+  other = random_target(edit rng, target.id)
+  target.position += target.velocity.scale(elapsed.float_seconds())
+  if rng.chance(0.02) or target.position.length() > 200.0 { target.position = other.position }
+  if rng.chance(0.05) { target.velocity = other.velocity }
+  if rng.chance(0.02) { target.tag_size = other.tag_size }
+  if rng.chance(0.02) { target.priority = other.priority }
+  if rng.chance(0.1) { target.is_wanted = rng.chance(0.9) }
+}
+
+pub const window = Rect { left: -150.0, top: -60.0, right: 150.0, bottom: 60.0 }
+
+pub fn is_in_window(rect: Rect) -> Bool {
+  min(rect.left - window.left, window.right - rect.right) >= 0.0
+    and min(rect.top - window.top, window.bottom - rect.bottom) >= 0.0
+}
+
+// Any options under which a slide ends while a test can watch.
+pub fn brisk_options(edit rng: random.Rng) -> Options {
+  Options { ..random_options(edit rng), max_speed: pick(edit rng, [40.0, 60.0, 180.0, 1e15]) }
+}
