@@ -1,33 +1,103 @@
-// Holds a run of frames to the limits in NOTES.md. The referee goes by what's drawn, and uses none
-// of the package's own geometry.
+// Plays frames, and holds each to the rules in NOTES.md. The referee goes by what's drawn, and by
+// which way round each tag is heading. It uses none of the package's own geometry.
 
-import nametags { Options, Target, Tag, Rect, Point, Side, point }
+import ../nametags { State, Options, Target, Tag, Rect, Point, Side, point }
+import ./choices { Choice }
+import ./helpers { step }
+import ./paths { Path, side_after }
 
 pub fn overlap(a: Rect, b: Rect) -> Bool {
   min(a.right, b.right) > max(a.left, b.left) and min(a.bottom, b.bottom) > max(a.top, b.top)
 }
 
 // How a tag looked in the last frame that had its target, and when things last happened to it.
-pub data History {
-  opacity: F64,
-  offset: Point,
-  side: Side,
-  hidden_at: Duration?,
-  swapped_at: Duration?,
+data History {
+  opacity: F64 = 0.0,
+  offset: Point = point(0.0, 0.0),
+  side: Side = :above,
+  held_since: Duration? = none,
+  hidden_at: Duration? = none,
+  swapped_at: Duration? = none,
 }
 
-pub data Referee { options: Options, time: Duration? = none, histories: Map<Int, History> = Map() }
+pub type Referee {
+  options: Options,
+  state: State,
+  time: Duration? = none,
+  histories: Map<Int, History> = Map(),
+}
 
-pub fn Referee.watch(edit self, now: Duration, targets: [Target], tags: [Tag]) {
+pub fn Referee.new(options: Options) -> Referee { Referee { options, state: State(options) } }
+
+pub fn Referee.play(edit self, now: Duration, targets: [Target], view: Rect? = none) -> List<Tag> {
+  // A tag that isn't wanted makes no choice, so this shows each one as it is when its turn comes.
+  unwanted = targets.map(target => Target { ..target, is_wanted: false })
+  unsteered = @state.next_frame(now, unwanted).state
+
+  tags = step(edit @state, now, targets, view)
+  for choice in @choices(targets, tags, unsteered) { choice.judge() }
+  @watch(now, targets, tags)
+  tags
+}
+
+fn Referee.history_of(self, id: Int) -> History { @histories.get(id) else History {} }
+
+fn Referee.choices(self, targets: [Target], tags: [Tag], unsteered: State) -> List<Choice> {
+  paths = targets.map(target => {
+    path = path_in(@state, target)
+    if @state.track_of(target.id).route.is_paused { path.paused() } else { path }
+  })
+
+  List.filled_by(targets.size, index => {
+    target = targets[index]
+    before = @history_of(target.id)
+    var walls = Map<Int, Path>()
+    for other, tag in tags {
+      if tag.status == :showing and @outranks(targets[other], target) {
+        walls[other] = paths[other]
+      }
+    }
+
+    Choice {
+      target,
+      tag: tags[index],
+      options: @options,
+      was_visible: before.opacity > 0.0,
+      had_place: before.opacity > 0.0 and before.held_since is not none,
+      kept: path_in(unsteered, target),
+      walls,
+    }
+  })
+}
+
+// Returns the whole of a tag's route, whether or not it's paused.
+fn path_in(state: State, target: Target) -> Path {
+  track = state.track_of(target.id)
+  var stops: List<Side> = [track.route.next]
+  while not stops.has(track.route.goal) {
+    stops.push(side_after(track.route.next, track.route.turn.step * stops.size))
+  }
+
+  Path { target, options: state.options, start: track.offset, stops }
+}
+
+fn Referee.outranks(self, a: Target, b: Target) -> Bool {
+  if a.priority != b.priority { return a.priority > b.priority }
+  (first, second) = (@history_of(a.id).held_since, @history_of(b.id).held_since)
+  if first == second { return a.id < b.id }
+  (first else return false) < (second else return true)
+}
+
+fn Referee.watch(edit self, now: Duration, targets: [Target], tags: [Tag]) {
   expect tags.map(tag => tag.id) == targets.map(target => target.id)
   check_space(targets, tags)
   for index, tag in tags { @watch_tag(now, targets[index], tag) }
   for id in @histories.keys() {
     edit history = @histories[id]
-    if history.opacity > 0.0 and not tags.any(tag => tag.id == id) {
-      history.opacity = 0.0
-      history.hidden_at = now
-    }
+    if tags.any(tag => tag.id == id) { continue }
+    if history.opacity > 0.0 { history.hidden_at = now }
+    history.opacity = 0.0
+    history.held_since = none
   }
 
   @time = now
@@ -55,9 +125,9 @@ fn Referee.watch_tag(edit self, now: Duration, target: Target, tag: Tag) {
   expect (offset - tag.offset).length() < 1e-9
   expect (point(rect.right - rect.left, rect.bottom - rect.top) - target.tag_size).length() < 1e-9
 
-  unseen = History { opacity: 0.0, offset, side: tag.side, hidden_at: none, swapped_at: none }
-  before = @histories.get(tag.id) else unseen
-  var after = History { ..before, opacity: tag.opacity, offset, side: tag.side }
+  before = @history_of(tag.id)
+  held_since = if tag.status == :showing { before.held_since else now } else { none }
+  var after = History { ..before, opacity: tag.opacity, offset, side: tag.side, held_since }
   if @time is some(previous) {
     elapsed = (now - previous).float_seconds()
     if before.opacity > 0.0 {

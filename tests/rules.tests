@@ -16,8 +16,7 @@ test "leaving a target out of a frame doesn't let its tag swap sides any sooner"
 
 fn play_scene(seed: u32) {
   var rng = random.new(seed)
-  options = random_options(edit rng)
-  var state = State(options), referee = Referee { options }
+  var referee = Referee(random_options(edit rng))
   var targets = List.filled_by(12, id => random_target(edit rng, id))
   var now = pick(edit rng, [0s, -1s, 24h * 365_000])
   view = if seed % 3 == 0 {
@@ -31,7 +30,7 @@ fn play_scene(seed: u32) {
     now += elapsed
     for edit target in targets { disturb(edit rng, edit target, elapsed) }
     present = targets.filter(_ => rng.chance(0.98))
-    referee.watch(now, present, step(edit state, now, present, view))
+    _ = referee.play(now, present, view)
   }
 }
 
