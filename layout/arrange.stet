@@ -155,7 +155,7 @@ fn find_room(
   if not target.is_wanted { return :unwanted }
   if track.is_waiting(now, options) { return :waiting }
 
-  (plan, foreseen) = planner.plan(target, track, now)
+  (plan, foreseen) = planner.plan(target, track, taken, now)
   if foreseen is some(rival) { return :yielding_to(rival) }
   track.steer(plan.way.route, Orbit(target, options), now)
 

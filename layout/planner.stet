@@ -95,8 +95,17 @@ pub fn Planner.reserve(edit self, index: Int, take plan: Plan) {
 }
 
 // Returns the best plan for a tag, and the tag that it has to yield to, if there is one.
-pub fn Planner.plan(self, target: Target, track: Track, now: Duration) -> (Plan, Int?) {
-  claim if result.1 is some(rival) { @is_reserved.get(rival) == some(true) }
+// `taken` has the rectangles of the tags that are reserved.
+pub fn Planner.plan(
+  self,
+  target: Target,
+  track: Track,
+  taken: RectIndex,
+  now: Duration,
+) -> (Plan, Int?) {
+  claim if result.1 is some(rival) {
+    @is_reserved.get(rival) == some(true) or taken.rects.get(rival) is some(some(_))
+  }
 
   way = Way { target, start: track.offset, route: Route { ..track.route, is_paused: false } }
   neighbors =
@@ -104,7 +113,7 @@ pub fn Planner.plan(self, target: Target, track: Track, now: Duration) -> (Plan,
   plan = if track.is_visible() {
     @plan_slide(way, track, neighbors, now)
   } else {
-    @plan_appearance(target, neighbors)
+    @plan_appearance(target, neighbors, taken)
   }
 
   rival = if @must_yield(track, plan) { plan.contact?.rival } else { none }
@@ -139,7 +148,10 @@ fn Planner.plan_slide(self, way: Way, track: Track, neighbors: [Int], now: Durat
 
   // A tag that's too close to its own target can't wait there.
   if Orbit(way.target, @options).encloses(way.start) { return current }
-  @try_way(way.paused(), neighbors, margin)
+
+  // A tag that's fading out may have no room to wait, and yet have room to go on.
+  paused = @try_way(way.paused(), neighbors, margin)
+  if @must_yield(track, paused) { swap else current } else { paused }
 }
 
 // Returns the best way to avoid the collision that the current plan foresees, if any is worth
@@ -193,8 +205,9 @@ fn Planner.is_better_paused(self, way: Way) -> Bool {
 }
 
 // A hidden tag can appear on any side.
-fn Planner.plan_appearance(self, target: Target, neighbors: [Int]) -> Plan {
+fn Planner.plan_appearance(self, target: Target, neighbors: [Int], taken: RectIndex) -> Plan {
   claim @has_reserved_rival(result)
+    or (result.contact is some(contact) and taken.rects.get(contact.rival) is some(some(_)))
 
   orbit = Orbit(target, @options)
   var plans = Side.all.map(side => {
@@ -202,11 +215,18 @@ fn Planner.plan_appearance(self, target: Target, neighbors: [Int]) -> Plan {
     @try_way(way, neighbors, @options.spacing)
   })
 
-  best = plans.find_min_by(plan => {
-    (@drawbacks(plan, neighbors), plan.way.route.goal.steps_from(@options.preferred_side))
-  })
+  loop {
+    best = plans.find_min_by(plan => {
+      (@drawbacks(plan, neighbors), plan.way.route.goal.steps_from(@options.preferred_side))
+    }) else panic("there's a plan for each side")
 
-  plans.swap_remove(best else panic("there's a plan for each side"))
+    if @foresees_contact(plans[best]) { return plans.swap_remove(best) }
+
+    // Rounding can put a tag on one that it was only meant to touch. Another side may still be
+    // free.
+    rival = taken.overlapping(plans[best].way.rect()).first() else return plans.swap_remove(best)
+    plans[best].contact = Contact { time: 0.0, rival }
+  }
 }
 
 // Returns a key that sorts better plans first. What matters most is to avoid more important tags

@@ -12,6 +12,9 @@ pub data Way { target: Target, start: Point, route: Route }
 
 pub fn Way.paused(self) -> Way { Way { ..self, route: Route { ..@route, is_paused: true } } }
 
+// Returns where the tag is drawn now.
+pub fn Way.rect(self) -> Rect { Rect.around(@target.position + @start, @target.tag_size) }
+
 pub fn Way.length(self, options: Options) -> F64 {
   Orbit(@target, options).length_of(@start, @route)
 }
@@ -63,7 +66,7 @@ pub fn Way.stays_clear_of(self, other: Way, options: Options) -> Bool {
 
 // Returns rectangles that cover all that the tag passes over, if its target stands still.
 fn Way.ground(self, options: Options) -> List<Rect> {
-  var here = Rect.around(@target.position + @start, @target.tag_size)
+  var here = @rect()
   if @route.is_paused { return [here] }
 
   orbit = Orbit(@target, options)

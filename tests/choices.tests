@@ -21,7 +21,10 @@ pub data Choice {
 }
 
 pub fn Choice.judge(self) {
-  if @tag.status is :yielding_to(rival) { @check_is_in_way(rival) }
+  if @tag.status is :yielding_to(rival) {
+    @check_is_in_way(rival)
+    @check_has_no_room()
+  }
 }
 
 fn Choice.look_ahead(self) -> F64 { @options.look_ahead.float_seconds() }
@@ -36,13 +39,24 @@ fn Choice.margin(self) -> F64 {
   if @had_place { 0.0 } else { @options.spacing }
 }
 
-fn Choice.sides(self) -> List<Path> {
+// A visible tag has room if its own route is clear, and a hidden one if any side is.
+fn Choice.places(self) -> List<Path> {
+  if @was_visible { return [@kept] }
   Side.all.map(side => Path.resting_on(side, @target, @options))
 }
 
 // A tag only yields to a more important one that it's about to meet.
 fn Choice.check_is_in_way(self, rival: Int) {
   expect @walls.has(rival)
-  paths = if @was_visible { [@kept, @kept.paused()] } else { @sides() }
-  expect paths.any(path => path.meets(@walls[rival], @last_moment(), @margin() + rounding))
+  expect @places().any(path => path.meets(@walls[rival], @last_moment(), @margin() + rounding))
+}
+
+fn Choice.is_clear(self, path: Path, until: F64, margin: F64) -> Bool {
+  not @walls.any((_, wall) => path.meets(wall, until, margin))
+}
+
+fn Choice.check_has_no_room(self) {
+  for path in @places() {
+    expect not @is_clear(path, @last_moment(), @margin() + rounding)
+  }
 }

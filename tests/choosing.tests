@@ -9,6 +9,12 @@ test "a tag appears on the free side that's nearest the preferred one" {
   expect tags[0].side == :above and tags[1].side == :above_right
 }
 
+test "a tag appears on another side, if rounding puts the first that it tries on a neighbor" {
+  x = 0.1 * F64(each(0..100))
+  row = [target(1, x, 0.0), target(2, x + 60.0, 0.0)]
+  expect opacities(State(Options { spacing: 0.0 }).next_frame(0s, row).tags) == [1.0, 1.0]
+}
+
 test "when targets are piled on one spot, the most important get the sides" {
   pile = List.filled_by(20, id => target(id, 0.0, 0.0, priority: id))
   tags = State(Options { spacing: 1.0 }).next_frame(0s, pile).tags

@@ -178,3 +178,16 @@ test "a tag doesn't head for a place that a more important one is on its way to"
   expect resting_place(shots[1], 5s) == rect(60.0, 170.0, 460.0, 190.0)
   expect resting_place(shots[2], 0s) == rect(420.0, 130.0, 440.0, 150.0)
 }
+
+test "a tag that's fading recovers if its slide has room, though it would have none if it waited" {
+  var state = State(Options { look_ahead: 100ms, max_speed: 60.0 })
+  runner = still(1, 50.0, 200.0, 200.0)
+  _ = step(edit state, 0s, [runner])
+  expect step(edit state, 0s, [runner], screen)[0].side == :above_right
+  expect step(edit state, 0s, [Target { ..runner, is_wanted: false }], screen)[0].opacity < 1.0
+
+  // The wall is beyond the look-ahead. The passer would come within the spacing, from behind.
+  wall = still(2, 220.0, 200.0, 40.0, priority: 1)
+  passer = Target { ..still(3, -55.0, 178.0, 10.0, priority: 1), velocity: point(30.0, 0.0) }
+  expect step(edit state, 100ms, [runner, wall, passer], screen)[0].opacity == 1.0
+}

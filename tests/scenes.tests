@@ -55,3 +55,30 @@ pub fn is_in_window(rect: Rect) -> Bool {
 pub fn brisk_options(edit rng: random.Rng) -> Options {
   Options { ..random_options(edit rng), max_speed: pick(edit rng, [40.0, 60.0, 180.0, 1e15]) }
 }
+
+// Returns no view, one that favors some sides over others, or one that doesn't.
+pub fn random_view(edit rng: random.Rng) -> Rect? {
+  pick<Rect?>(edit rng, [none, window, window, window.grown_by(F64.infinity())])
+}
+
+// Returns targets in rows and columns that move as one, so that many of their tags just touch. The
+// numbers have fractions, so rounding decides whether they overlap.
+pub fn formation(edit rng: random.Rng, count: Size) -> List<Target> {
+  corner = random_point(edit rng, 100.0)
+  cell = point(20.0 + rng.float(), 10.0 + rng.float())
+  velocity = random_point(edit rng, pick(edit rng, [0.0, 150.0]))
+  List.filled_by(count, id => Target {
+    id,
+    position: corner + point(F64(rng.below(6)) * cell.x, F64(rng.below(6)) * cell.y),
+    velocity,
+    tag_size: cell.scale(2.0),
+    priority: rng.below(4),
+  })
+}
+
+// Returns the targets as they are after flying straight for this long.
+pub fn flown(targets: [Target], time: Duration) -> List<Target> {
+  targets.map(target => {
+    Target { ..target, position: target.position + target.velocity.scale(time.float_seconds()) }
+  })
+}
