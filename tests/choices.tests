@@ -1,7 +1,7 @@
 // Judges what each tag chose to do in one frame, by the model in paths.tests.
 
-import nametags { Options, Target, Tag, Rect, Side }
-import ./paths { Path }
+import nametags { Options, Target, Tag, Rect, Side, point }
+import ./paths { Path, offset_on }
 
 // Tags that come this close to just touching may count as meeting or not.
 const rounding = 1e-6
@@ -11,11 +11,16 @@ pub data Choice {
   target: Target,
   tag: Tag,
   options: Options,
+  view: Rect?,
+  does_nothing_move: Bool,
   was_visible: Bool,
   // True if it was on show in the last frame, and not fading out.
   had_place: Bool,
+  was_paused: Bool,
   // Where it would be going if it kept to its route, with any pause lifted.
   kept: Path,
+  // Where it's going now.
+  chosen: Path,
   // The more important tags that are showing, by their indexes. No others should matter.
   walls: Map<Int, Path>,
 }
@@ -25,6 +30,8 @@ pub fn Choice.judge(self) {
     @check_is_in_way(rival)
     @check_has_no_room()
   }
+
+  if @was_visible { @check_reason_to_change() }
 }
 
 fn Choice.look_ahead(self) -> F64 { @options.look_ahead.float_seconds() }
@@ -58,5 +65,52 @@ fn Choice.is_clear(self, path: Path, until: F64, margin: F64) -> Bool {
 fn Choice.check_has_no_room(self) {
   for path in @places() {
     expect not @is_clear(path, @last_moment(), @margin() + rounding)
+  }
+}
+
+fn Choice.may_meet_a_wall(self) -> Bool {
+  not @is_clear(@kept, @look_ahead(), @margin() + rounding)
+}
+
+// Says whether a wall is hit during the slide or a look-ahead after, or at all if both targets
+// stand still.
+fn Choice.is_blocked(self, path: Path, margin: F64) -> Bool {
+  @walls.any((_, wall) => {
+    are_still = path.target.velocity == point(0.0, 0.0) and wall.target.velocity == point(0.0, 0.0)
+    until = if are_still { max(path.slide_time(), wall.slide_time()) } else { path.slide_time() }
+    path.meets(wall, until + @look_ahead(), margin)
+  })
+}
+
+// Counts the times, of now and a look-ahead later, when the tag would stick out on that side.
+fn Choice.times_outside(self, side: Side) -> Int {
+  view = @view else return 0
+  half = @target.tag_size.scale(0.5)
+  [0.0, @look_ahead()].count(time => {
+    center = @target.position + offset_on(side, @target, @options) + @target.velocity.scale(time)
+    (low, high) = (center - half, center + half)
+    low.x < view.left or low.y < view.top or high.x > view.right or high.y > view.bottom
+  })
+}
+
+fn Choice.is_near_edge(self) -> Bool {
+  Side.all.any(side => @times_outside(side) != @times_outside(:above))
+}
+
+// A tag only leaves its route for a more important tag or for the view, and never for a lesser tag.
+fn Choice.check_reason_to_change(self) {
+  if @chosen == @kept { return }
+
+  // A tag that's fading out needn't lift a pause.
+  if @tag.status != :showing and @was_paused and @chosen == @kept.paused() { return }
+  is_stuck =
+    @view is not none and (@is_near_edge() or @does_nothing_move) and @is_blocked(@kept, rounding)
+
+  if @chosen == @kept.paused() {
+    expect @tag.side == @kept.goal() and (is_stuck or (@view is not none and @may_meet_a_wall()))
+  } else {
+    expect @tag.side == @chosen.goal() and @tag.side != @kept.goal()
+    is_more_in_view = @times_outside(@tag.side) < @times_outside(@kept.goal())
+    expect @may_meet_a_wall() or is_more_in_view or is_stuck
   }
 }

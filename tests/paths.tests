@@ -22,6 +22,8 @@ pub fn Path.resting_on(side: Side, target: Target, options: Options) -> Path {
 
 pub fn Path.paused(self) -> Path { Path { ..self, stops: [] } }
 
+pub fn Path.goal(self) -> Side { @stops.last() else panic("the path isn't paused") }
+
 // Returns when the tag reaches each of its stops.
 fn Path.arrivals(self) -> List<F64> {
   var times = List<F64>(), here = @start, time = 0.0

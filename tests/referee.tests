@@ -34,20 +34,36 @@ pub fn Referee.play(edit self, now: Duration, targets: [Target], view: Rect? = n
   unwanted = targets.map(target => Target { ..target, is_wanted: false })
   unsteered = @state.next_frame(now, unwanted).state
 
+  earlier = @state
   tags = step(edit @state, now, targets, view)
-  for choice in @choices(targets, tags, unsteered) { choice.judge() }
+  @check_slides(now, targets, tags, earlier)
+  for choice in @choices(targets, tags, view, unsteered) { choice.judge() }
   @watch(now, targets, tags)
   tags
 }
 
 fn Referee.history_of(self, id: Int) -> History { @histories.get(id) else History {} }
 
-fn Referee.choices(self, targets: [Target], tags: [Tag], unsteered: State) -> List<Choice> {
-  paths = targets.map(target => {
-    path = path_in(@state, target)
-    if @state.track_of(target.id).route.is_paused { path.paused() } else { path }
-  })
+// A visible tag goes where it was heading, at very nearly the limit. So one that's at rest stays
+// put.
+fn Referee.check_slides(self, now: Duration, targets: [Target], tags: [Tag], earlier: State) {
+  elapsed = (now - (@time else return)).float_seconds()
+  for index, tag in tags {
+    if @history_of(tag.id).opacity == 0.0 { continue }
+    path = path_in(earlier, targets[index])
+    slack = @options.max_speed * min(elapsed, path.slide_time()) / 5000.0
+    expect (tag.offset - path.offset_at(elapsed)).length() <= slack + 1e-9
+  }
+}
 
+fn Referee.choices(
+  self,
+  targets: [Target],
+  tags: [Tag],
+  view: Rect?,
+  unsteered: State,
+) -> List<Choice> {
+  paths = targets.map(target => path_in(@state, target))
   List.filled_by(targets.size, index => {
     target = targets[index]
     before = @history_of(target.id)
@@ -62,16 +78,25 @@ fn Referee.choices(self, targets: [Target], tags: [Tag], unsteered: State) -> Li
       target,
       tag: tags[index],
       options: @options,
+      view,
+      does_nothing_move: targets.all(other => other.velocity == point(0.0, 0.0)),
       was_visible: before.opacity > 0.0,
       had_place: before.opacity > 0.0 and before.held_since is not none,
-      kept: path_in(unsteered, target),
+      was_paused: unsteered.track_of(target.id).route.is_paused,
+      kept: whole_path_in(unsteered, target),
+      chosen: paths[index],
       walls,
     }
   })
 }
 
-// Returns the whole of a tag's route, whether or not it's paused.
 fn path_in(state: State, target: Target) -> Path {
+  path = whole_path_in(state, target)
+  if state.track_of(target.id).route.is_paused { path.paused() } else { path }
+}
+
+// Returns the whole of a tag's route, whether or not it's paused.
+fn whole_path_in(state: State, target: Target) -> Path {
   track = state.track_of(target.id)
   var stops: List<Side> = [track.route.next]
   while not stops.has(track.route.goal) {
