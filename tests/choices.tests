@@ -1,7 +1,7 @@
 // Judges what each tag chose to do in one frame, by the model in paths.tests.
 
 import nametags { Options, Target, Tag, Rect, Side, point }
-import ./paths { Path, offset_on }
+import ./paths { Path, offset_on, side_after }
 
 // Tags that come this close to just touching may count as meeting or not.
 const rounding = 1e-6
@@ -17,8 +17,11 @@ pub data Choice {
   // True if it was on show in the last frame, and not fading out.
   had_place: Bool,
   was_paused: Bool,
+  may_swap: Bool,
   // Where it would be going if it kept to its route, with any pause lifted.
   kept: Path,
+  // Which way round that route goes. Clockwise is 1, and anticlockwise is -1.
+  turn: Int,
   // Where it's going now.
   chosen: Path,
   // The more important tags that are showing, by their indexes. No others should matter.
@@ -31,7 +34,9 @@ pub fn Choice.judge(self) {
     @check_has_no_room()
   }
 
+  if @tag.status == :showing { @check_has_room() }
   if @was_visible { @check_reason_to_change() }
+  if @was_visible and @target.is_wanted and @may_swap { @check_dodges() }
 }
 
 fn Choice.look_ahead(self) -> F64 { @options.look_ahead.float_seconds() }
@@ -93,8 +98,10 @@ fn Choice.times_outside(self, side: Side) -> Int {
   })
 }
 
-fn Choice.is_near_edge(self) -> Bool {
-  Side.all.any(side => @times_outside(side) != @times_outside(:above))
+// Near an edge of the view, or once nothing moves, a tag looks to the end of its slide.
+fn Choice.minds_whole_way(self) -> Bool {
+  is_near_edge = Side.all.any(side => @times_outside(side) != @times_outside(:above))
+  is_near_edge or (@view is not none and @does_nothing_move)
 }
 
 // A tag only leaves its route for a more important tag or for the view, and never for a lesser tag.
@@ -103,14 +110,45 @@ fn Choice.check_reason_to_change(self) {
 
   // A tag that's fading out needn't lift a pause.
   if @tag.status != :showing and @was_paused and @chosen == @kept.paused() { return }
-  is_stuck =
-    @view is not none and (@is_near_edge() or @does_nothing_move) and @is_blocked(@kept, rounding)
+  is_stuck = @minds_whole_way() and @is_blocked(@kept, rounding)
 
   if @chosen == @kept.paused() {
-    expect @tag.side == @kept.goal() and (is_stuck or (@view is not none and @may_meet_a_wall()))
+    expect @tag.side == @kept.goal() and (is_stuck or (@minds_whole_way() and @may_meet_a_wall()))
   } else {
     expect @tag.side == @chosen.goal() and @tag.side != @kept.goal()
     is_more_in_view = @times_outside(@tag.side) < @times_outside(@kept.goal())
     expect @may_meet_a_wall() or is_more_in_view or is_stuck
   }
+}
+
+// A tag doesn't appear just to be pushed out, and doesn't stay until it's too late to fade.
+fn Choice.check_has_room(self) {
+  expect @is_clear(@chosen, @last_moment(), @margin() - rounding)
+}
+
+// Returns the paths that go to another side, either way round, by at most this many steps.
+fn Choice.other_paths(self, most_steps: Int) -> List<Path> {
+  next = @kept.stops[0]
+  onward = List.filled_by(most_steps + 1, steps => side_after(next, @turn * steps))
+  back = List.filled_by(most_steps, steps => side_after(next, -@turn * (steps + 1)))
+  [onward, back]
+    .flat_map(sides => List.filled_by(sides.size, last => Path { ..@kept, stops: sides[..=last] }))
+    .filter(path => path.goal() != @kept.goal())
+}
+
+// Says whether the tag has grown so that it's too close to its own target to wait where it is.
+fn Choice.has_outgrown_place(self) -> Bool {
+  corner = offset_on(:below_right, @target, @options)
+  @kept.start.x.abs() < corner.x and @kept.start.y.abs() < corner.y
+}
+
+// A tag that foresees a collision avoids it, if it can by a slide that's worth its swap.
+fn Choice.check_dodges(self) {
+  if @is_clear(@kept, @look_ahead(), @margin() - rounding) { return }
+  until = @look_ahead() + min(@look_ahead(), @options.min_swap_time.float_seconds()) + rounding
+  if not @other_paths(4).any(path => @is_clear(path, until, @margin() + rounding)) { return }
+
+  // Its way out may be blocked further on, and then it would have to wait where it can't.
+  if @minds_whole_way() and @has_outgrown_place() { return }
+  expect @tag.status == :showing and @is_clear(@chosen, @look_ahead(), @margin() - rounding)
 }

@@ -1,9 +1,10 @@
 // Random scenes whose targets fly straight, so that what's foreseen comes true.
 
-import nametags { Options }
+import nametags { State, Options, Target, Tag, Rect }
 import random
-import ./referee { Referee }
-import ./scenes { brisk_options, random_target, random_view, formation, flown }
+import ./helpers { step }
+import ./referee { Referee, overlap }
+import ./scenes { pick, brisk_options, random_target, random_view, formation, flown }
 
 test "the rules hold for targets that cross each other's paths" (seed: u32) {
   var rng = random.new(seed), referee = Referee(brisk_options(edit rng))
@@ -23,5 +24,49 @@ test "the rules hold for targets in formation, whose tags just touch" (seed: u32
   targets = formation(edit rng, 10)
   for frame in 0..20 {
     _ = referee.play(100ms * frame, flown(targets, 100ms * frame), view)
+  }
+}
+
+// Tags slide a little more slowly than is foreseen, so one can graze another by this much.
+const graze = 0.1
+
+// Says whether a tag showed all through these frames, and gave no cause to doubt where it would be.
+// With a view a slide can pause and go on, so there it has to keep to one place.
+fn is_steady(frames: [List<Tag>], index: Int, view: Rect?) -> Bool {
+  first = frames[0][index]
+  frames.all(tags => {
+    tag = tags[index]
+    tag.status == :showing
+      and tag.side == first.side
+      and (view is none or tag.offset == first.offset)
+  })
+}
+
+// This goes only by what's drawn, so it doesn't share the referee's idea of what's foreseen.
+test "a tag has dodged or faded before a more important one that it saw coming arrives" (
+  seed: u32,
+) {
+  var rng = random.new(seed)
+  fade_time = pick(edit rng, [0s, 50ms, 200ms, 1s])
+  look_ahead = fade_time + pick(edit rng, [0s, 100ms, 1s])
+  var state = State(Options { ..brisk_options(edit rng), fade_time, look_ahead })
+  view = random_view(edit rng)
+  targets = List.filled_by(12, id => random_target(edit rng, id))
+  frames = List.filled_by(100, frame => {
+    now = 50ms * (frame - 60)
+    step(edit state, now, flown(targets, now), view)
+  })
+
+  warning = fade_time / 50ms + 1
+  for frame in warning..frames.size {
+    for tag in frames[frame] {
+      for other in frames[frame] {
+        if targets[other.id].priority > targets[tag.id].priority
+            and overlap(other.rect, tag.rect.grown_by(-graze))
+            and is_steady(frames[frame - warning..=frame], other.id, view) {
+          expect tag.opacity < 1e-9
+        }
+      }
+    }
   }
 }

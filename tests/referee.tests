@@ -37,7 +37,7 @@ pub fn Referee.play(edit self, now: Duration, targets: [Target], view: Rect? = n
   earlier = @state
   tags = step(edit @state, now, targets, view)
   @check_slides(now, targets, tags, earlier)
-  for choice in @choices(targets, tags, view, unsteered) { choice.judge() }
+  for choice in @choices(now, targets, tags, view, unsteered) { choice.judge() }
   @watch(now, targets, tags)
   tags
 }
@@ -58,6 +58,7 @@ fn Referee.check_slides(self, now: Duration, targets: [Target], tags: [Tag], ear
 
 fn Referee.choices(
   self,
+  now: Duration,
   targets: [Target],
   tags: [Tag],
   view: Rect?,
@@ -83,6 +84,8 @@ fn Referee.choices(
       was_visible: before.opacity > 0.0,
       had_place: before.opacity > 0.0 and before.held_since is not none,
       was_paused: unsteered.track_of(target.id).route.is_paused,
+      may_swap: not (before.swapped_at is some(time) and now - time < @options.min_swap_time),
+      turn: unsteered.track_of(target.id).route.turn.step,
       kept: whole_path_in(unsteered, target),
       chosen: paths[index],
       walls,
