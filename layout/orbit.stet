@@ -57,7 +57,14 @@ fn turned(side: Side, turn: Turn, steps: Int = 1) -> Side {
 
 // A way around the orbit: straight to `next`, and then from side to side until `goal`. A tag
 // whose route is paused stays where it is.
-pub data Route { next: Side, goal: Side, turn: Turn, is_paused: Bool = false }
+pub data Route {
+  next: Side,
+  goal: Side,
+  turn: Turn,
+  is_paused: Bool = false,
+  // True from when a tag sets off into view, or turns back or waits on its way, until it arrives.
+  is_way_in: Bool = false,
+}
 
 pub fn Route.resting_at(side: Side) -> Route { Route { next: side, goal: side, turn: :clockwise } }
 
@@ -78,7 +85,12 @@ fn Route.branches(self, fewest_steps: Int, most_steps: Int) -> List<Route> {
   for steps in fewest_steps..=most_steps {
     routes.push(Route { ..self, goal: turned(@next, @turn, steps) })
     if steps > 0 {
-      routes.push(Route { next: turned(@next, back), goal: turned(@next, back, steps), turn: back })
+      routes.push(Route {
+        ..self,
+        next: turned(@next, back),
+        goal: turned(@next, back, steps),
+        turn: back,
+      })
     }
   }
 
@@ -100,7 +112,7 @@ pub fn Orbit.slide(self, start: Point, route: Route, distance: F64) -> (Point, R
 
     offset = corner
     left -= length
-    rest = rest.onward() else return (offset, rest)
+    rest = rest.onward() else return (offset, Route { ..rest, is_way_in: false })
   }
 }
 

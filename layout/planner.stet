@@ -186,7 +186,9 @@ fn Planner.plan_way_in(
   // The clipping is quick to find, and the view cost is never less.
   var plans = routes
     .filter(route => @clipping(Way { ..way, route }) < cost)
-    .map(route => @try_way(Way { ..way, route }, neighbors, margin))
+    .map(
+      route => @try_way(Way { ..way, route: Route { ..route, is_way_in: true } }, neighbors, margin)
+    )
 
   plans.retain(plan => not @foresees_contact(plan) and @view_cost(plan.way) < cost)
   plans.swap_remove(try @find_best(plans, neighbors))
@@ -265,11 +267,12 @@ fn Planner.blocked_at(self, way: Way, horizon: F64) -> F64? {
     .min()
 }
 
-// A tag minds its whole way where the view favors some of its sides over others. So does every
-// tag once nothing moves, or it could swing between two tags that are beyond its look-ahead.
+// A tag minds its whole way where the view favors some of its sides over others, and to the end of
+// a slide that it began there. So does every tag once nothing moves, or it could swing between two
+// tags that are beyond its look-ahead.
 fn Planner.minds_whole_way(self, way: Way) -> Bool {
   if @view is none { return false }
-  if @top_speed == 0.0 { return true }
+  if @top_speed == 0.0 or way.route.is_way_in { return true }
   clipping = @clipping(way)
   Side.all.any(side => @clipping(Way { ..way, route: Route.resting_at(side) }) != clipping)
 }

@@ -10,7 +10,9 @@ const for_ever = F64.max_value()
 
 pub data Way { target: Target, start: Point, route: Route }
 
-pub fn Way.paused(self) -> Way { Way { ..self, route: Route { ..@route, is_paused: true } } }
+pub fn Way.paused(self) -> Way {
+  Way { ..self, route: Route { ..@route, is_paused: true, is_way_in: true } }
+}
 
 // Returns where the tag is drawn now.
 pub fn Way.rect(self) -> Rect { Rect.around(@target.position + @start, @target.tag_size) }

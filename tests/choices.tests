@@ -17,6 +17,7 @@ pub data Choice {
   // True if it was on show in the last frame, and not fading out.
   had_place: Bool,
   was_paused: Bool,
+  is_on_way_in: Bool,
   may_swap: Bool,
   // Where it would be going if it kept to its route, with any pause lifted.
   kept: Path,
@@ -37,6 +38,7 @@ pub fn Choice.judge(self) {
   if @tag.status == :showing { @check_has_room() }
   if @was_visible { @check_reason_to_change() }
   if @was_visible and @target.is_wanted and @may_swap { @check_dodges() }
+  if @had_place and @tag.status == :showing and @view is not none { @check_way_in() }
 }
 
 fn Choice.look_ahead(self) -> F64 { @options.look_ahead.float_seconds() }
@@ -98,10 +100,11 @@ fn Choice.times_outside(self, side: Side) -> Int {
   })
 }
 
-// Near an edge of the view, or once nothing moves, a tag looks to the end of its slide.
+// Near an edge of the view, on its way in, or once nothing moves, a tag looks to the end of its
+// slide.
 fn Choice.minds_whole_way(self) -> Bool {
   is_near_edge = Side.all.any(side => @times_outside(side) != @times_outside(:above))
-  is_near_edge or (@view is not none and @does_nothing_move)
+  is_near_edge or (@view is not none and (@is_on_way_in or @does_nothing_move))
 }
 
 // A tag only leaves its route for a more important tag or for the view, and never for a lesser tag.
@@ -151,4 +154,21 @@ fn Choice.check_dodges(self) {
   // Its way out may be blocked further on, and then it would have to wait where it can't.
   if @minds_whole_way() and @has_outgrown_place() { return }
   expect @tag.status == :showing and @is_clear(@chosen, @look_ahead(), @margin() - rounding)
+}
+
+// With no collision in sight, a tag takes a clear way into view if it has one, and no other way.
+fn Choice.check_way_in(self) {
+  if @may_meet_a_wall() { return }
+  if @tag.side != @kept.goal() { expect not @is_blocked(@chosen, -rounding) }
+
+  outside = @times_outside(@kept.goal())
+  if outside == 0 or not @may_swap { return }
+  if @has_way_in(7, outside) { expect @tag.side != @kept.goal() }
+  if @has_way_in(4, outside) { expect @other_paths(4).has(@chosen) }
+}
+
+fn Choice.has_way_in(self, most_steps: Int, outside: Int) -> Bool {
+  @other_paths(most_steps).any(path => {
+    @times_outside(path.goal()) < outside and not @is_blocked(path, rounding)
+  })
 }

@@ -84,6 +84,7 @@ fn Referee.choices(
       was_visible: before.opacity > 0.0,
       had_place: before.opacity > 0.0 and before.held_since is not none,
       was_paused: unsteered.track_of(target.id).route.is_paused,
+      is_on_way_in: unsteered.track_of(target.id).route.is_way_in,
       may_swap: not (before.swapped_at is some(time) and now - time < @options.min_swap_time),
       turn: unsteered.track_of(target.id).route.turn.step,
       kept: whole_path_in(unsteered, target),

@@ -69,3 +69,17 @@ test "a view that's inside out is refused" {
   )
   expect State().next_frame(0s, [], bad) fails :bad_view
 }
+
+test "a tag on its way into view doesn't run into a wall once the camera has left the edge behind" {
+  // The tag sets off to the right, and is soon shut in by a wall on each side.
+  var state = State(Options { max_speed: 30.0, look_ahead: each(0s, 1s) })
+  runner = Target { ..target(1, -60.0, 150.0), tag_size: point(200.0, 16.0) }
+  walls = [target(2, -165.0, 150.0, priority: 1), target(3, 150.0, 150.0, priority: 1)]
+  wide = Rect { ..view, left: -90.0, right: 4000.0 }
+  for frame in 0..400 {
+    now = 20ms * frame
+    present = if now < 1s { [runner] } else { [runner] + walls[..] }
+    targets = present.map(one => moving(one, 60.0, now))
+    expect step(edit state, now, targets, if frame > 0 { wide } else { none })[0].opacity == 1.0
+  }
+}
