@@ -54,6 +54,52 @@ pub fn visible_tags_keep_to_the_limit(
   (frame.tags, frame.state.next_frame(second.now, second.targets, second.view).tags)
 }
 
+// Returns how much of a whole fade fits between two frames.
+spec fn share_of_fade(elapsed: Duration, fade_time: Duration) -> F64 {
+  if elapsed >= fade_time { 1.0 } else { elapsed.float_seconds() / fade_time.float_seconds() }
+}
+
+// No tag fades in or out faster than `fade_time` allows, except that one may drop to 0.99 at once.
+// That includes a tag that's new, or that was left out of the last frame.
+pub fn tags_fade_at_the_limit(state: State, first: Input, second: Input) -> (List<Tag>, List<Tag>) {
+  spec most = share_of_fade(second.now - first.now, state.options.fade_time)
+
+  claim if succeeds {
+    every before in result.0 {
+      every after in result.1 {
+        if before.id == after.id {
+          min(before.opacity - most, 0.99) <= after.opacity <= before.opacity + most
+        }
+      }
+    }
+  }
+
+  // Nor does one fade any slower, so a tag that's `showing` really does appear.
+  claim if succeeds {
+    every before in result.0 {
+      every after in result.1 {
+        if before.id == after.id {
+          if after.status is :showing {
+            after.opacity >= min(before.opacity + most, 1.0)
+          } else {
+            after.opacity <= max(before.opacity - most, 0.0)
+          }
+        }
+      }
+    }
+  }
+
+  claim if succeeds {
+    every after in result.1 {
+      0.0 <= after.opacity <= 1.0
+        and (result.0.any(before => before.id == after.id) or after.opacity <= most)
+    }
+  }
+
+  frame = state.next_frame(first.now, first.targets, first.view)
+  (frame.tags, frame.state.next_frame(second.now, second.targets, second.view).tags)
+}
+
 fn shows(tags: [Tag], id: Int) -> Bool { tags.any(tag => tag.id == id and tag.opacity > 0.0) }
 
 // Once a tag has gone, by fading or by being left out, no run of frames brings it back too soon.

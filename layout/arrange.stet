@@ -5,7 +5,7 @@ import ./geometry { Rect }
 import ./orbit { Orbit }
 import ./planner { Planner }
 import ./rect_index { RectIndex }
-import ./track { Track, Tick, is_paced }
+import ./track { Track, Tick, is_paced, fades_gently, fades_promptly }
 
 // Takes each target's track from the last frame to this one, and returns its tag.
 pub fn arrange(
@@ -107,6 +107,8 @@ pub spec fn follows_rules(
     and identical(tag.offset, after.offset)
     and identical(tag.opacity, after.opacity)
     and is_paced(before, after, tick, options)
+    and fades_gently(before.opacity, after.opacity, tick)
+    and fades_promptly(before.opacity, after.opacity, tag.status is :showing, tick)
     and (tag.status is :showing or not (tag.opacity > 0.99))
     and not (tag.status is :showing and before.opacity == 1.0 and tag.opacity < 1.0)
     and (tag.status is :unwanted) == not target.is_wanted

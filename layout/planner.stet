@@ -218,6 +218,11 @@ fn Planner.plan_appearance(self, target: Target, neighbors: [Int], taken: RectIn
   })
 
   loop {
+    invariant every plan in plans {
+      @has_reserved_rival(plan)
+        or (plan.contact is some(contact) and taken.rects.get(contact.rival) is some(some(_)))
+    }
+
     best = plans.find_min_by(plan => {
       (@drawbacks(plan, neighbors), plan.way.route.goal.steps_from(@options.preferred_side))
     }) else panic("there's a plan for each side")

@@ -12,7 +12,7 @@ const yielding_opacity = 0.99
 const cruising_share = 0.9999
 
 // One frame's time, and how much a tag may change in it.
-pub data Tick { now: Duration, max_slide: F64, max_fade: F64 } where not (max_fade < 0.0)
+pub data Tick { now: Duration, max_slide: F64, max_fade: F64 } where max_fade >= 0.0
 
 pub fn Tick.new(previous: Duration?, now: Duration, options: Options) -> Tick {
   // Nothing was on show before the first frame, so its tags needn't fade in.
@@ -26,10 +26,12 @@ pub fn Tick.new(previous: Duration?, now: Duration, options: Options) -> Tick {
   Tick { now, max_slide: options.max_speed * elapsed.float_seconds(), max_fade }
 }
 
+type Opacity = F64 where 0.0 <= it <= 1.0
+
 pub data Track {
   offset: Point = Point.zero(),
   route: Route,
-  opacity: F64 = 0.0,
+  opacity: Opacity = 0.0,
   // When the tag took the space that it holds. It's none while the tag is hidden or fading out.
   held_since: Duration? = none,
   // When the tag last went from visible to hidden.
@@ -62,6 +64,20 @@ pub spec fn is_paced(before: Track, after: Track, tick: Tick, options: Options) 
   } else {
     after.hidden_at == before.hidden_at
       and not (before.is_waiting(tick.now, options) and after.is_visible())
+  }
+}
+
+// Says whether a tag's opacity has changed no faster than the limit, apart from its first dip.
+pub spec fn fades_gently(before: F64, after: F64, tick: Tick) -> Bool {
+  min(before - tick.max_fade, yielding_opacity) <= after <= before + tick.max_fade
+}
+
+// Says whether a tag has faded in, or else out, by all that the limit allows.
+pub spec fn fades_promptly(before: F64, after: F64, is_showing: Bool, tick: Tick) -> Bool {
+  if is_showing {
+    after >= min(before + tick.max_fade, 1.0)
+  } else {
+    after <= max(before - tick.max_fade, 0.0)
   }
 }
 
@@ -111,7 +127,8 @@ pub fn Track.steer(edit self, route: Route, orbit: Orbit, now: Duration) {
 pub fn Track.fade(edit self, holds_space: Bool, tick: Tick) {
   spec was_visible = (old self).is_visible()
 
-  claim identical(@offset, old @offset)
+  claim identical(@offset, old @offset) and fades_gently(old @opacity, @opacity, tick)
+  claim fades_promptly(old @opacity, @opacity, holds_space, tick)
   claim @hidden_at
     == if was_visible and not @is_visible() { some(tick.now) } else { old @hidden_at }
   claim if holds_space {
