@@ -131,6 +131,41 @@ pub fn returns_too_soon(
   false
 }
 
+// Says whether a tag that was visible in one frame has another side in the next.
+fn swaps(before: [Tag], after: [Tag], id: Int) -> Bool {
+  before.any(a => {
+    a.id == id and a.opacity > 0.0 and after.any(b => b.id == id and b.side != a.side)
+  })
+}
+
+// Once a visible tag has swapped sides, no run of frames has it swap again too soon, even if it's
+// hidden or left out in between. Returns true if one did.
+pub fn swaps_too_soon(state: State, id: Int, shown: Input, swapped: Input, later: [Input]) -> Bool {
+  claim if succeeds { not result }
+
+  first = state.next_frame(shown.now, shown.targets, shown.view)
+  var frame = first.state.next_frame(swapped.now, swapped.targets, swapped.view)
+  if not swaps(first.tags, frame.tags, id) { return false }
+
+  for input in later {
+    invariant identical(frame.state.options, state.options)
+    invariant frame.state.track_of(id).swapped_at == some(swapped.now)
+    invariant every tag in frame.tags {
+      track = frame.state.track_of(id)
+      if tag.id == id {
+        tag.side == track.route.goal and identical(tag.opacity, track.opacity)
+      }
+    }
+
+    if input.now - swapped.now >= state.options.min_swap_time { return false }
+    next = frame.state.next_frame(input.now, input.targets, input.view)
+    if swaps(frame.tags, next.tags, id) { return true }
+    frame = next
+  }
+
+  false
+}
+
 // A fully visible tag that's still wanted only starts to fade if another, with at least its
 // priority, is showing. So the most important tag never does.
 pub fn only_the_lesser_tag_yields(

@@ -5,7 +5,7 @@ import ./geometry { Rect }
 import ./orbit { Orbit }
 import ./planner { Planner }
 import ./rect_index { RectIndex }
-import ./track { Track, Tick, is_paced, fades_gently, fades_promptly }
+import ./track { Track, Tick, is_paced, swaps_calmly, fades_gently, fades_promptly }
 
 // Takes each target's track from the last frame to this one, and returns its tag.
 pub fn arrange(
@@ -30,6 +30,8 @@ pub fn arrange(
   order = by_importance(targets, tracks)
   spec slid = tracks
   for turn, index in order {
+    invariant identical(planner.options, options)
+
     // The tags that have had their turns follow the rules, and none of the rest outranks them.
     invariant every later in turn..order.size { tags[order[later]] is none }
     invariant every i, placed in tags {
@@ -106,7 +108,9 @@ pub spec fn follows_rules(
     and identical(tag.rect, rect_for(target, after))
     and identical(tag.offset, after.offset)
     and identical(tag.opacity, after.opacity)
+    and tag.side == after.route.goal
     and is_paced(before, after, tick, options)
+    and swaps_calmly(before, after, tick.now, options)
     and fades_gently(before.opacity, after.opacity, tick)
     and fades_promptly(before.opacity, after.opacity, tag.status is :showing, tick)
     and (tag.status is :showing or not (tag.opacity > 0.99))
@@ -125,8 +129,12 @@ fn find_room(
   now: Duration,
   options: Options,
 ) -> Status {
+  proved require identical(planner.options, options)
+
+  claim identical(planner.options, options)
   claim identical(track.opacity, old track.opacity) and track.hidden_at == old track.hidden_at
   claim if track.is_visible() { identical(track.offset, old track.offset) }
+  claim swaps_calmly(old track, track, now, options)
   claim (result is :unwanted) == not target.is_wanted
   claim (result is :waiting) == (target.is_wanted and track.is_waiting(now, options))
   claim if result is :yielding_to(rival) {

@@ -101,6 +101,8 @@ fn Route.branches(self, fewest_steps: Int, most_steps: Int) -> List<Route> {
 // Returns where a tag at `start` gets to in `distance`, and what's left of its route. A tag whose
 // size has changed starts off the orbit, and rejoins it at the next side.
 pub fn Orbit.slide(self, start: Point, route: Route, distance: F64) -> (Point, Route) {
+  claim result.1.goal == route.goal
+
   if route.is_paused { return (start, route) }
   var offset = start, rest = route, left = distance
   loop {

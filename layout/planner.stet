@@ -18,7 +18,7 @@ import ./way { Way }
 const blocked_cost = 3
 
 pub type Planner {
-  options: Options,
+  pub readonly options: Options,
   view: Rect?,
   priorities: List<Int>,
   // The courses of the tags that hold space, by their targets' indexes.
@@ -51,6 +51,7 @@ pub fn Planner.new(
   view: Rect?,
   options: Options,
 ) -> Planner {
+  claim identical(result.options, options)
   claim result.is_reserved.size == targets.size and not result.is_reserved.has(true)
 
   var nearby = empty, courses: List<Course?> = List.filled(targets.size, none)
@@ -107,6 +108,10 @@ pub fn Planner.plan(
     @is_reserved.get(rival) == some(true) or taken.rects.get(rival) is some(some(_))
   }
 
+  claim if track.is_visible() and not track.may_swap(now, @options) {
+    result.0.way.route.goal == track.route.goal
+  }
+
   way = Way { target, start: track.offset, route: Route { ..track.route, is_paused: false } }
   neighbors =
     @nearby.overlapping(way.range(horizon_of(@options), @options).grown_by(@options.spacing))
@@ -128,6 +133,7 @@ spec fn Planner.has_reserved_rival(self, plan: Plan) -> Bool {
 // finds that its slide is blocked.
 fn Planner.plan_slide(self, way: Way, track: Track, neighbors: [Int], now: Duration) -> Plan {
   claim @has_reserved_rival(result)
+  claim track.may_swap(now, @options) or result.way.route.goal == way.route.goal
 
   // It takes more room to gain a place than to keep one, so that tags don't flicker.
   margin = if track.has_place() { 0.0 } else { @options.spacing }
@@ -311,7 +317,7 @@ fn Planner.foresees_contact(self, plan: Plan) -> Bool {
 }
 
 fn Planner.try_way(self, way: Way, neighbors: [Int], margin: F64) -> Plan {
-  claim @has_reserved_rival(result)
+  claim @has_reserved_rival(result) and identical(result.way, way)
 
   course = Course.along(way.route, way.start, way.target, @options)
   var contact: Contact? = none

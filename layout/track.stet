@@ -67,6 +67,15 @@ pub spec fn is_paced(before: Track, after: Track, tick: Tick, options: Options) 
   }
 }
 
+// Says whether a visible tag has waited before it swapped sides, and has begun its next wait.
+pub spec fn swaps_calmly(before: Track, after: Track, now: Duration, options: Options) -> Bool {
+  if before.is_visible() and after.route.goal != before.route.goal {
+    before.may_swap(now, options) and after.swapped_at == some(now)
+  } else {
+    after.swapped_at == before.swapped_at
+  }
+}
+
 // Says whether a tag's opacity has changed no faster than the limit, apart from its first dip.
 pub spec fn fades_gently(before: F64, after: F64, tick: Tick) -> Bool {
   min(before - tick.max_fade, yielding_opacity) <= after <= before + tick.max_fade
@@ -81,12 +90,13 @@ pub spec fn fades_promptly(before: F64, after: F64, is_showing: Bool, tick: Tick
   }
 }
 
-// Says whether the tag of a target that was left out is hidden, and still has its wait to serve.
+// Says whether the tag of a target that was left out is hidden, and still has its waits to serve.
 pub spec fn is_left_out(before: Track?, after: Track?, now: Duration, options: Options) -> Bool {
   earlier = before else return after is none
   hidden_at = if earlier.is_visible() { some(now) } else { earlier.hidden_at }
-  later = after else return not (hidden_at is some(time) and now - time < options.min_hidden_time)
-  not later.is_visible() and later.hidden_at == hidden_at
+  is_waiting = hidden_at is some(time) and now - time < options.min_hidden_time
+  later = after else return not is_waiting and earlier.may_swap(now, options)
+  not later.is_visible() and later.hidden_at == hidden_at and later.swapped_at == earlier.swapped_at
 }
 
 pub spec fn is_within(distance: F64, from: Point, to: Point) -> Bool {
@@ -96,6 +106,7 @@ pub spec fn is_within(distance: F64, from: Point, to: Point) -> Bool {
 // Moves the tag along its route. One that can't be seen goes straight to the end.
 pub fn Track.slide(edit self, orbit: Orbit, tick: Tick) {
   claim identical(self, Track { ..old self, offset: @offset, route: @route })
+  claim @route.goal == old @route.goal
   claim if @is_visible() { is_within(tick.max_slide, old @offset, @offset) }
 
   if not @is_visible() {
@@ -127,7 +138,8 @@ pub fn Track.steer(edit self, route: Route, orbit: Orbit, now: Duration) {
 pub fn Track.fade(edit self, holds_space: Bool, tick: Tick) {
   spec was_visible = (old self).is_visible()
 
-  claim identical(@offset, old @offset) and fades_gently(old @opacity, @opacity, tick)
+  claim identical(@offset, old @offset) and @route == old @route and @swapped_at == old @swapped_at
+  claim fades_gently(old @opacity, @opacity, tick)
   claim fades_promptly(old @opacity, @opacity, holds_space, tick)
   claim @hidden_at
     == if was_visible and not @is_visible() { some(tick.now) } else { old @hidden_at }
