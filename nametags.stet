@@ -9,6 +9,7 @@ import ./layout/arrange { arrange, follows_rules, shares_space_rightly }
 import ./layout/geometry
 import ./layout/input
 import ./layout/orbit
+import ./layout/room { need_to_show, way_of, way_ahead, is_in_way }
 import ./layout/track { Track, Tick, is_left_out }
 
 pub type Point = geometry.Point
@@ -142,6 +143,20 @@ pub fn State.next_frame(self, now: Duration, targets: [Target], view: Rect? = no
         Tick(@time, now, @options),
         @options,
       )
+    }
+  }
+
+  claim if succeeds {
+    every index, target in targets {
+      before = @track_of(target.id)
+      if before.is_visible() and result.tags[index].status is :yielding_to(rival) {
+        is_in_way(
+          way_of(targets[rival], result.state.track_of(targets[rival].id)),
+          way_ahead(target, result.state.track_of(target.id)),
+          need_to_show(before.has_place(), @options),
+          @options,
+        )
+      }
     }
   }
 

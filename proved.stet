@@ -1,9 +1,57 @@
 // The package's rules, as a caller would see them from one frame to the next. This file is only
 // here for its proofs. Each law holds from any state, and so at any point in a run.
 
-import ./nametags { State, Target, Tag, Rect }
+import ./nametags { State, Target, Tag, Rect, Frame }
+import ./layout/room { need_to_show, way_of, way_ahead, is_in_way }
+import ./layout/track { Tick, is_paced, is_within, swaps_calmly, fades_gently, fades_promptly }
 
 pub data Input { now: Duration, targets: List<Target>, view: Rect? }
+
+// Lays out a frame. Its claims say of each tag what `next_frame`'s say of each target, which keeps
+// the proofs below short.
+fn play(state: State, input: Input) -> Frame {
+  claim if succeeds {
+    result.state.time == some(input.now) and identical(result.state.options, state.options)
+  }
+
+  claim if succeeds {
+    result.tags.size == input.targets.size and every index, tag in result.tags {
+      target = input.targets[index]
+      tag.id == target.id
+        and identical(tag.rect, Rect.around(target.position + tag.offset, target.tag_size))
+    }
+  }
+
+  claim if succeeds {
+    every tag in result.tags {
+      before = state.track_of(tag.id)
+      after = result.state.track_of(tag.id)
+      tick = Tick(state.time, input.now, state.options)
+      identical(tag.offset, after.offset)
+        and identical(tag.opacity, after.opacity)
+        and tag.side == after.route.goal
+        and is_paced(before, after, tick, state.options)
+        and swaps_calmly(before, after, input.now, state.options)
+        and fades_gently(before.opacity, after.opacity, tick)
+        and fades_promptly(before.opacity, after.opacity, tag.status is :showing, tick)
+    }
+  }
+
+  claim if succeeds {
+    every id: Int {
+      before = state.track_of(id)
+      after = result.state.track_of(id)
+      hidden_at = if before.is_visible() { some(input.now) } else { before.hidden_at }
+      is_waiting = hidden_at is some(time) and input.now - time < state.options.min_hidden_time
+      result.tags.any(tag => tag.id == id)
+        or (after.opacity == 0.0
+          and (after.hidden_at == hidden_at or not is_waiting)
+          and (after.swapped_at == before.swapped_at or before.may_swap(input.now, state.options)))
+    }
+  }
+
+  state.next_frame(input.now, input.targets, input.view)
+}
 
 spec fn covers(tag: Tag, x: F64, y: F64) -> Bool {
   tag.rect.left < x < tag.rect.right and tag.rect.top < y < tag.rect.bottom
@@ -50,8 +98,20 @@ pub fn visible_tags_keep_to_the_limit(
     }
   }
 
-  frame = state.next_frame(first.now, first.targets, first.view)
-  (frame.tags, frame.state.next_frame(second.now, second.targets, second.view).tags)
+  frame = play(state, first)
+  tags = play(frame.state, second).tags
+  spec tick = Tick(first.now, second.now, state.options)
+  prove identical(Tick(frame.state.time, second.now, frame.state.options), tick)
+  prove identical(tick.max_slide, limit)
+  prove every before in frame.tags {
+    every after in tags {
+      if before.id == after.id and before.opacity > 0.0 {
+        is_within(limit, before.offset, after.offset)
+      }
+    }
+  }
+
+  (frame.tags, tags)
 }
 
 // Returns how much of a whole fade fits between two frames.
@@ -96,8 +156,35 @@ pub fn tags_fade_at_the_limit(state: State, first: Input, second: Input) -> (Lis
     }
   }
 
-  frame = state.next_frame(first.now, first.targets, first.view)
-  (frame.tags, frame.state.next_frame(second.now, second.targets, second.view).tags)
+  frame = play(state, first)
+  tags = play(frame.state, second).tags
+  spec tick = Tick(first.now, second.now, state.options)
+  prove identical(Tick(frame.state.time, second.now, frame.state.options), tick)
+  prove identical(tick.max_fade, most)
+  prove every after in tags {
+    frame.tags.any(before => before.id == after.id) or frame.state.track_of(after.id).opacity == 0.0
+  }
+
+  prove every after in tags {
+    if frame.state.track_of(after.id).opacity == 0.0 { after.opacity <= tick.max_fade }
+  } by {
+    fade_from_hidden(frame.state.track_of(after.id).opacity, after.opacity, tick)
+  }
+
+  prove every before in frame.tags {
+    every after in tags {
+      if before.id == after.id {
+        fades_gently(before.opacity, after.opacity, tick)
+          and fades_promptly(before.opacity, after.opacity, after.status is :showing, tick)
+      }
+    }
+  }
+
+  (frame.tags, tags)
+}
+
+proof fn fade_from_hidden(before: F64, after: F64, tick: Tick) {
+  claim if before == 0.0 and fades_gently(before, after, tick) { after <= tick.max_fade }
 }
 
 fn shows(tags: [Tag], id: Int) -> Bool { tags.any(tag => tag.id == id and tag.opacity > 0.0) }
@@ -113,9 +200,9 @@ pub fn returns_too_soon(
 ) -> Bool {
   claim if succeeds { not result }
 
-  var frame = state.next_frame(shown.now, shown.targets, shown.view)
+  var frame = play(state, shown)
   if not shows(frame.tags, id) { return false }
-  frame = frame.state.next_frame(hidden.now, hidden.targets, hidden.view)
+  frame = play(frame.state, hidden)
   if shows(frame.tags, id) or state.options.min_hidden_time <= 0s { return false }
 
   for input in later {
@@ -124,7 +211,7 @@ pub fn returns_too_soon(
     invariant frame.state.track_of(id).hidden_at == some(hidden.now)
 
     if input.now - hidden.now >= state.options.min_hidden_time { return false }
-    frame = frame.state.next_frame(input.now, input.targets, input.view)
+    frame = play(frame.state, input)
     if shows(frame.tags, id) { return true }
   }
 
@@ -143,8 +230,8 @@ fn swaps(before: [Tag], after: [Tag], id: Int) -> Bool {
 pub fn swaps_too_soon(state: State, id: Int, shown: Input, swapped: Input, later: [Input]) -> Bool {
   claim if succeeds { not result }
 
-  first = state.next_frame(shown.now, shown.targets, shown.view)
-  var frame = first.state.next_frame(swapped.now, swapped.targets, swapped.view)
+  first = play(state, shown)
+  var frame = play(first.state, swapped)
   if not swaps(first.tags, frame.tags, id) { return false }
 
   for input in later {
@@ -158,7 +245,7 @@ pub fn swaps_too_soon(state: State, id: Int, shown: Input, swapped: Input, later
     }
 
     if input.now - swapped.now >= state.options.min_swap_time { return false }
-    next = frame.state.next_frame(input.now, input.targets, input.view)
+    next = play(frame.state, input)
     if swaps(frame.tags, next.tags, id) { return true }
     frame = next
   }
@@ -192,4 +279,33 @@ pub fn only_the_lesser_tag_yields(
 
   frame = state.next_frame(first.now, first.targets, first.view)
   (frame.tags, frame.state.next_frame(second.now, second.targets, second.view).tags)
+}
+
+// A visible tag only yields to one that overlaps it, or that it's foreseen to meet: within
+// `fade_time` if it had its place, and within the look-ahead if it was already fading out.
+pub fn tags_only_yield_to_one_in_their_way(
+  state: State,
+  first: Input,
+  second: Input,
+) -> (List<Tag>, Frame) {
+  claim if succeeds {
+    every before in result.0 {
+      every index, after in result.1.tags {
+        if before.id == after.id and before.opacity > 0.0 and after.status is :yielding_to(rival) {
+          other = result.1.tags[rival]
+          other.status is :showing
+            and second.targets[rival].priority >= second.targets[index].priority
+            and is_in_way(
+              way_of(second.targets[rival], result.1.state.track_of(other.id)),
+              way_ahead(second.targets[index], result.1.state.track_of(after.id)),
+              need_to_show(before.status is :showing, state.options),
+              state.options,
+            )
+        }
+      }
+    }
+  }
+
+  frame = state.next_frame(first.now, first.targets, first.view)
+  (frame.tags, frame.state.next_frame(second.now, second.targets, second.view))
 }

@@ -5,6 +5,8 @@ import ./geometry { Rect }
 import ./orbit { Orbit }
 import ./planner { Planner }
 import ./rect_index { RectIndex }
+import ./room { need_to_show, way_of, way_ahead, course_of, is_in_way }
+import ./way { Way }
 import ./track { Track, Tick, is_paced, swaps_calmly, fades_gently, fades_promptly }
 
 // Takes each target's track from the last frame to this one, and returns its tag.
@@ -22,6 +24,8 @@ pub fn arrange(
     follows_rules(tag, targets[index], (old tracks)[index], tracks[index], tick, options)
   }
 
+  claim yields_for_cause(result, targets, old tracks, tracks, options)
+
   for index, target in targets { tracks[index].slide(Orbit(target, options), tick) }
 
   var taken = RectIndex(targets.map(target => target.position))
@@ -30,7 +34,7 @@ pub fn arrange(
   order = by_importance(targets, tracks)
   spec slid = tracks
   for turn, index in order {
-    invariant identical(planner.options, options)
+    invariant identical(planner.options, options) and planner.courses.size == targets.size
 
     // The tags that have had their turns follow the rules, and none of the rest outranks them.
     invariant every later in turn..order.size { tags[order[later]] is none }
@@ -49,6 +53,7 @@ pub fn arrange(
     invariant every i, placed in tags {
       if placed is some(tag) and tag.status is :showing {
         identical(taken.rects[i], some(tag.rect))
+          and identical(planner.courses[i], some(course_of(way_of(targets[i], tracks[i]), options)))
       } else {
         taken.rects[i] is none and not planner.is_reserved[i]
       }
@@ -69,7 +74,35 @@ pub fn arrange(
       }
     }
 
+    invariant every i, placed in tags {
+      if (old tracks)[i].is_visible()
+          and placed is some(tag)
+          and tag.status is :yielding_to(rival) {
+        is_in_way(
+          way_of(targets[rival], tracks[rival]),
+          way_ahead(targets[i], tracks[i]),
+          need_to_show((old tracks)[i].has_place(), options),
+          options,
+        )
+      }
+    }
+
     target = targets[index]
+    planner.release(index)
+    prove every rival: Int {
+      every way: Way {
+        every has_place: Bool {
+          need = need_to_show(has_place, options)
+          if planner.obstructs(rival, way, need, taken) {
+            0 <= rival < tags.size
+              and tags[rival] is some(other)
+              and other.status is :showing
+              and is_in_way(way_of(targets[rival], tracks[rival]), way, need, options)
+          }
+        }
+      }
+    }
+
     edit track = tracks[index]
     status = find_room(index, target, edit track, edit planner, edit taken, tick.now, options)
     track.fade(status is :showing, tick)
@@ -91,6 +124,27 @@ pub spec fn shares_space_rightly(tags: [Tag], targets: [Target]) -> Bool {
   }
 }
 
+// Says whether a visible tag that yields has its rival in its way.
+pub spec fn yields_for_cause(
+  tags: [Tag],
+  targets: [Target],
+  before: [Track],
+  after: [Track],
+  options: Options,
+) -> Bool {
+  tags.size == targets.size == before.size == after.size and every index, tag in tags {
+    if before[index].is_visible() and tag.status is :yielding_to(rival) {
+      0 <= rival < tags.size
+        and is_in_way(
+          way_of(targets[rival], after[rival]),
+          way_ahead(targets[index], after[index]),
+          need_to_show(before[index].has_place(), options),
+          options,
+        )
+    }
+  }
+}
+
 spec fn clash(a: Tag, b: Tag) -> Bool {
   a.status is :showing and b.status is :showing and a.rect.overlaps(b.rect)
 }
@@ -109,6 +163,7 @@ pub spec fn follows_rules(
     and identical(tag.offset, after.offset)
     and identical(tag.opacity, after.opacity)
     and tag.side == after.route.goal
+    and (tag.status is :showing) == (after.held_since is not none)
     and is_paced(before, after, tick, options)
     and swaps_calmly(before, after, tick.now, options)
     and fades_gently(before.opacity, after.opacity, tick)
@@ -142,6 +197,28 @@ fn find_room(
       or (old taken).rects.get(rival) is some(some(_))
   }
 
+  claim if track.is_visible() and result is :yielding_to(rival) {
+    (old planner).obstructs(
+      rival,
+      way_ahead(target, track),
+      need_to_show(track.has_place(), options),
+      old taken,
+    )
+  }
+
+  claim track.held_since == old track.held_since
+  claim planner.courses.size == old planner.courses.size
+  claim every other, held in old planner.courses {
+    identical(
+      planner.courses[other],
+      if other == index and result is :showing {
+        some(course_of(way_of(target, track), options))
+      } else {
+        held
+      },
+    )
+  }
+
   claim taken.rects.size == old taken.rects.size
     and planner.is_reserved.size == old planner.is_reserved.size
   claim every other, held in old taken.rects {
@@ -161,7 +238,6 @@ fn find_room(
     }
   }
 
-  planner.release(index)
   if not target.is_wanted { return :unwanted }
   if track.is_waiting(now, options) { return :waiting }
 

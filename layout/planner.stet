@@ -11,6 +11,7 @@ import ./course { Course, horizon_of }
 import ./geometry { Rect }
 import ./orbit { Orbit, Route, Side }
 import ./rect_index { RectIndex }
+import ./room { Need, need_to_show, way_ahead, course_of, runs_into }
 import ./track { Track }
 import ./way { Way }
 
@@ -22,7 +23,7 @@ pub type Planner {
   view: Rect?,
   priorities: List<Int>,
   // The courses of the tags that hold space, by their targets' indexes.
-  courses: List<Course?>,
+  pub readonly courses: List<Course?>,
   // True for a tag that has had its turn and holds space. Any other course is a lesser tag's.
   pub readonly is_reserved: List<Bool>,
   // The whole ways of the tags that are reserved. It's empty if there's no view.
@@ -52,6 +53,7 @@ pub fn Planner.new(
   options: Options,
 ) -> Planner {
   claim identical(result.options, options)
+  claim result.courses.size == targets.size
   claim result.is_reserved.size == targets.size and not result.is_reserved.has(true)
 
   var nearby = empty, courses: List<Course?> = List.filled(targets.size, none)
@@ -108,6 +110,20 @@ pub fn Planner.plan(
     @is_reserved.get(rival) == some(true) or taken.rects.get(rival) is some(some(_))
   }
 
+  claim identical(result.0.course, course_of(result.0.way, @options))
+  claim identical(result.0.way.target, target)
+  claim identical(
+    result.0.way.start,
+    if track.is_visible() {
+      track.offset
+    } else {
+      Orbit(target, @options).offset(result.0.way.route.goal)
+    },
+  )
+  claim if track.is_visible() and result.1 is some(rival) {
+    @obstructs(rival, way_ahead(target, track), need_to_show(track.has_place(), @options), taken)
+  }
+
   claim if track.is_visible() and not track.may_swap(now, @options) {
     result.0.way.route.goal == track.route.goal
   }
@@ -125,14 +141,35 @@ pub fn Planner.plan(
   (plan, rival)
 }
 
-spec fn Planner.has_reserved_rival(self, plan: Plan) -> Bool {
-  if plan.contact is some(contact) { @is_reserved.get(contact.rival) == some(true) } else { true }
+// Says whether a tag that has had its turn overlaps this way's start, or takes the room it needs.
+pub spec fn Planner.obstructs(self, rival: Int, way: Way, need: Need, taken: RectIndex) -> Bool {
+  (taken.rects.get(rival) is some(some(rect)) and rect.overlaps(way.rect()))
+    or (@is_reserved.get(rival) == some(true)
+      and @courses.get(rival) is some(some(theirs))
+      and runs_into(way, theirs, need, @options))
+}
+
+// Says whether a plan has its way's course, and whether its contact is really on that course.
+spec fn Planner.is_true(self, plan: Plan, margin: F64) -> Bool {
+  identical(plan.course, course_of(plan.way, @options))
+    and if plan.contact is some(contact) {
+      @is_reserved.get(contact.rival) == some(true)
+        and @courses.get(contact.rival) is some(some(theirs))
+        and identical(plan.course.first_contact(theirs, margin), some(contact.time))
+    }
+}
+
+// Says whether a plan is for the same tag as this way, and starts from the same place.
+spec fn starts_like(plan: Plan, way: Way) -> Bool {
+  identical(plan.way.target, way.target) and identical(plan.way.start, way.start)
 }
 
 // A visible tag keeps to its route until it sees a collision or the edge of the view coming, or
 // finds that its slide is blocked.
 fn Planner.plan_slide(self, way: Way, track: Track, neighbors: [Int], now: Duration) -> Plan {
-  claim @has_reserved_rival(result)
+  claim @is_true(result, need_to_show(track.has_place(), @options).margin)
+    and starts_like(result, way)
+  claim if @must_yield(track, result) { identical(result.way, way) }
   claim track.may_swap(now, @options) or result.way.route.goal == way.route.goal
 
   // It takes more room to gain a place than to keep one, so that tags don't flicker.
@@ -163,7 +200,9 @@ fn Planner.plan_slide(self, way: Way, track: Track, neighbors: [Int], now: Durat
 // Returns the best way to avoid the collision that the current plan foresees, if any is worth
 // taking.
 fn Planner.plan_dodge(self, current: Plan, track: Track, neighbors: [Int], margin: F64) -> Plan? {
-  claim if result is some(plan) { @has_reserved_rival(plan) }
+  claim if result is some(plan) {
+    @is_true(plan, margin) and starts_like(plan, current.way) and not @must_yield(track, plan)
+  }
 
   var plans = current.way.route.alternatives()
     .map(route => @try_way(Way { ..current.way, route }, neighbors, margin))
@@ -187,7 +226,9 @@ fn Planner.plan_way_in(
   neighbors: [Int],
   margin: F64,
 ) -> Plan? {
-  claim if result is some(plan) { @has_reserved_rival(plan) }
+  claim if result is some(plan) {
+    @is_true(plan, margin) and starts_like(plan, way) and not @foresees_contact(plan)
+  }
 
   // The clipping is quick to find, and the view cost is never less.
   var plans = routes
@@ -212,22 +253,24 @@ fn Planner.is_better_paused(self, way: Way) -> Bool {
   time < (@blocked_at(way.paused(), horizon) else F64.infinity())
 }
 
+spec fn Planner.is_appearance(self, plan: Plan, target: Target, taken: RectIndex) -> Bool {
+  identical(plan.way, Way.resting_on(plan.way.route.goal, target, @options))
+    and identical(plan.course, course_of(plan.way, @options))
+    and if @foresees_contact(plan) and plan.contact is some(contact) {
+      @obstructs(contact.rival, plan.way, need_to_show(false, @options), taken)
+    }
+}
+
 // A hidden tag can appear on any side.
 fn Planner.plan_appearance(self, target: Target, neighbors: [Int], taken: RectIndex) -> Plan {
-  claim @has_reserved_rival(result)
-    or (result.contact is some(contact) and taken.rects.get(contact.rival) is some(some(_)))
+  claim @is_appearance(result, target, taken)
 
-  orbit = Orbit(target, @options)
   var plans = Side.all.map(side => {
-    way = Way { target, start: orbit.offset(side), route: Route.resting_at(side) }
-    @try_way(way, neighbors, @options.spacing)
+    @try_way(Way.resting_on(side, target, @options), neighbors, @options.spacing)
   })
 
   loop {
-    invariant every plan in plans {
-      @has_reserved_rival(plan)
-        or (plan.contact is some(contact) and taken.rects.get(contact.rival) is some(some(_)))
-    }
+    invariant every plan in plans { @is_appearance(plan, target, taken) }
 
     best = plans.find_min_by(plan => {
       (@drawbacks(plan, neighbors), plan.way.route.goal.steps_from(@options.preferred_side))
@@ -317,7 +360,7 @@ fn Planner.foresees_contact(self, plan: Plan) -> Bool {
 }
 
 fn Planner.try_way(self, way: Way, neighbors: [Int], margin: F64) -> Plan {
-  claim @has_reserved_rival(result) and identical(result.way, way)
+  claim @is_true(result, margin) and identical(result.way, way)
 
   course = Course.along(way.route, way.start, way.target, @options)
   var contact: Contact? = none

@@ -139,6 +139,7 @@ pub fn Track.fade(edit self, holds_space: Bool, tick: Tick) {
   spec was_visible = (old self).is_visible()
 
   claim identical(@offset, old @offset) and @route == old @route and @swapped_at == old @swapped_at
+  claim (@held_since is not none) == holds_space
   claim fades_gently(old @opacity, @opacity, tick)
   claim fades_promptly(old @opacity, @opacity, holds_space, tick)
   claim @hidden_at

@@ -4,11 +4,15 @@
 import ../nametags { Options, Target }
 import ./course { Course }
 import ./geometry { Point, Rect }
-import ./orbit { Orbit, Route }
+import ./orbit { Orbit, Route, Side }
 
 const for_ever = F64.max_value()
 
 pub data Way { target: Target, start: Point, route: Route }
+
+pub fn Way.resting_on(side: Side, target: Target, options: Options) -> Way {
+  Way { target, start: Orbit(target, options).offset(side), route: Route.resting_at(side) }
+}
 
 pub fn Way.paused(self) -> Way {
   Way { ..self, route: Route { ..@route, is_paused: true, is_way_in: true } }

@@ -1,0 +1,42 @@
+// What it means for one tag to be in another's way. Only claims use this.
+
+import ../nametags { Options, Target }
+import ./course { Course }
+import ./orbit { Route }
+import ./track { Track }
+import ./way { Way }
+
+// The room that a tag needs: this far from others, for this many seconds.
+pub spec data Need { margin: F64, time: F64 }
+
+// A tag that has a place only needs the time to fade. Any other needs room for the look-ahead.
+pub spec fn need_to_show(has_place: Bool, options: Options) -> Need {
+  look_ahead = options.look_ahead.float_seconds()
+  if not has_place { return Need { margin: options.spacing, time: look_ahead } }
+  Need { margin: 0.0, time: min(look_ahead, options.fade_time.float_seconds()) }
+}
+
+pub spec fn way_of(target: Target, track: Track) -> Way {
+  Way { target, start: track.offset, route: track.route }
+}
+
+// Returns the way that a tag would go if it didn't pause.
+pub spec fn way_ahead(target: Target, track: Track) -> Way {
+  Way { target, start: track.offset, route: Route { ..track.route, is_paused: false } }
+}
+
+pub spec fn course_of(way: Way, options: Options) -> Course {
+  opaque
+  Course.along(way.route, way.start, way.target, options)
+}
+
+pub spec fn runs_into(way: Way, theirs: Course, need: Need, options: Options) -> Bool {
+  opaque
+  course_of(way, options).first_contact(theirs, need.margin) is some(time) and time <= need.time
+}
+
+// Says whether the other tag overlaps this one now, or is foreseen to take the room that it needs.
+pub spec fn is_in_way(other: Way, way: Way, need: Need, options: Options) -> Bool {
+  opaque
+  other.rect().overlaps(way.rect()) or runs_into(way, course_of(other, options), need, options)
+}
