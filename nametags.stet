@@ -9,7 +9,7 @@ import ./layout/arrange { arrange, follows_rules, shares_space_rightly }
 import ./layout/geometry
 import ./layout/input
 import ./layout/orbit
-import ./layout/room { need_to_show, way_of, way_ahead, is_in_way }
+import ./layout/room { need_to_show, way_of, way_ahead, is_in_way, shuts_side }
 import ./layout/track { Track, Tick, is_left_out }
 
 pub type Point = geometry.Point
@@ -156,6 +156,19 @@ pub fn State.next_frame(self, now: Duration, targets: [Target], view: Rect? = no
           need_to_show(before.has_place(), @options),
           @options,
         )
+      }
+    }
+  }
+
+  claim if succeeds {
+    every index, target in targets {
+      if not @track_of(target.id).is_visible() and result.tags[index].status is :yielding_to(_) {
+        every side: Side {
+          any rival, other in targets {
+            result.tags[rival].status is :showing
+              and shuts_side(other, result.state.track_of(other.id), target, side, @options)
+          }
+        }
       }
     }
   }

@@ -1,8 +1,8 @@
 // The package's rules, as a caller would see them from one frame to the next. This file is only
 // here for its proofs. Each law holds from any state, and so at any point in a run.
 
-import ./nametags { State, Target, Tag, Rect, Frame }
-import ./layout/room { need_to_show, way_of, way_ahead, is_in_way }
+import ./nametags { State, Target, Tag, Rect, Side, Frame }
+import ./layout/room { need_to_show, way_of, way_ahead, is_in_way, shuts_side }
 import ./layout/track { Tick, is_paced, is_within, swaps_calmly, fades_gently, fades_promptly }
 
 pub data Input { now: Duration, targets: List<Target>, view: Rect? }
@@ -308,4 +308,26 @@ pub fn tags_only_yield_to_one_in_their_way(
 
   frame = state.next_frame(first.now, first.targets, first.view)
   (frame.tags, frame.state.next_frame(second.now, second.targets, second.view))
+}
+
+// A hidden tag that's wanted, and has served its wait, is shown unless each of its eight sides has
+// a tag in the way that's showing and has at least its priority.
+pub fn hidden_tags_with_room_are_shown(state: State, input: Input) -> Frame {
+  claim if succeeds {
+    every index, target in input.targets {
+      before = state.track_of(target.id)
+      is_waiting =
+        before.hidden_at is some(time) and input.now - time < state.options.min_hidden_time
+      if target.is_wanted and before.opacity == 0.0 and not is_waiting {
+        result.tags[index].status is :showing or every side: Side {
+          any rival, other in input.targets {
+            result.tags[rival].status is :showing
+              and shuts_side(other, result.state.track_of(other.id), target, side, state.options)
+          }
+        }
+      }
+    }
+  }
+
+  state.next_frame(input.now, input.targets, input.view)
 }

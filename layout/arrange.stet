@@ -2,12 +2,12 @@
 
 import ../nametags { Options, Target, Tag, Status, Leader }
 import ./geometry { Rect }
-import ./orbit { Orbit }
+import ./orbit { Orbit, Side }
 import ./planner { Planner }
 import ./rect_index { RectIndex }
-import ./room { need_to_show, way_of, way_ahead, course_of, is_in_way }
-import ./way { Way }
+import ./room { need_to_show, way_of, way_ahead, course_of, is_in_way, shuts_side }
 import ./track { Track, Tick, is_paced, swaps_calmly, fades_gently, fades_promptly }
+import ./way { Way }
 
 // Takes each target's track from the last frame to this one, and returns its tag.
 pub fn arrange(
@@ -25,6 +25,16 @@ pub fn arrange(
   }
 
   claim yields_for_cause(result, targets, old tracks, tracks, options)
+  claim every index, tag in result {
+    if not (old tracks)[index].is_visible() and tag.status is :yielding_to(_) {
+      every side: Side {
+        any rival, other in result {
+          other.status is :showing
+            and shuts_side(targets[rival], tracks[rival], targets[index], side, options)
+        }
+      }
+    }
+  }
 
   for index, target in targets { tracks[index].slide(Orbit(target, options), tick) }
 
@@ -87,6 +97,19 @@ pub fn arrange(
       }
     }
 
+    invariant every i, placed in tags {
+      if not (old tracks)[i].is_visible()
+          and placed is some(tag)
+          and tag.status is :yielding_to(_) {
+        every side: Side {
+          any rival in 0..targets.size {
+            taken.rects[rival] is not none
+              and shuts_side(targets[rival], tracks[rival], targets[i], side, options)
+          }
+        }
+      }
+    }
+
     target = targets[index]
     planner.release(index)
     prove every rival: Int {
@@ -99,6 +122,26 @@ pub fn arrange(
               and other.status is :showing
               and is_in_way(way_of(targets[rival], tracks[rival]), way, need, options)
           }
+        }
+      }
+    }
+
+    prove every rival: Int {
+      every side: Side {
+        place = Way.resting_on(side, target, options)
+        if planner.obstructs(rival, place, need_to_show(false, options), taken) {
+          0 <= rival < targets.size
+            and taken.rects[rival] is not none
+            and shuts_side(targets[rival], tracks[rival], target, side, options)
+        }
+      }
+    }
+
+    prove if planner.is_shut_out(target, taken) {
+      every side: Side {
+        any rival in 0..targets.size {
+          taken.rects[rival] is not none
+            and shuts_side(targets[rival], tracks[rival], target, side, options)
         }
       }
     }
@@ -204,6 +247,10 @@ fn find_room(
       need_to_show(track.has_place(), options),
       old taken,
     )
+  }
+
+  claim if not track.is_visible() and result is :yielding_to(_) {
+    (old planner).is_shut_out(target, old taken)
   }
 
   claim track.held_since == old track.held_since

@@ -65,6 +65,8 @@ pub fn Course.until(
 // Returns when the two tags first come closer than `margin`, if they do. It solves for that time
 // and doesn't sample, so fast tags can't pass through each other unnoticed.
 pub fn Course.first_contact(self, other: Course, margin: F64) -> F64? {
+  claim if result is some(time) { not time.is_nan() }
+
   if not @bounds.grown_by(margin).overlaps(other.bounds) { return none }
   reach_x = (@size.x + other.size.x) / 2.0 + margin
   reach_y = (@size.y + other.size.y) / 2.0 + margin

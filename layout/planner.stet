@@ -124,6 +124,10 @@ pub fn Planner.plan(
     @obstructs(rival, way_ahead(target, track), need_to_show(track.has_place(), @options), taken)
   }
 
+  claim if not track.is_visible() {
+    if result.1 is none { is_free(result.0.way, taken) } else { @is_shut_out(target, taken) }
+  }
+
   claim if track.is_visible() and not track.may_swap(now, @options) {
     result.0.way.route.goal == track.route.goal
   }
@@ -147,6 +151,24 @@ pub spec fn Planner.obstructs(self, rival: Int, way: Way, need: Need, taken: Rec
     or (@is_reserved.get(rival) == some(true)
       and @courses.get(rival) is some(some(theirs))
       and runs_into(way, theirs, need, @options))
+}
+
+// Says whether every side of a target has a tag in the way.
+pub spec fn Planner.is_shut_out(self, target: Target, taken: RectIndex) -> Bool {
+  every side: Side {
+    any rival: Int {
+      @obstructs(
+        rival,
+        Way.resting_on(side, target, @options),
+        need_to_show(false, @options),
+        taken,
+      )
+    }
+  }
+}
+
+spec fn is_free(way: Way, taken: RectIndex) -> Bool {
+  every held in taken.rects { not (held is some(rect) and rect.overlaps(way.rect())) }
 }
 
 // Says whether a plan has its way's course, and whether its contact is really on that course.
@@ -256,6 +278,7 @@ fn Planner.is_better_paused(self, way: Way) -> Bool {
 spec fn Planner.is_appearance(self, plan: Plan, target: Target, taken: RectIndex) -> Bool {
   identical(plan.way, Way.resting_on(plan.way.route.goal, target, @options))
     and identical(plan.course, course_of(plan.way, @options))
+    and not plan.clear_time().is_nan()
     and if @foresees_contact(plan) and plan.contact is some(contact) {
       @obstructs(contact.rival, plan.way, need_to_show(false, @options), taken)
     }
@@ -264,19 +287,39 @@ spec fn Planner.is_appearance(self, plan: Plan, target: Target, taken: RectIndex
 // A hidden tag can appear on any side.
 fn Planner.plan_appearance(self, target: Target, neighbors: [Int], taken: RectIndex) -> Plan {
   claim @is_appearance(result, target, taken)
+  claim if @foresees_contact(result) {
+    @is_shut_out(target, taken)
+  } else {
+    is_free(result.way, taken)
+  }
 
   var plans = Side.all.map(side => {
     @try_way(Way.resting_on(side, target, @options), neighbors, @options.spacing)
   })
 
   loop {
-    invariant every plan in plans { @is_appearance(plan, target, taken) }
+    invariant plans.size == Side.all.size and every place, plan in plans {
+      Int(plan.way.route.goal) == place and @is_appearance(plan, target, taken)
+    }
 
     best = plans.find_min_by(plan => {
       (@drawbacks(plan, neighbors), plan.way.route.goal.steps_from(@options.preferred_side))
     }) else panic("there's a plan for each side")
 
-    if @foresees_contact(plans[best]) { return plans.swap_remove(best) }
+    if @foresees_contact(plans[best]) {
+      prove every plan in plans { @foresees_contact(plan) }
+      prove every side: Side {
+        plans[Int(side)].contact is some(contact)
+          and @obstructs(
+            contact.rival,
+            Way.resting_on(side, target, @options),
+            need_to_show(false, @options),
+            taken,
+          )
+      }
+
+      return plans.swap_remove(best)
+    }
 
     // Rounding can put a tag on one that it was only meant to touch. Another side may still be
     // free.
@@ -289,6 +332,8 @@ fn Planner.plan_appearance(self, target: Target, neighbors: [Int], taken: RectIn
 // for the look-ahead, then to stay in view, then to spare lesser ones, by priority and then by
 // number, and then to stay clear for longer still.
 fn Planner.drawbacks(self, plan: Plan, neighbors: [Int]) -> (Bool, Int, Int, Int, F64) {
+  claim result.0 == @foresees_contact(plan) and identical(result.4, -plan.clear_time())
+
   if @foresees_contact(plan) { return (true, 0, 0, 0, -plan.clear_time()) }
 
   var top_priority = Int.min_value(), troubled = 0
@@ -360,7 +405,7 @@ fn Planner.foresees_contact(self, plan: Plan) -> Bool {
 }
 
 fn Planner.try_way(self, way: Way, neighbors: [Int], margin: F64) -> Plan {
-  claim @is_true(result, margin) and identical(result.way, way)
+  claim @is_true(result, margin) and identical(result.way, way) and not result.clear_time().is_nan()
 
   course = Course.along(way.route, way.start, way.target, @options)
   var contact: Contact? = none

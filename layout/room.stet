@@ -2,7 +2,7 @@
 
 import ../nametags { Options, Target }
 import ./course { Course }
-import ./orbit { Route }
+import ./orbit { Route, Side }
 import ./track { Track }
 import ./way { Way }
 
@@ -39,4 +39,19 @@ pub spec fn runs_into(way: Way, theirs: Course, need: Need, options: Options) ->
 pub spec fn is_in_way(other: Way, way: Way, need: Need, options: Options) -> Bool {
   opaque
   other.rect().overlaps(way.rect()) or runs_into(way, course_of(other, options), need, options)
+}
+
+// Says whether the other target has at least this one's priority, and its tag keeps this one's from
+// appearing on that side.
+pub spec fn shuts_side(
+  other: Target,
+  theirs: Track,
+  target: Target,
+  side: Side,
+  options: Options,
+) -> Bool {
+  opaque
+  place = Way.resting_on(side, target, options)
+  other.priority >= target.priority
+    and is_in_way(way_of(other, theirs), place, need_to_show(false, options), options)
 }
