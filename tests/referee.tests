@@ -36,7 +36,7 @@ pub fn Referee.play(edit self, now: Duration, targets: [Target], view: Rect? = n
 
   earlier = @state
   tags = step(edit @state, now, targets, view)
-  @check_slides(now, targets, tags, earlier)
+  @check_slides(now, targets, tags, earlier, unsteered)
   for choice in @choices(now, targets, tags, view, unsteered) { choice.judge() }
   @watch(now, targets, tags)
   tags
@@ -46,13 +46,29 @@ fn Referee.history_of(self, id: Int) -> History { @histories.get(id) else Histor
 
 // A visible tag goes where it was heading, at very nearly the limit. So one that's at rest stays
 // put.
-fn Referee.check_slides(self, now: Duration, targets: [Target], tags: [Tag], earlier: State) {
+fn Referee.check_slides(
+  self,
+  now: Duration,
+  targets: [Target],
+  tags: [Tag],
+  earlier: State,
+  unsteered: State,
+) {
   elapsed = (now - (@time else return)).float_seconds()
   for index, tag in tags {
     if @history_of(tag.id).opacity == 0.0 { continue }
     path = path_in(earlier, targets[index])
     slack = @options.max_speed * min(elapsed, path.slide_time()) / 5000.0
     expect (tag.offset - path.offset_at(elapsed)).length() <= slack + 1e-9
+
+    // Choices are judged by the package's own mark for a way in, so that has to be right. A tag
+    // that waits has it, and one that was already at rest doesn't.
+    route = unsteered.track_of(tag.id).route
+    if path.stops.is_empty() {
+      expect route.is_way_in
+    } else if path == Path.resting_on(path.goal(), targets[index], @options) {
+      expect not route.is_way_in
+    }
   }
 }
 
