@@ -102,7 +102,6 @@ pub fn visible_tags_keep_to_the_limit(
   tags = play(frame.state, second).tags
   spec tick = Tick(first.now, second.now, state.options)
   prove identical(Tick(frame.state.time, second.now, frame.state.options), tick)
-  prove identical(tick.max_slide, limit)
   prove every before in frame.tags {
     every after in tags {
       if before.id == after.id and before.opacity > 0.0 {

@@ -84,6 +84,7 @@ pub fn arrange(
       }
     }
 
+    // A visible tag that yields has its rival in its way, and a hidden one has every side shut.
     invariant every i, placed in tags {
       if (old tracks)[i].is_visible()
           and placed is some(tag)
@@ -112,6 +113,8 @@ pub fn arrange(
 
     target = targets[index]
     planner.release(index)
+
+    // Whatever the planner finds in the way is a tag that's showing, on the way that it has chosen.
     prove every rival: Int {
       every way: Way {
         every has_place: Bool {
