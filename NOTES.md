@@ -2,6 +2,7 @@
 
 ## Open questions about the spec
 - **Should tags also come to rest in every frame without a view?** They're meant to whenever nothing moves, but such frames are also meant to keep their answers, and the two can clash. A tag that's caught between two more important ones when the targets stop may swing between them for ever. That happened in 15 of 3,000 drawn scenes with mixed options, and in none of 3,000 with the defaults. The answers are kept. Any view, even an infinite one, brings such a tag to rest.
+- **How long does rule 8 protect a tag that has got into view?** A tag has to take any clear way in, and a way is clear if it stays so for a look-ahead after the slide. A more important tag that passes later can still make it fade, where it would have been safe outside. With the defaults and one passing target, that happened in 2 of 2,000 drawn scenes. It's taken to be an ordinary collision. Ruling it out would keep tags out of view for collisions that are any time away.
 
 ## Rules that must always hold
 1. Two fully visible tags never overlap.
@@ -20,12 +21,14 @@
 - Among equal priorities, the tag that has held its space longest stays, and then the lowest id. The order of the list makes no difference.
 - In the very first frame, tags that have room are fully visible. After that, new tags fade in.
 - A tag that has never been visible has no wait.
+- A dodge goes at most halfway round. It's only taken if it avoids the collision, or puts it off by more than `min_swap_time`.
 - A tag that can't get out of the way stays until there's just `fade_time` left before the collision.
 - A tag that's fading out comes back without a wait if it finds room before it has gone.
+- With a `spacing` of 0, rounding can make tags that only touch count as overlapping. A hidden tag then tries its other sides, and a visible one starts to fade.
 - A tag stays on its new side until something moves it again. It doesn't drift back to the preferred side.
 - A lesser tag never makes a tag move or fade. But a tag that has to choose a side anyway spares lesser tags if it can, the more important first.
 - A tag would sooner stick out of the view than fade, and would sooner displace a lesser tag than stick out.
 - A way into view ends on one of the eight sides. It's clear if no more important tag would be overlapped during the slide, or for a look-ahead after it. Between still targets, the other tag's whole slide counts too. Touching doesn't block it.
 - A tag only goes more than halfway round its target if no shorter way into view is clear.
-- Near an edge of the view, or anywhere in a frame with a view once nothing moves, a tag whose slide is blocked changes to a clear one. If there's none, or it's too soon to swap, it waits where it is. So it may rest between two sides, with `side` naming the one that it's heading for.
+- Near an edge of the view, on a slide into view even after the edge has moved away, or anywhere in a frame with a view once nothing moves, a tag whose slide is blocked changes to a clear one. If there's none, or it's too soon to swap, it waits where it is. So it may rest between two sides, with `side` naming the one that it's heading for. It doesn't wait in a frame that has no view, or if it's fading out and only has room by going on.
 - When a tag's size changes, its edges move at once and its center slides, so it may cover its own target for a moment. It never waits there, so it fades if it can't slide clear.
