@@ -3,7 +3,9 @@
 import nametags { Options, Target, Tag, Rect, Side, point }
 import ./paths { Path, offset_on, side_after }
 
-// Tags that come this close to just touching may count as meeting or not.
+// Tags that overlap by less than `touch` only touch, and mustn't count as meeting. Those that
+// overlap by more than `rounding` must.
+const touch = 1e-9
 const rounding = 1e-6
 
 // A tag's choice, and all that it was entitled to go by.
@@ -41,6 +43,15 @@ pub fn Choice.judge(self) {
   if @had_place and @tag.status == :showing and @view is not none { @check_way_in() }
 }
 
+// A meeting that starts at the last instant needs a moment to become more than a touch.
+fn may_meet(path: Path, wall: Path, until: F64, margin: F64) -> Bool {
+  path.meets(wall, until, margin + rounding) and path.meets(wall, until + 0.001, margin - touch)
+}
+
+fn must_meet(path: Path, wall: Path, until: F64, margin: F64) -> Bool {
+  path.meets(wall, until, margin - rounding)
+}
+
 fn Choice.look_ahead(self) -> F64 { @options.look_ahead.float_seconds() }
 
 // How close a collision has to be before the tag gives up.
@@ -62,30 +73,30 @@ fn Choice.places(self) -> List<Path> {
 // A tag only yields to a more important one that it's about to meet.
 fn Choice.check_is_in_way(self, rival: Int) {
   expect @walls.has(rival)
-  expect @places().any(path => path.meets(@walls[rival], @last_moment(), @margin() + rounding))
+  expect @places().any(path => may_meet(path, @walls[rival], @last_moment(), @margin()))
 }
 
-fn Choice.is_clear(self, path: Path, until: F64, margin: F64) -> Bool {
-  not @walls.any((_, wall) => path.meets(wall, until, margin))
+fn Choice.must_be_clear(self, path: Path, until: F64) -> Bool {
+  not @walls.any((_, wall) => may_meet(path, wall, until, @margin()))
+}
+
+fn Choice.may_be_clear(self, path: Path, until: F64) -> Bool {
+  not @walls.any((_, wall) => must_meet(path, wall, until, @margin()))
 }
 
 fn Choice.check_has_no_room(self) {
-  for path in @places() {
-    expect not @is_clear(path, @last_moment(), @margin() + rounding)
-  }
+  for path in @places() { expect not @must_be_clear(path, @last_moment()) }
 }
 
-fn Choice.may_meet_a_wall(self) -> Bool {
-  not @is_clear(@kept, @look_ahead(), @margin() + rounding)
-}
+fn Choice.may_meet_a_wall(self) -> Bool { not @must_be_clear(@kept, @look_ahead()) }
 
 // Says whether a wall is hit during the slide or a look-ahead after, or at all if both targets
 // stand still.
-fn Choice.is_blocked(self, path: Path, margin: F64) -> Bool {
+fn Choice.is_blocked(self, path: Path, meets: fn(Path, Path, F64, F64) -> Bool) -> Bool {
   @walls.any((_, wall) => {
     are_still = path.target.velocity == point(0.0, 0.0) and wall.target.velocity == point(0.0, 0.0)
     until = if are_still { max(path.slide_time(), wall.slide_time()) } else { path.slide_time() }
-    path.meets(wall, until + @look_ahead(), margin)
+    meets(path, wall, until + @look_ahead(), 0.0)
   })
 }
 
@@ -113,7 +124,7 @@ fn Choice.check_reason_to_change(self) {
 
   // A tag that's fading out needn't lift a pause.
   if @tag.status != :showing and @was_paused and @chosen == @kept.paused() { return }
-  is_stuck = @minds_whole_way() and @is_blocked(@kept, rounding)
+  is_stuck = @minds_whole_way() and @is_blocked(@kept, may_meet)
 
   if @chosen == @kept.paused() {
     expect @tag.side == @kept.goal() and (is_stuck or (@minds_whole_way() and @may_meet_a_wall()))
@@ -125,9 +136,7 @@ fn Choice.check_reason_to_change(self) {
 }
 
 // A tag doesn't appear just to be pushed out, and doesn't stay until it's too late to fade.
-fn Choice.check_has_room(self) {
-  expect @is_clear(@chosen, @last_moment(), @margin() - rounding)
-}
+fn Choice.check_has_room(self) { expect @may_be_clear(@chosen, @last_moment()) }
 
 // Returns the paths that go to another side, either way round, by at most this many steps.
 fn Choice.other_paths(self, most_steps: Int) -> List<Path> {
@@ -147,19 +156,19 @@ fn Choice.has_outgrown_place(self) -> Bool {
 
 // A tag that foresees a collision avoids it, if it can by a slide that's worth its swap.
 fn Choice.check_dodges(self) {
-  if @is_clear(@kept, @look_ahead(), @margin() - rounding) { return }
+  if @may_be_clear(@kept, @look_ahead()) { return }
   until = @look_ahead() + min(@look_ahead(), @options.min_swap_time.float_seconds()) + rounding
-  if not @other_paths(4).any(path => @is_clear(path, until, @margin() + rounding)) { return }
+  if not @other_paths(4).any(path => @must_be_clear(path, until)) { return }
 
   // Its way out may be blocked further on, and then it would have to wait where it can't.
   if @minds_whole_way() and @has_outgrown_place() { return }
-  expect @tag.status == :showing and @is_clear(@chosen, @look_ahead(), @margin() - rounding)
+  expect @tag.status == :showing and @may_be_clear(@chosen, @look_ahead())
 }
 
 // With no collision in sight, a tag takes a clear way into view if it has one, and no other way.
 fn Choice.check_way_in(self) {
   if @may_meet_a_wall() { return }
-  if @tag.side != @kept.goal() { expect not @is_blocked(@chosen, -rounding) }
+  if @tag.side != @kept.goal() { expect not @is_blocked(@chosen, must_meet) }
 
   outside = @times_outside(@kept.goal())
   if outside == 0 or not @may_swap { return }
@@ -169,6 +178,6 @@ fn Choice.check_way_in(self) {
 
 fn Choice.has_way_in(self, most_steps: Int, outside: Int) -> Bool {
   @other_paths(most_steps).any(path => {
-    @times_outside(path.goal()) < outside and not @is_blocked(path, rounding)
+    @times_outside(path.goal()) < outside and not @is_blocked(path, may_meet)
   })
 }

@@ -4,7 +4,9 @@ import nametags { State, Options, Target, Tag, Rect }
 import random
 import ./helpers { step }
 import ./referee { Referee, overlap }
-import ./scenes { pick, brisk_options, random_target, random_view, formation, flown }
+import ./scenes {
+  pick, brisk_options, random_point, random_target, random_view, formation, tiles, flown, window,
+}
 
 test "the rules hold for targets that cross each other's paths" (seed: u32) {
   var rng = random.new(seed), referee = Referee(brisk_options(edit rng))
@@ -24,6 +26,21 @@ test "the rules hold for targets in formation, whose tags just touch" (seed: u32
   targets = formation(edit rng, 10)
   for frame in 0..20 {
     _ = referee.play(100ms * frame, flown(targets, 100ms * frame), view)
+  }
+}
+
+test "the rules hold on a map of tiles, under a camera that starts and stops" (seed: u32) {
+  var rng = random.new(seed), referee = Referee(brisk_options(edit rng))
+  var targets = tiles(edit rng, 10)
+  for frame in 0..40 {
+    if frame % 10 == 0 {
+      velocity = random_point(edit rng, pick(edit rng, [0.0, 1.0, 50.0]))
+      for edit target in targets { target.velocity = velocity }
+    }
+
+    // The first frame has no view, so that tags have to slide into it.
+    _ = referee.play(100ms * frame, targets, if frame > 0 { window } else { none })
+    targets = flown(targets, 100ms)
   }
 }
 

@@ -76,6 +76,18 @@ pub fn formation(edit rng: random.Rng, count: Size) -> List<Target> {
   })
 }
 
+// Returns still targets on a grid in the window, so that many slides run along another tag's edge.
+// None of the grid's lines is an edge of the window.
+pub fn tiles(edit rng: random.Rng, count: Size) -> List<Target> {
+  corner = point(window.left + rng.float(), window.top + rng.float())
+  List.filled_by(count, id => Target {
+    id,
+    position: corner + point(F64(rng.below(15) * 20), F64(rng.below(12) * 10)),
+    tag_size: point(pick(edit rng, [40.0, 80.0]), 20.0),
+    priority: rng.below(4),
+  })
+}
+
 // Returns the targets as they are after flying straight for this long.
 pub fn flown(targets: [Target], time: Duration) -> List<Target> {
   targets.map(target => {
