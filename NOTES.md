@@ -24,7 +24,7 @@
 - A dodge goes at most halfway round. It's only taken if it avoids the collision, or puts it off by more than `min_swap_time`.
 - A tag that can't get out of the way stays until there's just `fade_time` left before the collision.
 - A tag that's fading out comes back without a wait if it finds room before it has gone.
-- With a `spacing` of 0, rounding can make tags that only touch count as overlapping. A hidden tag then tries its other sides, and a visible one starts to fade.
+- Tags that only touch never collide, whether or not they move. If rounding would put one over the other, the lesser's `rect` loses a rim of 10⁻⁸ of its shorter side. That's enough while coordinates are under a million times that side. Further out, a touch may count as an overlap.
 - A tag stays on its new side until something moves it again. It doesn't drift back to the preferred side.
 - A lesser tag never makes a tag move or fade. But a tag that has to choose a side anyway spares lesser tags if it can, the more important first.
 - A tag would sooner stick out of the view than fade, and would sooner displace a lesser tag than stick out.

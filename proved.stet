@@ -2,6 +2,7 @@
 // here for its proofs. Each law holds from any state, and so at any point in a run.
 
 import ./nametags { State, Target, Tag, Rect, Side, Frame }
+import ./layout/geometry { is_drawn_in }
 import ./layout/room { need_to_show, way_of, way_ahead, is_in_way, shuts_side }
 import ./layout/track { Tick, is_paced, is_within, swaps_calmly, fades_gently, fades_promptly }
 
@@ -18,7 +19,7 @@ fn play(state: State, input: Input) -> Frame {
     result.tags.size == input.targets.size and every index, tag in result.tags {
       target = input.targets[index]
       tag.id == target.id
-        and identical(tag.rect, Rect.around(target.position + tag.offset, target.tag_size))
+        and is_drawn_in(Rect.around(target.position + tag.offset, target.tag_size), tag.rect)
     }
   }
 
@@ -94,7 +95,7 @@ pub fn visible_tags_keep_to_the_limit(
     every index, tag in result.1 {
       target = second.targets[index]
       tag.id == target.id
-        and identical(tag.rect, Rect.around(target.position + tag.offset, target.tag_size))
+        and is_drawn_in(Rect.around(target.position + tag.offset, target.tag_size), tag.rect)
     }
   }
 

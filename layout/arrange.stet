@@ -1,11 +1,11 @@
 // Lays out a frame's tags one at a time, from the most important to the least.
 
 import ../nametags { Options, Target, Tag, Status, Leader }
-import ./geometry { Rect }
+import ./geometry { Rect, core_of, is_drawn_in }
 import ./orbit { Orbit, Side }
 import ./planner { Planner }
 import ./rect_index { RectIndex }
-import ./room { need_to_show, way_of, way_ahead, course_of, is_in_way, shuts_side }
+import ./room { need_to_show, way_of, way_ahead, course_of, is_in_way, found_in_way, shuts_side }
 import ./track { Track, Tick, is_paced, swaps_calmly, fades_gently, fades_promptly }
 import ./way { Way }
 
@@ -127,6 +127,11 @@ pub fn arrange(
           }
         }
       }
+    } by {
+      if taken.rects.get(rival) is some(some(drawn)) {
+        theirs = way_of(targets[rival], tracks[rival])
+        found_in_way(theirs, drawn, way, need_to_show(has_place, options), options)
+      }
     }
 
     prove every rival: Int {
@@ -149,10 +154,23 @@ pub fn arrange(
       }
     }
 
+    spec earlier = tracks
     edit track = tracks[index]
     status = find_room(index, target, edit track, edit planner, edit taken, tick.now, options)
+    prove if (old tracks)[index].is_visible() and status is :yielding_to(rival) {
+      0 <= rival < targets.size
+        and rival != index
+        and is_in_way(
+          way_of(targets[rival], earlier[rival]),
+          way_ahead(target, track),
+          need_to_show((old tracks)[index].has_place(), options),
+          options,
+        )
+    }
+
     track.fade(status is :showing, tick)
-    tags[index] = tag_for(target, track, status)
+    rect = taken.rects[index] else rect_for(target, track)
+    tags[index] = tag_for(target, track, rect, status)
   }
 
   tags.map(tag => tag else panic("every target has a turn"))
@@ -205,7 +223,7 @@ pub spec fn follows_rules(
   options: Options,
 ) -> Bool {
   tag.id == target.id
-    and identical(tag.rect, rect_for(target, after))
+    and is_drawn_in(rect_for(target, after), tag.rect)
     and identical(tag.offset, after.offset)
     and identical(tag.opacity, after.opacity)
     and tag.side == after.route.goal
@@ -272,10 +290,7 @@ fn find_room(
   claim taken.rects.size == old taken.rects.size
     and planner.is_reserved.size == old planner.is_reserved.size
   claim every other, held in old taken.rects {
-    identical(
-      taken.rects[other],
-      if other == index and result is :showing { some(rect_for(target, track)) } else { held },
-    )
+    (other == index and result is :showing) or identical(taken.rects[other], held)
   }
 
   claim every other, was in old planner.is_reserved {
@@ -283,9 +298,9 @@ fn find_room(
   }
 
   claim if result is :showing {
-    every held in old taken.rects {
-      not (held is some(other) and other.overlaps(rect_for(target, track)))
-    }
+    taken.rects.get(index) is some(some(rect))
+      and is_drawn_in(rect_for(target, track), rect)
+      and every held in old taken.rects { not (held is some(other) and other.overlaps(rect)) }
   }
 
   if not target.is_wanted { return :unwanted }
@@ -295,9 +310,13 @@ fn find_room(
   if foreseen is some(rival) { return :yielding_to(rival) }
   track.steer(plan.way.route, Orbit(target, options), now)
 
-  // The planner's sums are rounded, so the rectangles that will be drawn have the last word.
-  rect = rect_for(target, track)
-  if taken.overlapping(rect).first() is some(rival) { return :yielding_to(rival) }
+  // The planner's sums are rounded, so the rectangles that will be drawn have the last word. A
+  // tag that only touches another is drawn without its rim, which keeps the two apart.
+  var rect = rect_for(target, track)
+  if not taken.overlapping(rect).is_empty() {
+    rect = core_of(rect)
+    if taken.overlapping(rect).first() is some(rival) { return :yielding_to(rival) }
+  }
 
   taken.put(index, rect)
   planner.reserve(index, plan)
@@ -324,8 +343,7 @@ fn by_importance(targets: [Target], tracks: [Track]) -> List<Int> {
   order
 }
 
-fn tag_for(target: Target, track: Track, status: Status) -> Tag {
-  rect = rect_for(target, track)
+fn tag_for(target: Target, track: Track, rect: Rect, status: Status) -> Tag {
   Tag {
     id: target.id,
     rect,

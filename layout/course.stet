@@ -1,8 +1,9 @@
 // Where a tag is expected to be in the near future, and when two tags will touch. Times here are
 // in seconds from now.
 
+import vectors { vec2 }
 import ../nametags { Options, Target }
-import ./geometry { Point, Rect }
+import ./geometry { Point, Rect, touch_depth }
 import ./orbit { Orbit, Route }
 
 // Courses run on past the look-ahead. Otherwise a collision that had just come into sight could be
@@ -63,32 +64,40 @@ pub fn Course.until(
 }
 
 // Returns when the two tags first come closer than `margin`, if they do. It solves for that time
-// and doesn't sample, so fast tags can't pass through each other unnoticed.
+// and doesn't sample, so fast tags can't pass through each other unnoticed. A touch doesn't count.
 pub fn Course.first_contact(self, other: Course, margin: F64) -> F64? {
   claim if result is some(time) { not time.is_nan() }
 
   if not @bounds.grown_by(margin).overlaps(other.bounds) { return none }
-  reach_x = (@size.x + other.size.x) / 2.0 + margin
-  reach_y = (@size.y + other.size.y) / 2.0 + margin
+  reach = (@size + other.size).scale(0.5) + vec2(margin, margin)
+  depth = min(touch_depth(@size), touch_depth(other.size))
 
   // The legs are in order of time, so the first contact that's found is the earliest.
   for mine in @legs {
     for theirs in other.legs {
-      from = max(mine.from, theirs.from)
-      until = min(mine.until, theirs.until)
-      if from > until { continue }
-
-      apart = mine.origin - theirs.origin
-      velocity = mine.velocity - theirs.velocity
-      (enter_x, leave_x) = times_within(reach_x, apart.x, velocity.x) else continue
-      (enter_y, leave_y) = times_within(reach_y, apart.y, velocity.y) else continue
-      enter = max(enter_x, enter_y)
-      leave = min(leave_x, leave_y)
-      if enter < leave and enter < until and from < leave { return max(enter, from) }
+      time = mine.first_within(reach, theirs) else continue
+      if mine.first_within(reach - vec2(depth, depth), theirs) is not none { return time }
     }
   }
 
   none
+}
+
+// Returns when the centers first come closer than `reach` along both axes, during both legs.
+fn Leg.first_within(self, reach: Point, other: Leg) -> F64? {
+  claim if result is some(time) { not time.is_nan() }
+
+  from = max(@from, other.from)
+  until = min(@until, other.until)
+  if from > until { return none }
+
+  apart = @origin - other.origin
+  velocity = @velocity - other.velocity
+  (enter_x, leave_x) = try times_within(reach.x, apart.x, velocity.x)
+  (enter_y, leave_y) = try times_within(reach.y, apart.y, velocity.y)
+  enter = max(enter_x, enter_y)
+  leave = min(leave_x, leave_y)
+  if enter < leave and enter < until and from < leave { max(enter, from) } else { none }
 }
 
 // Returns the times between which `start + speed * time` is less than `reach` from zero.

@@ -54,3 +54,23 @@ pub fn Rect.contains(self, other: Rect) -> Bool {
 pub fn Rect.nearest_to(self, point: Point) -> Point {
   vec2(min(max(point.x, @left), @right), min(max(point.y, @top), @bottom))
 }
+
+// Returns how deep an overlap has to be to count, for a tag of this size. Where two tags only
+// touch, rounding can put one over the other, but by far less than this.
+pub fn touch_depth(size: Point) -> F64 { 1e-8 * min(size.x, size.y) }
+
+// Returns what's left of a rectangle without the rim where others may touch it.
+pub fn core_of(rect: Rect) -> Rect {
+  claim every other: Rect {
+    if result.overlaps(other) { rect.overlaps(other) }
+  }
+
+  depth = touch_depth(vec2(rect.right - rect.left, rect.bottom - rect.top))
+  if depth > 0.0 { rect.grown_by(-depth) } else { rect }
+}
+
+// Says whether a tag is drawn in this place, either whole or without its rim.
+pub spec fn is_drawn_in(place: Rect, drawn: Rect) -> Bool {
+  opaque
+  identical(drawn, place) or identical(drawn, core_of(place))
+}

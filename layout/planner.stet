@@ -8,7 +8,7 @@
 
 import ../nametags { Options, Target }
 import ./course { Course, horizon_of }
-import ./geometry { Rect }
+import ./geometry { Rect, core_of }
 import ./orbit { Orbit, Route, Side }
 import ./rect_index { RectIndex }
 import ./room { Need, need_to_show, way_ahead, course_of, runs_into }
@@ -89,7 +89,7 @@ pub fn Planner.reserve(edit self, index: Int, take plan: Plan) {
     @ways[index] = plan.way
 
     // The slide may outlast the course.
-    if plan.way.length(@options) > 0.0 { bounds = bounds.union(plan.way.safe_range(0.0, @options)) }
+    if plan.way.length(@options) > 0.0 { bounds = bounds.union(plan.way.range(0.0, @options)) }
   }
 
   @nearby.put(index, bounds)
@@ -168,7 +168,9 @@ pub spec fn Planner.is_shut_out(self, target: Target, taken: RectIndex) -> Bool 
 }
 
 spec fn is_free(way: Way, taken: RectIndex) -> Bool {
-  every held in taken.rects { not (held is some(rect) and rect.overlaps(way.rect())) }
+  every held in taken.rects {
+    not (held is some(rect) and rect.overlaps(core_of(way.rect())))
+  }
 }
 
 // Says whether a plan has its way's course, and whether its contact is really on that course.
@@ -321,9 +323,10 @@ fn Planner.plan_appearance(self, target: Target, neighbors: [Int], taken: RectIn
       return plans.swap_remove(best)
     }
 
-    // Rounding can put a tag on one that it was only meant to touch. Another side may still be
-    // free.
-    rival = taken.overlapping(plans[best].way.rect()).first() else return plans.swap_remove(best)
+    // Far from the origin, rounding can make more than a touch of what the forecast took for one.
+    // Another side may still be free.
+    core = core_of(plans[best].way.rect())
+    rival = taken.overlapping(core).first() else return plans.swap_remove(best)
     plans[best].contact = Contact { time: 0.0, rival }
   }
 }
@@ -360,7 +363,7 @@ fn Planner.blocked_at(self, way: Way, horizon: F64) -> F64? {
   if not @minds_whole_way(way) { return none }
 
   // The index only follows each target for a moment, so the search allows for how far one can go.
-  area = way.safe_range(horizon, @options).grown_by(@top_speed * horizon)
+  area = way.range(horizon, @options).grown_by(@top_speed * horizon)
   @nearby.overlapping(area)
     .filter_map(rival => way.first_contact(try @ways[rival], horizon, @options))
     .min()
@@ -414,14 +417,8 @@ fn Planner.try_way(self, way: Way, neighbors: [Int], margin: F64) -> Plan {
     theirs = @courses[rival] else panic("a tag that's reserved has a course")
     time = course.first_contact(theirs, margin) else continue
     if contact is some(earlier) and earlier.time <= time { continue }
-    if margin == 0.0 and @only_touches(way, rival) { continue }
     contact = Contact { time, rival }
   }
 
   Plan { way, course, contact }
-}
-
-// Says whether a contact comes only from rounding, which mustn't turn a tag back from a clear way.
-fn Planner.only_touches(self, way: Way, rival: Int) -> Bool {
-  @minds_whole_way(way) and @ways[rival] is some(theirs) and way.stays_clear_of(theirs, @options)
 }

@@ -2,6 +2,7 @@
 
 import ../nametags { Options, Target }
 import ./course { Course }
+import ./geometry { Rect, is_drawn_in }
 import ./orbit { Route, Side }
 import ./track { Track }
 import ./way { Way }
@@ -39,6 +40,14 @@ pub spec fn runs_into(way: Way, theirs: Course, need: Need, options: Options) ->
 pub spec fn is_in_way(other: Way, way: Way, need: Need, options: Options) -> Bool {
   opaque
   other.rect().overlaps(way.rect()) or runs_into(way, course_of(other, options), need, options)
+}
+
+// A tag is in the way of whatever it's drawn over, or that runs into its course.
+pub proof fn found_in_way(other: Way, drawn: Rect, way: Way, need: Need, options: Options) {
+  claim if is_drawn_in(other.rect(), drawn)
+      and (drawn.overlaps(way.rect()) or runs_into(way, course_of(other, options), need, options)) {
+    is_in_way(other, way, need, options)
+  }
 }
 
 // Says whether the other target has at least this one's priority, and its tag keeps this one's from

@@ -9,9 +9,17 @@ test "a tag appears on the free side that's nearest the preferred one" {
   expect tags[0].side == :above and tags[1].side == :above_right
 }
 
-test "a tag appears on another side, if rounding puts the first that it tries on a neighbor" {
+test "a tag appears, though rounding puts the first side that it tries on a neighbor" {
   x = 0.1 * F64(each(0..100))
   row = [target(1, x, 0.0), target(2, x + 60.0, 0.0)]
+  expect opacities(State(Options { spacing: 0.0 }).next_frame(0s, row).tags) == [1.0, 1.0]
+}
+
+test "a tag appears on another side, if it's so far out that rounding makes more than a touch" {
+  // Out here, numbers are 1/4096 apart. The two edges fall between them, and round opposite ways.
+  (x, apart) = (F64(1 << 40), 60.0 + 1.0 / 4096.0)
+  tag_size = point(apart + 1e-8, 16.0)
+  row = [target(1, x, 0.0), target(2, x + apart, 0.0)].map(one => Target { ..one, tag_size })
   expect opacities(State(Options { spacing: 0.0 }).next_frame(0s, row).tags) == [1.0, 1.0]
 }
 

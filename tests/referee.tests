@@ -136,7 +136,7 @@ fn Referee.outranks(self, a: Target, b: Target) -> Bool {
 fn Referee.watch(edit self, now: Duration, targets: [Target], tags: [Tag]) {
   expect tags.map(tag => tag.id) == targets.map(target => target.id)
   check_space(targets, tags)
-  for index, tag in tags { @watch_tag(now, targets[index], tag) }
+  for index, tag in tags { @watch_tag(now, targets[index], tag, tags) }
   for id in @histories.keys() {
     edit history = @histories[id]
     if tags.any(tag => tag.id == id) { continue }
@@ -164,11 +164,18 @@ pub fn check_space(targets: [Target], tags: [Tag]) {
   }
 }
 
-fn Referee.watch_tag(edit self, now: Duration, target: Target, tag: Tag) {
+fn Referee.watch_tag(edit self, now: Duration, target: Target, tag: Tag, tags: [Tag]) {
   rect = tag.rect
   offset = point(rect.left + rect.right, rect.top + rect.bottom).scale(0.5) - target.position
   expect (offset - tag.offset).length() < 1e-9
-  expect (point(rect.right - rect.left, rect.bottom - rect.top) - target.tag_size).length() < 1e-9
+
+  // A tag has its whole size, unless it's drawn without its rim so as to touch another.
+  lost = target.tag_size - point(rect.right - rect.left, rect.bottom - rect.top)
+  if lost.length() >= 1e-9 {
+    rim = 1e-8 * min(target.tag_size.x, target.tag_size.y)
+    expect (lost - point(rim, rim).scale(2.0)).length() < 1e-9
+    expect tags.any(other => other.id != tag.id and overlap(other.rect, rect.grown_by(rim + 1e-9)))
+  }
 
   before = @history_of(tag.id)
   held_since = if tag.status == :showing { before.held_since else now } else { none }

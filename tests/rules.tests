@@ -1,6 +1,6 @@
 // Holds random scenes to the rules in NOTES.md.
 
-import nametags { State, Options, Target, Tag, Rect, Side, point }
+import nametags { State, Options, Target, Tag, Rect, Point, Side, Status, point }
 import random
 import ./helpers { step }
 import ./referee { Referee, check_space, overlap }
@@ -143,26 +143,20 @@ fn rect_on(side: Side, target: Target, options: Options) -> Rect {
   }
 }
 
-// Says whether a tag could slide from its side into the window, and keep `margin` from every wall.
-fn has_way_in(
-  from: Side,
-  target: Target,
-  walls: [Tag],
-  options: Options,
-  margin: F64 = 0.0,
-) -> Bool {
+// Says whether a tag could slide from its side into the window, and at most touch each wall.
+fn has_way_in(from: Side, target: Target, walls: [Tag], options: Options) -> Bool {
   for turn in [1, -1] {
     var here = rect_on(from, target, options)
     for steps in 0..8 {
       there = rect_on(Side.all[(Int(from) + turn * steps).floor_mod(8)], target, options)
       swept = Rect {
-        left: min(here.left, there.left) - margin,
-        top: min(here.top, there.top) - margin,
-        right: max(here.right, there.right) + margin,
-        bottom: max(here.bottom, there.bottom) + margin,
+        left: min(here.left, there.left),
+        top: min(here.top, there.top),
+        right: max(here.right, there.right),
+        bottom: max(here.bottom, there.bottom),
       }
 
-      if walls.any(wall => overlap(wall.rect, swept)) { break }
+      if walls.any(wall => overlap(wall.rect, swept.grown_by(-1e-9))) { break }
       if is_in_window(there) { return true }
       here = there
     }
@@ -175,15 +169,14 @@ test "among tags that keep still, one gets into view if it can, and never fades"
   var rng = random.new(seed)
   for _ in 0..20 {
     options = brisk_options(edit rng)
-    play_way_in(options, List.filled_by(9, id => still_target(edit rng, id)), 0.0)
+    play_way_in(options, List.filled_by(9, id => still_target(edit rng, id)))
   }
 }
 
 test "a tag gets into view past rows of tags that it just touches, and never fades" (seed: u32) {
   var rng = random.new(seed)
   for _ in 0..20 {
-    // Sums of whole numbers are exact. With a fraction, a way that just touches may count as
-    // either.
+    // Sums of whole numbers are exact, and those with a fraction are rounded.
     shift = pick(edit rng, [0.0, rng.float()])
     targets = List.filled_by(9, id => Target {
       id,
@@ -191,12 +184,16 @@ test "a tag gets into view past rows of tags that it just touches, and never fad
       tag_size: point(pick(edit rng, [40.0, 80.0]), 20.0),
     })
 
-    play_way_in(brisk_options(edit rng), targets, if shift == 0.0 { 0.0 } else { 1e-9 })
+    play_way_in(brisk_options(edit rng), targets)
   }
 }
 
-// The first target's tag is the least important, and the model may be out by `rounding`.
-fn play_way_in(options: Options, take targets: List<Target>, rounding: F64) {
+fn place_of(tag: Tag) -> (Point, Side, F64, Status) {
+  (tag.offset, tag.side, tag.opacity, tag.status)
+}
+
+// The first target's tag is the least important.
+fn play_way_in(options: Options, take targets: List<Target>) {
   var state = State(options)
   targets[0].priority = -1
 
@@ -206,12 +203,17 @@ fn play_way_in(options: Options, take targets: List<Target>, rounding: F64) {
   walls = first[1..].filter(tag => tag.opacity == 1.0 and is_in_window(tag.rect))
   frames = play_until_rest(edit state, targets[..1] + walls.map(wall => targets[wall.id]))
 
-  for tags in frames { expect tags[0].opacity == 1.0 and tags[1..] == walls }
+  // A wall gets its rim back if the tag that it touched has gone.
+  expect frames[0][1..].map(place_of) == walls.map(place_of)
+  for tags in frames {
+    expect tags[0].opacity == 1.0 and tags[1..] == frames[0][1..]
+  }
+
   last = frames[frames.size - 1][0]
-  if has_way_in(first[0].side, targets[0], walls, options, rounding) {
+  if has_way_in(first[0].side, targets[0], walls, options) {
     expect is_in_window(last.rect)
-  } else if not has_way_in(first[0].side, targets[0], walls, options, -rounding) {
-    expect frames.all(tags => tags[0] == first[0])
+  } else {
+    expect place_of(last) == place_of(first[0]) and frames.all(tags => tags[0] == last)
   }
 }
 
