@@ -139,6 +139,24 @@ test "a tag that's shut in between two sides waits there, and goes on once it ca
   expect resting_place(shots[1], 18s) == rect(410.0, 170.0, 610.0, 190.0)
 }
 
+test "a tag that's waiting on its way into view doesn't fade when it grows a little" {
+  // It's shut in as above. Then it gets a pixel taller, which leaves it well clear of its target.
+  runner = still(1, 400.0, 200.0, 200.0)
+  grown = each(Target { ..runner, tag_size: point(200.0, 21.0) }, Target { ..runner, radius: 1.0 })
+  walls = [still(2, 290.0, 200.0, 40.0, priority: 1), still(3, 620.0, 200.0, 40.0, priority: 1)]
+  shots = film(
+    Options { max_speed: 30.0 },
+    now => if now < 1.8s {
+      [runner]
+    } else {
+      [if now < 8s { runner } else { grown }] + walls[..]
+    },
+    now => if now == 0s { none } else { Rect { ..screen, left: 390.0 } },
+  )
+
+  expect shots[1].all(shot => shot.tag.opacity == 1.0)
+}
+
 // The runner's nearest side in this view is above and to the right, where its tag is 60 to 260.
 fn film_near_miss(shift: F64, wall_x: F64, wall_y: F64, options: Options) -> List<Shot> {
   targets = [
