@@ -35,6 +35,7 @@ pub fn Choice.judge(self) {
   if @tag.status is :yielding_to(rival) {
     @check_is_in_way(rival)
     @check_has_no_room()
+    if @had_place { @check_could_not_wait() }
   }
 
   if @tag.status == :showing { @check_has_room() }
@@ -88,6 +89,11 @@ fn Choice.check_has_no_room(self) {
   for path in @places() { expect not @must_be_clear(path, @last_moment()) }
 }
 
+// A tag that may wait would sooner do that than fade.
+fn Choice.check_could_not_wait(self) {
+  if @may_wait() { expect not @must_be_clear(@kept.paused(), @last_moment()) }
+}
+
 fn Choice.may_meet_a_wall(self) -> Bool { not @must_be_clear(@kept, @look_ahead()) }
 
 // Says whether a wall is hit during the slide or a look-ahead after, or at all if both targets
@@ -127,7 +133,7 @@ fn Choice.check_reason_to_change(self) {
   is_stuck = @minds_whole_way() and @is_blocked(@kept, may_meet)
 
   if @chosen == @kept.paused() {
-    expect @tag.side == @kept.goal() and (is_stuck or (@minds_whole_way() and @may_meet_a_wall()))
+    expect @tag.side == @kept.goal() and @may_wait() and (is_stuck or @may_meet_a_wall())
   } else {
     expect @tag.side == @chosen.goal() and @tag.side != @kept.goal()
     is_more_in_view = @times_outside(@tag.side) < @times_outside(@kept.goal())
@@ -148,11 +154,13 @@ fn Choice.other_paths(self, most_steps: Int) -> List<Path> {
     .filter(path => path.goal() != @kept.goal())
 }
 
-// Says whether the tag has grown so that it's too close to its own target to wait where it is.
-fn Choice.has_outgrown_place(self) -> Bool {
-  corner = offset_on(:below_right, @target, @options)
-  @kept.start.x.abs() < corner.x and @kept.start.y.abs() < corner.y
+// Says whether the tag has grown so that it covers its own target.
+fn Choice.covers_own_target(self) -> Bool {
+  reach = @target.tag_size.scale(0.5) + point(@target.radius, @target.radius)
+  @kept.start.x.abs() < reach.x and @kept.start.y.abs() < reach.y
 }
+
+fn Choice.may_wait(self) -> Bool { @minds_whole_way() and not @covers_own_target() }
 
 // A tag that foresees a collision avoids it, if it can by a slide that's worth its swap.
 fn Choice.check_dodges(self) {
@@ -161,7 +169,7 @@ fn Choice.check_dodges(self) {
   if not @other_paths(4).any(path => @must_be_clear(path, until)) { return }
 
   // Its way out may be blocked further on, and then it would have to wait where it can't.
-  if @minds_whole_way() and @has_outgrown_place() { return }
+  if @minds_whole_way() and @covers_own_target() { return }
   expect @tag.status == :showing and @may_be_clear(@chosen, @look_ahead())
 }
 

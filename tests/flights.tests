@@ -44,6 +44,15 @@ test "the rules hold on a map of tiles, under a camera that starts and stops" (s
   }
 }
 
+test "the rules hold for still targets whose tags keep changing size a little" (seed: u32) {
+  var rng = random.new(seed), referee = Referee(brisk_options(edit rng))
+  var targets = tiles(edit rng, 10)
+  for frame in 0..40 {
+    for edit target in targets { target.tag_size += random_point(edit rng, 0.9) }
+    _ = referee.play(100ms * frame, targets, if frame > 0 { window } else { none })
+  }
+}
+
 // Tags slide a little more slowly than is foreseen, so one can graze another by this much.
 const graze = 0.1
 
