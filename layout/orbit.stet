@@ -36,11 +36,6 @@ pub fn Orbit.bounding_size(self, offset: Point) -> Point {
   vec2(max(@half_size.x, offset.x.abs()), max(@half_size.y, offset.y.abs())).scale(2.0)
 }
 
-// Says whether a tag at this offset is too close to its target, as it can be after it has grown.
-pub fn Orbit.encloses(self, offset: Point) -> Bool {
-  offset.x.abs() < @half_size.x and offset.y.abs() < @half_size.y
-}
-
 // Returns the offset from the target to the center of a tag on that side.
 pub fn Orbit.offset(self, side: Side) -> Point {
   vec2(side.x * @half_size.x, side.y * @half_size.y)

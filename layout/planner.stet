@@ -213,8 +213,8 @@ fn Planner.plan_slide(self, way: Way, track: Track, neighbors: [Int], now: Durat
 
   if not @is_better_paused(swap?.way else way) { return swap else current }
 
-  // A tag that's too close to its own target can't wait there.
-  if Orbit(way.target, @options).encloses(way.start) { return current }
+  // A tag that has grown may wait in the gap around its target, but not on top of the target.
+  if way.covers_own_target() { return current }
 
   // A tag that's fading out may have no room to wait, and yet have room to go on.
   paused = @try_way(way.paused(), neighbors, margin)

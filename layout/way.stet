@@ -21,6 +21,12 @@ pub fn Way.paused(self) -> Way {
 // Returns where the tag is drawn now.
 pub fn Way.rect(self) -> Rect { Rect.around(@target.position + @start, @target.tag_size) }
 
+// Says whether the tag is on top of its own target, as it can be after it has grown.
+pub fn Way.covers_own_target(self) -> Bool {
+  reach = @target.tag_size.scale(0.5)
+  @start.x.abs() < reach.x + @target.radius and @start.y.abs() < reach.y + @target.radius
+}
+
 pub fn Way.length(self, options: Options) -> F64 {
   Orbit(@target, options).length_of(@start, @route)
 }
