@@ -2,6 +2,7 @@
 
 import nametags { State, Options, Target, Tag, Rect, point }
 import ./helpers { step }
+import ./scenes { flown }
 
 const screen = Rect { left: 0.0, top: 0.0, right: 800.0, bottom: 450.0 }
 
@@ -208,4 +209,21 @@ test "a tag that's fading recovers if its slide has room, though it would have n
   wall = still(2, 220.0, 200.0, 40.0, priority: 1)
   passer = Target { ..still(3, -55.0, 178.0, 10.0, priority: 1), velocity: point(30.0, 0.0) }
   expect step(edit state, 100ms, [runner, wall, passer], screen)[0].opacity == 1.0
+}
+
+test "a tag that's caught between two others rests, though some other target is moving" {
+  // The first tag slides into view at the second, which then has the third in its way.
+  stopped = [
+    still(1, 1.0, 404.0, 107.0, priority: 1),
+    still(2, 170.0, 413.0, 131.0),
+    still(3, 337.0, 412.0, 55.0, priority: 1),
+  ]
+
+  far_off = Target { ..still(4, 5000.0, 0.0, 50.0, priority: -1), velocity: point(1.0, 0.0) }
+  shots = film(
+    Options { max_speed: 60.0 },
+    now => stopped + flown([far_off], now)[..],
+    screen_after_start,
+  )
+  _ = resting_place(shots[2], 10s)
 }
