@@ -14,7 +14,6 @@ pub data Choice {
   tag: Tag,
   options: Options,
   view: Rect?,
-  does_nothing_move: Bool,
   was_visible: Bool,
   // True if it was on show in the last frame, and not fading out.
   had_place: Bool,
@@ -117,11 +116,11 @@ fn Choice.times_outside(self, side: Side) -> Int {
   })
 }
 
-// Near an edge of the view, on its way in, or once nothing moves, a tag looks to the end of its
+// Near an edge of the view, on its way in, or once its target stops, a tag looks to the end of its
 // slide.
 fn Choice.minds_whole_way(self) -> Bool {
   is_near_edge = Side.all.any(side => @times_outside(side) != @times_outside(:above))
-  is_near_edge or (@view is not none and (@is_on_way_in or @does_nothing_move))
+  is_near_edge or (@view is not none and (@is_on_way_in or @target.velocity == point(0.0, 0.0)))
 }
 
 // A tag only leaves its route for a more important tag or for the view, and never for a lesser tag.

@@ -96,7 +96,6 @@ fn Referee.choices(
       tag: tags[index],
       options: @options,
       view,
-      does_nothing_move: targets.all(other => other.velocity == point(0.0, 0.0)),
       was_visible: before.opacity > 0.0,
       had_place: before.opacity > 0.0 and before.held_since is not none,
       was_paused: unsteered.track_of(target.id).route.is_paused,

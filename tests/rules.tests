@@ -5,7 +5,7 @@ import random
 import ./helpers { step }
 import ./referee { Referee, check_space, overlap }
 import ./scenes {
-  pick, random_options, brisk_options, random_target, disturb, window, is_in_window,
+  pick, random_options, brisk_options, random_target, disturb, random_view, window, is_in_window,
 }
 
 test "the rules hold whatever the targets and the clock do" (seed: u32) { play_scene(seed) }
@@ -69,6 +69,28 @@ test "a view makes no difference to moving targets that are far from its edges" 
     for edit target in targets { disturb(edit rng, edit target, 50ms) }
     now = 50ms * frame
     expect step(edit state, now, targets, view) == step(edit other_state, now, targets)
+  }
+}
+
+test "a target that's far from the rest makes no difference to them" (seed: u32) {
+  var rng = random.new(seed), state = State(brisk_options(edit rng)), other_state = copy state
+  var targets = List.filled_by(16, id => random_target(edit rng, id))
+  view = random_view(edit rng)
+  for frame in 0..40 {
+    for edit target in targets {
+      if frame < 10 {
+        disturb(edit rng, edit target, 100ms)
+      } else {
+        target.velocity = point(0.0, 0.0)
+      }
+    }
+
+    far_off = Target { ..random_target(edit rng, 16), position: point(1e9, 1e9) }
+    now = 100ms * frame
+    tags = step(edit state, now, targets, view)
+    others = step(edit other_state, now, targets + [far_off], view)
+    expect tags.map(tag => (tag.rect, tag.opacity))
+      == others[..16].map(tag => (tag.rect, tag.opacity))
   }
 }
 
