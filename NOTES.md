@@ -30,5 +30,5 @@
 - A tag would sooner stick out of the view than fade, and would sooner displace a lesser tag than stick out.
 - A way into view ends on one of the eight sides. It's clear if no more important tag would be overlapped during the slide, or for a look-ahead after it. Between still targets, the other tag's whole slide counts too. Touching doesn't block it.
 - A tag only goes more than halfway round its target if no shorter way into view is clear.
-- Near an edge of the view, on a slide into view even after the edge has moved away, or anywhere in a frame with a view once nothing moves, a tag whose slide is blocked changes to a clear one. If there's none, or it's too soon to swap, it waits where it is. So it may rest between two sides, with `side` naming the one that it's heading for. It doesn't wait in a frame that has no view, or if it's fading out and only has room by going on.
+- Near an edge of the view, on a slide into view even after the edge has moved away, or anywhere in a frame with a view once its target stops, a tag whose slide is blocked changes to a clear one. If there's none, or it's too soon to swap, it waits where it is. So it may rest between two sides, with `side` naming the one that it's heading for. It doesn't wait in a frame that has no view, or if it's fading out and only has room by going on.
 - When a tag's size changes, its edges move at once and its center slides, so it may cover its own target for a moment. It never waits there, so it fades if it can't slide clear. But it may wait closer to its target than `gap`.

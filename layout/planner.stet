@@ -89,7 +89,7 @@ pub fn Planner.reserve(edit self, index: Int, take plan: Plan) {
     @ways[index] = plan.way
 
     // The slide may outlast the course.
-    if plan.way.length(@options) > 0.0 { bounds = bounds.union(plan.way.range(0.0, @options)) }
+    if plan.way.length(@options) > 0.0 { bounds = plan.way.range(horizon_of(@options), @options) }
   }
 
   @nearby.put(index, bounds)
@@ -362,19 +362,21 @@ fn Planner.view_cost(self, way: Way) -> Int {
 fn Planner.blocked_at(self, way: Way, horizon: F64) -> F64? {
   if not @minds_whole_way(way) { return none }
 
-  // The index only follows each target for a moment, so the search allows for how far one can go.
-  area = way.range(horizon, @options).grown_by(@top_speed * horizon)
+  // The index only follows each target for a moment, so the search allows for how far one can go
+  // after that.
+  overrun = max(horizon - horizon_of(@options), 0.0)
+  area = way.range(horizon, @options).grown_by(@top_speed * overrun)
   @nearby.overlapping(area)
     .filter_map(rival => way.first_contact(try @ways[rival], horizon, @options))
     .min()
 }
 
 // A tag minds its whole way where the view favors some of its sides over others, and to the end of
-// a slide that it began there. So does every tag once nothing moves, or it could swing between two
+// a slide that it began there. So does one whose target has stopped, or it could swing between two
 // tags that are beyond its look-ahead.
 fn Planner.minds_whole_way(self, way: Way) -> Bool {
   if @view is none { return false }
-  if @top_speed == 0.0 or way.route.is_way_in { return true }
+  if way.is_still() or way.route.is_way_in { return true }
   clipping = @clipping(way)
   Side.all.any(side => @clipping(Way { ..way, route: Route.resting_at(side) }) != clipping)
 }

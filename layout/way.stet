@@ -52,7 +52,7 @@ pub fn Way.first_contact(self, other: Way, horizon: F64, options: Options) -> F6
   @course(until, options).first_contact(other.course(until, options), 0.0)
 }
 
-fn Way.is_still(self) -> Bool { @target.velocity == Point.zero() }
+pub fn Way.is_still(self) -> Bool { @target.velocity == Point.zero() }
 
 fn Way.course(self, horizon: F64, options: Options) -> Course {
   Course.until(horizon, @route, @start, @target, options)
