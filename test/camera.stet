@@ -1,0 +1,59 @@
+// Checks that moving the camera doesn't make a frame much slower. It compares each time with a
+// plain frame's, so the machine's speed doesn't matter.
+
+import nametags { State, Target, Rect, Point, point }
+import random
+
+const count = 10_000
+const map = Rect { left: 0.0, top: 0.0, right: 19_200.0, bottom: 10_800.0 }
+
+// The most that a frame may take, as a multiple of a plain one's time.
+const allowance = 6
+
+data Shot { pan: Point = point(0.0, 0.0), zoom: F64 = 1.0 }
+
+fn scatter() -> List<Target> {
+  var rng = random.new(1)
+  List.filled_by(count, id => Target {
+    id,
+    position: point(rng.float() * map.right, rng.float() * map.bottom),
+    velocity: point(rng.float() - 0.5, rng.float() - 0.5).scale(100.0),
+    tag_size: point(40.0 + rng.float() * 50.0, 16.0),
+    priority: rng.below(100),
+  })
+}
+
+// Times the frame in which the camera cuts to this shot. It's the best of a few tries, since other
+// programs can only slow one down.
+fn time_of(shot: Shot) -> Duration {
+  targets = scatter()
+  state = State().next_frame(0s, targets).state
+  seen = targets.map(target => Target {
+    ..target,
+    position: target.position.scale(shot.zoom),
+    velocity: target.velocity + shot.pan,
+  })
+
+  var best = 1h
+  for _ in 0..5 {
+    start = Clock.monotonic()
+    frame = state.next_frame(16ms, seen)
+    best = min(best, Clock.monotonic() - start)
+    if frame.tags.size != count { panic("each target has a tag") }
+  }
+
+  best
+}
+
+fn main() -> u8 {
+  plain = time_of(Shot {})
+  var code: u8 = 0
+  for shot in [Shot { pan: point(2000.0, 1000.0) }, Shot { zoom: 0.0 }] {
+    time = time_of(shot)
+    if time <= plain * allowance { continue }
+    Console.print("{shot} took {time}, and a plain frame took {plain}")
+    code = 1
+  }
+
+  code
+}
