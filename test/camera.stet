@@ -10,14 +10,31 @@ const map = Rect { left: 0.0, top: 0.0, right: 19_200.0, bottom: 10_800.0 }
 // The most that a frame may take, as a multiple of a plain one's time.
 const allowance = 6
 
-data Shot { pan: Point = point(0.0, 0.0), zoom: F64 = 1.0 }
+data Shot { pan: Point = point(0.0, 0.0), zoom: F64 = 1.0, view: Rect? = none }
+
+fn all_shots() -> List<Shot> {
+  var shots = List<Shot>()
+  for pan in [point(0.0, 0.0), point(2000.0, 1000.0), point(0.0, -50_000.0)] {
+    for zoom in [1.0, 0.03, 0.0] {
+      shots.push(Shot { pan, zoom })
+      shots.push(Shot { pan, zoom, view: map })
+    }
+  }
+
+  shots
+}
+
+// Half of the targets stand still on the map, and one is very fast.
+fn speed_of(id: Int) -> F64 {
+  if id == 0 { 1e5 } else if id % 2 == 0 { 100.0 } else { 0.0 }
+}
 
 fn scatter() -> List<Target> {
   var rng = random.new(1)
   List.filled_by(count, id => Target {
     id,
     position: point(rng.float() * map.right, rng.float() * map.bottom),
-    velocity: point(rng.float() - 0.5, rng.float() - 0.5).scale(100.0),
+    velocity: point(rng.float() - 0.5, rng.float() - 0.5).scale(speed_of(id)),
     tag_size: point(40.0 + rng.float() * 50.0, 16.0),
     priority: rng.below(100),
   })
@@ -35,9 +52,9 @@ fn time_of(shot: Shot) -> Duration {
   })
 
   var best = 1h
-  for _ in 0..5 {
+  for _ in 0..3 {
     start = Clock.monotonic()
-    frame = state.next_frame(16ms, seen)
+    frame = state.next_frame(16ms, seen, shot.view)
     best = min(best, Clock.monotonic() - start)
     if frame.tags.size != count { panic("each target has a tag") }
   }
@@ -48,7 +65,7 @@ fn time_of(shot: Shot) -> Duration {
 fn main() -> u8 {
   plain = time_of(Shot {})
   var code: u8 = 0
-  for shot in [Shot { pan: point(2000.0, 1000.0) }, Shot { zoom: 0.0 }] {
+  for shot in all_shots() {
     time = time_of(shot)
     if time <= plain * allowance { continue }
     Console.print("{shot} took {time}, and a plain frame took {plain}")
