@@ -6,9 +6,10 @@
 // The look-ahead says when to dodge. It can't say whether a slide leads into view, since a slide
 // may last longer, so that's judged on the whole way.
 
+import vectors { vec2 }
 import ../nametags { Options, Target }
 import ./course { Course, horizon_of }
-import ./geometry { Rect, core_of }
+import ./geometry { Point, Rect, core_of }
 import ./orbit { Orbit, Route, Side }
 import ./rect_index { RectIndex }
 import ./room { Need, need_to_show, way_ahead, course_of, runs_into }
@@ -28,8 +29,11 @@ pub type Planner {
   pub readonly is_reserved: List<Bool>,
   // The whole ways of the tags that are reserved. It's empty if there's no view.
   ways: List<Way?>,
+  // A typical target's velocity. Tags are indexed as seen by someone who moves with it, or a camera
+  // that pans would sweep each over many others. It only affects speed.
+  drift: Point,
   nearby: RectIndex,
-  // The fastest target's speed.
+  // The fastest target's speed, relative to the drift.
   top_speed: F64,
 }
 
@@ -57,12 +61,13 @@ pub fn Planner.new(
   claim result.is_reserved.size == targets.size and not result.is_reserved.has(true)
 
   var nearby = empty, courses: List<Course?> = List.filled(targets.size, none)
+  drift = median_velocity(targets)
   var top_speed = 0.0
   for index, track in tracks {
-    top_speed = max(top_speed, targets[index].velocity.length())
+    top_speed = max(top_speed, (targets[index].velocity - drift).length())
     if not track.has_place() { continue }
     course = Course.along(track.route, track.offset, targets[index], options)
-    nearby.put(index, course.bounds)
+    nearby.put(index, course.bounds_seen_at(drift))
     courses[index] = course
   }
 
@@ -74,9 +79,17 @@ pub fn Planner.new(
     courses,
     is_reserved: List.filled(targets.size, false),
     ways: if view is none { [] } else { List.filled(targets.size, none) },
+    drift,
     nearby,
     top_speed,
   }
+}
+
+fn median_velocity(targets: [Target]) -> Point {
+  if targets.is_empty() { return Point.zero() }
+  xs = targets.map(target => target.velocity.x).sorted_by(x => x)
+  ys = targets.map(target => target.velocity.y).sorted_by(y => y)
+  vec2(xs[xs.size / 2], ys[ys.size / 2])
 }
 
 // Forgets a tag's course, as its turn begins.
@@ -84,12 +97,14 @@ pub fn Planner.release(edit self, index: Int) { @courses[index] = none }
 
 // Records that a tag holds space, which every tag that's planned later has to avoid.
 pub fn Planner.reserve(edit self, index: Int, take plan: Plan) {
-  var bounds = plan.course.bounds
+  var bounds = plan.course.bounds_seen_at(@drift)
   if @view is not none {
     @ways[index] = plan.way
 
     // The slide may outlast the course.
-    if plan.way.length(@options) > 0.0 { bounds = plan.way.range(horizon_of(@options), @options) }
+    if plan.way.length(@options) > 0.0 {
+      bounds = plan.way.range(horizon_of(@options), @drift, @options)
+    }
   }
 
   @nearby.put(index, bounds)
@@ -133,8 +148,9 @@ pub fn Planner.plan(
   }
 
   way = Way { target, start: track.offset, route: Route { ..track.route, is_paused: false } }
-  neighbors =
-    @nearby.overlapping(way.range(horizon_of(@options), @options).grown_by(@options.spacing))
+  neighbors = @nearby.overlapping(
+    way.range(horizon_of(@options), @drift, @options).grown_by(@options.spacing)
+  )
   plan = if track.is_visible() {
     @plan_slide(way, track, neighbors, now)
   } else {
@@ -365,7 +381,7 @@ fn Planner.blocked_at(self, way: Way, horizon: F64) -> F64? {
   // The index only follows each target for a moment, so the search allows for how far one can go
   // after that.
   overrun = max(horizon - horizon_of(@options), 0.0)
-  area = way.range(horizon, @options).grown_by(@top_speed * overrun)
+  area = way.range(horizon, @drift, @options).grown_by(@top_speed * overrun)
   @nearby.overlapping(area)
     .filter_map(rival => way.first_contact(try @ways[rival], horizon, @options))
     .min()

@@ -38,8 +38,9 @@ pub fn Way.time_needed(self, options: Options) -> F64 {
 }
 
 // Returns all the space that the tag could cover before the horizon, on this route or any other.
-pub fn Way.range(self, horizon: F64, options: Options) -> Rect {
-  later = @target.position + @target.velocity.scale(horizon)
+// That's as seen by someone who moves at the velocity `drift`.
+pub fn Way.range(self, horizon: F64, drift: Point, options: Options) -> Rect {
+  later = @target.position + (@target.velocity - drift).scale(horizon)
   size = Orbit(@target, options).bounding_size(@start) + @target.tag_size
   Rect.around(@target.position, size).union(Rect.around(later, size))
 }
@@ -47,7 +48,11 @@ pub fn Way.range(self, horizon: F64, options: Options) -> Rect {
 // Returns when the two tags first overlap, if they do before the horizon. Where both targets stand
 // still, there's no horizon, since all that's to come is known.
 pub fn Way.first_contact(self, other: Way, horizon: F64, options: Options) -> F64? {
-  if not @range(horizon, options).overlaps(other.range(horizon, options)) { return none }
+  drift = @target.velocity
+  if not @range(horizon, drift, options).overlaps(other.range(horizon, drift, options)) {
+    return none
+  }
+
   until = if @is_still() and other.is_still() { for_ever } else { horizon }
   @course(until, options).first_contact(other.course(until, options), 0.0)
 }
