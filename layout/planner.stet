@@ -32,7 +32,11 @@ pub type Planner {
   // A typical target's velocity. Tags are indexed as seen by someone who moves with it, or a camera
   // that pans would sweep each over many others. It only affects speed.
   drift: Point,
-  nearby: RectIndex,
+  // Where the reserved tags are going. They keep apart, so only a few are near any place.
+  reserved: RectIndex,
+  // Where the tags that had a place were going, as the frame began. Any number may be in one spot,
+  // so this is only searched for a tag that has room.
+  placed: RectIndex,
   // The fastest target's speed, relative to the drift.
   top_speed: F64,
 }
@@ -60,14 +64,14 @@ pub fn Planner.new(
   claim result.courses.size == targets.size
   claim result.is_reserved.size == targets.size and not result.is_reserved.has(true)
 
-  var nearby = empty, courses: List<Course?> = List.filled(targets.size, none)
+  var placed = copy empty, courses: List<Course?> = List.filled(targets.size, none)
   drift = median_velocity(targets)
   var top_speed = 0.0
   for index, track in tracks {
     top_speed = max(top_speed, (targets[index].velocity - drift).length())
     if not track.has_place() { continue }
     course = Course.along(track.route, track.offset, targets[index], options)
-    nearby.put(index, course.bounds_seen_at(drift))
+    placed.put(index, course.bounds_seen_at(drift))
     courses[index] = course
   }
 
@@ -80,7 +84,8 @@ pub fn Planner.new(
     is_reserved: List.filled(targets.size, false),
     ways: if view is none { [] } else { List.filled(targets.size, none) },
     drift,
-    nearby,
+    reserved: empty,
+    placed,
     top_speed,
   }
 }
@@ -107,7 +112,7 @@ pub fn Planner.reserve(edit self, index: Int, take plan: Plan) {
     }
   }
 
-  @nearby.put(index, bounds)
+  @reserved.put(index, bounds)
   @courses[index] = take plan.course
   @is_reserved[index] = true
 }
@@ -148,7 +153,7 @@ pub fn Planner.plan(
   }
 
   way = Way { target, start: track.offset, route: Route { ..track.route, is_paused: false } }
-  neighbors = @nearby.overlapping(
+  neighbors = @reserved.overlapping(
     way.range(horizon_of(@options), @drift, @options).grown_by(@options.spacing)
   )
   plan = if track.is_visible() {
@@ -355,8 +360,10 @@ fn Planner.drawbacks(self, plan: Plan, neighbors: [Int]) -> (Bool, Int, Int, Int
 
   if @foresees_contact(plan) { return (true, 0, 0, 0, -plan.clear_time()) }
 
+  area = plan.course.bounds_seen_at(@drift).grown_by(@options.spacing)
+  lesser = @placed.overlapping(area).filter(other => not @is_reserved[other])
   var top_priority = Int.min_value(), troubled = 0
-  for neighbor in neighbors {
+  for neighbor in neighbors + lesser[..] {
     if not @troubles(plan.course, neighbor) { continue }
     top_priority = max(top_priority, @priorities[neighbor])
     troubled += 1
@@ -382,7 +389,7 @@ fn Planner.blocked_at(self, way: Way, horizon: F64) -> F64? {
   // after that.
   overrun = max(horizon - horizon_of(@options), 0.0)
   area = way.range(horizon, @drift, @options).grown_by(@top_speed * overrun)
-  @nearby.overlapping(area)
+  @reserved.overlapping(area)
     .filter_map(rival => way.first_contact(try @ways[rival], horizon, @options))
     .min()
 }
