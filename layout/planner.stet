@@ -1,7 +1,7 @@
 // Looks ahead for each tag in turn, and decides where it should head and whether it has room.
 //
-// A lesser tag can't make a tag move or fade. But one that has to choose a side anyway takes the
-// one that does the least harm to lesser tags.
+// A tag never moves or fades to avoid a lesser one. But one that has to choose a side anyway takes
+// the one that does the least harm to lesser tags.
 //
 // The look-ahead says when to dodge. It can't say whether a slide leads into view, since a slide
 // may last longer, so that's judged on the whole way.
