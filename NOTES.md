@@ -2,9 +2,6 @@
 
 ## Open questions about the spec
 - **Should tags also come to rest in every frame without a view?** They're meant to whenever nothing moves, but such frames are also meant to keep their answers, and the two can clash. A tag that's caught between two more important ones when the targets stop may swing between them for ever. That happened in 15 of 3,000 drawn scenes with mixed options, and in none of 3,000 with the defaults. The answers are kept. Any view, even an infinite one, brings such a tag to rest once its target's velocity is exactly zero. Away from the view's edges, it still swings while the targets drift or the camera pans: with a `max_speed` of 60, in 1 of 200 scenes. The alternative is for every tag to look to the end of its slide, which changes ordinary dodges.
-- **How long does rule 8 protect a tag that has got into view?** A tag has to take any clear way in, and a way is clear if it stays so for a look-ahead after the slide. A more important tag that passes later can still make it fade, where it would have been safe outside. With the defaults and one passing target, that happened in 2 of 2,000 drawn scenes. With a `max_speed` of 60 or a `look_ahead` of 300 ms, it was 5% to 7% of scenes in which a target passed close by. It's taken to be an ordinary collision. Ruling it out would keep tags out of view for collisions that are any time away.
-- **May a tag take a risk to spare a lesser one?** Of the sides that are clear for the look-ahead, it takes one that spares lesser tags, even if a collision is coming there later and another side has none. If it can't dodge again, it fades while the lesser tag stays. In 5,000 scenes of three targets, that never happened with the defaults, and happened 5 or 6 times with a `max_speed` of 60 or a `look_ahead` of 300 ms. The alternative is to displace lesser tags for collisions that are beyond the look-ahead, and may never come.
-- **Does rule 8 cover a tag that grows over its own target while it waits to get into view?** It doesn't wait there, so it slides on, and fades if it meets a more important tag before it's clear. The alternative is to let it cover its target for as long as its way is blocked.
 
 ## Rules that must always hold
 1. Two fully visible tags never overlap.
@@ -29,8 +26,10 @@
 - Tags that only touch never collide, whether or not they move. If rounding would put one over the other, the lesser's `rect` loses a rim of 10⁻⁸ of its shorter side. That's enough while coordinates are under a million times that side. Further out, a touch may count as an overlap.
 - A tag stays on its new side until something moves it again. It doesn't drift back to the preferred side.
 - A tag never moves or fades to avoid a lesser one. But a tag that has to choose a side anyway spares lesser tags if it can, the more important first.
+- A tag may spare a lesser one by taking a side whose only collision is beyond the look-ahead. If it can't dodge again, it fades while the lesser tag stays.
 - A tag would sooner stick out of the view than fade, and would sooner displace a lesser tag than stick out.
 - A way into view ends on one of the eight sides. It's clear if no more important tag would be overlapped during the slide, or for a look-ahead after it. Between still targets, the other tag's whole slide counts too. Touching doesn't block it.
+- Rule 8 protects a tag until a look-ahead after it arrives in view. A later passer is an ordinary collision.
 - A tag only goes more than halfway round its target if no shorter way into view is clear.
 - Near an edge of the view, on a slide into view even after the edge has moved away, or anywhere in a frame with a view once its target stops, a tag whose slide is blocked changes to a clear one. If there's none, or it's too soon to swap, it waits where it is. So it may rest between two sides, with `side` naming the one that it's heading for. It doesn't wait in a frame that has no view, or if it's fading out and only has room by going on.
-- When a tag's size changes, its edges move at once and its center slides, so it may cover its own target for a moment. It never waits there, so it fades if it can't slide clear. But it may wait closer to its target than `gap`.
+- When a tag's size changes, its edges move at once and its center slides, so it may cover its own target for a moment. A tag that has grown over its own target slides on, and may fade, even on its way into view. One that's only closer than `gap` may wait.

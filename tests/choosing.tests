@@ -69,3 +69,23 @@ test "a tag displaces two unimportant tags sooner than one that's more important
   _ = step(edit state, 0s, others)
   expect opacities(step(edit state, 1s, others + [newcomer])) == [1.0, 0.0, 0.0, 1.0]
 }
+
+test "a tag spares a lesser one by taking a side whose only collision is beyond the look-ahead" {
+  // The lesser tag covers the dodger's left, and nothing else would trouble it there.
+  dodger = target(1, 0.0, 0.0, priority: 1)
+  lesser = Target { ..target(2, -116.0, 110.0), tag_size: point(168.0, 200.0) }
+  narrow = Target { ..target(3, 0.0, -76.0, priority: 2), tag_size: point(4.0, 16.0) }
+  wide = Target { ..target(4, 105.0, -1116.0, priority: 2), tag_size: point(200.0, 16.0) }
+  var state = State(Options { spacing: 1.0 })
+  _ = step(edit state, 0s, [dodger, lesser, narrow, wide])
+
+  // The narrow tag would land on it after 0.6s, and the wide one on its right after 1.1s.
+  falling = [
+    Target { ..narrow, velocity: point(0.0, 100.0) },
+    Target { ..wide, velocity: point(0.0, 1000.0) },
+  ]
+
+  tags = step(edit state, 0s, [dodger, lesser] + falling[..])
+  expect tags[0].side != :above and tags[0].side.x >= 0.0
+  expect tags[1].side == :above and tags[1].status == :showing
+}
