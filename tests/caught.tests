@@ -1,0 +1,96 @@
+// A tag that's caught between two more important ones, with no clear side to go to.
+
+import nametags { State, Options, Target, Tag, Rect, Point, point }
+import ./helpers { step }
+import ./scenes { flown }
+
+const screen = Rect { left: 0.0, top: 0.0, right: 1280.0, bottom: 720.0 }
+const no_motion = point(0.0, 0.0)
+
+// Plays frames 20 ms apart for 20 s, so the first 500 are those before 10 s.
+fn film(
+  options: Options,
+  view: Rect?,
+  targets_at: fn(Duration) -> List<Target>,
+) -> List<List<Tag>> {
+  var state = State(options)
+  List.filled_by(1001, frame => step(edit state, 20ms * frame, targets_at(20ms * frame), view))
+}
+
+// Returns a target that flies straight until `stop`, and then stands where `stopped` does.
+fn arriving(stopped: Target, velocity: Point, stop: Duration, now: Duration) -> Target {
+  if now >= stop { stopped } else { flown([Target { ..stopped, velocity }], now - stop)[0] }
+}
+
+fn standing(id: Int, position: Point, tag_size: Point, priority: Int) -> Target {
+  Target { id, position, tag_size, priority }
+}
+
+// The first tag pushes the wide third one towards the second, and leaves it no side. The camera's
+// `pan` is added to every target's motion, and `creep` to the third's.
+fn film_squeeze(view: Rect?, pan: Point, creep: Point) -> List<List<Tag>> {
+  left = standing(1, point(220.0, 200.0), point(100.0, 20.0), 1)
+  right = standing(2, point(740.0, 200.0), point(100.0, 20.0), 1)
+  wide = Target { ..standing(3, point(400.0, 200.0), point(300.0, 20.0), 0), velocity: creep }
+  film(Options { max_speed: 60.0 }, view, now => {
+    [arriving(left, point(40.0, 0.0), 3s, now), right, flown([wide], now)[0]].map(target => Target {
+      ..target,
+      position: target.position + pan.scale(now.float_seconds()),
+      velocity: target.velocity + pan,
+    })
+  })
+}
+
+fn are_fully_visible(frames: [List<Tag>]) -> Bool {
+  frames.all(tags => tags.all(tag => tag.opacity == 1.0))
+}
+
+// Counts the changes of side that the third tag makes from 10 s on.
+fn late_swaps(frames: [List<Tag>]) -> Int {
+  var swaps = 0
+  for frame in 500..frames.size {
+    if frames[frame][2].side != frames[frame - 1][2].side { swaps += 1 }
+  }
+
+  swaps
+}
+
+test "a tag between two others comes to rest, whether the camera stands or pans" {
+  frames = film_squeeze(each(none, screen), each(no_motion, point(10.0, 0.0)), no_motion)
+  expect are_fully_visible(frames) and late_swaps(frames) == 0
+  for tags in frames[500..] {
+    expect tags.map(tag => (tag.offset, tag.side)) == frames[499].map(tag => (tag.offset, tag.side))
+  }
+}
+
+test "a tag between two others doesn't swing while its target creeps" {
+  frames = film_squeeze(each(none, screen), no_motion, point(0.5, 0.0))
+  expect are_fully_visible(frames)
+  expect late_swaps(frames) <= 1
+}
+
+test "a slow tag with a short look-ahead rests without a view, just as it does with a distant one" {
+  options = Options {
+    look_ahead: 300ms,
+    max_speed: 40.0,
+    min_swap_time: 100ms,
+    fade_time: 50ms,
+    gap: 0.0,
+    spacing: 0.0,
+  }
+
+  flights = [
+    (standing(1, point(20.0, 60.0), point(36.0, 14.0), 3), point(40.0, 54.0)),
+    (standing(2, point(170.0, 42.0), point(68.0, 12.0), 2), point(3.0, 65.0)),
+    (standing(3, point(51.0, 35.0), point(86.0, 22.0), 1), point(-29.0, 28.0)),
+  ]
+
+  views: List<Rect?> = [none, Rect { left: -1e6, top: -1e6, right: 1e6, bottom: 1e6 }]
+  films = views.map(view => film(options, view, now => {
+    flights.map(((stopped, velocity)) => arriving(stopped, velocity, 1s, now))
+  }))
+
+  expect late_swaps(films[0]) == 0
+  expect films[0][500..].all(tags => tags == films[0][499])
+  expect films[0] == films[1]
+}
