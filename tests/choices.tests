@@ -40,7 +40,10 @@ pub fn Choice.judge(self) {
   if @tag.status == :showing { @check_has_room() }
   if @was_visible { @check_reason_to_change() }
   if @was_visible and @target.is_wanted and @may_swap { @check_dodges() }
-  if @had_place and @tag.status == :showing and @view is not none { @check_way_in() }
+  if @had_place and @tag.status == :showing {
+    @check_way_in()
+    @check_holds_or_goes_on()
+  }
 }
 
 // A meeting that starts at the last instant needs a moment to become more than a touch.
@@ -95,14 +98,23 @@ fn Choice.check_could_not_wait(self) {
 
 fn Choice.may_meet_a_wall(self) -> Bool { not @must_be_clear(@kept, @look_ahead()) }
 
-// Says whether a wall is hit during the slide or a look-ahead after, or at all if both targets
-// stand still.
-fn Choice.is_blocked(self, path: Path, meets: fn(Path, Path, F64, F64) -> Bool) -> Bool {
-  @walls.any((_, wall) => {
-    are_still = path.target.velocity == point(0.0, 0.0) and wall.target.velocity == point(0.0, 0.0)
-    until = if are_still { max(path.slide_time(), wall.slide_time()) } else { path.slide_time() }
-    meets(path, wall, until + @look_ahead(), 0.0)
-  })
+// Returns how long a path has to be clear of a wall: for the slide and the look-ahead, which for a
+// way in only starts when the slide ends. Between still targets, the wall's slide counts too.
+fn Choice.time_needed(self, path: Path, wall: Path, is_way_in: Bool) -> F64 {
+  if path.target.velocity == point(0.0, 0.0) and wall.target.velocity == point(0.0, 0.0) {
+    return max(path.slide_time(), wall.slide_time()) + @look_ahead()
+  }
+
+  if is_way_in { path.slide_time() + @look_ahead() } else { max(path.slide_time(), @look_ahead()) }
+}
+
+fn Choice.is_blocked(
+  self,
+  path: Path,
+  is_way_in: Bool,
+  meets: fn(Path, Path, F64, F64) -> Bool,
+) -> Bool {
+  @walls.any((_, wall) => meets(path, wall, @time_needed(path, wall, is_way_in), 0.0))
 }
 
 // Counts the times, of now and a look-ahead later, when the tag would stick out on that side.
@@ -116,12 +128,12 @@ fn Choice.times_outside(self, side: Side) -> Int {
   })
 }
 
-// Near an edge of the view, on its way in, or once its target stops, a tag looks to the end of its
-// slide.
-fn Choice.minds_whole_way(self) -> Bool {
-  is_near_edge = Side.all.any(side => @times_outside(side) != @times_outside(:above))
-  is_near_edge or (@view is not none and (@is_on_way_in or @target.velocity == point(0.0, 0.0)))
+fn Choice.is_near_edge(self) -> Bool {
+  Side.all.any(side => @times_outside(side) != @times_outside(:above))
 }
+
+// Says whether the tag's paths are judged as ways into view.
+fn Choice.is_wary(self) -> Bool { @is_on_way_in or @is_near_edge() }
 
 // A tag only leaves its route for a more important tag or for the view, and never for a lesser tag.
 fn Choice.check_reason_to_change(self) {
@@ -129,7 +141,7 @@ fn Choice.check_reason_to_change(self) {
 
   // A tag that's fading out needn't lift a pause.
   if @tag.status != :showing and @was_paused and @chosen == @kept.paused() { return }
-  is_stuck = @minds_whole_way() and @is_blocked(@kept, may_meet)
+  is_stuck = @is_blocked(@kept, @is_wary(), may_meet)
 
   if @chosen == @kept.paused() {
     expect @tag.side == @kept.goal() and @may_wait() and (is_stuck or @may_meet_a_wall())
@@ -137,6 +149,7 @@ fn Choice.check_reason_to_change(self) {
     expect @tag.side == @chosen.goal() and @tag.side != @kept.goal()
     is_more_in_view = @times_outside(@tag.side) < @times_outside(@kept.goal())
     expect @may_meet_a_wall() or is_more_in_view or is_stuck
+    expect @is_near_edge() or @other_paths(4).has(@chosen)
   }
 }
 
@@ -159,23 +172,30 @@ fn Choice.covers_own_target(self) -> Bool {
   @kept.start.x.abs() < reach.x and @kept.start.y.abs() < reach.y
 }
 
-fn Choice.may_wait(self) -> Bool { @minds_whole_way() and not @covers_own_target() }
+fn Choice.may_wait(self) -> Bool { not @covers_own_target() }
+
+// Says whether a path puts off any collision that's in sight by enough.
+fn Choice.is_worth_a_swap(self, path: Path) -> Bool {
+  gain = min(@look_ahead(), @options.min_swap_time.float_seconds()) + rounding
+  @must_be_clear(path, @look_ahead() + gain)
+}
 
 // A tag that foresees a collision avoids it, if it can by a slide that's worth its swap.
 fn Choice.check_dodges(self) {
   if @may_be_clear(@kept, @look_ahead()) { return }
-  until = @look_ahead() + min(@look_ahead(), @options.min_swap_time.float_seconds()) + rounding
-  if not @other_paths(4).any(path => @must_be_clear(path, until)) { return }
+  if not @other_paths(4).any(path => @is_worth_a_swap(path)) { return }
 
   // Its way out may be blocked further on, and then it would have to wait where it can't.
-  if @minds_whole_way() and @covers_own_target() { return }
+  if not @may_wait() { return }
   expect @tag.status == :showing and @may_be_clear(@chosen, @look_ahead())
 }
 
 // With no collision in sight, a tag takes a clear way into view if it has one, and no other way.
 fn Choice.check_way_in(self) {
   if @may_meet_a_wall() { return }
-  if @tag.side != @kept.goal() { expect not @is_blocked(@chosen, must_meet) }
+  if @tag.side != @kept.goal() {
+    expect not @is_blocked(@chosen, is_way_in: true, meets: must_meet)
+  }
 
   outside = @times_outside(@kept.goal())
   if outside == 0 or not @may_swap { return }
@@ -185,6 +205,34 @@ fn Choice.check_way_in(self) {
 
 fn Choice.has_way_in(self, most_steps: Int, outside: Int) -> Bool {
   @other_paths(most_steps).any(path => {
-    @times_outside(path.goal()) < outside and not @is_blocked(path, may_meet)
+    @times_outside(path.goal()) < outside
+      and not @is_blocked(path, is_way_in: true, meets: may_meet)
   })
+}
+
+// A tag doesn't slide towards a wall if holding its offset would keep it clear for longer. And it
+// doesn't hold if it has a clear side to go to.
+fn Choice.check_holds_or_goes_on(self) {
+  if @chosen == @kept.paused() {
+    expect not @may_swap or not @other_paths(4).any(path => {
+      @is_worth_a_swap(path) and not @is_blocked(path, is_way_in: true, meets: may_meet)
+    })
+  } else if @may_wait() {
+    for _, wall in @walls {
+      time = first_meeting(@chosen, wall, @time_needed(@chosen, wall, @is_wary())) else continue
+      expect @walls.any((_, other) => may_meet(@kept.paused(), other, time, 0.0))
+    }
+  }
+}
+
+// Returns a time that's just after the two first meet, if they do by `until`.
+fn first_meeting(path: Path, wall: Path, until: F64) -> F64? {
+  if not must_meet(path, wall, until, 0.0) { return none }
+  var early = 0.0, late = until
+  for _ in 0..20 {
+    middle = (early + late) / 2.0
+    if must_meet(path, wall, middle, 0.0) { late = middle } else { early = middle }
+  }
+
+  late
 }

@@ -5,7 +5,8 @@ import random
 import ./helpers { step }
 import ./referee { Referee, overlap }
 import ./scenes {
-  pick, brisk_options, random_point, random_target, random_view, formation, tiles, flown, window,
+  pick, brisk_options, random_point, random_target, random_view, formation, tiles, row, flown,
+  window,
 }
 
 test "the rules hold for targets that cross each other's paths" (seed: u32) {
@@ -40,6 +41,22 @@ test "the rules hold on a map of tiles, under a camera that starts and stops" (s
 
     // The first frame has no view, so that tags have to slide into it.
     _ = referee.play(100ms * frame, targets, if frame > 0 { window } else { none })
+    targets = flown(targets, 100ms)
+  }
+}
+
+test "the rules hold for a row of targets that comes to stand, pan or creep" (seed: u32) {
+  var rng = random.new(seed), referee = Referee(brisk_options(edit rng))
+  view = random_view(edit rng)
+  pan = random_point(edit rng, pick(edit rng, [0.0, 50.0]))
+  creep = pick(edit rng, [0.0, 1.0])
+  var targets = row(edit rng, 8)
+  for frame in 0..50 {
+    if frame == 20 {
+      for edit target in targets { target.velocity = pan + random_point(edit rng, creep) }
+    }
+
+    _ = referee.play(100ms * frame, targets, view)
     targets = flown(targets, 100ms)
   }
 }

@@ -61,12 +61,18 @@ test "the order of the list makes no difference to what's drawn" (seed: u32) {
   }
 }
 
-test "a view makes no difference to moving targets that are far from its edges" (seed: u32) {
+test "a view makes no difference to targets that are far from its edges" (seed: u32) {
   var rng = random.new(seed), state = State(random_options(edit rng)), other_state = copy state
   var targets = List.filled_by(12, id => random_target(edit rng, id))
   view = Rect { left: -1e9, top: -1e9, right: 1e9, bottom: 1e9 }
-  for frame in 0..30 {
-    for edit target in targets { disturb(edit rng, edit target, 50ms) }
+  for frame in 0..45 {
+    for edit target in targets {
+      disturb(edit rng, edit target, 50ms)
+
+      // In the end, they stop one by one.
+      if frame >= 30 + target.id { target.velocity = point(0.0, 0.0) }
+    }
+
     now = 50ms * frame
     expect step(edit state, now, targets, view) == step(edit other_state, now, targets)
   }

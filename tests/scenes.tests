@@ -88,6 +88,18 @@ pub fn tiles(edit rng: random.Rng, count: Size) -> List<Target> {
   })
 }
 
+// Returns targets that move along a row. Their tags are wide, so a slide often ends at another tag
+// that's beyond the look-ahead.
+pub fn row(edit rng: random.Rng, count: Size) -> List<Target> {
+  List.filled_by(count, id => Target {
+    id,
+    position: point(rng.float() * 150.0 * F64(count), rng.float() * 10.0),
+    velocity: point((rng.float() - 0.5) * 150.0, 0.0),
+    tag_size: point(20.0 + rng.float() * 280.0, 20.0),
+    priority: rng.below(4),
+  })
+}
+
 // Returns the targets as they are after flying straight for this long.
 pub fn flown(targets: [Target], time: Duration) -> List<Target> {
   targets.map(target => {
