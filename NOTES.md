@@ -1,7 +1,7 @@
 # Notes
 
 ## Open questions about the spec
-- **Should tags also come to rest in every frame without a view?** They're meant to whenever nothing moves, but such frames are also meant to keep their answers, and the two can clash. A tag that's caught between two more important ones when the targets stop may swing between them for ever. That happened in 15 of 3,000 drawn scenes with mixed options, and in none of 3,000 with the defaults. The answers are kept. Any view, even an infinite one, brings such a tag to rest once its target's velocity is exactly zero. Away from the view's edges, it still swings while the targets drift or the camera pans: with a `max_speed` of 60, in 1 of 200 scenes. The alternative is for every tag to look to the end of its slide, which changes ordinary dodges.
+None.
 
 ## Rules that must always hold
 1. Two fully visible tags never overlap.
@@ -10,8 +10,9 @@
 4. When one of two tags must yield, the one with the lower priority does.
 5. A tag never swaps sides or fades more quickly than the limits allow.
 6. A tag that has room is shown.
-7. When nothing moves, the tags come to rest and stay there. Without a view, see the open question.
+7. Tags come to rest and stay there whenever their targets keep their places relative to each other, and no edge of the view is coming near.
 8. A tag never fades because it tried to get into view.
+9. A tag doesn't swing between two others when it could stay clear by holding still, with a view or without.
 
 ## Other rules
 - A target that's left out of a frame loses its tag at once, and the tag counts as hidden from then.
@@ -30,6 +31,8 @@
 - A tag would sooner stick out of the view than fade, and would sooner displace a lesser tag than stick out.
 - A way into view ends on one of the eight sides. It's clear if no more important tag would be overlapped during the slide, or for a look-ahead after it. Between still targets, the other tag's whole slide counts too. Touching doesn't block it.
 - Rule 8 protects a tag until a look-ahead after it arrives in view. A later passer is an ordinary collision.
-- A tag only goes more than halfway round its target if no shorter way into view is clear.
-- Near an edge of the view, on a slide into view even after the edge has moved away, or anywhere in a frame with a view once its target stops, a tag whose slide is blocked changes to a clear one. If there's none, or it's too soon to swap, it waits where it is. So it may rest between two sides, with `side` naming the one that it's heading for. It doesn't wait in a frame that has no view, or if it's fading out and only has room by going on.
+- A tag only goes more than halfway round its target near an edge of the view, if no shorter way into view is clear.
+- A run without a view draws just what it would with a view whose edges no tag comes near.
+- A slide is blocked if a more important tag would be overlapped during it, or within the look-ahead. Between still targets, the other tag's whole slide counts too. Near an edge of the view, and for the rest of a slide that began there or has been blocked, it has to be as clear as a way into view.
+- A tag whose slide is blocked changes to a clear one. If there's none, or it's too soon to swap, it holds its offset if that keeps it clear for longer than sliding would, and goes on when a way clears. So it may rest between two sides, with `side` naming the one that it's heading for. It doesn't wait if it's fading out and only has room by going on.
 - When a tag's size changes, its edges move at once and its center slides, so it may cover its own target for a moment. A tag that has grown over its own target slides on, and may fade, even on its way into view. One that's only closer than `gap` may wait.

@@ -3,8 +3,9 @@
 // A tag never moves or fades to avoid a lesser one. But one that has to choose a side anyway takes
 // the one that does the least harm to lesser tags.
 //
-// The look-ahead says when to dodge. It can't say whether a slide leads into view, since a slide
-// may last longer, so that's judged on the whole way.
+// The look-ahead says when to dodge. It can't say whether a slide leads anywhere, since a slide may
+// last longer, so that's judged on the whole way. Otherwise a tag would swing between two others
+// that are beyond its look-ahead.
 
 import vectors { vec2 }
 import ../nametags { Options, Target }
@@ -16,7 +17,7 @@ import ./room { Need, need_to_show, way_ahead, course_of, runs_into }
 import ./track { Track }
 import ./way { Way }
 
-// A way that's blocked counts as further from view than any that only sticks out.
+// A way that's blocked costs more than any that only sticks out of the view.
 const blocked_cost = 3
 
 pub type Planner {
@@ -27,7 +28,7 @@ pub type Planner {
   pub readonly courses: List<Course?>,
   // True for a tag that has had its turn and holds space. Any other course is a lesser tag's.
   pub readonly is_reserved: List<Bool>,
-  // The whole ways of the tags that are reserved. It's empty if there's no view.
+  // The whole ways of the tags that are reserved.
   ways: List<Way?>,
   // A typical target's velocity. Tags are indexed as seen by someone who moves with it, or a camera
   // that pans would sweep each over many others. It only affects speed.
@@ -82,7 +83,7 @@ pub fn Planner.new(
     priorities,
     courses,
     is_reserved: List.filled(targets.size, false),
-    ways: if view is none { [] } else { List.filled(targets.size, none) },
+    ways: List.filled(targets.size, none),
     drift,
     reserved: empty,
     placed,
@@ -102,17 +103,15 @@ pub fn Planner.release(edit self, index: Int) { @courses[index] = none }
 
 // Records that a tag holds space, which every tag that's planned later has to avoid.
 pub fn Planner.reserve(edit self, index: Int, take plan: Plan) {
-  var bounds = plan.course.bounds_seen_at(@drift)
-  if @view is not none {
-    @ways[index] = plan.way
-
-    // The slide may outlast the course.
-    if plan.way.length(@options) > 0.0 {
-      bounds = plan.way.range(horizon_of(@options), @drift, @options)
-    }
+  // A slide may outlast the course.
+  bounds = if plan.way.length(@options) > 0.0 {
+    plan.way.range(horizon_of(@options), @drift, @options)
+  } else {
+    plan.course.bounds_seen_at(@drift)
   }
 
   @reserved.put(index, bounds)
+  @ways[index] = plan.way
   @courses[index] = take plan.course
   @is_reserved[index] = true
 }
@@ -229,7 +228,7 @@ fn Planner.plan_slide(self, way: Way, track: Track, neighbors: [Int], now: Durat
     @plan_dodge(current, track, neighbors, margin)
   } else {
     @plan_way_in(way, cost, way.route.alternatives(), neighbors, margin)
-      else @plan_way_in(way, cost, way.route.detours(), neighbors, margin)
+      else @plan_way_in(way, cost, @detours(way), neighbors, margin)
   }
 
   if not @is_better_paused(swap?.way else way) { return swap else current }
@@ -286,6 +285,11 @@ fn Planner.plan_way_in(
   plans.swap_remove(try @find_best(plans, neighbors))
 }
 
+// Only the view is a reason to go more than halfway round.
+fn Planner.detours(self, way: Way) -> List<Route> {
+  if @is_near_edge(way) { way.route.detours() } else { [] }
+}
+
 fn Planner.find_best(self, plans: [Plan], neighbors: [Int]) -> Int? {
   plans.find_min_by(plan => (@drawbacks(plan, neighbors), plan.way.length(@options)))
 }
@@ -293,7 +297,7 @@ fn Planner.find_best(self, plans: [Plan], neighbors: [Int]) -> Int? {
 // Says whether a tag would stay clear for longer if it didn't slide this way, but kept its offset.
 fn Planner.is_better_paused(self, way: Way) -> Bool {
   if way.length(@options) == 0.0 { return false }
-  horizon = way.time_needed(@options)
+  horizon = @time_needed(way)
   time = @blocked_at(way, horizon) else return false
   time < (@blocked_at(way.paused(), horizon) else F64.infinity())
 }
@@ -353,8 +357,8 @@ fn Planner.plan_appearance(self, target: Target, neighbors: [Int], taken: RectIn
 }
 
 // Returns a key that sorts better plans first. What matters most is to avoid more important tags
-// for the look-ahead, then to stay in view, then to spare lesser ones, by priority and then by
-// number, and then to stay clear for longer still.
+// for the look-ahead, then to get to a side in view, then to spare lesser ones, by priority and
+// then by number, and then to stay clear for longer still.
 fn Planner.drawbacks(self, plan: Plan, neighbors: [Int]) -> (Bool, Int, Int, Int, F64) {
   claim result.0 == @foresees_contact(plan) and identical(result.4, -plan.clear_time())
 
@@ -372,19 +376,13 @@ fn Planner.drawbacks(self, plan: Plan, neighbors: [Int]) -> (Bool, Int, Int, Int
   (false, @view_cost(plan.way), top_priority, troubled, -plan.clear_time())
 }
 
-// Says how badly a way does at keeping its tag in view. At 0 it's clear, and ends inside.
+// Says how badly a way does at getting its tag to a side in view. At 0 it's clear, and ends inside.
 fn Planner.view_cost(self, way: Way) -> Int {
-  if @blocked_at(way, way.time_needed(@options)) is not none {
-    blocked_cost
-  } else {
-    @clipping(way)
-  }
+  if @blocked_at(way, @time_needed(way)) is not none { blocked_cost } else { @clipping(way) }
 }
 
-// Returns when a tag that minds its whole way would first run into a more important one.
+// Returns when a tag would first run into a more important one, however long its slide.
 fn Planner.blocked_at(self, way: Way, horizon: F64) -> F64? {
-  if not @minds_whole_way(way) { return none }
-
   // The index only follows each target for a moment, so the search allows for how far one can go
   // after that.
   overrun = max(horizon - horizon_of(@options), 0.0)
@@ -394,12 +392,21 @@ fn Planner.blocked_at(self, way: Way, horizon: F64) -> F64? {
     .min()
 }
 
-// A tag minds its whole way where the view favors some of its sides over others, and to the end of
-// a slide that it began there. So does one whose target has stopped, or it could swing between two
-// tags that are beyond its look-ahead.
-fn Planner.minds_whole_way(self, way: Way) -> Bool {
+// Returns how long a way has to be clear for. A way into view needs a look-ahead after its slide.
+// A dodge doesn't, or it would displace lesser tags for collisions that may never come.
+fn Planner.time_needed(self, way: Way) -> F64 {
+  slide_time = way.slide_time(@options)
+  look_ahead = @options.look_ahead.float_seconds()
+  if way.route.is_way_in or @is_near_edge(way) {
+    slide_time + look_ahead
+  } else {
+    max(slide_time, look_ahead)
+  }
+}
+
+// Says whether the view favors some of a target's sides over others.
+fn Planner.is_near_edge(self, way: Way) -> Bool {
   if @view is none { return false }
-  if way.is_still() or way.route.is_way_in { return true }
   clipping = @clipping(way)
   Side.all.any(side => @clipping(Way { ..way, route: Route.resting_at(side) }) != clipping)
 }

@@ -31,10 +31,8 @@ pub fn Way.length(self, options: Options) -> F64 {
   Orbit(@target, options).length_of(@start, @route)
 }
 
-// Returns how long the way has to be clear for: until the tag arrives, and a look-ahead after.
-pub fn Way.time_needed(self, options: Options) -> F64 {
-  slide_time = if options.max_speed > 0.0 { @length(options) / options.max_speed } else { 0.0 }
-  min(slide_time + options.look_ahead.float_seconds(), for_ever)
+pub fn Way.slide_time(self, options: Options) -> F64 {
+  if options.max_speed > 0.0 { min(@length(options) / options.max_speed, for_ever) } else { 0.0 }
 }
 
 // Returns all the space that the tag could cover before the horizon, on this route or any other.

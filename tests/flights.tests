@@ -3,6 +3,7 @@
 import nametags { State, Options, Target, Tag, Rect }
 import random
 import ./helpers { step }
+import ./paths { offset_on }
 import ./referee { Referee, overlap }
 import ./scenes {
   pick, brisk_options, random_point, random_target, random_view, formation, tiles, row, flown,
@@ -74,15 +75,14 @@ test "the rules hold for still targets whose tags keep changing size a little" (
 const graze = 0.1
 
 // Says whether a tag showed all through these frames, and gave no cause to doubt where it would be.
-// With a view a slide can pause and go on, so there it has to keep to one place.
-fn is_steady(frames: [List<Tag>], index: Int, view: Rect?) -> Bool {
-  first = frames[0][index]
-  frames.all(tags => {
-    tag = tags[index]
-    tag.status == :showing
-      and tag.side == first.side
-      and (view is none or tag.offset == first.offset)
-  })
+// A slide can pause and go on, so it has to keep to one place, or else never stop short of its
+// side.
+fn is_steady(frames: [List<Tag>], target: Target, options: Options) -> Bool {
+  tags = frames.map(all => all[target.id])
+  end = offset_on(tags[0].side, target, options)
+  stops = tags.chunks_by(tag => (tag.offset.x, tag.offset.y)).filter(run => run.size > 1)
+  tags.all(tag => tag.status == :showing and tag.side == tags[0].side)
+    and stops.all(run => run.size == tags.size or (run[0].offset - end).length() < 1e-9)
 }
 
 // This goes only by what's drawn, so it doesn't share the referee's idea of what's foreseen.
@@ -106,7 +106,7 @@ test "a tag has dodged or faded before a more important one that it saw coming a
       for other in frames[frame] {
         if targets[other.id].priority > targets[tag.id].priority
             and overlap(other.rect, tag.rect.grown_by(-graze))
-            and is_steady(frames[frame - warning..=frame], other.id, view) {
+            and is_steady(frames[frame - warning..=frame], targets[other.id], state.options) {
           expect tag.opacity < 1e-9
         }
       }
