@@ -41,6 +41,15 @@ pub fn Rect.grown_by(self, margin: F64) -> Rect {
   }
 }
 
+pub fn Rect.moved_by(self, step: Point) -> Rect {
+  Rect {
+    left: @left + step.x,
+    top: @top + step.y,
+    right: @right + step.x,
+    bottom: @bottom + step.y,
+  }
+}
+
 // Rectangles that only share an edge don't overlap.
 pub fn Rect.overlaps(self, other: Rect) -> Bool {
   @left < other.right and other.left < @right and @top < other.bottom and other.top < @bottom

@@ -38,8 +38,6 @@ pub type Planner {
   // Where the tags that had a place were going, as the frame began. Any number may be in one spot,
   // so this is only searched for a tag that has room.
   placed: RectIndex,
-  // The fastest target's speed, relative to the drift.
-  top_speed: F64,
 }
 
 // One thing that a tag could do, and what would come of it.
@@ -67,9 +65,7 @@ pub fn Planner.new(
 
   var placed = copy empty, courses: List<Course?> = List.filled(targets.size, none)
   drift = median_velocity(targets)
-  var top_speed = 0.0
   for index, track in tracks {
-    top_speed = max(top_speed, (targets[index].velocity - drift).length())
     if not track.has_place() { continue }
     course = Course.along(track.route, track.offset, targets[index], options)
     placed.put(index, course.bounds_seen_at(drift))
@@ -87,7 +83,6 @@ pub fn Planner.new(
     drift,
     reserved: empty,
     placed,
-    top_speed,
   }
 }
 
@@ -110,7 +105,7 @@ pub fn Planner.reserve(edit self, index: Int, take plan: Plan) {
     plan.course.bounds_seen_at(@drift)
   }
 
-  @reserved.put(index, bounds)
+  @reserved.put_moving(index, bounds, plan.way.target.velocity - @drift)
   @ways[index] = plan.way
   @courses[index] = take plan.course
   @is_reserved[index] = true
@@ -219,7 +214,7 @@ fn Planner.plan_slide(self, way: Way, track: Track, neighbors: [Int], now: Durat
   // It takes more room to gain a place than to keep one, so that tags don't flicker.
   margin = if track.has_place() { 0.0 } else { @options.spacing }
   current = @try_way(way, neighbors, margin)
-  cost = if way.length(@options) > 0.0 { @view_cost(way) } else { @clipping(way) }
+  cost = if way.length(@options) > 0.0 { @view_cost(current, neighbors) } else { @clipping(way) }
   if cost == 0 and not @foresees_contact(current) { return current }
 
   swap = if not track.may_swap(now, @options) {
@@ -231,7 +226,7 @@ fn Planner.plan_slide(self, way: Way, track: Track, neighbors: [Int], now: Durat
       else @plan_way_in(way, cost, @detours(way), neighbors, margin)
   }
 
-  if not @is_better_paused(swap?.way else way) { return swap else current }
+  if not @is_better_paused(swap?.way else way, neighbors) { return swap else current }
 
   // A tag that has grown may wait in the gap around its target, but not on top of the target.
   if way.covers_own_target() { return current }
@@ -281,7 +276,7 @@ fn Planner.plan_way_in(
       route => @try_way(Way { ..way, route: Route { ..route, is_way_in: true } }, neighbors, margin)
     )
 
-  plans.retain(plan => not @foresees_contact(plan) and @view_cost(plan.way) < cost)
+  plans.retain(plan => not @foresees_contact(plan) and @view_cost(plan, neighbors) < cost)
   plans.swap_remove(try @find_best(plans, neighbors))
 }
 
@@ -295,11 +290,11 @@ fn Planner.find_best(self, plans: [Plan], neighbors: [Int]) -> Int? {
 }
 
 // Says whether a tag would stay clear for longer if it didn't slide this way, but kept its offset.
-fn Planner.is_better_paused(self, way: Way) -> Bool {
+fn Planner.is_better_paused(self, way: Way, neighbors: [Int]) -> Bool {
   if way.length(@options) == 0.0 { return false }
   horizon = @time_needed(way)
-  time = @blocked_at(way, horizon) else return false
-  time < (@blocked_at(way.paused(), horizon) else F64.infinity())
+  time = @blocked_at(way, horizon, neighbors) else return false
+  time < (@blocked_at(way.paused(), horizon, neighbors) else F64.infinity())
 }
 
 spec fn Planner.is_appearance(self, plan: Plan, target: Target, taken: RectIndex) -> Bool {
@@ -373,23 +368,33 @@ fn Planner.drawbacks(self, plan: Plan, neighbors: [Int]) -> (Bool, Int, Int, Int
     troubled += 1
   }
 
-  (false, @view_cost(plan.way), top_priority, troubled, -plan.clear_time())
+  (false, @view_cost(plan, neighbors), top_priority, troubled, -plan.clear_time())
 }
 
-// Says how badly a way does at getting its tag to a side in view. At 0 it's clear, and ends inside.
-fn Planner.view_cost(self, way: Way) -> Int {
-  if @blocked_at(way, @time_needed(way)) is not none { blocked_cost } else { @clipping(way) }
+// Says how badly a plan does at getting its tag to a side in view. At 0 it's clear and ends inside.
+fn Planner.view_cost(self, plan: Plan, neighbors: [Int]) -> Int {
+  if @is_blocked(plan, neighbors) { blocked_cost } else { @clipping(plan.way) }
+}
+
+fn Planner.is_blocked(self, plan: Plan, neighbors: [Int]) -> Bool {
+  if @foresees_contact(plan) { return true }
+
+  // Most ways needn't be clear for longer than the look-ahead, which the plan has already covered.
+  horizon = @time_needed(plan.way)
+  if horizon <= @options.look_ahead.float_seconds() and not plan.way.is_still() { return false }
+  @blocked_at(plan.way, horizon, neighbors) is not none
 }
 
 // Returns when a tag would first run into a more important one, however long its slide.
-fn Planner.blocked_at(self, way: Way, horizon: F64) -> F64? {
-  // The index only follows each target for a moment, so the search allows for how far one can go
-  // after that.
-  overrun = max(horizon - horizon_of(@options), 0.0)
-  area = way.range(horizon, @drift, @options).grown_by(@top_speed * overrun)
-  @reserved.overlapping(area)
-    .filter_map(rival => way.first_contact(try @ways[rival], horizon, @options))
-    .min()
+fn Planner.blocked_at(self, way: Way, horizon: F64, neighbors: [Int]) -> F64? {
+  // The neighbors are only those of the near future. After that, others may arrive.
+  overrun = horizon - horizon_of(@options)
+  if overrun <= 0.0 { return @first_contact(way, horizon, neighbors) }
+  @first_contact(way, horizon, @reserved.reaching(way.range(horizon, @drift, @options), overrun))
+}
+
+fn Planner.first_contact(self, way: Way, horizon: F64, rivals: [Int]) -> F64? {
+  rivals.filter_map(rival => way.first_contact(try @ways[rival], horizon, @options)).min()
 }
 
 // Returns how long a way has to be clear for. A way into view needs a look-ahead after its slide.
