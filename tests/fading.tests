@@ -1,6 +1,6 @@
 // Which tag fades when there's no room for both, how quickly, and when it returns.
 
-import nametags { State, Options, Target, point }
+import nametags { State, Options, Target, Tag, point }
 import ./helpers { target, giant, step, opacities }
 
 const options = Options { fade_time: 1s, min_hidden_time: 2s }
@@ -83,4 +83,29 @@ test "an unwanted tag fades out, and gives up its space" {
 test "with no fade time, tags switch at once" {
   var state = both_shown(Options { fade_time: 0s })
   expect opacities(step(edit state, 0s, [small, giant(2, 1)])) == [0.0, 1.0]
+}
+
+// Plays frames 20 ms apart, with the default options. The tag is unwanted from 20 ms until `back`.
+fn film_absence(back: Duration) -> Map<Duration, Tag> {
+  var state = State(), tags = Map<Duration, Tag>()
+  for frame in 0..=1000 {
+    now = 20ms * frame
+    tags[now] = step(edit state, now, [Target { ..small, is_wanted: now == 0s or now >= back }])[0]
+  }
+
+  tags
+}
+
+test "a tag that has faded for the whole fade time is hidden, and waits before it returns" {
+  tags = film_absence(220ms)
+  expect tags[200ms].opacity == 0.0
+  for now, tag in tags { expect (tag.status == :waiting) == (220ms <= now <= 1180ms) }
+  expect tags[1200ms].status == :showing and (tags[1200ms].opacity - 0.1).abs() < 1e-15
+  expect tags[1360ms].opacity < 1.0 and tags[1380ms].opacity == 1.0
+}
+
+test "a tag that recovers a frame earlier has no wait" {
+  tags = film_absence(200ms)
+  expect (tags[180ms].opacity - 0.1).abs() < 1e-15 and (tags[200ms].opacity - 0.2).abs() < 1e-15
+  expect not tags.any((_, tag) => tag.status == :waiting)
 }
