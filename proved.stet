@@ -187,6 +187,30 @@ proof fn fade_from_hidden(before: F64, after: F64, tick: Tick) {
   claim if before == 0.0 and fades_gently(before, after, tick) { after <= tick.max_fade }
 }
 
+// Once a tag has been showing, or else not showing, in every frame for `fade_time`, its opacity is
+// exactly 1 or 0, however that time was cut into frames. Returns true if it wasn't.
+pub fn fade_ends_late(
+  state: State,
+  id: Int,
+  is_showing: Bool,
+  first: Input,
+  later: [Input],
+) -> Bool {
+  claim if succeeds { not result }
+
+  var frame = play(state, first)
+  for input in later {
+    frame = play(frame.state, input)
+    tag = frame.tags.first_where(tag => tag.id == id) else return false
+    if (tag.status is :showing) != is_showing { return false }
+    if input.now - first.now >= state.options.fade_time {
+      return tag.opacity != if is_showing { 1.0 } else { 0.0 }
+    }
+  }
+
+  false
+}
+
 fn shows(tags: [Tag], id: Int) -> Bool { tags.any(tag => tag.id == id and tag.opacity > 0.0) }
 
 // Once a tag has gone, by fading or by being left out, no run of frames brings it back too soon.

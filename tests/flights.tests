@@ -107,7 +107,7 @@ test "a tag has dodged or faded before a more important one that it saw coming a
         if targets[other.id].priority > targets[tag.id].priority
             and overlap(other.rect, tag.rect.grown_by(-graze))
             and is_steady(frames[frame - warning..=frame], targets[other.id], state.options) {
-          expect tag.opacity < 1e-9
+          expect tag.opacity == 0.0
         }
       }
     }

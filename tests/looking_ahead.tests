@@ -12,7 +12,7 @@ test "a tag with no way out has gone by the time that it would be hit, but stays
     [small, big] = step(edit state, now, [target(1, 0.0, 0.0), sweeper]) else panic("two tags")
     expect big.opacity == 1.0
     if now < 1.8s { expect small.opacity == 1.0 }
-    if now >= 2s { expect small.opacity < 1e-9 }
+    if now >= 2s { expect small.opacity == 0.0 }
   }
 }
 
