@@ -13,6 +13,7 @@ None.
 7. Tags come to rest and stay there whenever their targets keep their places relative to each other, and no edge of the view is coming near.
 8. A tag never fades because it tried to get into view.
 9. A tag doesn't swing between two others when it could stay clear by holding still, with a view or without.
+10. A tag that has faded for the whole fade time is hidden, and waits the minimum time before it returns.
 
 ## Other rules
 - A target that's left out of a frame loses its tag at once, and the tag counts as hidden from then.
@@ -23,7 +24,8 @@ None.
 - A tag that has never been visible has no wait.
 - A dodge goes at most halfway round. It's only taken if it avoids the collision, or puts it off by more than `min_swap_time`.
 - A tag that can't get out of the way stays until there's just `fade_time` left before the collision.
-- A tag that's fading out comes back without a wait if it finds room before it has gone. It has only gone when its opacity is exactly 0, which rounding can put off by a frame.
+- A fade ends at exactly 0 or 1, in the first frame by which it has had its time, however that was cut into frames. One that begins partway needs that share of `fade_time`.
+- A tag that's fading out comes back without a wait if it finds room before it has gone.
 - Tags that only touch never collide, whether or not they move. If rounding would put one over the other, the lesser's `rect` loses a rim of 10⁻⁸ of its shorter side. That's enough while coordinates are under a million times that side. Further out, a touch may count as an overlap.
 - A tag stays on its new side until something moves it again. It doesn't drift back to the preferred side.
 - A tag never moves or fades to avoid a lesser one. But a tag that has to choose a side anyway spares lesser tags if it can, the more important first.

@@ -1,10 +1,14 @@
 // The package's rules, as a caller would see them from one frame to the next. This file is only
 // here for its proofs. Each law holds from any state, and so at any point in a run.
 
-import ./nametags { State, Target, Tag, Rect, Side, Frame }
+import ./nametags { State, Options, Target, Tag, Rect, Side, Frame }
+import ./layout/fade {
+  Level, full_level, fade_step, faded, opacity_at, share_of_fade, keeps_rate, rounding,
+  levels_keep_rate,
+}
 import ./layout/geometry { is_drawn_in }
 import ./layout/room { need_to_show, way_of, way_ahead, is_in_way, shuts_side }
-import ./layout/track { Tick, is_paced, is_within, swaps_calmly, fades_gently, fades_promptly }
+import ./layout/track { Tick, is_paced, is_within, swaps_calmly }
 
 pub data Input { now: Duration, targets: List<Target>, view: Rect? }
 
@@ -12,7 +16,9 @@ pub data Input { now: Duration, targets: List<Target>, view: Rect? }
 // the proofs below short.
 fn play(state: State, input: Input) -> Frame {
   claim if succeeds {
-    result.state.time == some(input.now) and identical(result.state.options, state.options)
+    result.state.time == some(input.now)
+      and identical(result.state.options, state.options)
+      and not (state.time is some(previous) and input.now < previous)
   }
 
   claim if succeeds {
@@ -29,12 +35,12 @@ fn play(state: State, input: Input) -> Frame {
       after = result.state.track_of(tag.id)
       tick = Tick(state.time, input.now, state.options)
       identical(tag.offset, after.offset)
-        and identical(tag.opacity, after.opacity)
+        and identical(tag.opacity, opacity_at(after.level, state.options))
+        and (tag.opacity > 0.0) == after.is_visible()
         and tag.side == after.route.goal
         and is_paced(before, after, tick, state.options)
         and swaps_calmly(before, after, input.now, state.options)
-        and fades_gently(before.opacity, after.opacity, tick)
-        and fades_promptly(before.opacity, after.opacity, tag.status is :showing, tick)
+        and after.level == faded(before.level, tick.max_fade, tag.status is :showing, state.options)
     }
   }
 
@@ -45,7 +51,7 @@ fn play(state: State, input: Input) -> Frame {
       hidden_at = if before.is_visible() { some(input.now) } else { before.hidden_at }
       is_waiting = hidden_at is some(time) and input.now - time < state.options.min_hidden_time
       result.tags.any(tag => tag.id == id)
-        or (after.opacity == 0.0
+        or (not after.is_visible()
           and (after.hidden_at == hidden_at or not is_waiting)
           and (after.swapped_at == before.swapped_at or before.may_swap(input.now, state.options)))
     }
@@ -114,11 +120,6 @@ pub fn visible_tags_keep_to_the_limit(
   (frame.tags, tags)
 }
 
-// Returns how much of a whole fade fits between two frames.
-spec fn share_of_fade(elapsed: Duration, fade_time: Duration) -> F64 {
-  if elapsed >= fade_time { 1.0 } else { elapsed.float_seconds() / fade_time.float_seconds() }
-}
-
 // No tag fades in or out faster than `fade_time` allows, except that one may drop to 0.99 at once.
 // That includes a tag that's new, or that was left out of the last frame.
 pub fn tags_fade_at_the_limit(state: State, first: Input, second: Input) -> (List<Tag>, List<Tag>) {
@@ -128,7 +129,9 @@ pub fn tags_fade_at_the_limit(state: State, first: Input, second: Input) -> (Lis
     every before in result.0 {
       every after in result.1 {
         if before.id == after.id {
-          min(before.opacity - most, 0.99) <= after.opacity <= before.opacity + most
+          min(before.opacity - most, 0.99) - rounding
+            <= after.opacity
+            <= before.opacity + most + rounding
         }
       }
     }
@@ -140,9 +143,9 @@ pub fn tags_fade_at_the_limit(state: State, first: Input, second: Input) -> (Lis
       every after in result.1 {
         if before.id == after.id {
           if after.status is :showing {
-            after.opacity >= min(before.opacity + most, 1.0)
+            after.opacity >= min(before.opacity + most, 1.0) - rounding
           } else {
-            after.opacity <= max(before.opacity - most, 0.0)
+            after.opacity <= max(before.opacity - most, 0.0) + rounding
           }
         }
       }
@@ -152,39 +155,38 @@ pub fn tags_fade_at_the_limit(state: State, first: Input, second: Input) -> (Lis
   claim if succeeds {
     every after in result.1 {
       0.0 <= after.opacity <= 1.0
-        and (result.0.any(before => before.id == after.id) or after.opacity <= most)
+        and (result.0.any(before => before.id == after.id) or after.opacity <= most + rounding)
     }
   }
 
   frame = play(state, first)
   tags = play(frame.state, second).tags
-  spec tick = Tick(first.now, second.now, state.options)
-  prove identical(Tick(frame.state.time, second.now, frame.state.options), tick)
-  prove identical(tick.max_fade, most)
   prove every after in tags {
-    frame.tags.any(before => before.id == after.id) or frame.state.track_of(after.id).opacity == 0.0
+    before = frame.state.track_of(after.id)
+    step = fade_step(second.now - first.now, state.options)
+    identical(
+      after.opacity,
+      opacity_at(faded(before.level, step, after.status is :showing, state.options), state.options),
+    )
   }
 
   prove every after in tags {
-    if frame.state.track_of(after.id).opacity == 0.0 { after.opacity <= tick.max_fade }
+    before = opacity_at(frame.state.track_of(after.id).level, state.options)
+    keeps_rate(before, after.opacity, most, after.status is :showing)
   } by {
-    fade_from_hidden(frame.state.track_of(after.id).opacity, after.opacity, tick)
+    level = frame.state.track_of(after.id).level
+    levels_keep_rate(level, second.now - first.now, after.status is :showing, state.options)
   }
 
   prove every before in frame.tags {
     every after in tags {
       if before.id == after.id {
-        fades_gently(before.opacity, after.opacity, tick)
-          and fades_promptly(before.opacity, after.opacity, after.status is :showing, tick)
+        keeps_rate(before.opacity, after.opacity, most, after.status is :showing)
       }
     }
   }
 
   (frame.tags, tags)
-}
-
-proof fn fade_from_hidden(before: F64, after: F64, tick: Tick) {
-  claim if before == 0.0 and fades_gently(before, after, tick) { after <= tick.max_fade }
 }
 
 // Once a tag has been showing, or else not showing, in every frame for `fade_time`, its opacity is
@@ -200,6 +202,16 @@ pub fn fade_ends_late(
 
   var frame = play(state, first)
   for input in later {
+    invariant identical(frame.state.options, state.options)
+    invariant frame.state.time is some(time)
+      and time >= first.now
+      and has_faded_for(
+        time.micros() - first.now.micros(),
+        frame.state.track_of(id).level,
+        is_showing,
+        state.options,
+      )
+
     frame = play(frame.state, input)
     tag = frame.tags.first_where(tag => tag.id == id) else return false
     if (tag.status is :showing) != is_showing { return false }
@@ -209,6 +221,12 @@ pub fn fade_ends_late(
   }
 
   false
+}
+
+// Says whether a level is at least this far from where a whole fade in, or else out, would begin.
+spec fn has_faded_for(micros: Int, level: Level, is_showing: Bool, options: Options) -> Bool {
+  full = full_level(options)
+  if is_showing { level >= 100 * micros } else { min(level, full) <= full - 100 * micros }
 }
 
 fn shows(tags: [Tag], id: Int) -> Bool { tags.any(tag => tag.id == id and tag.opacity > 0.0) }
@@ -264,7 +282,7 @@ pub fn swaps_too_soon(state: State, id: Int, shown: Input, swapped: Input, later
     invariant every tag in frame.tags {
       track = frame.state.track_of(id)
       if tag.id == id {
-        tag.side == track.route.goal and identical(tag.opacity, track.opacity)
+        tag.side == track.route.goal and (tag.opacity > 0.0) == track.is_visible()
       }
     }
 
@@ -342,7 +360,7 @@ pub fn hidden_tags_with_room_are_shown(state: State, input: Input) -> Frame {
       before = state.track_of(target.id)
       is_waiting =
         before.hidden_at is some(time) and input.now - time < state.options.min_hidden_time
-      if target.is_wanted and before.opacity == 0.0 and not is_waiting {
+      if target.is_wanted and not before.is_visible() and not is_waiting {
         result.tags[index].status is :showing or every side: Side {
           any rival, other in input.targets {
             result.tags[rival].status is :showing

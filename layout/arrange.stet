@@ -1,12 +1,13 @@
 // Lays out a frame's tags one at a time, from the most important to the least.
 
 import ../nametags { Options, Target, Tag, Status, Leader }
+import ./fade { faded, opacity_at }
 import ./geometry { Rect, core_of, is_drawn_in }
 import ./orbit { Orbit, Side }
 import ./planner { Planner }
 import ./rect_index { RectIndex }
 import ./room { need_to_show, way_of, way_ahead, course_of, is_in_way, found_in_way, shuts_side }
-import ./track { Track, Tick, is_paced, swaps_calmly, fades_gently, fades_promptly }
+import ./track { Track, Tick, is_paced, swaps_calmly }
 import ./way { Way }
 
 // Takes each target's track from the last frame to this one, and returns its tag.
@@ -168,9 +169,9 @@ pub fn arrange(
         )
     }
 
-    track.fade(status is :showing, tick)
+    track.fade(status is :showing, tick, options)
     rect = taken.rects[index] else rect_for(target, track)
-    tags[index] = tag_for(target, track, rect, status)
+    tags[index] = tag_for(target, track, rect, status, options)
   }
 
   tags.map(tag => tag else panic("every target has a turn"))
@@ -225,15 +226,12 @@ pub spec fn follows_rules(
   tag.id == target.id
     and is_drawn_in(rect_for(target, after), tag.rect)
     and identical(tag.offset, after.offset)
-    and identical(tag.opacity, after.opacity)
+    and identical(tag.opacity, opacity_at(after.level, options))
     and tag.side == after.route.goal
     and (tag.status is :showing) == (after.held_since is not none)
     and is_paced(before, after, tick, options)
     and swaps_calmly(before, after, tick.now, options)
-    and fades_gently(before.opacity, after.opacity, tick)
-    and fades_promptly(before.opacity, after.opacity, tag.status is :showing, tick)
-    and (tag.status is :showing or not (tag.opacity > 0.99))
-    and not (tag.status is :showing and before.opacity == 1.0 and tag.opacity < 1.0)
+    and after.level == faded(before.level, tick.max_fade, tag.status is :showing, options)
     and (tag.status is :unwanted) == not target.is_wanted
     and (tag.status is :waiting) == (target.is_wanted and before.is_waiting(tick.now, options))
 }
@@ -251,7 +249,7 @@ fn find_room(
   proved require identical(planner.options, options)
 
   claim identical(planner.options, options)
-  claim identical(track.opacity, old track.opacity) and track.hidden_at == old track.hidden_at
+  claim track.level == old track.level and track.hidden_at == old track.hidden_at
   claim if track.is_visible() { identical(track.offset, old track.offset) }
   claim swaps_calmly(old track, track, now, options)
   claim (result is :unwanted) == not target.is_wanted
@@ -343,12 +341,12 @@ fn by_importance(targets: [Target], tracks: [Track]) -> List<Int> {
   order
 }
 
-fn tag_for(target: Target, track: Track, rect: Rect, status: Status) -> Tag {
+fn tag_for(target: Target, track: Track, rect: Rect, status: Status, options: Options) -> Tag {
   Tag {
     id: target.id,
     rect,
     leader: leader_to(rect, target),
-    opacity: track.opacity,
+    opacity: opacity_at(track.level, options),
     offset: track.offset,
     side: track.route.goal,
     status,

@@ -1,37 +1,27 @@
 // What's remembered about one tag between frames, and the limits on how quickly that can change.
 
 import ../nametags { Options }
+import ./fade { Level, full_level, fade_step, faded }
 import ./geometry { Point }
 import ./orbit { Orbit, Route, Side }
-
-// The most opacity that a tag can have once it has given up its space. This keeps it from looking
-// fully visible when frames are very close together.
-const yielding_opacity = 0.99
 
 // Tags slide at this share of the limit, so that rounding doesn't take them over it.
 const cruising_share = 0.9999
 
 // One frame's time, and how much a tag may change in it.
-pub data Tick { now: Duration, max_slide: F64, max_fade: F64 } where max_fade >= 0.0
+pub data Tick { now: Duration, max_slide: F64, max_fade: Level }
 
 pub fn Tick.new(previous: Duration?, now: Duration, options: Options) -> Tick {
   // Nothing was on show before the first frame, so its tags needn't fade in.
-  elapsed = now - (previous else return Tick { now, max_slide: 0.0, max_fade: 1.0 })
-  max_fade = if elapsed >= options.fade_time {
-    1.0
-  } else {
-    elapsed.float_seconds() / options.fade_time.float_seconds()
-  }
-
+  elapsed = now - (previous else return Tick { now, max_slide: 0.0, max_fade: full_level(options) })
+  max_fade = fade_step(elapsed, options)
   Tick { now, max_slide: options.max_speed * elapsed.float_seconds(), max_fade }
 }
-
-type Opacity = F64 where 0.0 <= it <= 1.0
 
 pub data Track {
   offset: Point = Point.zero(),
   route: Route,
-  opacity: Opacity = 0.0,
+  level: Level = 0,
   // When the tag took the space that it holds. It's none while the tag is hidden or fading out.
   held_since: Duration? = none,
   // When the tag last went from visible to hidden.
@@ -42,7 +32,7 @@ pub data Track {
 
 pub fn Track.new(side: Side) -> Track { Track { route: Route.resting_at(side) } }
 
-pub fn Track.is_visible(self) -> Bool { @opacity > 0.0 }
+pub fn Track.is_visible(self) -> Bool { @level > 0 }
 
 // Says whether the tag is on show, and isn't fading out.
 pub fn Track.has_place(self) -> Bool { @is_visible() and @held_since is not none }
@@ -73,20 +63,6 @@ pub spec fn swaps_calmly(before: Track, after: Track, now: Duration, options: Op
     before.may_swap(now, options) and after.swapped_at == some(now)
   } else {
     after.swapped_at == before.swapped_at
-  }
-}
-
-// Says whether a tag's opacity has changed no faster than the limit, apart from its first dip.
-pub spec fn fades_gently(before: F64, after: F64, tick: Tick) -> Bool {
-  min(before - tick.max_fade, yielding_opacity) <= after <= before + tick.max_fade
-}
-
-// Says whether a tag has faded in, or else out, by all that the limit allows.
-pub spec fn fades_promptly(before: F64, after: F64, is_showing: Bool, tick: Tick) -> Bool {
-  if is_showing {
-    after >= min(before + tick.max_fade, 1.0)
-  } else {
-    after <= max(before - tick.max_fade, 0.0)
   }
 }
 
@@ -135,38 +111,27 @@ pub fn Track.steer(edit self, route: Route, orbit: Orbit, now: Duration) {
 }
 
 // Fades the tag in if it holds space in this frame, and out if it doesn't.
-pub fn Track.fade(edit self, holds_space: Bool, tick: Tick) {
+pub fn Track.fade(edit self, holds_space: Bool, tick: Tick, options: Options) {
   spec was_visible = (old self).is_visible()
 
   claim identical(@offset, old @offset) and @route == old @route and @swapped_at == old @swapped_at
   claim (@held_since is not none) == holds_space
-  claim fades_gently(old @opacity, @opacity, tick)
-  claim fades_promptly(old @opacity, @opacity, holds_space, tick)
+  claim @level == faded(old @level, tick.max_fade, holds_space, options)
   claim @hidden_at
     == if was_visible and not @is_visible() { some(tick.now) } else { old @hidden_at }
-  claim if holds_space {
-    not (old @opacity == 1.0 and @opacity < 1.0)
-  } else {
-    not (@opacity > 0.99) and (was_visible or not @is_visible())
-  }
 
-  if holds_space {
-    @held_since = @held_since else tick.now
-    @set_opacity(min(@opacity + tick.max_fade, 1.0), tick.now)
-  } else {
-    @held_since = none
-    @set_opacity(min(max(@opacity - tick.max_fade, 0.0), yielding_opacity), tick.now)
-  }
+  @held_since = if holds_space { @held_since else tick.now } else { none }
+  @set_level(faded(@level, tick.max_fade, holds_space, options), tick.now)
 }
 
 pub fn Track.hide(edit self, now: Duration) {
   @held_since = none
-  @set_opacity(0.0, now)
+  @set_level(0, now)
 }
 
-// Every change of opacity comes through here, so that no tag is hidden without its wait starting.
-fn Track.set_opacity(edit self, opacity: F64, now: Duration) {
+// Every change of level comes through here, so that no tag is hidden without its wait starting.
+fn Track.set_level(edit self, level: Level, now: Duration) {
   was_visible = @is_visible()
-  @opacity = opacity
+  @level = level
   if was_visible and not @is_visible() { @hidden_at = now }
 }
