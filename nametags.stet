@@ -5,7 +5,7 @@
 pub module
 
 import vectors { vec2 }
-import ./layout/arrange { arrange, follows_rules, shares_space_rightly }
+import ./layout/arrange { arrange, follows_rules, shares_space_rightly, keep_their_places }
 import ./layout/geometry
 import ./layout/input
 import ./layout/orbit
@@ -133,6 +133,7 @@ pub fn State.next_frame(self, now: Duration, targets: [Target], view: Rect? = no
   }
 
   claim if succeeds { shares_space_rightly(result.tags, targets) }
+  claim if succeeds { keep_their_places(result.tags, targets) }
   claim if succeeds {
     every index, target in targets {
       follows_rules(

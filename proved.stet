@@ -6,7 +6,7 @@ import ./layout/fade {
   Level, full_level, fade_step, faded, opacity_at, share_of_fade, keeps_rate, rounding,
   levels_keep_rate,
 }
-import ./layout/geometry { is_drawn_in }
+import ./layout/geometry { core_of }
 import ./layout/room { need_to_show, way_of, way_ahead, is_in_way, shuts_side }
 import ./layout/track { Tick, is_paced, is_within, swaps_calmly }
 
@@ -22,11 +22,8 @@ fn play(state: State, input: Input) -> Frame {
   }
 
   claim if succeeds {
-    result.tags.size == input.targets.size and every index, tag in result.tags {
-      target = input.targets[index]
-      tag.id == target.id
-        and is_drawn_in(Rect.around(target.position + tag.offset, target.tag_size), tag.rect)
-    }
+    result.tags.size == input.targets.size
+      and every index, tag in result.tags { tag.id == input.targets[index].id }
   }
 
   claim if succeeds {
@@ -78,8 +75,26 @@ pub fn visible_tags_never_overlap(state: State, input: Input, x: F64, y: F64) ->
   state.next_frame(input.now, input.targets, input.view).tags
 }
 
-// A tag is drawn at its offset from its target, and a visible tag's offset changes no faster than
-// the limit.
+// A tag's rectangle is exactly its place: its own size, at its offset from its target. It only
+// loses its rim where that place would overlap another tag that's showing.
+pub fn tags_are_drawn_in_their_places(state: State, input: Input) -> List<Tag> {
+  claim if succeeds {
+    result.size == input.targets.size and every index, tag in result {
+      target = input.targets[index]
+      place = Rect.around(target.position + tag.offset, target.tag_size)
+      is_crowded = any rival, other in result {
+        rival != index and other.status is :showing and other.rect.overlaps(place)
+      }
+
+      tag.id == target.id
+        and (identical(tag.rect, place) or (is_crowded and identical(tag.rect, core_of(place))))
+    }
+  }
+
+  state.next_frame(input.now, input.targets, input.view).tags
+}
+
+// A visible tag's offset from its target changes no faster than the limit.
 pub fn visible_tags_keep_to_the_limit(
   state: State,
   first: Input,
@@ -94,14 +109,6 @@ pub fn visible_tags_keep_to_the_limit(
           identical(after.offset, before.offset) or (after.offset - before.offset).length() <= limit
         }
       }
-    }
-  }
-
-  claim if succeeds {
-    every index, tag in result.1 {
-      target = second.targets[index]
-      tag.id == target.id
-        and is_drawn_in(Rect.around(target.position + tag.offset, target.tag_size), tag.rect)
     }
   }
 

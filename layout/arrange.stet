@@ -21,6 +21,7 @@ pub fn arrange(
   proved require tracks.size == targets.size
 
   claim tracks.size == targets.size and shares_space_rightly(result, targets)
+  claim keep_their_places(result, targets)
   claim every index, tag in result {
     follows_rules(tag, targets[index], (old tracks)[index], tracks[index], tick, options)
   }
@@ -83,6 +84,11 @@ pub fn arrange(
           and other.status is :showing
           and targets[rival].priority >= targets[i].priority
       }
+    }
+
+    // A tag has all of its place, unless some of that is taken.
+    invariant every i, placed in tags {
+      if placed is some(tag) { is_whole_or_crowded(tag, i, targets[i], taken) }
     }
 
     // A visible tag that yields has its rival in its way, and a hidden one has every side shut.
@@ -187,6 +193,26 @@ pub spec fn shares_space_rightly(tags: [Tag], targets: [Target]) -> Bool {
           and targets[rival].priority >= targets[index].priority
       }
   }
+}
+
+// Says whether each tag's rectangle is exactly its place, except that it may lose its rim where the
+// place overlaps another tag that's showing.
+pub spec fn keep_their_places(tags: [Tag], targets: [Target]) -> Bool {
+  tags.size == targets.size and every index, tag in tags {
+    place = Rect.around(targets[index].position + tag.offset, targets[index].tag_size)
+    identical(tag.rect, place)
+      or (identical(tag.rect, core_of(place)) and any rival, other in tags {
+        rival != index and other.status is :showing and other.rect.overlaps(place)
+      })
+  }
+}
+
+spec fn is_whole_or_crowded(tag: Tag, index: Int, target: Target, taken: RectIndex) -> Bool {
+  place = Rect.around(target.position + tag.offset, target.tag_size)
+  identical(tag.rect, place)
+    or (identical(tag.rect, core_of(place)) and any rival, held in taken.rects {
+      rival != index and held is some(other) and other.overlaps(place)
+    })
 }
 
 // Says whether a visible tag that yields has its rival in its way.
@@ -301,6 +327,13 @@ fn find_room(
       and every held in old taken.rects { not (held is some(other) and other.overlaps(rect)) }
   }
 
+  claim if result is :showing {
+    place = rect_for(target, track)
+    identical(taken.rects[index], some(place))
+      or (identical(taken.rects[index], some(core_of(place)))
+        and any held in old taken.rects { held is some(other) and other.overlaps(place) })
+  }
+
   if not target.is_wanted { return :unwanted }
   if track.is_waiting(now, options) { return :waiting }
 
@@ -311,7 +344,9 @@ fn find_room(
   // The planner's sums are rounded, so the rectangles that will be drawn have the last word. A
   // tag that only touches another is drawn without its rim, which keeps the two apart.
   var rect = rect_for(target, track)
-  if not taken.overlapping(rect).is_empty() {
+  touching = taken.overlapping(rect)
+  if not touching.is_empty() {
+    prove taken.rects[touching[0]] is some(other) and other.overlaps(rect)
     rect = core_of(rect)
     if taken.overlapping(rect).first() is some(rival) { return :yielding_to(rival) }
   }
