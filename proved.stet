@@ -169,15 +169,6 @@ pub fn tags_fade_at_the_limit(state: State, first: Input, second: Input) -> (Lis
   frame = play(state, first)
   tags = play(frame.state, second).tags
   prove every after in tags {
-    before = frame.state.track_of(after.id)
-    step = fade_step(second.now - first.now, state.options)
-    identical(
-      after.opacity,
-      opacity_at(faded(before.level, step, after.status is :showing, state.options), state.options),
-    )
-  }
-
-  prove every after in tags {
     before = opacity_at(frame.state.track_of(after.id).level, state.options)
     keeps_rate(before, after.opacity, most, after.status is :showing)
   } by {

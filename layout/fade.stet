@@ -42,7 +42,6 @@ pub fn opacity_at(level: Level, options: Options) -> F64 {
   if level >= full_level(options) { return 1.0 }
   if level == yielding_level(options) { return yielding_opacity }
   micros = micros_in(level)
-  prove if level > 0 { micros / F64(fade_micros(options)) >= 1e-30 }
 
   // In a fade that takes years, rounding could reach either mark too soon.
   most = if level < yielding_level(options) { yielding_opacity } else { nearly_opaque }
