@@ -1,7 +1,7 @@
 # Notes
 
 ## Open questions about the spec
-None.
+- **Should tags allow for noise in velocities?** Each frame's velocities are believed. If they jump about from frame to frame, a tag that passes within a pixel or so of a more important one sees its way blocked and then clear, and can twitch between two sides. With up to 0.5 a second of noise, that happened in 9 of 3,000 drawn scenes with mixed options. The alternative is a margin around every way, but then a touch would block one.
 
 ## Rules that must always hold
 1. Two fully visible tags never overlap.
