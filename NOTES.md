@@ -1,7 +1,7 @@
 # Notes
 
 ## Open questions about the spec
-- **Should tags allow for noise in velocities?** Each frame's velocities are believed. If they jump about from frame to frame, a tag that passes within a pixel or so of a more important one sees its way blocked and then clear, and can twitch between two sides. With up to 0.5 a second of noise, that happened in 9 of 3,000 drawn scenes with mixed options. The alternative is a margin around every way, but then a touch would block one.
+- **Should a tag stay on a marked target if leaving would make room for a tag that displaces another?** The place that it leaves may let a hidden tag appear, or open another's way into view, and that tag may displace a lesser one. Rules 4 and 6 call for that, so it counts as an ordinary collision with no warning, and not as a breach of rule 12.
 
 ## Rules that must always hold
 1. Two fully visible tags never overlap.
@@ -10,12 +10,15 @@
 4. When one of two tags must yield, the one with the lower priority does.
 5. A tag never swaps sides or fades more quickly than the limits allow.
 6. A tag that has room is shown.
-7. Tags come to rest and stay there whenever their targets keep their places relative to each other, and no edge of the view is coming near.
+7. Tags come to rest and stay there whenever targets and obstacles keep their places relative to each other, marked or not, and no edge of the view is coming near.
 8. A tag never fades because it tried to get into view.
 9. A tag doesn't swing between two others when it could stay clear by holding still, with a view or without.
 10. A tag that has faded for the whole fade time is hidden, and waits the minimum time before it returns.
+11. A fully visible tag never overlaps an obstacle.
+12. No tag fades because it, or another, slid off a marked target.
 
 ## Other rules
+- Each frame's velocities are believed. The caller smooths them if they're noisy.
 - A target that's left out of a frame loses its tag at once, and the tag counts as hidden from then.
 - The hidden wait outranks priority. A hidden tag waits out the minimum time even if it has become the most important, and others may use its space till then.
 - In a collision with no warning, the lesser tag starts to fade in that frame, and overlaps the other until it has gone. Its opacity drops to 0.99 or less, even if no time has passed.
@@ -28,7 +31,7 @@
 - A tag that's fading out comes back without a wait if it finds room before it has gone.
 - Tags that only touch never collide, whether or not they move. If rounding would put one over the other, the lesser's `rect` loses a rim of 10⁻⁸ of its shorter side. That's enough while coordinates are under a million times that side. Further out, a touch may count as an overlap.
 - A tag stays on its new side until something moves it again. It doesn't drift back to the preferred side.
-- A tag never moves or fades to avoid a lesser one. But a tag that has to choose a side anyway spares lesser tags if it can, the more important first.
+- A tag never moves or fades to avoid a lesser one. The one exception is a tag that's already on its way off a marked target. But a tag that has to choose a side anyway spares lesser tags if it can, the more important first.
 - A tag may spare a lesser one by taking a side whose only collision is beyond the look-ahead. If it can't dodge again, it fades while the lesser tag stays.
 - A tag would sooner stick out of the view than fade, and would sooner displace a lesser tag than stick out.
 - A way into view ends on one of the eight sides. It's clear if no more important tag would be overlapped during the slide, or for a look-ahead after it. Between still targets, the other tag's whole slide counts too. Touching doesn't block it.
@@ -38,3 +41,11 @@
 - A slide is blocked if a more important tag would be overlapped during it, or within the look-ahead. Between still targets, the other tag's whole slide counts too. Near an edge of the view, and for the rest of a slide that began there or has been blocked, it has to be as clear as a way into view.
 - A tag whose slide is blocked changes to a clear one. If there's none, or it's too soon to swap, it holds its offset if that keeps it clear for longer than sliding would, and goes on when a way clears. So it may rest between two sides, with `side` naming the one that it's heading for. It doesn't wait if it's fading out and only has room by going on.
 - When a tag's size changes, its edges move at once and its center slides, so it may cover its own target for a moment. A tag that has grown over its own target slides on, and may fade, even on its way into view. One that's only closer than `gap` may wait.
+- Every tag treats an obstacle as it does a more important tag, so what these rules say of one holds for an obstacle too. An obstacle with no width or height blocks any tag that it runs through.
+- The order of the obstacles makes no difference to what's drawn. If several are bad, the problem gives the index of the first.
+- A side covers another's marked target if a tag there would come nearer to its position than its radius, or have that position inside it, both now and a look-ahead later. A touch isn't cover. The mark counts whatever the target's priority, and whether or not its own tag is wanted or shown.
+- A tag that has to choose a side anyway takes the one that covers fewest. That ranks just after sparing lesser tags, and before staying clear beyond the look-ahead.
+- A showing tag whose side covers any slides to one that covers fewer, if it has a way off. That goes at most halfway round, and is as clear as a way into view, of lesser tags that are showing too. It may pass over marked targets. Of several, the tag takes the one that covers fewest, and then the shortest.
+- A way off ends no worse for the view. That goes by whether the tag would stick out, now and a look-ahead later, and not by how far.
+- Rule 12 protects a tag until a look-ahead after the slide ends. One that's hit later, or without warning, has an ordinary collision.
+- If a lesser tag gets into a way off after the slide has begun, the sliding tag changes to a clear way, or else holds its offset. It only goes on if holding wouldn't keep it clear for longer, or would put it in a more important tag's way.
