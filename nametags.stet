@@ -5,11 +5,13 @@
 pub module
 
 import vectors { vec2 }
-import ./layout/arrange { arrange, follows_rules, shares_space_rightly, keep_their_places }
+import ./layout/arrange {
+  arrange, follows_rules, shares_space_rightly, keep_their_places, keep_off_obstacles, is_yielding,
+}
 import ./layout/geometry
 import ./layout/input
 import ./layout/orbit
-import ./layout/room { need_to_show, way_of, way_ahead, is_in_way, shuts_side }
+import ./layout/room { need_to_show, way_of, way_ahead, is_in_way, blocks, shuts_side, blocks_side }
 import ./layout/track { Track, Tick, is_left_out }
 
 pub type Point = geometry.Point
@@ -54,14 +56,23 @@ pub data Target {
   is_wanted: Bool = true,
 }
 
+// Something that no tag may cover, such as a panel, as it is in one frame.
+pub data Obstacle {
+  // One with no width or height, like an axis, blocks any tag that it runs through.
+  rect: Rect,
+  // In units a second.
+  velocity: Point = vec2(0.0, 0.0),
+}
+
 // A line from a target's edge to the nearest point of its tag.
 pub data Leader { from: Point, to: Point }
 
 // Why a tag is coming or going. It fades in while it's `showing`, and fades out otherwise.
 pub type Status =
   | showing
-  | yielding_to(Int)  // This is the index, in the same frame, of a tag that's in its way.
-  | waiting           // It hasn't yet been hidden for `min_hidden_time`.
+  | yielding_to(Int)           // This is the index, in the same frame, of a tag that's in its way.
+  | yielding_to_obstacle(Int)  // This is the index of an obstacle that's in its way.
+  | waiting                    // It hasn't yet been hidden for `min_hidden_time`.
   | unwanted
 
 // What to draw for one target.
@@ -90,6 +101,7 @@ pub type Problem =
   | bad_target(Int, Text)
   | duplicate_id(Int)
   | bad_view
+  | bad_obstacle(Int)  // This is its index.
   | time_went_back
 
 pub Problem is Shown {
@@ -99,6 +111,7 @@ pub Problem is Shown {
       :bad_target(id, field) => "the {field} of target {id} is out of range"
       :duplicate_id(id) => "two targets have the id {id}"
       :bad_view => "the view's edges are out of order, or aren't numbers"
+      :bad_obstacle(index) => "obstacle {index} is inside out, or has a number that's out of range"
       :time_went_back => "the time is earlier than the last frame's"
     }
   }
@@ -119,21 +132,28 @@ pub fn State.new(options: Options = Options {}) -> State fails Problem {
 
 // Lays out the frame at `now`, which counts from any start that you like. If you give a `view`,
 // tags slide into it where they have a clear way, and never fade by trying. One may displace a
-// lesser tag to get there.
-pub fn State.next_frame(self, now: Duration, targets: [Target], view: Rect? = none) -> Frame
-    fails Problem {
+// lesser tag to get there. Every tag treats an obstacle as it does a more important tag.
+pub fn State.next_frame(
+  self,
+  now: Duration,
+  targets: [Target],
+  view: Rect? = none,
+  obstacles: [Obstacle] = [],
+) -> Frame fails Problem {
   // Good input is never refused. proved.stet puts the other claims in a caller's terms.
   claim succeeds
     == (not (@time is some(previous) and now < previous)
       and input.are_valid(targets)
-      and not (view is some(rect) and not (rect.left <= rect.right and rect.top <= rect.bottom)))
+      and not (view is some(rect) and not (rect.left <= rect.right and rect.top <= rect.bottom))
+      and obstacles.all(input.is_valid_obstacle))
 
   claim if succeeds {
     result.state.time == some(now) and identical(result.state.options, @options)
   }
 
   claim if succeeds { shares_space_rightly(result.tags, targets) }
-  claim if succeeds { keep_their_places(result.tags, targets) }
+  claim if succeeds { keep_their_places(result.tags, targets, obstacles) }
+  claim if succeeds { keep_off_obstacles(result.tags, obstacles) }
   claim if succeeds {
     every index, target in targets {
       follows_rules(
@@ -163,9 +183,23 @@ pub fn State.next_frame(self, now: Duration, targets: [Target], view: Rect? = no
 
   claim if succeeds {
     every index, target in targets {
-      if not @track_of(target.id).is_visible() and result.tags[index].status is :yielding_to(_) {
+      before = @track_of(target.id)
+      if before.is_visible() and result.tags[index].status is :yielding_to_obstacle(rival) {
+        blocks(
+          obstacles[rival],
+          way_ahead(target, result.state.track_of(target.id)),
+          need_to_show(before.has_place(), @options),
+          @options,
+        )
+      }
+    }
+  }
+
+  claim if succeeds {
+    every index, target in targets {
+      if not @track_of(target.id).is_visible() and is_yielding(result.tags[index].status) {
         every side: Side {
-          any rival, other in targets {
+          blocks_side(obstacles, target, side, @options) or any rival, other in targets {
             result.tags[rival].status is :showing
               and shuts_side(other, result.state.track_of(other.id), target, side, @options)
           }
@@ -184,9 +218,10 @@ pub fn State.next_frame(self, now: Duration, targets: [Target], view: Rect? = no
   if @time is some(previous) and now < previous { fail :time_went_back }
   input.check_targets(targets)
   if view is some(rect) { input.check_view(rect) }
+  input.check_obstacles(obstacles)
 
   var tracks = targets.map(target => @track_of(target.id))
-  tags = arrange(targets, edit tracks, Tick(@time, now, @options), view, @options)
+  tags = arrange(targets, edit tracks, Tick(@time, now, @options), view, obstacles, @options)
   Frame { tags, state: @after_frame(now, targets, tracks) }
 }
 

@@ -1,12 +1,15 @@
 // Lays out a frame's tags one at a time, from the most important to the least.
 
-import ../nametags { Options, Target, Tag, Status, Leader }
+import ../nametags { Options, Target, Obstacle, Tag, Status, Leader }
 import ./fade { faded, opacity_at }
 import ./geometry { Rect, core_of, is_drawn_in }
 import ./orbit { Orbit, Side }
-import ./planner { Planner }
+import ./planner { Planner, Rival, is_vacant }
 import ./rect_index { RectIndex }
-import ./room { need_to_show, way_of, way_ahead, course_of, is_in_way, found_in_way, shuts_side }
+import ./room {
+  need_to_show, way_of, way_ahead, course_of, is_in_way, found_in_way, shuts_side, blocks,
+  blocks_side,
+}
 import ./track { Track, Tick, is_paced, swaps_calmly }
 import ./way { Way }
 
@@ -16,21 +19,33 @@ pub fn arrange(
   edit tracks: List<Track>,
   tick: Tick,
   view: Rect?,
+  obstacles: [Obstacle],
   options: Options,
 ) -> List<Tag> {
   proved require tracks.size == targets.size
 
   claim tracks.size == targets.size and shares_space_rightly(result, targets)
-  claim keep_their_places(result, targets)
+  claim keep_their_places(result, targets, obstacles) and keep_off_obstacles(result, obstacles)
   claim every index, tag in result {
     follows_rules(tag, targets[index], (old tracks)[index], tracks[index], tick, options)
   }
 
   claim yields_for_cause(result, targets, old tracks, tracks, options)
   claim every index, tag in result {
-    if not (old tracks)[index].is_visible() and tag.status is :yielding_to(_) {
+    is_blocked_for_cause(
+      tag,
+      targets[index],
+      (old tracks)[index],
+      tracks[index],
+      obstacles,
+      options,
+    )
+  }
+
+  claim every index, tag in result {
+    if not (old tracks)[index].is_visible() and is_yielding(tag.status) {
       every side: Side {
-        any rival, other in result {
+        blocks_side(obstacles, targets[index], side, options) or any rival, other in result {
           other.status is :showing
             and shuts_side(targets[rival], tracks[rival], targets[index], side, options)
         }
@@ -41,12 +56,13 @@ pub fn arrange(
   for index, target in targets { tracks[index].slide(Orbit(target, options), tick) }
 
   var taken = RectIndex(targets.map(target => target.position))
-  var planner = Planner(targets, tracks, taken, view, options)
+  var planner = Planner(targets, tracks, taken, view, obstacles, options)
   var tags: List<Tag?> = List.filled(targets.size, none)
   order = by_importance(targets, tracks)
   spec slid = tracks
   for turn, index in order {
     invariant identical(planner.options, options) and planner.courses.size == targets.size
+    invariant identical(planner.obstacles.all, obstacles)
 
     // The tags that have had their turns follow the rules, and none of the rest outranks them.
     invariant every later in turn..order.size { tags[order[later]] is none }
@@ -88,7 +104,14 @@ pub fn arrange(
 
     // A tag has all of its place, unless some of that is taken.
     invariant every i, placed in tags {
-      if placed is some(tag) { is_whole_or_crowded(tag, i, targets[i], taken) }
+      if placed is some(tag) { is_whole_or_crowded(tag, i, targets[i], taken, obstacles) }
+    }
+
+    invariant every i, placed in tags {
+      if placed is some(tag) {
+        keeps_off(tag, obstacles)
+          and is_blocked_for_cause(tag, targets[i], (old tracks)[i], tracks[i], obstacles, options)
+      }
     }
 
     // A visible tag that yields has its rival in its way, and a hidden one has every side shut.
@@ -106,11 +129,9 @@ pub fn arrange(
     }
 
     invariant every i, placed in tags {
-      if not (old tracks)[i].is_visible()
-          and placed is some(tag)
-          and tag.status is :yielding_to(_) {
+      if not (old tracks)[i].is_visible() and placed is some(tag) and is_yielding(tag.status) {
         every side: Side {
-          any rival in 0..targets.size {
+          blocks_side(obstacles, targets[i], side, options) or any rival in 0..targets.size {
             taken.rects[rival] is not none
               and shuts_side(targets[rival], tracks[rival], targets[i], side, options)
           }
@@ -126,7 +147,7 @@ pub fn arrange(
       every way: Way {
         every has_place: Bool {
           need = need_to_show(has_place, options)
-          if planner.obstructs(rival, way, need, taken) {
+          if planner.obstructs(:tag(rival), way, need, taken) {
             0 <= rival < tags.size
               and tags[rival] is some(other)
               and other.status is :showing
@@ -144,7 +165,7 @@ pub fn arrange(
     prove every rival: Int {
       every side: Side {
         place = Way.resting_on(side, target, options)
-        if planner.obstructs(rival, place, need_to_show(false, options), taken) {
+        if planner.obstructs(:tag(rival), place, need_to_show(false, options), taken) {
           0 <= rival < targets.size
             and taken.rects[rival] is not none
             and shuts_side(targets[rival], tracks[rival], target, side, options)
@@ -154,7 +175,7 @@ pub fn arrange(
 
     prove if planner.is_shut_out(target, taken) {
       every side: Side {
-        any rival in 0..targets.size {
+        blocks_side(obstacles, target, side, options) or any rival in 0..targets.size {
           taken.rects[rival] is not none
             and shuts_side(targets[rival], tracks[rival], target, side, options)
         }
@@ -196,23 +217,76 @@ pub spec fn shares_space_rightly(tags: [Tag], targets: [Target]) -> Bool {
 }
 
 // Says whether each tag's rectangle is exactly its place, except that it may lose its rim where the
-// place overlaps another tag that's showing.
-pub spec fn keep_their_places(tags: [Tag], targets: [Target]) -> Bool {
+// place overlaps an obstacle, or another tag that's showing.
+pub spec fn keep_their_places(tags: [Tag], targets: [Target], obstacles: [Obstacle]) -> Bool {
   tags.size == targets.size and every index, tag in tags {
     place = Rect.around(targets[index].position + tag.offset, targets[index].tag_size)
     identical(tag.rect, place)
+      or (identical(tag.rect, core_of(place)) and is_on_obstacle(place, obstacles))
       or (identical(tag.rect, core_of(place)) and any rival, other in tags {
         rival != index and other.status is :showing and other.rect.overlaps(place)
       })
   }
 }
 
-spec fn is_whole_or_crowded(tag: Tag, index: Int, target: Target, taken: RectIndex) -> Bool {
+spec fn is_whole_or_crowded(
+  tag: Tag,
+  index: Int,
+  target: Target,
+  taken: RectIndex,
+  obstacles: [Obstacle],
+) -> Bool {
   place = Rect.around(target.position + tag.offset, target.tag_size)
   identical(tag.rect, place)
+    or (identical(tag.rect, core_of(place)) and is_on_obstacle(place, obstacles))
     or (identical(tag.rect, core_of(place)) and any rival, held in taken.rects {
       rival != index and held is some(other) and other.overlaps(place)
     })
+}
+
+spec fn is_on_obstacle(rect: Rect, obstacles: [Obstacle]) -> Bool {
+  any obstacle in obstacles { obstacle.rect.overlaps(rect) }
+}
+
+// Says whether the tags that are showing overlap no obstacle, and the others name none that isn't
+// there.
+pub spec fn keep_off_obstacles(tags: [Tag], obstacles: [Obstacle]) -> Bool {
+  every tag in tags { keeps_off(tag, obstacles) }
+}
+
+spec fn keeps_off(tag: Tag, obstacles: [Obstacle]) -> Bool {
+  not (tag.status is :showing and is_on_obstacle(tag.rect, obstacles))
+    and if tag.status is :yielding_to_obstacle(rival) { 0 <= rival < obstacles.size }
+}
+
+// Says whether a visible tag that yields to an obstacle has that one in its way.
+spec fn is_blocked_for_cause(
+  tag: Tag,
+  target: Target,
+  before: Track,
+  after: Track,
+  obstacles: [Obstacle],
+  options: Options,
+) -> Bool {
+  if before.is_visible() and tag.status is :yielding_to_obstacle(rival) {
+    obstacles.get(rival) is some(obstacle)
+      and blocks(
+        obstacle,
+        way_ahead(target, after),
+        need_to_show(before.has_place(), options),
+        options,
+      )
+  }
+}
+
+pub spec fn is_yielding(status: Status) -> Bool { rival_in(status) is not none }
+
+spec fn rival_in(status: Status) -> Rival? {
+  match status {
+    :yielding_to(index) => :tag(index)
+    :yielding_to_obstacle(index) => :obstacle(index)
+    :showing | :waiting | :unwanted => none
+  }
 }
 
 // Says whether a visible tag that yields has its rival in its way.
@@ -275,17 +349,14 @@ fn find_room(
   proved require identical(planner.options, options)
 
   claim identical(planner.options, options)
+  claim identical(planner.obstacles.all, old planner.obstacles.all)
   claim track.level == old track.level and track.hidden_at == old track.hidden_at
   claim if track.is_visible() { identical(track.offset, old track.offset) }
   claim swaps_calmly(old track, track, now, options)
   claim (result is :unwanted) == not target.is_wanted
   claim (result is :waiting) == (target.is_wanted and track.is_waiting(now, options))
-  claim if result is :yielding_to(rival) {
-    (old planner).is_reserved.get(rival) == some(true)
-      or (old taken).rects.get(rival) is some(some(_))
-  }
-
-  claim if track.is_visible() and result is :yielding_to(rival) {
+  claim if rival_in(result) is some(rival) { (old planner).is_there(rival, old taken) }
+  claim if track.is_visible() and rival_in(result) is some(rival) {
     (old planner).obstructs(
       rival,
       way_ahead(target, track),
@@ -294,7 +365,7 @@ fn find_room(
     )
   }
 
-  claim if not track.is_visible() and result is :yielding_to(_) {
+  claim if not track.is_visible() and is_yielding(result) {
     (old planner).is_shut_out(target, old taken)
   }
 
@@ -324,36 +395,41 @@ fn find_room(
   claim if result is :showing {
     taken.rects.get(index) is some(some(rect))
       and is_drawn_in(rect_for(target, track), rect)
-      and every held in old taken.rects { not (held is some(other) and other.overlaps(rect)) }
+      and is_vacant(rect, old taken, planner.obstacles.all)
   }
 
   claim if result is :showing {
     place = rect_for(target, track)
     identical(taken.rects[index], some(place))
       or (identical(taken.rects[index], some(core_of(place)))
-        and any held in old taken.rects { held is some(other) and other.overlaps(place) })
+        and not is_vacant(place, old taken, planner.obstacles.all))
   }
 
   if not target.is_wanted { return :unwanted }
   if track.is_waiting(now, options) { return :waiting }
 
   (plan, foreseen) = planner.plan(target, track, taken, now)
-  if foreseen is some(rival) { return :yielding_to(rival) }
+  if foreseen is some(rival) { return yielding_to(rival) }
   track.steer(plan.way.route, Orbit(target, options), now)
 
   // The planner's sums are rounded, so the rectangles that will be drawn have the last word. A
-  // tag that only touches another is drawn without its rim, which keeps the two apart.
+  // tag that only touches something is drawn without its rim, which keeps the two apart.
   var rect = rect_for(target, track)
-  touching = taken.overlapping(rect)
-  if not touching.is_empty() {
-    prove taken.rects[touching[0]] is some(other) and other.overlaps(rect)
+  if planner.rival_over(rect, taken) is not none {
     rect = core_of(rect)
-    if taken.overlapping(rect).first() is some(rival) { return :yielding_to(rival) }
+    if planner.rival_over(rect, taken) is some(rival) { return yielding_to(rival) }
   }
 
   taken.put(index, rect)
   planner.reserve(index, plan)
   :showing
+}
+
+fn yielding_to(rival: Rival) -> Status {
+  match rival {
+    :tag(index) => :yielding_to(index)
+    :obstacle(index) => :yielding_to_obstacle(index)
+  }
 }
 
 // Returns the targets' indexes, most important first. Among equal priorities, the tag that has held

@@ -2,7 +2,7 @@
 // in seconds from now.
 
 import vectors { vec2 }
-import ../nametags { Options, Target }
+import ../nametags { Options, Target, Obstacle }
 import ./geometry { Point, Rect, touch_depth }
 import ./orbit { Orbit, Route }
 
@@ -79,21 +79,43 @@ pub fn Course.first_contact(self, other: Course, margin: F64) -> F64? {
 
   if not @bounds.grown_by(margin).overlaps(other.bounds) { return none }
   reach = (@size + other.size).scale(0.5) + vec2(margin, margin)
+  zone = Rect { left: -reach.x, top: -reach.y, right: reach.x, bottom: reach.y }
   depth = min(touch_depth(@size), touch_depth(other.size))
 
   // The legs are in order of time, so the first contact that's found is the earliest.
   for mine in @legs {
     for theirs in other.legs {
-      time = mine.first_within(reach, theirs) else continue
-      if mine.first_within(reach - vec2(depth, depth), theirs) is not none { return time }
+      time = mine.first_within(zone, theirs) else continue
+      if mine.first_within(zone.grown_by(-depth), theirs) is not none { return time }
     }
   }
 
   none
 }
 
-// Returns when the centers first come closer than `reach` along both axes, during both legs.
-fn Leg.first_within(self, reach: Point, other: Leg) -> F64? {
+// Returns when the tag first comes closer than `margin` to an obstacle, if it does. This goes by
+// the obstacle's edges, since the center and size of a vast one are too coarse to give them back.
+pub fn Course.first_impact(self, obstacle: Obstacle, margin: F64) -> F64? {
+  claim if result is some(time) { not time.is_nan() }
+
+  zone = obstacle.rect.padded_by(@size.scale(0.5) + vec2(margin, margin))
+  theirs = Leg {
+    from: 0.0,
+    until: F64.infinity(),
+    origin: Point.zero(),
+    velocity: obstacle.velocity,
+  }
+
+  for mine in @legs {
+    time = mine.first_within(zone, theirs) else continue
+    if mine.first_within(zone.grown_by(-touch_depth(@size)), theirs) is not none { return time }
+  }
+
+  none
+}
+
+// Returns when the center is first inside a zone that moves with the other's, during both legs.
+fn Leg.first_within(self, zone: Rect, other: Leg) -> F64? {
   claim if result is some(time) { not time.is_nan() }
 
   from = max(@from, other.from)
@@ -102,20 +124,20 @@ fn Leg.first_within(self, reach: Point, other: Leg) -> F64? {
 
   apart = @origin - other.origin
   velocity = @velocity - other.velocity
-  (enter_x, leave_x) = try times_within(reach.x, apart.x, velocity.x)
-  (enter_y, leave_y) = try times_within(reach.y, apart.y, velocity.y)
+  (enter_x, leave_x) = try times_within(zone.left, zone.right, apart.x, velocity.x)
+  (enter_y, leave_y) = try times_within(zone.top, zone.bottom, apart.y, velocity.y)
   enter = max(enter_x, enter_y)
   leave = min(leave_x, leave_y)
   if enter < leave and enter < until and from < leave { max(enter, from) } else { none }
 }
 
-// Returns the times between which `start + speed * time` is less than `reach` from zero.
-fn times_within(reach: F64, start: F64, speed: F64) -> (F64, F64)? {
+// Returns the times between which `start + speed * time` is over `least` and under `most`.
+fn times_within(least: F64, most: F64, start: F64, speed: F64) -> (F64, F64)? {
   if speed == 0.0 {
-    return if start.abs() < reach { (-F64.infinity(), F64.infinity()) } else { none }
+    return if least < start < most { (-F64.infinity(), F64.infinity()) } else { none }
   }
 
-  low = (-reach - start) / speed
-  high = (reach - start) / speed
+  low = (least - start) / speed
+  high = (most - start) / speed
   if speed > 0.0 { (low, high) } else { (high, low) }
 }

@@ -32,12 +32,14 @@ pub fn Rect.union(self, other: Rect) -> Rect {
   }
 }
 
-pub fn Rect.grown_by(self, margin: F64) -> Rect {
+pub fn Rect.grown_by(self, margin: F64) -> Rect { @padded_by(vec2(margin, margin)) }
+
+pub fn Rect.padded_by(self, margin: Point) -> Rect {
   Rect {
-    left: @left - margin,
-    top: @top - margin,
-    right: @right + margin,
-    bottom: @bottom + margin,
+    left: @left - margin.x,
+    top: @top - margin.y,
+    right: @right + margin.x,
+    bottom: @bottom + margin.y,
   }
 }
 

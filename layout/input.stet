@@ -1,6 +1,7 @@
 // Checks what the caller passes in, so that the rest of the package never meets a NaN.
 
-import ../nametags { Options, Target, Problem }
+import vectors { vec2 }
+import ../nametags { Options, Target, Obstacle, Problem }
 import ./geometry { Point, Rect }
 
 // Much past this an F64 can't hold a fraction of a pixel. Under it, no product can overflow.
@@ -39,6 +40,21 @@ pub fn check_targets(targets: [Target]) fails Problem {
 // A view may be infinite in any direction.
 pub fn check_view(view: Rect) fails Problem {
   if not (view.left <= view.right and view.top <= view.bottom) { fail :bad_view }
+}
+
+pub fn check_obstacles(obstacles: [Obstacle]) fails Problem {
+  if obstacles.find_where(obstacle => not is_valid_obstacle(obstacle)) is some(index) {
+    fail :bad_obstacle(index)
+  }
+}
+
+pub fn is_valid_obstacle(obstacle: Obstacle) -> Bool {
+  rect = obstacle.rect
+  rect.left <= rect.right
+    and rect.top <= rect.bottom
+    and is_in_range(vec2(rect.left, rect.top))
+    and is_in_range(vec2(rect.right, rect.bottom))
+    and is_in_range(obstacle.velocity)
 }
 
 fn bad_field(target: Target) -> Text? {

@@ -3,17 +3,20 @@
 // A tag never moves or fades to avoid a lesser one. But one that has to choose a side anyway takes
 // the one that does the least harm to lesser tags.
 //
+// An obstacle counts as a more important tag throughout.
+//
 // The look-ahead says when to dodge. It can't say whether a slide leads anywhere, since a slide may
 // last longer, so that's judged on the whole way. Otherwise a tag would swing between two others
 // that are beyond its look-ahead.
 
 import vectors { vec2 }
-import ../nametags { Options, Target }
+import ../nametags { Options, Target, Obstacle }
 import ./course { Course, horizon_of }
 import ./geometry { Point, Rect, core_of }
+import ./obstacles { Obstacles }
 import ./orbit { Orbit, Route, Side }
 import ./rect_index { RectIndex }
-import ./room { Need, need_to_show, way_ahead, course_of, runs_into }
+import ./room { Need, need_to_show, way_ahead, course_of, runs_into, blocks }
 import ./track { Track }
 import ./way { Way }
 
@@ -23,6 +26,7 @@ const blocked_cost = 3
 pub type Planner {
   pub readonly options: Options,
   view: Rect?,
+  pub readonly obstacles: Obstacles,
   priorities: List<Int>,
   // The courses of the tags that hold space, by their targets' indexes.
   pub readonly courses: List<Course?>,
@@ -48,7 +52,13 @@ pub data Plan {
   contact: Contact?,
 }
 
-pub data Contact { time: F64, rival: Int }
+pub data Contact { time: F64, rival: Rival }
+
+// Something that a tag has to keep clear of, by its index.
+pub type Rival = tag(Int) | obstacle(Int)
+
+// The reserved tags and the obstacles that a tag could meet, by their indexes.
+data Neighbors { tags: List<Int>, obstacles: List<Int> }
 
 fn Plan.clear_time(self) -> F64 { @contact?.time else F64.infinity() }
 
@@ -57,9 +67,10 @@ pub fn Planner.new(
   tracks: [Track],
   take empty: RectIndex,
   view: Rect?,
+  obstacles: [Obstacle],
   options: Options,
 ) -> Planner {
-  claim identical(result.options, options)
+  claim identical(result.options, options) and identical(result.obstacles.all, obstacles)
   claim result.courses.size == targets.size
   claim result.is_reserved.size == targets.size and not result.is_reserved.has(true)
 
@@ -76,6 +87,7 @@ pub fn Planner.new(
   Planner {
     options,
     view,
+    obstacles: Obstacles(obstacles, horizon_of(options), drift),
     priorities,
     courses,
     is_reserved: List.filled(targets.size, false),
@@ -111,7 +123,7 @@ pub fn Planner.reserve(edit self, index: Int, take plan: Plan) {
   @is_reserved[index] = true
 }
 
-// Returns the best plan for a tag, and the tag that it has to yield to, if there is one.
+// Returns the best plan for a tag, and what it has to yield to, if anything.
 // `taken` has the rectangles of the tags that are reserved.
 pub fn Planner.plan(
   self,
@@ -119,10 +131,8 @@ pub fn Planner.plan(
   track: Track,
   taken: RectIndex,
   now: Duration,
-) -> (Plan, Int?) {
-  claim if result.1 is some(rival) {
-    @is_reserved.get(rival) == some(true) or taken.rects.get(rival) is some(some(_))
-  }
+) -> (Plan, Rival?) {
+  claim if result.1 is some(rival) { @is_there(rival, taken) }
 
   claim identical(result.0.course, course_of(result.0.way, @options))
   claim identical(result.0.way.target, target)
@@ -139,7 +149,7 @@ pub fn Planner.plan(
   }
 
   claim if not track.is_visible() {
-    if result.1 is none { is_free(result.0.way, taken) } else { @is_shut_out(target, taken) }
+    if result.1 is none { @is_free(result.0.way, taken) } else { @is_shut_out(target, taken) }
   }
 
   claim if track.is_visible() and not track.may_swap(now, @options) {
@@ -147,9 +157,12 @@ pub fn Planner.plan(
   }
 
   way = Way { target, start: track.offset, route: Route { ..track.route, is_paused: false } }
-  neighbors = @reserved.overlapping(
-    way.range(horizon_of(@options), @drift, @options).grown_by(@options.spacing)
-  )
+  area = way.range(horizon_of(@options), @drift, @options).grown_by(@options.spacing)
+  neighbors = Neighbors {
+    tags: @reserved.overlapping(area),
+    obstacles: @obstacles.reaching(area, 0.0),
+  }
+
   plan = if track.is_visible() {
     @plan_slide(way, track, neighbors, now)
   } else {
@@ -160,18 +173,48 @@ pub fn Planner.plan(
   (plan, rival)
 }
 
-// Says whether a tag that has had its turn overlaps this way's start, or takes the room it needs.
-pub spec fn Planner.obstructs(self, rival: Int, way: Way, need: Need, taken: RectIndex) -> Bool {
-  (taken.rects.get(rival) is some(some(rect)) and rect.overlaps(way.rect()))
-    or (@is_reserved.get(rival) == some(true)
-      and @courses.get(rival) is some(some(theirs))
-      and runs_into(way, theirs, need, @options))
+// Returns something that overlaps this rectangle now, if anything does.
+pub fn Planner.rival_over(self, rect: Rect, taken: RectIndex) -> Rival? {
+  claim match result {
+    some(:tag(index)) => taken.rects.get(index) is some(some(other)) and other.overlaps(rect)
+    some(:obstacle(index)) => @obstacles.all.get(index) is some(other) and other.rect.overlaps(rect)
+    none => is_vacant(rect, taken, @obstacles.all)
+  }
+
+  if @obstacles.find_over(rect) is some(index) { return :obstacle(index) }
+  :tag(try taken.overlapping(rect).first())
 }
 
-// Says whether every side of a target has a tag in the way.
+pub spec fn is_vacant(rect: Rect, taken: RectIndex, obstacles: [Obstacle]) -> Bool {
+  (every held in taken.rects { not (held is some(other) and other.overlaps(rect)) })
+    and every obstacle in obstacles { not obstacle.rect.overlaps(rect) }
+}
+
+// Says whether a rival is one of the obstacles, or a tag that holds space.
+pub spec fn Planner.is_there(self, rival: Rival, taken: RectIndex) -> Bool {
+  match rival {
+    :tag(index) => @is_reserved.get(index) == some(true) or taken.rects.get(index) is some(some(_))
+    :obstacle(index) => 0 <= index < @obstacles.all.size
+  }
+}
+
+// Says whether an obstacle, or a tag that has had its turn, overlaps this way's start or takes the
+// room that it needs.
+pub spec fn Planner.obstructs(self, rival: Rival, way: Way, need: Need, taken: RectIndex) -> Bool {
+  match rival {
+    :tag(index) => (taken.rects.get(index) is some(some(rect)) and rect.overlaps(way.rect()))
+      or (@is_reserved.get(index) == some(true)
+        and @courses.get(index) is some(some(theirs))
+        and runs_into(way, theirs, need, @options))
+    :obstacle(index) =>
+      @obstacles.all.get(index) is some(obstacle) and blocks(obstacle, way, need, @options)
+  }
+}
+
+// Says whether every side of a target has something in the way.
 pub spec fn Planner.is_shut_out(self, target: Target, taken: RectIndex) -> Bool {
   every side: Side {
-    any rival: Int {
+    any rival: Rival {
       @obstructs(
         rival,
         Way.resting_on(side, target, @options),
@@ -182,19 +225,21 @@ pub spec fn Planner.is_shut_out(self, target: Target, taken: RectIndex) -> Bool 
   }
 }
 
-spec fn is_free(way: Way, taken: RectIndex) -> Bool {
-  every held in taken.rects {
-    not (held is some(rect) and rect.overlaps(core_of(way.rect())))
-  }
+spec fn Planner.is_free(self, way: Way, taken: RectIndex) -> Bool {
+  is_vacant(core_of(way.rect()), taken, @obstacles.all)
 }
 
 // Says whether a plan has its way's course, and whether its contact is really on that course.
 spec fn Planner.is_true(self, plan: Plan, margin: F64) -> Bool {
   identical(plan.course, course_of(plan.way, @options))
     and if plan.contact is some(contact) {
-      @is_reserved.get(contact.rival) == some(true)
-        and @courses.get(contact.rival) is some(some(theirs))
-        and identical(plan.course.first_contact(theirs, margin), some(contact.time))
+      match contact.rival {
+        :tag(index) => @is_reserved.get(index) == some(true)
+          and @courses.get(index) is some(some(theirs))
+          and identical(plan.course.first_contact(theirs, margin), some(contact.time))
+        :obstacle(index) => @obstacles.all.get(index) is some(obstacle)
+          and identical(plan.course.first_impact(obstacle, margin), some(contact.time))
+      }
     }
 }
 
@@ -205,7 +250,7 @@ spec fn starts_like(plan: Plan, way: Way) -> Bool {
 
 // A visible tag keeps to its route until it sees a collision or the edge of the view coming, or
 // finds that its slide is blocked.
-fn Planner.plan_slide(self, way: Way, track: Track, neighbors: [Int], now: Duration) -> Plan {
+fn Planner.plan_slide(self, way: Way, track: Track, neighbors: Neighbors, now: Duration) -> Plan {
   claim @is_true(result, need_to_show(track.has_place(), @options).margin)
     and starts_like(result, way)
   claim if @must_yield(track, result) { identical(result.way, way) }
@@ -238,7 +283,13 @@ fn Planner.plan_slide(self, way: Way, track: Track, neighbors: [Int], now: Durat
 
 // Returns the best way to avoid the collision that the current plan foresees, if any is worth
 // taking.
-fn Planner.plan_dodge(self, current: Plan, track: Track, neighbors: [Int], margin: F64) -> Plan? {
+fn Planner.plan_dodge(
+  self,
+  current: Plan,
+  track: Track,
+  neighbors: Neighbors,
+  margin: F64,
+) -> Plan? {
   claim if result is some(plan) {
     @is_true(plan, margin) and starts_like(plan, current.way) and not @must_yield(track, plan)
   }
@@ -262,7 +313,7 @@ fn Planner.plan_way_in(
   way: Way,
   cost: Int,
   routes: [Route],
-  neighbors: [Int],
+  neighbors: Neighbors,
   margin: F64,
 ) -> Plan? {
   claim if result is some(plan) {
@@ -285,12 +336,12 @@ fn Planner.detours(self, way: Way) -> List<Route> {
   if @is_near_edge(way) { way.route.detours() } else { [] }
 }
 
-fn Planner.find_best(self, plans: [Plan], neighbors: [Int]) -> Int? {
+fn Planner.find_best(self, plans: [Plan], neighbors: Neighbors) -> Int? {
   plans.find_min_by(plan => (@drawbacks(plan, neighbors), plan.way.length(@options)))
 }
 
 // Says whether a tag would stay clear for longer if it didn't slide this way, but kept its offset.
-fn Planner.is_better_paused(self, way: Way, neighbors: [Int]) -> Bool {
+fn Planner.is_better_paused(self, way: Way, neighbors: Neighbors) -> Bool {
   if way.length(@options) == 0.0 { return false }
   horizon = @time_needed(way)
   time = @blocked_at(way, horizon, neighbors) else return false
@@ -307,12 +358,12 @@ spec fn Planner.is_appearance(self, plan: Plan, target: Target, taken: RectIndex
 }
 
 // A hidden tag can appear on any side.
-fn Planner.plan_appearance(self, target: Target, neighbors: [Int], taken: RectIndex) -> Plan {
+fn Planner.plan_appearance(self, target: Target, neighbors: Neighbors, taken: RectIndex) -> Plan {
   claim @is_appearance(result, target, taken)
   claim if @foresees_contact(result) {
     @is_shut_out(target, taken)
   } else {
-    is_free(result.way, taken)
+    @is_free(result.way, taken)
   }
 
   var plans = Side.all.map(side => {
@@ -346,7 +397,7 @@ fn Planner.plan_appearance(self, target: Target, neighbors: [Int], taken: RectIn
     // Far from the origin, rounding can make more than a touch of what the forecast took for one.
     // Another side may still be free.
     core = core_of(plans[best].way.rect())
-    rival = taken.overlapping(core).first() else return plans.swap_remove(best)
+    rival = @rival_over(core, taken) else return plans.swap_remove(best)
     plans[best].contact = Contact { time: 0.0, rival }
   }
 }
@@ -354,7 +405,7 @@ fn Planner.plan_appearance(self, target: Target, neighbors: [Int], taken: RectIn
 // Returns a key that sorts better plans first. What matters most is to avoid more important tags
 // for the look-ahead, then to get to a side in view, then to spare lesser ones, by priority and
 // then by number, and then to stay clear for longer still.
-fn Planner.drawbacks(self, plan: Plan, neighbors: [Int]) -> (Bool, Int, Int, Int, F64) {
+fn Planner.drawbacks(self, plan: Plan, neighbors: Neighbors) -> (Bool, Int, Int, Int, F64) {
   claim result.0 == @foresees_contact(plan) and identical(result.4, -plan.clear_time())
 
   if @foresees_contact(plan) { return (true, 0, 0, 0, -plan.clear_time()) }
@@ -362,9 +413,16 @@ fn Planner.drawbacks(self, plan: Plan, neighbors: [Int]) -> (Bool, Int, Int, Int
   area = plan.course.bounds_seen_at(@drift).grown_by(@options.spacing)
   lesser = @placed.overlapping(area).filter(other => not @is_reserved[other])
   var top_priority = Int.min_value(), troubled = 0
-  for neighbor in neighbors + lesser[..] {
+  for neighbor in neighbors.tags + lesser {
     if not @troubles(plan.course, neighbor) { continue }
     top_priority = max(top_priority, @priorities[neighbor])
+    troubled += 1
+  }
+
+  for index in neighbors.obstacles {
+    time = plan.course.first_impact(@obstacles.all[index], @options.spacing) else continue
+    if time > @options.look_ahead.float_seconds() { continue }
+    top_priority = Int.max_value()
     troubled += 1
   }
 
@@ -372,11 +430,11 @@ fn Planner.drawbacks(self, plan: Plan, neighbors: [Int]) -> (Bool, Int, Int, Int
 }
 
 // Says how badly a plan does at getting its tag to a side in view. At 0 it's clear and ends inside.
-fn Planner.view_cost(self, plan: Plan, neighbors: [Int]) -> Int {
+fn Planner.view_cost(self, plan: Plan, neighbors: Neighbors) -> Int {
   if @is_blocked(plan, neighbors) { blocked_cost } else { @clipping(plan.way) }
 }
 
-fn Planner.is_blocked(self, plan: Plan, neighbors: [Int]) -> Bool {
+fn Planner.is_blocked(self, plan: Plan, neighbors: Neighbors) -> Bool {
   if @foresees_contact(plan) { return true }
 
   // Most ways needn't be clear for longer than the look-ahead, which the plan has already covered.
@@ -386,15 +444,24 @@ fn Planner.is_blocked(self, plan: Plan, neighbors: [Int]) -> Bool {
 }
 
 // Returns when a tag would first run into a more important one, however long its slide.
-fn Planner.blocked_at(self, way: Way, horizon: F64, neighbors: [Int]) -> F64? {
+fn Planner.blocked_at(self, way: Way, horizon: F64, neighbors: Neighbors) -> F64? {
   // The neighbors are only those of the near future. After that, others may arrive.
   overrun = horizon - horizon_of(@options)
   if overrun <= 0.0 { return @first_contact(way, horizon, neighbors) }
-  @first_contact(way, horizon, @reserved.reaching(way.range(horizon, @drift, @options), overrun))
+  area = way.range(horizon, @drift, @options)
+  tags = @reserved.reaching(area, overrun)
+  @first_contact(way, horizon, Neighbors { tags, obstacles: @obstacles.reaching(area, overrun) })
 }
 
-fn Planner.first_contact(self, way: Way, horizon: F64, rivals: [Int]) -> F64? {
-  rivals.filter_map(rival => way.first_contact(try @ways[rival], horizon, @options)).min()
+fn Planner.first_contact(self, way: Way, horizon: F64, rivals: Neighbors) -> F64? {
+  var times =
+    rivals.tags.filter_map(rival => way.first_contact(try @ways[rival], horizon, @options))
+  if not rivals.obstacles.is_empty() {
+    course = way.course(horizon, @options)
+    times += rivals.obstacles.filter_map(index => course.first_impact(@obstacles.all[index], 0.0))
+  }
+
+  times.min()
 }
 
 // Returns how long a way has to be clear for. A way into view needs a look-ahead after its slide.
@@ -444,17 +511,23 @@ fn Planner.foresees_contact(self, plan: Plan) -> Bool {
   plan.clear_time() <= @options.look_ahead.float_seconds()
 }
 
-fn Planner.try_way(self, way: Way, neighbors: [Int], margin: F64) -> Plan {
+fn Planner.try_way(self, way: Way, neighbors: Neighbors, margin: F64) -> Plan {
   claim @is_true(result, margin) and identical(result.way, way) and not result.clear_time().is_nan()
 
   course = Course.along(way.route, way.start, way.target, @options)
   var contact: Contact? = none
-  for rival in neighbors {
+  for index in neighbors.obstacles {
+    time = course.first_impact(@obstacles.all[index], margin) else continue
+    if contact is some(earlier) and earlier.time <= time { continue }
+    contact = Contact { time, rival: :obstacle(index) }
+  }
+
+  for rival in neighbors.tags {
     if not @is_reserved[rival] { continue }
     theirs = @courses[rival] else panic("a tag that's reserved has a course")
     time = course.first_contact(theirs, margin) else continue
     if contact is some(earlier) and earlier.time <= time { continue }
-    contact = Contact { time, rival }
+    contact = Contact { time, rival: :tag(rival) }
   }
 
   Plan { way, course, contact }

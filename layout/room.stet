@@ -1,6 +1,6 @@
-// What it means for one tag to be in another's way. Only claims use this.
+// What it means for a tag or an obstacle to be in a tag's way. Only claims use this.
 
-import ../nametags { Options, Target }
+import ../nametags { Options, Target, Obstacle }
 import ./course { Course }
 import ./geometry { Rect, is_drawn_in }
 import ./orbit { Route, Side }
@@ -63,4 +63,25 @@ pub spec fn shuts_side(
   place = Way.resting_on(side, target, options)
   other.priority >= target.priority
     and is_in_way(way_of(other, theirs), place, need_to_show(false, options), options)
+}
+
+// Says whether the obstacle overlaps the tag now, or is foreseen to take the room that it needs.
+pub spec fn blocks(obstacle: Obstacle, way: Way, need: Need, options: Options) -> Bool {
+  opaque
+  obstacle.rect.overlaps(way.rect())
+    or (course_of(way, options).first_impact(obstacle, need.margin) is some(time)
+      and time <= need.time)
+}
+
+// Says whether an obstacle keeps the target's tag from appearing on that side.
+pub spec fn blocks_side(
+  obstacles: [Obstacle],
+  target: Target,
+  side: Side,
+  options: Options,
+) -> Bool {
+  opaque
+  any obstacle in obstacles {
+    blocks(obstacle, Way.resting_on(side, target, options), need_to_show(false, options), options)
+  }
 }

@@ -57,6 +57,6 @@ pub fn Way.first_contact(self, other: Way, horizon: F64, options: Options) -> F6
 
 pub fn Way.is_still(self) -> Bool { @target.velocity == Point.zero() }
 
-fn Way.course(self, horizon: F64, options: Options) -> Course {
+pub fn Way.course(self, horizon: F64, options: Options) -> Course {
   Course.until(horizon, @route, @start, @target, options)
 }

@@ -1,4 +1,4 @@
-import nametags { State, Target, Tag, Rect, point }
+import nametags { State, Target, Obstacle, Tag, Rect, point }
 
 // A target with a tag of 60 by 16.
 pub fn target(id: Int, x: F64, y: F64, priority: Int = 0) -> Target {
@@ -17,8 +17,14 @@ pub fn moving(start: Target, speed: F64, now: Duration) -> Target {
 }
 
 // Lays out a frame, and moves the state on.
-pub fn step(edit state: State, now: Duration, targets: [Target], view: Rect? = none) -> List<Tag> {
-  frame = state.next_frame(now, targets, view)
+pub fn step(
+  edit state: State,
+  now: Duration,
+  targets: [Target],
+  view: Rect? = none,
+  obstacles: [Obstacle] = [],
+) -> List<Tag> {
+  frame = state.next_frame(now, targets, view, obstacles)
   state = frame.state
   frame.tags
 }
