@@ -1,6 +1,6 @@
 // Judges what each tag chose to do in one frame, by the model in paths.tests.
 
-import nametags { Options, Target, Tag, Rect, Side, point }
+import nametags { Options, Target, Tag, Rect, Side, Status, point }
 import ./paths { Path, offset_on, side_after }
 
 // Tags that overlap by less than `touch` only touch, and mustn't count as meeting. Those that
@@ -26,13 +26,14 @@ pub data Choice {
   turn: Int,
   // Where it's going now.
   chosen: Path,
-  // The more important tags that are showing, by their indexes. No others should matter.
-  walls: Map<Int, Path>,
+  // The more important tags that are showing, and the obstacles, by the status that names each. No
+  // others should matter.
+  walls: Map<Status, Path>,
 }
 
 pub fn Choice.judge(self) {
-  if @tag.status is :yielding_to(rival) {
-    @check_is_in_way(rival)
+  if @tag.status is :yielding_to(_) | :yielding_to_obstacle(_) {
+    @check_is_in_way(@tag.status)
     @check_has_no_room()
     if @had_place { @check_could_not_wait() }
   }
@@ -74,7 +75,7 @@ fn Choice.places(self) -> List<Path> {
 }
 
 // A tag only yields to a more important one that it's about to meet.
-fn Choice.check_is_in_way(self, rival: Int) {
+fn Choice.check_is_in_way(self, rival: Status) {
   expect @walls.has(rival)
   expect @places().any(path => may_meet(path, @walls[rival], @last_moment(), @margin()))
 }

@@ -1,7 +1,7 @@
 // A plain model of where a tag is going, and of whether two tags will meet. It shares no geometry
 // with the package. Times here are in seconds from now.
 
-import nametags { Options, Target, Point, Side, point }
+import nametags { Options, Target, Obstacle, Point, Side, point }
 
 // A tag that slides from `start` to each of its stops in turn, while its target flies straight.
 pub data Path { target: Target, options: Options, start: Point, stops: List<Side> }
@@ -18,6 +18,15 @@ pub fn side_after(side: Side, steps: Int) -> Side { Side.all[(Int(side) + steps)
 
 pub fn Path.resting_on(side: Side, target: Target, options: Options) -> Path {
   Path { target, options, start: offset_on(side, target, options), stops: [side] }
+}
+
+// An obstacle is like a tag that's centered on its target, and never slides.
+pub fn Path.of_obstacle(obstacle: Obstacle, options: Options) -> Path {
+  rect = obstacle.rect
+  tag_size = point(rect.right - rect.left, rect.bottom - rect.top)
+  position = point(rect.left, rect.top) + tag_size.scale(0.5)
+  target = Target { id: 0, position, velocity: obstacle.velocity, tag_size }
+  Path { target, options, start: point(0.0, 0.0), stops: [] }
 }
 
 pub fn Path.paused(self) -> Path { Path { ..self, stops: [] } }

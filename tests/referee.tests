@@ -1,13 +1,22 @@
 // Plays frames, and holds each to the rules in NOTES.md. The referee goes by what's drawn, and by
 // which way round each tag is heading. It uses none of the package's own geometry.
 
-import ../nametags { State, Options, Target, Tag, Rect, Point, Side, point }
+import ../nametags { State, Options, Target, Obstacle, Tag, Rect, Point, Side, Status, point }
 import ./choices { Choice }
 import ./helpers { step }
 import ./paths { Path, side_after }
 
 pub fn overlap(a: Rect, b: Rect) -> Bool {
   min(a.right, b.right) > max(a.left, b.left) and min(a.bottom, b.bottom) > max(a.top, b.top)
+}
+
+// Says whether any part of an obstacle, even one with no area, is inside a tag.
+pub fn runs_through(obstacle: Obstacle, tag: Rect) -> Bool {
+  rect = obstacle.rect
+  not (rect.right <= tag.left
+    or rect.left >= tag.right
+    or rect.bottom <= tag.top
+    or rect.top >= tag.bottom)
 }
 
 // How a tag looked in the last frame that had its target, and when things last happened to it.
@@ -29,16 +38,22 @@ pub type Referee {
 
 pub fn Referee.new(options: Options) -> Referee { Referee { options, state: State(options) } }
 
-pub fn Referee.play(edit self, now: Duration, targets: [Target], view: Rect? = none) -> List<Tag> {
+pub fn Referee.play(
+  edit self,
+  now: Duration,
+  targets: [Target],
+  view: Rect? = none,
+  obstacles: [Obstacle] = [],
+) -> List<Tag> {
   // A tag that isn't wanted makes no choice, so this shows each one as it is when its turn comes.
   unwanted = targets.map(target => Target { ..target, is_wanted: false })
   unsteered = @state.next_frame(now, unwanted).state
 
   earlier = @state
-  tags = step(edit @state, now, targets, view)
+  tags = step(edit @state, now, targets, view, obstacles)
   @check_slides(now, targets, tags, earlier, unsteered)
-  for choice in @choices(now, targets, tags, view, unsteered) { choice.judge() }
-  @watch(now, targets, tags)
+  for choice in @choices(now, targets, tags, view, obstacles, unsteered) { choice.judge() }
+  @watch(now, targets, tags, obstacles)
   tags
 }
 
@@ -78,16 +93,21 @@ fn Referee.choices(
   targets: [Target],
   tags: [Tag],
   view: Rect?,
+  obstacles: [Obstacle],
   unsteered: State,
 ) -> List<Choice> {
   paths = targets.map(target => path_in(@state, target))
   List.filled_by(targets.size, index => {
     target = targets[index]
     before = @history_of(target.id)
-    var walls = Map<Int, Path>()
+    var walls = Map<Status, Path>()
+    for other, obstacle in obstacles {
+      walls[:yielding_to_obstacle(other)] = Path.of_obstacle(obstacle, @options)
+    }
+
     for other, tag in tags {
       if tag.status == :showing and @outranks(targets[other], target) {
-        walls[other] = paths[other]
+        walls[:yielding_to(other)] = paths[other]
       }
     }
 
@@ -132,10 +152,10 @@ fn Referee.outranks(self, a: Target, b: Target) -> Bool {
   (first else return false) < (second else return true)
 }
 
-fn Referee.watch(edit self, now: Duration, targets: [Target], tags: [Tag]) {
+fn Referee.watch(edit self, now: Duration, targets: [Target], tags: [Tag], obstacles: [Obstacle]) {
   expect tags.map(tag => tag.id) == targets.map(target => target.id)
-  check_space(targets, tags)
-  for index, tag in tags { @watch_tag(now, targets[index], tag, tags) }
+  check_space(targets, tags, obstacles)
+  for index, tag in tags { @watch_tag(now, targets[index], tag, tags, obstacles) }
   for id in @histories.keys() {
     edit history = @histories[id]
     if tags.any(tag => tag.id == id) { continue }
@@ -147,10 +167,11 @@ fn Referee.watch(edit self, now: Duration, targets: [Target], tags: [Tag]) {
   @time = now
 }
 
-pub fn check_space(targets: [Target], tags: [Tag]) {
+pub fn check_space(targets: [Target], tags: [Tag], obstacles: [Obstacle] = []) {
   for index, tag in tags {
     expect 0.0 <= tag.opacity <= 1.0
     if tag.status is not :showing { expect tag.opacity <= 0.99 }
+    if obstacles.any(obstacle => runs_through(obstacle, tag.rect)) { expect tag.status != :showing }
     for other in tags[..index] {
       if overlap(tag.rect, other.rect) { expect tag.status != :showing or other.status != :showing }
     }
@@ -163,7 +184,14 @@ pub fn check_space(targets: [Target], tags: [Tag]) {
   }
 }
 
-fn Referee.watch_tag(edit self, now: Duration, target: Target, tag: Tag, tags: [Tag]) {
+fn Referee.watch_tag(
+  edit self,
+  now: Duration,
+  target: Target,
+  tag: Tag,
+  tags: [Tag],
+  obstacles: [Obstacle],
+) {
   rect = tag.rect
   offset = point(rect.left + rect.right, rect.top + rect.bottom).scale(0.5) - target.position
   expect (offset - tag.offset).length() < 1e-9
@@ -174,6 +202,7 @@ fn Referee.watch_tag(edit self, now: Duration, target: Target, tag: Tag, tags: [
     rim = 1e-8 * min(target.tag_size.x, target.tag_size.y)
     expect (lost - point(rim, rim).scale(2.0)).length() < 1e-9
     expect tags.any(other => other.id != tag.id and overlap(other.rect, rect.grown_by(rim + 1e-9)))
+      or obstacles.any(obstacle => runs_through(obstacle, rect.grown_by(rim + 1e-9)))
   }
 
   before = @history_of(tag.id)

@@ -1,6 +1,6 @@
 // The parts that random scenes are drawn from.
 
-import nametags { Options, Target, Rect, Point, Side, point }
+import nametags { Options, Target, Obstacle, Rect, Point, Side, point }
 import random
 
 pub fn pick<T: Copy>(edit rng: random.Rng, choices: [T]) -> T { choices[rng.below(choices.size)] }
@@ -104,5 +104,24 @@ pub fn row(edit rng: random.Rng, count: Size) -> List<Target> {
 pub fn flown(targets: [Target], time: Duration) -> List<Target> {
   targets.map(target => {
     Target { ..target, position: target.position + target.velocity.scale(time.float_seconds()) }
+  })
+}
+
+// Returns a panel, an axis or a point. Some stand still.
+pub fn random_obstacle(edit rng: random.Rng) -> Obstacle {
+  size = point(pick(edit rng, [0.0, 20.0, 150.0]), pick(edit rng, [0.0, 20.0, 150.0]))
+  Obstacle {
+    rect: Rect.around(random_point(edit rng, 300.0), size.scale(rng.float())),
+    velocity: random_point(edit rng, pick(edit rng, [0.0, 150.0])),
+  }
+}
+
+// Returns the obstacles as they are after moving straight for this long.
+pub fn drifted(obstacles: [Obstacle], time: Duration) -> List<Obstacle> {
+  obstacles.map(obstacle => {
+    Obstacle {
+      ..obstacle,
+      rect: obstacle.rect.moved_by(obstacle.velocity.scale(time.float_seconds())),
+    }
   })
 }
