@@ -54,6 +54,8 @@ pub data Target {
   radius: F64 = 0.0,
   // Make this false to fade the tag out. If you leave the target out, its tag goes at once.
   is_wanted: Bool = true,
+  // Make this true to have other tags keep off the target, where they have a choice.
+  is_marked: Bool = false,
 }
 
 // Something that no tag may cover, such as a panel, as it is in one frame.

@@ -13,6 +13,7 @@ import vectors { vec2 }
 import ../nametags { Options, Target, Obstacle }
 import ./course { Course, horizon_of }
 import ./geometry { Point, Rect, core_of }
+import ./marks { Marks }
 import ./obstacles { Obstacles }
 import ./orbit { Orbit, Route, Side }
 import ./rect_index { RectIndex }
@@ -27,6 +28,7 @@ pub type Planner {
   pub readonly options: Options,
   view: Rect?,
   pub readonly obstacles: Obstacles,
+  marks: Marks,
   priorities: List<Int>,
   // The courses of the tags that hold space, by their targets' indexes.
   pub readonly courses: List<Course?>,
@@ -88,6 +90,7 @@ pub fn Planner.new(
     options,
     view,
     obstacles: Obstacles(obstacles, horizon_of(options), drift),
+    marks: Marks(targets),
     priorities,
     courses,
     is_reserved: List.filled(targets.size, false),
@@ -404,11 +407,11 @@ fn Planner.plan_appearance(self, target: Target, neighbors: Neighbors, taken: Re
 
 // Returns a key that sorts better plans first. What matters most is to avoid more important tags
 // for the look-ahead, then to get to a side in view, then to spare lesser ones, by priority and
-// then by number, and then to stay clear for longer still.
-fn Planner.drawbacks(self, plan: Plan, neighbors: Neighbors) -> (Bool, Int, Int, Int, F64) {
-  claim result.0 == @foresees_contact(plan) and identical(result.4, -plan.clear_time())
+// then by number, then to cover few marked targets, and then to stay clear for longer still.
+fn Planner.drawbacks(self, plan: Plan, neighbors: Neighbors) -> (Bool, Int, Int, Int, Int, F64) {
+  claim result.0 == @foresees_contact(plan) and identical(result.5, -plan.clear_time())
 
-  if @foresees_contact(plan) { return (true, 0, 0, 0, -plan.clear_time()) }
+  if @foresees_contact(plan) { return (true, 0, 0, 0, 0, -plan.clear_time()) }
 
   area = plan.course.bounds_seen_at(@drift).grown_by(@options.spacing)
   lesser = @placed.overlapping(area).filter(other => not @is_reserved[other])
@@ -426,7 +429,8 @@ fn Planner.drawbacks(self, plan: Plan, neighbors: Neighbors) -> (Bool, Int, Int,
     troubled += 1
   }
 
-  (false, @view_cost(plan, neighbors), top_priority, troubled, -plan.clear_time())
+  covered = @marks.covered_by(plan.way, @options)
+  (false, @view_cost(plan, neighbors), top_priority, troubled, covered, -plan.clear_time())
 }
 
 // Says how badly a plan does at getting its tag to a side in view. At 0 it's clear and ends inside.
