@@ -57,7 +57,8 @@ pub data Route {
   goal: Side,
   turn: Turn,
   is_paused: Bool = false,
-  // True from when a tag sets off into view, or turns back or waits on its way, until it arrives.
+  // True from when a tag sets off into view or off a marked target, or turns back or waits on its
+  // way, until it arrives.
   is_way_in: Bool = false,
 }
 

@@ -34,7 +34,7 @@ pub type Planner {
   pub readonly courses: List<Course?>,
   // True for a tag that has had its turn and holds space. Any other course is a lesser tag's.
   pub readonly is_reserved: List<Bool>,
-  // The whole ways of the tags that are reserved.
+  // The whole ways of those tags. A lesser tag's is only kept if a tag may slide off a mark.
   ways: List<Way?>,
   // A typical target's velocity. Tags are indexed as seen by someone who moves with it, or a camera
   // that pans would sweep each over many others. It only affects speed.
@@ -77,11 +77,20 @@ pub fn Planner.new(
   claim result.is_reserved.size == targets.size and not result.is_reserved.has(true)
 
   var placed = copy empty, courses: List<Course?> = List.filled(targets.size, none)
+  var ways: List<Way?> = List.filled(targets.size, none)
   drift = median_velocity(targets)
+  needs_ways = targets.any(target => target.is_marked)
   for index, track in tracks {
     if not track.has_place() { continue }
     course = Course.along(track.route, track.offset, targets[index], options)
-    placed.put(index, course.bounds_seen_at(drift))
+    if needs_ways {
+      way = Way { target: targets[index], start: track.offset, route: track.route }
+      placed.put_moving(index, space_for(way, course, drift, options), way.target.velocity - drift)
+      ways[index] = way
+    } else {
+      placed.put(index, course.bounds_seen_at(drift))
+    }
+
     courses[index] = course
   }
 
@@ -94,7 +103,7 @@ pub fn Planner.new(
     priorities,
     courses,
     is_reserved: List.filled(targets.size, false),
-    ways: List.filled(targets.size, none),
+    ways,
     drift,
     reserved: empty,
     placed,
@@ -108,18 +117,21 @@ fn median_velocity(targets: [Target]) -> Point {
   vec2(xs[xs.size / 2], ys[ys.size / 2])
 }
 
+// Returns the space that a tag is indexed by. A slide may outlast the course.
+fn space_for(way: Way, course: Course, drift: Point, options: Options) -> Rect {
+  if way.length(options) > 0.0 {
+    way.range(horizon_of(options), drift, options)
+  } else {
+    course.bounds_seen_at(drift)
+  }
+}
+
 // Forgets a tag's course, as its turn begins.
 pub fn Planner.release(edit self, index: Int) { @courses[index] = none }
 
 // Records that a tag holds space, which every tag that's planned later has to avoid.
 pub fn Planner.reserve(edit self, index: Int, take plan: Plan) {
-  // A slide may outlast the course.
-  bounds = if plan.way.length(@options) > 0.0 {
-    plan.way.range(horizon_of(@options), @drift, @options)
-  } else {
-    plan.course.bounds_seen_at(@drift)
-  }
-
+  bounds = space_for(plan.way, plan.course, @drift, @options)
   @reserved.put_moving(index, bounds, plan.way.target.velocity - @drift)
   @ways[index] = plan.way
   @courses[index] = take plan.course
@@ -167,7 +179,8 @@ pub fn Planner.plan(
   }
 
   plan = if track.is_visible() {
-    @plan_slide(way, track, neighbors, now)
+    usual = @plan_slide(way, track, neighbors, now)
+    @plan_for_marks(usual, way, track, neighbors, now) else usual
   } else {
     @plan_appearance(target, neighbors, taken)
   }
@@ -251,8 +264,8 @@ spec fn starts_like(plan: Plan, way: Way) -> Bool {
   identical(plan.way.target, way.target) and identical(plan.way.start, way.start)
 }
 
-// A visible tag keeps to its route until it sees a collision or the edge of the view coming, or
-// finds that its slide is blocked.
+// Marks aside, a visible tag keeps to its route until it sees a collision or the edge of the view
+// coming, or finds that its slide is blocked.
 fn Planner.plan_slide(self, way: Way, track: Track, neighbors: Neighbors, now: Duration) -> Plan {
   claim @is_true(result, need_to_show(track.has_place(), @options).margin)
     and starts_like(result, way)
@@ -332,6 +345,69 @@ fn Planner.plan_way_in(
 
   plans.retain(plan => not @foresees_contact(plan) and @view_cost(plan, neighbors) < cost)
   plans.swap_remove(try @find_best(plans, neighbors))
+}
+
+// Returns what a tag does in place of its usual plan, if marked targets call for something else.
+fn Planner.plan_for_marks(
+  self,
+  usual: Plan,
+  way: Way,
+  track: Track,
+  neighbors: Neighbors,
+  now: Duration,
+) -> Plan? {
+  claim if result is some(plan) {
+    track.has_place()
+      and @is_true(plan, 0.0)
+      and starts_like(plan, way)
+      and not @foresees_contact(plan)
+      and (track.may_swap(now, @options) or plan.way.route.goal == way.route.goal)
+  }
+
+  if not track.has_place() or @must_yield(track, usual) { return none }
+
+  // A tag that's changing sides anyway has counted the marks already.
+  if not track.may_swap(now, @options) or usual.way.route.goal != way.route.goal { return none }
+  covered = @marks.covered_by(way, @options)
+  if covered == 0 { return none }
+  @plan_way_off(way, covered, neighbors)
+}
+
+// Returns the best way to a side that covers fewer than `limit` marked targets, if any is clear of
+// every tag that's showing, and no worse for the view.
+fn Planner.plan_way_off(self, way: Way, limit: Int, neighbors: Neighbors) -> Plan? {
+  claim if result is some(plan) {
+    @is_true(plan, 0.0) and starts_like(plan, way) and not @foresees_contact(plan)
+  }
+
+  clipping = @clipping(way)
+  var choices = way.route.alternatives()
+    .map(route => Way { ..way, route: Route { ..route, is_way_in: true } })
+    .filter(other => @clipping(other) <= clipping)
+    .map(other => (@marks.covered_by(other, @options), other))
+
+  choices.retain(((covered, _)) => covered < limit)
+  choices.sort_by(((covered, other)) => (covered, other.length(@options)))
+  for (_, other) in choices {
+    plan = @try_way(Way { ..way, route: other.route }, neighbors, 0.0)
+    if @is_blocked(plan, neighbors) { continue }
+    if @meets_lesser_at(other, @time_needed(other)) is none { return plan }
+  }
+
+  none
+}
+
+// Returns when a tag would first run into a lesser one that's showing, however long its slide.
+fn Planner.meets_lesser_at(self, way: Way, horizon: F64) -> F64? {
+  overrun = max(horizon - horizon_of(@options), 0.0)
+  lesser = @placed.reaching(way.range(horizon, @drift, @options), overrun).filter(other => {
+    @courses[other] is not none
+      and not @is_reserved[other]
+      and @ways[other] is some(theirs)
+      and theirs.target.is_wanted
+  })
+
+  @first_contact(way, horizon, Neighbors { tags: lesser, obstacles: [] })
 }
 
 // Only the view is a reason to go more than halfway round.

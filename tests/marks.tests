@@ -2,6 +2,7 @@
 
 import nametags { State, Options, Target, Obstacle, Tag, Rect, Side, point }
 import ./helpers { step }
+import ./scenes { flown }
 
 const ship = Target {
   id: 1,
@@ -64,10 +65,10 @@ test "a tag would sooner cover a target than stick out of the view" {
 
 test "a tag would sooner cover a target than displace another tag" {
   // The lesser tag is over every side but the three at the top, and those cover the mark.
-  lesser = Target { id: 3, position: point(200.0, 305.0), tag_size: point(300.0, 100.0) }
+  wide = Target { id: 3, position: point(200.0, 305.0), tag_size: point(300.0, 100.0) }
   var state = State()
-  _ = step(edit state, 0s, [lesser])
-  tags = step(edit state, 1s, [ship, mark(2, 200.0, 160.0, radius: 25.0), lesser])
+  _ = step(edit state, 0s, [wide])
+  tags = step(edit state, 1s, [ship, mark(2, 200.0, 160.0, radius: 25.0), wide])
   expect tags[0].side == :above and tags[0].opacity == 1.0 and tags[2].opacity == 1.0
 }
 
@@ -80,4 +81,125 @@ test "a tag that has to dodge goes the way that covers fewest" {
   _ = step(edit state, 0s, targets, none, [falling])
   tags = step(edit state, 0s, targets, none, [Obstacle { ..falling, velocity: point(0.0, 100.0) }])
   expect tags[0].side == if x < 0.0 { :above_right } else { :above_left }
+}
+
+// Plays frames 20 ms apart from 0 to 10 s. The ship is first in each.
+fn film(
+  others_at: fn(Duration) -> List<Target>,
+  options: Options = Options {},
+  view: Rect? = none,
+) -> List<List<Tag>> {
+  var state = State(options)
+  List.filled_by(
+    501,
+    frame => step(edit state, 20ms * frame, [ship] + others_at(20ms * frame), view),
+  )
+}
+
+fn marked_from(time: Duration, target: Target, now: Duration) -> Target {
+  Target { ..target, is_marked: now >= time }
+}
+
+fn never_dims(frames: [List<Tag>], index: Int = 0) -> Bool {
+  frames.all(tags => tags[index].opacity == 1.0)
+}
+
+// Says whether the ship's tag is at rest on this side in all of these frames.
+fn rests(frames: [List<Tag>], side: Side) -> Bool {
+  frames.all(tags => tags[0].side == side and tags[0].offset == point(40.0 * side.x, 20.0 * side.y))
+}
+
+test "a tag stays where it appeared, if no side covers fewer" {
+  under = mark(2, 195.0, 175.0)
+  (other, side) = each(
+    (Target { ..under, is_marked: false }, Side.above),
+    (under, Side.above_right),
+    (Target { ..under, radius: 100.0 }, Side.above),
+  )
+
+  frames = film(_ => [other])
+  expect never_dims(frames) and rests(frames, side)
+}
+
+test "a tag slides off a target once that's marked" {
+  frames = film(now => [marked_from(1s, mark(2, 195.0, 175.0), now)])
+  expect never_dims(frames) and rests(frames[..50], :above) and rests(frames[65..], :above_right)
+  expect 0.0 < frames[55][0].offset.x < 40.0
+}
+
+fn film_passer(speed: F64) -> List<List<Tag>> {
+  film(now => flown([Target { ..mark(2, 0.0, 180.0), velocity: point(speed, 0.0) }], now))
+}
+
+test "a quick passer moves nothing" {
+  frames = film_passer(100.0)
+  expect never_dims(frames) and rests(frames, :above)
+}
+
+test "a tag slides off a slow passer" {
+  frames = film_passer(20.0)
+  expect never_dims(frames) and rests(frames[..=400], :above) and frames[410][0].side != :above
+}
+
+// Only the ship's three right-hand sides don't cover the big target. The lesser tag is on all
+// three.
+const big = mark(2, 150.0, 200.0, radius: 50.0)
+const lesser = Target { id: 3, position: point(265.0, 240.0), tag_size: point(60.0, 80.0) }
+
+test "a tag doesn't slide off a marked target until a lesser tag has left its way" {
+  frames =
+    film(now => [marked_from(1s, big, now), lesser].first_items(if now < 5s { 2 } else { 1 }))
+  expect frames[0][2].rect == Rect { left: 235.0, top: 150.0, right: 295.0, bottom: 230.0 }
+  expect frames[..250].all(tags => tags[2] == frames[0][2]) and never_dims(frames[..250], 2)
+  expect never_dims(frames) and rests(frames[..250], :above) and rests(frames[265..], :above_right)
+}
+
+test "a lesser tag that's no longer wanted isn't in the way" {
+  frames = film(now => [marked_from(1s, big, now), Target { ..lesser, is_wanted: now < 5s }])
+  expect rests(frames[..250], :above) and frames[250][0].side == :above_right
+}
+
+test "a tag doesn't go more than halfway round to get off a marked target" {
+  // The small tag is on the upper right only, and the lower right is five steps the other way.
+  small = Target {
+    ..lesser,
+    position: point(265.0, 190.0),
+    tag_size: point(60.0, 10.0),
+    priority: each(0, 2),
+  }
+
+  expect rests(film(now => [marked_from(1s, big, now), small]), :above)
+}
+
+test "a tag passes over marked targets to the side that covers fewest" {
+  // Two are under it, and one under each side but the one below.
+  marks = [
+    mark(2, 200.0, 180.0),
+    mark(3, 200.0, 181.0),
+    mark(4, 260.0, 200.0, radius: 20.0),
+    mark(5, 140.0, 200.0, radius: 20.0),
+  ]
+
+  frames = film(now => marks.map(one => marked_from(1s, one, now)))
+  expect never_dims(frames) and frames[50][0].side == :below and rests(frames[90..], :below)
+}
+
+test "a tag doesn't slide out of the view to get off a marked target" {
+  view = Rect { left: 0.0, top: 0.0, right: 235.0, bottom: 400.0 }
+  expect rests(film(now => [marked_from(1s, big, now)], view: view), :above)
+}
+
+test "a way off has to be clear of a passing tag until a look-ahead after it ends" {
+  // The slide would take 4s. The passer is a long way off as it would begin, and crosses its end.
+  start = Target {
+    ..lesser,
+    position: point(265.0, -5250.0),
+    velocity: point(0.0, 1000.0),
+    priority: each(0, 2),
+  }
+
+  frames =
+    film(now => [marked_from(1s, big, now)] + flown([start], now)[..], Options { max_speed: 10.0 })
+  expect never_dims(frames) and never_dims(frames, 2) and frames.all(tags => tags[2].side == :above)
+  expect frames[50][0].side == :above and frames[500][0].side == :above_right
 }
