@@ -60,6 +60,9 @@ pub data Route {
   // True from when a tag sets off into view or off a marked target, or turns back or waits on its
   // way, until it arrives.
   is_way_in: Bool = false,
+  // True from when a tag sets off from a marked target, until it arrives or swaps for another
+  // reason.
+  is_way_off: Bool = false,
 }
 
 pub fn Route.resting_at(side: Side) -> Route { Route { next: side, goal: side, turn: :clockwise } }
@@ -79,13 +82,14 @@ fn Route.branches(self, fewest_steps: Int, most_steps: Int) -> List<Route> {
   var routes = List<Route>()
   back = @turn.reversed
   for steps in fewest_steps..=most_steps {
-    routes.push(Route { ..self, goal: turned(@next, @turn, steps) })
+    routes.push(Route { ..self, goal: turned(@next, @turn, steps), is_way_off: false })
     if steps > 0 {
       routes.push(Route {
         ..self,
         next: turned(@next, back),
         goal: turned(@next, back, steps),
         turn: back,
+        is_way_off: false,
       })
     }
   }
@@ -110,7 +114,7 @@ pub fn Orbit.slide(self, start: Point, route: Route, distance: F64) -> (Point, R
 
     offset = corner
     left -= length
-    rest = rest.onward() else return (offset, Route { ..rest, is_way_in: false })
+    rest = rest.onward() else return (offset, Route { ..rest, is_way_in: false, is_way_off: false })
   }
 }
 

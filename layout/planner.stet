@@ -1,7 +1,8 @@
 // Looks ahead for each tag in turn, and decides where it should head and whether it has room.
 //
 // A tag never moves or fades to avoid a lesser one. But one that has to choose a side anyway takes
-// the one that does the least harm to lesser tags.
+// the one that does the least harm to lesser tags. And getting off a marked target isn't worth any
+// harm, so a tag that's on its way off one does give way to them.
 //
 // An obstacle counts as a more important tag throughout.
 //
@@ -79,7 +80,8 @@ pub fn Planner.new(
   var placed = copy empty, courses: List<Course?> = List.filled(targets.size, none)
   var ways: List<Way?> = List.filled(targets.size, none)
   drift = median_velocity(targets)
-  needs_ways = targets.any(target => target.is_marked)
+  needs_ways =
+    targets.any(target => target.is_marked) or tracks.any(track => track.route.is_way_off)
   for index, track in tracks {
     if not track.has_place() { continue }
     course = Course.along(track.route, track.offset, targets[index], options)
@@ -365,9 +367,18 @@ fn Planner.plan_for_marks(
   }
 
   if not track.has_place() or @must_yield(track, usual) { return none }
+  may_swap = track.may_swap(now, @options)
+
+  // A lesser tag may have appeared in the way, or turned into it. Only the view is worth its place.
+  if way.route.is_way_off
+      and @clipping(usual.way) >= @clipping(way)
+      and @meets_lesser_at(usual.way, @time_needed(usual.way)) is some(time) {
+    swap = if may_swap { @plan_way_off(way, Int.max_value(), neighbors) } else { none }
+    return swap else @plan_hold(way, time, neighbors)
+  }
 
   // A tag that's changing sides anyway has counted the marks already.
-  if not track.may_swap(now, @options) or usual.way.route.goal != way.route.goal { return none }
+  if not may_swap or usual.way.route.goal != way.route.goal { return none }
   covered = @marks.covered_by(way, @options)
   if covered == 0 { return none }
   @plan_way_off(way, covered, neighbors)
@@ -382,7 +393,7 @@ fn Planner.plan_way_off(self, way: Way, limit: Int, neighbors: Neighbors) -> Pla
 
   clipping = @clipping(way)
   var choices = way.route.alternatives()
-    .map(route => Way { ..way, route: Route { ..route, is_way_in: true } })
+    .map(route => Way { ..way, route: Route { ..route, is_way_in: true, is_way_off: true } })
     .filter(other => @clipping(other) <= clipping)
     .map(other => (@marks.covered_by(other, @options), other))
 
@@ -395,6 +406,21 @@ fn Planner.plan_way_off(self, way: Way, limit: Int, neighbors: Neighbors) -> Pla
   }
 
   none
+}
+
+// Returns the plan to hold a tag's offset, if that keeps it clear of lesser tags beyond `time`, and
+// puts it in no more important tag's way.
+fn Planner.plan_hold(self, way: Way, time: F64, neighbors: Neighbors) -> Plan? {
+  claim if result is some(plan) {
+    @is_true(plan, 0.0) and identical(plan.way, way.paused()) and not @foresees_contact(plan)
+  }
+
+  horizon = @time_needed(way)
+  plan = @try_way(way.paused(), neighbors, 0.0)
+  if way.covers_own_target() or @foresees_contact(plan) { return none }
+  if @blocked_at(plan.way, horizon, neighbors) is not none { return none }
+  if @meets_lesser_at(plan.way, horizon) is some(sooner) and sooner <= time { return none }
+  plan
 }
 
 // Returns when a tag would first run into a lesser one that's showing, however long its slide.

@@ -203,3 +203,50 @@ test "a way off has to be clear of a passing tag until a look-ahead after it end
   expect never_dims(frames) and never_dims(frames, 2) and frames.all(tags => tags[2].side == :above)
   expect frames[50][0].side == :above and frames[500][0].side == :above_right
 }
+
+// The ship's tag sets off at 1 s, and would take 8 s to reach its upper right. The lesser tag
+// appears there at 1.5 s, since walls leave it no other side, and stays until 4 s.
+fn film_late_arrival(
+  min_swap_time: Duration,
+  others_at: fn(Duration) -> List<Target>,
+) -> List<List<Tag>> {
+  var state = State(Options { max_speed: 5.0, look_ahead: 100ms, spacing: 0.0, min_swap_time })
+  walls = [point(305.0, 180.0), point(290.0, 260.0), point(200.0, 260.0)].map(center => {
+    Obstacle { rect: Rect.around(center, point(4.0, 4.0)) }
+  })
+
+  List.filled_by(701, frame => {
+    now = 20ms * frame
+    targets = [ship, Target { ..lesser, is_wanted: 1.5s <= now < 4s }] + others_at(now)[..]
+    step(edit state, now, targets, none, walls)
+  })
+}
+
+test "a tag turns back if a lesser one appears in its way off, even once the mark has gone" {
+  end = each(1h, 1.2s)
+  frames = film_late_arrival(400ms, now => [Target { ..big, is_marked: 1s <= now <= end }])
+  expect frames[74][0].side == :above_right and frames[75][1].side == :above
+  expect never_dims(frames) and never_dims(frames[85..200], 1) and rests(frames[110..200], :above)
+}
+
+test "if it's too soon to swap, it holds its offset until the lesser tag has gone" {
+  frames = film_late_arrival(1h, now => [marked_from(1s, big, now)])
+  expect never_dims(frames) and never_dims(frames[85..200], 1)
+  expect frames[76..200].all(tags => tags[0].offset == frames[76][0].offset)
+  expect rests(frames[600..], :above_right)
+}
+
+test "it doesn't hold for a lesser tag where a more important one would hit it" {
+  // The pursuer's tag follows just behind the ship's, for longer than the slide takes.
+  pursuer = Target {
+    ..ship,
+    id: 4,
+    position: point(130.0, 200.0),
+    velocity: point(5.0, 0.0),
+    priority: 2,
+  }
+
+  frames = film_late_arrival(1h, now => [marked_from(1s, big, now)] + flown([pursuer], now)[..])
+  expect frames[85][1].opacity == 1.0 and frames[199][1].opacity == 0.0
+  expect never_dims(frames[..450]) and frames[460][0].offset == point(40.0, -20.0)
+}
