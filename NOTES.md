@@ -46,6 +46,7 @@
 - A side covers another's marked target if a tag there would come nearer to its position than its radius, or have that position inside it, both now and a look-ahead later. A touch isn't cover. The mark counts whatever the target's priority, and whether or not its own tag is wanted or shown.
 - A tag that has to choose a side anyway takes the one that covers fewest. That ranks just after sparing lesser tags, and before staying clear beyond the look-ahead.
 - A showing tag whose side covers any slides to one that covers fewer, if it has a way off. That goes at most halfway round, and is as clear as a way into view, of lesser tags that are showing too. It may pass over marked targets. Of several, the tag takes the one that covers fewest, and then the shortest.
+- Between targets with the same velocity, a way off has to be clear of the other tag's whole slide too, or rule 7 could fail.
 - A way off ends no worse for the view. That goes by whether the tag would stick out, now and a look-ahead later, and not by how far.
 - Rule 12 protects a tag until a look-ahead after the slide ends. One that's hit later, or without warning, has an ordinary collision.
 - If a lesser tag gets into a way off after the slide has begun, the sliding tag changes to a clear way, or else holds its offset. It only goes on if holding wouldn't keep it clear for longer, or would put it in a more important tag's way.

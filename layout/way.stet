@@ -51,7 +51,16 @@ pub fn Way.first_contact(self, other: Way, horizon: F64, options: Options) -> F6
     return none
   }
 
-  until = if @is_still() and other.is_still() { for_ever } else { horizon }
+  // Under a camera that pans, two tags could otherwise set off across each other's ways and turn
+  // back, over and over.
+  until = if @is_still() and other.is_still() {
+    for_ever
+  } else if @route.is_way_off and other.target.velocity == drift {
+    max(horizon, other.slide_time(options))
+  } else {
+    horizon
+  }
+
   @course(until, options).first_contact(other.course(until, options), 0.0)
 }
 

@@ -2,7 +2,7 @@
 
 import nametags { State, Options, Target, Obstacle, Tag, Rect, Side, point }
 import ./helpers { step }
-import ./scenes { flown }
+import ./scenes { flown, drifted }
 
 const ship = Target {
   id: 1,
@@ -249,4 +249,43 @@ test "it doesn't hold for a lesser tag where a more important one would hit it" 
   frames = film_late_arrival(1h, now => [marked_from(1s, big, now)] + flown([pursuer], now)[..])
   expect frames[85][1].opacity == 1.0 and frames[199][1].opacity == 0.0
   expect never_dims(frames[..450]) and frames[460][0].offset == point(40.0, -20.0)
+}
+
+test "two tags whose ways off cross come to rest, whether the camera stands or pans" {
+  // The wide tag's best side is below. So is the end of the small one's way, which is far shorter,
+  // and goes through where the wide one starts.
+  wide = Target { ..ship, position: point(0.0, 0.0), tag_size: point(200.0, 20.0) }
+  small = Target {
+    id: 2,
+    position: point(-140.0, -15.0),
+    tag_size: point(20.0, 20.0),
+    radius: 15.0,
+  }
+
+  tags = [wide, small]
+  marks = [
+    mark(3, 0.0, -20.0),
+    mark(4, 150.0, 0.0, radius: 15.0),
+    mark(5, -175.0, 0.0, radius: 15.0),
+    mark(6, -140.0, -50.0, radius: 30.0),
+    mark(7, -110.0, -15.0, radius: 1.0),
+    mark(8, -140.0, 20.0),
+  ]
+
+  velocity = each(point(0.0, 0.0), point(10.0, 0.0))
+  var state =
+    State(Options { max_speed: 60.0, look_ahead: each(0s, 100ms), min_swap_time: each(0s, 100ms) })
+
+  // This keeps the wide tag from going the other way round.
+  post = Obstacle { rect: Rect.around(point(-205.0, 0.0), point(2.0, 2.0)), velocity }
+  frames = List.filled_by(1000, frame => {
+    now = 20ms * frame
+    targets =
+      (tags + marks.map(one => marked_from(20ms, one, now))).map(one => Target { ..one, velocity })
+    step(edit state, now, flown(targets, now), none, drifted([post], now))
+      .map(tag => (tag.offset, tag.side, tag.opacity))
+  })
+
+  expect frames[500..].all(places => places == frames[500])
+  expect frames.all(places => places[0].2 == 1.0 and places[1].2 == 1.0)
 }
