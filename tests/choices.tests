@@ -19,6 +19,7 @@ pub data Choice {
   had_place: Bool,
   was_paused: Bool,
   is_on_way_in: Bool,
+  is_on_way_off: Bool,
   may_swap: Bool,
   // Where it would be going if it kept to its route, with any pause lifted.
   kept: Path,
@@ -27,8 +28,12 @@ pub data Choice {
   // Where it's going now.
   chosen: Path,
   // The more important tags that are showing, and the obstacles, by the status that names each. No
-  // others should matter.
+  // others should matter, except to a way off a marked target.
   walls: Map<Status, Path>,
+  // The lesser tags that are showing, as they are before their turns.
+  lesser: List<Path>,
+  // The other targets that are marked.
+  marks: List<Target>,
 }
 
 pub fn Choice.judge(self) {
@@ -43,13 +48,23 @@ pub fn Choice.judge(self) {
   if @was_visible and @target.is_wanted and @may_swap { @check_dodges() }
   if @had_place and @tag.status == :showing {
     @check_way_in()
+    @check_way_off()
     @check_holds_or_goes_on()
   }
 }
 
 // A meeting that starts at the last instant needs a moment to become more than a touch.
 fn may_meet(path: Path, wall: Path, until: F64, margin: F64) -> Bool {
-  path.meets(wall, until, margin + rounding) and path.meets(wall, until + 0.001, margin - touch)
+  reach = margin + far_rounding(path, until)
+  path.meets(wall, until, reach + rounding) and path.meets(wall, until + 0.001, reach - touch)
+}
+
+// A slide may be so slow that its target is over a million times the tag's size away by the end.
+// NOTES.md lets a touch count as an overlap out there.
+fn far_rounding(path: Path, until: F64) -> F64 {
+  travel = path.target.velocity.length() * until
+  is_far_out = travel > 1e6 * min(path.target.tag_size.x, path.target.tag_size.y)
+  if is_far_out { 1e-15 * travel } else { 0.0 }
 }
 
 fn must_meet(path: Path, wall: Path, until: F64, margin: F64) -> Bool {
@@ -136,20 +151,21 @@ fn Choice.is_near_edge(self) -> Bool {
 // Says whether the tag's paths are judged as ways into view.
 fn Choice.is_wary(self) -> Bool { @is_on_way_in or @is_near_edge() }
 
-// A tag only leaves its route for a more important tag or for the view, and never for a lesser tag.
+// A tag only leaves its route for a more important tag, for the view or for marked targets. It
+// never does for a lesser tag, unless it's on a way off.
 fn Choice.check_reason_to_change(self) {
   if @chosen == @kept { return }
 
   // A tag that's fading out needn't lift a pause.
   if @tag.status != :showing and @was_paused and @chosen == @kept.paused() { return }
-  is_stuck = @is_blocked(@kept, @is_wary(), may_meet)
+  is_stuck = @is_blocked(@kept, @is_wary(), may_meet) or @may_be_giving_way()
 
   if @chosen == @kept.paused() {
     expect @tag.side == @kept.goal() and @may_wait() and (is_stuck or @may_meet_a_wall())
   } else {
     expect @tag.side == @chosen.goal() and @tag.side != @kept.goal()
     is_more_in_view = @times_outside(@tag.side) < @times_outside(@kept.goal())
-    expect @may_meet_a_wall() or is_more_in_view or is_stuck
+    expect @may_meet_a_wall() or is_more_in_view or is_stuck or @may_be_way_off(@chosen)
     expect @is_near_edge() or @other_paths(4).has(@chosen)
   }
 }
@@ -216,7 +232,9 @@ fn Choice.has_way_in(self, most_steps: Int, outside: Int) -> Bool {
 fn Choice.check_holds_or_goes_on(self) {
   if @chosen == @kept.paused() {
     expect not @may_swap or not @other_paths(4).any(path => {
-      @is_worth_a_swap(path) and not @is_blocked(path, is_way_in: true, meets: may_meet)
+      @is_worth_a_swap(path)
+        and not @is_blocked(path, is_way_in: true, meets: may_meet)
+        and (not @is_on_way_off or @is_open(path, may_meet))
     })
   } else if @may_wait() {
     for _, wall in @walls {
@@ -236,4 +254,72 @@ fn first_meeting(path: Path, wall: Path, until: F64) -> F64? {
   }
 
   late
+}
+
+// Counts the marked targets that the tag would cover on that side, if it were smaller by `rim`.
+fn Choice.covered(self, side: Side, rim: F64) -> Int {
+  half = @target.tag_size.scale(0.5) - point(rim, rim)
+  center = @target.position + offset_on(side, @target, @options)
+  @marks.count(mark => [0.0, @look_ahead()].all(time => {
+    apart = mark.position - center + (mark.velocity - @target.velocity).scale(time)
+    (x, y) = (apart.x.abs() - half.x, apart.y.abs() - half.y)
+    (x < 0.0 and y < 0.0) or point(max(x, 0.0), max(y, 0.0)).length() < mark.radius
+  }))
+}
+
+fn Choice.may_cover(self, path: Path) -> Int { @covered(path.goal(), touch) }
+
+fn Choice.must_cover(self, path: Path) -> Int { @covered(path.goal(), rounding) }
+
+// Says whether a path meets any of these, during its slide or a look-ahead after. Between targets
+// that move as one, the other's slide counts too.
+fn Choice.crosses(
+  self,
+  path: Path,
+  others: [Path],
+  meets: fn(Path, Path, F64, F64) -> Bool,
+) -> Bool {
+  others.any(other => {
+    slide = if other.target.velocity == path.target.velocity { other.slide_time() } else { 0.0 }
+    meets(path, other, max(path.slide_time() + @look_ahead(), slide), 0.0)
+  })
+}
+
+// Says whether a path is clear enough for a way off, and ends no worse for the view.
+fn Choice.is_open(self, path: Path, meets: fn(Path, Path, F64, F64) -> Bool) -> Bool {
+  @times_outside(path.goal()) <= @times_outside(@kept.goal())
+    and not @crosses(path, @walls.values() + @lesser, meets)
+}
+
+fn Choice.may_be_way_off(self, path: Path) -> Bool {
+  @had_place
+    and @must_cover(path) < @may_cover(@kept)
+    and @other_paths(4).has(path)
+    and @is_open(path, must_meet)
+}
+
+fn Choice.may_be_giving_way(self) -> Bool {
+  @is_on_way_off and @crosses(@kept, @walls.values() + @lesser, may_meet)
+}
+
+// A tag with no other reason to move takes its best way off marked targets, if it has one.
+fn Choice.check_way_off(self) {
+  if @marks.is_empty() or not @may_swap { return }
+  ways = @other_paths(4).filter(path => {
+    @may_cover(path) < @must_cover(@kept) and @is_open(path, may_meet)
+  })
+
+  if ways.is_empty() { return }
+  expect @tag.side != @kept.goal()
+  if @may_meet_a_wall() or @is_blocked(@kept, @is_wary(), may_meet) or @may_be_giving_way() {
+    return
+  }
+
+  if @times_outside(@tag.side) < @times_outside(@kept.goal()) { return }
+  for way in ways {
+    expect @must_cover(@chosen) <= @may_cover(way)
+    if @must_cover(@chosen) == @may_cover(way) {
+      expect @chosen.slide_time() <= way.slide_time() * (1.0 + rounding)
+    }
+  }
 }

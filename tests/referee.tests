@@ -82,7 +82,7 @@ fn Referee.check_slides(
     if path.stops.is_empty() {
       expect route.is_way_in
     } else if path == Path.resting_on(path.goal(), targets[index], @options) {
-      expect not route.is_way_in
+      expect not route.is_way_in and not route.is_way_off
     }
   }
 }
@@ -111,6 +111,14 @@ fn Referee.choices(
       }
     }
 
+    lesser = targets.filter(other => {
+      history = @history_of(other.id)
+      @outranks(target, other)
+        and other.is_wanted
+        and history.opacity > 0.0
+        and history.held_since is not none
+    })
+
     Choice {
       target,
       tag: tags[index],
@@ -120,11 +128,14 @@ fn Referee.choices(
       had_place: before.opacity > 0.0 and before.held_since is not none,
       was_paused: unsteered.track_of(target.id).route.is_paused,
       is_on_way_in: unsteered.track_of(target.id).route.is_way_in,
+      is_on_way_off: unsteered.track_of(target.id).route.is_way_off,
       may_swap: not (before.swapped_at is some(time) and now - time < @options.min_swap_time),
       turn: unsteered.track_of(target.id).route.turn.step,
       kept: whole_path_in(unsteered, target),
       chosen: paths[index],
       walls,
+      lesser: lesser.map(other => path_in(unsteered, other)),
+      marks: targets.filter(other => other.is_marked and other.id != target.id),
     }
   })
 }
