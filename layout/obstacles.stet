@@ -45,6 +45,9 @@ pub fn Obstacles.find_over(self, rect: Rect) -> Int? {
   @places.overlapping(rect).first()
 }
 
+// Returns the obstacles that may overlap an area before the horizon.
+pub fn Obstacles.near(self, area: Rect) -> List<Int> { @paths.overlapping(area) }
+
 // Returns the obstacles that may overlap an area, by this many seconds after the horizon.
 pub fn Obstacles.reaching(self, area: Rect, overrun: F64) -> List<Int> {
   @paths.reaching(area, overrun)

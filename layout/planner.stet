@@ -175,10 +175,7 @@ pub fn Planner.plan(
 
   way = Way { target, start: track.offset, route: Route { ..track.route, is_paused: false } }
   area = way.range(horizon_of(@options), @drift, @options).grown_by(@options.spacing)
-  neighbors = Neighbors {
-    tags: @reserved.overlapping(area),
-    obstacles: @obstacles.reaching(area, 0.0),
-  }
+  neighbors = Neighbors { tags: @reserved.overlapping(area), obstacles: @obstacles.near(area) }
 
   plan = if track.is_visible() {
     usual = @plan_slide(way, track, neighbors, now)
@@ -313,7 +310,7 @@ fn Planner.plan_dodge(
   }
 
   var plans = current.way.route.alternatives()
-    .map(route => @try_way(Way { ..current.way, route }, neighbors, margin))
+    .map(route => @try_way(Way { ..current.way, route }, neighbors, margin, @last_moment(track)))
 
   // A swap that only puts a collision off a little would be a twitch, and would use up the swap
   // that might have avoided it.
@@ -471,8 +468,9 @@ fn Planner.plan_appearance(self, target: Target, neighbors: Neighbors, taken: Re
     @is_free(result.way, taken)
   }
 
+  look_ahead = @options.look_ahead.float_seconds()
   var plans = Side.all.map(side => {
-    @try_way(Way.resting_on(side, target, @options), neighbors, @options.spacing)
+    @try_way(Way.resting_on(side, target, @options), neighbors, @options.spacing, look_ahead)
   })
 
   loop {
@@ -606,34 +604,41 @@ fn Planner.troubles(self, course: Course, neighbor: Int) -> Bool {
   time <= @options.look_ahead.float_seconds()
 }
 
+fn Planner.must_yield(self, track: Track, plan: Plan) -> Bool {
+  plan.clear_time() <= @last_moment(track)
+}
+
 // A tag that has a place keeps it until there's only just time to fade. Any other needs a clear
 // way.
-fn Planner.must_yield(self, track: Track, plan: Plan) -> Bool {
-  if not @foresees_contact(plan) { return false }
-  not track.has_place() or plan.clear_time() <= @options.fade_time.float_seconds()
+fn Planner.last_moment(self, track: Track) -> F64 {
+  look_ahead = @options.look_ahead.float_seconds()
+  if track.has_place() { min(look_ahead, @options.fade_time.float_seconds()) } else { look_ahead }
 }
 
 fn Planner.foresees_contact(self, plan: Plan) -> Bool {
   plan.clear_time() <= @options.look_ahead.float_seconds()
 }
 
-fn Planner.try_way(self, way: Way, neighbors: Neighbors, margin: F64) -> Plan {
+// Any number of obstacles may be in one spot, so they're only searched until something is met by
+// the time `hopeless`. It doesn't matter then whether anything is met sooner.
+fn Planner.try_way(self, way: Way, neighbors: Neighbors, margin: F64, hopeless: F64 = 0.0) -> Plan {
   claim @is_true(result, margin) and identical(result.way, way) and not result.clear_time().is_nan()
 
   course = Course.along(way.route, way.start, way.target, @options)
   var contact: Contact? = none
-  for index in neighbors.obstacles {
-    time = course.first_impact(@obstacles.all[index], margin) else continue
-    if contact is some(earlier) and earlier.time <= time { continue }
-    contact = Contact { time, rival: :obstacle(index) }
-  }
-
   for rival in neighbors.tags {
     if not @is_reserved[rival] { continue }
     theirs = @courses[rival] else panic("a tag that's reserved has a course")
     time = course.first_contact(theirs, margin) else continue
     if contact is some(earlier) and earlier.time <= time { continue }
     contact = Contact { time, rival: :tag(rival) }
+  }
+
+  for index in neighbors.obstacles {
+    if contact is some(earlier) and earlier.time <= hopeless { break }
+    time = course.first_impact(@obstacles.all[index], margin) else continue
+    if contact is some(earlier) and earlier.time <= time { continue }
+    contact = Contact { time, rival: :obstacle(index) }
   }
 
   Plan { way, course, contact }
