@@ -10,6 +10,7 @@
 // last longer, so that's judged on the whole way. Otherwise a tag would swing between two others
 // that are beyond its look-ahead.
 
+import sorted { select_nth }
 import vectors { vec2 }
 import ../nametags { Options, Target, Obstacle }
 import ./course { Course, horizon_of }
@@ -30,12 +31,14 @@ pub type Planner {
   view: Rect?,
   pub readonly obstacles: Obstacles,
   marks: Marks,
+  // True if any target is marked, or any tag is still on its way off one.
+  minds_marks: Bool,
   priorities: List<Int>,
   // The courses of the tags that hold space, by their targets' indexes.
   pub readonly courses: List<Course?>,
   // True for a tag that has had its turn and holds space. Any other course is a lesser tag's.
   pub readonly is_reserved: List<Bool>,
-  // The whole ways of those tags. A lesser tag's is only kept if a tag may slide off a mark.
+  // The whole ways of those tags. A lesser tag's is only kept if `minds_marks` is true.
   ways: List<Way?>,
   // A typical target's velocity. Tags are indexed as seen by someone who moves with it, or a camera
   // that pans would sweep each over many others. It only affects speed.
@@ -80,12 +83,12 @@ pub fn Planner.new(
   var placed = copy empty, courses: List<Course?> = List.filled(targets.size, none)
   var ways: List<Way?> = List.filled(targets.size, none)
   drift = median_velocity(targets)
-  needs_ways =
+  minds_marks =
     targets.any(target => target.is_marked) or tracks.any(track => track.route.is_way_off)
   for index, track in tracks {
     if not track.has_place() { continue }
     course = Course.along(track.route, track.offset, targets[index], options)
-    if needs_ways {
+    if minds_marks {
       way = Way { target: targets[index], start: track.offset, route: track.route }
       placed.put_moving(index, space_for(way, course, drift, options), way.target.velocity - drift)
       ways[index] = way
@@ -102,6 +105,7 @@ pub fn Planner.new(
     view,
     obstacles: Obstacles(obstacles, horizon_of(options), drift),
     marks: Marks(targets),
+    minds_marks,
     priorities,
     courses,
     is_reserved: List.filled(targets.size, false),
@@ -114,9 +118,16 @@ pub fn Planner.new(
 
 fn median_velocity(targets: [Target]) -> Point {
   if targets.is_empty() { return Point.zero() }
-  xs = targets.map(target => target.velocity.x).sorted_by(x => x)
-  ys = targets.map(target => target.velocity.y).sorted_by(y => y)
-  vec2(xs[xs.size / 2], ys[ys.size / 2])
+  vec2(
+    median(targets.map(target => target.velocity.x)),
+    median(targets.map(target => target.velocity.y)),
+  )
+}
+
+fn median(take numbers: List<F64>) -> F64 {
+  middle = numbers.size / 2
+  select_nth(edit numbers, middle, (a, b) => a < b)
+  numbers[middle]
 }
 
 // Returns the space that a tag is indexed by. A slide may outlast the course.
@@ -177,11 +188,14 @@ pub fn Planner.plan(
   area = way.range(horizon_of(@options), @drift, @options).grown_by(@options.spacing)
   neighbors = Neighbors { tags: @reserved.overlapping(area), obstacles: @obstacles.near(area) }
 
-  plan = if track.is_visible() {
-    usual = @plan_slide(way, track, neighbors, now)
-    @plan_for_marks(usual, way, track, neighbors, now) else usual
+  var plan = if track.is_visible() {
+    @plan_slide(way, track, neighbors, now)
   } else {
     @plan_appearance(target, neighbors, taken)
+  }
+
+  if @minds_marks and @plan_for_marks(plan, way, track, neighbors, now) is some(other) {
+    plan = other
   }
 
   rival = if @must_yield(track, plan) { plan.contact?.rival } else { none }
