@@ -1,16 +1,16 @@
 // The package's rules, as a caller would see them from one frame to the next. This file is only
 // here for its proofs. Each law holds from any state, and so at any point in a run.
 
-import ./nametags { State, Options, Target, Tag, Rect, Side, Frame }
+import ./nametags { State, Options, Target, Obstacle, Tag, Rect, Side, Frame }
 import ./layout/fade {
   Level, full_level, fade_step, faded, opacity_at, share_of_fade, keeps_rate, rounding,
   levels_keep_rate,
 }
 import ./layout/geometry { core_of }
-import ./layout/room { need_to_show, way_of, way_ahead, is_in_way, shuts_side }
+import ./layout/room { need_to_show, way_of, way_ahead, is_in_way, blocks, shuts_side, blocks_side }
 import ./layout/track { Tick, is_paced, is_within, swaps_calmly }
 
-pub data Input { now: Duration, targets: List<Target>, view: Rect? }
+pub data Input { now: Duration, targets: List<Target>, view: Rect?, obstacles: List<Obstacle> }
 
 // Lays out a frame. Its claims say of each tag what `next_frame`'s say of each target, which keeps
 // the proofs below short.
@@ -54,7 +54,7 @@ fn play(state: State, input: Input) -> Frame {
     }
   }
 
-  state.next_frame(input.now, input.targets, input.view)
+  state.next_frame(input.now, input.targets, input.view, input.obstacles)
 }
 
 spec fn covers(tag: Tag, x: F64, y: F64) -> Bool {
@@ -72,26 +72,42 @@ pub fn visible_tags_never_overlap(state: State, input: Input, x: F64, y: F64) ->
     }
   }
 
-  state.next_frame(input.now, input.targets, input.view).tags
+  state.next_frame(input.now, input.targets, input.view, input.obstacles).tags
+}
+
+// No point of an obstacle, even on its edge, is inside a tag that's fully visible, or nearly so.
+pub fn visible_tags_keep_off_obstacles(state: State, input: Input, x: F64, y: F64) -> List<Tag> {
+  claim if succeeds {
+    every tag in result {
+      every obstacle in input.obstacles {
+        rect = obstacle.rect
+        is_on_obstacle = rect.left <= x <= rect.right and rect.top <= y <= rect.bottom
+        not (tag.opacity > 0.99 and covers(tag, x, y) and is_on_obstacle)
+      }
+    }
+  }
+
+  state.next_frame(input.now, input.targets, input.view, input.obstacles).tags
 }
 
 // A tag's rectangle is exactly its place: its own size, at its offset from its target. It only
-// loses its rim where that place would overlap another tag that's showing.
+// loses its rim where that place would overlap an obstacle, or another tag that's showing.
 pub fn tags_are_drawn_in_their_places(state: State, input: Input) -> List<Tag> {
   claim if succeeds {
     result.size == input.targets.size and every index, tag in result {
       target = input.targets[index]
       place = Rect.around(target.position + tag.offset, target.tag_size)
-      is_crowded = any rival, other in result {
-        rival != index and other.status is :showing and other.rect.overlaps(place)
-      }
+      is_crowded = input.obstacles.any(obstacle => obstacle.rect.overlaps(place))
+        or any rival, other in result {
+          rival != index and other.status is :showing and other.rect.overlaps(place)
+        }
 
       tag.id == target.id
         and (identical(tag.rect, place) or (is_crowded and identical(tag.rect, core_of(place))))
     }
   }
 
-  state.next_frame(input.now, input.targets, input.view).tags
+  state.next_frame(input.now, input.targets, input.view, input.obstacles).tags
 }
 
 // A visible tag's offset from its target changes no faster than the limit.
@@ -293,8 +309,8 @@ pub fn swaps_too_soon(state: State, id: Int, shown: Input, swapped: Input, later
   false
 }
 
-// A fully visible tag that's still wanted only starts to fade if another, with at least its
-// priority, is showing. So the most important tag never does.
+// A fully visible tag that's still wanted only starts to fade for an obstacle, or if another, with
+// at least its priority, is showing. So with no obstacles, the most important tag never does.
 pub fn only_the_lesser_tag_yields(
   state: State,
   first: Input,
@@ -308,17 +324,21 @@ pub fn only_the_lesser_tag_yields(
             and target.is_wanted
             and before.opacity == 1.0
             and after.opacity < 1.0 {
-          after.status is :yielding_to(rival)
-            and rival != index
-            and result.1[rival].status is :showing
-            and second.targets[rival].priority >= target.priority
+          (after.status is :yielding_to_obstacle(place) and 0 <= place < second.obstacles.size)
+            or (after.status is :yielding_to(rival)
+              and rival != index
+              and result.1[rival].status is :showing
+              and second.targets[rival].priority >= target.priority)
         }
       }
     }
   }
 
-  frame = state.next_frame(first.now, first.targets, first.view)
-  (frame.tags, frame.state.next_frame(second.now, second.targets, second.view).tags)
+  frame = state.next_frame(first.now, first.targets, first.view, first.obstacles)
+  (
+    frame.tags,
+    frame.state.next_frame(second.now, second.targets, second.view, second.obstacles).tags,
+  )
 }
 
 // A visible tag only yields to one that overlaps it, or that it's foreseen to meet: within
@@ -346,12 +366,30 @@ pub fn tags_only_yield_to_one_in_their_way(
     }
   }
 
-  frame = state.next_frame(first.now, first.targets, first.view)
-  (frame.tags, frame.state.next_frame(second.now, second.targets, second.view))
+  // The same goes for an obstacle.
+  claim if succeeds {
+    every before in result.0 {
+      every index, after in result.1.tags {
+        if before.id == after.id
+            and before.opacity > 0.0
+            and after.status is :yielding_to_obstacle(rival) {
+          blocks(
+            second.obstacles[rival],
+            way_ahead(second.targets[index], result.1.state.track_of(after.id)),
+            need_to_show(before.status is :showing, state.options),
+            state.options,
+          )
+        }
+      }
+    }
+  }
+
+  frame = state.next_frame(first.now, first.targets, first.view, first.obstacles)
+  (frame.tags, frame.state.next_frame(second.now, second.targets, second.view, second.obstacles))
 }
 
 // A hidden tag that's wanted, and has served its wait, is shown unless each of its eight sides has
-// a tag in the way that's showing and has at least its priority.
+// an obstacle in the way, or a tag that's showing and has at least its priority.
 pub fn hidden_tags_with_room_are_shown(state: State, input: Input) -> Frame {
   claim if succeeds {
     every index, target in input.targets {
@@ -360,14 +398,15 @@ pub fn hidden_tags_with_room_are_shown(state: State, input: Input) -> Frame {
         before.hidden_at is some(time) and input.now - time < state.options.min_hidden_time
       if target.is_wanted and not before.is_visible() and not is_waiting {
         result.tags[index].status is :showing or every side: Side {
-          any rival, other in input.targets {
-            result.tags[rival].status is :showing
-              and shuts_side(other, result.state.track_of(other.id), target, side, state.options)
-          }
+          blocks_side(input.obstacles, target, side, state.options)
+            or any rival, other in input.targets {
+              result.tags[rival].status is :showing
+                and shuts_side(other, result.state.track_of(other.id), target, side, state.options)
+            }
         }
       }
     }
   }
 
-  state.next_frame(input.now, input.targets, input.view)
+  state.next_frame(input.now, input.targets, input.view, input.obstacles)
 }
