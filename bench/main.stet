@@ -1,7 +1,7 @@
 // Times frames of wandering targets, and reports how calm their tags were.
 
 import math { tau }
-import nametags { State, Target, Tag, point }
+import nametags { State, Target, Obstacle, Tag, Rect, point }
 import random
 
 const frames_per_second = 60
@@ -34,6 +34,14 @@ fn scatter(count: Size, width: F64, height: F64) -> List<Target> {
   })
 }
 
+fn panels(count: Size, width: F64, height: F64) -> List<Obstacle> {
+  var rng = random.new(2)
+  List.filled_by(count, _ => {
+    center = point(rng.float() * width, rng.float() * height)
+    Obstacle { rect: Rect.around(center, point(rng.float(), rng.float()).scale(200.0)) }
+  })
+}
+
 // Each target turns gently, so that no forecast is quite right.
 fn wander(edit target: Target) {
   turn = F64(target.id % 7 - 3) / 6.0 / F64(frames_per_second)
@@ -42,13 +50,18 @@ fn wander(edit target: Target) {
   target.position += target.velocity.scale(1.0 / F64(frames_per_second))
 }
 
-fn run(count: Size, width: F64, height: F64, seconds: Int) {
+fn run(count: Size, width: F64, height: F64, seconds: Int, is_cluttered: Bool = false) {
   var targets = scatter(count, width, height), state = State(), last = List<Tag>()
+  obstacles = panels(if is_cluttered { count / 10 } else { 0 }, width, height)
+  if is_cluttered {
+    targets = targets.map(target => Target { ..target, radius: 12.0, is_marked: true })
+  }
+
   var tally = Tally {}, spent = 0s
   frames = seconds * frames_per_second
   for number in 0..frames {
     start = Clock.monotonic()
-    frame = state.next_frame(1s * number / frames_per_second, targets)
+    frame = state.next_frame(1s * number / frames_per_second, targets, none, obstacles)
     spent += Clock.monotonic() - start
 
     tally.add(last, frame.tags)
@@ -58,8 +71,9 @@ fn run(count: Size, width: F64, height: F64, seconds: Int) {
   }
 
   shown_minutes = F64(tally.shown) / F64(frames_per_second * 60)
+  clutter = if is_cluttered { ", marked, among {obstacles.size} obstacles" } else { "" }
   Console.print("""
-    {count} targets in {width} by {height}: {spent / frames} a frame, {tally.shown / frames} shown
+    {count} targets in {width} by {height}{clutter}: {spent / frames} a frame, {tally.shown / frames} shown
       for each minute shown: {(F64(tally.swaps) / shown_minutes).to_fixed(1)} swaps, {(F64(tally.hides) / shown_minutes).to_fixed(1)} hides, {(F64(tally.overlaps) / shown_minutes).to_fixed(1)} frames overlapped while fading
     """)
 }
@@ -69,5 +83,7 @@ fn main() {
   run(1000, 1920.0, 1080.0, 10)
   run(10_000, 1920.0, 1080.0, 2)
   run(10_000, 19_200.0, 10_800.0, 2)
+  run(10_000, 19_200.0, 10_800.0, 2, is_cluttered: true)
   run(100_000, 60_000.0, 34_000.0, 1)
+  run(100_000, 60_000.0, 34_000.0, 1, is_cluttered: true)
 }

@@ -1,7 +1,8 @@
-// Prints an animated SVG of aircraft circling an airfield, each with its call sign.
+// Prints an animated SVG of aircraft circling an airfield, each with its call sign. The tags keep
+// off a weather panel and a drifting storm, and off the aircraft where they can.
 
 import math { tau }
-import nametags { State, Target, Tag, Rect, point }
+import nametags { State, Target, Obstacle, Tag, Rect, point }
 import random
 
 const width = 720.0
@@ -9,6 +10,8 @@ const height = 480.0
 const view = Rect { left: 0.0, top: 0.0, right: width, bottom: height }
 const seconds = 24
 const frames_per_second = 25
+const panel = Rect { left: 540.0, top: 10.0, right: 710.0, bottom: 110.0 }
+const storm_size = point(110.0, 70.0)
 const airlines = ["Heron", "Tern", "Albatross", "Kite", "Swift", "Osprey", "Wren", "Petrel"]
 
 // Each flies a figure that repeats a whole number of times, so that the film loops.
@@ -27,6 +30,7 @@ fn Aircraft.target(self, id: Int, now: Duration) -> Target {
     tag_size: point(F64(@name.size) * 7.2 + 10.0, 18.0),
     priority: @priority,
     radius: 4.0,
+    is_marked: true,
   }
 }
 
@@ -42,6 +46,13 @@ fn fleet(count: Size) -> List<Aircraft> {
   })
 }
 
+// The storm crosses the whole view once in the film.
+fn storm(now: Duration) -> Obstacle {
+  velocity = point((width + storm_size.x) / F64(seconds), 0.0)
+  center = point(-storm_size.x / 2.0, 330.0) + velocity.scale(now.float_seconds())
+  Obstacle { rect: Rect.around(center, storm_size), velocity }
+}
+
 data Shot { target: Target, tag: Tag }
 
 // This is the part that a game would have in its main loop. It returns each aircraft's shots.
@@ -50,7 +61,7 @@ fn film(aircraft: [Aircraft]) -> List<List<Shot>> {
   for number in 0..=seconds * frames_per_second {
     now = 1s * number / frames_per_second
     targets = List.filled_by(aircraft.size, id => aircraft[id].target(id, now))
-    frame = state.next_frame(now, targets, view)
+    frame = state.next_frame(now, targets, view, [Obstacle { rect: panel }, storm(now)])
     for index, tag in frame.tags { shots[index].push(Shot { target: targets[index], tag }) }
     state = frame.state
   }
@@ -98,17 +109,31 @@ fn draw_tag(aircraft: Aircraft, shots: [Shot]) -> Text {
     """
 }
 
+fn draw_obstacle(name: Str, start: Rect, end: Rect) -> Text {
+  """
+    <svg y='{start.top}' overflow='visible'>
+      <animate attributeName='x' values='{start.left};{end.left}' dur='{seconds}s' repeatCount='indefinite'/>
+      <rect width='{start.right - start.left}' height='{start.bottom - start.top}' fill='#2f3b52'/>
+      <text x='8' y='18' fill='#d5deea'>{name}</text>
+    </svg>
+    """
+}
+
 fn main() {
   aircraft = fleet(30)
   shots = film(aircraft)
   dots = List.filled_by(aircraft.size, id => draw_aircraft(aircraft[id], shots[id]))
+  obstacles = [
+    draw_obstacle("Wind 270, 12 knots", panel, panel),
+    draw_obstacle("Storm", storm(0s).rect, storm(1s * seconds).rect),
+  ]
 
   // The most important are drawn last, on top of any tag that's fading out under them.
   tags = List.filled_by(aircraft.size, id => draw_tag(aircraft[id], shots[id])).reversed()
   Console.print("""
     <svg xmlns='http://www.w3.org/2000/svg' viewBox='0 0 {width} {height}' font-family='monospace' font-size='12'>
     <rect width='{width}' height='{height}' fill='#0d1622'/>
-    {tags.join("")}{dots.join("")}
+    {obstacles.join("")}{tags.join("")}{dots.join("")}
     </svg>
     """)
 }
