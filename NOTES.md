@@ -43,10 +43,10 @@
 - When a tag's size changes, its edges move at once and its center slides, so it may cover its own target for a moment. A tag that has grown over its own target slides on, and may fade, even on its way into view. One that's only closer than `gap` may wait.
 - Every tag treats an obstacle as it does a more important tag, so what these rules say of one holds for an obstacle too. An obstacle with no width or height blocks any tag that it runs through.
 - The order of the obstacles makes no difference to what's drawn. If several are bad, the problem gives the index of the first.
-- A side covers another's marked target if a tag there would come nearer to its position than its radius, or have that position inside it, both now and a look-ahead later. A touch isn't cover. The mark counts whatever the target's priority, and whether or not its own tag is wanted or shown.
+- A side covers another's marked target if a tag there would come nearer to its position than its radius, or have that position inside it, both now and a look-ahead later. A touch isn't cover, and a tag that's between two sides goes by the one that it's heading for. The mark counts whatever the target's priority, and whether or not its own tag is wanted or shown.
 - A tag that has to choose a side anyway takes the one that covers fewest. That ranks just after sparing lesser tags, and before staying clear beyond the look-ahead.
 - A showing tag whose side covers any slides to one that covers fewer, if it has a way off. That goes at most halfway round, and is as clear as a way into view, of lesser tags that are showing too. It may pass over marked targets. Of several, the tag takes the one that covers fewest, and then the shortest.
 - Between targets with the same velocity, a way off has to be clear of the other tag's whole slide too, or rule 7 could fail.
 - A way off ends no worse for the view. That goes by whether the tag would stick out, now and a look-ahead later, and not by how far.
 - Rule 12 protects a tag until a look-ahead after the slide ends. One that's hit later, or without warning, has an ordinary collision.
-- If a lesser tag gets into a way off after the slide has begun, the sliding tag changes to a clear way, or else holds its offset. It only goes on if holding wouldn't keep it clear for longer, or would put it in a more important tag's way.
+- If a lesser tag gets into a way off after the slide has begun, the sliding tag changes to a clear way, or else holds its offset, even if the mark has gone. It only goes on if holding wouldn't keep it clear for longer, or would leave it in a more important tag's way or on top of its own target.
