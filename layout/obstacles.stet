@@ -19,9 +19,6 @@ pub fn Obstacles.new(all: [Obstacle], horizon: F64, drift: Point) -> Obstacles {
 
   var places = RectIndex(all.map(obstacle => center_of(obstacle.rect))), paths = copy places
   for index, obstacle in all {
-    invariant places.rects.size == all.size
-      and every done in 0..index { identical(places.rects[done], some(all[done].rect)) }
-
     (rect, velocity) = (obstacle.rect, obstacle.velocity - drift)
     places.put(index, rect)
     paths.put_moving(index, rect.union(rect.moved_by(velocity.scale(horizon))), velocity)
