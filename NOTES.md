@@ -1,7 +1,7 @@
 # Notes
 
 ## Open questions about the spec
-- **Should a tag stay on a marked target if leaving would make room for a tag that displaces another?** The place that it leaves may let a hidden tag appear, or open another's way into view, and that tag may displace a lesser one. Rules 4 and 6 call for that, so it counts as an ordinary collision with no warning, and not as a breach of rule 12.
+- **Should a tag go back to a preferred side that covers more marked targets, or is worse for the view?** The ticket only asks for a clear way. But the tag would slide off again and go back for ever, against rule 7, so it stays where it is.
 
 ## Rules that must always hold
 1. Two fully visible tags never overlap.
@@ -16,6 +16,7 @@
 10. A tag that has faded for the whole fade time is hidden, and waits the minimum time before it returns.
 11. A fully visible tag never overlaps an obstacle.
 12. No tag fades because it, or another, slid off a marked target.
+13. No tag fades because it, or another, went back to the preferred side.
 
 ## Other rules
 - Each frame's velocities are believed. The caller smooths them if they're noisy.
@@ -30,8 +31,8 @@
 - A fade ends at exactly 0 or 1, in the first frame by which it has had its time, however that was cut into frames. One that begins partway needs that share of `fade_time`.
 - A tag that's fading out comes back without a wait if it finds room before it has gone.
 - Tags that only touch never collide, whether or not they move. If rounding would put one over the other, the lesser's `rect` loses a rim of 10⁻⁸ of its shorter side. That's enough while coordinates are under a million times that side. Further out, a touch may count as an overlap.
-- A tag stays on its new side until something moves it again. It doesn't drift back to the preferred side.
-- A tag never moves or fades to avoid a lesser one. The one exception is a tag that's already on its way off a marked target. But a tag that has to choose a side anyway spares lesser tags if it can, the more important first.
+- Without `go_back_after`, a tag stays on its new side until something moves it again.
+- A tag never moves or fades to avoid a lesser one. The one exception is a tag that's already on its way off a marked target, or back to the preferred side. But a tag that has to choose a side anyway spares lesser tags if it can, the more important first.
 - A tag may spare a lesser one by taking a side whose only collision is beyond the look-ahead. If it can't dodge again, it fades while the lesser tag stays.
 - A tag would sooner stick out of the view than fade, and would sooner displace a lesser tag than stick out.
 - A way into view ends on one of the eight sides. It's clear if no more important tag would be overlapped during the slide, or for a look-ahead after it. Between still targets, the other tag's whole slide counts too. Touching doesn't block it.
@@ -48,5 +49,9 @@
 - A showing tag whose side covers any slides to one that covers fewer, if it has a way off. That goes at most halfway round, and is as clear as a way into view, of lesser tags that are showing too. It may pass over marked targets. Of several, the tag takes the one that covers fewest, and then the shortest.
 - Between targets with the same velocity, a way off has to be clear of the other tag's whole slide too, or rule 7 could fail.
 - A way off ends no worse for the view. That goes by whether the tag would stick out, now and a look-ahead later, and not by how far.
-- Rule 12 protects a tag until a look-ahead after the slide ends. One that's hit later, or without warning, has an ordinary collision.
-- If a lesser tag gets into a way off after the slide has begun, the sliding tag changes to a clear way, or else holds its offset, even if the mark has gone. It only goes on if holding wouldn't keep it clear for longer, or would leave it in a more important tag's way or on top of its own target.
+- The wait to go back counts from the frame in which a tag last changed side or began showing, whichever is later. Coming back from a fade counts as beginning to show. `min_swap_time` has to be over too.
+- A showing tag whose wait is over slides back as soon as it has a way back, even from between two sides. That goes at most halfway round from where the tag is, and is as clear as a way off. Otherwise it doesn't set off, and no other tag moves for it. With a `max_speed` of 0, there's no way back.
+- A way back ends no worse for the view, and covers no more marked targets, than the side that the tag would otherwise keep or change to. It's then taken in place of a dodge, a way into view or a way off that leads to another side.
+- Rules 12 and 13 protect a tag until a look-ahead after the slide ends. One that's hit later, or without warning, has an ordinary collision.
+- A tag may leave its place, by a way off or a way back, even if that makes room for one that displaces another.
+- If a lesser tag gets into a way off or a way back after the slide has begun, the sliding tag changes to a clear way, or else holds its offset, even if the mark has gone. It only goes on if holding wouldn't keep it clear for longer, or would leave it in a more important tag's way or on top of its own target.
