@@ -37,6 +37,9 @@ pub data Options {
   spacing: F64 = 4.0,
   // Where a tag appears if it has the choice.
   preferred_side: Side = :above,
+  // How long a tag waits on another side before it goes back to the preferred one. With none, it
+  // never does.
+  go_back_after: Duration? = none,
 }
 
 // Something that needs a tag, as it is in one frame.

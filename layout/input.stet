@@ -15,6 +15,7 @@ pub fn check_options(options: Options) fails Problem {
   if options.min_hidden_time < 0s { fail :bad_option("min_hidden_time") }
   if not is_length(options.gap) { fail :bad_option("gap") }
   if not is_length(options.spacing) { fail :bad_option("spacing") }
+  if options.go_back_after is some(wait) and wait < 0s { fail :bad_option("go_back_after") }
 }
 
 pub spec fn are_valid(targets: [Target]) -> Bool {

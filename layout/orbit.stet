@@ -57,11 +57,11 @@ pub data Route {
   goal: Side,
   turn: Turn,
   is_paused: Bool = false,
-  // True from when a tag sets off into view or off a marked target, or turns back or waits on its
-  // way, until it arrives.
+  // True from when a tag sets off into view or on a way off, or turns back or waits on its way,
+  // until it arrives.
   is_way_in: Bool = false,
-  // True from when a tag sets off from a marked target, until it arrives or swaps for another
-  // reason.
+  // True from when a tag sets off from a marked target, or back to the preferred side, until it
+  // arrives or swaps for another reason.
   is_way_off: Bool = false,
 }
 

@@ -1,8 +1,9 @@
 // Looks ahead for each tag in turn, and decides where it should head and whether it has room.
 //
 // A tag never moves or fades to avoid a lesser one. But one that has to choose a side anyway takes
-// the one that does the least harm to lesser tags. And getting off a marked target isn't worth any
-// harm, so a tag that's on its way off one does give way to them.
+// the one that does the least harm to lesser tags. And neither getting off a marked target nor
+// going back to the preferred side is worth any harm, so a tag that's doing either does give way to
+// them.
 //
 // An obstacle counts as a more important tag throughout.
 //
@@ -31,14 +32,14 @@ pub type Planner {
   view: Rect?,
   pub readonly obstacles: Obstacles,
   marks: Marks,
-  // True if any target is marked, or any tag is still on its way off one.
-  minds_marks: Bool,
+  // True if a tag may be on a way off, or take one. A way back counts as one.
+  minds_lesser: Bool,
   priorities: List<Int>,
   // The courses of the tags that hold space, by their targets' indexes.
   pub readonly courses: List<Course?>,
   // True for a tag that has had its turn and holds space. Any other course is a lesser tag's.
   pub readonly is_reserved: List<Bool>,
-  // The whole ways of those tags. A lesser tag's is only kept if `minds_marks` is true.
+  // The whole ways of those tags. A lesser tag's is only kept if `minds_lesser` is true.
   ways: List<Way?>,
   // A typical target's velocity. Tags are indexed as seen by someone who moves with it, or a camera
   // that pans would sweep each over many others. It only affects speed.
@@ -83,12 +84,13 @@ pub fn Planner.new(
   var placed = copy empty, courses: List<Course?> = List.filled(targets.size, none)
   var ways: List<Way?> = List.filled(targets.size, none)
   drift = median_velocity(targets)
-  minds_marks =
-    targets.any(target => target.is_marked) or tracks.any(track => track.route.is_way_off)
+  minds_lesser = options.go_back_after is not none
+    or targets.any(target => target.is_marked)
+    or tracks.any(track => track.route.is_way_off)
   for index, track in tracks {
     if not track.has_place() { continue }
     course = Course.along(track.route, track.offset, targets[index], options)
-    if minds_marks {
+    if minds_lesser {
       way = Way { target: targets[index], start: track.offset, route: track.route }
       placed.put_moving(index, space_for(way, course, drift, options), way.target.velocity - drift)
       ways[index] = way
@@ -105,7 +107,7 @@ pub fn Planner.new(
     view,
     obstacles: Obstacles(obstacles, horizon_of(options), drift),
     marks: Marks(targets),
-    minds_marks,
+    minds_lesser,
     priorities,
     courses,
     is_reserved: List.filled(targets.size, false),
@@ -194,8 +196,11 @@ pub fn Planner.plan(
     @plan_appearance(target, neighbors, taken)
   }
 
-  if @minds_marks and @plan_for_marks(plan, way, track, neighbors, now) is some(other) {
-    plan = other
+  if @minds_lesser {
+    if @plan_for_marks(plan, way, track, neighbors, now) is some(other) { plan = other }
+    if track.may_go_back(now, @options) and @plan_way_back(plan.way, way, neighbors) is some(back) {
+      plan = back
+    }
   }
 
   rival = if @must_yield(track, plan) { plan.contact?.rival } else { none }
@@ -277,8 +282,8 @@ spec fn starts_like(plan: Plan, way: Way) -> Bool {
   identical(plan.way.target, way.target) and identical(plan.way.start, way.start)
 }
 
-// Marks aside, a visible tag keeps to its route until it sees a collision or the edge of the view
-// coming, or finds that its slide is blocked.
+// Marks and going back aside, a visible tag keeps to its route until it sees a collision or the
+// edge of the view coming, or finds that its slide is blocked.
 fn Planner.plan_slide(self, way: Way, track: Track, neighbors: Neighbors, now: Duration) -> Plan {
   claim @is_true(result, need_to_show(track.has_place(), @options).margin)
     and starts_like(result, way)
@@ -360,7 +365,8 @@ fn Planner.plan_way_in(
   plans.swap_remove(try @find_best(plans, neighbors))
 }
 
-// Returns what a tag does in place of its usual plan, if marked targets call for something else.
+// Returns what a tag does in place of its usual plan, if marked targets call for something else,
+// or a lesser tag has got into its way off or back.
 fn Planner.plan_for_marks(
   self,
   usual: Plan,
@@ -404,19 +410,51 @@ fn Planner.plan_way_off(self, way: Way, limit: Int, neighbors: Neighbors) -> Pla
 
   clipping = @clipping(way)
   var choices = way.route.alternatives()
-    .map(route => Way { ..way, route: Route { ..route, is_way_in: true, is_way_off: true } })
+    .map(route => Way { ..way, route })
     .filter(other => @clipping(other) <= clipping)
     .map(other => (@marks.covered_by(other, @options), other))
 
   choices.retain(((covered, _)) => covered < limit)
   choices.sort_by(((covered, other)) => (covered, other.length(@options)))
   for (_, other) in choices {
-    plan = @try_way(Way { ..way, route: other.route }, neighbors, 0.0)
-    if @is_blocked(plan, neighbors) { continue }
-    if @meets_lesser_at(other, @time_needed(other)) is none { return plan }
+    if @try_way_off(way, other.route, neighbors) is some(plan) { return plan }
   }
 
   none
+}
+
+// Returns a way back to the preferred side, if one is clear of every tag that's showing. `usual` is
+// the way that the tag would otherwise go.
+fn Planner.plan_way_back(self, usual: Way, way: Way, neighbors: Neighbors) -> Plan? {
+  claim if result is some(plan) {
+    @is_true(plan, 0.0) and starts_like(plan, way) and not @foresees_contact(plan)
+  }
+
+  side = @options.preferred_side
+  if usual.route.goal == side or @options.max_speed == 0.0 { return none }
+
+  // The tag would only leave such a side again, and so would never come to rest.
+  home = Way.resting_on(side, way.target, @options)
+  if @clipping(home) > @clipping(usual) { return none }
+  if @marks.covered_by(home, @options) > @marks.covered_by(usual, @options) { return none }
+
+  for route in way.routes_to(side, @options) {
+    if @try_way_off(way, route, neighbors) is some(plan) { return plan }
+  }
+
+  none
+}
+
+// Returns the plan to change to this route, if that's clear of every tag that's showing.
+fn Planner.try_way_off(self, way: Way, route: Route, neighbors: Neighbors) -> Plan? {
+  claim if result is some(plan) {
+    @is_true(plan, 0.0) and starts_like(plan, way) and not @foresees_contact(plan)
+  }
+
+  other = Way { ..way, route: Route { ..route, is_way_in: true, is_way_off: true } }
+  plan = @try_way(other, neighbors, 0.0)
+  if @is_blocked(plan, neighbors) { return none }
+  if @meets_lesser_at(other, @time_needed(other)) is none { plan } else { none }
 }
 
 // Returns the plan to hold a tag's offset, if that keeps it clear of lesser tags beyond `time`, and

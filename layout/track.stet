@@ -46,6 +46,15 @@ pub fn Track.may_swap(self, now: Duration, options: Options) -> Bool {
   not (@swapped_at is some(time) and now - time < options.min_swap_time)
 }
 
+// Says whether the tag has waited long enough to go back to the preferred side.
+pub fn Track.may_go_back(self, now: Duration, options: Options) -> Bool {
+  wait = options.go_back_after else return false
+  shown_at = @held_since else return false
+  now - max(shown_at, @swapped_at else shown_at) >= wait
+    and @is_visible()
+    and @may_swap(now, options)
+}
+
 // Says whether a tag has kept to the speed limit and to its wait, from one frame to the next.
 pub spec fn is_paced(before: Track, after: Track, tick: Tick, options: Options) -> Bool {
   if before.is_visible() {

@@ -27,6 +27,16 @@ pub fn Way.covers_own_target(self) -> Bool {
   @start.x.abs() < reach.x + @target.radius and @start.y.abs() < reach.y + @target.radius
 }
 
+// Returns the routes to a side that go at most halfway round from where the tag is.
+pub fn Way.routes_to(self, side: Side, options: Options) -> List<Route> {
+  is_at_next = @start == Orbit(@target, options).offset(@route.next)
+
+  // The alternatives count from the next side, so one may go further if the tag isn't there yet.
+  @route.alternatives().filter(route => {
+    route.goal == side and (is_at_next or route.next.steps_from(side) < Side.all.size / 2)
+  })
+}
+
 pub fn Way.length(self, options: Options) -> F64 {
   Orbit(@target, options).length_of(@start, @route)
 }

@@ -1,0 +1,155 @@
+// How tags go back to the preferred side.
+
+import nametags { State, Options, Target, Obstacle, Tag, Rect, Side, point }
+import ./helpers { step, target, moving }
+import ./scenes { drifted }
+
+const patient = Options { go_back_after: 2s }
+
+const ship = Target {
+  id: 1,
+  position: point(200.0, 200.0),
+  tag_size: point(60.0, 20.0),
+  priority: 1,
+}
+
+fn panel(left: F64, top: F64, right: F64, bottom: F64) -> Obstacle {
+  Obstacle { rect: Rect { left, top, right, bottom } }
+}
+
+// This leaves the ship's tag its three right-hand sides.
+const wall = panel(0.0, 0.0, 205.0, 400.0)
+
+// Plays frames 20 ms apart from 0 to 10 s, so frame 50 is at 1 s.
+fn film(
+  targets_at: fn(Duration) -> List<Target>,
+  obstacles_at: fn(Duration) -> List<Obstacle>,
+  options: Options = patient,
+  view: Rect? = none,
+) -> List<List<Tag>> {
+  var state = State(options)
+  List.filled_by(501, frame => {
+    now = 20ms * frame
+    step(edit state, now, targets_at(now), view, obstacles_at(now))
+  })
+}
+
+fn given<T: Copy>(is_given: Bool, item: T) -> List<T> {
+  if is_given { [item] } else { [] }
+}
+
+fn never_dims(frames: [List<Tag>], index: Int = 0) -> Bool {
+  frames.all(tags => tags[index].opacity == 1.0)
+}
+
+// Says whether a tag is on this side, or heading for it, in all of these frames.
+fn heads(frames: [List<Tag>], side: Side, index: Int = 0) -> Bool {
+  frames.all(tags => tags[index].side == side)
+}
+
+// Says whether the ship's tag is at rest on this side in all of these frames.
+fn rests(frames: [List<Tag>], side: Side) -> Bool {
+  heads(frames, side) and frames.all(tags => tags[0].offset == point(40.0 * side.x, 20.0 * side.y))
+}
+
+// Says whether the ship's tag rests on this side until it sets off for the one above, at `frame`.
+fn goes_back_at(frames: [List<Tag>], frame: Int, side: Side) -> Bool {
+  never_dims(frames) and rests(frames[..frame], side) and heads(frames[frame..], :above)
+}
+
+test "a tag goes back once its wait is over" {
+  frames = film(_ => [ship], now => given(now < 1s, wall))
+  expect goes_back_at(frames, 100, :above_right)
+  place = Rect { left: 170.0, top: 170.0, right: 230.0, bottom: 190.0 }
+  expect frames[115..].all(tags => tags[0].rect == place)
+}
+
+test "without the option, a tag never goes back" {
+  frames = film(_ => [ship], now => given(now < 1s, wall), Options {})
+  expect never_dims(frames) and rests(frames, :above_right)
+}
+
+test "a negative wait is refused" {
+  expect State(Options { go_back_after: -1ms }) fails :bad_option("go_back_after")
+  expect State(Options { go_back_after: 0s }) succeeds
+}
+
+test "a tag whose wait is over goes back as soon as its way is clear" {
+  frames = film(_ => [ship], now => given(now < 5s, wall))
+  expect goes_back_at(frames, 250, :above_right) and rests(frames[265..], :above)
+}
+
+test "after a dodge, the wait counts from the change of side" {
+  frames = film(
+    now => [
+      moving(target(1, 0.0, 100.0, 5), 80.0, now),
+      moving(target(2, 480.0, 100.0, 1), -80.0, now),
+    ],
+    _ => [],
+  )
+
+  expect never_dims(frames) and never_dims(frames, 1) and heads(frames, :above)
+  expect heads(frames[..82], :above, 1) and heads(frames[82..182], :right, 1)
+  expect heads(frames[182..], :above, 1)
+  expect frames[200..].all(tags => tags[1].offset == point(0.0, -18.0))
+}
+
+test "a tag doesn't go back until a lesser one has left its way" {
+  lesser = Target { ..ship, id: 2, position: point(150.0, 200.0), priority: 0 }
+  frames = film(now => [ship] + given(1s <= now < 5s, lesser)[..], now => given(now < 1s, wall))
+  expect goes_back_at(frames, 250, :above_right)
+  expect heads(frames[50..250], :above, 1) and never_dims(frames[60..250], 1)
+  expect frames[50..250].all(
+    tags => tags[1].rect == frames[50][1].rect and tags[1].status == :showing
+  )
+}
+
+// The tag starts on its lower right, and the post is on its right.
+fn film_post(until: Duration) -> List<List<Tag>> {
+  (roof, post) = (panel(0.0, 0.0, 400.0, 203.0), panel(260.0, 198.0, 280.0, 202.0))
+  film(_ => [ship], now => given(now < 1s, roof) + given(now < until, post))
+}
+
+test "a tag goes back neither the long way round, nor part of the way" {
+  frames = film_post(1h)
+  expect never_dims(frames) and rests(frames, :below_right)
+}
+
+test "a tag goes back past other sides, once the whole way is clear" {
+  frames = film_post(5s)
+  expect goes_back_at(frames, 250, :below_right) and rests(frames[275..], :above)
+}
+
+test "a way back has to be clear until a look-ahead after it ends" {
+  falling = Obstacle { ..panel(170.0, 0.0, 190.0, 20.0), velocity: point(0.0, 50.0) }
+  frames = film(_ => [ship], now => given(now < 1s, wall) + drifted([falling], now))
+  expect never_dims(frames) and rests(frames[..=180], :above_right) and heads(frames[190..], :above)
+  for frame, tags in frames {
+    expect not tags[0].rect.overlaps(drifted([falling], 20ms * frame)[0].rect)
+  }
+}
+
+test "a tag goes back to whichever side is preferred" {
+  options = Options { ..patient, preferred_side: :right }
+  frames = film(_ => [ship], now => given(now < 1s, panel(195.0, 0.0, 400.0, 400.0)), options)
+  expect never_dims(frames) and rests(frames[..100], :below_left) and heads(frames[100..], :right)
+  place = Rect { left: 210.0, top: 190.0, right: 270.0, bottom: 210.0 }
+  expect frames[130..].all(tags => tags[0].rect == place)
+}
+
+test "a tag doesn't go back onto a marked target" {
+  buoy = Target { ..ship, id: 2, position: point(195.0, 175.0), is_wanted: false }
+  frames = film(now => [ship, Target { ..buoy, is_marked: now < 5s }], _ => [])
+  expect goes_back_at(frames, 250, :above_right)
+}
+
+test "a tag doesn't go back out of the view" {
+  view = Rect { left: 175.0, top: 0.0, right: 400.0, bottom: 400.0 }
+  frames = film(_ => [ship], _ => [], patient, view)
+  expect never_dims(frames) and rests(frames, :above_right)
+}
+
+test "a tag that can't move doesn't set off" {
+  frames = film(_ => [ship], now => given(now < 1s, wall), Options { ..patient, max_speed: 0.0 })
+  expect never_dims(frames) and rests(frames, :above_right)
+}
