@@ -153,3 +153,112 @@ test "a tag that can't move doesn't set off" {
   frames = film(_ => [ship], now => given(now < 1s, wall), Options { ..patient, max_speed: 0.0 })
   expect never_dims(frames) and rests(frames, :above_right)
 }
+
+test "the wait counts from when a tag began showing, even if it hadn't gone" {
+  // It's unwanted from 1 s, and has either faded partway or been hidden by the time that it's back.
+  back = each(55, 150)
+  frames = film(
+    now => [Target { ..ship, is_wanted: not (1s <= now < 20ms * back) }],
+    now => given(now <= 20ms * back, wall),
+  )
+
+  expect frames[back - 1][0].status == :unwanted and frames[back][0].status == :showing
+  expect rests(frames[..back + 100], :above_right) and heads(frames[back + 100..], :above)
+}
+
+test "a tag that's fading out doesn't go back" {
+  frames = film(now => [Target { ..ship, is_wanted: now < 1.9s }], now => given(now < 1s, wall))
+  expect rests(frames, :above_right)
+}
+
+test "a short wait doesn't let a tag swap sides any sooner" {
+  // The tag slides off the buoy at 1 s, and the mark has gone in the next frame.
+  buoy = Target { ..ship, id: 2, position: point(195.0, 175.0), is_wanted: false }
+  options = Options { go_back_after: 0s }
+  frames = film(now => [ship, Target { ..buoy, is_marked: now == 1s }], _ => [], options)
+  expect heads(frames[50..70], :above_right) and heads(frames[70..], :above)
+}
+
+test "touching doesn't block a way back" {
+  // The other tag's right edge is where the ship's left edge will be.
+  other = Target { ..ship, id: 2, position: point(140.0, 200.0), priority: each(0, 2) }
+  frames = film(now => [ship] + given(now >= 1s, other)[..], now => given(now < 1s, wall))
+  expect goes_back_at(frames, 100, :above_right)
+  expect heads(frames[50..], :above, 1) and never_dims(frames[60..], 1)
+}
+
+// Leaves the ship's tag just the side below, until 1 s.
+fn hood(now: Duration) -> List<Obstacle> {
+  panels = [
+    panel(0.0, 0.0, 400.0, 203.0),
+    panel(0.0, 0.0, 160.0, 400.0),
+    panel(240.0, 0.0, 400.0, 400.0),
+  ]
+
+  panels.filter(_ => now < 1s)
+}
+
+test "from the opposite side, a tag goes back whichever way round is clear" {
+  x = each(-60.0, 60.0)
+  post = Obstacle { rect: Rect.around(point(200.0 + x, 200.0), point(4.0, 4.0)) }
+  frames = film(_ => [ship], now => hood(now) + [post])
+  expect goes_back_at(frames, 100, :below) and rests(frames[135..], :above)
+  expect frames[115][0].offset.x * x < 0.0
+}
+
+test "halfway round counts from where a tag is, and not from the side that it's heading for" {
+  // A mark has the tag set off from its lower right for the side below, which takes 4 s. The post
+  // blocks the short way back, so it has to get there before it can go back by the left.
+  buoy = Target { ..ship, id: 2, position: point(250.0, 220.0), is_wanted: false }
+  (roof, post) = (panel(0.0, 0.0, 400.0, 203.0), panel(260.0, 198.0, 280.0, 202.0))
+  frames = film(
+    now => [ship, Target { ..buoy, is_marked: now >= 0.5s }],
+    now => given(now < 1s, roof) + [post],
+    Options { ..patient, max_speed: 10.0 },
+  )
+
+  expect never_dims(frames) and heads(frames[25..=225], :below) and heads(frames[226..], :above)
+}
+
+test "a tag that has to leave its side anyway goes back, if its wait is over" {
+  // At 5 s its way back opens, just as something is thrown at it or a mark comes under it. The
+  // nearest side that's safe is on its right.
+  (is_marked, speed) = each((true, 0.0), (false, -100.0))
+  buoy = Target { ..ship, id: 2, position: point(250.0, 220.0), is_wanted: false }
+  ball = Obstacle { ..panel(280.0, 218.0, 284.0, 222.0), velocity: point(speed, 0.0) }
+  frames = film(
+    now => [ship, Target { ..buoy, is_marked: is_marked and now >= 5s }],
+    now => if now < 5s { [panel(0.0, 0.0, 400.0, 203.0)] } else { drifted([ball], now - 5s) },
+  )
+
+  expect goes_back_at(frames, 250, :below_right)
+}
+
+// The ship's tag sets off at 2 s, and would take 4 s to get back. The lesser tag appears at the end
+// of its way at 2.5 s, since panels leave it no other side, and stays until 5 s.
+fn film_late_arrival(min_swap_time: Duration) -> List<List<Tag>> {
+  lesser = Target { ..ship, id: 2, position: point(150.0, 200.0), priority: 0 }
+  film(
+    now => [ship, Target { ..lesser, is_wanted: 2.5s <= now < 5s }],
+    now => given(now < 1s, wall) + [panel(0.0, 195.0, 400.0, 400.0), panel(0.0, 0.0, 110.0, 400.0)],
+    Options { ..patient, max_speed: 10.0, min_swap_time },
+  )
+}
+
+fn is_undisturbed(frames: [List<Tag>]) -> Bool {
+  frames.all(tags => tags[1].status == :showing and tags[1].offset == point(0.0, -20.0))
+}
+
+test "a tag turns if a lesser one gets into its way back" {
+  frames = film_late_arrival(400ms)
+  expect never_dims(frames) and is_undisturbed(frames[125..250])
+  expect heads(frames[100..=125], :above) and rests(frames[155..250], :above_right)
+  expect heads(frames[250..], :above) and rests(frames[455..], :above)
+}
+
+test "if it's too soon to swap, it holds its offset until the lesser tag has gone" {
+  frames = film_late_arrival(1h)
+  expect never_dims(frames) and is_undisturbed(frames[125..250]) and heads(frames[100..], :above)
+  expect frames[126..250].all(tags => tags[0].offset == frames[126][0].offset)
+  expect rests(frames[430..], :above)
+}
