@@ -3,7 +3,7 @@
 
 import ../nametags { Options, Target }
 import ./course { Course }
-import ./geometry { Point, Rect }
+import ./geometry { Point, Rect, touch_depth }
 import ./orbit { Orbit, Route, Side }
 
 const for_ever = F64.max_value()
@@ -29,7 +29,8 @@ pub fn Way.covers_own_target(self) -> Bool {
 
 // Returns the routes to a side that go at most halfway round from where the tag is.
 pub fn Way.routes_to(self, side: Side, options: Options) -> List<Route> {
-  is_at_next = @start == Orbit(@target, options).offset(@route.next)
+  to_next = Orbit(@target, options).offset(@route.next) - @start
+  is_at_next = to_next.length() <= touch_depth(@target.tag_size)
 
   // The alternatives count from the next side, so one may go further if the tag isn't there yet.
   @route.alternatives().filter(route => {

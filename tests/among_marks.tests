@@ -10,7 +10,7 @@ import ./scenes {
 }
 
 // Returns a crowd, a row of wide tags, or a formation in which tags just touch tags and targets.
-fn marked_crowd(edit rng: random.Rng) -> List<Target> {
+pub fn marked_crowd(edit rng: random.Rng) -> List<Target> {
   var targets = match rng.below(3) {
     0 => List.filled_by(12, id => random_target(edit rng, id))
     1 => row(edit rng, 10)
@@ -60,7 +60,7 @@ test "the rules hold as marks come and go, among targets that stand, pan or cree
   }
 }
 
-fn toggle_marks(edit rng: random.Rng, edit targets: List<Target>) {
+pub fn toggle_marks(edit rng: random.Rng, edit targets: List<Target>) {
   for edit target in targets {
     if rng.chance(0.05) { target.is_marked = not target.is_marked }
   }
@@ -72,8 +72,9 @@ test "tags come to rest among obstacles and marked targets" (seed: u32) {
   for _ in 0..3 { play_until_rest(edit rng) }
 }
 
-fn play_until_rest(edit rng: random.Rng) {
-  var state = State(brisk_options(edit rng)), targets = marked_crowd(edit rng), now = 0s
+pub fn play_until_rest(edit rng: random.Rng, go_back_after: Duration? = none) {
+  var state = State(Options { ..brisk_options(edit rng), go_back_after })
+  var targets = marked_crowd(edit rng), now = 0s
   var obstacles = List.filled_by(rng.below(4), _ => random_obstacle(edit rng))
   spread = pick(edit rng, [0.0, 100.0])
   view: Rect? = if spread == 0.0 { random_view(edit rng) } else { none }

@@ -21,6 +21,8 @@ pub data Choice {
   is_on_way_in: Bool,
   is_on_way_off: Bool,
   may_swap: Bool,
+  // True if its wait to go back to the preferred side is over.
+  has_waited: Bool,
   // Where it would be going if it kept to its route, with any pause lifted.
   kept: Path,
   // Which way round that route goes. Clockwise is 1, and anticlockwise is -1.
@@ -28,7 +30,7 @@ pub data Choice {
   // Where it's going now.
   chosen: Path,
   // The more important tags that are showing, and the obstacles, by the status that names each. No
-  // others should matter, except to a way off a marked target.
+  // others should matter, except to a way off a marked target or a way back.
   walls: Map<Status, Path>,
   // The lesser tags that are showing, as they are before their turns.
   lesser: List<Path>,
@@ -46,21 +48,26 @@ pub fn Choice.judge(self) {
   if @tag.status == :showing { @check_has_room() }
   if @was_visible { @check_reason_to_change() }
   if @was_visible and @target.is_wanted and @may_swap { @check_dodges() }
+  if @had_place and @target.is_wanted { @check_way_back() }
   if @had_place and @tag.status == :showing {
     @check_way_in()
     @check_way_off()
+    @check_gives_way()
     @check_holds_or_goes_on()
   }
 }
 
-// A meeting that starts at the last instant needs a moment to become more than a touch.
+// A meeting that starts at the last instant needs a moment to become more than a touch. In a slide
+// that's slow enough, that's a long one.
 fn may_meet(path: Path, wall: Path, until: F64, margin: F64) -> Bool {
   reach = margin + far_rounding(path, until)
-  path.meets(wall, until, reach + rounding) and path.meets(wall, until + 0.001, reach - touch)
+  is_sliding = path.slide_time() > 0.0 or wall.slide_time() > 0.0
+  moment = if is_sliding { max(0.001, 2.0 * touch / path.options.max_speed) } else { 0.001 }
+  path.meets(wall, until, reach + rounding) and path.meets(wall, until + moment, reach - touch)
 }
 
 // A slide may be so slow that its target is over a million times the tag's size away by the end.
-// NOTES.md lets a touch count as an overlap out there.
+// Out there, rounding can't tell a touch from an overlap that's this slight.
 fn far_rounding(path: Path, until: F64) -> F64 {
   travel = path.target.velocity.length() * until
   is_far_out = travel > 1e6 * min(path.target.tag_size.x, path.target.tag_size.y)
@@ -68,7 +75,7 @@ fn far_rounding(path: Path, until: F64) -> F64 {
 }
 
 fn must_meet(path: Path, wall: Path, until: F64, margin: F64) -> Bool {
-  path.meets(wall, until, margin - rounding)
+  path.meets(wall, until, margin - rounding - far_rounding(path, until))
 }
 
 fn Choice.look_ahead(self) -> F64 { @options.look_ahead.float_seconds() }
@@ -151,8 +158,8 @@ fn Choice.is_near_edge(self) -> Bool {
 // Says whether the tag's paths are judged as ways into view.
 fn Choice.is_wary(self) -> Bool { @is_on_way_in or @is_near_edge() }
 
-// A tag only leaves its route for a more important tag, for the view or for marked targets. It
-// never does for a lesser tag, unless it's on a way off.
+// A tag only leaves its route for a more important tag, for the view, for marked targets or to go
+// back. It never does for a lesser tag, unless it's on a way off or back.
 fn Choice.check_reason_to_change(self) {
   if @chosen == @kept { return }
 
@@ -165,7 +172,11 @@ fn Choice.check_reason_to_change(self) {
   } else {
     expect @tag.side == @chosen.goal() and @tag.side != @kept.goal()
     is_more_in_view = @times_outside(@tag.side) < @times_outside(@kept.goal())
-    expect @may_meet_a_wall() or is_more_in_view or is_stuck or @may_be_way_off(@chosen)
+    expect @may_meet_a_wall()
+      or is_more_in_view
+      or is_stuck
+      or @may_be_way_off(@chosen)
+      or @may_be_going_back()
     expect @is_near_edge() or @other_paths(4).has(@chosen)
   }
 }
@@ -318,8 +329,49 @@ fn Choice.check_way_off(self) {
   if @times_outside(@tag.side) < @times_outside(@kept.goal()) { return }
   for way in ways {
     expect @must_cover(@chosen) <= @may_cover(way)
-    if @must_cover(@chosen) == @may_cover(way) {
+    if @must_cover(@chosen) == @may_cover(way) and not @may_be_going_back() {
       expect @chosen.slide_time() <= way.slide_time() * (1.0 + rounding)
     }
+  }
+}
+
+// A tag on a way off or back doesn't go on into a lesser one if it could safely hold, unless that
+// gets it further into view.
+fn Choice.check_gives_way(self) {
+  if not @is_on_way_off or not @may_wait() or @chosen == @kept.paused() { return }
+  if @times_outside(@tag.side) < @times_outside(@kept.goal()) { return }
+  until = @chosen.slide_time() + @look_ahead()
+  if @chosen != @kept or not @lesser.any(other => must_meet(@chosen, other, until, 0.0)) { return }
+  expect (@walls.values() + @lesser).any(other => {
+    may_meet(@kept.paused(), other, max(until, other.slide_time()), 0.0)
+  })
+}
+
+// Returns the ways back that the tag may take now, if they're clear. One that's within `slack` of a
+// side counts as on it.
+fn Choice.ways_back(self, slack: F64) -> List<Path> {
+  if not (@had_place and @has_waited and @may_swap) or @options.max_speed == 0.0 { return [] }
+  @other_paths(4).filter(path => {
+    is_on_first_stop = (path.start - offset_on(path.stops[0], @target, @options)).length() < slack
+    steps = if is_on_first_stop { path.stops.size - 1 } else { path.stops.size }
+    path.goal() == @options.preferred_side and steps <= 4
+  })
+}
+
+fn Choice.may_be_going_back(self) -> Bool {
+  @ways_back(rounding).has(@chosen)
+    and @must_cover(@chosen) <= @may_cover(@kept)
+    and @is_open(@chosen, must_meet)
+}
+
+// A tag that has a clear way back takes it, unless it's leaving for a side that's better for the
+// view or for marked targets.
+fn Choice.check_way_back(self) {
+  for way in @ways_back(touch) {
+    if @may_cover(way) > @must_cover(@kept) or not @is_open(way, may_meet) { continue }
+    expect @tag.status == :showing and @tag.side != @kept.goal()
+    expect @tag.side == way.goal()
+      or @times_outside(@tag.side) < @times_outside(way.goal())
+      or @must_cover(@chosen) < @may_cover(way)
   }
 }

@@ -130,6 +130,10 @@ fn Referee.choices(
       is_on_way_in: unsteered.track_of(target.id).route.is_way_in,
       is_on_way_off: unsteered.track_of(target.id).route.is_way_off,
       may_swap: not (before.swapped_at is some(time) and now - time < @options.min_swap_time),
+      has_waited: @options.go_back_after is some(wait)
+        and [before.held_since, before.swapped_at].all(
+          time => now - (time else now - wait) >= wait
+        ),
       turn: unsteered.track_of(target.id).route.turn.step,
       kept: whole_path_in(unsteered, target),
       chosen: paths[index],

@@ -1,0 +1,127 @@
+// Random scenes in which tags go back to the preferred side.
+
+import nametags { State, Options, Target, Obstacle, point }
+import random
+import ./among_marks { marked_crowd, toggle_marks, play_until_rest }
+import ./helpers { step }
+import ./referee { Referee }
+import ./scenes {
+  pick, random_options, brisk_options, disturb, random_point, random_obstacle, random_view, flown,
+  drifted,
+}
+
+fn random_wait(edit rng: random.Rng) -> Duration { pick(edit rng, [0s, 100ms, 500ms, 1s]) }
+
+// Returns a crowd in which no target is marked, or else some are.
+fn crowd(edit rng: random.Rng) -> List<Target> {
+  has_marks = rng.chance(0.3)
+  marked_crowd(edit rng)
+    .map(target => Target { ..target, is_marked: has_marks and target.is_marked })
+}
+
+test "the rules hold as tags go back, whatever the targets and the clock do" (seed: u32) {
+  play_scene(seed)
+}
+
+test "the rules hold if a slide is so slow that rounding matters" {
+  play_scene(each(8641, 20626, 27562))
+}
+
+fn play_scene(seed: u32) {
+  var rng = random.new(seed), now = 0s
+  go_back_after = random_wait(edit rng)
+  var referee = Referee(Options { ..random_options(edit rng), go_back_after })
+  var targets = crowd(edit rng)
+  obstacles = List.filled_by(rng.below(4), _ => random_obstacle(edit rng))
+  view = random_view(edit rng)
+  for _ in 0..40 {
+    elapsed = pick(edit rng, [0s, 16ms, 16ms, 50ms, 100ms, 700ms])
+    now += elapsed
+    for edit target in targets { disturb(edit rng, edit target, elapsed) }
+    _ = referee.play(now, targets.filter(_ => rng.chance(0.98)), view, drifted(obstacles, now))
+  }
+}
+
+test "the rules hold as tags go back, among targets that stand, pan or creep" (seed: u32) {
+  var rng = random.new(seed)
+  go_back_after = random_wait(edit rng)
+  var referee = Referee(Options { ..brisk_options(edit rng), go_back_after })
+  pan = random_point(edit rng, pick(edit rng, [0.0, 50.0]))
+  creep = pick(edit rng, [0.0, 10.0])
+  var targets = crowd(edit rng)
+  for edit target in targets { target.velocity = pan + random_point(edit rng, creep) }
+  obstacles = List.filled_by(6, _ => Obstacle { ..random_obstacle(edit rng), velocity: pan })
+  view = random_view(edit rng)
+  for frame in 0..30 {
+    toggle_wanted(edit rng, edit targets)
+    now = 100ms * frame
+    left = obstacles.first_items(max(6 - frame / 2, 0))
+    _ = referee.play(now, flown(targets, now), view, drifted(left, now))
+  }
+}
+
+fn toggle_wanted(edit rng: random.Rng, edit targets: List<Target>) {
+  for edit target in targets {
+    if rng.chance(0.03) { target.is_wanted = not target.is_wanted }
+  }
+}
+
+// The rest go only by what's drawn.
+test "tags that go back come to rest, among obstacles and marked targets" (seed: u32) {
+  var rng = random.new(seed)
+  for _ in 0..3 {
+    wait = random_wait(edit rng)
+    play_until_rest(edit rng, wait)
+  }
+}
+
+test "no tag fades because it, or another, went back" (seed: u32) {
+  var rng = random.new(seed)
+  for _ in 0..3 { play_clearing(edit rng) }
+}
+
+// Targets move as one, and obstacles only ever go, so nothing may fade at all. Hidden tags are made
+// the least important, so that they appear wherever there's room and displace nothing.
+fn play_clearing(edit rng: random.Rng) {
+  (look_ahead, go_back_after) = (pick(edit rng, [100ms, 300ms, 1s]), random_wait(edit rng))
+  var state = State(Options { ..brisk_options(edit rng), look_ahead, go_back_after })
+  velocity = random_point(edit rng, pick(edit rng, [0.0, 100.0]))
+  var targets = crowd(edit rng).map(target => Target { ..target, velocity })
+  var obstacles = List.filled_by(8, _ => Obstacle { ..random_obstacle(edit rng), velocity })
+  has_marks = targets.any(target => target.is_marked)
+  var before = step(edit state, 0s, targets, none, obstacles)
+  for frame in 1..100 {
+    for index, tag in before {
+      if tag.status != :showing { targets[index].priority = -frame }
+    }
+
+    // A tag that was wanted again as it faded out might dodge, and so displace a lesser one.
+    toggle_wanted(edit rng, edit targets)
+    for index, tag in before {
+      if tag.status != :showing and tag.opacity > 0.0 { targets[index].is_wanted = false }
+    }
+
+    if has_marks { toggle_marks(edit rng, edit targets) }
+    if rng.chance(0.2) { _ = obstacles.pop() }
+    now = 50ms * frame
+    tags = step(edit state, now, flown(targets, now), none, drifted(obstacles, now))
+    for index, tag in tags {
+      if before[index].status == :showing { expect tag.status is :showing | :unwanted }
+    }
+
+    before = tags
+  }
+}
+
+test "a wait that never ends draws just what no wait does" (seed: u32) {
+  var rng = random.new(seed)
+  options = random_options(edit rng)
+  var state = State(options), other_state = State(Options { ..options, go_back_after: 1h })
+  var targets = crowd(edit rng)
+  view = random_view(edit rng)
+  for frame in 0..30 {
+    for edit target in targets { disturb(edit rng, edit target, 50ms) }
+    now = 50ms * frame
+    expect step(edit state, now, targets, view) == step(edit other_state, now, targets, view)
+  }
+}
