@@ -63,6 +63,8 @@ pub data Route {
   // True from when a tag sets off from a marked target, or back to the preferred side, until it
   // arrives or swaps for another reason.
   is_way_off: Bool = false,
+  // True from when a tag sets off back to the preferred side, until it arrives there or elsewhere.
+  is_way_back: Bool = false,
 }
 
 pub fn Route.resting_at(side: Side) -> Route { Route { next: side, goal: side, turn: :clockwise } }
@@ -114,7 +116,11 @@ pub fn Orbit.slide(self, start: Point, route: Route, distance: F64) -> (Point, R
 
     offset = corner
     left -= length
-    rest = rest.onward() else return (offset, Route { ..rest, is_way_in: false, is_way_off: false })
+    rest = rest.onward()
+      else return (
+        offset,
+        Route { ..rest, is_way_in: false, is_way_off: false, is_way_back: false },
+      )
   }
 }
 

@@ -21,6 +21,7 @@ import ./obstacles { Obstacles }
 import ./orbit { Orbit, Route, Side }
 import ./rect_index { RectIndex }
 import ./room { Need, need_to_show, way_ahead, course_of, runs_into, blocks }
+import ./stops { Stops }
 import ./track { Track }
 import ./way { Way }
 
@@ -49,6 +50,7 @@ pub type Planner {
   // Where the tags that had a place were going, as the frame began. Any number may be in one spot,
   // so this is only searched for a tag that has room.
   placed: RectIndex,
+  stops: Stops = Stops.empty(),
 }
 
 // One thing that a tag could do, and what would come of it.
@@ -102,7 +104,7 @@ pub fn Planner.new(
   }
 
   priorities = targets.map(target => target.priority)
-  Planner {
+  var planner = Planner {
     options,
     view,
     obstacles: Obstacles(obstacles, horizon_of(options), drift),
@@ -116,6 +118,48 @@ pub fn Planner.new(
     reserved: empty,
     placed,
   }
+
+  if options.go_back_after is not none { planner.stops = planner.find_stops() }
+  planner
+}
+
+// Finds the tags whose ways off aren't clear as the frame begins, or won't be once those ahead of
+// them have stopped.
+fn Planner.find_stops(self) -> Stops {
+  var blocked = List<Int>(), followers = Map<Int, List<Int>>()
+  for index in 0..@ways.size {
+    way = @wanted_way(index) else continue
+    if not way.route.is_way_off or way.route.is_paused { continue }
+    horizon = @time_needed(way)
+    (area, overrun) =
+      (way.range(horizon, @drift, @options), max(horizon - horizon_of(@options), 0.0))
+    meets_tag = @placed.any_reaching(area, overrun, other => {
+      other != index
+        and @wanted_way(other) is some(theirs)
+        and way.first_contact(theirs, horizon, @options) is not none
+    })
+
+    obstacles = Neighbors { tags: [], obstacles: @obstacles.reaching(area, overrun) }
+    if meets_tag or @first_contact(way, horizon, obstacles) is not none {
+      blocked.push(index)
+      continue
+    }
+
+    for other in @placed.reaching(area, overrun) {
+      theirs = @wanted_way(other) else continue
+      if other == index or not theirs.route.is_way_off { continue }
+      if way.first_contact(theirs.paused(), horizon, @options) is not none {
+        followers.get_or_insert(other, []).push(index)
+      }
+    }
+  }
+
+  Stops(blocked, followers, @ways)
+}
+
+fn Planner.wanted_way(self, index: Int) -> Way? {
+  way = try @ways[index]
+  if way.target.is_wanted { way } else { none }
 }
 
 fn median_velocity(targets: [Target]) -> Point {
@@ -439,7 +483,9 @@ fn Planner.plan_way_back(self, usual: Way, way: Way, neighbors: Neighbors) -> Pl
   if @marks.covered_by(home, @options) > @marks.covered_by(usual, @options) { return none }
 
   for route in way.routes_to(side, @options) {
-    if @try_way_off(way, route, neighbors) is some(plan) { return plan }
+    if @try_way_off(way, Route { ..route, is_way_back: true }, neighbors) is some(plan) {
+      return plan
+    }
   }
 
   none
@@ -482,7 +528,16 @@ fn Planner.meets_lesser_at(self, way: Way, horizon: F64) -> F64? {
       and theirs.target.is_wanted
   })
 
-  @first_contact(way, horizon, Neighbors { tags: lesser, obstacles: [] })
+  lesser.filter_map(other => @meets_tag_at(way, other, horizon)).min()
+}
+
+// A tag that holds can count on one that's stopping to do so too. One that slides allows for
+// either.
+fn Planner.meets_tag_at(self, way: Way, other: Int, horizon: F64) -> F64? {
+  theirs = try @ways[other]
+  if not @stops.is_expected(way, other) { return way.first_contact(theirs, horizon, @options) }
+  ways: List<Way> = if way.route.is_paused { [theirs.paused()] } else { [theirs.paused(), theirs] }
+  ways.filter_map(possible => way.first_contact(possible, horizon, @options)).min()
 }
 
 // Only the view is a reason to go more than halfway round.

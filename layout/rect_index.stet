@@ -103,15 +103,25 @@ pub fn RectIndex.overlapping(self, area: Rect) -> List<Int> {
 // Returns the items that may overlap an area, if they move on for this many seconds.
 pub fn RectIndex.reaching(self, area: Rect, time: F64) -> List<Int> {
   var found = List<Int>()
+  _ = @any_reaching(area, time, item => {
+    found.push(item)
+    false
+  })
+
+  found
+}
+
+// Says whether any of those items passes a test, and looks no further once one has.
+pub fn RectIndex.any_reaching(self, area: Rect, time: F64, passes: fn(Int) -> Bool) -> Bool {
   for group in @groups {
     if not group.bounds.grown_by(group.top_speed * time).overlaps(area) { continue }
     for item in group.items {
       rect = @rects[item] else continue
-      if rect.union(rect.moved_by(@velocities[item].scale(time))).overlaps(area) {
-        found.push(item)
+      if rect.union(rect.moved_by(@velocities[item].scale(time))).overlaps(area) and passes(item) {
+        return true
       }
     }
   }
 
-  found
+  false
 }

@@ -1,7 +1,7 @@
 // Random scenes in which tags go back to the preferred side.
 
-import nametags { State, Options, Target, Obstacle, point }
 import random
+import ../nametags { State, Options, Target, Obstacle, point }
 import ./among_marks { marked_crowd, toggle_marks, play_until_rest }
 import ./helpers { step }
 import ./referee { Referee }
@@ -66,7 +66,7 @@ fn toggle_wanted(edit rng: random.Rng, edit targets: List<Target>) {
   }
 }
 
-// The rest go only by what's drawn.
+// The rest go by what's drawn.
 test "tags that go back come to rest, among obstacles and marked targets" (seed: u32) {
   var rng = random.new(seed)
   for _ in 0..3 {
@@ -104,8 +104,15 @@ fn play_clearing(edit rng: random.Rng) {
     if has_marks { toggle_marks(edit rng, edit targets) }
     if rng.chance(0.2) { _ = obstacles.pop() }
     now = 50ms * frame
+    is_any_going_back = before.any(tag => state.track_of(tag.id).route.is_way_back)
     tags = step(edit state, now, flown(targets, now), none, drifted(obstacles, now))
     for index, tag in tags {
+      // Ways off marked targets can cause a fade all by themselves. See the top of NOTES.md.
+      is_for_marks = not is_any_going_back
+        and tag.status is :yielding_to(rival)
+        and state.track_of(targets[rival].id).route.is_way_off
+
+      if has_marks and is_for_marks { continue }
       if before[index].status == :showing { expect tag.status is :showing | :unwanted }
     }
 

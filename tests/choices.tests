@@ -34,6 +34,8 @@ pub data Choice {
   walls: Map<Status, Path>,
   // The lesser tags that are showing, as they are before their turns.
   lesser: List<Path>,
+  // Those of them that may be about to stop on their ways off or back, as they'd be if they did.
+  stopped: List<Path>,
   // The other targets that are marked.
   marks: List<Target>,
 }
@@ -245,7 +247,7 @@ fn Choice.check_holds_or_goes_on(self) {
     expect not @may_swap or not @other_paths(4).any(path => {
       @is_worth_a_swap(path)
         and not @is_blocked(path, is_way_in: true, meets: may_meet)
-        and (not @is_on_way_off or @is_open(path, may_meet))
+        and (not @is_on_way_off or @is_surely_open(path))
     })
   } else if @may_wait() {
     for _, wall in @walls {
@@ -284,22 +286,23 @@ fn Choice.must_cover(self, path: Path) -> Int { @covered(path.goal(), rounding) 
 
 // Says whether a path meets any of these, during its slide or a look-ahead after. Between targets
 // that move as one, the other's slide counts too.
-fn Choice.crosses(
-  self,
-  path: Path,
-  others: [Path],
-  meets: fn(Path, Path, F64, F64) -> Bool,
-) -> Bool {
+fn crosses(path: Path, others: [Path], meets: fn(Path, Path, F64, F64) -> Bool) -> Bool {
   others.any(other => {
     slide = if other.target.velocity == path.target.velocity { other.slide_time() } else { 0.0 }
-    meets(path, other, max(path.slide_time() + @look_ahead(), slide), 0.0)
+    meets(path, other, max(path.slide_time() + path.options.look_ahead.float_seconds(), slide), 0.0)
   })
 }
+
+pub fn may_cross(path: Path, others: [Path]) -> Bool { crosses(path, others, may_meet) }
 
 // Says whether a path is clear enough for a way off, and ends no worse for the view.
 fn Choice.is_open(self, path: Path, meets: fn(Path, Path, F64, F64) -> Bool) -> Bool {
   @times_outside(path.goal()) <= @times_outside(@kept.goal())
-    and not @crosses(path, @walls.values() + @lesser, meets)
+    and not crosses(path, @walls.values() + @lesser, meets)
+}
+
+fn Choice.is_surely_open(self, path: Path) -> Bool {
+  @is_open(path, may_meet) and not crosses(path, @stopped, may_meet)
 }
 
 fn Choice.may_be_way_off(self, path: Path) -> Bool {
@@ -310,14 +313,14 @@ fn Choice.may_be_way_off(self, path: Path) -> Bool {
 }
 
 fn Choice.may_be_giving_way(self) -> Bool {
-  @is_on_way_off and @crosses(@kept, @walls.values() + @lesser, may_meet)
+  @is_on_way_off and crosses(@kept, @walls.values() + @lesser + @stopped, may_meet)
 }
 
 // A tag with no other reason to move takes its best way off marked targets, if it has one.
 fn Choice.check_way_off(self) {
   if @marks.is_empty() or not @may_swap { return }
   ways = @other_paths(4).filter(path => {
-    @may_cover(path) < @must_cover(@kept) and @is_open(path, may_meet)
+    @may_cover(path) < @must_cover(@kept) and @is_surely_open(path)
   })
 
   if ways.is_empty() { return }
@@ -342,7 +345,7 @@ fn Choice.check_gives_way(self) {
   if @times_outside(@tag.side) < @times_outside(@kept.goal()) { return }
   until = @chosen.slide_time() + @look_ahead()
   if @chosen != @kept or not @lesser.any(other => must_meet(@chosen, other, until, 0.0)) { return }
-  expect (@walls.values() + @lesser).any(other => {
+  expect (@walls.values() + @lesser + @stopped).any(other => {
     may_meet(@kept.paused(), other, max(until, other.slide_time()), 0.0)
   })
 }
@@ -368,7 +371,7 @@ fn Choice.may_be_going_back(self) -> Bool {
 // view or for marked targets.
 fn Choice.check_way_back(self) {
   for way in @ways_back(touch) {
-    if @may_cover(way) > @must_cover(@kept) or not @is_open(way, may_meet) { continue }
+    if @may_cover(way) > @must_cover(@kept) or not @is_surely_open(way) { continue }
     expect @tag.status == :showing and @tag.side != @kept.goal()
     expect @tag.side == way.goal()
       or @times_outside(@tag.side) < @times_outside(way.goal())

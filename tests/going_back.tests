@@ -262,3 +262,56 @@ test "if it's too soon to swap, it holds its offset until the lesser tag has gon
   expect frames[126..250].all(tags => tags[0].offset == frames[126][0].offset)
   expect rests(frames[430..], :above)
 }
+
+fn row(priorities: [Int]) -> List<Target> {
+  List.filled_by(3, id => {
+    Target { ..ship, id, position: point(200.0 + 64.0 * F64(id), 200.0), priority: priorities[id] }
+  })
+}
+
+// Three tags set off in a row at 2 s, each in the wake of the one on its left, and would take 4 s
+// to get back. Panels leave them only their top sides.
+fn film_row(
+  priorities: [Int],
+  others_at: fn(Duration) -> List<Target>,
+  obstacles_at: fn(Duration) -> List<Obstacle>,
+) -> List<List<Tag>> {
+  film(
+    now => row(if now < 1s { [3, 2, 1] } else { priorities }) + others_at(now),
+    now => given(now < 1s, wall)
+      + [panel(0.0, 195.0, 500.0, 400.0), panel(0.0, 0.0, 110.0, 400.0)]
+      + obstacles_at(now),
+    Options { ..patient, max_speed: 10.0, min_swap_time: each(400ms, 1h) },
+  )
+}
+
+fn row_gets_back_unharmed(frames: [List<Tag>]) -> Bool {
+  [0, 1, 2].all(index => {
+    never_dims(frames, index)
+      and heads(frames[..100], :above_right, index)
+      and heads(frames[102..125], :above, index)
+      and frames[500][index].offset == point(0.0, -20.0)
+  })
+}
+
+test "tags that follow one another back all stop, if a lesser one gets into the first one's way" {
+  lesser = Target { ..ship, id: 3, position: point(150.0, 200.0), priority: 0 }
+  frames = film_row(
+    each([1, 2, 3], [3, 2, 1], [2, 1, 3], [2, 3, 1]),
+    now => [Target { ..lesser, is_wanted: 2.5s <= now < 5s }],
+    _ => [],
+  )
+
+  expect row_gets_back_unharmed(frames)
+  expect frames[125..250].all(tags => tags[3].status == :showing and tags[3].side == :above)
+}
+
+test "they all stop too if an obstacle does" {
+  frames = film_row(
+    each([1, 2, 3], [3, 2, 1], [2, 1, 3], [2, 3, 1]),
+    _ => [],
+    now => given(2.5s <= now < 5s, panel(0.0, 0.0, 190.0, 400.0)),
+  )
+
+  expect row_gets_back_unharmed(frames)
+}

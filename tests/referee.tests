@@ -2,7 +2,7 @@
 // which way round each tag is heading. It uses none of the package's own geometry.
 
 import ../nametags { State, Options, Target, Obstacle, Tag, Rect, Point, Side, Status, point }
-import ./choices { Choice }
+import ./choices { Choice, may_cross }
 import ./helpers { step }
 import ./paths { Path, side_after }
 
@@ -97,6 +97,12 @@ fn Referee.choices(
   unsteered: State,
 ) -> List<Choice> {
   paths = targets.map(target => path_in(@state, target))
+  placed = targets.filter(target => {
+    history = @history_of(target.id)
+    target.is_wanted and history.opacity > 0.0 and history.held_since is not none
+  })
+
+  stopped = stopped_paths(placed, obstacles, unsteered)
   List.filled_by(targets.size, index => {
     target = targets[index]
     before = @history_of(target.id)
@@ -111,14 +117,7 @@ fn Referee.choices(
       }
     }
 
-    lesser = targets.filter(other => {
-      history = @history_of(other.id)
-      @outranks(target, other)
-        and other.is_wanted
-        and history.opacity > 0.0
-        and history.held_since is not none
-    })
-
+    lesser = placed.filter(other => @outranks(target, other))
     Choice {
       target,
       tag: tags[index],
@@ -139,9 +138,28 @@ fn Referee.choices(
       chosen: paths[index],
       walls,
       lesser: lesser.map(other => path_in(unsteered, other)),
+      stopped: stopped.filter(path => @outranks(target, path.target)),
       marks: targets.filter(other => other.is_marked and other.id != target.id),
     }
   })
+}
+
+// Where tags go back, one on a way off or back may have to stop for anything that's in its way, or
+// that will be once it has stopped too. Returns where each of those would stop.
+fn stopped_paths(placed: [Target], obstacles: [Obstacle], state: State) -> List<Path> {
+  var stopped = List<Path>()
+  if state.options.go_back_after is none { return stopped }
+  walls = obstacles.map(obstacle => Path.of_obstacle(obstacle, state.options))
+  paths = placed.map(target => path_in(state, target))
+  loop {
+    next = paths.first_where(path => {
+      state.track_of(path.target.id).route.is_way_off
+        and not stopped.has(path.paused())
+        and may_cross(path, walls + (paths + stopped).filter(other => other.target != path.target))
+    }) else return stopped
+
+    stopped.push(next.paused())
+  }
 }
 
 fn path_in(state: State, target: Target) -> Path {
