@@ -434,7 +434,7 @@ fn Planner.plan_for_marks(
   if way.route.is_way_off
       and @clipping(usual.way) >= @clipping(way)
       and @meets_lesser_at(usual.way, @time_needed(usual.way)) is some(time) {
-    swap = if may_swap { @plan_way_off(way, Int.max_value(), neighbors) } else { none }
+    swap = if may_swap { @plan_turn(way, neighbors) } else { none }
     return swap else @plan_hold(way, time, neighbors)
   }
 
@@ -443,6 +443,18 @@ fn Planner.plan_for_marks(
   covered = @marks.covered_by(way, @options)
   if covered == 0 { return none }
   @plan_way_off(way, covered, neighbors)
+}
+
+// Returns another way for a tag whose way off is blocked. Going back mustn't keep a tag out of the
+// view, so one that would otherwise hold goes the long way round if that gets it in.
+fn Planner.plan_turn(self, way: Way, neighbors: Neighbors) -> Plan? {
+  claim if result is some(plan) {
+    @is_true(plan, 0.0) and starts_like(plan, way) and not @foresees_contact(plan)
+  }
+
+  if @plan_way_off(way, Int.max_value(), neighbors) is some(plan) { return plan }
+  if not way.route.is_way_back { return none }
+  @plan_way_in(way, @clipping(way), @detours(way), neighbors, 0.0)
 }
 
 // Returns the best way to a side that covers fewer than `limit` marked targets, if any is clear of

@@ -27,6 +27,8 @@ test "the rules hold if a slide is so slow that rounding matters" {
   play_scene(each(8641, 20626, 27562))
 }
 
+test "a tag that's blocked on its way back gets into view the long way round" { play_scene(45967) }
+
 fn play_scene(seed: u32) {
   var rng = random.new(seed), now = 0s
   go_back_after = random_wait(edit rng)
