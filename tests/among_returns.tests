@@ -106,13 +106,12 @@ fn play_clearing(edit rng: random.Rng) {
     if has_marks { toggle_marks(edit rng, edit targets) }
     if rng.chance(0.2) { _ = obstacles.pop() }
     now = 50ms * frame
-    is_any_going_back = before.any(tag => state.track_of(tag.id).route.is_way_back)
     tags = step(edit state, now, flown(targets, now), none, drifted(obstacles, now))
     for index, tag in tags {
       // Ways off marked targets can cause a fade all by themselves. See the top of NOTES.md.
-      is_for_marks = not is_any_going_back
-        and tag.status is :yielding_to(rival)
+      is_for_marks = tag.status is :yielding_to(rival)
         and state.track_of(targets[rival].id).route.is_way_off
+        and [index, rival].all(one => not state.track_of(targets[one].id).route.is_way_back)
 
       if has_marks and is_for_marks { continue }
       if before[index].status == :showing { expect tag.status is :showing | :unwanted }

@@ -285,10 +285,10 @@ fn film_row(
   )
 }
 
-fn row_gets_back_unharmed(frames: [List<Tag>]) -> Bool {
+fn row_gets_back_unharmed(frames: [List<Tag>], start: Int = 100) -> Bool {
   [0, 1, 2].all(index => {
     never_dims(frames, index)
-      and heads(frames[..100], :above_right, index)
+      and heads(frames[..start], :above_right, index)
       and heads(frames[102..125], :above, index)
       and frames[500][index].offset == point(0.0, -20.0)
   })
@@ -306,7 +306,24 @@ test "tags that follow one another back all stop, if a lesser one gets into the 
   expect frames[125..250].all(tags => tags[3].status == :showing and tags[3].side == :above)
 }
 
-test "they all stop too if an obstacle does" {
+test "they all stop too if the first is only sliding off a marked target" {
+  // The mark is under the first tag alone, and comes just before that one's wait is over.
+  lesser = Target { ..ship, id: 3, position: point(150.0, 200.0), priority: 0 }
+  buoy = Target { ..ship, id: 4, position: point(232.0, 175.0), is_wanted: false }
+  frames = film_row(
+    each([1, 2, 3], [3, 2, 1], [2, 1, 3], [2, 3, 1]),
+    now => [
+      Target { ..lesser, is_wanted: 2.5s <= now < 5s },
+      Target { ..buoy, is_marked: now >= 1.9s },
+    ],
+    _ => [],
+  )
+
+  expect frames[95][0].side == :above and row_gets_back_unharmed(frames, start: 95)
+  expect frames[125..250].all(tags => tags[3].status == :showing and tags[3].side == :above)
+}
+
+test "they all stop too if an obstacle gets into the way" {
   frames = film_row(
     each([1, 2, 3], [3, 2, 1], [2, 1, 3], [2, 3, 1]),
     _ => [],
