@@ -28,6 +28,7 @@ pub fn check_targets(targets: [Target]) fails Problem {
   claim succeeds == are_valid(targets)
 
   var ids = Set<Int>()
+  ids.reserve(targets.size)
   for at, target in targets {
     invariant are_valid(targets[..at])
     invariant every id: Int { ids.has(id) == targets[..at].any(seen => seen.id == id) }

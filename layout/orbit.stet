@@ -82,6 +82,7 @@ pub fn Route.detours(self) -> List<Route> { @branches(5, 7) }
 
 fn Route.branches(self, fewest_steps: Int, most_steps: Int) -> List<Route> {
   var routes = List<Route>()
+  routes.reserve(2 * (most_steps - fewest_steps + 1))
   back = @turn.reversed
   for steps in fewest_steps..=most_steps {
     routes.push(Route { ..self, goal: turned(@next, @turn, steps), is_way_off: false })
