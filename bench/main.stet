@@ -1,16 +1,17 @@
 // Times frames of wandering targets, and reports how calm their tags were.
 
 import math { tau }
-import nametags { State, Target, Obstacle, Tag, Rect, point }
+import nametags { State, Options, Target, Obstacle, Tag, Rect, point }
 import random
 
 const frames_per_second = 60
 
-data Tally { shown: Int = 0, swaps: Int = 0, hides: Int = 0, overlaps: Int = 0 }
+data Tally { shown: Int = 0, above: Int = 0, swaps: Int = 0, hides: Int = 0, overlaps: Int = 0 }
 
 fn Tally.add(edit self, before: [Tag], after: [Tag]) {
   for index, tag in after {
     if tag.opacity == 1.0 { @shown += 1 }
+    if tag.opacity == 1.0 and tag.side == :above { @above += 1 }
     earlier = before.get(index) else continue
     if earlier.opacity > 0.0 and tag.side != earlier.side { @swaps += 1 }
     if earlier.opacity > 0.0 and tag.opacity == 0.0 { @hides += 1 }
@@ -50,8 +51,17 @@ fn wander(edit target: Target) {
   target.position += target.velocity.scale(1.0 / F64(frames_per_second))
 }
 
-fn run(count: Size, width: F64, height: F64, seconds: Int, is_cluttered: Bool = false) {
-  var targets = scatter(count, width, height), state = State(), last = List<Tag>()
+fn run(
+  count: Size,
+  width: F64,
+  height: F64,
+  seconds: Int,
+  is_cluttered: Bool = false,
+  go_back_after: Duration? = none,
+) {
+  var targets = scatter(count, width, height)
+  var state = State(Options { go_back_after })
+  var last = List<Tag>()
   obstacles = panels(if is_cluttered { count / 10 } else { 0 }, width, height)
   if is_cluttered {
     targets = targets.map(target => Target { ..target, radius: 12.0, is_marked: true })
@@ -72,18 +82,23 @@ fn run(count: Size, width: F64, height: F64, seconds: Int, is_cluttered: Bool = 
 
   shown_minutes = F64(tally.shown) / F64(frames_per_second * 60)
   clutter = if is_cluttered { ", marked, among {obstacles.size} obstacles" } else { "" }
+  going_back = if go_back_after is some(wait) { ", going back after {wait}" } else { "" }
   Console.print("""
-    {count} targets in {width} by {height}{clutter}: {spent / frames} a frame, {tally.shown / frames} shown
+    {count} targets in {width} by {height}{clutter}{going_back}: {spent / frames} a frame, {tally.shown / frames} shown, {100 * tally.above / tally.shown}% above
       for each minute shown: {(F64(tally.swaps) / shown_minutes).to_fixed(1)} swaps, {(F64(tally.hides) / shown_minutes).to_fixed(1)} hides, {(F64(tally.overlaps) / shown_minutes).to_fixed(1)} frames overlapped while fading
     """)
 }
 
 fn main() {
   run(100, 1920.0, 1080.0, 10)
+  run(100, 1920.0, 1080.0, 10, go_back_after: 2s)
   run(1000, 1920.0, 1080.0, 10)
+  run(1000, 1920.0, 1080.0, 10, go_back_after: 2s)
   run(10_000, 1920.0, 1080.0, 2)
   run(10_000, 19_200.0, 10_800.0, 2)
+  run(10_000, 19_200.0, 10_800.0, 2, go_back_after: 500ms)
   run(10_000, 19_200.0, 10_800.0, 2, is_cluttered: true)
   run(100_000, 60_000.0, 34_000.0, 1)
+  run(100_000, 60_000.0, 34_000.0, 1, go_back_after: 0s)
   run(100_000, 60_000.0, 34_000.0, 1, is_cluttered: true)
 }

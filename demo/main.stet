@@ -1,8 +1,9 @@
 // Prints an animated SVG of aircraft circling an airfield, each with its call sign. The tags keep
-// off a weather panel and a drifting storm, and off the aircraft where they can.
+// off a weather panel and a drifting storm, and off the aircraft where they can. After a dodge,
+// they go back above their aircraft.
 
 import math { tau }
-import nametags { State, Target, Obstacle, Tag, Rect, point }
+import nametags { State, Options, Target, Obstacle, Tag, Rect, point }
 import random
 
 const width = 720.0
@@ -57,7 +58,7 @@ data Shot { target: Target, tag: Tag }
 
 // This is the part that a game would have in its main loop. It returns each aircraft's shots.
 fn film(aircraft: [Aircraft]) -> List<List<Shot>> {
-  var state = State(), shots = List.filled(aircraft.size, List<Shot>())
+  var state = State(Options { go_back_after: 2s }), shots = List.filled(aircraft.size, List<Shot>())
   for number in 0..=seconds * frames_per_second {
     now = 1s * number / frames_per_second
     targets = List.filled_by(aircraft.size, id => aircraft[id].target(id, now))
