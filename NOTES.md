@@ -56,4 +56,5 @@
 - Rules 12 and 13 protect a tag until a look-ahead after the slide ends. One that's hit later, or without warning, has an ordinary collision.
 - A tag may leave its place, by a way off or a way back, even if that makes room for one that displaces another.
 - If a lesser tag gets into a way off or a way back after the slide has begun, the sliding tag changes to a clear way, or else holds its offset, even if the mark has gone. It only goes on if holding wouldn't keep it clear for longer, or would leave it in a more important tag's way or on top of its own target.
+- A tag whose way back is blocked, and that has no clear turn, takes a way into view that goes more than halfway round sooner than hold.
 - Tags that follow or cross one another on ways off all turn or hold together, whatever their priorities, if one of them is going back. No way back begins through the place where such a tag is about to stop.

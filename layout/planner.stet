@@ -48,7 +48,7 @@ pub type Planner {
   // Where the reserved tags are going. They keep apart, so only a few are near any place.
   reserved: RectIndex,
   // Where the tags that had a place were going, as the frame began. Any number may be in one spot,
-  // so this is only searched for a tag that has room.
+  // so this is only searched in full for a tag that has room.
   placed: RectIndex,
   stops: Stops = Stops.empty(),
 }
