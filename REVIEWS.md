@@ -54,3 +54,58 @@ All of these have `go_back_after: 2s`.
 - **Should a way back keep inside the view when it can?** Only its end is judged. Take the same view, a target at (55, 200) with a tag 100 wide, and obstacles from (0, 0) to (800, 203) and from (120, 0) to (800, 400) before 1 s. The tag goes from `below` to `above` by the left, and sticks out for 0.8 s, by up to 55. The way by the right is as short, and is clear and in view.
 - **May a lesser tag fade when holding wouldn't save it?** NOTES.md lets the sliding tag go on then, but rule 13 and README.md have no such exception. Target 1 is at (-80, 270), with velocity (80, -20), priority 2 and a tag 100 wide. Target 2 is at (240, 90), with velocity (-20, 30), priority 0 and a tag 180 wide that's wanted from 2 s. Obstacles from (110, 160) to (190, 200) and from (150, 170) to (370, 210) are given before 1 s. Tag 1 goes back from 2,000 to 2,360 ms, and tag 2 starts to fade for it at 3,000 ms. Without the option, it never fades.
 - **Is a frame of 22 s acceptable in a sudden zoom, with marks and going back together?** I scattered 100,000 marked targets, with a radius of 12 and tags 60 by 16, over a square of side 47,000. After 3 s I shrank that to 100. The frame took 22 s, against 0.8 s without the option and 0.25 s without the marks. For 10,000 it took 136 ms, against 44 ms without the option.
+
+## 2027-01-09, of 6389476
+The code is as the review above found it, so its bugs stand, and the numbers here go on from its own. I added the package to a project that isn't committed, and looked where that review hadn't.
+- Times for smooth zooms and turns of the camera, with true velocities (bug 8). Rows, columns, gridlines, opposing streams, a long look-ahead and a small view were all quick.
+- 100,000 still scenes with views, radii and tags that change size, against a model of the ways round a target (bug 11). None ended with a tag on its own target.
+- 240,000 scenes with a view and 160,000 with marks, each run again without them where a tag faded (bug 13). I saw no tag fade by trying to get into view.
+- 40,000 scenes whose velocities were exact, smoothed or worked out from positions. All came to rest. Bug 14 and the rest were built by hand.
+- README.md's two examples print what it says, and the demo's SVG is well formed.
+
+The cases below have the same conventions as those above. Tags are 60 wide and have priority 0, unless a case says otherwise. None uses `go_back_after`.
+
+### Bugs, worst first
+**8. A smooth zoom out makes each frame a thousand times slower.**
+- Input: 10,000 targets with tags 60 by 16 and random priorities are scattered over a square of side 15,000, centered on (0, 0). After the first frame, the camera zooms out by about half each second. So each position is its first one times e^(-0.7 t), and each velocity is -0.7 times the position. README.md asks for velocities "with the camera's movement included".
+- Right: something near the 15 ms a frame that README.md gives for 10,000 on a large map. The same positions with velocities of zero take 15 ms. Nothing is crowded yet, and 97% of the tags are still showing after ten frames.
+- Seen: those ten frames took 147 s, and the worst took 19 s. One frame of 30,000, as thinly spread, took 286 s, against 72 ms standing still. It hurts small scenes too: 1,000 on a 1920 by 1080 screen took up to 134 ms a frame, against 2 ms with velocities of zero.
+
+**9. A new tag displaces a wanted one, to spare one that's no longer wanted.** Handing a target's place from one tag to another does this.
+- Input: target 2 is at (200, 200) with priority 2, and is unwanted from 1 s. Target 1 is at the same spot with priority 5, and is only given from 1 s. Target 3 is at (200, 240), with priority 1. Obstacles are from (0, 235) to (400, 400), from (0, 0) to (165, 400), and from (235, 0) to (400, 400).
+- Right: tag 1 appears `above`, where tag 2 is fading out, and tag 3 stays. By NOTES.md, a tag that's choosing a side spares lesser tags if it can. It does just that if target 2 is left out from 1 s.
+- Seen: tag 1 appears `below`, on top of tag 3, which starts to fade at 1,000 ms and stays hidden. The place above stays empty.
+
+**10. A tag whose slide outlasts the look-ahead runs into a lesser one, though the other way is as short and is empty.**
+- Input: target 1 is at (200, 200), with priority 1 and a tag 300 wide. Target 2 is at (400, 245). An obstacle is from (-1000, 245) to (1000, 400). The view from (-1000, 205) to (1000, 400) is given from 1 s.
+- Right: tag 1 goes `below_left`, and nothing fades, by the same rule on sparing. It does if target 2 is at y = 243.
+- Seen: tag 1 goes `below_right`. Tag 2 starts to fade at 1,840 ms, and is still hidden at 30 s.
+
+**11. A tag whose text has grown stays sticking out of the view, though it has a clear way in.**
+- Input: one target is at (400, 200). Its tag is 100 wide, and 250 wide from 1 s. The view is from (0, 0) to (440, 450), and an obstacle is from (170, 160) to (190, 185).
+- Right: it ends in view, since README.md says that a tag takes any clear way in. The way clockwise to `below_left` touches nothing. In the same scene mirrored about x = 400, the tag goes the long way round, and is in view by 3,900 ms.
+- Seen: from 1,000 ms to the end of the run at 30 s, it holds from x = 211.4 to 461.4.
+
+**12. A tag dodges into a lesser one, sooner than end within `spacing` of an obstacle.** Unlike in bug 4, the two tags begin 20 apart.
+- Input: target 1 is at (200, 200) with priority 1, and target 2 is at (280, 200). One obstacle starts from (198, -80) to (202, -60), with velocity (0, 50). Two more are from (0, 0) to (128, 400), and from (316, 0) to (400, 400).
+- Right: tag 1 dodges `above_left`, 2 clear of the obstacle, and nothing fades. By README.md, `spacing` is only needed in order to appear, and by NOTES.md a tag spares lesser ones if it can. It does if that obstacle ends at x = 125.
+- Seen: at 3,600 ms tag 1 goes `above_right`. Tag 2 starts to fade in that frame, and isn't back until 4,780 ms.
+
+**13. A tag that slides off a marked target takes away another's dodge, and that one fades.** This is like bug 1, but breaks rule 12, and isn't the one exception that README.md names.
+- Input: target 1 is at (110, 140), with priority 3 and a tag 100 wide. Target 2 is at (160, 141), with priority 1. A target at (90, 125) has an unwanted tag, and is marked from 1 s. An obstacle starts from (290, 60) to (350, 120), with velocity (-60, 40).
+- Right: both stay fully visible. Without the mark, tag 2 dodges `left` at 1,340 ms. So it has a second's warning, and it's hit within a look-ahead of tag 1's arrival.
+- Seen: tag 1 slides `left` from 1,000 to 1,480 ms. Tag 2 never dodges, starts to fade at 2,140 ms, and isn't back until 3,320 ms.
+
+**14. With smoothed velocities, two tags swing for ever among targets that have stopped.**
+- Input: `max_speed` is 20. Target 1 has a tag 200 wide, and moves from (10, 0) to (0, 0) in the first second, and then stands. Its velocity is smoothed, as README.md advises: each frame, it goes a fifth of the way to the true one. Target 2 is at (-140, -15), with a radius of 15 and a tag 20 wide. An obstacle is from (-206, -1) to (-204, 1). Six targets have unwanted tags, and are marked from 3 s: at (0, -20) and (-140, 20) with no radius, (150, 0) and (-175, 0) with 15, (-140, -50) with 30, and (-110, -15) with 1.
+- Right: the tags come to rest, by rule 7, since nothing moves after 1 s. Without the smoothing, tag 1 changes side once, and rests `below` from 16,040 ms.
+- Seen: tag 1 changes side every 400 ms from 3 s to the end of the run at 120 s, which is 293 times. With no smoothing and a velocity of (10⁻⁹, 0), the two tags swing as well.
+
+**15. With a `max_speed` of 0, `tag.side` names a side that the tag will never be on.**
+- Input: `max_speed` is 0, and one target is at (200, 200). The view from (0, 205) to (800, 450) is given from 1 s.
+- Right: `side` stays `above`, since it's the side that the tag is on or is sliding to. NOTES.md has such a tag not set off on a way back.
+- Seen: `side` is `below_right` from 1,000 ms to the end of the run at 30 s, while the tag stays from (170, 170) to (230, 190).
+
+### For the owner to decide
+- **Should a more important tag fade to spare a lesser one?** NOTES.md allows it, but SPEC.md says that the lower priority yields, and here both lose. Take bug 9's obstacles, and another that starts from (-20, 170) to (0, 190), with velocity (70, 0). Target 1 is at (200, 200) with priority 9, and is only given from 1 s. Target 2 is at (200, 240). Tag 1 appears `above`, and starts to fade at 2,240 ms. At 3,420 ms it returns `below`, and displaces tag 2 after all. Without target 2, it appears `below` and never fades.
+- **With a `max_speed` of 0, may a tag that has grown cover its own target for good?** NOTES.md says "for a moment". With `preferred_side: :right`, a target at (200, 200) whose tag grows to 120 wide at 1 s is still covered at 30 s, from x = 180 to 300.
