@@ -56,7 +56,7 @@ pub fn arrange(
   for index, target in targets { tracks[index].slide(Orbit(target, options), tick) }
 
   var taken = RectIndex(targets.map(target => target.position))
-  var planner = Planner(targets, tracks, taken, view, obstacles, options)
+  var planner = Planner(targets, tracks, view, obstacles, options)
   var tags: List<Tag?> = List.filled(targets.size, none)
   order = by_importance(targets, tracks)
   spec slid = tracks

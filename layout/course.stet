@@ -18,22 +18,13 @@ pub fn Leg.at(self, time: F64) -> Point { @origin + @velocity.scale(time) }
 pub type Course { size: Point, legs: List<Leg>, bounds: Rect }
 
 pub fn Course.new(size: Point, take legs: List<Leg>) -> Course {
-  bounds = bounds_of(legs, size, Point.zero())
-  Course { size, legs, bounds }
-}
-
-// Returns the space that the tag covers, as seen by someone who moves at this velocity.
-pub fn Course.bounds_seen_at(self, drift: Point) -> Rect { bounds_of(@legs, @size, drift) }
-
-fn bounds_of(legs: [Leg], size: Point, drift: Point) -> Rect {
   var bounds = Rect.empty()
   for leg in legs {
-    seen = Leg { ..leg, velocity: leg.velocity - drift }
-    bounds = bounds.union(Rect.around(seen.at(leg.from), size))
-    bounds = bounds.union(Rect.around(seen.at(leg.until), size))
+    bounds = bounds.union(Rect.around(leg.at(leg.from), size))
+    bounds = bounds.union(Rect.around(leg.at(leg.until), size))
   }
 
-  bounds
+  Course { size, legs, bounds }
 }
 
 // Returns the course of a tag that slides along a route from `start` while its target flies

@@ -16,11 +16,17 @@ pub fn Rect.around(center: Point, size: Point) -> Rect {
   }
 }
 
+pub fn Rect.at(point: Point) -> Rect {
+  Rect { left: point.x, top: point.y, right: point.x, bottom: point.y }
+}
+
 // Returns a rectangle that overlaps nothing, and adds nothing to a union.
 pub fn Rect.empty() -> Rect {
   far = F64.infinity()
   Rect { left: far, top: far, right: -far, bottom: -far }
 }
+
+pub fn Rect.center(self) -> Point { vec2(@left + @right, @top + @bottom).scale(0.5) }
 
 // Returns the smallest rectangle that holds both.
 pub fn Rect.union(self, other: Rect) -> Rect {

@@ -2,7 +2,7 @@
 
 import vectors { vec2 }
 import ../nametags { Options, Target }
-import ./geometry { Point }
+import ./geometry { Point, Rect }
 
 // The sides of a target, in clockwise order.
 pub table Side | x: F64 | y: F64 {
@@ -131,5 +131,14 @@ pub fn Orbit.length_of(self, start: Point, route: Route) -> F64 {
     length += (@offset(rest.next) - offset).length()
     offset = @offset(rest.next)
     rest = rest.onward() else return length
+  }
+}
+
+// Returns the smallest rectangle that holds the offsets of all the sides on a route.
+pub fn Orbit.bounds_of(self, route: Route) -> Rect {
+  var bounds = Rect.empty(), rest = route
+  loop {
+    bounds = bounds.union(Rect.at(@offset(rest.next)))
+    rest = rest.onward() else return bounds
   }
 }

@@ -11,12 +11,11 @@
 // last longer, so that's judged on the whole way. Otherwise a tag would swing between two others
 // that are beyond its look-ahead.
 
-import sorted { select_nth }
-import vectors { vec2 }
 import ../nametags { Options, Target, Obstacle }
 import ./course { Course, horizon_of }
 import ./geometry { Point, Rect, core_of }
 import ./marks { Marks }
+import ./motion_index { MotionIndex, Mover }
 import ./obstacles { Obstacles }
 import ./orbit { Orbit, Route, Side }
 import ./rect_index { RectIndex }
@@ -36,20 +35,17 @@ pub type Planner {
   // True if a tag may be on a way off, or take one. A way back counts as one.
   minds_lesser: Bool,
   priorities: List<Int>,
-  // The courses of the tags that hold space, by their targets' indexes.
-  pub readonly courses: List<Course?>,
-  // True for a tag that has had its turn and holds space. Any other course is a lesser tag's.
-  pub readonly is_reserved: List<Bool>,
-  // The whole ways of those tags. A lesser tag's is only kept if `minds_lesser` is true.
+  // The whole ways of the tags that hold space, by their targets' indexes.
   ways: List<Way?>,
-  // A typical target's velocity. Tags are indexed as seen by someone who moves with it, or a camera
-  // that pans would sweep each over many others. It only affects speed.
-  drift: Point,
+  // True for one that has had its turn. Any other way is a lesser tag's.
+  pub readonly is_reserved: List<Bool>,
+  // The courses of the reserved tags.
+  pub readonly courses: List<Course?>,
   // Where the reserved tags are going. They keep apart, so only a few are near any place.
-  reserved: RectIndex,
+  reserved: MotionIndex,
   // Where the tags that had a place were going, as the frame began. Any number may be in one spot,
   // so this is only searched in full for a tag that has room.
-  placed: RectIndex,
+  placed: MotionIndex,
   stops: Stops = Stops.empty(),
 }
 
@@ -66,15 +62,11 @@ pub data Contact { time: F64, rival: Rival }
 // Something that a tag has to keep clear of, by its index.
 pub type Rival = tag(Int) | obstacle(Int)
 
-// The reserved tags and the obstacles that a tag could meet, by their indexes.
-data Neighbors { tags: List<Int>, obstacles: List<Int> }
-
 fn Plan.clear_time(self) -> F64 { @contact?.time else F64.infinity() }
 
 pub fn Planner.new(
   targets: [Target],
   tracks: [Track],
-  take empty: RectIndex,
   view: Rect?,
   obstacles: [Obstacle],
   options: Options,
@@ -83,38 +75,32 @@ pub fn Planner.new(
   claim result.courses.size == targets.size
   claim result.is_reserved.size == targets.size and not result.is_reserved.has(true)
 
-  var placed = copy empty, courses: List<Course?> = List.filled(targets.size, none)
-  var ways: List<Way?> = List.filled(targets.size, none)
-  drift = median_velocity(targets)
+  points =
+    targets.map(target => Mover { rect: Rect.at(target.position), velocity: target.velocity })
+
+  empty = MotionIndex(points, horizon_of(options))
+  var placed = copy empty, ways: List<Way?> = List.filled(targets.size, none)
   minds_lesser = options.go_back_after is not none
     or targets.any(target => target.is_marked)
     or tracks.any(track => track.route.is_way_off)
   for index, track in tracks {
     if not track.has_place() { continue }
-    course = Course.along(track.route, track.offset, targets[index], options)
-    if minds_lesser {
-      way = Way { target: targets[index], start: track.offset, route: track.route }
-      placed.put_moving(index, space_for(way, course, drift, options), way.target.velocity - drift)
-      ways[index] = way
-    } else {
-      placed.put(index, course.bounds_seen_at(drift))
-    }
-
-    courses[index] = course
+    way = Way { target: targets[index], start: track.offset, route: track.route }
+    placed.put(index, way.sweep(options))
+    ways[index] = way
   }
 
   priorities = targets.map(target => target.priority)
   var planner = Planner {
     options,
     view,
-    obstacles: Obstacles(obstacles, horizon_of(options), drift),
+    obstacles: Obstacles(obstacles, horizon_of(options)),
     marks: Marks(targets),
     minds_lesser,
     priorities,
-    courses,
-    is_reserved: List.filled(targets.size, false),
     ways,
-    drift,
+    is_reserved: List.filled(targets.size, false),
+    courses: List.filled(targets.size, none),
     reserved: empty,
     placed,
   }
@@ -130,22 +116,19 @@ fn Planner.find_stops(self) -> Stops {
   for index in 0..@ways.size {
     way = @wanted_way(index) else continue
     if not way.route.is_way_off or way.route.is_paused { continue }
-    horizon = @time_needed(way)
-    (area, overrun) =
-      (way.range(horizon, @drift, @options), max(horizon - horizon_of(@options), 0.0))
-    meets_tag = @placed.any_reaching(area, overrun, other => {
+    (sweep, horizon) = (way.sweep(@options), @time_needed(way))
+    meets_tag = @placed.any_meeting(sweep, horizon, other => {
       other != index
         and @wanted_way(other) is some(theirs)
         and way.first_contact(theirs, horizon, @options) is not none
     })
 
-    obstacles = Neighbors { tags: [], obstacles: @obstacles.reaching(area, overrun) }
-    if meets_tag or @first_contact(way, horizon, obstacles) is not none {
+    if meets_tag or @meets_obstacle_at(way, horizon) is not none {
       blocked.push(index)
       continue
     }
 
-    for other in @placed.reaching(area, overrun) {
+    for other in @placed.meeting(sweep, horizon) {
       theirs = @wanted_way(other) else continue
       if other == index or not theirs.route.is_way_off { continue }
       if way.first_contact(theirs.paused(), horizon, @options) is not none {
@@ -162,36 +145,12 @@ fn Planner.wanted_way(self, index: Int) -> Way? {
   if way.target.is_wanted { way } else { none }
 }
 
-fn median_velocity(targets: [Target]) -> Point {
-  if targets.is_empty() { return Point.zero() }
-  vec2(
-    median(targets.map(target => target.velocity.x)),
-    median(targets.map(target => target.velocity.y)),
-  )
-}
-
-fn median(take numbers: List<F64>) -> F64 {
-  middle = numbers.size / 2
-  select_nth(edit numbers, middle, (a, b) => a < b)
-  numbers[middle]
-}
-
-// Returns the space that a tag is indexed by. A slide may outlast the course.
-fn space_for(way: Way, course: Course, drift: Point, options: Options) -> Rect {
-  if way.length(options) > 0.0 {
-    way.range(horizon_of(options), drift, options)
-  } else {
-    course.bounds_seen_at(drift)
-  }
-}
-
-// Forgets a tag's course, as its turn begins.
-pub fn Planner.release(edit self, index: Int) { @courses[index] = none }
+// Forgets a tag's way, as its turn begins.
+pub fn Planner.release(edit self, index: Int) { @ways[index] = none }
 
 // Records that a tag holds space, which every tag that's planned later has to avoid.
 pub fn Planner.reserve(edit self, index: Int, take plan: Plan) {
-  bounds = space_for(plan.way, plan.course, @drift, @options)
-  @reserved.put_moving(index, bounds, plan.way.target.velocity - @drift)
+  @reserved.put(index, plan.way.sweep(@options))
   @ways[index] = plan.way
   @courses[index] = take plan.course
   @is_reserved[index] = true
@@ -231,18 +190,15 @@ pub fn Planner.plan(
   }
 
   way = Way { target, start: track.offset, route: Route { ..track.route, is_paused: false } }
-  area = way.range(horizon_of(@options), @drift, @options).grown_by(@options.spacing)
-  neighbors = Neighbors { tags: @reserved.overlapping(area), obstacles: @obstacles.near(area) }
-
   var plan = if track.is_visible() {
-    @plan_slide(way, track, neighbors, now)
+    @plan_slide(way, track, now)
   } else {
-    @plan_appearance(target, neighbors, taken)
+    @plan_appearance(target, taken)
   }
 
   if @minds_lesser {
-    if @plan_for_marks(plan, way, track, neighbors, now) is some(other) { plan = other }
-    if track.may_go_back(now, @options) and @plan_way_back(plan.way, way, neighbors) is some(back) {
+    if @plan_for_marks(plan, way, track, now) is some(other) { plan = other }
+    if track.may_go_back(now, @options) and @plan_way_back(plan.way, way) is some(back) {
       plan = back
     }
   }
@@ -328,7 +284,7 @@ spec fn starts_like(plan: Plan, way: Way) -> Bool {
 
 // Marks and going back aside, a visible tag keeps to its route until it sees a collision or the
 // edge of the view coming, or finds that its slide is blocked.
-fn Planner.plan_slide(self, way: Way, track: Track, neighbors: Neighbors, now: Duration) -> Plan {
+fn Planner.plan_slide(self, way: Way, track: Track, now: Duration) -> Plan {
   claim @is_true(result, need_to_show(track.has_place(), @options).margin)
     and starts_like(result, way)
   claim if @must_yield(track, result) { identical(result.way, way) }
@@ -336,44 +292,38 @@ fn Planner.plan_slide(self, way: Way, track: Track, neighbors: Neighbors, now: D
 
   // It takes more room to gain a place than to keep one, so that tags don't flicker.
   margin = if track.has_place() { 0.0 } else { @options.spacing }
-  current = @try_way(way, neighbors, margin)
-  cost = if way.length(@options) > 0.0 { @view_cost(current, neighbors) } else { @clipping(way) }
+  current = @try_way(way, margin)
+  cost = if way.length(@options) > 0.0 { @view_cost(current) } else { @clipping(way) }
   if cost == 0 and not @foresees_contact(current) { return current }
 
   swap = if not track.may_swap(now, @options) {
     none
   } else if @foresees_contact(current) {
-    @plan_dodge(current, track, neighbors, margin)
+    @plan_dodge(current, track, margin)
   } else {
-    @plan_way_in(way, cost, way.route.alternatives(), neighbors, margin)
-      else @plan_way_in(way, cost, @detours(way), neighbors, margin)
+    @plan_way_in(way, cost, way.route.alternatives(), margin)
+      else @plan_way_in(way, cost, @detours(way), margin)
   }
 
-  if not @is_better_paused(swap?.way else way, neighbors) { return swap else current }
+  if not @is_better_paused(swap?.way else way) { return swap else current }
 
   // A tag that has grown may wait in the gap around its target, but not on top of the target.
   if way.covers_own_target() { return current }
 
   // A tag that's fading out may have no room to wait, and yet have room to go on.
-  paused = @try_way(way.paused(), neighbors, margin)
+  paused = @try_way(way.paused(), margin)
   if @must_yield(track, paused) { swap else current } else { paused }
 }
 
 // Returns the best way to avoid the collision that the current plan foresees, if any is worth
 // taking.
-fn Planner.plan_dodge(
-  self,
-  current: Plan,
-  track: Track,
-  neighbors: Neighbors,
-  margin: F64,
-) -> Plan? {
+fn Planner.plan_dodge(self, current: Plan, track: Track, margin: F64) -> Plan? {
   claim if result is some(plan) {
     @is_true(plan, margin) and starts_like(plan, current.way) and not @must_yield(track, plan)
   }
 
   var plans = current.way.route.alternatives()
-    .map(route => @try_way(Way { ..current.way, route }, neighbors, margin, @last_moment(track)))
+    .map(route => @try_way(Way { ..current.way, route }, margin, @last_moment(track)))
 
   // A swap that only puts a collision off a little would be a twitch, and would use up the swap
   // that might have avoided it.
@@ -382,18 +332,11 @@ fn Planner.plan_dodge(
     gain > @options.min_swap_time.float_seconds() and not @must_yield(track, plan)
   })
 
-  plans.swap_remove(try @find_best(plans, neighbors))
+  plans.swap_remove(try @find_best(plans))
 }
 
 // Returns the best of these routes that's clear, and whose view cost is less than `cost`.
-fn Planner.plan_way_in(
-  self,
-  way: Way,
-  cost: Int,
-  routes: [Route],
-  neighbors: Neighbors,
-  margin: F64,
-) -> Plan? {
+fn Planner.plan_way_in(self, way: Way, cost: Int, routes: [Route], margin: F64) -> Plan? {
   claim if result is some(plan) {
     @is_true(plan, margin) and starts_like(plan, way) and not @foresees_contact(plan)
   }
@@ -401,24 +344,15 @@ fn Planner.plan_way_in(
   // The clipping is quick to find, and the view cost is never less.
   var plans = routes
     .filter(route => @clipping(Way { ..way, route }) < cost)
-    .map(
-      route => @try_way(Way { ..way, route: Route { ..route, is_way_in: true } }, neighbors, margin)
-    )
+    .map(route => @try_way(Way { ..way, route: Route { ..route, is_way_in: true } }, margin))
 
-  plans.retain(plan => not @foresees_contact(plan) and @view_cost(plan, neighbors) < cost)
-  plans.swap_remove(try @find_best(plans, neighbors))
+  plans.retain(plan => not @foresees_contact(plan) and @view_cost(plan) < cost)
+  plans.swap_remove(try @find_best(plans))
 }
 
 // Returns what a tag does in place of its usual plan, if marked targets call for something else,
 // or a lesser tag has got into its way off or back.
-fn Planner.plan_for_marks(
-  self,
-  usual: Plan,
-  way: Way,
-  track: Track,
-  neighbors: Neighbors,
-  now: Duration,
-) -> Plan? {
+fn Planner.plan_for_marks(self, usual: Plan, way: Way, track: Track, now: Duration) -> Plan? {
   claim if result is some(plan) {
     track.has_place()
       and @is_true(plan, 0.0)
@@ -434,32 +368,32 @@ fn Planner.plan_for_marks(
   if way.route.is_way_off
       and @clipping(usual.way) >= @clipping(way)
       and @meets_lesser_at(usual.way, @time_needed(usual.way)) is some(time) {
-    swap = if may_swap { @plan_turn(way, neighbors) } else { none }
-    return swap else @plan_hold(way, time, neighbors)
+    swap = if may_swap { @plan_turn(way) } else { none }
+    return swap else @plan_hold(way, time)
   }
 
   // A tag that's changing sides anyway has counted the marks already.
   if not may_swap or usual.way.route.goal != way.route.goal { return none }
   covered = @marks.covered_by(way, @options)
   if covered == 0 { return none }
-  @plan_way_off(way, covered, neighbors)
+  @plan_way_off(way, covered)
 }
 
 // Returns another way for a tag whose way off is blocked. Going back mustn't keep a tag out of the
 // view, so one that would otherwise hold goes the long way round if that gets it in.
-fn Planner.plan_turn(self, way: Way, neighbors: Neighbors) -> Plan? {
+fn Planner.plan_turn(self, way: Way) -> Plan? {
   claim if result is some(plan) {
     @is_true(plan, 0.0) and starts_like(plan, way) and not @foresees_contact(plan)
   }
 
-  if @plan_way_off(way, Int.max_value(), neighbors) is some(plan) { return plan }
+  if @plan_way_off(way, Int.max_value()) is some(plan) { return plan }
   if not way.route.is_way_back { return none }
-  @plan_way_in(way, @clipping(way), @detours(way), neighbors, 0.0)
+  @plan_way_in(way, @clipping(way), @detours(way), 0.0)
 }
 
 // Returns the best way to a side that covers fewer than `limit` marked targets, if any is clear of
 // every tag that's showing, and no worse for the view.
-fn Planner.plan_way_off(self, way: Way, limit: Int, neighbors: Neighbors) -> Plan? {
+fn Planner.plan_way_off(self, way: Way, limit: Int) -> Plan? {
   claim if result is some(plan) {
     @is_true(plan, 0.0) and starts_like(plan, way) and not @foresees_contact(plan)
   }
@@ -473,7 +407,7 @@ fn Planner.plan_way_off(self, way: Way, limit: Int, neighbors: Neighbors) -> Pla
   choices.retain(((covered, _)) => covered < limit)
   choices.sort_by(((covered, other)) => (covered, other.length(@options)))
   for (_, other) in choices {
-    if @try_way_off(way, other.route, neighbors) is some(plan) { return plan }
+    if @try_way_off(way, other.route) is some(plan) { return plan }
   }
 
   none
@@ -481,7 +415,7 @@ fn Planner.plan_way_off(self, way: Way, limit: Int, neighbors: Neighbors) -> Pla
 
 // Returns a way back to the preferred side, if one is clear of every tag that's showing. `usual` is
 // the way that the tag would otherwise go.
-fn Planner.plan_way_back(self, usual: Way, way: Way, neighbors: Neighbors) -> Plan? {
+fn Planner.plan_way_back(self, usual: Way, way: Way) -> Plan? {
   claim if result is some(plan) {
     @is_true(plan, 0.0) and starts_like(plan, way) and not @foresees_contact(plan)
   }
@@ -495,52 +429,50 @@ fn Planner.plan_way_back(self, usual: Way, way: Way, neighbors: Neighbors) -> Pl
   if @marks.covered_by(home, @options) > @marks.covered_by(usual, @options) { return none }
 
   for route in way.routes_to(side, @options) {
-    if @try_way_off(way, Route { ..route, is_way_back: true }, neighbors) is some(plan) {
-      return plan
-    }
+    if @try_way_off(way, Route { ..route, is_way_back: true }) is some(plan) { return plan }
   }
 
   none
 }
 
 // Returns the plan to change to this route, if that's clear of every tag that's showing.
-fn Planner.try_way_off(self, way: Way, route: Route, neighbors: Neighbors) -> Plan? {
+fn Planner.try_way_off(self, way: Way, route: Route) -> Plan? {
   claim if result is some(plan) {
     @is_true(plan, 0.0) and starts_like(plan, way) and not @foresees_contact(plan)
   }
 
   other = Way { ..way, route: Route { ..route, is_way_in: true, is_way_off: true } }
-  plan = @try_way(other, neighbors, 0.0)
-  if @is_blocked(plan, neighbors) { return none }
+  plan = @try_way(other, 0.0)
+  if @is_blocked(plan) { return none }
   if @meets_lesser_at(other, @time_needed(other)) is none { plan } else { none }
 }
 
 // Returns the plan to hold a tag's offset, if that keeps it clear of lesser tags beyond `time`, and
 // puts it in no more important tag's way.
-fn Planner.plan_hold(self, way: Way, time: F64, neighbors: Neighbors) -> Plan? {
+fn Planner.plan_hold(self, way: Way, time: F64) -> Plan? {
   claim if result is some(plan) {
     @is_true(plan, 0.0) and identical(plan.way, way.paused()) and not @foresees_contact(plan)
   }
 
   horizon = @time_needed(way)
-  plan = @try_way(way.paused(), neighbors, 0.0)
+  plan = @try_way(way.paused(), 0.0)
   if way.covers_own_target() or @foresees_contact(plan) { return none }
-  if @blocked_at(plan.way, horizon, neighbors) is not none { return none }
+  if @blocked_at(plan.way, horizon) is not none { return none }
   if @meets_lesser_at(plan.way, horizon) is some(sooner) and sooner <= time { return none }
   plan
 }
 
 // Returns when a tag would first run into a lesser one that's showing, however long its slide.
 fn Planner.meets_lesser_at(self, way: Way, horizon: F64) -> F64? {
-  overrun = max(horizon - horizon_of(@options), 0.0)
-  lesser = @placed.reaching(way.range(horizon, @drift, @options), overrun).filter(other => {
-    @courses[other] is not none
-      and not @is_reserved[other]
-      and @ways[other] is some(theirs)
-      and theirs.target.is_wanted
+  (_, time) = try @placed.first_meeting(way.sweep(@options), horizon, 0.0, other => {
+    if not @is_reserved[other] and @wanted_way(other) is not none {
+      @meets_tag_at(way, other, horizon)
+    } else {
+      none
+    }
   })
 
-  lesser.filter_map(other => @meets_tag_at(way, other, horizon)).min()
+  time
 }
 
 // A tag that holds can count on one that's stopping to do so too. One that slides allows for
@@ -557,16 +489,16 @@ fn Planner.detours(self, way: Way) -> List<Route> {
   if @is_near_edge(way) { way.route.detours() } else { [] }
 }
 
-fn Planner.find_best(self, plans: [Plan], neighbors: Neighbors) -> Int? {
-  plans.find_min_by(plan => (@drawbacks(plan, neighbors), plan.way.length(@options)))
+fn Planner.find_best(self, plans: [Plan]) -> Int? {
+  plans.find_min_by(plan => (@drawbacks(plan), plan.way.length(@options)))
 }
 
 // Says whether a tag would stay clear for longer if it didn't slide this way, but kept its offset.
-fn Planner.is_better_paused(self, way: Way, neighbors: Neighbors) -> Bool {
+fn Planner.is_better_paused(self, way: Way) -> Bool {
   if way.length(@options) == 0.0 { return false }
   horizon = @time_needed(way)
-  time = @blocked_at(way, horizon, neighbors) else return false
-  time < (@blocked_at(way.paused(), horizon, neighbors) else F64.infinity())
+  time = @blocked_at(way, horizon) else return false
+  time < (@blocked_at(way.paused(), horizon) else F64.infinity())
 }
 
 spec fn Planner.is_appearance(self, plan: Plan, target: Target, taken: RectIndex) -> Bool {
@@ -579,7 +511,7 @@ spec fn Planner.is_appearance(self, plan: Plan, target: Target, taken: RectIndex
 }
 
 // A hidden tag can appear on any side.
-fn Planner.plan_appearance(self, target: Target, neighbors: Neighbors, taken: RectIndex) -> Plan {
+fn Planner.plan_appearance(self, target: Target, taken: RectIndex) -> Plan {
   claim @is_appearance(result, target, taken)
   claim if @foresees_contact(result) {
     @is_shut_out(target, taken)
@@ -589,7 +521,7 @@ fn Planner.plan_appearance(self, target: Target, neighbors: Neighbors, taken: Re
 
   look_ahead = @options.look_ahead.float_seconds()
   var plans = Side.all.map(side => {
-    @try_way(Way.resting_on(side, target, @options), neighbors, @options.spacing, look_ahead)
+    @try_way(Way.resting_on(side, target, @options), @options.spacing, look_ahead)
   })
 
   loop {
@@ -598,7 +530,7 @@ fn Planner.plan_appearance(self, target: Target, neighbors: Neighbors, taken: Re
     }
 
     best = plans.find_min_by(plan => {
-      (@drawbacks(plan, neighbors), plan.way.route.goal.steps_from(@options.preferred_side))
+      (@drawbacks(plan), plan.way.route.goal.steps_from(@options.preferred_side))
     }) else panic("there's a plan for each side")
 
     if @foresees_contact(plans[best]) {
@@ -627,64 +559,64 @@ fn Planner.plan_appearance(self, target: Target, neighbors: Neighbors, taken: Re
 // Returns a key that sorts better plans first. What matters most is to avoid more important tags
 // for the look-ahead, then to get to a side in view, then to spare lesser ones, by priority and
 // then by number, then to cover few marked targets, and then to stay clear for longer still.
-fn Planner.drawbacks(self, plan: Plan, neighbors: Neighbors) -> (Bool, Int, Int, Int, Int, F64) {
+fn Planner.drawbacks(self, plan: Plan) -> (Bool, Int, Int, Int, Int, F64) {
   claim result.0 == @foresees_contact(plan) and identical(result.5, -plan.clear_time())
 
   if @foresees_contact(plan) { return (true, 0, 0, 0, 0, -plan.clear_time()) }
 
-  area = plan.course.bounds_seen_at(@drift).grown_by(@options.spacing)
-  lesser = @placed.overlapping(area).filter(other => not @is_reserved[other])
+  sweep = plan.way.sweep(@options, @options.spacing)
+  look_ahead = @options.look_ahead.float_seconds()
+  lesser = @placed.meeting(sweep, look_ahead).filter(other => not @is_reserved[other])
   var top_priority = Int.min_value(), troubled = 0
-  for neighbor in neighbors.tags + lesser {
+  for neighbor in @reserved.meeting(sweep, look_ahead) + lesser {
     if not @troubles(plan.course, neighbor) { continue }
     top_priority = max(top_priority, @priorities[neighbor])
     troubled += 1
   }
 
-  for index in neighbors.obstacles {
+  for index in @obstacles.paths.meeting(sweep, look_ahead) {
     time = plan.course.first_impact(@obstacles.all[index], @options.spacing) else continue
-    if time > @options.look_ahead.float_seconds() { continue }
+    if time > look_ahead { continue }
     top_priority = Int.max_value()
     troubled += 1
   }
 
   covered = @marks.covered_by(plan.way, @options)
-  (false, @view_cost(plan, neighbors), top_priority, troubled, covered, -plan.clear_time())
+  (false, @view_cost(plan), top_priority, troubled, covered, -plan.clear_time())
 }
 
 // Says how badly a plan does at getting its tag to a side in view. At 0 it's clear and ends inside.
-fn Planner.view_cost(self, plan: Plan, neighbors: Neighbors) -> Int {
-  if @is_blocked(plan, neighbors) { blocked_cost } else { @clipping(plan.way) }
+fn Planner.view_cost(self, plan: Plan) -> Int {
+  if @is_blocked(plan) { blocked_cost } else { @clipping(plan.way) }
 }
 
-fn Planner.is_blocked(self, plan: Plan, neighbors: Neighbors) -> Bool {
+fn Planner.is_blocked(self, plan: Plan) -> Bool {
   if @foresees_contact(plan) { return true }
 
   // Most ways needn't be clear for longer than the look-ahead, which the plan has already covered.
   horizon = @time_needed(plan.way)
   if horizon <= @options.look_ahead.float_seconds() and not plan.way.is_still() { return false }
-  @blocked_at(plan.way, horizon, neighbors) is not none
+  @blocked_at(plan.way, horizon) is not none
 }
 
 // Returns when a tag would first run into a more important one, however long its slide.
-fn Planner.blocked_at(self, way: Way, horizon: F64, neighbors: Neighbors) -> F64? {
-  // The neighbors are only those of the near future. After that, others may arrive.
-  overrun = horizon - horizon_of(@options)
-  if overrun <= 0.0 { return @first_contact(way, horizon, neighbors) }
-  area = way.range(horizon, @drift, @options)
-  tags = @reserved.reaching(area, overrun)
-  @first_contact(way, horizon, Neighbors { tags, obstacles: @obstacles.reaching(area, overrun) })
+fn Planner.blocked_at(self, way: Way, horizon: F64) -> F64? {
+  impact = @meets_obstacle_at(way, horizon)
+  (_, time) = @reserved.first_meeting(way.sweep(@options), horizon, 0.0, rival => {
+    way.first_contact(try @ways[rival], horizon, @options)
+  }) else return impact
+
+  min(time, impact else time)
 }
 
-fn Planner.first_contact(self, way: Way, horizon: F64, rivals: Neighbors) -> F64? {
-  var times =
-    rivals.tags.filter_map(rival => way.first_contact(try @ways[rival], horizon, @options))
-  if not rivals.obstacles.is_empty() {
-    course = way.course(horizon, @options)
-    times += rivals.obstacles.filter_map(index => course.first_impact(@obstacles.all[index], 0.0))
-  }
+fn Planner.meets_obstacle_at(self, way: Way, horizon: F64) -> F64? {
+  if @obstacles.all.is_empty() { return none }
+  course = way.course(horizon, @options)
+  (_, time) = try @obstacles.paths.first_meeting(way.sweep(@options), horizon, 0.0, index => {
+    course.first_impact(@obstacles.all[index], 0.0)
+  })
 
-  times.min()
+  time
 }
 
 // Returns how long a way has to be clear for. A way into view needs a look-ahead after its slide.
@@ -718,8 +650,9 @@ fn Planner.clipping(self, way: Way) -> Int {
 }
 
 fn Planner.troubles(self, course: Course, neighbor: Int) -> Bool {
-  theirs = @courses[neighbor] else return false
-  time = course.first_contact(theirs, @options.spacing) else return false
+  theirs = @ways[neighbor] else return false
+  time = course.first_contact(theirs.course(horizon_of(@options), @options), @options.spacing)
+    else return false
   time <= @options.look_ahead.float_seconds()
 }
 
@@ -738,25 +671,38 @@ fn Planner.foresees_contact(self, plan: Plan) -> Bool {
   plan.clear_time() <= @options.look_ahead.float_seconds()
 }
 
-// Any number of obstacles may be in one spot, so they're only searched until something is met by
-// the time `hopeless`. It doesn't matter then whether anything is met sooner.
-fn Planner.try_way(self, way: Way, neighbors: Neighbors, margin: F64, hopeless: F64 = 0.0) -> Plan {
+// If something is met by the time `hopeless`, the plan's contact needn't be the first.
+fn Planner.try_way(self, way: Way, margin: F64, hopeless: F64 = 0.0) -> Plan {
   claim @is_true(result, margin) and identical(result.way, way) and not result.clear_time().is_nan()
 
   course = Course.along(way.route, way.start, way.target, @options)
+  (sweep, horizon) = (way.sweep(@options, margin), horizon_of(@options))
   var contact: Contact? = none
-  for rival in neighbors.tags {
-    if not @is_reserved[rival] { continue }
-    theirs = @courses[rival] else panic("a tag that's reserved has a course")
-    time = course.first_contact(theirs, margin) else continue
-    if contact is some(earlier) and earlier.time <= time { continue }
+
+  // The indexes only say which is first, and the proofs go by the time that's worked out here.
+  first_tag = @reserved.first_meeting(sweep, horizon, hopeless, rival => {
+    course.first_contact(try @courses[rival], margin)
+  })
+
+  if first_tag is some((rival, _))
+      and @is_reserved[rival]
+      and @courses[rival] is some(theirs)
+      and course.first_contact(theirs, margin) is some(time) {
     contact = Contact { time, rival: :tag(rival) }
+    if time <= hopeless { return Plan { way, course, contact } }
   }
 
-  for index in neighbors.obstacles {
-    if contact is some(earlier) and earlier.time <= hopeless { break }
-    time = course.first_impact(@obstacles.all[index], margin) else continue
-    if contact is some(earlier) and earlier.time <= time { continue }
+  if @obstacles.all.is_empty() { return Plan { way, course, contact } }
+  first_obstacle = @obstacles.paths.first_meeting(
+    sweep,
+    contact?.time else horizon,
+    hopeless,
+    index => { course.first_impact(@obstacles.all[index], margin) },
+  )
+
+  if first_obstacle is some((index, _))
+      and course.first_impact(@obstacles.all[index], margin) is some(time)
+      and time < (contact?.time else F64.infinity()) {
     contact = Contact { time, rival: :obstacle(index) }
   }
 

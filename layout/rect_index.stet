@@ -1,19 +1,14 @@
 // Finds the rectangles that overlap an area, without looking at them all.
 //
 // The items are split into groups of neighbors, and a search skips each group whose bounds miss the
-// area. Unlike a grid, this needs no cell size, and a huge, distant or fast rectangle only slows
+// area. Unlike a grid, this needs no cell size, and a huge or distant rectangle only slows
 // its own group. The grouping only affects speed, and never what's found.
 
 import ./geometry { Point, Rect }
 
-type Group { bounds: Rect = Rect.empty(), items: List<Int> = [], top_speed: F64 = 0.0 }
+type Group { bounds: Rect = Rect.empty(), items: List<Int> = [] }
 
-pub type RectIndex {
-  pub readonly rects: List<Rect?>,
-  velocities: List<Point>,
-  group_of: List<Int>,
-  groups: List<Group>,
-}
+pub type RectIndex { pub readonly rects: List<Rect?>, group_of: List<Int>, groups: List<Group> }
   claim every group in @groups { has_no_nan(group.bounds) }
   claim @group_of.size == @rects.size and every item, held in @rects {
     if held is some(rect) {
@@ -52,8 +47,7 @@ pub fn RectIndex.new(points: [Point]) -> RectIndex {
   var group_of = List.filled(points.size, 0)
   for place, item in order { group_of[item] = place / group_size }
   groups = List.filled(points.size.ceil_div(group_size), Group {})
-  velocities = List.filled(points.size, Point.zero())
-  RectIndex { rects: List.filled(points.size, none), velocities, group_of, groups }
+  RectIndex { rects: List.filled(points.size, none), group_of, groups }
 }
 
 // Gives an item its rectangle, in place of any that it had.
@@ -65,14 +59,6 @@ pub fn RectIndex.put(edit self, item: Int, rect: Rect) {
   if @rects[item] is none { group.items.push(item) }
   group.bounds = group.bounds.union(rect)
   @rects[item] = rect
-}
-
-// Gives an item its rectangle, and the velocity that `reaching` goes by.
-pub fn RectIndex.put_moving(edit self, item: Int, rect: Rect, velocity: Point) {
-  @put(item, rect)
-  @velocities[item] = velocity
-  edit group = @groups[@group_of[item]]
-  group.top_speed = max(group.top_speed, max(velocity.x.abs(), velocity.y.abs()))
 }
 
 pub fn RectIndex.overlapping(self, area: Rect) -> List<Int> {
@@ -98,30 +84,4 @@ pub fn RectIndex.overlapping(self, area: Rect) -> List<Int> {
   }
 
   found
-}
-
-// Returns the items that may overlap an area, if they move on for this many seconds.
-pub fn RectIndex.reaching(self, area: Rect, time: F64) -> List<Int> {
-  var found = List<Int>()
-  _ = @any_reaching(area, time, item => {
-    found.push(item)
-    false
-  })
-
-  found
-}
-
-// Says whether any of those items passes a test, and looks no further once one has.
-pub fn RectIndex.any_reaching(self, area: Rect, time: F64, passes: fn(Int) -> Bool) -> Bool {
-  for group in @groups {
-    if not group.bounds.grown_by(group.top_speed * time).overlaps(area) { continue }
-    for item in group.items {
-      rect = @rects[item] else continue
-      if rect.union(rect.moved_by(@velocities[item].scale(time))).overlaps(area) and passes(item) {
-        return true
-      }
-    }
-  }
-
-  false
 }

@@ -4,6 +4,7 @@
 import ../nametags { Options, Target }
 import ./course { Course }
 import ./geometry { Point, Rect, touch_depth }
+import ./motion_index { Mover }
 import ./orbit { Orbit, Route, Side }
 
 const for_ever = F64.max_value()
@@ -46,9 +47,20 @@ pub fn Way.slide_time(self, options: Options) -> F64 {
   if options.max_speed > 0.0 { min(@length(options) / options.max_speed, for_ever) } else { 0.0 }
 }
 
+// Returns the space around its target that the tag covers on its way, with a margin.
+pub fn Way.sweep(self, options: Options, margin: F64 = 0.0) -> Mover {
+  var rect = @rect()
+  if not @route.is_paused {
+    corners = Orbit(@target, options).bounds_of(@route).moved_by(@target.position)
+    rect = rect.union(corners.padded_by(@target.tag_size.scale(0.5)))
+  }
+
+  Mover { rect: rect.grown_by(margin), velocity: @target.velocity }
+}
+
 // Returns all the space that the tag could cover before the horizon, on this route or any other.
 // That's as seen by someone who moves at the velocity `drift`.
-pub fn Way.range(self, horizon: F64, drift: Point, options: Options) -> Rect {
+fn Way.range(self, horizon: F64, drift: Point, options: Options) -> Rect {
   later = @target.position + (@target.velocity - drift).scale(horizon)
   size = Orbit(@target, options).bounding_size(@start) + @target.tag_size
   Rect.around(@target.position, size).union(Rect.around(later, size))
