@@ -1,7 +1,8 @@
 // How tags go back to the preferred side.
 
 import nametags { State, Options, Target, Obstacle, Tag, Rect, Side, point }
-import ./helpers { step, target, moving }
+import ./films { panel, given, never_dims, heads }
+import ./helpers { target, moving }
 import ./scenes { drifted }
 
 const patient = Options { go_back_after: 2s }
@@ -13,38 +14,16 @@ const ship = Target {
   priority: 1,
 }
 
-fn panel(left: F64, top: F64, right: F64, bottom: F64) -> Obstacle {
-  Obstacle { rect: Rect { left, top, right, bottom } }
-}
-
 // This leaves the ship's tag its three right-hand sides.
 const wall = panel(0.0, 0.0, 205.0, 400.0)
 
-// Plays frames 20 ms apart from 0 to 10 s, so frame 50 is at 1 s.
 fn film(
   targets_at: fn(Duration) -> List<Target>,
   obstacles_at: fn(Duration) -> List<Obstacle>,
   options: Options = patient,
   view: Rect? = none,
 ) -> List<List<Tag>> {
-  var state = State(options)
-  List.filled_by(501, frame => {
-    now = 20ms * frame
-    step(edit state, now, targets_at(now), view, obstacles_at(now))
-  })
-}
-
-fn given<T: Copy>(is_given: Bool, item: T) -> List<T> {
-  if is_given { [item] } else { [] }
-}
-
-fn never_dims(frames: [List<Tag>], index: Int = 0) -> Bool {
-  frames.all(tags => tags[index].opacity == 1.0)
-}
-
-// Says whether a tag is on this side, or heading for it, in all of these frames.
-fn heads(frames: [List<Tag>], side: Side, index: Int = 0) -> Bool {
-  frames.all(tags => tags[index].side == side)
+  films.film(targets_at, obstacles_at, options, view)
 }
 
 // Says whether the ship's tag is at rest on this side in all of these frames.

@@ -1,6 +1,7 @@
 // How tags keep off marked targets.
 
 import nametags { State, Options, Target, Obstacle, Tag, Rect, Side, point }
+import ./films { never_dims }
 import ./helpers { step }
 import ./scenes { flown, drifted }
 
@@ -98,10 +99,6 @@ fn film(
 
 fn marked_from(time: Duration, target: Target, now: Duration) -> Target {
   Target { ..target, is_marked: now >= time }
-}
-
-fn never_dims(frames: [List<Tag>], index: Int = 0) -> Bool {
-  frames.all(tags => tags[index].opacity == 1.0)
 }
 
 // Says whether the ship's tag is at rest on this side in all of these frames.
