@@ -348,3 +348,24 @@ test "the largest and smallest numbers that are allowed give finite answers" (se
     }
   }
 }
+
+test "a tag that isn't wanted makes no more difference than one that's left out" (seed: u32) {
+  var rng = random.new(seed)
+  var state =
+    State(Options { ..random_options(edit rng), go_back_after: pick(edit rng, [none, some(0s)]) })
+  var targets = List.filled_by(16, id => random_target(edit rng, id))
+  view = random_view(edit rng)
+  for frame in 0..30 {
+    for edit target in targets {
+      disturb(edit rng, edit target, 50ms)
+      if rng.chance(0.1) { target.is_wanted = not target.is_wanted }
+    }
+
+    alone = state.next_frame(50ms * frame, targets.filter(target => target.is_wanted), view).tags
+    tags = step(edit state, 50ms * frame, targets, view)
+    for tag in alone {
+      expect (tag.rect, tag.side, tag.opacity)
+        == (tags[tag.id].rect, tags[tag.id].side, tags[tag.id].opacity)
+    }
+  }
+}
