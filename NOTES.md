@@ -34,6 +34,7 @@
 - Tags that only touch never collide, whether or not they move. If rounding would put one over the other, the lesser's `rect` loses a rim of 10⁻⁸ of its shorter side. That's enough while coordinates are under a million times that side. Further out, a touch may count as an overlap.
 - Without `go_back_after`, a tag stays on its new side until something moves it again.
 - A tag never moves or fades to avoid a lesser one. The one exception is a tag that's already on its way off a marked target, or back to the preferred side. But a tag that has to choose a side anyway spares lesser tags if it can, the more important first.
+- A tag that isn't wanted makes no difference to any other, from the first frame of its fade.
 - A tag may spare a lesser one by taking a side whose only collision is beyond the look-ahead. If it can't dodge again, it fades while the lesser tag stays.
 - A tag would sooner stick out of the view than fade, and would sooner displace a lesser tag than stick out.
 - A way into view ends on one of the eight sides. It's clear if no more important tag would be overlapped during the slide, or for a look-ahead after it. Between still targets, the other tag's whole slide counts too. Touching doesn't block it.

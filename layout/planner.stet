@@ -84,7 +84,8 @@ pub fn Planner.new(
     or targets.any(target => target.is_marked)
     or tracks.any(track => track.route.is_way_off)
   for index, track in tracks {
-    if not track.has_place() { continue }
+    // A tag that's no longer wanted is about to give up its place.
+    if not track.has_place() or not targets[index].is_wanted { continue }
     way = Way { target: targets[index], start: track.offset, route: track.route }
     placed.put(index, way.sweep(options))
     ways[index] = way
@@ -114,12 +115,12 @@ pub fn Planner.new(
 fn Planner.find_stops(self) -> Stops {
   var blocked = List<Int>(), followers = Map<Int, List<Int>>()
   for index in 0..@ways.size {
-    way = @wanted_way(index) else continue
+    way = @ways[index] else continue
     if not way.route.is_way_off or way.route.is_paused { continue }
     (sweep, horizon) = (way.sweep(@options), @time_needed(way))
     meets_tag = @placed.any_meeting(sweep, horizon, other => {
       other != index
-        and @wanted_way(other) is some(theirs)
+        and @ways[other] is some(theirs)
         and way.first_contact(theirs, horizon, @options) is not none
     })
 
@@ -129,7 +130,7 @@ fn Planner.find_stops(self) -> Stops {
     }
 
     for other in @placed.meeting(sweep, horizon) {
-      theirs = @wanted_way(other) else continue
+      theirs = @ways[other] else continue
       if other == index or not theirs.route.is_way_off { continue }
       if way.first_contact(theirs.paused(), horizon, @options) is not none {
         followers.get_or_insert(other, []).push(index)
@@ -138,11 +139,6 @@ fn Planner.find_stops(self) -> Stops {
   }
 
   Stops(blocked, followers, @ways)
-}
-
-fn Planner.wanted_way(self, index: Int) -> Way? {
-  way = try @ways[index]
-  if way.target.is_wanted { way } else { none }
 }
 
 // Forgets a tag's way, as its turn begins.
@@ -465,11 +461,7 @@ fn Planner.plan_hold(self, way: Way, time: F64) -> Plan? {
 // Returns when a tag would first run into a lesser one that's showing, however long its slide.
 fn Planner.meets_lesser_at(self, way: Way, horizon: F64) -> F64? {
   (_, time) = try @placed.first_meeting(way.sweep(@options), horizon, 0.0, other => {
-    if not @is_reserved[other] and @wanted_way(other) is not none {
-      @meets_tag_at(way, other, horizon)
-    } else {
-      none
-    }
+    if not @is_reserved[other] { @meets_tag_at(way, other, horizon) } else { none }
   })
 
   time

@@ -27,7 +27,13 @@ pub fn film(
   var state = State(options)
   List.filled_by(501, frame => {
     now = 20ms * frame
-    step(edit state, now, targets_at(now), if now >= view_from { view } else { none }, obstacles_at(now))
+    step(
+      edit state,
+      now,
+      targets_at(now),
+      if now >= view_from { view } else { none },
+      obstacles_at(now),
+    )
   })
 }
 
