@@ -30,7 +30,7 @@ pub data Choice {
   // Where it's going now.
   chosen: Path,
   // The more important tags that are showing, and the obstacles, by the status that names each. No
-  // others should matter, except to a way off a marked target or a way back.
+  // others should move it, unless it's on a way off a marked target or a way back.
   walls: Map<Status, Path>,
   // The lesser tags that are showing, as they are before their turns.
   lesser: List<Path>,
@@ -47,7 +47,11 @@ pub fn Choice.judge(self) {
     if @had_place { @check_could_not_wait() }
   }
 
-  if @tag.status == :showing { @check_has_room() }
+  if @tag.status == :showing {
+    @check_has_room()
+    @check_spares_lesser()
+  }
+
   if @was_visible { @check_reason_to_change() }
   if @was_visible and @target.is_wanted and @may_swap { @check_dodges() }
   if @had_place and @target.is_wanted { @check_way_back() }
@@ -218,6 +222,35 @@ fn Choice.check_dodges(self) {
   // Its way out may be blocked further on, and then it would have to wait where it can't.
   if not @may_wait() { return }
   expect @tag.status == :showing and @may_be_clear(@chosen, @look_ahead())
+}
+
+// A tag that chooses a side runs into no more lesser tags than it has to, the more important first.
+// Only its own safety and the view come before that.
+fn Choice.check_spares_lesser(self) {
+  if @was_visible and @tag.side == @kept.goal() { return }
+  harm = @displaced_by(@chosen, must_meet)
+  if harm.is_empty() { return }
+  others = if @was_visible {
+    @other_paths(4).filter(path => @is_worth_a_swap(path))
+  } else {
+    @places()
+  }
+
+  for path in others {
+    is_as_good = @must_be_clear(path, @look_ahead())
+      and not @is_blocked(path, is_way_in: true, meets: may_meet)
+      and @times_outside(path.goal()) <= @times_outside(@tag.side)
+
+    if is_as_good { expect harm <= @displaced_by(path, may_meet) }
+  }
+}
+
+// Returns the priorities of the lesser tags that a path meets, during its slide or the look-ahead.
+// The highest come first.
+fn Choice.displaced_by(self, path: Path, meets: fn(Path, Path, F64, F64) -> Bool) -> List<Int> {
+  until = max(path.slide_time(), @look_ahead())
+  met = @lesser.filter(other => meets(path, other, until, 0.0))
+  met.map(other => other.target.priority).sorted().reversed()
 }
 
 // With no collision in sight, a tag takes a clear way into view if it has one, and no other way.
