@@ -34,6 +34,7 @@
 - Tags that only touch never collide, whether or not they move. If rounding would put one over the other, the lesser's `rect` loses a rim of 10⁻⁸ of its shorter side. That's enough while coordinates are under a million times that side. Further out, a touch may count as an overlap.
 - Without `go_back_after`, a tag stays on its new side until something moves it again.
 - A tag never moves or fades to avoid a lesser one. The one exception is a tag that's already on its way off a marked target, or back to the preferred side. But a tag that has to choose a side anyway spares lesser tags if it can, the more important first.
+- A lesser tag is spared if it isn't overlapped during the slide or the look-ahead, however close it is. Keeping `spacing` from other tags and from obstacles only ranks after that.
 - A tag that isn't wanted makes no difference to any other, from the first frame of its fade.
 - A tag may spare a lesser one by taking a side whose only collision is beyond the look-ahead. If it can't dodge again, it fades while the lesser tag stays.
 - A tag would sooner stick out of the view than fade, and would sooner displace a lesser tag than stick out.
@@ -47,7 +48,7 @@
 - Every tag treats an obstacle as it does a more important tag, so what these rules say of one holds for an obstacle too. An obstacle with no width or height blocks any tag that it runs through.
 - The order of the obstacles makes no difference to what's drawn. If several are bad, the problem gives the index of the first.
 - A side covers another's marked target if a tag there would come nearer to its position than its radius, or have that position inside it, both now and a look-ahead later. A touch isn't cover, and a tag that's between two sides goes by the one that it's heading for. The mark counts whatever the target's priority, and whether or not its own tag is wanted or shown.
-- A tag that has to choose a side anyway takes the one that covers fewest. That ranks just after sparing lesser tags, and before staying clear beyond the look-ahead.
+- A tag that has to choose a side anyway takes the one that covers fewest. That ranks after sparing lesser tags and keeping `spacing`, and before staying clear beyond the look-ahead.
 - A showing tag whose side covers any slides to one that covers fewer, if it has a way off. That goes at most halfway round, and is as clear as a way into view, of lesser tags that are showing too. It may pass over marked targets. Of several, the tag takes the one that covers fewest, and then the shortest.
 - Between targets with the same velocity, a way off has to be clear of the other tag's whole slide too, or rule 7 could fail.
 - A way off ends no worse for the view. That goes by whether the tag would stick out, now and a look-ahead later, and not by how far.

@@ -34,7 +34,6 @@ pub type Planner {
   marks: Marks,
   // True if a tag may be on a way off, or take one. A way back counts as one.
   minds_lesser: Bool,
-  priorities: List<Int>,
   // The whole ways of the tags that hold space, by their targets' indexes.
   ways: List<Way?>,
   // True for one that has had its turn. Any other way is a lesser tag's.
@@ -91,14 +90,12 @@ pub fn Planner.new(
     ways[index] = way
   }
 
-  priorities = targets.map(target => target.priority)
   var planner = Planner {
     options,
     view,
     obstacles: Obstacles(obstacles, horizon_of(options)),
     marks: Marks(targets),
     minds_lesser,
-    priorities,
     ways,
     is_reserved: List.filled(targets.size, false),
     courses: List.filled(targets.size, none),
@@ -481,8 +478,12 @@ fn Planner.detours(self, way: Way) -> List<Route> {
   if @is_near_edge(way) { way.route.detours() } else { [] }
 }
 
+// Of plans that only put a collision off, and by as much, the best still spares lesser tags.
 fn Planner.find_best(self, plans: [Plan]) -> Int? {
-  plans.find_min_by(plan => (@drawbacks(plan), plan.way.length(@options)))
+  plans.find_min_by(plan => {
+    displaced: List<Int> = if @foresees_contact(plan) { @displaced_by(plan) } else { [] }
+    (@drawbacks(plan), displaced, plan.way.length(@options))
+  })
 }
 
 // Says whether a tag would stay clear for longer if it didn't slide this way, but kept its offset.
@@ -549,32 +550,61 @@ fn Planner.plan_appearance(self, target: Target, taken: RectIndex) -> Plan {
 }
 
 // Returns a key that sorts better plans first. What matters most is to avoid more important tags
-// for the look-ahead, then to get to a side in view, then to spare lesser ones, by priority and
-// then by number, then to cover few marked targets, and then to stay clear for longer still.
-fn Planner.drawbacks(self, plan: Plan) -> (Bool, Int, Int, Int, Int, F64) {
+// for the look-ahead, then to get to a side in view, then to spare lesser ones, then to keep its
+// distance from everything, then to cover few marked targets, and then to stay clear for longer
+// still.
+fn Planner.drawbacks(self, plan: Plan) -> (Bool, Int, List<Int>, (Int, Int), Int, F64) {
   claim result.0 == @foresees_contact(plan) and identical(result.5, -plan.clear_time())
 
-  if @foresees_contact(plan) { return (true, 0, 0, 0, 0, -plan.clear_time()) }
+  if @foresees_contact(plan) { return (true, 0, [], (0, 0), 0, -plan.clear_time()) }
+  covered = @marks.covered_by(plan.way, @options)
+  (false, @view_cost(plan), @displaced_by(plan), @crowding(plan), covered, -plan.clear_time())
+}
 
+// Returns the priorities of the lesser tags that a plan runs into, during its slide or the
+// look-ahead, and before it's hit itself. The highest come first.
+fn Planner.displaced_by(self, plan: Plan) -> List<Int> {
+  until =
+    min(max(plan.way.slide_time(@options), @options.look_ahead.float_seconds()), plan.clear_time())
+  var priorities = List<Int>()
+  for other in @placed.meeting(plan.way.sweep(@options), until) {
+    theirs = @ways[other] else continue
+    if @is_reserved[other] { continue }
+    if plan.way.course(until, @options).first_contact(theirs.course(until, @options), 0.0) is none {
+      continue
+    }
+
+    priorities.push(theirs.target.priority)
+  }
+
+  priorities.sort_with((a, b) => a > b)
+  priorities
+}
+
+// Returns the top priority of the tags and obstacles that a plan comes within `spacing` of during
+// the look-ahead, and how many there are.
+fn Planner.crowding(self, plan: Plan) -> (Int, Int) {
   sweep = plan.way.sweep(@options, @options.spacing)
   look_ahead = @options.look_ahead.float_seconds()
   lesser = @placed.meeting(sweep, look_ahead).filter(other => not @is_reserved[other])
-  var top_priority = Int.min_value(), troubled = 0
+  var top_priority = Int.min_value(), count = 0
   for neighbor in @reserved.meeting(sweep, look_ahead) + lesser {
-    if not @troubles(plan.course, neighbor) { continue }
-    top_priority = max(top_priority, @priorities[neighbor])
-    troubled += 1
+    theirs = @ways[neighbor] else continue
+    course = theirs.course(horizon_of(@options), @options)
+    time = plan.course.first_contact(course, @options.spacing) else continue
+    if time > look_ahead { continue }
+    top_priority = max(top_priority, theirs.target.priority)
+    count += 1
   }
 
   for index in @obstacles.paths.meeting(sweep, look_ahead) {
     time = plan.course.first_impact(@obstacles.all[index], @options.spacing) else continue
     if time > look_ahead { continue }
     top_priority = Int.max_value()
-    troubled += 1
+    count += 1
   }
 
-  covered = @marks.covered_by(plan.way, @options)
-  (false, @view_cost(plan), top_priority, troubled, covered, -plan.clear_time())
+  (top_priority, count)
 }
 
 // Says how badly a plan does at getting its tag to a side in view. At 0 it's clear and ends inside.
@@ -639,13 +669,6 @@ fn Planner.clipping(self, way: Way) -> Int {
   [0.0, @options.look_ahead.float_seconds()].count(time => {
     not view.contains(Rect.around(center + target.velocity.scale(time), target.tag_size))
   })
-}
-
-fn Planner.troubles(self, course: Course, neighbor: Int) -> Bool {
-  theirs = @ways[neighbor] else return false
-  time = course.first_contact(theirs.course(horizon_of(@options), @options), @options.spacing)
-    else return false
-  time <= @options.look_ahead.float_seconds()
 }
 
 fn Planner.must_yield(self, track: Track, plan: Plan) -> Bool {

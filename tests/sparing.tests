@@ -1,6 +1,6 @@
 // How a tag that has to choose a side spares lesser ones.
 
-import nametags { Target, Obstacle, Rect, point }
+import nametags { State, Target, Obstacle, Rect, point }
 import ./films { named, panel, given, film, never_dims, heads }
 import ./scenes { flown, drifted }
 
@@ -38,6 +38,17 @@ test "a tag would sooner end close to an obstacle than dodge into a lesser tag" 
   )
 
   expect never_dims(frames) and never_dims(frames, 1) and heads(frames[181..], :above_left)
+}
+
+test "a tag spares a lesser one even if its dodge only puts a collision off" {
+  // The dart would hit it in 0.3 s. The roof will come down on either side of it in 0.9 s.
+  x = each(-70.0, 70.0)
+  dart = Obstacle { ..panel(198.0, 166.0, 202.0, 167.0), velocity: point(0.0, 10.0) }
+  roof = Obstacle { ..panel(0.0, -800.0, 400.0, -730.0), velocity: point(0.0, 1000.0) }
+  targets = [named(1, 200.0, 200.0, priority: 1), named(2, 200.0 + x, 200.0)]
+  state = State().next_frame(0s, targets).state
+  tags = state.next_frame(0s, targets, none, [dart, roof, panel(0.0, 190.0, 400.0, 400.0)]).tags
+  expect tags[0].side.x * x < 0.0 and tags[1].status == :showing
 }
 
 test "a tag spares a lesser one that it would only reach after the look-ahead" {
