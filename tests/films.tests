@@ -8,6 +8,11 @@ pub fn named(id: Int, x: F64, y: F64, priority: Int = 0, width: F64 = 60.0) -> T
   Target { id, position: point(x, y), tag_size: point(width, 20.0), priority }
 }
 
+// A still target that has no tag of its own.
+pub fn buoy(id: Int, x: F64, y: F64, is_marked: Bool) -> Target {
+  Target { ..named(id, x, y), is_wanted: false, is_marked }
+}
+
 pub fn panel(left: F64, top: F64, right: F64, bottom: F64) -> Obstacle {
   Obstacle { rect: Rect { left, top, right, bottom } }
 }
