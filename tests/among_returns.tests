@@ -1,7 +1,7 @@
 // Random scenes in which tags go back to the preferred side.
 
+import nametags { State, Options, Target, Obstacle, point }
 import random
-import ../nametags { State, Options, Target, Obstacle, point }
 import ./among_marks { marked_crowd, toggle_marks, play_until_rest }
 import ./helpers { step }
 import ./referee { Referee }
@@ -68,7 +68,7 @@ fn toggle_wanted(edit rng: random.Rng, edit targets: List<Target>) {
   }
 }
 
-// The rest go by what's drawn.
+// The rest go only by what's drawn.
 test "tags that go back come to rest, among obstacles and marked targets" (seed: u32) {
   var rng = random.new(seed)
   for _ in 0..3 {
@@ -108,12 +108,6 @@ fn play_clearing(edit rng: random.Rng) {
     now = 50ms * frame
     tags = step(edit state, now, flown(targets, now), none, drifted(obstacles, now))
     for index, tag in tags {
-      // Ways off marked targets can cause a fade all by themselves. See the top of NOTES.md.
-      is_for_marks = tag.status is :yielding_to(rival)
-        and state.track_of(targets[rival].id).route.is_way_off
-        and [index, rival].all(one => not state.track_of(targets[one].id).route.is_way_back)
-
-      if has_marks and is_for_marks { continue }
       if before[index].status == :showing { expect tag.status is :showing | :unwanted }
     }
 

@@ -144,11 +144,10 @@ fn Referee.choices(
   })
 }
 
-// Where tags go back, one on a way off or back may have to stop for anything that's in its way, or
-// that will be once it has stopped too. Returns where each of those would stop.
+// A tag on a way off or back may have to stop for anything that's in its way, or that will be once
+// it has stopped too. Returns where each of those would stop.
 fn stopped_paths(placed: [Target], obstacles: [Obstacle], state: State) -> List<Path> {
   var stopped = List<Path>()
-  if state.options.go_back_after is none { return stopped }
   walls = obstacles.map(obstacle => Path.of_obstacle(obstacle, state.options))
   paths = placed.map(target => path_in(state, target))
   loop {
