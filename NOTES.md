@@ -2,7 +2,6 @@
 
 ## Open questions about the spec
 - **Should a tag go back to a preferred side that covers more marked targets, or is worse for the view?** The ticket only asks for a clear way. But the tag would slide off again and go back for ever, against rule 7, so it stays where it is.
-- **May frames without `go_back_after` change, to mend a rare breach of rule 12?** If one tag follows another off marked targets, the first can't hold for a lesser tag that appears in its way, and that one may fade. Tags that go back stop together (layout/stops.stet), and these could too. But the ticket on going back wants those frames drawn as they were.
 
 ## Rules that must always hold
 1. Two fully visible tags never overlap.
@@ -59,4 +58,4 @@
 - A tag may leave its place, by a way off or a way back, even if that makes room for one that displaces another.
 - If a lesser tag gets into a way off or a way back after the slide has begun, the sliding tag changes to a clear way, or else holds its offset, even if the mark has gone. It only goes on if holding wouldn't keep it clear for longer, or would leave it in a more important tag's way or on top of its own target.
 - A tag whose way back is blocked, and that has no clear turn, takes a way into view that goes more than halfway round sooner than hold.
-- Tags that follow or cross one another on ways off all turn or hold together, whatever their priorities, if one of them is going back. No way back begins through the place where such a tag is about to stop.
+- Tags that follow or cross one another on ways off or ways back all turn or hold together, whatever their priorities. No such way begins through the place where such a tag is about to stop.

@@ -20,7 +20,6 @@ import ./obstacles { Obstacles }
 import ./orbit { Orbit, Route, Side }
 import ./rect_index { RectIndex }
 import ./room { Need, need_to_show, way_ahead, course_of, runs_into, blocks }
-import ./stops { Stops }
 import ./track { Track }
 import ./way { Way }
 
@@ -45,7 +44,8 @@ pub type Planner {
   // Where the tags that had a place were going, as the frame began. Any number may be in one spot,
   // so this is only searched in full for a tag that has room.
   placed: MotionIndex,
-  stops: Stops = Stops.empty(),
+  // The tags that are about to hold or turn on their ways off.
+  stops: Set<Int> = Set(),
 }
 
 // One thing that a tag could do, and what would come of it.
@@ -103,13 +103,15 @@ pub fn Planner.new(
     placed,
   }
 
-  if options.go_back_after is not none { planner.stops = planner.find_stops() }
+  if minds_lesser { planner.stops = planner.find_stops() }
   planner
 }
 
 // Finds the tags whose ways off aren't clear as the frame begins, or won't be once those ahead of
-// them have stopped.
-fn Planner.find_stops(self) -> Stops {
+// them have stopped. Tags may slide in a row, each in the wake of the next. The one in front can
+// only stop if the rest do, and those may be more important, and so have their turns first.
+fn Planner.find_stops(self) -> Set<Int> {
+  // A tag's followers would run into it if it stopped.
   var blocked = List<Int>(), followers = Map<Int, List<Int>>()
   for index in 0..@ways.size {
     way = @ways[index] else continue
@@ -135,7 +137,14 @@ fn Planner.find_stops(self) -> Stops {
     }
   }
 
-  Stops(blocked, followers, @ways)
+  var stops = Set<Int>()
+  while blocked.pop() is some(index) {
+    if stops.has(index) { continue }
+    stops.add(index)
+    if followers.get(index) is some(behind) { blocked.extend(behind) }
+  }
+
+  stops
 }
 
 // Forgets a tag's way, as its turn begins.
@@ -468,7 +477,7 @@ fn Planner.meets_lesser_at(self, way: Way, horizon: F64) -> F64? {
 // either.
 fn Planner.meets_tag_at(self, way: Way, other: Int, horizon: F64) -> F64? {
   theirs = try @ways[other]
-  if not @stops.is_expected(way, other) { return way.first_contact(theirs, horizon, @options) }
+  if not @stops.has(other) { return way.first_contact(theirs, horizon, @options) }
   ways: List<Way> = if way.route.is_paused { [theirs.paused()] } else { [theirs.paused(), theirs] }
   ways.filter_map(possible => way.first_contact(possible, horizon, @options)).min()
 }
