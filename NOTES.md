@@ -55,7 +55,8 @@
 - A showing tag whose wait is over slides back as soon as it has a way back, even from between two sides. That goes at most halfway round from where the tag is, and is as clear as a way off. Otherwise it doesn't set off, and no other tag moves for it. With a `max_speed` of 0, there's no way back.
 - A way back ends no worse for the view, and covers no more marked targets, than the side that the tag would otherwise keep or change to. It's then taken in place of a dodge, a way into view or a way off that leads to another side.
 - Rules 12 and 13 protect a tag until a look-ahead after the slide ends. One that's hit later, or without warning, has an ordinary collision.
-- A tag may leave its place, by a way off or a way back, even if that makes room for one that displaces another.
+- A tag may leave its place, by a way off or a way back, even if that makes room for one that displaces another, or changes how another dodges.
 - If a lesser tag gets into a way off or a way back after the slide has begun, the sliding tag changes to a clear way, or else holds its offset, even if the mark has gone. It only goes on if holding wouldn't keep it clear for longer, or would leave it in a more important tag's way or on top of its own target.
+- A way off or back leaves every other showing tag its dodge, whatever their priorities. That's for any collision that's foreseen up to two look-aheads after the slide. The way mustn't come within `spacing` of a dodge that would put it off, unless the other is left one that's in view, off marks and `spacing` clear of everything. Until then the tag doesn't set off. One that already has turns, or else holds if that takes fewer dodges.
 - A tag whose way back is blocked, and that has no clear turn, takes a way into view that goes more than halfway round sooner than hold.
 - Tags that follow or cross one another on ways off or ways back all turn or hold together, whatever their priorities. No such way begins through the place where such a tag is about to stop.

@@ -55,10 +55,10 @@ pub fn arrange(
 
   for index, target in targets { tracks[index].slide(Orbit(target, options), tick) }
 
-  var taken = RectIndex(targets.map(target => target.position))
-  var planner = Planner(targets, tracks, view, obstacles, options)
-  var tags: List<Tag?> = List.filled(targets.size, none)
   order = by_importance(targets, tracks)
+  var taken = RectIndex(targets.map(target => target.position))
+  var planner = Planner(targets, tracks, order, tick.now, view, obstacles, options)
+  var tags: List<Tag?> = List.filled(targets.size, none)
   spec slid = tracks
   for turn, index in order {
     invariant identical(planner.options, options) and planner.courses.size == targets.size

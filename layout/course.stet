@@ -33,15 +33,17 @@ pub fn Course.along(route: Route, start: Point, target: Target, options: Options
   Course.until(horizon_of(options), route, start, target, options)
 }
 
+// The slide begins at the time `from`, and the course says nothing of what comes before.
 pub fn Course.until(
   horizon: F64,
   route: Route,
   start: Point,
   target: Target,
   options: Options,
+  from: F64 = 0.0,
 ) -> Course {
   orbit = Orbit(target, options)
-  var legs = List<Leg>(), offset = start, time = 0.0, remaining: Route? = route
+  var legs = List<Leg>(), offset = start, time = from, remaining: Route? = route
   while remaining is some(rest) and not route.is_paused and options.max_speed > 0.0 {
     corner = orbit.offset(rest.next)
     length = (corner - offset).length()

@@ -1,6 +1,7 @@
 // Finds a frame's obstacles by where they are, or where they're going.
 
 import ../nametags { Obstacle }
+import ./course { Course }
 import ./geometry { Rect }
 import ./motion_index { MotionIndex, Mover }
 import ./rect_index { RectIndex }
@@ -36,4 +37,12 @@ pub fn Obstacles.find_over(self, rect: Rect) -> Int? {
   }
 
   @places.overlapping(rect).first()
+}
+
+// Returns when a course first comes within `margin` of an obstacle. With that margin, it has to
+// keep within `sweep`, and it ends at `until`.
+pub fn Obstacles.first_impact(self, course: Course, sweep: Mover, until: F64, margin: F64) -> F64? {
+  (_, time) =
+    try @paths.first_meeting(sweep, until, 0.0, index => course.first_impact(@all[index], margin))
+  time
 }

@@ -3,13 +3,15 @@
 // A tag never moves or fades to avoid a lesser one. But one that has to choose a side anyway takes
 // the one that does the least harm to lesser tags. And neither getting off a marked target nor
 // going back to the preferred side is worth any harm, so a tag that's doing either does give way to
-// them.
+// them, and leaves every other tag its dodge.
 //
 // An obstacle counts as a more important tag throughout.
 //
 // The look-ahead says when to dodge. It can't say whether a slide leads anywhere, since a slide may
 // last longer, so that's judged on the whole way. Otherwise a tag would swing between two others
 // that are beyond its look-ahead.
+
+part dodges
 
 import ../nametags { Options, Target, Obstacle }
 import ./course { Course, horizon_of }
@@ -42,8 +44,11 @@ pub type Planner {
   // Where the reserved tags are going. They keep apart, so only a few are near any place.
   reserved: MotionIndex,
   // Where the tags that had a place were going, as the frame began. Any number may be in one spot,
-  // so this is only searched in full for a tag that has room.
+  // so this is only searched in full for a tag that has room. If `minds_lesser` is true, it has
+  // everywhere that they could dodge to as well.
   placed: MotionIndex,
+  // These are only kept if `minds_lesser` is true.
+  standings: List<Standing>,
   // The tags that are about to hold or turn on their ways off.
   stops: Set<Int> = Set(),
 }
@@ -66,6 +71,8 @@ fn Plan.clear_time(self) -> F64 { @contact?.time else F64.infinity() }
 pub fn Planner.new(
   targets: [Target],
   tracks: [Track],
+  order: [Int],
+  now: Duration,
   view: Rect?,
   obstacles: [Obstacle],
   options: Options,
@@ -86,8 +93,14 @@ pub fn Planner.new(
     // A tag that's no longer wanted is about to give up its place.
     if not track.has_place() or not targets[index].is_wanted { continue }
     way = Way { target: targets[index], start: track.offset, route: track.route }
-    placed.put(index, way.sweep(options))
+    placed.put(index, if minds_lesser { way.reach(options) } else { way.sweep(options) })
     ways[index] = way
+  }
+
+  var standings =
+    List.filled(if minds_lesser { targets.size } else { 0 }, Standing { turn: 0, swap_wait: 0.0 })
+  for turn, index in order[..standings.size] {
+    standings[index] = Standing { turn, swap_wait: tracks[index].swap_wait(now, options) }
   }
 
   var planner = Planner {
@@ -101,14 +114,15 @@ pub fn Planner.new(
     courses: List.filled(targets.size, none),
     reserved: empty,
     placed,
+    standings,
   }
 
   if minds_lesser { planner.stops = planner.find_stops() }
   planner
 }
 
-// Finds the tags whose ways off aren't clear as the frame begins, or won't be once those ahead of
-// them have stopped. Tags may slide in a row, each in the wake of the next. The one in front can
+// Finds the tags that have to stop on their ways off as the frame begins, or will once those ahead
+// of them have. Tags may slide in a row, each in the wake of the next. The one in front can
 // only stop if the rest do, and those may be more important, and so have their turns first.
 fn Planner.find_stops(self) -> Set<Int> {
   // A tag's followers would run into it if it stopped.
@@ -136,6 +150,9 @@ fn Planner.find_stops(self) -> Set<Int> {
       }
     }
   }
+
+  // This takes far longer to find out, so it's only asked of a tag that has followers.
+  blocked += followers.keys().filter(index => @ways[index] is some(way) and @is_kinder_paused(way))
 
   var stops = Set<Int>()
   while blocked.pop() is some(index) {
@@ -353,7 +370,7 @@ fn Planner.plan_way_in(self, way: Way, cost: Int, routes: [Route], margin: F64) 
 }
 
 // Returns what a tag does in place of its usual plan, if marked targets call for something else,
-// or a lesser tag has got into its way off or back.
+// or its way off or back would now do harm.
 fn Planner.plan_for_marks(self, usual: Plan, way: Way, track: Track, now: Duration) -> Plan? {
   claim if result is some(plan) {
     track.has_place()
@@ -366,12 +383,16 @@ fn Planner.plan_for_marks(self, usual: Plan, way: Way, track: Track, now: Durati
   if not track.has_place() or @must_yield(track, usual) { return none }
   may_swap = track.may_swap(now, @options)
 
-  // A lesser tag may have appeared in the way, or turned into it. Only the view is worth its place.
-  if way.route.is_way_off
-      and @clipping(usual.way) >= @clipping(way)
-      and @meets_lesser_at(usual.way, @time_needed(usual.way)) is some(time) {
-    swap = if may_swap { @plan_turn(way) } else { none }
-    return swap else @plan_hold(way, time)
+  // A lesser tag may have appeared in the way, or turned into it, and any tag may have come to need
+  // it for a dodge. Only the view is worth their harm.
+  if way.route.is_way_off and @clipping(usual.way) >= @clipping(way) {
+    horizon = @time_needed(usual.way)
+    meeting = @meets_lesser_at(usual.way, horizon)
+    if meeting is not none or @dodges_taken(usual.way, horizon) > 0 {
+      if may_swap and @plan_turn(way) is some(turn) { return turn }
+      if meeting is none and not @is_kinder_paused(usual.way) { return none }
+      return @plan_hold(way, meeting else F64.infinity())
+    }
   }
 
   // A tag that's changing sides anyway has counted the marks already.
@@ -437,7 +458,8 @@ fn Planner.plan_way_back(self, usual: Way, way: Way) -> Plan? {
   none
 }
 
-// Returns the plan to change to this route, if that's clear of every tag that's showing.
+// Returns the plan to change to this route, if that's clear of every tag that's showing, and takes
+// no dodge from any.
 fn Planner.try_way_off(self, way: Way, route: Route) -> Plan? {
   claim if result is some(plan) {
     @is_true(plan, 0.0) and starts_like(plan, way) and not @foresees_contact(plan)
@@ -446,7 +468,12 @@ fn Planner.try_way_off(self, way: Way, route: Route) -> Plan? {
   other = Way { ..way, route: Route { ..route, is_way_in: true, is_way_off: true } }
   plan = @try_way(other, 0.0)
   if @is_blocked(plan) { return none }
-  if @meets_lesser_at(other, @time_needed(other)) is none { plan } else { none }
+  horizon = @time_needed(other)
+  if @meets_lesser_at(other, horizon) is none and @dodges_taken(other, horizon) == 0 {
+    plan
+  } else {
+    none
+  }
 }
 
 // Returns the plan to hold a tag's offset, if that keeps it clear of lesser tags beyond `time`, and
@@ -642,12 +669,7 @@ fn Planner.blocked_at(self, way: Way, horizon: F64) -> F64? {
 
 fn Planner.meets_obstacle_at(self, way: Way, horizon: F64) -> F64? {
   if @obstacles.all.is_empty() { return none }
-  course = way.course(horizon, @options)
-  (_, time) = try @obstacles.paths.first_meeting(way.sweep(@options), horizon, 0.0, index => {
-    course.first_impact(@obstacles.all[index], 0.0)
-  })
-
-  time
+  @obstacles.first_impact(way.course(horizon, @options), way.sweep(@options), horizon, 0.0)
 }
 
 // Returns how long a way has to be clear for. A way into view needs a look-ahead after its slide.

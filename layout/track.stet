@@ -46,6 +46,12 @@ pub fn Track.may_swap(self, now: Duration, options: Options) -> Bool {
   not (@swapped_at is some(time) and now - time < options.min_swap_time)
 }
 
+// Returns how many seconds it is until the tag may swap sides.
+pub fn Track.swap_wait(self, now: Duration, options: Options) -> F64 {
+  time = @swapped_at else return 0.0
+  max(options.min_swap_time - (now - time), 0s).float_seconds()
+}
+
 // Says whether the tag has waited long enough to go back to the preferred side.
 pub fn Track.may_go_back(self, now: Duration, options: Options) -> Bool {
   wait = options.go_back_after else return false

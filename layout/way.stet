@@ -58,12 +58,16 @@ pub fn Way.sweep(self, options: Options, margin: F64 = 0.0) -> Mover {
   Mover { rect: rect.grown_by(margin), velocity: @target.velocity }
 }
 
-// Returns all the space that the tag could cover before the horizon, on this route or any other.
-// That's as seen by someone who moves at the velocity `drift`.
-fn Way.range(self, horizon: F64, drift: Point, options: Options) -> Rect {
-  later = @target.position + (@target.velocity - drift).scale(horizon)
+// Returns all the space around its target that the tag could cover, on this route or any other.
+pub fn Way.reach(self, options: Options) -> Mover {
   size = Orbit(@target, options).bounding_size(@start) + @target.tag_size
-  Rect.around(@target.position, size).union(Rect.around(later, size))
+  Mover { rect: Rect.around(@target.position, size), velocity: @target.velocity }
+}
+
+// Returns where the tag could reach before the horizon, as seen by someone who moves at `drift`.
+fn Way.range(self, horizon: F64, drift: Point, options: Options) -> Rect {
+  rect = @reach(options).rect
+  rect.union(rect.moved_by((@target.velocity - drift).scale(horizon)))
 }
 
 // Returns when the two tags first overlap, if they do before the horizon. Where both targets stand

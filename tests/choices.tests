@@ -165,7 +165,7 @@ fn Choice.is_near_edge(self) -> Bool {
 fn Choice.is_wary(self) -> Bool { @is_on_way_in or @is_near_edge() }
 
 // A tag only leaves its route for a more important tag, for the view, for marked targets or to go
-// back. It never does for a lesser tag, unless it's on a way off or back.
+// back. It never does for a lesser tag, or for another's dodge, unless it's on a way off or back.
 fn Choice.check_reason_to_change(self) {
   if @chosen == @kept { return }
 
@@ -328,6 +328,22 @@ fn crosses(path: Path, others: [Path], meets: fn(Path, Path, F64, F64) -> Bool) 
 
 pub fn may_cross(path: Path, others: [Path]) -> Bool { crosses(path, others, may_meet) }
 
+// Says whether a path comes within reach of one of these tags that may have to dodge, by two
+// look-aheads after its slide.
+pub fn may_take_a_dodge(path: Path, tags: [Path], obstacles: [Path]) -> Bool {
+  until = path.slide_time() + 2.0 * path.options.look_ahead.float_seconds()
+  tags.any(tag => {
+    rivals = tags.filter(other => other != tag and other.target.priority >= tag.target.priority)
+    may_meet(path, tag.reach(), until, path.options.spacing)
+      and (rivals + obstacles).any(rival => may_meet(tag, rival, until, 0.0))
+  })
+}
+
+fn Choice.may_take_a_dodge(self, path: Path) -> Bool {
+  tags = @walls.filter_map((status, wall) => if status is :yielding_to(_) { wall } else { none })
+  may_take_a_dodge(path, tags + @lesser, @walls.values().filter(wall => not tags.has(wall)))
+}
+
 // Says whether a path is clear enough for a way off, and ends no worse for the view.
 fn Choice.is_open(self, path: Path, meets: fn(Path, Path, F64, F64) -> Bool) -> Bool {
   @times_outside(path.goal()) <= @times_outside(@kept.goal())
@@ -335,7 +351,7 @@ fn Choice.is_open(self, path: Path, meets: fn(Path, Path, F64, F64) -> Bool) -> 
 }
 
 fn Choice.is_surely_open(self, path: Path) -> Bool {
-  @is_open(path, may_meet) and not crosses(path, @stopped, may_meet)
+  @is_open(path, may_meet) and not crosses(path, @stopped, may_meet) and not @may_take_a_dodge(path)
 }
 
 fn Choice.may_be_way_off(self, path: Path) -> Bool {
@@ -346,7 +362,8 @@ fn Choice.may_be_way_off(self, path: Path) -> Bool {
 }
 
 fn Choice.may_be_giving_way(self) -> Bool {
-  @is_on_way_off and crosses(@kept, @walls.values() + @lesser + @stopped, may_meet)
+  @is_on_way_off
+    and (crosses(@kept, @walls.values() + @lesser + @stopped, may_meet) or @may_take_a_dodge(@kept))
 }
 
 // A tag with no other reason to move takes its best way off marked targets, if it has one.

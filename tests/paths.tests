@@ -31,6 +31,13 @@ pub fn Path.of_obstacle(obstacle: Obstacle, options: Options) -> Path {
 
 pub fn Path.paused(self) -> Path { Path { ..self, stops: [] } }
 
+// Returns a path for all the space that the tag could slide to.
+pub fn Path.reach(self) -> Path {
+  corner = offset_on(:below_right, @target, @options).max(@start.abs())
+  target = Target { ..@target, tag_size: @target.tag_size + corner.scale(2.0) }
+  Path { ..self, target, start: point(0.0, 0.0), stops: [] }
+}
+
 pub fn Path.goal(self) -> Side { @stops.last() else panic("the path isn't paused") }
 
 // Returns when the tag reaches each of its stops.

@@ -2,7 +2,7 @@
 // which way round each tag is heading. It uses none of the package's own geometry.
 
 import ../nametags { State, Options, Target, Obstacle, Tag, Rect, Point, Side, Status, point }
-import ./choices { Choice, may_cross }
+import ./choices { Choice, may_cross, may_take_a_dodge }
 import ./helpers { step }
 import ./paths { Path, side_after }
 
@@ -145,7 +145,7 @@ fn Referee.choices(
 }
 
 // A tag on a way off or back may have to stop for anything that's in its way, or that will be once
-// it has stopped too. Returns where each of those would stop.
+// it has stopped too, or to leave another its dodge. Returns where each of those would stop.
 fn stopped_paths(placed: [Target], obstacles: [Obstacle], state: State) -> List<Path> {
   var stopped = List<Path>()
   walls = obstacles.map(obstacle => Path.of_obstacle(obstacle, state.options))
@@ -154,7 +154,8 @@ fn stopped_paths(placed: [Target], obstacles: [Obstacle], state: State) -> List<
     next = paths.first_where(path => {
       state.track_of(path.target.id).route.is_way_off
         and not stopped.has(path.paused())
-        and may_cross(path, walls + (paths + stopped).filter(other => other.target != path.target))
+        and (may_cross(path, walls + (paths + stopped).filter(other => other.target != path.target))
+          or may_take_a_dodge(path, paths.filter(other => other != path), walls))
     }) else return stopped
 
     stopped.push(next.paused())
