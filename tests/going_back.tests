@@ -1,9 +1,9 @@
 // How tags go back to the preferred side.
 
 import nametags { State, Options, Target, Obstacle, Tag, Rect, Side, point }
-import ./films { panel, given, never_dims, heads }
+import ./films { named, panel, given, never_dims, heads }
 import ./helpers { target, moving }
-import ./scenes { drifted }
+import ./scenes { flown, drifted }
 
 const patient = Options { go_back_after: 2s }
 
@@ -164,6 +164,18 @@ test "touching doesn't block a way back" {
   frames = film(now => [ship] + given(now >= 1s, other)[..], now => given(now < 1s, wall))
   expect goes_back_at(frames, 100, :above_right)
   expect heads(frames[50..], :above, 1) and never_dims(frames[60..], 1)
+}
+
+test "a tag doesn't set off if it would only just miss a passer's corner" {
+  // At the limit, it would touch that corner. But tags slide a little more slowly.
+  targets = [
+    Target { ..named(1, 60.0, 250.0), velocity: point(60.0, -20.0) },
+    Target { ..named(2, 380.0, 270.0, priority: 1, width: 100.0), velocity: point(-30.0, -20.0) },
+  ]
+
+  frames =
+    film(now => flown(targets, now), now => given(now < 1s, panel(10.0, 160.0, 230.0, 200.0)))
+  expect never_dims(frames) and never_dims(frames, 1) and heads(frames[500..], :above)
 }
 
 // Leaves the ship's tag just the side below, until 1 s.
