@@ -1,9 +1,11 @@
 // Random scenes in which tags go back to the preferred side.
 
-import nametags { State, Options, Target, Obstacle, point }
+import nametags { State, Options, Target, Obstacle, Rect, point }
 import random
 import ./among_marks { marked_crowd, toggle_marks, play_until_rest }
+import ./films { named, panel, given }
 import ./helpers { step }
+import ./paths { Path }
 import ./referee { Referee }
 import ./scenes {
   pick, random_options, brisk_options, disturb, random_point, random_obstacle, random_view, flown,
@@ -125,5 +127,37 @@ test "a wait that never ends draws just what no wait does" (seed: u32) {
     for edit target in targets { disturb(edit rng, edit target, 50ms) }
     now = 50ms * frame
     expect step(edit state, now, targets, view) == step(edit other_state, now, targets, view)
+  }
+}
+
+test "no tag fades by going back, if a passer just touches a corner of its way" (seed: u32) {
+  var rng = random.new(seed)
+  for _ in 0..10 { play_graze(edit rng) }
+}
+
+// The tag may go back from its lower right at 1 s, which takes 0.44 s. The passer is an obstacle
+// that's only there from then.
+fn play_graze(edit rng: random.Rng) {
+  options = Options { go_back_after: 1s }
+  ship = named(0, 0.0, 0.0, priority: 1)
+  way = Path {
+    ..Path.resting_on(:below_right, ship, options),
+    stops: [:right, :above_right, :above],
+  }
+
+  // At this time in the slide, a corner of the passer is on one of the tag's.
+  time = 0.44 * rng.float()
+  corner = point(pick(edit rng, [-60.0, 60.0]), pick(edit rng, [-20.0, 20.0]))
+  velocity = random_point(edit rng, 400.0)
+  center = way.offset_at(time) + corner - velocity.scale(1.0 + time)
+  passer = Obstacle { rect: Rect.around(center, ship.tag_size), velocity }
+
+  var state = State(options), has_set_off = false
+  for frame in 0..100 {
+    now = 20ms * frame
+    obstacles = given(frame == 0, panel(-99.0, -99.0, 99.0, 3.0)) + given(now >= 1s, passer)
+    tag = step(edit state, now, [ship], none, drifted(obstacles, now))[0]
+    if now == 1s { has_set_off = tag.side == :above }
+    if has_set_off { expect tag.opacity == 1.0 }
   }
 }
