@@ -22,7 +22,7 @@ import ./obstacles { Obstacles }
 import ./orbit { Orbit, Route, Side }
 import ./rect_index { RectIndex }
 import ./room { Need, need_to_show, way_ahead, course_of, runs_into, blocks }
-import ./track { Track }
+import ./track { Track, cruising_share }
 import ./way { Way }
 
 // A way that's blocked costs more than any that only sticks out of the view.
@@ -467,13 +467,20 @@ fn Planner.try_way_off(self, way: Way, route: Route) -> Plan? {
 
   other = Way { ..way, route: Route { ..route, is_way_in: true, is_way_off: true } }
   plan = @try_way(other, 0.0)
-  if @is_blocked(plan) { return none }
   horizon = @time_needed(other)
-  if @meets_lesser_at(other, horizon) is none and @dodges_taken(other, horizon) == 0 {
-    plan
-  } else {
-    none
-  }
+  if @is_blocked(plan) or @meets_lesser_at(other, horizon) is not none { return none }
+  if @is_grazed(other, horizon) or @dodges_taken(other, horizon) > 0 { none } else { plan }
+}
+
+// Tags slide a little more slowly than is foreseen, so a way that only touches a passer's corner
+// may not be clear after all. Says whether it meets anything at the true speed.
+fn Planner.is_grazed(self, way: Way, horizon: F64) -> Bool {
+  options = Options { ..@options, max_speed: @options.max_speed * cruising_share }
+  sweep = way.sweep(options)
+  @obstacles.first_impact(way.course(horizon, options), sweep, horizon, 0.0) is not none
+    or @placed.any_meeting(sweep, horizon, other => {
+      @ways[other] is some(theirs) and way.first_contact(theirs, horizon, options) is not none
+    })
 }
 
 // Returns the plan to hold a tag's offset, if that keeps it clear of lesser tags beyond `time`, and

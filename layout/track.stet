@@ -6,7 +6,7 @@ import ./geometry { Point }
 import ./orbit { Orbit, Route, Side }
 
 // Tags slide at this share of the limit, so that rounding doesn't take them over it.
-const cruising_share = 0.9999
+pub const cruising_share = 0.9999
 
 // One frame's time, and how much a tag may change in it.
 pub data Tick { now: Duration, max_slide: F64, max_fade: Level }

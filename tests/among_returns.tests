@@ -132,7 +132,7 @@ test "a wait that never ends draws just what no wait does" (seed: u32) {
 
 test "no tag fades by going back, if a passer just touches a corner of its way" (seed: u32) {
   var rng = random.new(seed)
-  for _ in 0..10 { play_graze(edit rng) }
+  for _ in 0..50 { play_graze(edit rng) }
 }
 
 // The tag may go back from its lower right at 1 s, which takes 0.44 s. The passer is an obstacle
@@ -151,6 +151,10 @@ fn play_graze(edit rng: random.Rng) {
   velocity = random_point(edit rng, 400.0)
   center = way.offset_at(time) + corner - velocity.scale(1.0 + time)
   passer = Obstacle { rect: Rect.around(center, ship.tag_size), velocity }
+
+  // If the tag would be hit where it is, it may go above as a dodge.
+  coming = Path.of_obstacle(drifted([passer], 1s)[0], options)
+  if way.paused().meets(coming, 1.0, 0.0) { return }
 
   var state = State(options), has_set_off = false
   for frame in 0..100 {

@@ -80,6 +80,12 @@ fn far_rounding(path: Path, until: F64) -> F64 {
   if is_far_out { 1e-15 * travel } else { 0.0 }
 }
 
+// Tags slide a little more slowly than the limit.
+fn may_meet_late(path: Path, wall: Path, until: F64, margin: F64) -> Bool {
+  options = Options { ..path.options, max_speed: 0.9999 * path.options.max_speed }
+  may_meet(Path { ..path, options }, Path { ..wall, options }, until, margin)
+}
+
 fn must_meet(path: Path, wall: Path, until: F64, margin: F64) -> Bool {
   path.meets(wall, until, margin - rounding - far_rounding(path, until))
 }
@@ -351,7 +357,10 @@ fn Choice.is_open(self, path: Path, meets: fn(Path, Path, F64, F64) -> Bool) -> 
 }
 
 fn Choice.is_surely_open(self, path: Path) -> Bool {
-  @is_open(path, may_meet) and not crosses(path, @stopped, may_meet) and not @may_take_a_dodge(path)
+  @is_open(path, may_meet)
+    and @is_open(path, may_meet_late)
+    and not crosses(path, @stopped, may_meet)
+    and not @may_take_a_dodge(path)
 }
 
 fn Choice.may_be_way_off(self, path: Path) -> Bool {
