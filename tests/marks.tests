@@ -1,7 +1,7 @@
 // How tags keep off marked targets.
 
 import nametags { State, Options, Target, Obstacle, Tag, Rect, Side, point }
-import ./films { never_dims }
+import ./films { named, panel, never_dims }
 import ./helpers { step }
 import ./scenes { flown, drifted }
 
@@ -285,4 +285,31 @@ test "two tags whose ways off cross come to rest, whether the camera stands or p
 
   expect frames[500..].all(places => places == frames[500])
   expect frames.all(places => places[0].2 == 1.0 and places[1].2 == 1.0)
+}
+
+test "they come to rest too if a smoothed velocity never quite gets to zero" {
+  small = Target { ..named(2, -140.0, -15.0, width: 20.0), radius: 15.0 }
+  marks = [
+    mark(3, 0.0, -20.0, radius: 0.0),
+    mark(4, 150.0, 0.0, radius: 15.0),
+    mark(5, -175.0, 0.0, radius: 15.0),
+    mark(6, -140.0, -50.0, radius: 30.0),
+    mark(7, -110.0, -15.0, radius: 1.0),
+    mark(8, -140.0, 20.0, radius: 0.0),
+  ]
+
+  // The wide tag's target stops at 1 s. In each frame, its velocity goes a fifth of the way there.
+  var state = State(Options { max_speed: 20.0 }), speed = -10.0
+  frames = List.filled_by(2000, frame => {
+    now = 20ms * frame
+    if now >= 1s { speed *= 0.8 }
+    x = max(10.0 - 10.0 * now.float_seconds(), 0.0)
+    wide = Target { ..named(1, x, 0.0, width: 200.0), velocity: point(speed, 0.0) }
+    targets = [wide, small] + marks.map(one => marked_from(3s, one, now))[..]
+    step(edit state, now, targets, none, [panel(-206.0, -1.0, -204.0, 1.0)])
+  })
+
+  expect frames[1500..].all(tags => tags == frames[1500])
+    and never_dims(frames)
+    and never_dims(frames, 1)
 }
