@@ -79,6 +79,9 @@ pub fn play_until_rest(edit rng: random.Rng, go_back_after: Duration? = none) {
   spread = pick(edit rng, [0.0, 100.0])
   view: Rect? = if spread == 0.0 { random_view(edit rng) } else { none }
 
+  // Velocities that are smoothed, or worked out from positions, are never quite right.
+  error = pick(edit rng, [0.0, 1e-12])
+
   // Everything moves for a second. Then the camera stands, or pans unevenly, until the tags have
   // kept still for longer than any wait.
   var places = List<(Point, Side, F64)>(), changed_at = 1s
@@ -90,7 +93,12 @@ pub fn play_until_rest(edit rng: random.Rng, go_back_after: Duration? = none) {
       for edit obstacle in obstacles { obstacle.velocity = pan }
     }
 
-    tags = step(edit state, now, targets, view, obstacles)
+    given = targets.map(target => Target {
+      ..target,
+      velocity: target.velocity + random_point(edit rng, error),
+    })
+
+    tags = step(edit state, now, given, view, obstacles)
     next = tags.map(tag => (tag.offset, tag.side, tag.opacity))
     if next != places { changed_at = max(now, 1s) }
     places = next

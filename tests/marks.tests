@@ -273,13 +273,18 @@ test "two tags whose ways off cross come to rest, whether the camera stands or p
   var state =
     State(Options { max_speed: 60.0, look_ahead: each(0s, 100ms), min_swap_time: each(0s, 100ms) })
 
+  // The first target's velocity may be given with a hair of error.
+  error = point(each(0.0, 5e-324, 1e-12, -1e-9), 0.0)
+
   // This keeps the wide tag from going the other way round.
   post = Obstacle { rect: Rect.around(point(-205.0, 0.0), point(2.0, 2.0)), velocity }
   frames = List.filled_by(1000, frame => {
     now = 20ms * frame
     targets =
       (tags + marks.map(one => marked_from(20ms, one, now))).map(one => Target { ..one, velocity })
-    step(edit state, now, flown(targets, now), none, drifted([post], now))
+    var given = flown(targets, now)
+    given[0].velocity += error
+    step(edit state, now, given, none, drifted([post], now))
       .map(tag => (tag.offset, tag.side, tag.opacity))
   })
 
