@@ -49,7 +49,7 @@
 - A side covers another's marked target if a tag there would come nearer to its position than its radius, or have that position inside it, both now and a look-ahead later. A touch isn't cover, and a tag that's between two sides goes by the one that it's heading for. The mark counts whatever the target's priority, and whether or not its own tag is wanted or shown.
 - A tag that has to choose a side anyway takes the one that covers fewest. That ranks after sparing lesser tags and keeping `spacing`, and before staying clear beyond the look-ahead.
 - A showing tag whose side covers any slides to one that covers fewer, if it has a way off. That goes at most halfway round, and is as clear as a way into view, of lesser tags that are showing too. It may pass over marked targets. Of several, the tag takes the one that covers fewest, and then the shortest.
-- Between targets with the same velocity, a way off has to be clear of the other tag's whole slide too, or rule 7 could fail.
+- Between targets with the same velocity, a way off has to be clear of the other tag's whole slide too, or rule 7 could fail. Velocities count as the same if they'd part the targets by no more than a tag's rim during that slide.
 - Tags slide at 0.9999 of `max_speed`, and are foreseen to slide at all of it. A way off or back has to be clear at both speeds, so it can't just touch a corner that it would then overlap.
 - A way off ends no worse for the view. That goes by whether the tag would stick out, now and a look-ahead later, and not by how far.
 - The wait to go back counts from the frame in which a tag last changed side or began showing, whichever is later. Coming back from a fade counts as beginning to show. `min_swap_time` has to be over too.

@@ -82,13 +82,20 @@ pub fn Way.first_contact(self, other: Way, horizon: F64, options: Options) -> F6
   // back, over and over.
   until = if @is_still() and other.is_still() {
     for_ever
-  } else if @route.is_way_off and other.target.velocity == drift {
+  } else if @route.is_way_off and @keeps_pace_with(other, options) {
     max(horizon, other.slide_time(options))
   } else {
     horizon
   }
 
   @course(until, options).first_contact(other.course(until, options), 0.0)
+}
+
+// Says whether the two targets move as one while the other tag slides, but for a hair. Velocities
+// that are smoothed, or worked out from positions, are never quite the same.
+fn Way.keeps_pace_with(self, other: Way, options: Options) -> Bool {
+  parting = (@target.velocity - other.target.velocity).max_abs_component()
+  parting * other.slide_time(options) <= touch_depth(@target.tag_size)
 }
 
 pub fn Way.is_still(self) -> Bool { @target.velocity == Point.zero() }

@@ -29,6 +29,10 @@ test "the rules hold if a slide is so slow that rounding matters" {
   play_scene(each(8641, 20626, 27562))
 }
 
+test "the rules hold if slides are so quick that all targets move as one meanwhile" {
+  play_scene(1285)
+}
+
 test "a tag that's blocked on its way back gets into view the long way round" { play_scene(45967) }
 
 fn play_scene(seed: u32) {

@@ -324,10 +324,12 @@ fn Choice.may_cover(self, path: Path) -> Int { @covered(path.goal(), touch) }
 fn Choice.must_cover(self, path: Path) -> Int { @covered(path.goal(), rounding) }
 
 // Says whether a path meets any of these, during its slide or a look-ahead after. Between targets
-// that move as one, the other's slide counts too.
+// that move as one, or all but, the other's slide counts too.
 fn crosses(path: Path, others: [Path], meets: fn(Path, Path, F64, F64) -> Bool) -> Bool {
   others.any(other => {
-    slide = if other.target.velocity == path.target.velocity { other.slide_time() } else { 0.0 }
+    parting = (other.target.velocity - path.target.velocity).scale(other.slide_time()).abs()
+    rim = 1e-8 * min(path.target.tag_size.x, path.target.tag_size.y)
+    slide = if parting.x <= rim and parting.y <= rim { other.slide_time() } else { 0.0 }
     meets(path, other, max(path.slide_time() + path.options.look_ahead.float_seconds(), slide), 0.0)
   })
 }
