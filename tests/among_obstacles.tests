@@ -67,6 +67,14 @@ test "the order of the obstacles makes no difference to what's drawn" (seed: u32
 }
 
 test "tags treat an obstacle just as they do a more important tag in its place" (seed: u32) {
+  play_beside_wall(seed)
+}
+
+test "they do so too when rounding leaves a slide a hair short of its side" {
+  play_beside_wall(2759433042)
+}
+
+fn play_beside_wall(seed: u32) {
   var rng = random.new(seed), state = State(brisk_options(edit rng)), other_state = copy state
   var targets = List.filled_by(10, id => random_target(edit rng, id))
   view = random_view(edit rng)
