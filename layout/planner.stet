@@ -15,7 +15,7 @@ part dodges
 
 import ../nametags { Options, Target, Obstacle }
 import ./course { Course, horizon_of }
-import ./geometry { Point, Rect, core_of }
+import ./geometry { Rect, core_of, touch_depth }
 import ./marks { Marks }
 import ./motion_index { MotionIndex, Mover }
 import ./obstacles { Obstacles }
@@ -531,7 +531,8 @@ fn Planner.find_best(self, plans: [Plan]) -> Int? {
 
 // Says whether a tag would stay clear for longer if it didn't slide this way, but kept its offset.
 fn Planner.is_better_paused(self, way: Way) -> Bool {
-  if way.length(@options) == 0.0 { return false }
+  // If there's only a hair left to go, the two times below differ by rounding alone.
+  if way.length(@options) <= touch_depth(way.target.tag_size) { return false }
   horizon = @time_needed(way)
   time = @blocked_at(way, horizon) else return false
   time < (@blocked_at(way.paused(), horizon) else F64.infinity())
