@@ -19,8 +19,9 @@ fn Camera.place(self, start: Point, now: Duration) -> Point {
 
 fn Camera.velocity_at(self, place: Point) -> Point { (place - @center).rotate(point(@zoom, @turn)) }
 
-// The targets are scattered over a map that's centered on (0, 0). A busy one has marks, a view,
-// tags that go back, and obstacles, half of which move with the camera.
+// The targets are scattered over a map that's centered on (0, 0). A busy one has marks, a view
+// and obstacles, half of which move with the camera. Its tags all appear on other sides, and then
+// go back at once.
 data Shot { count: Size, map: Point, frames: Int, camera: Camera, is_busy: Bool = false }
 
 fn all_shots() -> List<Shot> {
@@ -34,7 +35,7 @@ fn all_shots() -> List<Shot> {
 
   cameras = [
     camera,
-    Camera { zoom: -0.2 },
+    Camera { zoom: -0.45 },
     Camera { zoom: -1.0, center: point(9000.0, -3000.0) },
     Camera { zoom: -4.0 },
     Camera { zoom: 2.0 },
@@ -75,6 +76,10 @@ fn Shot.obstacles(self, now: Duration, has_velocities: Bool) -> List<Obstacle> {
   })
 }
 
+fn post_above(target: Target) -> Obstacle {
+  Obstacle { rect: Rect.at(target.position + point(0.0, -18.0)) }
+}
+
 // Returns how long the frames after the first take. In the first, everything stands still.
 fn Shot.time(self, has_velocities: Bool) -> Duration {
   var state = State(Options { go_back_after: if @is_busy { 0s } else { none } }), spent = 0s
@@ -82,8 +87,10 @@ fn Shot.time(self, has_velocities: Bool) -> Duration {
   for frame in 0..=@frames {
     (now, is_moving) = (20ms * frame, has_velocities and frame > 0)
     (targets, obstacles) = (@targets(now, is_moving), @obstacles(now, is_moving))
+    posts = if @is_busy and frame == 0 { targets.map(post_above) } else { [] }
+    all_obstacles = obstacles + posts
     start = Clock.monotonic()
-    state = state.next_frame(now, targets, view, obstacles).state
+    state = state.next_frame(now, targets, view, all_obstacles).state
     if frame > 0 { spent += Clock.monotonic() - start }
   }
 
