@@ -58,6 +58,7 @@
 - Rules 12 and 13 protect a tag until a look-ahead after the slide ends. One that's hit later, or without warning, has an ordinary collision.
 - A tag may leave its place, by a way off or a way back, even if that makes room for one that displaces another, or changes how another dodges.
 - If a lesser tag gets into a way off or a way back after the slide has begun, the sliding tag changes to a clear way, or else holds its offset, even if the mark has gone. It only goes on if holding wouldn't keep it clear for longer, or would leave it in a more important tag's way or on top of its own target.
-- A way off or back leaves every other showing tag its dodge, whatever their priorities. That's for any collision that's foreseen up to two look-aheads after the slide. The way mustn't come within `spacing` of a dodge that would put it off, unless the other is left one that's in view, off marks and `spacing` clear of everything. Until then the tag doesn't set off. One that already has turns, or else holds if that takes fewer dodges.
+- A way off or back leaves every other showing tag its dodge, whatever their priorities. It mustn't come within `spacing` of a dodge that would put off a foreseen collision, unless the other is left one that's in view, off marks and `spacing` clear of everything. That holds if the other would start to fade, or the dodge would come that close, by a look-ahead after the slide.
+- A tag whose way takes a dodge, or is in reach of more than four tags that may have to dodge, doesn't set off. One that already has turns, or else holds if that takes fewer dodges.
 - A tag whose way back is blocked, and that has no clear turn, takes a way into view that goes more than halfway round sooner than hold.
 - Tags that follow or cross one another on ways off or ways back all turn or hold together, whatever their priorities. No such way begins through the place where such a tag is about to stop.

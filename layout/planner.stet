@@ -43,11 +43,12 @@ pub type Planner {
   pub readonly courses: List<Course?>,
   // Where the reserved tags are going. They keep apart, so only a few are near any place.
   reserved: MotionIndex,
-  // Where the tags that had a place were going, as the frame began. Any number may be in one spot,
-  // so this is only searched in full for a tag that has room. If `minds_lesser` is true, it has
-  // everywhere that they could dodge to as well.
+  // Where the tags that had a place were going, as the frame began. If `minds_lesser` is true, it's
+  // kept up with the slides that they choose. Any number may be in one spot, so this is only
+  // searched in full for a tag that has room.
   placed: MotionIndex,
-  // These are only kept if `minds_lesser` is true.
+  // Everywhere that they could dodge to, and when. These are empty unless `minds_lesser` is true.
+  reaches: MotionIndex,
   standings: List<Standing>,
   // The tags that are about to hold or turn on their ways off.
   stops: Set<Int> = Set(),
@@ -89,11 +90,13 @@ pub fn Planner.new(
   minds_lesser = options.go_back_after is not none
     or targets.any(target => target.is_marked)
     or tracks.any(track => track.route.is_way_off)
+  var reaches = if minds_lesser { copy empty } else { MotionIndex([], 0.0) }
   for index, track in tracks {
     // A tag that's no longer wanted is about to give up its place.
     if not track.has_place() or not targets[index].is_wanted { continue }
     way = Way { target: targets[index], start: track.offset, route: track.route }
-    placed.put(index, if minds_lesser { way.reach(options) } else { way.sweep(options) })
+    placed.put(index, way.sweep(options))
+    if minds_lesser { reaches.put(index, way.reach(options)) }
     ways[index] = way
   }
 
@@ -114,6 +117,7 @@ pub fn Planner.new(
     courses: List.filled(targets.size, none),
     reserved: empty,
     placed,
+    reaches,
     standings,
   }
 
@@ -122,8 +126,8 @@ pub fn Planner.new(
 }
 
 // Finds the tags that have to stop on their ways off as the frame begins, or will once those ahead
-// of them have. Tags may slide in a row, each in the wake of the next. The one in front can
-// only stop if the rest do, and those may be more important, and so have their turns first.
+// of them have. Tags may slide in a row, each in the wake of the next. The one in front can only
+// stop if the rest do, and those may be more important, and so have their turns first.
 fn Planner.find_stops(self) -> Set<Int> {
   // A tag's followers would run into it if it stopped.
   var blocked = List<Int>(), followers = Map<Int, List<Int>>()
@@ -169,7 +173,9 @@ pub fn Planner.release(edit self, index: Int) { @ways[index] = none }
 
 // Records that a tag holds space, which every tag that's planned later has to avoid.
 pub fn Planner.reserve(edit self, index: Int, take plan: Plan) {
-  @reserved.put(index, plan.way.sweep(@options))
+  sweep = plan.way.sweep(@options)
+  @reserved.put(index, sweep)
+  if @minds_lesser and plan.way.length(@options) > 0.0 { @placed.put(index, sweep) }
   @ways[index] = plan.way
   @courses[index] = take plan.course
   @is_reserved[index] = true
@@ -386,9 +392,8 @@ fn Planner.plan_for_marks(self, usual: Plan, way: Way, track: Track, now: Durati
   // A lesser tag may have appeared in the way, or turned into it, and any tag may have come to need
   // it for a dodge. Only the view is worth their harm.
   if way.route.is_way_off and @clipping(usual.way) >= @clipping(way) {
-    horizon = @time_needed(usual.way)
-    meeting = @meets_lesser_at(usual.way, horizon)
-    if meeting is not none or @dodges_taken(usual.way, horizon) > 0 {
+    meeting = @meets_lesser_at(usual.way, @time_needed(usual.way))
+    if meeting is not none or @takes_a_dodge(usual.way) {
       if may_swap and @plan_turn(way) is some(turn) { return turn }
       if meeting is none and not @is_kinder_paused(usual.way) { return none }
       return @plan_hold(way, meeting else F64.infinity())
@@ -469,7 +474,7 @@ fn Planner.try_way_off(self, way: Way, route: Route) -> Plan? {
   plan = @try_way(other, 0.0)
   horizon = @time_needed(other)
   if @is_blocked(plan) or @meets_lesser_at(other, horizon) is not none { return none }
-  if @is_grazed(other, horizon) or @dodges_taken(other, horizon) > 0 { none } else { plan }
+  if @is_grazed(other, horizon) or @takes_a_dodge(other) { none } else { plan }
 }
 
 // Tags slide a little more slowly than is foreseen, so a way that only touches a passer's corner
@@ -717,8 +722,11 @@ fn Planner.must_yield(self, track: Track, plan: Plan) -> Bool {
 // A tag that has a place keeps it until there's only just time to fade. Any other needs a clear
 // way.
 fn Planner.last_moment(self, track: Track) -> F64 {
-  look_ahead = @options.look_ahead.float_seconds()
-  if track.has_place() { min(look_ahead, @options.fade_time.float_seconds()) } else { look_ahead }
+  if track.has_place() { @time_to_fade() } else { @options.look_ahead.float_seconds() }
+}
+
+fn Planner.time_to_fade(self) -> F64 {
+  min(@options.look_ahead.float_seconds(), @options.fade_time.float_seconds())
 }
 
 fn Planner.foresees_contact(self, plan: Plan) -> Bool {
@@ -751,7 +759,7 @@ fn Planner.try_way(self, way: Way, margin: F64, hopeless: F64 = 0.0) -> Plan {
     sweep,
     contact?.time else horizon,
     hopeless,
-    index => { course.first_impact(@obstacles.all[index], margin) },
+    index => course.first_impact(@obstacles.all[index], margin),
   )
 
   if first_obstacle is some((index, _))

@@ -337,12 +337,14 @@ fn crosses(path: Path, others: [Path], meets: fn(Path, Path, F64, F64) -> Bool) 
 pub fn may_cross(path: Path, others: [Path]) -> Bool { crosses(path, others, may_meet) }
 
 // Says whether a path comes within reach of one of these tags that may have to dodge, by two
-// look-aheads after its slide.
+// look-aheads and a fade after its slide.
 pub fn may_take_a_dodge(path: Path, tags: [Path], obstacles: [Path]) -> Bool {
-  until = path.slide_time() + 2.0 * path.options.look_ahead.float_seconds()
+  options = path.options
+  after = options.look_ahead * 2 + min(options.look_ahead, options.fade_time)
+  until = path.slide_time() + after.float_seconds()
   tags.any(tag => {
     rivals = tags.filter(other => other != tag and other.target.priority >= tag.target.priority)
-    may_meet(path, tag.reach(), until, path.options.spacing)
+    may_meet(path, tag.reach(), until, options.spacing)
       and (rivals + obstacles).any(rival => may_meet(tag, rival, until, 0.0))
   })
 }

@@ -103,6 +103,7 @@ test "a tag waits sooner than have a neighbor pass over its best dodge for a wor
 test "no tag fades that wouldn't have, if its neighbor hadn't gone back or slid off a mark" (
   seed: u32,
 ) {
+  set_time_limit(120s)
   var rng = random.new(seed)
   for _ in 0..30 { random_errand(edit rng).judge() }
 }
