@@ -1,4 +1,5 @@
-// Times frames of wandering targets, and reports how calm their tags were.
+// Times frames of wandering targets, and reports how calm their tags were. Then it times still
+// targets under a camera that zooms or turns.
 
 import math { tau }
 import nametags { State, Options, Target, Obstacle, Tag, Rect, point }
@@ -89,6 +90,32 @@ fn run(
     """)
 }
 
+// In a second, distances from the middle grow by a factor of e^`zoom`, and turn by `turn` radians.
+fn run_camera(count: Size, width: F64, height: F64, zoom: F64, turn: F64) {
+  first = scatter(count, width, height)
+  middle = point(width, height).scale(0.5)
+  frames = frames_per_second / 2
+  var state = State(), spent = 0s
+  for number in 0..=frames {
+    now = 1s * number / frames_per_second
+    time = now.float_seconds()
+    change = point((turn * time).cos(), (turn * time).sin()).scale((zoom * time).exp())
+    targets = first.map(target => {
+      position = (target.position - middle).rotate(change)
+      velocity = if number > 0 { position.rotate(point(zoom, turn)) } else { point(0.0, 0.0) }
+      Target { ..target, position, velocity }
+    })
+
+    start = Clock.monotonic()
+    state = state.next_frame(now, targets).state
+    if number > 0 { spent += Clock.monotonic() - start }
+  }
+
+  Console.print(
+    "{count} targets in {width} by {height}, zoom {zoom}, turn {turn}: {spent / frames} a frame"
+  )
+}
+
 fn main() {
   run(100, 1920.0, 1080.0, 10)
   run(100, 1920.0, 1080.0, 10, go_back_after: 2s)
@@ -101,4 +128,9 @@ fn main() {
   run(100_000, 60_000.0, 34_000.0, 1)
   run(100_000, 60_000.0, 34_000.0, 1, go_back_after: 0s)
   run(100_000, 60_000.0, 34_000.0, 1, is_cluttered: true)
+  for (zoom, turn) in [(0.0, 0.0), (-0.7, 0.0), (0.7, 0.0), (0.0, 1.0)] {
+    run_camera(1000, 1920.0, 1080.0, zoom, turn)
+    run_camera(10_000, 19_200.0, 10_800.0, zoom, turn)
+    run_camera(100_000, 60_000.0, 34_000.0, zoom, turn)
+  }
 }
