@@ -571,12 +571,8 @@ fn Planner.plan_appearance(self, target: Target, taken: RectIndex) -> Plan {
       Int(plan.way.route.goal) == place and @is_appearance(plan, target, taken)
     }
 
-    best = plans.find_min_by(plan => {
-      (@drawbacks(plan), plan.way.route.goal.steps_from(@options.preferred_side))
-    }) else panic("there's a plan for each side")
-
-    if @foresees_contact(plans[best]) {
-      prove every plan in plans { @foresees_contact(plan) }
+    clear = Side.all.filter(side => not @foresees_contact(plans[Int(side)]))
+    if clear.is_empty() {
       prove every side: Side {
         plans[Int(side)].contact is some(contact)
           and @obstructs(
@@ -587,8 +583,16 @@ fn Planner.plan_appearance(self, target: Target, taken: RectIndex) -> Plan {
           )
       }
 
-      return plans.swap_remove(best)
+      latest = plans.find_max_by(
+        plan => (plan.clear_time(), -plan.way.route.goal.steps_from(@options.preferred_side))
+      ) else panic("there's a plan for each side")
+      return plans.swap_remove(latest)
     }
+
+    choice = clear.find_min_by(
+      side => (@drawbacks(plans[Int(side)]), side.steps_from(@options.preferred_side))
+    ) else panic("a side is clear")
+    best = Int(clear[choice])
 
     // Far from the origin, rounding can make more than a touch of what the forecast took for one.
     // Another side may still be free.
@@ -603,8 +607,6 @@ fn Planner.plan_appearance(self, target: Target, taken: RectIndex) -> Plan {
 // distance from everything, then to cover few marked targets, and then to stay clear for longer
 // still.
 fn Planner.drawbacks(self, plan: Plan) -> (Bool, Int, List<Int>, (Int, Int), Int, F64) {
-  claim result.0 == @foresees_contact(plan) and identical(result.5, -plan.clear_time())
-
   if @foresees_contact(plan) { return (true, 0, [], (0, 0), 0, -plan.clear_time()) }
   covered = @marks.covered_by(plan.way, @options)
   (false, @view_cost(plan), @displaced_by(plan), @crowding(plan), covered, -plan.clear_time())
