@@ -1,7 +1,8 @@
 # Notes
 
 ## Open questions about the spec
-- **Should a tag go back to a preferred side that covers more marked targets, or is worse for the view?** The ticket only asks for a clear way. But the tag would slide off again and go back for ever, against rule 7, so it stays where it is.
+- **Should a tag that has to dodge leave lesser tags their dodges too?** Only a way off or back does. A dodge spares a lesser tag if it doesn't overlap it, even if that one then has no way out of a collision of its own.
+- **How far do rules 12 and 13 reach?** A way off or back only leaves room for the next dodge of each tag that's foreseen to be hit. Going further would mean playing the scene forward. So README.md counts as ordinary a collision that comes of a dodge that nobody could yet foresee, or of a dodge that changed because the place was left.
 
 ## Rules that must always hold
 1. Two fully visible tags never overlap.
@@ -17,6 +18,7 @@
 11. A fully visible tag never overlaps an obstacle.
 12. No tag fades because it, or another, slid off a marked target.
 13. No tag fades because it, or another, went back to the preferred side.
+14. A tag that has to choose a side spares the lesser tags that are wanted, if it can.
 
 ## Other rules
 - Each frame's velocities are believed. The caller smooths them if they're noisy.
@@ -43,7 +45,7 @@
 - A run without a view draws just what it would with a view whose edges no tag comes near.
 - A slide is blocked if a more important tag would be overlapped during it, or within the look-ahead. Between still targets, the other tag's whole slide counts too. Near an edge of the view, and for the rest of a slide that began there or has been blocked, it has to be as clear as a way into view.
 - A tag whose slide is blocked changes to a clear one. If there's none, or it's too soon to swap, it holds its offset if that keeps it clear for longer than sliding would, and goes on when a way clears. So it may rest between two sides, with `side` naming the one that it's heading for. It doesn't wait if it's fading out and only has room by going on.
-- When a tag's size changes, its edges move at once and its center slides, so it may cover its own target for a moment. A tag that has grown over its own target slides on, and may fade, even on its way into view. One that's only closer than `gap` may wait.
+- When a tag's size changes, its edges move at once and its center slides, so it may cover its own target until it has slid off. A tag that has grown over its own target slides on, and may fade, even on its way into view. One that's only closer than `gap` may wait.
 - Every tag treats an obstacle as it does a more important tag, so what these rules say of one holds for an obstacle too. An obstacle with no width or height blocks any tag that it runs through.
 - The order of the obstacles makes no difference to what's drawn. If several are bad, the problem gives the index of the first.
 - A side covers another's marked target if a tag there would come nearer to its position than its radius, or have that position inside it, both now and a look-ahead later. A touch isn't cover, and a tag that's between two sides goes by the one that it's heading for. The mark counts whatever the target's priority, and whether or not its own tag is wanted or shown.
@@ -55,7 +57,7 @@
 - The wait to go back counts from the frame in which a tag last changed side or began showing, whichever is later. Coming back from a fade counts as beginning to show. `min_swap_time` has to be over too.
 - A showing tag whose wait is over slides back as soon as it has a way back, even from between two sides. That goes at most halfway round from where the tag is, and is as clear as a way off. Otherwise it doesn't set off, and no other tag moves for it. With a `max_speed` of 0, there's no way back.
 - A way back ends no worse for the view, and covers no more marked targets, than the side that the tag would otherwise keep or change to. It's then taken in place of a dodge, a way into view or a way off that leads to another side.
-- Rules 12 and 13 protect a tag until a look-ahead after the slide ends. One that's hit later, or without warning, has an ordinary collision.
+- Rules 12 and 13 protect a tag until a look-ahead after the slide ends. README.md names the ordinary collisions that they leave out.
 - A tag may leave its place, by a way off or a way back, even if that makes room for one that displaces another, or changes how another dodges.
 - If a lesser tag gets into a way off or a way back after the slide has begun, the sliding tag changes to a clear way, or else holds its offset, even if the mark has gone. It only goes on if holding wouldn't keep it clear for longer, or would leave it in a more important tag's way or on top of its own target.
 - A way off or back leaves every other showing tag its dodge, whatever their priorities. It mustn't come within `spacing` of a dodge that would put off a foreseen collision, unless the other is left one that's in view, off marks and `spacing` clear of everything. That holds if the other would start to fade, or the dodge would come that close, by a look-ahead after the slide.

@@ -1,4 +1,5 @@
 # Reviews
+Of the bugs below, 6, 7, 11 and 15 are still open, and the rest are mended. The owner has settled all six questions, and README.md gives the answers.
 
 ## 2027-01-09, of d18a115
 I called the package from programs that aren't committed, and went only by what's drawn.
