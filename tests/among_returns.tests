@@ -33,6 +33,8 @@ test "the rules hold if slides are so quick that all targets move as one meanwhi
   play_scene(1285)
 }
 
+test "a tag doesn't give way to a crowd that its slide would never come near" { play_scene(15250) }
+
 test "a tag that's blocked on its way back gets into view the long way round" { play_scene(45967) }
 
 fn play_scene(seed: u32) {
