@@ -49,7 +49,10 @@ fn Planner.dodges_taken(self, way: Way, horizon: F64, most: Int) -> Int {
   var threatened = List<(Int, Move)>()
   is_crowded = @reaches.any_meeting(way.sweep(@options, @options.spacing), known_until, index => {
     theirs = @ways[index] else return false
-    if theirs.target.id == way.target.id { return false }
+    reach = theirs.reach(@options)
+    space = Obstacle { rect: reach.rect, velocity: reach.velocity }
+    is_in_reach = whole.course.first_impact(space, @options.spacing) is not none
+    if not is_in_reach or theirs.target.id == way.target.id { return false }
     move = @move_along(theirs, whole.until)
     if @hit_at(move, @standings[index].turn, way, hopeless: move.until) is not none {
       threatened.push((index, move))
