@@ -2,6 +2,7 @@
 
 import nametags { State, Options, Target, Tag, point }
 import random
+import ./films { named, panel, given, film, never_dims }
 import ./helpers { target, giant, step, opacities }
 import ./scenes { pick }
 
@@ -51,6 +52,26 @@ test "a hidden tag waits the minimum time, and no longer" {
   waiting = step(edit state, 3s - 1us, [small])[0]
   expect waiting.status == :waiting and waiting.opacity == 0.0
   expect step(edit state, 3s, [small])[0].opacity > 0.0
+}
+
+test "a hidden tag waits even if it has become the most important, and another keeps its space" {
+  // The panels leave room for one tag.
+  frames = film(
+    now => [named(1, 200.0, 200.0, priority: if now < 1500ms { 0 } else { 9 })]
+      + given(now >= 1s, named(2, 200.0, 200.0, priority: 1))[..],
+    _ => [
+      panel(0.0, 195.0, 400.0, 400.0),
+      panel(0.0, 0.0, 165.0, 400.0),
+      panel(235.0, 0.0, 400.0, 400.0),
+    ],
+  )
+
+  expect never_dims(frames[..50]) and frames[50][0].opacity < 1.0
+  expect frames[58][0].opacity > 0.0 and frames[59][0].opacity == 0.0
+  expect frames[60..=108].all(tags => tags[0].status == :waiting)
+    and never_dims(frames[60..=108], 1)
+  expect frames[109][0].status == :showing and frames[109][1].opacity < 1.0
+  expect frames[118..].all(tags => opacities(tags) == [1.0, 0.0])
 }
 
 test "leaving a target out of a frame doesn't get around the wait" {

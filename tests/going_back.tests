@@ -128,6 +128,17 @@ test "a tag doesn't go back out of the view" {
   expect never_dims(frames) and rests(frames, :above_right)
 }
 
+test "a tag that sticks out of the view either way goes back, even if it's then wholly outside" {
+  view = Rect { left: 0.0, top: 0.0, right: 800.0, bottom: 450.0 }
+  roof = panel(0.0, -100.0, 800.0, -8.0)
+  frames = film(_ => [named(1, 400.0, -11.0)], now => given(now < 1s, roof), patient, view)
+  before = Rect { left: 410.0, top: -1.0, right: 470.0, bottom: 19.0 }
+  after = Rect { left: 370.0, top: -41.0, right: 430.0, bottom: -21.0 }
+  expect frames[..=100].all(tags => tags[0].rect == before)
+  expect heads(frames[..100], :below_right) and heads(frames[100..], :above)
+  expect frames[125..].all(tags => tags[0].rect == after)
+}
+
 test "a tag that can't move doesn't set off" {
   frames = film(_ => [ship], now => given(now < 1s, wall), Options { ..patient, max_speed: 0.0 })
   expect never_dims(frames) and rests(frames, :above_right)

@@ -95,6 +95,24 @@ test "a tag that's already on its way stops, if a neighbor comes to need it" {
   expect heads(frames[300..], :above) and heads(frames[300..], :above, 1)
 }
 
+test "a tag waits to go back while more than four tags in reach may have to dodge" {
+  // The bullet is foreseen to hit each of the small tags. The first of them dodges at 2,540 ms.
+  (count, start) = each((4, 100), (5, 128))
+  wide = named(1, 400.0, 200.0, priority: 1, width: 400.0)
+  small = List.filled_by(count, n => named(2 + n, 250.0 + 100.0 * F64(n), 155.0, width: 20.0))
+  bullet = Obstacle { ..panel(-3310.0, 128.0, -3300.0, 132.0), velocity: point(1000.0, 0.0) }
+  frames = film(
+    _ => [wide] + small[..],
+    now => given(now < 1s, panel(395.0, 175.0, 400.0, 185.0)) + drifted([bullet], now),
+    patient,
+  )
+
+  expect heads(frames[..start], :above_right) and heads(frames[start..], :above)
+  expect heads(frames[..127], :above, 1) and frames[127][1].side != :above
+  for index in 0..=count { expect never_dims(frames, index) }
+  expect frames[500][0].rect == Rect { left: 200.0, top: 170.0, right: 600.0, bottom: 190.0 }
+}
+
 test "a tag waits sooner than have a neighbor pass over its best dodge for a worse one" {
   var rng = random.new(105905975)
   for _ in 0..30 { random_errand(edit rng).judge() }

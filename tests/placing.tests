@@ -1,6 +1,7 @@
 // Where a tag goes when nothing is in its way, and what input is refused.
 
-import nametags { State, Options, Target, Rect, Leader, Side, point }
+import nametags { State, Options, Target, Obstacle, Rect, Leader, Side, point }
+import ./films { named, panel, film }
 
 const ship = Target { id: 7, position: point(100.0, 100.0), tag_size: point(60.0, 16.0) }
 
@@ -16,6 +17,15 @@ test "on every side, a tag is the gap away from its target" (side: Side) {
   expect tag.side == side
   expect tag.leader.from == ship.position
   expect tag.leader.to == ship.position + point(side.x * 10.0, side.y * 10.0)
+}
+
+test "a leader line to a corner runs straight out from the target's edge" {
+  round = Target { ..named(1, 200.0, 200.0), radius: 10.0 }
+  for tags in film(_ => [round], _ => [], Options { preferred_side: :above_right }) {
+    expect tags[0].rect == Rect { left: 220.0, top: 160.0, right: 280.0, bottom: 180.0 }
+    expect (tags[0].leader.from - point(207.071, 192.929)).length() < 0.001
+    expect tags[0].leader.to == point(220.0, 180.0)
+  }
 }
 
 test "a leader line has no length if the tag touches its target" {
@@ -60,4 +70,21 @@ test "time can stand still, but can't go back" {
   state = State().next_frame(5s, [ship]).state
   expect state.next_frame(5s, [ship]).tags[0].opacity == 1.0
   expect state.next_frame(5s - 1us, [ship]) fails :time_went_back
+}
+
+fn problem_of(now: Duration, targets: [Target], view: Rect?, obstacles: [Obstacle]) -> Text {
+  state = State().next_frame(1s, []).state
+  _ = state.next_frame(now, targets, view, obstacles) catch problem { return "{problem}" }
+  "no problem"
+}
+
+test "of several problems, the time's comes first, and then a target's, the view's, an obstacle's" {
+  view = Rect { left: 10.0, top: 0.0, right: 0.0, bottom: 10.0 }
+  panels = [panel(0.0, 0.0, 9.0, 9.0), panel(9.0, 0.0, 0.0, 9.0), panel(0.0, 9.0, 9.0, 0.0)]
+  expect problem_of(0s, [ship, ship], view, panels) == "the time is earlier than the last frame's"
+  expect problem_of(2s, [ship, ship], view, panels) == "two targets have the id 7"
+  expect problem_of(2s, [ship], view, panels)
+    == "the view's edges are out of order, or aren't numbers"
+  expect problem_of(2s, [ship], none, panels)
+    == "obstacle 1 is inside out, or has a number that's out of range"
 }

@@ -1,6 +1,7 @@
 // How a tag gets out of the way.
 
 import nametags { State, Options, Target, Rect, point }
+import ./films { named, film, never_dims }
 import ./helpers { target, moving, step }
 
 test "when two targets pass, the lesser's tag slides around its target and neither fades" {
@@ -46,6 +47,20 @@ test "a tag whose size changes slides to its new place" {
   expect step(edit state, 0s, [short])[0].offset == point(40.0, 0.0)
   expect 89.9 < step(edit state, 500ms, [long])[0].offset.x <= 90.0
   expect step(edit state, 2s, [long])[0].offset == point(140.0, 0.0)
+}
+
+test "a tag that can't move stays fully visible when it grows over its own target" {
+  frames = film(
+    now => [named(1, 200.0, 200.0, width: if now < 1s { 60.0 } else { 120.0 })],
+    _ => [],
+    Options { max_speed: 0.0, preferred_side: :right },
+  )
+
+  short = Rect { left: 210.0, top: 190.0, right: 270.0, bottom: 210.0 }
+  long = Rect { ..short, left: 180.0, right: 300.0 }
+  expect never_dims(frames)
+  expect frames[..50].all(tags => tags[0].rect == short)
+  expect frames[50..].all(tags => tags[0].rect == long)
 }
 
 test "a tag stays with a target that jumps" {
