@@ -33,7 +33,7 @@ pub data Options {
   min_hidden_time: Duration = 1s,
   // The distance between a target's edge and its tag.
   gap: F64 = 10.0,
-  // The distance that a tag wants from other tags when it takes a new place.
+  // The distance that a tag wants from other tags, and from obstacles, when it takes a new place.
   spacing: F64 = 4.0,
   // Where a tag appears if it has the choice.
   preferred_side: Side = :above,
@@ -89,7 +89,8 @@ pub data Tag {
   opacity: F64,
   // The center of `rect`, relative to the target's position.
   offset: Point,
-  // The side that the tag is on, or is sliding to.
+  // The side that the tag is on, or is heading for. It may be sliding there, or holding partway
+  // while its way is blocked. With a `max_speed` of 0, it never gets there.
   side: Side,
   status: Status,
 }

@@ -57,14 +57,14 @@ pub data Route {
   goal: Side,
   turn: Turn,
   is_paused: Bool = false,
-  // True from when a tag sets off into view or on a way off, or turns back or waits on its way,
-  // until it arrives.
-  is_way_in: Bool = false,
-  // True from when a tag sets off from a marked target, or back to the preferred side, until it
-  // arrives or swaps for another reason.
-  is_way_off: Bool = false,
+  // True if the slide has to be clear for a look-ahead after it ends. That's so from when a tag
+  // sets off into view or on an errand, or turns back or holds on its way, until it arrives.
+  is_cautious: Bool = false,
+  // An errand is a slide off a marked target, or back to the preferred side. This is true from when
+  // a tag sets off on one, until it arrives or swaps for another reason.
+  is_errand: Bool = false,
   // True from when a tag sets off back to the preferred side, until it arrives there or elsewhere.
-  is_way_back: Bool = false,
+  has_headed_back: Bool = false,
 }
 
 pub fn Route.resting_at(side: Side) -> Route { Route { next: side, goal: side, turn: :clockwise } }
@@ -80,19 +80,22 @@ pub fn Route.alternatives(self) -> List<Route> { @branches(0, 4) }
 // Returns the routes that it could change to that go further round than that.
 pub fn Route.detours(self) -> List<Route> { @branches(5, 7) }
 
+// A branch is only an errand if it's chosen as one, since a dodge or a way into view needn't give
+// way to lesser tags. But it keeps `has_headed_back`: however the tag turns, it was going back that
+// took it from its side, and that mustn't leave it stuck outside the view.
 fn Route.branches(self, fewest_steps: Int, most_steps: Int) -> List<Route> {
   var routes = List<Route>()
   routes.reserve(2 * (most_steps - fewest_steps + 1))
   back = @turn.reversed
   for steps in fewest_steps..=most_steps {
-    routes.push(Route { ..self, goal: turned(@next, @turn, steps), is_way_off: false })
+    routes.push(Route { ..self, goal: turned(@next, @turn, steps), is_errand: false })
     if steps > 0 {
       routes.push(Route {
         ..self,
         next: turned(@next, back),
         goal: turned(@next, back, steps),
         turn: back,
-        is_way_off: false,
+        is_errand: false,
       })
     }
   }
@@ -120,7 +123,7 @@ pub fn Orbit.slide(self, start: Point, route: Route, distance: F64) -> (Point, R
     rest = rest.onward()
       else return (
         offset,
-        Route { ..rest, is_way_in: false, is_way_off: false, is_way_back: false },
+        Route { ..rest, is_cautious: false, is_errand: false, has_headed_back: false },
       )
   }
 }

@@ -25,7 +25,7 @@ pub type Planner {
   view: Rect?,
   pub readonly obstacles: Obstacles,
   marks: Marks,
-  // True if a tag may be on a way off, or take one. A way back counts as one.
+  // True if a tag may be on an errand, or set off on one.
   minds_lesser: Bool,
   // The whole ways of the tags that hold space, by their targets' indexes.
   ways: List<Way?>,
@@ -42,7 +42,7 @@ pub type Planner {
   // Everywhere that they could dodge to, and when. These are empty unless `minds_lesser` is true.
   reaches: MotionIndex,
   standings: List<Standing>,
-  // The tags that are about to hold or turn on their ways off.
+  // The tags that are about to hold or turn on their errands.
   stops: Set<Int> = Set(),
 }
 
@@ -81,7 +81,7 @@ pub fn Planner.new(
   var placed = copy empty, ways: List<Way?> = List.filled(targets.size, none)
   minds_lesser = options.go_back_after is not none
     or targets.any(target => target.is_marked)
-    or tracks.any(track => track.route.is_way_off)
+    or tracks.any(track => track.route.is_errand)
   var reaches = if minds_lesser { copy empty } else { MotionIndex([], 0.0) }
   for index, track in tracks {
     // A tag that's no longer wanted is about to give up its place.
@@ -170,13 +170,7 @@ pub fn Planner.plan(
     @plan_appearance(target, taken)
   }
 
-  if @minds_lesser {
-    if @plan_for_marks(plan, way, track, now) is some(other) { plan = other }
-    if track.may_go_back(now, @options) and @plan_way_back(plan.way, way) is some(back) {
-      plan = back
-    }
-  }
-
+  if @minds_lesser { plan = @with_errands(plan, way, track, now) }
   rival = if @must_yield(track, plan) { plan.contact?.rival } else { none }
   (plan, rival)
 }

@@ -16,7 +16,7 @@ pub fn Way.resting_on(side: Side, target: Target, options: Options) -> Way {
 }
 
 pub fn Way.paused(self) -> Way {
-  Way { ..self, route: Route { ..@route, is_paused: true, is_way_in: true } }
+  Way { ..self, route: Route { ..@route, is_paused: true, is_cautious: true } }
 }
 
 // Returns where the tag is drawn now.
@@ -82,7 +82,7 @@ pub fn Way.first_contact(self, other: Way, horizon: F64, options: Options) -> F6
   // back, over and over.
   until = if @is_still() and other.is_still() {
     for_ever
-  } else if @route.is_way_off and @keeps_pace_with(other, options) {
+  } else if @route.is_errand and @keeps_pace_with(other, options) {
     max(horizon, other.slide_time(options))
   } else {
     horizon

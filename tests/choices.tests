@@ -18,8 +18,8 @@ pub data Choice {
   // True if it was on show in the last frame, and not fading out.
   had_place: Bool,
   was_paused: Bool,
-  is_on_way_in: Bool,
-  is_on_way_off: Bool,
+  is_cautious: Bool,
+  is_on_errand: Bool,
   may_swap: Bool,
   // True if its wait to go back to the preferred side is over.
   has_waited: Bool,
@@ -30,11 +30,11 @@ pub data Choice {
   // Where it's going now.
   chosen: Path,
   // The more important tags that are showing, and the obstacles, by the status that names each. No
-  // others should move it, unless it's on a way off a marked target or a way back.
+  // others should move it, unless it's on an errand.
   walls: Map<Status, Path>,
   // The lesser tags that are showing, as they are before their turns.
   lesser: List<Path>,
-  // Those of them that may be about to stop on their ways off or back, as they'd be if they did.
+  // Those of them that may be about to stop on their errands, as they'd be if they did.
   stopped: List<Path>,
   // The other targets that are marked.
   marks: List<Target>,
@@ -168,10 +168,10 @@ fn Choice.is_near_edge(self) -> Bool {
 }
 
 // Says whether the tag's paths are judged as ways into view.
-fn Choice.is_wary(self) -> Bool { @is_on_way_in or @is_near_edge() }
+fn Choice.is_wary(self) -> Bool { @is_cautious or @is_near_edge() }
 
 // A tag only leaves its route for a more important tag, for the view, for marked targets or to go
-// back. It never does for a lesser tag, or for another's dodge, unless it's on a way off or back.
+// back. It never does for a lesser tag, or for another's dodge, unless it's on an errand.
 fn Choice.check_reason_to_change(self) {
   if @chosen == @kept { return }
 
@@ -286,7 +286,7 @@ fn Choice.check_holds_or_goes_on(self) {
     expect not @may_swap or not @other_paths(4).any(path => {
       @is_worth_a_swap(path)
         and not @is_blocked(path, is_way_in: true, meets: may_meet)
-        and (not @is_on_way_off or @is_surely_open(path))
+        and (not @is_on_errand or @is_surely_open(path))
     })
   } else if @may_wait() {
     for _, wall in @walls {
@@ -354,7 +354,7 @@ fn Choice.may_take_a_dodge(self, path: Path) -> Bool {
   may_take_a_dodge(path, tags + @lesser, @walls.values().filter(wall => not tags.has(wall)))
 }
 
-// Says whether a path is clear enough for a way off, and ends no worse for the view.
+// Says whether a path is clear enough for an errand, and ends no worse for the view.
 fn Choice.is_open(self, path: Path, meets: fn(Path, Path, F64, F64) -> Bool) -> Bool {
   @times_outside(path.goal()) <= @times_outside(@kept.goal())
     and not crosses(path, @walls.values() + @lesser, meets)
@@ -375,7 +375,7 @@ fn Choice.may_be_way_off(self, path: Path) -> Bool {
 }
 
 fn Choice.may_be_giving_way(self) -> Bool {
-  @is_on_way_off
+  @is_on_errand
     and (crosses(@kept, @walls.values() + @lesser + @stopped, may_meet) or @may_take_a_dodge(@kept))
 }
 
@@ -401,10 +401,10 @@ fn Choice.check_way_off(self) {
   }
 }
 
-// A tag on a way off or back doesn't go on into a lesser one if it could safely hold, unless that
+// A tag on an errand doesn't go on into a lesser one if it could safely hold, unless that
 // gets it further into view.
 fn Choice.check_gives_way(self) {
-  if not @is_on_way_off or not @may_wait() or @chosen == @kept.paused() { return }
+  if not @is_on_errand or not @may_wait() or @chosen == @kept.paused() { return }
   if @times_outside(@tag.side) < @times_outside(@kept.goal()) { return }
   until = @chosen.slide_time() + @look_ahead()
   if @chosen != @kept or not @lesser.any(other => must_meet(@chosen, other, until, 0.0)) { return }

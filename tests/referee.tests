@@ -76,13 +76,13 @@ fn Referee.check_slides(
     slack = @options.max_speed * min(elapsed, path.slide_time()) / 5000.0
     expect (tag.offset - path.offset_at(elapsed)).length() <= slack + 1e-9
 
-    // Choices are judged by the package's own mark for a way in, so that has to be right. A tag
-    // that waits has it, and one that was already at rest doesn't.
+    // Choices are judged by the package's own mark for a cautious way, so that has to be right. A
+    // tag that waits has it, and one that was already at rest doesn't.
     route = unsteered.track_of(tag.id).route
     if path.stops.is_empty() {
-      expect route.is_way_in
+      expect route.is_cautious
     } else if path == Path.resting_on(path.goal(), targets[index], @options) {
-      expect not route.is_way_in and not route.is_way_off
+      expect not route.is_cautious and not route.is_errand
     }
   }
 }
@@ -126,8 +126,8 @@ fn Referee.choices(
       was_visible: before.opacity > 0.0,
       had_place: before.opacity > 0.0 and before.held_since is not none,
       was_paused: unsteered.track_of(target.id).route.is_paused,
-      is_on_way_in: unsteered.track_of(target.id).route.is_way_in,
-      is_on_way_off: unsteered.track_of(target.id).route.is_way_off,
+      is_cautious: unsteered.track_of(target.id).route.is_cautious,
+      is_on_errand: unsteered.track_of(target.id).route.is_errand,
       may_swap: not (before.swapped_at is some(time) and now - time < @options.min_swap_time),
       has_waited: @options.go_back_after is some(wait)
         and [before.held_since, before.swapped_at].all(
@@ -144,7 +144,7 @@ fn Referee.choices(
   })
 }
 
-// A tag on a way off or back may have to stop for anything that's in its way, or that will be once
+// A tag on an errand may have to stop for anything that's in its way, or that will be once
 // it has stopped too, or to leave another its dodge. Returns where each of those would stop.
 fn stopped_paths(placed: [Target], obstacles: [Obstacle], state: State) -> List<Path> {
   var stopped = List<Path>()
@@ -152,7 +152,7 @@ fn stopped_paths(placed: [Target], obstacles: [Obstacle], state: State) -> List<
   paths = placed.map(target => path_in(state, target))
   loop {
     next = paths.first_where(path => {
-      state.track_of(path.target.id).route.is_way_off
+      state.track_of(path.target.id).route.is_errand
         and not stopped.has(path.paused())
         and (may_cross(path, walls + (paths + stopped).filter(other => other.target != path.target))
           or may_take_a_dodge(path, paths.filter(other => other != path), walls))

@@ -1,4 +1,4 @@
-// Foresees the dodges that other tags will need, so that a way off or back can leave them free.
+// Foresees the dodges that other tags will need, so that an errand can leave them free.
 //
 // A tag dodges as its collision comes within the look-ahead, or else in the first frame after that
 // in which it can. Nobody knows yet when that frame will be, so several moments are tried.
@@ -15,7 +15,7 @@ const most_threatened = 4
 // A tag's place in the order of turns, and how many seconds it is until it may swap sides.
 data Standing { turn: Int, swap_wait: F64 }
 
-// A tag that's foreseen to be hit, and the way off or back that may take its dodges.
+// A tag that's foreseen to be hit, and the errand that may take its dodges.
 data Threat { index: Int, way: Way, time: F64, taker: Move }
 
 // Something that a tag could do, from some moment on.

@@ -5,113 +5,46 @@
 
 part of planner
 
-// Finds the tags that have to stop on their ways off as the frame begins, or will once those ahead
-// of them have. Tags may slide in a row, each in the wake of the next. The one in front can only
-// stop if the rest do, and those may be more important, and so have their turns first.
-fn Planner.find_stops(self) -> Set<Int> {
-  // A tag's followers would run into it if it stopped.
-  var blocked = List<Int>(), followers = Map<Int, List<Int>>()
-  for index in 0..@ways.size {
-    way = @ways[index] else continue
-    if not way.route.is_way_off or way.route.is_paused { continue }
-    (sweep, horizon) = (way.sweep(@options), @time_needed(way))
-    meets_tag = @placed.any_meeting(sweep, horizon, other => {
-      other != index
-        and @ways[other] is some(theirs)
-        and way.first_contact(theirs, horizon, @options) is not none
-    })
+// What has come to be in an errand's way: a lesser tag that it would meet at this time, or a dodge
+// that another tag needs.
+type Conflict = lesser_tag(F64) | dodge
 
-    if meets_tag or @meets_obstacle_at(way, horizon) is not none {
-      blocked.push(index)
-      continue
-    }
+// Returns a tag's usual plan, unless it has to give way on its errand, or can set off on one. `way`
+// is the one that it was on as its turn began.
+fn Planner.with_errands(self, take usual: Plan, way: Way, track: Track, now: Duration) -> Plan {
+  claim identical(result, usual)
+    or (track.has_place()
+      and @is_true(result, 0.0)
+      and starts_like(result, way)
+      and not @foresees_contact(result)
+      and (track.may_swap(now, @options) or result.way.route.goal == way.route.goal))
 
-    for other in @placed.meeting(sweep, horizon) {
-      theirs = @ways[other] else continue
-      if other == index or not theirs.route.is_way_off { continue }
-      if way.first_contact(theirs.paused(), horizon, @options) is not none {
-        followers.get_or_insert(other, []).push(index)
-      }
+  var plan = usual
+  if track.has_place() and not @must_yield(track, plan) {
+    may_swap = track.may_swap(now, @options)
+    if @conflict_on(plan.way, way) is some(conflict) {
+      if @plan_giving_way(conflict, plan.way, way, may_swap) is some(other) { plan = other }
+    } else if may_swap and plan.way.route.goal == way.route.goal {
+      // A tag that's changing sides anyway has counted the marks already.
+      if @plan_way_off_marks(way) is some(other) { plan = other }
     }
   }
 
-  // This takes far longer to find out, so it's only asked of a tag that has followers.
-  blocked += followers.keys().filter(index => @ways[index] is some(way) and @is_kinder_paused(way))
-
-  var stops = Set<Int>()
-  while blocked.pop() is some(index) {
-    if stops.has(index) { continue }
-    stops.add(index)
-    if followers.get(index) is some(behind) { blocked.extend(behind) }
+  if track.may_go_back(now, @options) and @plan_way_back(plan.way, way) is some(back) {
+    return back
   }
 
-  stops
+  plan
 }
 
-// Returns what a tag does in place of its usual plan, if marked targets call for something else,
-// or its way off or back would now do harm.
-fn Planner.plan_for_marks(self, usual: Plan, way: Way, track: Track, now: Duration) -> Plan? {
+// Returns a way to a side that covers fewer marked targets, if the tag has one.
+fn Planner.plan_way_off_marks(self, way: Way) -> Plan? {
   claim if result is some(plan) {
-    track.has_place()
-      and @is_true(plan, 0.0)
-      and starts_like(plan, way)
-      and not @foresees_contact(plan)
-      and (track.may_swap(now, @options) or plan.way.route.goal == way.route.goal)
+    @is_true(plan, 0.0) and starts_like(plan, way) and not @foresees_contact(plan)
   }
 
-  if not track.has_place() or @must_yield(track, usual) { return none }
-  may_swap = track.may_swap(now, @options)
-
-  // A lesser tag may have appeared in the way, or turned into it, and any tag may have come to need
-  // it for a dodge. Only the view is worth their harm.
-  if way.route.is_way_off and @clipping(usual.way) >= @clipping(way) {
-    meeting = @meets_lesser_at(usual.way, @time_needed(usual.way))
-    if meeting is not none or @takes_a_dodge(usual.way) {
-      if may_swap and @plan_turn(way) is some(turn) { return turn }
-      if meeting is none and not @is_kinder_paused(usual.way) { return none }
-      return @plan_hold(way, meeting else F64.infinity())
-    }
-  }
-
-  // A tag that's changing sides anyway has counted the marks already.
-  if not may_swap or usual.way.route.goal != way.route.goal { return none }
   covered = @marks.covered_by(way, @options)
-  if covered == 0 { return none }
-  @plan_way_off(way, covered)
-}
-
-// Returns another way for a tag whose way off is blocked. Going back mustn't keep a tag out of the
-// view, so one that would otherwise hold goes the long way round if that gets it in.
-fn Planner.plan_turn(self, way: Way) -> Plan? {
-  claim if result is some(plan) {
-    @is_true(plan, 0.0) and starts_like(plan, way) and not @foresees_contact(plan)
-  }
-
-  if @plan_way_off(way, Int.max_value()) is some(plan) { return plan }
-  if not way.route.is_way_back { return none }
-  @plan_way_in(way, @clipping(way), @detours(way), 0.0)
-}
-
-// Returns the best way to a side that covers fewer than `limit` marked targets, if any is clear of
-// every tag that's showing, and no worse for the view.
-fn Planner.plan_way_off(self, way: Way, limit: Int) -> Plan? {
-  claim if result is some(plan) {
-    @is_true(plan, 0.0) and starts_like(plan, way) and not @foresees_contact(plan)
-  }
-
-  clipping = @clipping(way)
-  var choices = way.route.alternatives()
-    .map(route => Way { ..way, route })
-    .filter(other => @clipping(other) <= clipping)
-    .map(other => (@marks.covered_by(other, @options), other))
-
-  choices.retain(((covered, _)) => covered < limit)
-  choices.sort_by(((covered, other)) => (covered, other.length(@options)))
-  for (_, other) in choices {
-    if @try_way_off(way, other.route) is some(plan) { return plan }
-  }
-
-  none
+  if covered == 0 { none } else { @plan_best_errand(way, covering_under: covered) }
 }
 
 // Returns a way back to the preferred side, if one is clear of every tag that's showing. `usual` is
@@ -130,20 +63,42 @@ fn Planner.plan_way_back(self, usual: Way, way: Way) -> Plan? {
   if @marks.covered_by(home, @options) > @marks.covered_by(usual, @options) { return none }
 
   for route in way.routes_to(side, @options) {
-    if @try_way_off(way, Route { ..route, is_way_back: true }) is some(plan) { return plan }
+    if @try_errand(way, Route { ..route, has_headed_back: true }) is some(plan) { return plan }
   }
 
   none
 }
 
-// Returns the plan to change to this route, if that's clear of every tag that's showing, and takes
-// no dodge from any.
-fn Planner.try_way_off(self, way: Way, route: Route) -> Plan? {
+// Returns the errand that ends on the fewest marked targets, and then the shortest, of those that
+// are open and no worse for the view.
+fn Planner.plan_best_errand(self, way: Way, covering_under: Int? = none) -> Plan? {
   claim if result is some(plan) {
     @is_true(plan, 0.0) and starts_like(plan, way) and not @foresees_contact(plan)
   }
 
-  other = Way { ..way, route: Route { ..route, is_way_in: true, is_way_off: true } }
+  clipping = @clipping(way)
+  var choices = way.route.alternatives()
+    .map(route => Way { ..way, route })
+    .filter(other => @clipping(other) <= clipping)
+    .map(other => (@marks.covered_by(other, @options), other))
+
+  if covering_under is some(limit) { choices.retain(((covered, _)) => covered < limit) }
+  choices.sort_by(((covered, other)) => (covered, other.length(@options)))
+  for (_, other) in choices {
+    if @try_errand(way, other.route) is some(plan) { return plan }
+  }
+
+  none
+}
+
+// Returns the plan to take this route as an errand, if it's open. It has to be clear of every tag
+// that's showing, and take no dodge from any.
+fn Planner.try_errand(self, way: Way, route: Route) -> Plan? {
+  claim if result is some(plan) {
+    @is_true(plan, 0.0) and starts_like(plan, way) and not @foresees_contact(plan)
+  }
+
+  other = Way { ..way, route: Route { ..route, is_cautious: true, is_errand: true } }
   plan = @try_way(other, 0.0)
   horizon = @time_needed(other)
   if @is_blocked(plan) or @meets_lesser_at(other, horizon) is not none { return none }
@@ -161,9 +116,53 @@ fn Planner.is_grazed(self, way: Way, horizon: F64) -> Bool {
     })
 }
 
-// Returns the plan to hold a tag's offset, if that keeps it clear of lesser tags beyond `time`, and
-// puts it in no more important tag's way.
-fn Planner.plan_hold(self, way: Way, time: F64) -> Plan? {
+// Returns what a tag that's on an errand has to give way to, if it would otherwise go the `usual`
+// way. A lesser tag may have appeared there, or turned into it, and any tag may have come to need
+// it for a dodge. Only the view is worth their harm.
+fn Planner.conflict_on(self, usual: Way, way: Way) -> Conflict? {
+  if not way.route.is_errand or @clipping(usual) < @clipping(way) { return none }
+  if @meets_lesser_at(usual, @time_needed(usual)) is some(time) { return :lesser_tag(time) }
+  if @takes_a_dodge(usual) { :dodge } else { none }
+}
+
+// Returns the plan to turn, or else to hold, if either is better than going the `usual` way.
+fn Planner.plan_giving_way(
+  self,
+  conflict: Conflict,
+  usual: Way,
+  way: Way,
+  may_swap: Bool,
+) -> Plan? {
+  claim if result is some(plan) {
+    @is_true(plan, 0.0)
+      and starts_like(plan, way)
+      and not @foresees_contact(plan)
+      and (may_swap or plan.way.route.goal == way.route.goal)
+  }
+
+  if may_swap and @plan_turn(way) is some(turn) { return turn }
+  match conflict {
+    :lesser_tag(time) => @plan_hold(way, clear_beyond: time)
+    :dodge if @is_kinder_paused(usual) => @plan_hold(way, clear_beyond: F64.infinity())
+    :dodge => none
+  }
+}
+
+// Returns another way for a tag whose errand is blocked. Going back mustn't keep a tag out of the
+// view, so one that would otherwise hold goes the long way round if that gets it in.
+fn Planner.plan_turn(self, way: Way) -> Plan? {
+  claim if result is some(plan) {
+    @is_true(plan, 0.0) and starts_like(plan, way) and not @foresees_contact(plan)
+  }
+
+  if @plan_best_errand(way) is some(plan) { return plan }
+  if not way.route.has_headed_back { return none }
+  @plan_way_in(way, @clipping(way), @detours(way), 0.0)
+}
+
+// Returns the plan to hold a tag's offset, if that keeps it clear of lesser tags beyond this time,
+// and puts it in no more important tag's way.
+fn Planner.plan_hold(self, way: Way, clear_beyond: F64) -> Plan? {
   claim if result is some(plan) {
     @is_true(plan, 0.0) and identical(plan.way, way.paused()) and not @foresees_contact(plan)
   }
@@ -172,7 +171,7 @@ fn Planner.plan_hold(self, way: Way, time: F64) -> Plan? {
   plan = @try_way(way.paused(), 0.0)
   if way.covers_own_target() or @foresees_contact(plan) { return none }
   if @blocked_at(plan.way, horizon) is not none { return none }
-  if @meets_lesser_at(plan.way, horizon) is some(sooner) and sooner <= time { return none }
+  if @meets_lesser_at(plan.way, horizon) is some(sooner) and sooner <= clear_beyond { return none }
   plan
 }
 
@@ -192,4 +191,47 @@ fn Planner.meets_tag_at(self, way: Way, other: Int, horizon: F64) -> F64? {
   if not @stops.has(other) { return way.first_contact(theirs, horizon, @options) }
   ways: List<Way> = if way.route.is_paused { [theirs.paused()] } else { [theirs.paused(), theirs] }
   ways.filter_map(possible => way.first_contact(possible, horizon, @options)).min()
+}
+
+// Finds the tags that have to stop on their errands as the frame begins, or will once those ahead
+// of them have. Tags may slide in a row, each in the wake of the next. The one in front can only
+// stop if the rest do, and those may be more important, and so have their turns first.
+fn Planner.find_stops(self) -> Set<Int> {
+  // A tag's followers would run into it if it stopped.
+  var blocked = List<Int>(), followers = Map<Int, List<Int>>()
+  for index in 0..@ways.size {
+    way = @ways[index] else continue
+    if not way.route.is_errand or way.route.is_paused { continue }
+    (sweep, horizon) = (way.sweep(@options), @time_needed(way))
+    meets_tag = @placed.any_meeting(sweep, horizon, other => {
+      other != index
+        and @ways[other] is some(theirs)
+        and way.first_contact(theirs, horizon, @options) is not none
+    })
+
+    if meets_tag or @meets_obstacle_at(way, horizon) is not none {
+      blocked.push(index)
+      continue
+    }
+
+    for other in @placed.meeting(sweep, horizon) {
+      theirs = @ways[other] else continue
+      if other == index or not theirs.route.is_errand { continue }
+      if way.first_contact(theirs.paused(), horizon, @options) is not none {
+        followers.get_or_insert(other, []).push(index)
+      }
+    }
+  }
+
+  // This takes far longer to find out, so it's only asked of a tag that has followers.
+  blocked += followers.keys().filter(index => @ways[index] is some(way) and @is_kinder_paused(way))
+
+  var stops = Set<Int>()
+  while blocked.pop() is some(index) {
+    if stops.has(index) { continue }
+    stops.add(index)
+    if followers.get(index) is some(behind) { blocked.extend(behind) }
+  }
+
+  stops
 }

@@ -83,7 +83,7 @@ fn Planner.meets_obstacle_at(self, way: Way, horizon: F64) -> F64? {
 fn Planner.time_needed(self, way: Way) -> F64 {
   slide_time = way.slide_time(@options)
   look_ahead = @options.look_ahead.float_seconds()
-  if way.route.is_way_in or @is_near_edge(way) {
+  if way.route.is_cautious or @is_near_edge(way) {
     slide_time + look_ahead
   } else {
     max(slide_time, look_ahead)

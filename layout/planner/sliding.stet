@@ -6,7 +6,7 @@
 
 part of planner
 
-// Marks and going back aside, a visible tag keeps to its route until it sees a collision or the
+// Errands aside, a visible tag keeps to its route until it sees a collision or the
 // edge of the view coming, or finds that its slide is blocked.
 fn Planner.plan_slide(self, way: Way, track: Track, now: Duration) -> Plan {
   claim @is_true(result, need_to_show(track.has_place(), @options).margin)

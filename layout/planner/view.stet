@@ -14,7 +14,7 @@ fn Planner.plan_way_in(self, way: Way, cost: Int, routes: [Route], margin: F64) 
   // The clipping is quick to find, and the view cost is never less.
   var plans = routes
     .filter(route => @clipping(Way { ..way, route }) < cost)
-    .map(route => @try_way(Way { ..way, route: Route { ..route, is_way_in: true } }, margin))
+    .map(route => @try_way(Way { ..way, route: Route { ..route, is_cautious: true } }, margin))
 
   plans.retain(plan => not @foresees_contact(plan) and @view_cost(plan) < cost)
   plans.swap_remove(try @find_best(plans))
