@@ -25,8 +25,6 @@ pub type Planner {
   view: Rect?,
   pub readonly obstacles: Obstacles,
   marks: Marks,
-  // True if a tag may be on an errand, or set off on one.
-  minds_lesser: Bool,
   // The whole ways of the tags that hold space, by their targets' indexes.
   ways: List<Way?>,
   // True for one that has had its turn. Any other way is a lesser tag's.
@@ -35,15 +33,11 @@ pub type Planner {
   pub readonly courses: List<Course?>,
   // Where the reserved tags are going. They keep apart, so only a few are near any place.
   reserved: MotionIndex,
-  // Where the tags that had a place were going, as the frame began. If `minds_lesser` is true, it's
-  // kept up with the slides that they choose. Any number may be in one spot, so this is only
-  // searched in full for a tag that has room.
+  // Where the tags that had a place were going, as the frame began. Any number may be in one spot,
+  // so this is only searched in full for a tag that has room.
   placed: MotionIndex,
-  // Everywhere that they could dodge to, and when. These are empty unless `minds_lesser` is true.
-  reaches: MotionIndex,
-  standings: List<Standing>,
-  // The tags that are about to hold or turn on their errands.
-  stops: Set<Int> = Set(),
+  // This is none if no tag can be on an errand in this frame, which saves the work of looking.
+  errands: Errands? = none,
 }
 
 // One thing that a tag could do, and what would come of it.
@@ -79,23 +73,12 @@ pub fn Planner.new(
 
   empty = MotionIndex(points, horizon_of(options))
   var placed = copy empty, ways: List<Way?> = List.filled(targets.size, none)
-  minds_lesser = options.go_back_after is not none
-    or targets.any(target => target.is_marked)
-    or tracks.any(track => track.route.is_errand)
-  var reaches = if minds_lesser { copy empty } else { MotionIndex([], 0.0) }
   for index, track in tracks {
     // A tag that's no longer wanted is about to give up its place.
     if not track.has_place() or not targets[index].is_wanted { continue }
     way = Way { target: targets[index], start: track.offset, route: track.route }
     placed.put(index, way.sweep(options))
-    if minds_lesser { reaches.put(index, way.reach(options)) }
     ways[index] = way
-  }
-
-  var standings =
-    List.filled(if minds_lesser { targets.size } else { 0 }, Standing { turn: 0, swap_wait: 0.0 })
-  for turn, index in order[..standings.size] {
-    standings[index] = Standing { turn, swap_wait: tracks[index].swap_wait(now, options) }
   }
 
   var planner = Planner {
@@ -103,17 +86,17 @@ pub fn Planner.new(
     view,
     obstacles: Obstacles(obstacles, horizon_of(options)),
     marks: Marks(targets),
-    minds_lesser,
     ways,
     is_reserved: List.filled(targets.size, false),
     courses: List.filled(targets.size, none),
     reserved: empty,
     placed,
-    reaches,
-    standings,
   }
 
-  if minds_lesser { planner.stops = planner.find_stops() }
+  if is_errand_possible(targets, tracks, options) {
+    planner.errands = Errands(planner, tracks, order, now)
+  }
+
   planner
 }
 
@@ -124,7 +107,9 @@ pub fn Planner.release(edit self, index: Int) { @ways[index] = none }
 pub fn Planner.reserve(edit self, index: Int, take plan: Plan) {
   sweep = plan.way.sweep(@options)
   @reserved.put(index, sweep)
-  if @minds_lesser and plan.way.length(@options) > 0.0 { @placed.put(index, sweep) }
+
+  // Only errands look in `placed` for a tag that has had its turn, and may have a new slide.
+  if @errands is not none and plan.way.length(@options) > 0.0 { @placed.put(index, sweep) }
   @ways[index] = plan.way
   @courses[index] = take plan.course
   @is_reserved[index] = true
@@ -170,7 +155,7 @@ pub fn Planner.plan(
     @plan_appearance(target, taken)
   }
 
-  if @minds_lesser { plan = @with_errands(plan, way, track, now) }
+  if @errands is some(errands) { plan = errands.revise(self, plan, way, track, now) }
   rival = if @must_yield(track, plan) { plan.contact?.rival } else { none }
   (plan, rival)
 }

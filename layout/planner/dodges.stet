@@ -12,6 +12,14 @@ const moment_steps = 8
 // In a zoom out they all may, and working those out would take seconds a frame.
 const most_threatened = 4
 
+type Dodges {
+  options: Options,
+  // Everywhere that the tags that had a place could dodge to, and when.
+  reaches: MotionIndex,
+  // These are by the targets' indexes.
+  standings: List<Standing>,
+}
+
 // A tag's place in the order of turns, and how many seconds it is until it may swap sides.
 data Standing { turn: Int, swap_wait: F64 }
 
@@ -21,40 +29,59 @@ data Threat { index: Int, way: Way, time: F64, taker: Move }
 // Something that a tag could do, from some moment on.
 data Move { way: Way, course: Course, until: F64 }
 
-fn Planner.move_along(self, way: Way, until: F64) -> Move {
+fn Dodges.new(planner: Planner, tracks: [Track], order: [Int], now: Duration) -> Dodges {
+  options = planner.options
+
+  // No tag is reserved yet, so that index is empty, and copying it saves sorting the targets again.
+  var reaches = copy planner.reserved
+  for index, placed in planner.ways {
+    if placed is some(way) { reaches.put(index, way.reach(options)) }
+  }
+
+  var standings = List.filled(tracks.size, Standing { turn: 0, swap_wait: 0.0 })
+  for turn, index in order {
+    standings[index] = Standing { turn, swap_wait: tracks[index].swap_wait(now, options) }
+  }
+
+  Dodges { options, reaches, standings }
+}
+
+fn Dodges.move_along(self, way: Way, until: F64) -> Move {
   Move { way, course: way.course(until, @options), until }
 }
 
-fn Planner.takes_a_dodge(self, way: Way) -> Bool { @dodges_taken(way, @time_needed(way), 0) > 0 }
+fn Dodges.takes_a_dodge(self, planner: Planner, way: Way) -> Bool {
+  @dodges_taken(planner, way, planner.time_needed(way), 0) > 0
+}
 
 // Says whether a tag would take fewer dodges from others if it didn't slide this way, but kept its
 // offset.
-fn Planner.is_kinder_paused(self, way: Way) -> Bool {
-  horizon = @time_needed(way)
-  by_holding = @dodges_taken(way.paused(), horizon, Int.max_value())
-  @dodges_taken(way, horizon, by_holding) > by_holding
+fn Dodges.is_kinder_paused(self, planner: Planner, way: Way) -> Bool {
+  horizon = planner.time_needed(way)
+  by_holding = @dodges_taken(planner, way.paused(), horizon, Int.max_value())
+  @dodges_taken(planner, way, horizon, by_holding) > by_holding
 }
 
 // Counts the dodges that a tag on this way would take from others, but stops once that's over
 // `most`. More important tags count too, since one of those would dodge into it.
-fn Planner.dodges_taken(self, way: Way, horizon: F64, most: Int) -> Int {
+fn Dodges.dodges_taken(self, planner: Planner, way: Way, horizon: F64, most: Int) -> Int {
   // No tag may start to fade for it by the horizon. A dodge that begins by then is for a collision
   // that's up to a look-ahead later.
-  protected = @move_along(way, horizon + @time_to_fade())
+  protected = @move_along(way, horizon + planner.time_to_fade())
   whole = @move_along(way, protected.until + @options.look_ahead.float_seconds())
 
   // Nothing can be foreseen of the taker once it has met something. In a zoom out, that's long
   // before everything is in reach.
-  known_until = @hit_at(whole, @ways.size, way) else whole.until
+  known_until = @hit_at(planner, whole, planner.ways.size, way) else whole.until
   var threatened = List<(Int, Move)>()
   is_crowded = @reaches.any_meeting(way.sweep(@options, @options.spacing), known_until, index => {
-    theirs = @ways[index] else return false
+    theirs = planner.ways[index] else return false
     reach = theirs.reach(@options)
     space = Obstacle { rect: reach.rect, velocity: reach.velocity }
     is_in_reach = whole.course.first_impact(space, @options.spacing) is not none
     if not is_in_reach or theirs.target.id == way.target.id { return false }
     move = @move_along(theirs, whole.until)
-    if @hit_at(move, @standings[index].turn, way, hopeless: move.until) is not none {
+    if @hit_at(planner, move, @standings[index].turn, way, hopeless: move.until) is not none {
       threatened.push((index, move))
     }
 
@@ -65,9 +92,9 @@ fn Planner.dodges_taken(self, way: Way, horizon: F64, most: Int) -> Int {
   var taken = 0
   for (index, move) in threatened {
     if taken > most { break }
-    time = @hit_at(move, @standings[index].turn, way) else panic("it's threatened")
+    time = @hit_at(planner, move, @standings[index].turn, way) else panic("it's threatened")
     taker = if time <= protected.until { whole } else { protected }
-    taken += @dodges_lost(Threat { index, way: move.way, time, taker }, most - taken)
+    taken += @dodges_lost(planner, Threat { index, way: move.way, time, taker }, most - taken)
   }
 
   taken
@@ -76,15 +103,16 @@ fn Planner.dodges_taken(self, way: Way, horizon: F64, most: Int) -> Int {
 // Counts the dodges that would put off a tag's collision, but for the taker. One that only comes
 // within `spacing` of that may be passed over for a worse one, so it counts half as much. If the
 // tag is left a safe dodge, it won't miss the others.
-fn Planner.dodges_lost(self, threat: Threat, most: Int) -> Int {
+fn Dodges.dodges_lost(self, planner: Planner, threat: Threat, most: Int) -> Int {
   gain = min(@options.min_swap_time, @options.look_ahead).float_seconds()
   var lost = 0
   for moment in 0..=moment_steps {
     if lost > most { break }
-    for dodge in @dodges_at(moment, threat) {
+    for dodge in @dodges_at(planner, moment, threat) {
       time = dodge.course.first_contact(threat.taker.course, @options.spacing) else continue
       needed = max(time, threat.time + gain)
-      if @hit_at(dodge, @standings[threat.index].turn, threat.taker.way, 0.0, needed) is some(hit)
+      if @hit_at(planner, dodge, @standings[threat.index].turn, threat.taker.way, 0.0, needed)
+            is some(hit)
           and hit <= needed {
         continue
       }
@@ -96,26 +124,28 @@ fn Planner.dodges_lost(self, threat: Threat, most: Int) -> Int {
   if lost == 0 { return 0 }
 
   // Its frame will come a little after the first moment, so a dodge has to be safe at the next too.
-  is_spared =
-    [0, 1].all(moment => @dodges_at(moment, threat).any(dodge => @is_safe(dodge, threat.taker)))
+  is_spared = [0, 1].all(
+    moment => @dodges_at(planner, moment, threat)
+      .any(dodge => @is_safe(planner, dodge, threat.taker))
+  )
   if is_spared { 0 } else { lost }
 }
 
 // Says whether a dodge has no drawbacks, so that a tag wouldn't pass it over for one that's hit
 // sooner.
-fn Planner.is_safe(self, dodge: Move, taker: Move) -> Bool {
+fn Dodges.is_safe(self, planner: Planner, dodge: Move, taker: Move) -> Bool {
   dodge.course.first_contact(taker.course, @options.spacing) is none
-    and @hit_at(dodge, @ways.size, taker.way, @options.spacing, dodge.until) is none
-    and @clipping(dodge.way) == 0
-    and @marks.covered_by(dodge.way, @options) == 0
+    and @hit_at(planner, dodge, planner.ways.size, taker.way, @options.spacing, dodge.until) is none
+    and planner.clipping(dodge.way) == 0
+    and planner.marks_covered(dodge.way) == 0
 }
 
 // Returns all that a tag could do at one of the moments between foreseeing its collision and
 // starting to fade. It could hold or go on, and change sides if it's not too soon.
-fn Planner.dodges_at(self, moment: Int, threat: Threat) -> List<Move> {
+fn Dodges.dodges_at(self, planner: Planner, moment: Int, threat: Threat) -> List<Move> {
   look_ahead = @options.look_ahead.float_seconds()
   first = max(threat.time - look_ahead, 0.0)
-  last = max(threat.time - @time_to_fade(), first)
+  last = max(threat.time - planner.time_to_fade(), first)
   time = first + (last - first) * (F64(moment) / F64(moment_steps))
 
   (way, until) = (threat.way, threat.time + look_ahead)
@@ -132,8 +162,9 @@ fn Planner.dodges_at(self, moment: Int, threat: Threat) -> List<Move> {
 
 // Returns when a move first comes within `margin` of an obstacle, or of a tag whose turn is before
 // `turn`. The taker doesn't count. A time that's no later than `hopeless` needn't be the first.
-fn Planner.hit_at(
+fn Dodges.hit_at(
   self,
+  planner: Planner,
   move: Move,
   turn: Int,
   taker: Way,
@@ -141,10 +172,10 @@ fn Planner.hit_at(
   hopeless: F64 = 0.0,
 ) -> F64? {
   sweep = move.way.sweep(@options, margin)
-  impact = @obstacles.first_impact(move.course, sweep, move.until, margin)
-  (_, time) = @placed.first_meeting(sweep, impact else move.until, hopeless, other => {
+  impact = planner.obstacles.first_impact(move.course, sweep, move.until, margin)
+  (_, time) = planner.placed.first_meeting(sweep, impact else move.until, hopeless, other => {
     if @standings[other].turn >= turn { return none }
-    theirs = try @ways[other]
+    theirs = try planner.ways[other]
     if theirs.target.id == move.way.target.id or theirs.target.id == taker.target.id { return none }
     move.course.first_contact(theirs.course(move.until, @options), margin)
   }) else return impact

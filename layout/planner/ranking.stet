@@ -16,7 +16,7 @@ fn Planner.find_best(self, plans: [Plan]) -> Int? {
 // still.
 fn Planner.drawbacks(self, plan: Plan) -> (Bool, Int, List<Int>, (Int, Int), Int, F64) {
   if @foresees_contact(plan) { return (true, 0, [], (0, 0), 0, -plan.clear_time()) }
-  covered = @marks.covered_by(plan.way, @options)
+  covered = @marks_covered(plan.way)
   (false, @view_cost(plan), @displaced_by(plan), @crowding(plan), covered, -plan.clear_time())
 }
 
@@ -65,3 +65,5 @@ fn Planner.crowding(self, plan: Plan) -> (Int, Int) {
 
   (top_priority, count)
 }
+
+fn Planner.marks_covered(self, way: Way) -> Int { @marks.covered_by(way, @options) }

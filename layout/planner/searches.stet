@@ -89,3 +89,14 @@ fn Planner.time_needed(self, way: Way) -> F64 {
     max(slide_time, look_ahead)
   }
 }
+
+// Tags slide a little more slowly than is foreseen, so a way that only touches a passer's corner
+// may not be clear after all. Says whether it meets anything at the true speed.
+fn Planner.is_grazed(self, way: Way, horizon: F64) -> Bool {
+  options = Options { ..@options, max_speed: @options.max_speed * cruising_share }
+  sweep = way.sweep(options)
+  @obstacles.first_impact(way.course(horizon, options), sweep, horizon, 0.0) is not none
+    or @placed.any_meeting(sweep, horizon, other => {
+      @ways[other] is some(theirs) and way.first_contact(theirs, horizon, options) is not none
+    })
+}
