@@ -2,22 +2,45 @@
 
 part of planner
 
-// Of plans that only put a collision off, and by as much, the best still spares lesser tags.
-fn Planner.find_best(self, plans: [Plan]) -> Int? {
-  plans.find_min_by(plan => {
-    displaced: List<Int> = if @foresees_contact(plan) { @displaced_by(plan) } else { [] }
-    (@drawbacks(plan), displaced, plan.way.length(@options))
-  })
+// What counts against a plan that's clear for the look-ahead. The less the better, and each field
+// matters more than the next.
+data Drawbacks {
+  view_cost: Int,
+  // The priorities of the lesser tags that it runs into, highest first.
+  displaced: List<Int>,
+  crowding: Crowding,
+  marks_covered: Int,
+  // This is greater the sooner that it's hit, beyond the look-ahead.
+  urgency: F64,
 }
 
-// Returns a key that sorts better plans first. What matters most is to avoid more important tags
-// for the look-ahead, then to get to a side in view, then to spare lesser ones, then to keep its
-// distance from everything, then to cover few marked targets, and then to stay clear for longer
-// still.
-fn Planner.drawbacks(self, plan: Plan) -> (Bool, Int, List<Int>, (Int, Int), Int, F64) {
-  if @foresees_contact(plan) { return (true, 0, [], (0, 0), 0, -plan.clear_time()) }
-  covered = @marks_covered(plan.way)
-  (false, @view_cost(plan), @displaced_by(plan), @crowding(plan), covered, -plan.clear_time())
+Drawbacks is Ordered
+
+// The tags and obstacles that a plan comes within `spacing` of, during the look-ahead. An obstacle
+// has the highest priority that there is.
+data Crowding { top_priority: Int, count: Int }
+
+Crowding is Ordered
+
+// Finds the best of some plans that are all clear for the look-ahead.
+fn Planner.find_best(self, plans: [Plan]) -> Int? {
+  plans.find_min_by(plan => (@drawbacks(plan), plan.way.length(@options)))
+}
+
+// Finds the best of some plans that only put a collision off. Of those that do so by as much, it's
+// the one that spares lesser tags.
+fn Planner.find_best_delay(self, plans: [Plan]) -> Int? {
+  plans.find_min_by(plan => (-plan.clear_time(), @displaced_by(plan), plan.way.length(@options)))
+}
+
+fn Planner.drawbacks(self, plan: Plan) -> Drawbacks {
+  Drawbacks {
+    view_cost: @view_cost(plan),
+    displaced: @displaced_by(plan),
+    crowding: @crowding(plan),
+    marks_covered: @marks_covered(plan.way),
+    urgency: -plan.clear_time(),
+  }
 }
 
 // Returns the priorities of the lesser tags that a plan runs into, during its slide or the
@@ -40,9 +63,7 @@ fn Planner.displaced_by(self, plan: Plan) -> List<Int> {
   priorities
 }
 
-// Returns the top priority of the tags and obstacles that a plan comes within `spacing` of during
-// the look-ahead, and how many there are.
-fn Planner.crowding(self, plan: Plan) -> (Int, Int) {
+fn Planner.crowding(self, plan: Plan) -> Crowding {
   sweep = plan.way.sweep(@options, @options.spacing)
   look_ahead = @options.look_ahead.float_seconds()
   lesser = @placed.meeting(sweep, look_ahead).filter(other => not @is_reserved[other])
@@ -63,7 +84,7 @@ fn Planner.crowding(self, plan: Plan) -> (Int, Int) {
     count += 1
   }
 
-  (top_priority, count)
+  Crowding { top_priority, count }
 }
 
 fn Planner.marks_covered(self, way: Way) -> Int { @marks.covered_by(way, @options) }
