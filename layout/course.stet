@@ -67,7 +67,7 @@ pub fn Course.until(
 
 // Returns when the two tags first come closer than `margin`, if they do. It solves for that time
 // and doesn't sample, so fast tags can't pass through each other unnoticed. A touch doesn't count.
-pub fn Course.first_contact(self, other: Course, margin: F64) -> F64? {
+pub fn Course.first_contact(self, other: Course, margin: F64 = 0.0) -> F64? {
   claim if result is some(time) { not time.is_nan() }
 
   if not @bounds.grown_by(margin).overlaps(other.bounds) { return none }
@@ -88,7 +88,7 @@ pub fn Course.first_contact(self, other: Course, margin: F64) -> F64? {
 
 // Returns when the tag first comes closer than `margin` to an obstacle, if it does. This goes by
 // the obstacle's edges, since the center and size of a vast one are too coarse to give them back.
-pub fn Course.first_impact(self, obstacle: Obstacle, margin: F64) -> F64? {
+pub fn Course.first_impact(self, obstacle: Obstacle, margin: F64 = 0.0) -> F64? {
   claim if result is some(time) { not time.is_nan() }
 
   zone = obstacle.rect.padded_by(@size.scale(0.5) + vec2(margin, margin))

@@ -18,6 +18,22 @@ fn Mover.after(self, time: F64) -> Mover {
   Mover { ..self, rect: @rect.moved_by(@velocity.scale(time)) }
 }
 
+// Which meeting a search is after. Any number of items may be in one spot, so a search that can
+// settle for less than the first may be far quicker.
+pub type Sought =
+  | first
+  | any_by(F64)  // Any that's no later than this time will do. If there's none, it's the first.
+  | any_at_all
+
+// Returns the latest time of a meeting that would end the search.
+pub fn Sought.deadline(self) -> F64 {
+  match self {
+    :first => 0.0
+    :any_by(time) => time
+    :any_at_all => F64.infinity()
+  }
+}
+
 // The most items that a part has if it isn't split.
 const largest_leaf = 16
 
@@ -134,19 +150,17 @@ pub fn MotionIndex.meeting(self, mover: Mover, until: F64) -> List<Int> {
 
 // Says whether any of those items passes a test, and looks no further once one has.
 pub fn MotionIndex.any_meeting(self, mover: Mover, until: F64, passes: fn(Int) -> Bool) -> Bool {
-  @first_meeting(mover, until, 0.0, item => if passes(item) { 0.0 } else { none }) is not none
+  @find_meeting(mover, until, :any_at_all, item => if passes(item) { 0.0 } else { none })
+    is not none
 }
 
-// Returns the one of those items that's met first, and when, going by `time_of`. That has to give a
-// time when the two rectangles touch or overlap, if it gives any.
-//
-// Any number of items may be in one spot, so they're only searched until one is met by the time
-// `hopeless`. The caller doesn't mind then whether another is met sooner.
-pub fn MotionIndex.first_meeting(
+// Returns the one of those items that's sought, and when it's met, going by `time_of`. That has to
+// give a time when the two rectangles touch or overlap, if it gives any.
+pub fn MotionIndex.find_meeting(
   self,
   mover: Mover,
   until: F64,
-  hopeless: F64,
+  sought: Sought,
   time_of: fn(Int) -> F64?,
 ) -> (Int, F64)? {
   rect = with_slack(mover.rect, mover.velocity.max_abs_component() * until)
@@ -154,16 +168,16 @@ pub fn MotionIndex.first_meeting(
     mover: Mover { ..mover, rect },
     center: mover.rect.center(),
     until,
-    hopeless,
+    deadline: sought.deadline(),
   }
 
   @search(1, edit search, time_of)
   search.first
 }
 
-data Search { mover: Mover, center: Point, until: F64, hopeless: F64, first: (Int, F64)? = none }
+data Search { mover: Mover, center: Point, until: F64, deadline: F64, first: (Int, F64)? = none }
 
-fn Search.is_over(self) -> Bool { @first is some((_, time)) and time <= @hopeless }
+fn Search.is_over(self) -> Bool { @first is some((_, time)) and time <= @deadline }
 
 // allow(may-not-terminate): Each call is for a half of its caller's part.
 fn MotionIndex.search(self, number: Int, edit search: Search, time_of: fn(Int) -> F64?) {

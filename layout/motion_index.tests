@@ -44,7 +44,7 @@ test "an index finds what a plain search does, and which is met first" (seed: u3
     met = plain.filter_map((item, other) => (try first_touch(mover, other, until), item))
     expect index.meeting(mover, until).sorted() == met.map(((_, item)) => item).sorted()
 
-    first = index.first_meeting(mover, until, 0.0, item => first_touch(mover, plain[item], until))
+    first = index.find_meeting(mover, until, :first, item => first_touch(mover, plain[item], until))
     expect first.map(((_, time)) => time) == met.map(((time, _)) => time).min()
 
     // An item needn't move as it was expected to.
@@ -54,11 +54,11 @@ test "an index finds what a plain search does, and which is met first" (seed: u3
   }
 }
 
-test "a search looks no further once it's hopeless" {
+test "a search looks no further once it has met what it's after" {
   pile = List.filled(100, Mover { rect: Rect.at(vec2(0.0, 0.0)), velocity: vec2(0.0, 0.0) })
   var index = MotionIndex(pile, 1.0), looks = 0
   for item, mover in pile { index.put(item, mover) }
-  _ = index.first_meeting(pile[0], 1.0, 0.5, _ => {
+  _ = index.find_meeting(pile[0], 1.0, each(Sought.any_by(0.5), Sought.any_at_all), _ => {
     looks += 1
     0.5
   })

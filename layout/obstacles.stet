@@ -1,9 +1,8 @@
 // Finds a frame's obstacles by where they are, or where they're going.
 
 import ../nametags { Obstacle }
-import ./course { Course }
 import ./geometry { Rect }
-import ./motion_index { MotionIndex, Mover }
+import ./motion_index { MotionIndex, Mover, Sought }
 import ./rect_index { RectIndex }
 
 pub type Obstacles {
@@ -39,10 +38,15 @@ pub fn Obstacles.find_over(self, rect: Rect) -> Int? {
   @places.overlapping(rect).first()
 }
 
-// Returns when a course first comes within `margin` of an obstacle. With that margin, it has to
-// keep within `sweep`, and it ends at `until`.
-pub fn Obstacles.first_impact(self, course: Course, sweep: Mover, until: F64, margin: F64) -> F64? {
-  (_, time) =
-    try @paths.first_meeting(sweep, until, 0.0, index => course.first_impact(@all[index], margin))
+// Returns when something that keeps within `sweep` meets an obstacle, going by `time_of`.
+pub fn Obstacles.find_impact(
+  self,
+  sweep: Mover,
+  until: F64,
+  sought: Sought,
+  time_of: fn(Obstacle) -> F64?,
+) -> F64? {
+  if @all.is_empty() { return none }
+  (_, time) = try @paths.find_meeting(sweep, until, sought, index => time_of(@all[index]))
   time
 }

@@ -12,7 +12,7 @@ import ../nametags { Options, Target, Obstacle }
 import ./course { Course, horizon_of }
 import ./geometry { Rect, core_of, touch_depth }
 import ./marks { Marks }
-import ./motion_index { MotionIndex, Mover }
+import ./motion_index { MotionIndex, Mover, Sought }
 import ./obstacles { Obstacles }
 import ./orbit { Orbit, Route, Side }
 import ./rect_index { RectIndex }

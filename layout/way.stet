@@ -88,7 +88,7 @@ pub fn Way.first_contact(self, other: Way, horizon: F64, options: Options) -> F6
     horizon
   }
 
-  @course(until, options).first_contact(other.course(until, options), 0.0)
+  @course(until, options).first_contact(other.course(until, options))
 }
 
 // Says whether the two targets move as one while the other tag slides, but for a hair. Velocities

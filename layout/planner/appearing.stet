@@ -13,7 +13,7 @@ fn Planner.plan_appearance(self, target: Target, taken: RectIndex) -> Plan {
 
   look_ahead = @options.look_ahead.float_seconds()
   var plans = Side.all.map(side => {
-    @try_way(Way.resting_on(side, target, @options), @options.spacing, look_ahead)
+    @try_way(Way.resting_on(side, target, @options), @options.spacing, :any_by(look_ahead))
   })
 
   loop {

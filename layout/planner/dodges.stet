@@ -81,7 +81,7 @@ fn Dodges.dodges_taken(self, planner: Planner, way: Way, horizon: F64, most: Int
     is_in_reach = whole.course.first_impact(space, @options.spacing) is not none
     if not is_in_reach or theirs.target.id == way.target.id { return false }
     move = @move_along(theirs, whole.until)
-    if @hit_at(planner, move, @standings[index].turn, way, hopeless: move.until) is not none {
+    if @hit_at(planner, move, @standings[index].turn, way, sought: :any_at_all) is not none {
       threatened.push((index, move))
     }
 
@@ -111,13 +111,17 @@ fn Dodges.dodges_lost(self, planner: Planner, threat: Threat, most: Int) -> Int 
     for dodge in @dodges_at(planner, moment, threat) {
       time = dodge.course.first_contact(threat.taker.course, @options.spacing) else continue
       needed = max(time, threat.time + gain)
-      if @hit_at(planner, dodge, @standings[threat.index].turn, threat.taker.way, 0.0, needed)
-            is some(hit)
-          and hit <= needed {
+      if @hit_at(
+        planner,
+        dodge,
+        @standings[threat.index].turn,
+        threat.taker.way,
+        sought: :any_by(needed),
+      ) is some(hit) and hit <= needed {
         continue
       }
 
-      lost += if dodge.course.first_contact(threat.taker.course, 0.0) is none { 1 } else { 2 }
+      lost += if dodge.course.first_contact(threat.taker.course) is none { 1 } else { 2 }
     }
   }
 
@@ -135,7 +139,7 @@ fn Dodges.dodges_lost(self, planner: Planner, threat: Threat, most: Int) -> Int 
 // sooner.
 fn Dodges.is_safe(self, planner: Planner, dodge: Move, taker: Move) -> Bool {
   dodge.course.first_contact(taker.course, @options.spacing) is none
-    and @hit_at(planner, dodge, planner.ways.size, taker.way, @options.spacing, dodge.until) is none
+    and @hit_at(planner, dodge, planner.ways.size, taker.way, @options.spacing, :any_at_all) is none
     and planner.clipping(dodge.way) == 0
     and planner.marks_covered(dodge.way) == 0
 }
@@ -160,8 +164,8 @@ fn Dodges.dodges_at(self, planner: Planner, moment: Int, threat: Threat) -> List
   })
 }
 
-// Returns when a move first comes within `margin` of an obstacle, or of a tag whose turn is before
-// `turn`. The taker doesn't count. A time that's no later than `hopeless` needn't be the first.
+// Returns when a move comes within `margin` of an obstacle, or of a tag whose turn is before
+// `turn`. The taker doesn't count.
 fn Dodges.hit_at(
   self,
   planner: Planner,
@@ -169,16 +173,21 @@ fn Dodges.hit_at(
   turn: Int,
   taker: Way,
   margin: F64 = 0.0,
-  hopeless: F64 = 0.0,
+  sought: Sought = :first,
 ) -> F64? {
-  sweep = move.way.sweep(@options, margin)
-  impact = planner.obstacles.first_impact(move.course, sweep, move.until, margin)
-  (_, time) = planner.placed.first_meeting(sweep, impact else move.until, hopeless, other => {
-    if @standings[other].turn >= turn { return none }
-    theirs = try planner.ways[other]
-    if theirs.target.id == move.way.target.id or theirs.target.id == taker.target.id { return none }
-    move.course.first_contact(theirs.course(move.until, @options), margin)
-  }) else return impact
+  planner.find_hit(
+    move.way.sweep(@options, margin),
+    move.until,
+    planner.placed,
+    sought,
+    impact_with: obstacle => move.course.first_impact(obstacle, margin),
+    contact_with: (index, theirs) => {
+      if @standings[index].turn >= turn { return none }
+      if theirs.target.id == move.way.target.id or theirs.target.id == taker.target.id {
+        return none
+      }
 
-  min(time, impact else time)
+      move.course.first_contact(theirs.course(move.until, @options), margin)
+    },
+  )
 }

@@ -132,11 +132,14 @@ fn Errands.try_errand(self, planner: Planner, way: Way, route: Route) -> Plan? {
   claim if result is some(plan) { planner.is_clear_from(way, plan) }
 
   other = Way { ..way, route: Route { ..route, is_cautious: true, is_errand: true } }
-  plan = planner.try_way(other, 0.0)
+  plan = planner.try_way(other)
   horizon = planner.time_needed(other)
+
+  // Tags slide a little more slowly than is foreseen, so a way that only touches a passer's corner
+  // may not be clear after all. It's tried at the true speed too.
   is_open = not planner.is_blocked(plan)
     and @meets_lesser_at(planner, other, horizon) is none
-    and not planner.is_grazed(other, horizon)
+    and not planner.meets_anything(other, horizon, speed_share: cruising_share)
     and not @dodges.takes_a_dodge(planner, other)
 
   if is_open { plan } else { none }
@@ -183,7 +186,7 @@ fn Errands.plan_turn(self, planner: Planner, way: Way) -> Plan? {
 
   if @plan_best_errand(planner, way) is some(plan) { return plan }
   if not way.route.has_headed_back { return none }
-  planner.plan_way_in(way, planner.clipping(way), planner.detours(way), 0.0)
+  planner.plan_way_in(way, planner.clipping(way), planner.detours(way), margin: 0.0)
 }
 
 // Returns the plan to hold a tag's offset, if that keeps it clear of lesser tags beyond this time,
@@ -194,9 +197,9 @@ fn Errands.plan_hold(self, planner: Planner, way: Way, clear_beyond: F64) -> Pla
   }
 
   horizon = planner.time_needed(way)
-  plan = planner.try_way(way.paused(), 0.0)
+  plan = planner.try_way(way.paused())
   if way.covers_own_target() or planner.foresees_contact(plan) { return none }
-  if planner.blocked_at(plan.way, horizon) is not none { return none }
+  if planner.blocked_at(plan.way, horizon, :any_at_all) is not none { return none }
   if @meets_lesser_at(planner, plan.way, horizon) is some(sooner) and sooner <= clear_beyond {
     return none
   }
@@ -206,7 +209,8 @@ fn Errands.plan_hold(self, planner: Planner, way: Way, clear_beyond: F64) -> Pla
 
 // Returns when a tag would first run into a lesser one that's showing, however long its slide.
 fn Errands.meets_lesser_at(self, planner: Planner, way: Way, horizon: F64) -> F64? {
-  (_, time) = try planner.placed.first_meeting(way.sweep(planner.options), horizon, 0.0, other => {
+  sweep = way.sweep(planner.options)
+  (_, time) = try planner.placed.find_meeting(sweep, horizon, :first, other => {
     if not planner.is_reserved[other] { @meets_tag_at(planner, way, other, horizon) } else { none }
   })
 
@@ -231,19 +235,13 @@ fn Planner.find_stops(self, dodges: Dodges) -> Set<Int> {
   for index in 0..@ways.size {
     way = @ways[index] else continue
     if not way.route.is_errand or way.route.is_paused { continue }
-    (sweep, horizon) = (way.sweep(@options), @time_needed(way))
-    meets_tag = @placed.any_meeting(sweep, horizon, other => {
-      other != index
-        and @ways[other] is some(theirs)
-        and way.first_contact(theirs, horizon, @options) is not none
-    })
-
-    if meets_tag or @meets_obstacle_at(way, horizon) is not none {
+    horizon = @time_needed(way)
+    if @meets_anything(way, horizon) {
       blocked.push(index)
       continue
     }
 
-    for other in @placed.meeting(sweep, horizon) {
+    for other in @placed.meeting(way.sweep(@options), horizon) {
       theirs = @ways[other] else continue
       if other == index or not theirs.route.is_errand { continue }
       if way.first_contact(theirs.paused(), horizon, @options) is not none {

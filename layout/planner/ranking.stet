@@ -52,7 +52,7 @@ fn Planner.displaced_by(self, plan: Plan) -> List<Int> {
   for other in @placed.meeting(plan.way.sweep(@options), until) {
     theirs = @ways[other] else continue
     if @is_reserved[other] { continue }
-    if plan.way.course(until, @options).first_contact(theirs.course(until, @options), 0.0) is none {
+    if plan.way.course(until, @options).first_contact(theirs.course(until, @options)) is none {
       continue
     }
 

@@ -2,8 +2,8 @@
 
 part of planner
 
-// If something is met by the time `hopeless`, the plan's contact needn't be the first.
-fn Planner.try_way(self, way: Way, margin: F64, hopeless: F64 = 0.0) -> Plan {
+// Returns the plan to go this way, whose contact is what it would come within `margin` of.
+fn Planner.try_way(self, way: Way, margin: F64 = 0.0, sought: Sought = :first) -> Plan {
   claim @is_true(result, margin) and identical(result.way, way) and not result.clear_time().is_nan()
 
   course = Course.along(way.route, way.start, way.target, @options)
@@ -11,7 +11,7 @@ fn Planner.try_way(self, way: Way, margin: F64, hopeless: F64 = 0.0) -> Plan {
   var contact: Contact? = none
 
   // The indexes only say which is first, and the proofs go by the time that's worked out here.
-  first_tag = @reserved.first_meeting(sweep, horizon, hopeless, rival => {
+  first_tag = @reserved.find_meeting(sweep, horizon, sought, rival => {
     course.first_contact(try @courses[rival], margin)
   })
 
@@ -20,14 +20,14 @@ fn Planner.try_way(self, way: Way, margin: F64, hopeless: F64 = 0.0) -> Plan {
       and @courses[rival] is some(theirs)
       and course.first_contact(theirs, margin) is some(time) {
     contact = Contact { time, rival: :tag(rival) }
-    if time <= hopeless { return Plan { way, course, contact } }
+    if time <= sought.deadline() { return Plan { way, course, contact } }
   }
 
   if @obstacles.all.is_empty() { return Plan { way, course, contact } }
-  first_obstacle = @obstacles.paths.first_meeting(
+  first_obstacle = @obstacles.paths.find_meeting(
     sweep,
     contact?.time else horizon,
-    hopeless,
+    sought,
     index => course.first_impact(@obstacles.all[index], margin),
   )
 
@@ -60,22 +60,7 @@ fn Planner.is_blocked(self, plan: Plan) -> Bool {
   // Most ways needn't be clear for longer than the look-ahead, which the plan has already covered.
   horizon = @time_needed(plan.way)
   if horizon <= @options.look_ahead.float_seconds() and not plan.way.is_still() { return false }
-  @blocked_at(plan.way, horizon) is not none
-}
-
-// Returns when a tag would first run into a more important one, however long its slide.
-fn Planner.blocked_at(self, way: Way, horizon: F64) -> F64? {
-  impact = @meets_obstacle_at(way, horizon)
-  (_, time) = @reserved.first_meeting(way.sweep(@options), horizon, 0.0, rival => {
-    way.first_contact(try @ways[rival], horizon, @options)
-  }) else return impact
-
-  min(time, impact else time)
-}
-
-fn Planner.meets_obstacle_at(self, way: Way, horizon: F64) -> F64? {
-  if @obstacles.all.is_empty() { return none }
-  @obstacles.first_impact(way.course(horizon, @options), way.sweep(@options), horizon, 0.0)
+  @blocked_at(plan.way, horizon, :any_at_all) is not none
 }
 
 // Returns how long a way has to be clear for. A way into view needs a look-ahead after its slide.
@@ -90,13 +75,60 @@ fn Planner.time_needed(self, way: Way) -> F64 {
   }
 }
 
-// Tags slide a little more slowly than is foreseen, so a way that only touches a passer's corner
-// may not be clear after all. Says whether it meets anything at the true speed.
-fn Planner.is_grazed(self, way: Way, horizon: F64) -> Bool {
-  options = Options { ..@options, max_speed: @options.max_speed * cruising_share }
-  sweep = way.sweep(options)
-  @obstacles.first_impact(way.course(horizon, options), sweep, horizon, 0.0) is not none
-    or @placed.any_meeting(sweep, horizon, other => {
-      @ways[other] is some(theirs) and way.first_contact(theirs, horizon, options) is not none
-    })
+// Returns when a tag would run into an obstacle or a more important tag, however long its slide.
+fn Planner.blocked_at(self, way: Way, horizon: F64, sought: Sought = :first) -> F64? {
+  @find_hit_on(way, horizon, @reserved, sought, @options)
+}
+
+// Says whether a tag would run into an obstacle or any other tag that has a place, if they all slid
+// at this share of the limit.
+fn Planner.meets_anything(self, way: Way, horizon: F64, speed_share: F64 = 1.0) -> Bool {
+  options = Options { ..@options, max_speed: @options.max_speed * speed_share }
+  @find_hit_on(way, horizon, @placed, :any_at_all, options) is not none
+}
+
+// Returns when a tag that goes this whole way would run into an obstacle, or another of `tags`.
+fn Planner.find_hit_on(
+  self,
+  way: Way,
+  horizon: F64,
+  tags: MotionIndex,
+  sought: Sought,
+  options: Options,
+) -> F64? {
+  @find_hit(
+    way.sweep(options),
+    horizon,
+    tags,
+    sought,
+    impact_with: obstacle => way.course(horizon, options).first_impact(obstacle),
+    contact_with: (_, theirs) => {
+      if theirs.target.id != way.target.id {
+        way.first_contact(theirs, horizon, options)
+      } else {
+        none
+      }
+    },
+  )
+}
+
+// Returns when something that keeps within `sweep` would hit an obstacle, or one of `tags`. The two
+// functions give the time for each that's near, and a tag comes with its index.
+fn Planner.find_hit(
+  self,
+  sweep: Mover,
+  until: F64,
+  tags: MotionIndex,
+  sought: Sought,
+  impact_with: fn(Obstacle) -> F64?,
+  contact_with: fn(Int, Way) -> F64?,
+) -> F64? {
+  impact = @obstacles.find_impact(sweep, until, sought, impact_with)
+  if impact is some(time) and time <= sought.deadline() { return time }
+
+  (_, time) = tags.find_meeting(sweep, impact else until, sought, index => {
+    contact_with(index, try @ways[index])
+  }) else return impact
+
+  min(time, impact else time)
 }

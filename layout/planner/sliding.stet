@@ -47,7 +47,7 @@ fn Planner.plan_dodge(self, current: Plan, track: Track, margin: F64) -> Plan? {
   }
 
   var plans = current.way.route.alternatives()
-    .map(route => @try_way(Way { ..current.way, route }, margin, @last_moment(track)))
+    .map(route => @try_way(Way { ..current.way, route }, margin, :any_by(@last_moment(track))))
 
   // A swap that only puts a collision off a little would be a twitch, and would use up the swap
   // that might have avoided it.
