@@ -12,6 +12,11 @@ const moment_steps = 8
 // In a zoom out they all may, and working those out would take seconds a frame.
 const most_threatened = 4
 
+// How much harm it does to take one dodge. One that the taker only comes within `spacing` of may
+// still be passed over for a worse one.
+const harm_of_overlap = 2
+const harm_of_near_miss = 1
+
 type Dodges {
   options: Options,
   // Everywhere that the tags that had a place could dodge to, and when.
@@ -28,6 +33,19 @@ data Threat { index: Int, way: Way, time: F64, taker: Move }
 
 // Something that a tag could do, from some moment on.
 data Move { way: Way, course: Course, until: F64 }
+
+// The tags that a move has to keep clear of.
+type Rivals = every_tag | before_turn(Int)
+
+// What a way would do to other tags' dodges. The score adds up the harm of each that it takes.
+type Harm = score(Int) | too_crowded
+
+fn Harm.exceeds(self, limit: Int) -> Bool {
+  match self {
+    :score(score) => score > limit
+    :too_crowded => true
+  }
+}
 
 fn Dodges.new(planner: Planner, tracks: [Track], order: [Int], now: Duration) -> Dodges {
   options = planner.options
@@ -51,95 +69,96 @@ fn Dodges.move_along(self, way: Way, until: F64) -> Move {
 }
 
 fn Dodges.takes_a_dodge(self, planner: Planner, way: Way) -> Bool {
-  @dodges_taken(planner, way, planner.time_needed(way), 0) > 0
+  @harm_done(planner, way, planner.time_needed(way), limit: 0).exceeds(0)
 }
 
-// Says whether a tag would take fewer dodges from others if it didn't slide this way, but kept its
+// Says whether a tag would do less harm to others' dodges if it didn't slide this way, but kept its
 // offset.
 fn Dodges.is_kinder_paused(self, planner: Planner, way: Way) -> Bool {
   horizon = planner.time_needed(way)
-  by_holding = @dodges_taken(planner, way.paused(), horizon, Int.max_value())
-  @dodges_taken(planner, way, horizon, by_holding) > by_holding
+  :score(by_holding) = @harm_done(planner, way.paused(), horizon) else return false
+  @harm_done(planner, way, horizon, limit: by_holding).exceeds(by_holding)
 }
 
-// Counts the dodges that a tag on this way would take from others, but stops once that's over
-// `most`. More important tags count too, since one of those would dodge into it.
-fn Dodges.dodges_taken(self, planner: Planner, way: Way, horizon: F64, most: Int) -> Int {
+// Returns the harm that a tag on this way would do to others' dodges, but stops adding once that's
+// over any `limit`. More important tags count too, since one of those would dodge into it.
+fn Dodges.harm_done(self, planner: Planner, way: Way, horizon: F64, limit: Int? = none) -> Harm {
   // No tag may start to fade for it by the horizon. A dodge that begins by then is for a collision
   // that's up to a look-ahead later.
   protected = @move_along(way, horizon + planner.time_to_fade())
   whole = @move_along(way, protected.until + @options.look_ahead.float_seconds())
 
+  threatened = @find_threatened(planner, whole) else return :too_crowded
+  var score = 0
+  for (index, move) in threatened {
+    if limit is some(most) and score > most { break }
+    time = @hit_at(planner, move, @rivals_of(index), way) else panic("it's threatened")
+    taker = if time <= protected.until { whole } else { protected }
+    threat = Threat { index, way: move.way, time, taker }
+    score += @harm_to(planner, threat, limit.map(most => most - score))
+  }
+
+  :score(score)
+}
+
+// Returns the tags in the taker's reach that may have to dodge, by their indexes, with what they'd
+// do otherwise. Returns none if there are too many.
+fn Dodges.find_threatened(self, planner: Planner, taker: Move) -> List<(Int, Move)>? {
   // Nothing can be foreseen of the taker once it has met something. In a zoom out, that's long
   // before everything is in reach.
-  known_until = @hit_at(planner, whole, planner.ways.size, way) else whole.until
+  known_until = @hit_at(planner, taker, :every_tag, taker.way) else taker.until
+  sweep = taker.way.sweep(@options, @options.spacing)
   var threatened = List<(Int, Move)>()
-  is_crowded = @reaches.any_meeting(way.sweep(@options, @options.spacing), known_until, index => {
+  is_crowded = @reaches.any_meeting(sweep, known_until, index => {
     theirs = planner.ways[index] else return false
     reach = theirs.reach(@options)
     space = Obstacle { rect: reach.rect, velocity: reach.velocity }
-    is_in_reach = whole.course.first_impact(space, @options.spacing) is not none
-    if not is_in_reach or theirs.target.id == way.target.id { return false }
-    move = @move_along(theirs, whole.until)
-    if @hit_at(planner, move, @standings[index].turn, way, sought: :any_at_all) is not none {
+    is_in_reach = taker.course.first_impact(space, @options.spacing) is not none
+    if not is_in_reach or theirs.target.id == taker.way.target.id { return false }
+    move = @move_along(theirs, taker.until)
+    if @hit_at(planner, move, @rivals_of(index), taker.way, sought: :any_at_all) is not none {
       threatened.push((index, move))
     }
 
     threatened.size > most_threatened
   })
 
-  if is_crowded { return Int.max_value() }
-  var taken = 0
-  for (index, move) in threatened {
-    if taken > most { break }
-    time = @hit_at(planner, move, @standings[index].turn, way) else panic("it's threatened")
-    taker = if time <= protected.until { whole } else { protected }
-    taken += @dodges_lost(planner, Threat { index, way: move.way, time, taker }, most - taken)
-  }
-
-  taken
+  if is_crowded { none } else { threatened }
 }
 
-// Counts the dodges that would put off a tag's collision, but for the taker. One that only comes
-// within `spacing` of that may be passed over for a worse one, so it counts half as much. If the
-// tag is left a safe dodge, it won't miss the others.
-fn Dodges.dodges_lost(self, planner: Planner, threat: Threat, most: Int) -> Int {
+// Scores the dodges that would put off a tag's collision, but for the taker. If the tag is left a
+// safe dodge, it won't miss the others.
+fn Dodges.harm_to(self, planner: Planner, threat: Threat, limit: Int?) -> Int {
   gain = min(@options.min_swap_time, @options.look_ahead).float_seconds()
-  var lost = 0
+  rivals = @rivals_of(threat.index)
+  var score = 0
   for moment in 0..=moment_steps {
-    if lost > most { break }
+    if limit is some(most) and score > most { break }
     for dodge in @dodges_at(planner, moment, threat) {
       time = dodge.course.first_contact(threat.taker.course, @options.spacing) else continue
       needed = max(time, threat.time + gain)
-      if @hit_at(
-        planner,
-        dodge,
-        @standings[threat.index].turn,
-        threat.taker.way,
-        sought: :any_by(needed),
-      ) is some(hit) and hit <= needed {
-        continue
-      }
-
-      lost += if dodge.course.first_contact(threat.taker.course) is none { 1 } else { 2 }
+      hit = @hit_at(planner, dodge, rivals, threat.taker.way, sought: :any_by(needed))
+      if hit is some(hit_time) and hit_time <= needed { continue }
+      overlaps = dodge.course.first_contact(threat.taker.course) is not none
+      score += if overlaps { harm_of_overlap } else { harm_of_near_miss }
     }
   }
 
-  if lost == 0 { return 0 }
+  if score == 0 { return 0 }
 
   // Its frame will come a little after the first moment, so a dodge has to be safe at the next too.
-  is_spared = [0, 1].all(
-    moment => @dodges_at(planner, moment, threat)
-      .any(dodge => @is_safe(planner, dodge, threat.taker))
-  )
-  if is_spared { 0 } else { lost }
+  is_spared = [0, 1].all(moment => {
+    @dodges_at(planner, moment, threat).any(dodge => @is_safe(planner, dodge, threat.taker))
+  })
+
+  if is_spared { 0 } else { score }
 }
 
 // Says whether a dodge has no drawbacks, so that a tag wouldn't pass it over for one that's hit
 // sooner.
 fn Dodges.is_safe(self, planner: Planner, dodge: Move, taker: Move) -> Bool {
   dodge.course.first_contact(taker.course, @options.spacing) is none
-    and @hit_at(planner, dodge, planner.ways.size, taker.way, @options.spacing, :any_at_all) is none
+    and @hit_at(planner, dodge, :every_tag, taker.way, @options.spacing, :any_at_all) is none
     and planner.clipping(dodge.way) == 0
     and planner.marks_covered(dodge.way) == 0
 }
@@ -164,13 +183,16 @@ fn Dodges.dodges_at(self, planner: Planner, moment: Int, threat: Threat) -> List
   })
 }
 
-// Returns when a move comes within `margin` of an obstacle, or of a tag whose turn is before
-// `turn`. The taker doesn't count.
+// A tag only dodges those whose turns come before its own.
+fn Dodges.rivals_of(self, index: Int) -> Rivals { :before_turn(@standings[index].turn) }
+
+// Returns when a move comes within `margin` of an obstacle, or of one of its rivals. The taker
+// doesn't count.
 fn Dodges.hit_at(
   self,
   planner: Planner,
   move: Move,
-  turn: Int,
+  rivals: Rivals,
   taker: Way,
   margin: F64 = 0.0,
   sought: Sought = :first,
@@ -182,7 +204,7 @@ fn Dodges.hit_at(
     sought,
     impact_with: obstacle => move.course.first_impact(obstacle, margin),
     contact_with: (index, theirs) => {
-      if @standings[index].turn >= turn { return none }
+      if rivals is :before_turn(turn) and @standings[index].turn >= turn { return none }
       if theirs.target.id == move.way.target.id or theirs.target.id == taker.target.id {
         return none
       }
