@@ -22,14 +22,15 @@ data Crowding { top_priority: Int, count: Int }
 
 Crowding is Ordered
 
-// Finds the best of some plans that are all clear for the look-ahead.
+// Returns the index of the best plan. One that's clear for the look-ahead beats any that isn't.
 fn Planner.find_best(self, plans: [Plan]) -> Int? {
-  plans.find_min_by(plan => (@drawbacks(plan), plan.way.length(@options)))
-}
+  var clear = List.filled_by(plans.size, index => index)
+  clear.retain(index => not @foresees_contact(plans[index]))
+  if not clear.is_empty() {
+    return clear.min_by(index => (@drawbacks(plans[index]), plans[index].way.length(@options)))
+  }
 
-// Finds the best of some plans that only put a collision off. Of those that do so by as much, it's
-// the one that spares lesser tags.
-fn Planner.find_best_delay(self, plans: [Plan]) -> Int? {
+  // Of plans that only put a collision off, and by as much, the best still spares lesser tags.
   plans.find_min_by(plan => (-plan.clear_time(), @displaced_by(plan), plan.way.length(@options)))
 }
 

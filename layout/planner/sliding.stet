@@ -56,11 +56,6 @@ fn Planner.plan_dodge(self, current: Plan, track: Track, margin: F64) -> Plan? {
     gain > @options.min_swap_time.float_seconds() and not @must_yield(track, plan)
   })
 
-  if plans.all(plan => @foresees_contact(plan)) {
-    return plans.swap_remove(try @find_best_delay(plans))
-  }
-
-  plans.retain(plan => not @foresees_contact(plan))
   plans.swap_remove(try @find_best(plans))
 }
 
