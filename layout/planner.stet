@@ -155,7 +155,7 @@ pub fn Planner.plan(
     @plan_appearance(target, taken)
   }
 
-  if @errands is some(errands) { plan = errands.revise(self, plan, way, track, now) }
+  if @errands is some(errands) { errands.revise(self, edit plan, way, track, now) }
   rival = if @must_yield(track, plan) { plan.contact?.rival } else { none }
   (plan, rival)
 }

@@ -35,22 +35,14 @@ spec fn Planner.is_clear_from(self, way: Way, plan: Plan) -> Bool {
   @is_true(plan, margin: 0.0) and starts_like(plan, way) and not @foresees_contact(plan)
 }
 
-// Returns a tag's usual plan, unless it has to give way on its errand, or can set off on one. `way`
-// is the one that it was on as its turn began.
-fn Errands.revise(
-  self,
-  planner: Planner,
-  take usual: Plan,
-  way: Way,
-  track: Track,
-  now: Duration,
-) -> Plan {
-  claim identical(result, usual)
+// Changes a tag's usual plan, if it has to give way on its errand, or can set off on one. `way` is
+// the one that it was on as its turn began.
+fn Errands.revise(self, planner: Planner, edit plan: Plan, way: Way, track: Track, now: Duration) {
+  claim identical(plan, old plan)
     or (track.has_place()
-      and planner.is_clear_from(way, result)
-      and (track.may_swap(now, planner.options) or result.way.route.goal == way.route.goal))
+      and planner.is_clear_from(way, plan)
+      and (track.may_swap(now, planner.options) or plan.way.route.goal == way.route.goal))
 
-  var plan = usual
   if track.has_place() and not planner.must_yield(track, plan) {
     may_swap = track.may_swap(now, planner.options)
     if @conflict_on(planner, plan.way, way) is some(conflict) {
@@ -65,10 +57,8 @@ fn Errands.revise(
 
   if track.may_go_back(now, planner.options)
       and @plan_way_back(planner, plan.way, way) is some(back) {
-    return back
+    plan = back
   }
-
-  plan
 }
 
 // Returns a way to a side that covers fewer marked targets, if the tag has one.

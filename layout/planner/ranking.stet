@@ -24,6 +24,7 @@ Crowding is Ordered
 
 // Returns the index of the best plan. One that's clear for the look-ahead beats any that isn't.
 fn Planner.find_best(self, plans: [Plan]) -> Int? {
+  if plans.is_empty() { return none }
   var clear = List.filled_by(plans.size, index => index)
   clear.retain(index => not @foresees_contact(plans[index]))
   if not clear.is_empty() {

@@ -2,8 +2,9 @@
 
 part of planner
 
-// Returns the plan to go this way, whose contact is what it would come within `margin` of.
-fn Planner.try_way(self, way: Way, margin: F64 = 0.0, sought: Sought = :first) -> Plan {
+// Returns the plan to go this way, whose contact is what it would come within `margin` of. It's
+// inline so that what's sought, which most callers fix, costs nothing to look up.
+inline fn Planner.try_way(self, way: Way, margin: F64 = 0.0, sought: Sought = :first) -> Plan {
   claim @is_true(result, margin) and identical(result.way, way) and not result.clear_time().is_nan()
 
   course = Course.along(way.route, way.start, way.target, @options)
@@ -63,7 +64,7 @@ fn Planner.is_blocked(self, plan: Plan) -> Bool {
   @blocked_at(plan.way, horizon, :any_at_all) is not none
 }
 
-// Returns how long a way has to be clear for. A way into view needs a look-ahead after its slide.
+// Returns how long a way has to be clear for. A cautious one needs a look-ahead after its slide.
 // A dodge doesn't, or it would displace lesser tags for collisions that may never come.
 fn Planner.time_needed(self, way: Way) -> F64 {
   slide_time = way.slide_time(@options)
@@ -96,12 +97,17 @@ fn Planner.find_hit_on(
   sought: Sought,
   options: Options,
 ) -> F64? {
+  // Most ways are near no obstacle, so the course is only worked out once one is.
+  var course: Course? = none
   @find_hit(
     way.sweep(options),
     horizon,
     tags,
     sought,
-    impact_with: obstacle => way.course(horizon, options).first_impact(obstacle),
+    impact_with: obstacle => {
+      if course is none { course = way.course(horizon, options) }
+      (try course).first_impact(obstacle)
+    },
     contact_with: (_, theirs) => {
       if theirs.target.id != way.target.id {
         way.first_contact(theirs, horizon, options)
