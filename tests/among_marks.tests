@@ -1,12 +1,12 @@
 // Random scenes with marked targets.
 
-import nametags { State, Options, Target, Obstacle, Rect, Point, Side, point }
+import nametags { State, Options, Target, Obstacle, Rect, Point, Side }
 import random
-import ./helpers { step }
+import ./helpers { flown, drifted, step }
 import ./referee { Referee }
 import ./scenes {
-  pick, random_options, disturb, brisk_options, random_point, random_target, random_obstacle,
-  random_view, formation, row, flown, drifted,
+  pick, random_point, random_options, random_target, disturb, brisk_options, random_view, formation,
+  row, random_obstacle,
 }
 
 // Returns a crowd, a row of wide tags, or a formation in which tags just touch tags and targets.

@@ -2,12 +2,12 @@
 
 import nametags { State, Options, Target, Obstacle, Rect, point }
 import random
-import ./helpers { step }
+import ./helpers { flown, drifted, step }
 import ./paths { offset_on }
-import ./referee { Referee, check_space, runs_through }
+import ./referee { runs_through, Referee, check_space }
 import ./scenes {
-  pick, random_options, brisk_options, random_point, random_target, random_obstacle, random_view,
-  disturb, tiles, flown, drifted, window,
+  pick, random_point, random_options, random_target, disturb, window, brisk_options, random_view,
+  tiles, random_obstacle,
 }
 
 test "the rules hold whatever the obstacles do" (seed: u32) {

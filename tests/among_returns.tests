@@ -3,13 +3,11 @@
 import nametags { State, Options, Target, Obstacle, Rect, point }
 import random
 import ./among_marks { marked_crowd, toggle_marks, play_until_rest }
-import ./films { named, panel, given }
-import ./helpers { step }
+import ./helpers { named, panel, given, flown, drifted, step }
 import ./paths { Path }
 import ./referee { Referee }
 import ./scenes {
-  pick, random_options, brisk_options, disturb, random_point, random_obstacle, random_view, flown,
-  drifted,
+  pick, random_point, random_options, disturb, brisk_options, random_view, random_obstacle,
 }
 
 fn random_wait(edit rng: random.Rng) -> Duration { pick(edit rng, [0s, 100ms, 500ms, 1s]) }
@@ -145,9 +143,9 @@ test "no tag fades by going back, if a passer just touches a corner of its way" 
 // that's only there from then.
 fn play_graze(edit rng: random.Rng) {
   options = Options { go_back_after: 1s }
-  ship = named(0, 0.0, 0.0, priority: 1)
+  owner = named(0, 0.0, 0.0, priority: 1)
   way = Path {
-    ..Path.resting_on(:below_right, ship, options),
+    ..Path.resting_on(:below_right, owner, options),
     stops: [:right, :above_right, :above],
   }
 
@@ -156,7 +154,7 @@ fn play_graze(edit rng: random.Rng) {
   corner = point(pick(edit rng, [-60.0, 60.0]), pick(edit rng, [-20.0, 20.0]))
   velocity = random_point(edit rng, 400.0)
   center = way.offset_at(time) + corner - velocity.scale(1.0 + time)
-  passer = Obstacle { rect: Rect.around(center, ship.tag_size), velocity }
+  passer = Obstacle { rect: Rect.around(center, owner.tag_size), velocity }
 
   // If the tag would be hit where it is, it may go above as a dodge.
   coming = Path.of_obstacle(drifted([passer], 1s)[0], options)
@@ -166,7 +164,7 @@ fn play_graze(edit rng: random.Rng) {
   for frame in 0..100 {
     now = 20ms * frame
     obstacles = given(frame == 0, panel(-99.0, -99.0, 99.0, 3.0)) + given(now >= 1s, passer)
-    tag = step(edit state, now, [ship], none, drifted(obstacles, now))[0]
+    tag = step(edit state, now, [owner], none, drifted(obstacles, now))[0]
     if now == 1s { has_set_off = tag.side == :above }
     if has_set_off { expect tag.opacity == 1.0 }
   }

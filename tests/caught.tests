@@ -2,10 +2,10 @@
 
 import nametags { State, Options, Target, Tag, Rect, Point, Side, point }
 import random
-import ./helpers { step }
-import ./scenes { pick, brisk_options, random_point, row, flown }
+import ./helpers { rect, named, flown, step }
+import ./scenes { pick, random_point, brisk_options, row }
 
-const screen = Rect { left: 0.0, top: 0.0, right: 1280.0, bottom: 720.0 }
+const wide_screen = rect(0.0, 0.0, 1280.0, 720.0)
 const no_motion = point(0.0, 0.0)
 
 // Plays frames 20 ms apart for 20 s, so the first 500 are those before 10 s.
@@ -23,16 +23,12 @@ fn arriving(stopped: Target, velocity: Point, stop: Duration, now: Duration) -> 
   if now >= stop { stopped } else { flown([Target { ..stopped, velocity }], now - stop)[0] }
 }
 
-fn standing(id: Int, position: Point, tag_size: Point, priority: Int) -> Target {
-  Target { id, position, tag_size, priority }
-}
-
 // The first tag pushes the wide third one towards the second, and leaves it no side. The camera's
 // `pan` is added to every target's motion, and `creep` to the third's.
 fn film_squeeze(view: Rect?, pan: Point, creep: Point) -> List<List<Tag>> {
-  left = standing(1, point(220.0, 200.0), point(100.0, 20.0), 1)
-  right = standing(2, point(740.0, 200.0), point(100.0, 20.0), 1)
-  wide = Target { ..standing(3, point(400.0, 200.0), point(300.0, 20.0), 0), velocity: creep }
+  left = named(1, 220.0, 200.0, priority: 1, width: 100.0)
+  right = named(2, 740.0, 200.0, priority: 1, width: 100.0)
+  wide = Target { ..named(3, 400.0, 200.0, width: 300.0), velocity: creep }
   film(Options { max_speed: 60.0 }, view, now => {
     [arriving(left, point(40.0, 0.0), 3s, now), right, flown([wide], now)[0]].map(target => Target {
       ..target,
@@ -57,7 +53,7 @@ fn late_swaps(frames: [List<Tag>]) -> Int {
 }
 
 test "a tag between two others comes to rest, whether the camera stands or pans" {
-  frames = film_squeeze(each(none, screen), each(no_motion, point(10.0, 0.0)), no_motion)
+  frames = film_squeeze(each(none, wide_screen), each(no_motion, point(10.0, 0.0)), no_motion)
   expect are_fully_visible(frames) and late_swaps(frames) == 0
   for tags in frames[500..] {
     expect tags.map(tag => (tag.offset, tag.side)) == frames[499].map(tag => (tag.offset, tag.side))
@@ -65,7 +61,7 @@ test "a tag between two others comes to rest, whether the camera stands or pans"
 }
 
 test "a tag between two others doesn't swing while its target creeps" {
-  frames = film_squeeze(each(none, screen), no_motion, point(0.5, 0.0))
+  frames = film_squeeze(each(none, wide_screen), no_motion, point(0.5, 0.0))
   expect are_fully_visible(frames)
   expect late_swaps(frames) <= 1
 }
@@ -81,9 +77,18 @@ test "a slow tag with a short look-ahead rests without a view, just as it does w
   }
 
   flights = [
-    (standing(1, point(20.0, 60.0), point(36.0, 14.0), 3), point(40.0, 54.0)),
-    (standing(2, point(170.0, 42.0), point(68.0, 12.0), 2), point(3.0, 65.0)),
-    (standing(3, point(51.0, 35.0), point(86.0, 22.0), 1), point(-29.0, 28.0)),
+    (
+      Target { ..named(1, 20.0, 60.0, priority: 3), tag_size: point(36.0, 14.0) },
+      point(40.0, 54.0),
+    ),
+    (
+      Target { ..named(2, 170.0, 42.0, priority: 2), tag_size: point(68.0, 12.0) },
+      point(3.0, 65.0),
+    ),
+    (
+      Target { ..named(3, 51.0, 35.0, priority: 1), tag_size: point(86.0, 22.0) },
+      point(-29.0, 28.0),
+    ),
   ]
 
   views: List<Rect?> = [none, Rect { left: -1e6, top: -1e6, right: 1e6, bottom: 1e6 }]
@@ -106,7 +111,7 @@ test "tags come to rest whenever their targets keep their places relative to eac
 
 fn play_row(edit rng: random.Rng) {
   var state = State(brisk_options(edit rng)), targets = row(edit rng, 10), now = 0s
-  view = pick<Rect?>(edit rng, [none, screen.grown_by(1e6)])
+  view = pick<Rect?>(edit rng, [none, wide_screen.grown_by(1e6)])
   for _ in 0..20 {
     _ = step(edit state, now, targets, view)
     targets = flown(targets, 100ms)

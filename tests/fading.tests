@@ -2,8 +2,8 @@
 
 import nametags { State, Options, Target, Tag, point }
 import random
-import ./films { named, panel, given, film, never_dims }
-import ./helpers { target, giant, step, opacities }
+import ./films { film, never_dims }
+import ./helpers { named, target, giant, panel, given, step, opacities }
 import ./scenes { pick }
 
 const options = Options { fade_time: 1s, min_hidden_time: 2s }

@@ -1,13 +1,12 @@
 // Random scenes whose targets fly straight, so that what's foreseen comes true.
 
-import nametags { State, Options, Target, Tag, Rect }
+import nametags { State, Options, Target, Tag }
 import random
-import ./helpers { step }
+import ./helpers { flown, step }
 import ./paths { offset_on }
-import ./referee { Referee, overlap }
+import ./referee { overlap, Referee }
 import ./scenes {
-  pick, brisk_options, random_point, random_target, random_view, formation, tiles, row, flown,
-  window,
+  pick, random_point, random_target, window, brisk_options, random_view, formation, tiles, row,
 }
 
 test "the rules hold for targets that cross each other's paths" (seed: u32) {

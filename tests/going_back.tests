@@ -1,18 +1,8 @@
 // How tags go back to the preferred side.
 
 import nametags { State, Options, Target, Obstacle, Tag, Rect, Side, point }
-import ./films { named, panel, given, never_dims, heads }
-import ./helpers { target, moving }
-import ./scenes { flown, drifted }
-
-const patient = Options { go_back_after: 2s }
-
-const ship = Target {
-  id: 1,
-  position: point(200.0, 200.0),
-  tag_size: point(60.0, 20.0),
-  priority: 1,
-}
+import ./films { never_dims, heads }
+import ./helpers { screen, patient, ship, named, target, buoy, panel, given, flown, drifted }
 
 // This leaves the ship's tag its three right-hand sides.
 const wall = panel(0.0, 0.0, 205.0, 400.0)
@@ -59,14 +49,12 @@ test "a tag whose wait is over goes back as soon as its way is clear" {
 }
 
 test "after a dodge, the wait counts from the change of side" {
-  frames = film(
-    now => [
-      moving(target(1, 0.0, 100.0, 5), 80.0, now),
-      moving(target(2, 480.0, 100.0, 1), -80.0, now),
-    ],
-    _ => [],
-  )
+  targets = [
+    Target { ..target(1, 0.0, 100.0, priority: 5), velocity: point(80.0, 0.0) },
+    Target { ..target(2, 480.0, 100.0, priority: 1), velocity: point(-80.0, 0.0) },
+  ]
 
+  frames = film(now => flown(targets, now), _ => [])
   expect never_dims(frames) and never_dims(frames, 1) and heads(frames, :above)
   expect heads(frames[..82], :above, 1) and heads(frames[82..182], :right, 1)
   expect heads(frames[182..], :above, 1)
@@ -117,8 +105,7 @@ test "a tag goes back to whichever side is preferred" {
 }
 
 test "a tag doesn't go back onto a marked target" {
-  buoy = Target { ..ship, id: 2, position: point(195.0, 175.0), is_wanted: false }
-  frames = film(now => [ship, Target { ..buoy, is_marked: now < 5s }], _ => [])
+  frames = film(now => [ship, buoy(2, 195.0, 175.0, now < 5s)], _ => [])
   expect goes_back_at(frames, 250, :above_right)
 }
 
@@ -129,9 +116,8 @@ test "a tag doesn't go back out of the view" {
 }
 
 test "a tag that sticks out of the view either way goes back, even if it's then wholly outside" {
-  view = Rect { left: 0.0, top: 0.0, right: 800.0, bottom: 450.0 }
   roof = panel(0.0, -100.0, 800.0, -8.0)
-  frames = film(_ => [named(1, 400.0, -11.0)], now => given(now < 1s, roof), patient, view)
+  frames = film(_ => [named(1, 400.0, -11.0)], now => given(now < 1s, roof), patient, screen)
   before = Rect { left: 410.0, top: -1.0, right: 470.0, bottom: 19.0 }
   after = Rect { left: 370.0, top: -41.0, right: 430.0, bottom: -21.0 }
   expect frames[..=100].all(tags => tags[0].rect == before)
@@ -163,9 +149,8 @@ test "a tag that's fading out doesn't go back" {
 
 test "a short wait doesn't let a tag swap sides any sooner" {
   // The tag slides off the buoy at 1 s, and the mark has gone in the next frame.
-  buoy = Target { ..ship, id: 2, position: point(195.0, 175.0), is_wanted: false }
   options = Options { go_back_after: 0s }
-  frames = film(now => [ship, Target { ..buoy, is_marked: now == 1s }], _ => [], options)
+  frames = film(now => [ship, buoy(2, 195.0, 175.0, now == 1s)], _ => [], options)
   expect heads(frames[50..70], :above_right) and heads(frames[70..], :above)
 }
 
@@ -211,10 +196,9 @@ test "from the opposite side, a tag goes back whichever way round is clear" {
 test "halfway round counts from where a tag is, and not from the side that it's heading for" {
   // A mark has the tag set off from its lower right for the side below, which takes 4 s. The post
   // blocks the short way back, so it has to get there before it can go back by the left.
-  buoy = Target { ..ship, id: 2, position: point(250.0, 220.0), is_wanted: false }
   (roof, post) = (panel(0.0, 0.0, 400.0, 203.0), panel(260.0, 198.0, 280.0, 202.0))
   frames = film(
-    now => [ship, Target { ..buoy, is_marked: now >= 0.5s }],
+    now => [ship, buoy(2, 250.0, 220.0, now >= 0.5s)],
     now => given(now < 1s, roof) + [post],
     Options { ..patient, max_speed: 10.0 },
   )
@@ -226,10 +210,9 @@ test "a tag that has to leave its side anyway goes back, if its wait is over" {
   // At 5 s its way back opens, just as something is thrown at it or a mark comes under it. The
   // nearest side that's safe is on its right.
   (is_marked, speed) = each((true, 0.0), (false, -100.0))
-  buoy = Target { ..ship, id: 2, position: point(250.0, 220.0), is_wanted: false }
   ball = Obstacle { ..panel(280.0, 218.0, 284.0, 222.0), velocity: point(speed, 0.0) }
   frames = film(
-    now => [ship, Target { ..buoy, is_marked: is_marked and now >= 5s }],
+    now => [ship, buoy(2, 250.0, 220.0, is_marked and now >= 5s)],
     now => if now < 5s { [panel(0.0, 0.0, 400.0, 203.0)] } else { drifted([ball], now - 5s) },
   )
 
@@ -311,13 +294,9 @@ test "tags that follow one another back all stop, if a lesser one gets into the 
 test "they all stop too if the first is only sliding off a marked target" {
   // The mark is under the first tag alone, and comes just before that one's wait is over.
   lesser = Target { ..ship, id: 3, position: point(150.0, 200.0), priority: 0 }
-  buoy = Target { ..ship, id: 4, position: point(232.0, 175.0), is_wanted: false }
   frames = film_row(
     each([1, 2, 3], [3, 2, 1], [2, 1, 3], [2, 3, 1]),
-    now => [
-      Target { ..lesser, is_wanted: 2.5s <= now < 5s },
-      Target { ..buoy, is_marked: now >= 1.9s },
-    ],
+    now => [Target { ..lesser, is_wanted: 2.5s <= now < 5s }, buoy(4, 232.0, 175.0, now >= 1.9s)],
     _ => [],
   )
 

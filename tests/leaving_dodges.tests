@@ -2,12 +2,10 @@
 
 import nametags { State, Options, Target, Obstacle, Tag, Rect, point }
 import random
-import ./films { named, buoy, panel, given, film, never_dims, heads }
-import ./helpers { step }
+import ./films { film, never_dims, heads }
+import ./helpers { patient, named, buoy, panel, given, flown, drifted, step }
 import ./paths { offset_on }
-import ./scenes { pick, random_point, flown, drifted }
-
-const patient = Options { go_back_after: 2s }
+import ./scenes { pick, random_point }
 
 test "a tag waits to go back until another has dodged" {
   targets = [

@@ -1,15 +1,16 @@
 // What's done about a collision that can be seen coming.
 
 import nametags { State, Options, Target, point }
-import ./helpers { target, giant, moving, step }
+import ./helpers { target, giant, flown, step }
 
 test "a tag with no way out has gone by the time that it would be hit, but stays till then" {
+  // The giant's tag reaches the small one's at 2s.
+  sweeper = Target { ..giant(2, 1), position: point(-4530.0, 500.0), velocity: point(2000.0, 0.0) }
   var state = State(Options { fade_time: 200ms })
   for frame in 0..150 {
-    // The giant's tag reaches the small one's at 2s.
     now = 20ms * frame
-    sweeper = moving(Target { ..giant(2, 1), position: point(-4530.0, 500.0) }, 2000.0, now)
-    [small, big] = step(edit state, now, [target(1, 0.0, 0.0), sweeper]) else panic("two tags")
+    targets = flown([target(1, 0.0, 0.0), sweeper], now)
+    [small, big] = step(edit state, now, targets) else panic("two tags")
     expect big.opacity == 1.0
     if now < 1.8s { expect small.opacity == 1.0 }
     if now >= 2s { expect small.opacity == 0.0 }
@@ -17,7 +18,7 @@ test "a tag with no way out has gone by the time that it would be hit, but stays
 }
 
 test "a tag doesn't appear just to be pushed out again" {
-  sweeper = moving(Target { ..giant(2, 1), position: point(-1430.0, 500.0) }, 1000.0, 0s)
+  sweeper = Target { ..giant(2, 1), position: point(-1430.0, 500.0), velocity: point(1000.0, 0.0) }
   targets = [target(1, 0.0, 0.0), sweeper]
   expect State(Options { look_ahead: 1s }).next_frame(0s, targets).tags[0].opacity == 0.0
   expect State(Options { look_ahead: 500ms }).next_frame(0s, targets).tags[0].opacity == 1.0
@@ -36,6 +37,7 @@ test "a tag needs the spacing to appear, but not to stay" {
 }
 
 test "targets that fly in formation don't disturb each other's tags" {
-  pair = [target(1, 0.0, 0.0), target(2, 70.0, 0.0)].map(one => moving(one, 5000.0, 0s))
+  velocity = point(5000.0, 0.0)
+  pair = [target(1, 0.0, 0.0), target(2, 70.0, 0.0)].map(one => Target { ..one, velocity })
   expect State().next_frame(0s, pair).tags.all(tag => tag.opacity == 1.0 and tag.side == :above)
 }

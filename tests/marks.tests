@@ -1,29 +1,8 @@
 // How tags keep off marked targets.
 
 import nametags { State, Options, Target, Obstacle, Tag, Rect, Side, point }
-import ./films { named, panel, never_dims }
-import ./helpers { step }
-import ./scenes { flown, drifted }
-
-const ship = Target {
-  id: 1,
-  position: point(200.0, 200.0),
-  tag_size: point(60.0, 20.0),
-  priority: 1,
-}
-
-// A marked target that has no tag of its own.
-fn mark(id: Int, x: F64, y: F64, radius: F64 = 8.0) -> Target {
-  Target {
-    ..ship,
-    id,
-    position: point(x, y),
-    priority: 0,
-    radius,
-    is_wanted: false,
-    is_marked: true,
-  }
-}
+import ./films { never_dims }
+import ./helpers { ship, named, buoy, panel, flown, drifted, step }
 
 // Returns the side that the ship's tag appears on.
 fn first_side(others: [Target], view: Rect? = none) -> Side {
@@ -31,37 +10,37 @@ fn first_side(others: [Target], view: Rect? = none) -> Side {
 }
 
 test "a tag appears off a marked target, whatever that one's priority" {
-  under = Target { ..mark(2, 195.0, 175.0), priority: each(0, 1, 2) }
+  under = Target { ..buoy(2, 195.0, 175.0, radius: 8.0), priority: each(0, 1, 2) }
   expect first_side([under]) == :above_right
   expect first_side([Target { ..under, is_marked: false }]) == :above
 }
 
 test "a side covers a target that's inside it, or nearer than its radius" {
-  expect first_side([mark(2, 200.0, 171.0, radius: 0.0)]) != :above
-  expect first_side([mark(2, 200.0, 170.0, radius: 0.0)]) == :above
+  expect first_side([buoy(2, 200.0, 171.0)]) != :above
+  expect first_side([buoy(2, 200.0, 170.0)]) == :above
 
   // This is 5 from the tag's corner.
-  expect first_side([mark(2, 233.0, 166.0, radius: 5.1)]) != :above
-  expect first_side([mark(2, 233.0, 166.0, radius: 5.0)]) == :above
+  expect first_side([buoy(2, 233.0, 166.0, radius: 5.1)]) != :above
+  expect first_side([buoy(2, 233.0, 166.0, radius: 5.0)]) == :above
 }
 
 test "a side only covers a target that's under it both now and a look-ahead later" {
   velocity = point(0.0, -100.0)
-  expect first_side([Target { ..mark(2, 200.0, 180.0), velocity }]) == :above
-  expect first_side([Target { ..mark(2, 200.0, 280.0), velocity }]) == :above
+  expect first_side([Target { ..buoy(2, 200.0, 180.0, radius: 8.0), velocity }]) == :above
+  expect first_side([Target { ..buoy(2, 200.0, 280.0, radius: 8.0), velocity }]) == :above
 
-  together = [ship, mark(2, 195.0, 175.0)].map(one => Target { ..one, velocity })
+  together = [ship, buoy(2, 195.0, 175.0, radius: 8.0)].map(one => Target { ..one, velocity })
   expect State().next_frame(0s, together).tags[0].side == :above_right
 }
 
 test "if every side covers some, a tag takes the one that covers fewest" {
-  marks = [mark(2, 200.0, 200.0, radius: 100.0), mark(3, 195.0, 175.0)]
+  marks = [buoy(2, 200.0, 200.0, radius: 100.0), buoy(3, 195.0, 175.0, radius: 8.0)]
   expect first_side(marks[..1]) == :above and first_side(marks) == :above_right
 }
 
 test "a tag would sooner cover a target than stick out of the view" {
   view = Rect { left: 165.0, top: 0.0, right: 235.0, bottom: 200.0 }
-  expect first_side([mark(2, 195.0, 175.0)], view) == :above
+  expect first_side([buoy(2, 195.0, 175.0, radius: 8.0)], view) == :above
 }
 
 test "a tag would sooner cover a target than displace another tag" {
@@ -69,7 +48,7 @@ test "a tag would sooner cover a target than displace another tag" {
   wide = Target { id: 3, position: point(200.0, 305.0), tag_size: point(300.0, 100.0) }
   var state = State()
   _ = step(edit state, 0s, [wide])
-  tags = step(edit state, 1s, [ship, mark(2, 200.0, 160.0, radius: 25.0), wide])
+  tags = step(edit state, 1s, [ship, buoy(2, 200.0, 160.0, radius: 25.0), wide])
   expect tags[0].side == :above and tags[0].opacity == 1.0 and tags[2].opacity == 1.0
 }
 
@@ -78,7 +57,7 @@ test "a tag that has to dodge goes the way that covers fewest" {
   x = each(-60.0, 60.0)
   falling = Obstacle { rect: Rect.around(point(200.0, 80.0), point(4.0, 4.0)) }
   var state = State()
-  targets = [ship, mark(2, 200.0 + x, 180.0)]
+  targets = [ship, buoy(2, 200.0 + x, 180.0, radius: 8.0)]
   _ = step(edit state, 0s, targets, none, [falling])
   tags = step(edit state, 0s, targets, none, [Obstacle { ..falling, velocity: point(0.0, 100.0) }])
   expect tags[0].side == if x < 0.0 { :above_right } else { :above_left }
@@ -107,7 +86,7 @@ fn rests(frames: [List<Tag>], side: Side) -> Bool {
 }
 
 test "a tag stays where it appeared, if no side covers fewer" {
-  under = mark(2, 195.0, 175.0)
+  under = buoy(2, 195.0, 175.0, radius: 8.0)
   (other, side) = each(
     (Target { ..under, is_marked: false }, Side.above),
     (under, Side.above_right),
@@ -119,13 +98,15 @@ test "a tag stays where it appeared, if no side covers fewer" {
 }
 
 test "a tag slides off a target once that's marked" {
-  frames = film(now => [marked_from(1s, mark(2, 195.0, 175.0), now)])
+  frames = film(now => [marked_from(1s, buoy(2, 195.0, 175.0, radius: 8.0), now)])
   expect never_dims(frames) and rests(frames[..50], :above) and rests(frames[65..], :above_right)
   expect 0.0 < frames[55][0].offset.x < 40.0
 }
 
 fn film_passer(speed: F64) -> List<List<Tag>> {
-  film(now => flown([Target { ..mark(2, 0.0, 180.0), velocity: point(speed, 0.0) }], now))
+  film(
+    now => flown([Target { ..buoy(2, 0.0, 180.0, radius: 8.0), velocity: point(speed, 0.0) }], now)
+  )
 }
 
 test "a quick passer moves nothing" {
@@ -140,7 +121,7 @@ test "a tag slides off a slow passer" {
 
 // Only the ship's three right-hand sides don't cover the big target. The lesser tag is on all
 // three.
-const big = mark(2, 150.0, 200.0, radius: 50.0)
+const big = buoy(2, 150.0, 200.0, radius: 50.0)
 const lesser = Target { id: 3, position: point(265.0, 240.0), tag_size: point(60.0, 80.0) }
 
 test "a tag doesn't slide off a marked target until a lesser tag has left its way" {
@@ -171,10 +152,10 @@ test "a tag doesn't go more than halfway round to get off a marked target" {
 test "a tag passes over marked targets to the side that covers fewest" {
   // Two are under it, and one under each side but the one below.
   marks = [
-    mark(2, 200.0, 180.0),
-    mark(3, 200.0, 181.0),
-    mark(4, 260.0, 200.0, radius: 20.0),
-    mark(5, 140.0, 200.0, radius: 20.0),
+    buoy(2, 200.0, 180.0, radius: 8.0),
+    buoy(3, 200.0, 181.0, radius: 8.0),
+    buoy(4, 260.0, 200.0, radius: 20.0),
+    buoy(5, 140.0, 200.0, radius: 20.0),
   ]
 
   frames = film(now => marks.map(one => marked_from(1s, one, now)))
@@ -261,12 +242,12 @@ test "two tags whose ways off cross come to rest, whether the camera stands or p
 
   tags = [wide, small]
   marks = [
-    mark(3, 0.0, -20.0),
-    mark(4, 150.0, 0.0, radius: 15.0),
-    mark(5, -175.0, 0.0, radius: 15.0),
-    mark(6, -140.0, -50.0, radius: 30.0),
-    mark(7, -110.0, -15.0, radius: 1.0),
-    mark(8, -140.0, 20.0),
+    buoy(3, 0.0, -20.0, radius: 8.0),
+    buoy(4, 150.0, 0.0, radius: 15.0),
+    buoy(5, -175.0, 0.0, radius: 15.0),
+    buoy(6, -140.0, -50.0, radius: 30.0),
+    buoy(7, -110.0, -15.0, radius: 1.0),
+    buoy(8, -140.0, 20.0, radius: 8.0),
   ]
 
   velocity = each(point(0.0, 0.0), point(10.0, 0.0))
@@ -295,12 +276,12 @@ test "two tags whose ways off cross come to rest, whether the camera stands or p
 test "they come to rest too if a smoothed velocity never quite gets to zero" {
   small = Target { ..named(2, -140.0, -15.0, width: 20.0), radius: 15.0 }
   marks = [
-    mark(3, 0.0, -20.0, radius: 0.0),
-    mark(4, 150.0, 0.0, radius: 15.0),
-    mark(5, -175.0, 0.0, radius: 15.0),
-    mark(6, -140.0, -50.0, radius: 30.0),
-    mark(7, -110.0, -15.0, radius: 1.0),
-    mark(8, -140.0, 20.0, radius: 0.0),
+    buoy(3, 0.0, -20.0),
+    buoy(4, 150.0, 0.0, radius: 15.0),
+    buoy(5, -175.0, 0.0, radius: 15.0),
+    buoy(6, -140.0, -50.0, radius: 30.0),
+    buoy(7, -110.0, -15.0, radius: 1.0),
+    buoy(8, -140.0, 20.0),
   ]
 
   // The wide tag's target stops at 1 s. In each frame, its velocity goes a fifth of the way there.

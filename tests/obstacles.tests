@@ -1,20 +1,7 @@
 // How tags keep off obstacles.
 
 import nametags { State, Options, Target, Obstacle, Tag, Rect, point }
-import ./helpers { step }
-
-const ship = Target {
-  id: 1,
-  position: point(200.0, 200.0),
-  tag_size: point(60.0, 20.0),
-  priority: 1,
-}
-
-fn rect(left: F64, top: F64, right: F64, bottom: F64) -> Rect { Rect { left, top, right, bottom } }
-
-fn panel(left: F64, top: F64, right: F64, bottom: F64) -> Obstacle {
-  Obstacle { rect: rect(left, top, right, bottom) }
-}
+import ./helpers { screen, ship, rect, panel, drifted, step }
 
 // Plays frames 20 ms apart from 0 to 10 s, and returns the target's tag in each.
 fn film(target: Target, view: Rect?, obstacles_at: fn(Duration) -> List<Obstacle>) -> List<Tag> {
@@ -53,25 +40,20 @@ test "so does a single point" {
   expect are_fully_visible(tags) and tags.all(tag => tag.side == :above_right)
 }
 
-fn sweeping(start: Rect, now: Duration) -> Obstacle {
-  velocity = point(100.0, 0.0)
-  Obstacle { rect: start.moved_by(velocity.scale(now.float_seconds())), velocity }
-}
-
 test "a tag dodges a moving obstacle" {
-  start = rect(-200.0, 100.0, -100.0, 195.0)
-  tags = film(ship, none, now => [sweeping(start, now)])
+  sweeper = Obstacle { ..panel(-200.0, 100.0, -100.0, 195.0), velocity: point(100.0, 0.0) }
+  tags = film(ship, none, now => drifted([sweeper], now))
   expect are_fully_visible(tags) and tags[0].side == :above and tags[500].side.y == 1.0
   for frame, tag in tags {
-    expect not tag.rect.overlaps(sweeping(start, 20ms * frame).rect)
+    expect not tag.rect.overlaps(drifted([sweeper], 20ms * frame)[0].rect)
   }
 }
 
 test "a tag with no way out has faded before an obstacle arrives, and returns once it has passed" {
-  start = rect(-500.0, 0.0, -100.0, 400.0)
-  tags = film(ship, none, now => [sweeping(start, now)])
+  sweeper = Obstacle { ..panel(-500.0, 0.0, -100.0, 400.0), velocity: point(100.0, 0.0) }
+  tags = film(ship, none, now => drifted([sweeper], now))
   for frame, tag in tags {
-    if tag.rect.overlaps(sweeping(start, 20ms * frame).rect) { expect tag.opacity == 0.0 }
+    if tag.rect.overlaps(drifted([sweeper], 20ms * frame)[0].rect) { expect tag.opacity == 0.0 }
   }
 
   expect tags[0].opacity == 1.0 and tags[250].opacity == 0.0 and tags[500].opacity == 1.0
@@ -87,13 +69,12 @@ test "a tag fades under a menu that opens without warning, and waits before it r
 }
 
 test "a tag sticks out of the view while an obstacle blocks its way in" {
-  view = rect(0.0, 0.0, 800.0, 450.0)
   toolbar = panel(0.0, 12.0, 800.0, 100.0)
   high = Target { ..ship, position: point(200.0, 15.0) }
-  tags = film(high, view, now => if now < 5s { [toolbar] } else { [] })
+  tags = film(high, screen, now => if now < 5s { [toolbar] } else { [] })
   expect are_fully_visible(tags)
-  expect tags[..250].all(tag => tag.side == :above and not view.contains(tag.rect))
-  expect tags[300..].all(tag => tag == tags[300]) and view.contains(tags[300].rect)
+  expect tags[..250].all(tag => tag.side == :above and not screen.contains(tag.rect))
+  expect tags[300..].all(tag => tag == tags[300]) and screen.contains(tags[300].rect)
 }
 
 test "a tag that touches an axis doesn't flicker as they scroll together" {

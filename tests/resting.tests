@@ -1,16 +1,7 @@
 // How tags near the edge of the view come to rest, when their targets stand still.
 
 import nametags { State, Options, Target, Tag, Rect, point }
-import ./helpers { step }
-import ./scenes { flown }
-
-const screen = Rect { left: 0.0, top: 0.0, right: 800.0, bottom: 450.0 }
-
-fn still(id: Int, x: F64, y: F64, width: F64, priority: Int = 0) -> Target {
-  Target { id, position: point(x, y), tag_size: point(width, 20.0), priority }
-}
-
-fn rect(left: F64, top: F64, right: F64, bottom: F64) -> Rect { Rect { left, top, right, bottom } }
+import ./helpers { screen, rect, named, flown, step }
 
 // One tag, as it is in one frame.
 data Shot { now: Duration, tag: Tag }
@@ -46,20 +37,23 @@ fn resting_place(shots: [Shot], time: Duration) -> Rect {
 }
 
 test "a tag whose ways into view are blocked rests, and sticks out" {
-  targets = [still(1, 150.0, 20.0, 100.0, priority: 1), still(2, 120.0, 10.0, 180.0)]
+  targets = [named(1, 150.0, 20.0, priority: 1, width: 100.0), named(2, 120.0, 10.0, width: 180.0)]
   shots = film(Options {}, _ => targets, _ => screen)
   expect resting_place(shots[1], 0s) == rect(160.0, 10.0, 260.0, 30.0)
   expect not screen.contains(resting_place(shots[2], 5s))
 }
 
 test "a slow tag rests though its way is only blocked beyond the look-ahead" {
-  targets = [still(1, 170.0, 50.0, 100.0, priority: 1), still(2, 110.0, 20.0, 140.0)]
+  targets = [named(1, 170.0, 50.0, priority: 1, width: 100.0), named(2, 110.0, 20.0, width: 140.0)]
   shots = film(Options { max_speed: 120.0 }, _ => targets, _ => screen)
   expect resting_place(shots[1], 0s) == rect(120.0, 20.0, 220.0, 40.0)
   expect not screen.contains(resting_place(shots[2], 5s))
 }
 
-const close_pair = [still(1, 120.0, 50.0, 80.0, priority: 1), still(2, 110.0, 20.0, 80.0)]
+const close_pair = [
+  named(1, 120.0, 50.0, priority: 1, width: 80.0),
+  named(2, 110.0, 20.0, width: 80.0),
+]
 
 test "with a short look-ahead or none, a tag doesn't fade by trying to get into view" {
   shots = film(Options { look_ahead: each(300ms, 0s) }, _ => close_pair, _ => screen)
@@ -79,13 +73,17 @@ fn screen_after_start(now: Duration) -> Rect? {
 }
 
 test "a tag takes a clear way into view, even if the slide is long" {
-  shots = film(Options { max_speed: 60.0 }, _ => [still(1, 400.0, 10.0, 200.0)], screen_after_start)
+  shots = film(
+    Options { max_speed: 60.0 },
+    _ => [named(1, 400.0, 10.0, width: 200.0)],
+    screen_after_start,
+  )
   expect shots[1][0].tag.rect == rect(300.0, -20.0, 500.0, 0.0)
   expect screen.contains(resting_place(shots[1], 10s))
 }
 
 test "a tag takes a way into view that only clears later" {
-  targets = [still(1, 150.0, 20.0, 100.0, priority: 1), still(2, 120.0, 10.0, 180.0)]
+  targets = [named(1, 150.0, 20.0, priority: 1, width: 100.0), named(2, 120.0, 10.0, width: 180.0)]
   shots = film(Options {}, now => targets.filter(one => one.id == 2 or now < 10s), _ => screen)
   expect resting_place(shots[1], 0s) == rect(160.0, 10.0, 260.0, 30.0)
   expect screen.contains(resting_place(shots[2], 15s))
@@ -93,8 +91,8 @@ test "a tag takes a way into view that only clears later" {
 
 test "a more important tag displaces a lesser one to get into view" {
   // The lesser tag covers every side of the other's target that's in view.
-  lesser = Target { ..still(2, 400.0, 115.0, 400.0), tag_size: point(400.0, 100.0) }
-  targets = [still(1, 400.0, 10.0, 80.0, priority: 1), lesser]
+  lesser = Target { ..named(2, 400.0, 115.0, width: 400.0), tag_size: point(400.0, 100.0) }
+  targets = [named(1, 400.0, 10.0, priority: 1, width: 80.0), lesser]
   shots = film(Options {}, _ => targets, screen_after_start)
   expect shots[2][0].tag.rect == rect(200.0, 5.0, 600.0, 105.0) and shots[2][0].tag.opacity == 1.0
   expect screen.contains(resting_place(shots[1], 5s))
@@ -105,10 +103,10 @@ test "a tag doesn't fade if its way into view closes after it has set off" {
   // At 100 ms it's too soon to swap sides again, and at 500 ms it isn't.
   closing_time = each(100ms, 500ms)
   options = Options { look_ahead: each(0s, 50ms), max_speed: 60.0 }
-  runner = still(1, 50.0, 200.0, 200.0)
+  runner = named(1, 50.0, 200.0, width: 200.0)
 
   // The wall's tag lands just ahead of the runner's, since the view has no room for it lower down.
-  wall = still(2, 180.0 + 60.0 * closing_time.float_seconds(), 200.0, 40.0, priority: 1)
+  wall = named(2, 180.0 + 60.0 * closing_time.float_seconds(), 200.0, priority: 1, width: 40.0)
   view = rect(0.0, 170.0, 800.0, 190.0)
   shots = film(
     options,
@@ -122,8 +120,11 @@ test "a tag doesn't fade if its way into view closes after it has set off" {
 
 test "a tag that's shut in between two sides waits there, and goes on once it can" {
   // A narrow view sets the tag sliding from above its target. Then a wall lands on each end.
-  runner = still(1, 400.0, 200.0, 200.0)
-  walls = [still(2, 290.0, 200.0, 40.0, priority: 1), still(3, 620.0, 200.0, 40.0, priority: 1)]
+  runner = named(1, 400.0, 200.0, width: 200.0)
+  walls = [
+    named(2, 290.0, 200.0, priority: 1, width: 40.0),
+    named(3, 620.0, 200.0, priority: 1, width: 40.0),
+  ]
   shots = film(
     Options { max_speed: 30.0 },
     now => if 1.8s <= now < 15s { [runner] + walls[..] } else { [runner] },
@@ -142,9 +143,12 @@ test "a tag that's shut in between two sides waits there, and goes on once it ca
 
 test "a tag that's waiting on its way into view doesn't fade when it grows a little" {
   // It's shut in as above. Then it gets a pixel taller, which leaves it well clear of its target.
-  runner = still(1, 400.0, 200.0, 200.0)
+  runner = named(1, 400.0, 200.0, width: 200.0)
   grown = each(Target { ..runner, tag_size: point(200.0, 21.0) }, Target { ..runner, radius: 1.0 })
-  walls = [still(2, 290.0, 200.0, 40.0, priority: 1), still(3, 620.0, 200.0, 40.0, priority: 1)]
+  walls = [
+    named(2, 290.0, 200.0, priority: 1, width: 40.0),
+    named(3, 620.0, 200.0, priority: 1, width: 40.0),
+  ]
   shots = film(
     Options { max_speed: 30.0 },
     now => if now < 1.8s {
@@ -161,8 +165,8 @@ test "a tag that's waiting on its way into view doesn't fade when it grows a lit
 // The runner's nearest side in this view is above and to the right, where its tag is 60 to 260.
 fn film_near_miss(shift: F64, wall_x: F64, wall_y: F64, options: Options) -> List<Shot> {
   targets = [
-    still(1, 50.0 + shift, 200.0 + shift, 200.0),
-    still(2, wall_x + shift, wall_y + shift, 40.0, priority: 1),
+    named(1, 50.0 + shift, 200.0 + shift, width: 200.0),
+    named(2, wall_x + shift, wall_y + shift, priority: 1, width: 40.0),
   ]
 
   view = rect(0.0, 0.0, 800.0, 211.0)
@@ -183,14 +187,14 @@ test "a tag rests and never fades, whichever way rounding settles such a touch" 
 
 test "a tag goes the long way round, if that's its only way into view" {
   // Only the sides on the right are in view, and the wall is on the first of them.
-  targets = [still(1, 50.0, 200.0, 200.0), still(2, 200.0, 200.0, 40.0, priority: 1)]
+  targets = [named(1, 50.0, 200.0, width: 200.0), named(2, 200.0, 200.0, priority: 1, width: 40.0)]
   shots = film(Options {}, _ => targets, screen_after_start)
   expect resting_place(shots[1], 5s) == rect(60.0, 210.0, 260.0, 230.0)
 }
 
 test "a tag doesn't head for a place that a more important one is on its way to" {
   // The lesser tag could be there in 1.4s, and the other only gets there after 2.5s.
-  targets = [still(1, 50.0, 200.0, 400.0, priority: 1), still(2, 430.0, 160.0, 20.0)]
+  targets = [named(1, 50.0, 200.0, priority: 1, width: 400.0), named(2, 430.0, 160.0, width: 20.0)]
   view = Rect { ..screen, top: 165.0 }
   options = Options { look_ahead: each(0s, 300ms), max_speed: 60.0 }
   shots = film(options, _ => targets, now => if now == 0s { none } else { view })
@@ -200,26 +204,26 @@ test "a tag doesn't head for a place that a more important one is on its way to"
 
 test "a tag that's fading recovers if its slide has room, though it would have none if it waited" {
   var state = State(Options { look_ahead: 100ms, max_speed: 60.0 })
-  runner = still(1, 50.0, 200.0, 200.0)
+  runner = named(1, 50.0, 200.0, width: 200.0)
   _ = step(edit state, 0s, [runner])
   expect step(edit state, 0s, [runner], screen)[0].side == :above_right
   expect step(edit state, 0s, [Target { ..runner, is_wanted: false }], screen)[0].opacity < 1.0
 
   // The wall is beyond the look-ahead. The passer would come within the spacing, from behind.
-  wall = still(2, 220.0, 200.0, 40.0, priority: 1)
-  passer = Target { ..still(3, -55.0, 178.0, 10.0, priority: 1), velocity: point(30.0, 0.0) }
+  wall = named(2, 220.0, 200.0, priority: 1, width: 40.0)
+  passer = Target { ..named(3, -55.0, 178.0, priority: 1, width: 10.0), velocity: point(30.0, 0.0) }
   expect step(edit state, 100ms, [runner, wall, passer], screen)[0].opacity == 1.0
 }
 
 test "a tag that's caught between two others rests, though some other target is moving" {
   // The first tag slides into view at the second, which then has the third in its way.
   stopped = [
-    still(1, 1.0, 404.0, 107.0, priority: 1),
-    still(2, 170.0, 413.0, 131.0),
-    still(3, 337.0, 412.0, 55.0, priority: 1),
+    named(1, 1.0, 404.0, priority: 1, width: 107.0),
+    named(2, 170.0, 413.0, width: 131.0),
+    named(3, 337.0, 412.0, priority: 1, width: 55.0),
   ]
 
-  far_off = Target { ..still(4, 5000.0, 0.0, 50.0, priority: -1), velocity: point(1.0, 0.0) }
+  far_off = Target { ..named(4, 5000.0, 0.0, priority: -1, width: 50.0), velocity: point(1.0, 0.0) }
   shots = film(
     Options { max_speed: 60.0 },
     now => stopped + flown([far_off], now)[..],

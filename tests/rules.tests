@@ -3,9 +3,9 @@
 import nametags { State, Options, Target, Tag, Rect, Point, Side, Status, point }
 import random
 import ./helpers { step }
-import ./referee { Referee, check_space, overlap }
+import ./referee { overlap, Referee, check_space }
 import ./scenes {
-  pick, random_options, brisk_options, random_target, disturb, random_view, window, is_in_window,
+  pick, random_options, random_target, disturb, window, is_in_window, brisk_options, random_view,
 }
 
 test "the rules hold whatever the targets and the clock do" (seed: u32) { play_scene(seed) }

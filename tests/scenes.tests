@@ -100,13 +100,6 @@ pub fn row(edit rng: random.Rng, count: Size) -> List<Target> {
   })
 }
 
-// Returns the targets as they are after flying straight for this long.
-pub fn flown(targets: [Target], time: Duration) -> List<Target> {
-  targets.map(target => {
-    Target { ..target, position: target.position + target.velocity.scale(time.float_seconds()) }
-  })
-}
-
 // Returns a panel, an axis or a point. Some stand still.
 pub fn random_obstacle(edit rng: random.Rng) -> Obstacle {
   size = point(pick(edit rng, [0.0, 20.0, 150.0]), pick(edit rng, [0.0, 20.0, 150.0]))
@@ -114,14 +107,4 @@ pub fn random_obstacle(edit rng: random.Rng) -> Obstacle {
     rect: Rect.around(random_point(edit rng, 300.0), size.scale(rng.float())),
     velocity: random_point(edit rng, pick(edit rng, [0.0, 150.0])),
   }
-}
-
-// Returns the obstacles as they are after moving straight for this long.
-pub fn drifted(obstacles: [Obstacle], time: Duration) -> List<Obstacle> {
-  obstacles.map(obstacle => {
-    Obstacle {
-      ..obstacle,
-      rect: obstacle.rect.moved_by(obstacle.velocity.scale(time.float_seconds())),
-    }
-  })
 }

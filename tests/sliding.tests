@@ -1,26 +1,28 @@
 // How a tag gets out of the way.
 
 import nametags { State, Options, Target, Rect, point }
-import ./films { named, film, never_dims }
-import ./helpers { target, moving, step }
+import ./films { film, never_dims }
+import ./helpers { named, target, flown, step }
 
 test "when two targets pass, the lesser's tag slides around its target and neither fades" {
   speed = each(10.0, 60.0, 250.0)
   frame_time = each(4ms, 16ms, 50ms)
+
+  // The tags would touch at 3s.
+  start = speed * 3.0 + 30.0
+  lesser = Target { ..target(1, -start, 0.0), velocity: point(speed, 0.0) }
+  greater = Target { ..target(2, start, 0.0, priority: 1), velocity: point(-speed, 0.0) }
   var state = State(), last_offset = point(0.0, -18.0)
   for frame in 0..5s / frame_time {
-    // The tags would touch at 3s.
     now = frame_time * frame
-    start = speed * 3.0 + 30.0
-    lesser = moving(target(1, -start, 0.0), speed, now)
-    greater = moving(target(2, start, 0.0, priority: 1), -speed, now)
-    [low, high] = step(edit state, now, [lesser, greater]) else panic("two tags")
+    targets = flown([lesser, greater], now)
+    [low, high] = step(edit state, now, targets) else panic("two tags")
 
     expect low.opacity == 1.0 and high.opacity == 1.0
     expect not low.rect.overlaps(high.rect)
     expect high.offset == point(0.0, -18.0)
     expect (low.offset - last_offset).length() <= 180.0 * frame_time.float_seconds()
-    expect not low.rect.overlaps(Rect.around(lesser.position, point(19.9, 19.9)))
+    expect not low.rect.overlaps(Rect.around(targets[0].position, point(19.9, 19.9)))
     last_offset = low.offset
   }
 
@@ -28,11 +30,11 @@ test "when two targets pass, the lesser's tag slides around its target and neith
 }
 
 test "a tag that can't slide quickly enough fades instead" {
+  passing = Target { ..target(2, -660.0, 0.0, priority: 1), velocity: point(200.0, 0.0) }
   var state = State(Options { max_speed: each(0.0, 5.0) }), least_opacity = 1.0
   for frame in 0..200 {
     now = 20ms * frame
-    passing = moving(target(2, -660.0, 0.0, priority: 1), 200.0, now)
-    tag = step(edit state, now, [target(1, 0.0, 0.0), passing])[0]
+    tag = step(edit state, now, flown([target(1, 0.0, 0.0), passing], now))[0]
     expect tag.offset == point(0.0, -18.0)
     least_opacity = min(least_opacity, tag.opacity)
   }

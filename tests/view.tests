@@ -1,7 +1,7 @@
 // How tags keep inside the view.
 
 import nametags { State, Options, Target, Rect, point }
-import ./helpers { target, moving, step }
+import ./helpers { target, flown, step }
 
 const view = Rect { left: 0.0, top: 0.0, right: 400.0, bottom: 300.0 }
 
@@ -15,10 +15,10 @@ test "a tag slides behind a target that's nearing the edge, and leaves with it" 
   var state = State()
   for frame in 0..300 {
     now = 20ms * frame
-    leaving = moving(target(1, 200.0, 150.0), 50.0, now)
-    tag = step(edit state, now, [leaving], view)[0]
+    leaving = flown([Target { ..target(1, 200.0, 150.0), velocity: point(50.0, 0.0) }], now)
+    tag = step(edit state, now, leaving, view)[0]
     expect tag.opacity == 1.0
-    if leaving.position.x <= 400.0 { expect tag.rect.right <= 400.0 }
+    if leaving[0].position.x <= 400.0 { expect tag.rect.right <= 400.0 }
   }
 }
 
@@ -79,7 +79,7 @@ test "a tag on its way into view doesn't run into a wall once the camera has lef
   for frame in 0..400 {
     now = 20ms * frame
     present = if now < 1s { [runner] } else { [runner] + walls[..] }
-    targets = present.map(one => moving(one, 60.0, now))
+    targets = flown(present.map(one => Target { ..one, velocity: point(60.0, 0.0) }), now)
     expect step(edit state, now, targets, if frame > 0 { wide } else { none })[0].opacity == 1.0
   }
 }

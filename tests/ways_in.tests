@@ -3,10 +3,10 @@
 
 import nametags { State, Options, Target, point }
 import random
-import ./helpers { step }
+import ./helpers { flown, step }
 import ./paths { offset_on }
 import ./referee { overlap }
-import ./scenes { pick, brisk_options, random_point, random_target, flown, window }
+import ./scenes { pick, random_point, random_target, window, brisk_options }
 
 // Returns a target near the window's left edge, whose tag is the least important.
 fn runner(edit rng: random.Rng) -> Target {
