@@ -2,21 +2,12 @@
 
 import nametags { State, Options, Target, Tag, Rect, Point, Side, point }
 import random
+import ./films { film, never_dims, keep_still }
 import ./helpers { rect, named, flown, step }
 import ./scenes { pick, random_point, brisk_options, row }
 
 const wide_screen = rect(0.0, 0.0, 1280.0, 720.0)
 const no_motion = point(0.0, 0.0)
-
-// Plays frames 20 ms apart for 20 s, so the first 500 are those before 10 s.
-fn film(
-  options: Options,
-  view: Rect?,
-  targets_at: fn(Duration) -> List<Target>,
-) -> List<List<Tag>> {
-  var state = State(options)
-  List.filled_by(1001, frame => step(edit state, 20ms * frame, targets_at(20ms * frame), view))
-}
 
 // Returns a target that flies straight until `stop`, and then stands where `stopped` does.
 fn arriving(stopped: Target, velocity: Point, stop: Duration, now: Duration) -> Target {
@@ -29,17 +20,15 @@ fn film_squeeze(view: Rect?, pan: Point, creep: Point) -> List<List<Tag>> {
   left = named(1, 220.0, 200.0, priority: 1, width: 100.0)
   right = named(2, 740.0, 200.0, priority: 1, width: 100.0)
   wide = Target { ..named(3, 400.0, 200.0, width: 300.0), velocity: creep }
-  film(Options { max_speed: 60.0 }, view, now => {
-    [arriving(left, point(40.0, 0.0), 3s, now), right, flown([wide], now)[0]].map(target => Target {
-      ..target,
-      position: target.position + pan.scale(now.float_seconds()),
-      velocity: target.velocity + pan,
-    })
-  })
-}
-
-fn are_fully_visible(frames: [List<Tag>]) -> Bool {
-  frames.all(tags => tags.all(tag => tag.opacity == 1.0))
+  film(
+    now => [arriving(left, point(40.0, 0.0), 3s, now), right, flown([wide], now)[0]].map(target => {
+      position = target.position + pan.scale(now.float_seconds())
+      Target { ..target, position, velocity: target.velocity + pan }
+    }),
+    options: Options { max_speed: 60.0 },
+    view_at: _ => view,
+    until: 20s,
+  )
 }
 
 // Counts the changes of side that the third tag makes from 10 s on.
@@ -54,15 +43,13 @@ fn late_swaps(frames: [List<Tag>]) -> Int {
 
 test "a tag between two others comes to rest, whether the camera stands or pans" {
   frames = film_squeeze(each(none, wide_screen), each(no_motion, point(10.0, 0.0)), no_motion)
-  expect are_fully_visible(frames) and late_swaps(frames) == 0
-  for tags in frames[500..] {
-    expect tags.map(tag => (tag.offset, tag.side)) == frames[499].map(tag => (tag.offset, tag.side))
-  }
+  expect [0, 1, 2].all(index => never_dims(frames, index)) and late_swaps(frames) == 0
+  expect keep_still(frames[499..])
 }
 
 test "a tag between two others doesn't swing while its target creeps" {
   frames = film_squeeze(each(none, wide_screen), no_motion, point(0.5, 0.0))
-  expect are_fully_visible(frames)
+  expect [0, 1, 2].all(index => never_dims(frames, index))
   expect late_swaps(frames) <= 1
 }
 
@@ -92,9 +79,14 @@ test "a slow tag with a short look-ahead rests without a view, just as it does w
   ]
 
   views: List<Rect?> = [none, Rect { left: -1e6, top: -1e6, right: 1e6, bottom: 1e6 }]
-  films = views.map(view => film(options, view, now => {
-    flights.map(((stopped, velocity)) => arriving(stopped, velocity, 1s, now))
-  }))
+  films = views.map(
+    view => film(
+      now => flights.map(((stopped, velocity)) => arriving(stopped, velocity, 1s, now)),
+      options: options,
+      view_at: _ => view,
+      until: 20s,
+    )
+  )
 
   expect late_swaps(films[0]) == 0
   expect films[0][500..].all(tags => tags == films[0][499])

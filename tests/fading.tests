@@ -108,29 +108,23 @@ test "with no fade time, tags switch at once" {
   expect opacities(step(edit state, 0s, [small, giant(2, 1)])) == [0.0, 1.0]
 }
 
-// Plays frames 20 ms apart, with the default options. The tag is unwanted from 20 ms until `back`.
-fn film_absence(back: Duration) -> Map<Duration, Tag> {
-  var state = State(), tags = Map<Duration, Tag>()
-  for frame in 0..=1000 {
-    now = 20ms * frame
-    tags[now] = step(edit state, now, [Target { ..small, is_wanted: now == 0s or now >= back }])[0]
-  }
-
-  tags
+// The tag is unwanted from 20 ms until `back`.
+fn film_absence(back: Duration) -> List<List<Tag>> {
+  film(now => [Target { ..small, is_wanted: now == 0s or now >= back }], until: 20s)
 }
 
 test "a tag that has faded for the whole fade time is hidden, and waits before it returns" {
-  tags = film_absence(220ms)
-  expect tags[200ms].opacity == 0.0
-  for now, tag in tags { expect (tag.status == :waiting) == (220ms <= now <= 1180ms) }
-  expect tags[1200ms].status == :showing and (tags[1200ms].opacity - 0.1).abs() < 1e-15
-  expect tags[1360ms].opacity < 1.0 and tags[1380ms].opacity == 1.0
+  frames = film_absence(220ms)
+  expect frames[10][0].opacity == 0.0
+  for frame, tags in frames { expect (tags[0].status == :waiting) == (11 <= frame <= 59) }
+  expect frames[60][0].status == :showing and (frames[60][0].opacity - 0.1).abs() < 1e-15
+  expect frames[68][0].opacity < 1.0 and frames[69][0].opacity == 1.0
 }
 
 test "a tag that recovers a frame earlier has no wait" {
-  tags = film_absence(200ms)
-  expect (tags[180ms].opacity - 0.1).abs() < 1e-15 and (tags[200ms].opacity - 0.2).abs() < 1e-15
-  expect not tags.any((_, tag) => tag.status == :waiting)
+  frames = film_absence(200ms)
+  expect (frames[9][0].opacity - 0.1).abs() < 1e-15 and (frames[10][0].opacity - 0.2).abs() < 1e-15
+  expect not frames.any(tags => tags[0].status == :waiting)
 }
 
 test "a fade ends just on time, however it's cut into frames and wherever it began" (seed: u32) {

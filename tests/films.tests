@@ -1,27 +1,35 @@
-// Helpers for scenes that are built by hand.
+// Plays a scene that's built by hand, and asks questions about the run of frames that comes out.
+// What the scene is made of belongs in helpers.tests.
+//
+// A film has each frame's tags, in the order of its targets. A question is about the first target's
+// tag, unless it's given another index.
 
-import nametags { State, Options, Target, Obstacle, Tag, Rect, Side }
-import ./helpers { step }
+import nametags { State, Options, Target, Obstacle, Tag, Rect, Side, point }
+import ./helpers { step, poses }
 
-// Plays frames 20 ms apart from 0 to 10 s, so frame 50 is at 1 s.
+pub fn no_obstacles(_now: Duration) -> List<Obstacle> { [] }
+
+pub fn no_view(_now: Duration) -> Rect? { none }
+
+// Plays frames 20 ms apart, so frame 50 is at 1 s. The last is at `until`.
 pub fn film(
   targets_at: fn(Duration) -> List<Target>,
-  obstacles_at: fn(Duration) -> List<Obstacle>,
+  obstacles_at: fn(Duration) -> List<Obstacle> = no_obstacles,
   options: Options = Options {},
-  view: Rect? = none,
-  view_from: Duration = 0s,
+  view_at: fn(Duration) -> Rect? = no_view,
+  until: Duration = 10s,
 ) -> List<List<Tag>> {
   var state = State(options)
-  List.filled_by(501, frame => {
+  List.filled_by(until / 20ms + 1, frame => {
     now = 20ms * frame
-    step(
-      edit state,
-      now,
-      targets_at(now),
-      if now >= view_from { view } else { none },
-      obstacles_at(now),
-    )
+    step(edit state, now, targets_at(now), view_at(now), obstacles_at(now))
   })
+}
+
+// Returns a view that's only given from the time `start`. Until then, it doesn't affect which side
+// a tag appears on.
+pub fn view_from(start: Duration, view: Rect, now: Duration) -> Rect? {
+  if now >= start { view } else { none }
 }
 
 pub fn never_dims(frames: [List<Tag>], index: Int = 0) -> Bool {
@@ -31,4 +39,14 @@ pub fn never_dims(frames: [List<Tag>], index: Int = 0) -> Bool {
 // Says whether a tag is on this side, or heading for it, in all of these frames.
 pub fn heads(frames: [List<Tag>], side: Side, index: Int = 0) -> Bool {
   frames.all(tags => tags[index].side == side)
+}
+
+// Says whether the ship's tag is at rest on this side in all of these frames.
+pub fn rests(frames: [List<Tag>], side: Side) -> Bool {
+  heads(frames, side) and frames.all(tags => tags[0].offset == point(40.0 * side.x, 20.0 * side.y))
+}
+
+// Says whether every tag has the same offset, side and opacity in all of these frames.
+pub fn keep_still(frames: [List<Tag>]) -> Bool {
+  frames.all(tags => poses(tags) == poses(frames[0]))
 }

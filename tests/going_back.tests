@@ -1,25 +1,11 @@
 // How tags go back to the preferred side.
 
 import nametags { State, Options, Target, Obstacle, Tag, Rect, Side, point }
-import ./films { never_dims, heads }
+import ./films { film, never_dims, heads, rests }
 import ./helpers { screen, patient, ship, named, target, buoy, panel, given, flown, drifted }
 
 // This leaves the ship's tag its three right-hand sides.
 const wall = panel(0.0, 0.0, 205.0, 400.0)
-
-fn film(
-  targets_at: fn(Duration) -> List<Target>,
-  obstacles_at: fn(Duration) -> List<Obstacle>,
-  options: Options = patient,
-  view: Rect? = none,
-) -> List<List<Tag>> {
-  films.film(targets_at, obstacles_at, options, view)
-}
-
-// Says whether the ship's tag is at rest on this side in all of these frames.
-fn rests(frames: [List<Tag>], side: Side) -> Bool {
-  heads(frames, side) and frames.all(tags => tags[0].offset == point(40.0 * side.x, 20.0 * side.y))
-}
 
 // Says whether the ship's tag rests on this side until it sets off for the one above, at `frame`.
 fn goes_back_at(frames: [List<Tag>], frame: Int, side: Side) -> Bool {
@@ -27,7 +13,7 @@ fn goes_back_at(frames: [List<Tag>], frame: Int, side: Side) -> Bool {
 }
 
 test "a tag goes back once its wait is over" {
-  frames = film(_ => [ship], now => given(now < 1s, wall))
+  frames = film(_ => [ship], now => given(now < 1s, wall), patient)
   expect goes_back_at(frames, 100, :above_right)
   place = Rect { left: 170.0, top: 170.0, right: 230.0, bottom: 190.0 }
   expect frames[115..].all(tags => tags[0].rect == place)
@@ -44,7 +30,7 @@ test "a negative wait is refused" {
 }
 
 test "a tag whose wait is over goes back as soon as its way is clear" {
-  frames = film(_ => [ship], now => given(now < 5s, wall))
+  frames = film(_ => [ship], now => given(now < 5s, wall), patient)
   expect goes_back_at(frames, 250, :above_right) and rests(frames[265..], :above)
 }
 
@@ -54,7 +40,7 @@ test "after a dodge, the wait counts from the change of side" {
     Target { ..target(2, 480.0, 100.0, priority: 1), velocity: point(-80.0, 0.0) },
   ]
 
-  frames = film(now => flown(targets, now), _ => [])
+  frames = film(now => flown(targets, now), options: patient)
   expect never_dims(frames) and never_dims(frames, 1) and heads(frames, :above)
   expect heads(frames[..82], :above, 1) and heads(frames[82..182], :right, 1)
   expect heads(frames[182..], :above, 1)
@@ -63,7 +49,8 @@ test "after a dodge, the wait counts from the change of side" {
 
 test "a tag doesn't go back until a lesser one has left its way" {
   lesser = Target { ..ship, id: 2, position: point(150.0, 200.0), priority: 0 }
-  frames = film(now => [ship] + given(1s <= now < 5s, lesser)[..], now => given(now < 1s, wall))
+  frames =
+    film(now => [ship] + given(1s <= now < 5s, lesser)[..], now => given(now < 1s, wall), patient)
   expect goes_back_at(frames, 250, :above_right)
   expect heads(frames[50..250], :above, 1) and never_dims(frames[60..250], 1)
   expect frames[50..250].all(
@@ -74,7 +61,7 @@ test "a tag doesn't go back until a lesser one has left its way" {
 // The tag starts on its lower right, and the post is on its right.
 fn film_post(until: Duration) -> List<List<Tag>> {
   (roof, post) = (panel(0.0, 0.0, 400.0, 203.0), panel(260.0, 198.0, 280.0, 202.0))
-  film(_ => [ship], now => given(now < 1s, roof) + given(now < until, post))
+  film(_ => [ship], now => given(now < 1s, roof) + given(now < until, post), patient)
 }
 
 test "a tag goes back neither the long way round, nor part of the way" {
@@ -89,7 +76,7 @@ test "a tag goes back past other sides, once the whole way is clear" {
 
 test "a way back has to be clear until a look-ahead after it ends" {
   falling = Obstacle { ..panel(170.0, 0.0, 190.0, 20.0), velocity: point(0.0, 50.0) }
-  frames = film(_ => [ship], now => given(now < 1s, wall) + drifted([falling], now))
+  frames = film(_ => [ship], now => given(now < 1s, wall) + drifted([falling], now), patient)
   expect never_dims(frames) and rests(frames[..=180], :above_right) and heads(frames[190..], :above)
   for frame, tags in frames {
     expect not tags[0].rect.overlaps(drifted([falling], 20ms * frame)[0].rect)
@@ -105,19 +92,19 @@ test "a tag goes back to whichever side is preferred" {
 }
 
 test "a tag doesn't go back onto a marked target" {
-  frames = film(now => [ship, buoy(2, 195.0, 175.0, now < 5s)], _ => [])
+  frames = film(now => [ship, buoy(2, 195.0, 175.0, now < 5s)], options: patient)
   expect goes_back_at(frames, 250, :above_right)
 }
 
 test "a tag doesn't go back out of the view" {
   view = Rect { left: 175.0, top: 0.0, right: 400.0, bottom: 400.0 }
-  frames = film(_ => [ship], _ => [], patient, view)
+  frames = film(_ => [ship], options: patient, view_at: _ => view)
   expect never_dims(frames) and rests(frames, :above_right)
 }
 
 test "a tag that sticks out of the view either way goes back, even if it's then wholly outside" {
   roof = panel(0.0, -100.0, 800.0, -8.0)
-  frames = film(_ => [named(1, 400.0, -11.0)], now => given(now < 1s, roof), patient, screen)
+  frames = film(_ => [named(1, 400.0, -11.0)], now => given(now < 1s, roof), patient, _ => screen)
   before = Rect { left: 410.0, top: -1.0, right: 470.0, bottom: 19.0 }
   after = Rect { left: 370.0, top: -41.0, right: 430.0, bottom: -21.0 }
   expect frames[..=100].all(tags => tags[0].rect == before)
@@ -136,6 +123,7 @@ test "the wait counts from when a tag began showing, even if it hadn't gone" {
   frames = film(
     now => [Target { ..ship, is_wanted: not (1s <= now < 20ms * back) }],
     now => given(now <= 20ms * back, wall),
+    patient,
   )
 
   expect frames[back - 1][0].status == :unwanted and frames[back][0].status == :showing
@@ -143,21 +131,22 @@ test "the wait counts from when a tag began showing, even if it hadn't gone" {
 }
 
 test "a tag that's fading out doesn't go back" {
-  frames = film(now => [Target { ..ship, is_wanted: now < 1.9s }], now => given(now < 1s, wall))
+  frames =
+    film(now => [Target { ..ship, is_wanted: now < 1.9s }], now => given(now < 1s, wall), patient)
   expect rests(frames, :above_right)
 }
 
 test "a short wait doesn't let a tag swap sides any sooner" {
   // The tag slides off the buoy at 1 s, and the mark has gone in the next frame.
   options = Options { go_back_after: 0s }
-  frames = film(now => [ship, buoy(2, 195.0, 175.0, now == 1s)], _ => [], options)
+  frames = film(now => [ship, buoy(2, 195.0, 175.0, now == 1s)], options: options)
   expect heads(frames[50..70], :above_right) and heads(frames[70..], :above)
 }
 
 test "touching doesn't block a way back" {
   // The other tag's right edge is where the ship's left edge will be.
   other = Target { ..ship, id: 2, position: point(140.0, 200.0), priority: each(0, 2) }
-  frames = film(now => [ship] + given(now >= 1s, other)[..], now => given(now < 1s, wall))
+  frames = film(now => [ship] + given(now >= 1s, other)[..], now => given(now < 1s, wall), patient)
   expect goes_back_at(frames, 100, :above_right)
   expect heads(frames[50..], :above, 1) and never_dims(frames[60..], 1)
 }
@@ -169,8 +158,11 @@ test "a tag doesn't set off if it would only just miss a passer's corner" {
     Target { ..named(2, 380.0, 270.0, priority: 1, width: 100.0), velocity: point(-30.0, -20.0) },
   ]
 
-  frames =
-    film(now => flown(targets, now), now => given(now < 1s, panel(10.0, 160.0, 230.0, 200.0)))
+  frames = film(
+    now => flown(targets, now),
+    now => given(now < 1s, panel(10.0, 160.0, 230.0, 200.0)),
+    patient,
+  )
   expect never_dims(frames) and never_dims(frames, 1) and heads(frames[500..], :above)
 }
 
@@ -188,7 +180,7 @@ fn hood(now: Duration) -> List<Obstacle> {
 test "from the opposite side, a tag goes back whichever way round is clear" {
   x = each(-60.0, 60.0)
   post = Obstacle { rect: Rect.around(point(200.0 + x, 200.0), point(4.0, 4.0)) }
-  frames = film(_ => [ship], now => hood(now) + [post])
+  frames = film(_ => [ship], now => hood(now) + [post], patient)
   expect goes_back_at(frames, 100, :below) and rests(frames[135..], :above)
   expect frames[115][0].offset.x * x < 0.0
 }
@@ -214,6 +206,7 @@ test "a tag that has to leave its side anyway goes back, if its wait is over" {
   frames = film(
     now => [ship, buoy(2, 250.0, 220.0, is_marked and now >= 5s)],
     now => if now < 5s { [panel(0.0, 0.0, 400.0, 203.0)] } else { drifted([ball], now - 5s) },
+    patient,
   )
 
   expect goes_back_at(frames, 250, :below_right)

@@ -1,7 +1,7 @@
 // What any test's scene is made of, and how to play one frame of it. Whatever deals in a whole run
 // of frames belongs in films.tests, and whatever is drawn at random in scenes.tests.
 
-import nametags { State, Options, Target, Obstacle, Tag, Rect, point }
+import nametags { State, Options, Target, Obstacle, Tag, Rect, Point, Side, point }
 
 pub const screen = rect(0.0, 0.0, 800.0, 450.0)
 pub const patient = Options { go_back_after: 2s }
@@ -70,3 +70,8 @@ pub fn step(
 }
 
 pub fn opacities(tags: [Tag]) -> List<F64> { tags.map(tag => tag.opacity) }
+
+// Returns what stays the same about tags that are at rest, even while the camera pans.
+pub fn poses(tags: [Tag]) -> List<(Point, Side, F64)> {
+  tags.map(tag => (tag.offset, tag.side, tag.opacity))
+}

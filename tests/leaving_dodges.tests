@@ -2,7 +2,7 @@
 
 import nametags { State, Options, Target, Obstacle, Tag, Rect, point }
 import random
-import ./films { film, never_dims, heads }
+import ./films { film, view_from, never_dims, heads }
 import ./helpers { patient, named, buoy, panel, given, flown, drifted, step }
 import ./paths { offset_on }
 import ./scenes { pick, random_point }
@@ -44,8 +44,7 @@ test "a tag that goes back in another's wake leaves it room to hold" {
     now => given(now < 1s, panel(405.0, 0.0, 415.0, 400.0))
       + given(now >= 3100ms, panel(0.0, 0.0, 130.0, 400.0)),
     patient,
-    view: Rect { left: 0.0, top: 0.0, right: 350.0, bottom: 400.0 },
-    view_from: 3s,
+    view_at: now => view_from(3s, Rect { left: 0.0, top: 0.0, right: 350.0, bottom: 400.0 }, now),
   )
 
   expect never_dims(frames) and never_dims(frames, 1)

@@ -1,7 +1,7 @@
 // How tags keep off marked targets.
 
 import nametags { State, Options, Target, Obstacle, Tag, Rect, Side, point }
-import ./films { never_dims }
+import ./films { film, never_dims, rests, keep_still }
 import ./helpers { ship, named, buoy, panel, flown, drifted, step }
 
 // Returns the side that the ship's tag appears on.
@@ -63,26 +63,8 @@ test "a tag that has to dodge goes the way that covers fewest" {
   expect tags[0].side == if x < 0.0 { :above_right } else { :above_left }
 }
 
-// Plays frames 20 ms apart from 0 to 10 s. The ship is first in each.
-fn film(
-  others_at: fn(Duration) -> List<Target>,
-  options: Options = Options {},
-  view: Rect? = none,
-) -> List<List<Tag>> {
-  var state = State(options)
-  List.filled_by(
-    501,
-    frame => step(edit state, 20ms * frame, [ship] + others_at(20ms * frame), view),
-  )
-}
-
 fn marked_from(time: Duration, target: Target, now: Duration) -> Target {
   Target { ..target, is_marked: now >= time }
-}
-
-// Says whether the ship's tag is at rest on this side in all of these frames.
-fn rests(frames: [List<Tag>], side: Side) -> Bool {
-  frames.all(tags => tags[0].side == side and tags[0].offset == point(40.0 * side.x, 20.0 * side.y))
 }
 
 test "a tag stays where it appeared, if no side covers fewer" {
@@ -93,19 +75,20 @@ test "a tag stays where it appeared, if no side covers fewer" {
     (Target { ..under, radius: 100.0 }, Side.above),
   )
 
-  frames = film(_ => [other])
+  frames = film(_ => [ship, other])
   expect never_dims(frames) and rests(frames, side)
 }
 
 test "a tag slides off a target once that's marked" {
-  frames = film(now => [marked_from(1s, buoy(2, 195.0, 175.0, radius: 8.0), now)])
+  frames = film(now => [ship, marked_from(1s, buoy(2, 195.0, 175.0, radius: 8.0), now)])
   expect never_dims(frames) and rests(frames[..50], :above) and rests(frames[65..], :above_right)
   expect 0.0 < frames[55][0].offset.x < 40.0
 }
 
 fn film_passer(speed: F64) -> List<List<Tag>> {
   film(
-    now => flown([Target { ..buoy(2, 0.0, 180.0, radius: 8.0), velocity: point(speed, 0.0) }], now)
+    now => [ship]
+      + flown([Target { ..buoy(2, 0.0, 180.0, radius: 8.0), velocity: point(speed, 0.0) }], now)[..]
   )
 }
 
@@ -126,14 +109,14 @@ const lesser = Target { id: 3, position: point(265.0, 240.0), tag_size: point(60
 
 test "a tag doesn't slide off a marked target until a lesser tag has left its way" {
   frames =
-    film(now => [marked_from(1s, big, now), lesser].first_items(if now < 5s { 2 } else { 1 }))
+    film(now => [ship, marked_from(1s, big, now), lesser].first_items(if now < 5s { 3 } else { 2 }))
   expect frames[0][2].rect == Rect { left: 235.0, top: 150.0, right: 295.0, bottom: 230.0 }
   expect frames[..250].all(tags => tags[2] == frames[0][2]) and never_dims(frames[..250], 2)
   expect never_dims(frames) and rests(frames[..250], :above) and rests(frames[265..], :above_right)
 }
 
 test "a lesser tag that's no longer wanted isn't in the way" {
-  frames = film(now => [marked_from(1s, big, now), Target { ..lesser, is_wanted: now < 5s }])
+  frames = film(now => [ship, marked_from(1s, big, now), Target { ..lesser, is_wanted: now < 5s }])
   expect rests(frames[..250], :above) and frames[250][0].side == :above_right
 }
 
@@ -146,7 +129,7 @@ test "a tag doesn't go more than halfway round to get off a marked target" {
     priority: each(0, 2),
   }
 
-  expect rests(film(now => [marked_from(1s, big, now), small]), :above)
+  expect rests(film(now => [ship, marked_from(1s, big, now), small]), :above)
 }
 
 test "a tag passes over marked targets to the side that covers fewest" {
@@ -158,13 +141,13 @@ test "a tag passes over marked targets to the side that covers fewest" {
     buoy(5, 140.0, 200.0, radius: 20.0),
   ]
 
-  frames = film(now => marks.map(one => marked_from(1s, one, now)))
+  frames = film(now => [ship] + marks.map(one => marked_from(1s, one, now))[..])
   expect never_dims(frames) and frames[50][0].side == :below and rests(frames[90..], :below)
 }
 
 test "a tag doesn't slide out of the view to get off a marked target" {
   view = Rect { left: 0.0, top: 0.0, right: 235.0, bottom: 400.0 }
-  expect rests(film(now => [marked_from(1s, big, now)], view: view), :above)
+  expect rests(film(now => [ship, marked_from(1s, big, now)], view_at: _ => view), :above)
 }
 
 test "a way off has to be clear of a passing tag until a look-ahead after it ends" {
@@ -176,8 +159,10 @@ test "a way off has to be clear of a passing tag until a look-ahead after it end
     priority: each(0, 2),
   }
 
-  frames =
-    film(now => [marked_from(1s, big, now)] + flown([start], now)[..], Options { max_speed: 10.0 })
+  frames = film(
+    now => [ship, marked_from(1s, big, now)] + flown([start], now)[..],
+    options: Options { max_speed: 10.0 },
+  )
   expect never_dims(frames) and never_dims(frames, 2) and frames.all(tags => tags[2].side == :above)
   expect frames[50][0].side == :above and frames[500][0].side == :above_right
 }
@@ -188,16 +173,16 @@ fn film_late_arrival(
   min_swap_time: Duration,
   others_at: fn(Duration) -> List<Target>,
 ) -> List<List<Tag>> {
-  var state = State(Options { max_speed: 5.0, look_ahead: 100ms, spacing: 0.0, min_swap_time })
   walls = [point(305.0, 180.0), point(290.0, 260.0), point(200.0, 260.0)].map(center => {
     Obstacle { rect: Rect.around(center, point(4.0, 4.0)) }
   })
 
-  List.filled_by(701, frame => {
-    now = 20ms * frame
-    targets = [ship, Target { ..lesser, is_wanted: 1.5s <= now < 4s }] + others_at(now)[..]
-    step(edit state, now, targets, none, walls)
-  })
+  film(
+    now => [ship, Target { ..lesser, is_wanted: 1.5s <= now < 4s }] + others_at(now)[..],
+    _ => walls,
+    Options { max_speed: 5.0, look_ahead: 100ms, spacing: 0.0, min_swap_time },
+    until: 14s,
+  )
 }
 
 test "a tag turns back if a lesser one appears in its way off, even once the mark has gone" {
@@ -251,26 +236,26 @@ test "two tags whose ways off cross come to rest, whether the camera stands or p
   ]
 
   velocity = each(point(0.0, 0.0), point(10.0, 0.0))
-  var state =
-    State(Options { max_speed: 60.0, look_ahead: each(0s, 100ms), min_swap_time: each(0s, 100ms) })
+  options = Options { max_speed: 60.0, look_ahead: each(0s, 100ms), min_swap_time: each(0s, 100ms) }
 
   // The first target's velocity may be given with a hair of error.
   error = point(each(0.0, 5e-324, 1e-12, -1e-9), 0.0)
 
   // This keeps the wide tag from going the other way round.
   post = Obstacle { rect: Rect.around(point(-205.0, 0.0), point(2.0, 2.0)), velocity }
-  frames = List.filled_by(1000, frame => {
-    now = 20ms * frame
-    targets =
-      (tags + marks.map(one => marked_from(20ms, one, now))).map(one => Target { ..one, velocity })
-    var given = flown(targets, now)
-    given[0].velocity += error
-    step(edit state, now, given, none, drifted([post], now))
-      .map(tag => (tag.offset, tag.side, tag.opacity))
-  })
+  frames = film(
+    now => {
+      all = tags + marks.map(one => marked_from(20ms, one, now))
+      var targets = flown(all.map(one => Target { ..one, velocity }), now)
+      targets[0].velocity += error
+      targets
+    },
+    now => drifted([post], now),
+    options,
+    until: 20s,
+  )
 
-  expect frames[500..].all(places => places == frames[500])
-  expect frames.all(places => places[0].2 == 1.0 and places[1].2 == 1.0)
+  expect keep_still(frames[500..]) and never_dims(frames) and never_dims(frames, 1)
 }
 
 test "they come to rest too if a smoothed velocity never quite gets to zero" {
@@ -285,15 +270,18 @@ test "they come to rest too if a smoothed velocity never quite gets to zero" {
   ]
 
   // The wide tag's target stops at 1 s. In each frame, its velocity goes a fifth of the way there.
-  var state = State(Options { max_speed: 20.0 }), speed = -10.0
-  frames = List.filled_by(2000, frame => {
-    now = 20ms * frame
-    if now >= 1s { speed *= 0.8 }
-    x = max(10.0 - 10.0 * now.float_seconds(), 0.0)
-    wide = Target { ..named(1, x, 0.0, width: 200.0), velocity: point(speed, 0.0) }
-    targets = [wide, small] + marks.map(one => marked_from(3s, one, now))[..]
-    step(edit state, now, targets, none, [panel(-206.0, -1.0, -204.0, 1.0)])
-  })
+  var speed = -10.0
+  frames = film(
+    now => {
+      if now >= 1s { speed *= 0.8 }
+      x = max(10.0 - 10.0 * now.float_seconds(), 0.0)
+      wide = Target { ..named(1, x, 0.0, width: 200.0), velocity: point(speed, 0.0) }
+      [wide, small] + marks.map(one => marked_from(3s, one, now))[..]
+    },
+    _ => [panel(-206.0, -1.0, -204.0, 1.0)],
+    Options { max_speed: 20.0 },
+    until: 40s,
+  )
 
   expect frames[1500..].all(tags => tags == frames[1500])
     and never_dims(frames)

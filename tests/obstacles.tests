@@ -1,22 +1,14 @@
 // How tags keep off obstacles.
 
-import nametags { State, Options, Target, Obstacle, Tag, Rect, point }
+import nametags { State, Options, Target, Obstacle, point }
+import ./films { film, never_dims, heads }
 import ./helpers { screen, ship, rect, panel, drifted, step }
-
-// Plays frames 20 ms apart from 0 to 10 s, and returns the target's tag in each.
-fn film(target: Target, view: Rect?, obstacles_at: fn(Duration) -> List<Obstacle>) -> List<Tag> {
-  var state = State()
-  List.filled_by(501, frame => {
-    step(edit state, 20ms * frame, [target], view, obstacles_at(20ms * frame))[0]
-  })
-}
-
-fn are_fully_visible(tags: [Tag]) -> Bool { tags.all(tag => tag.opacity == 1.0) }
 
 test "a tag appears beside an obstacle that its target is under" {
   // The vast one's center and size would be rounded.
   wall = each(panel(0.0, 0.0, 205.0, 400.0), panel(-1e15, -1e15, 205.99, 1e15))
-  for tag in film(ship, none, _ => [wall]) {
+  for tags in film(_ => [ship], _ => [wall]) {
+    tag = tags[0]
     expect tag.opacity == 1.0 and tag.side == :above_right
     expect tag.rect == rect(210.0, 170.0, 270.0, 190.0)
   }
@@ -24,57 +16,63 @@ test "a tag appears beside an obstacle that its target is under" {
 
 test "a tag with no side that has its spacing from an obstacle is never visible" {
   wall = each(panel(0.0, 0.0, 207.0, 400.0), panel(-1e15, -1e15, 206.01, 1e15))
-  for tag in film(ship, none, _ => [wall]) {
+  for tags in film(_ => [ship], _ => [wall]) {
+    tag = tags[0]
     expect tag.opacity == 0.0 and tag.status == :yielding_to_obstacle(0)
   }
 }
 
 test "an axis blocks a tag that it runs through" {
-  for tag in film(ship, none, _ => [panel(0.0, 180.0, 400.0, 180.0)]) {
+  for tags in film(_ => [ship], _ => [panel(0.0, 180.0, 400.0, 180.0)]) {
+    tag = tags[0]
     expect tag.opacity == 1.0 and tag.side == :right
   }
 }
 
 test "so does a single point" {
-  tags = film(ship, none, _ => [panel(200.0, 180.0, 200.0, 180.0)])
-  expect are_fully_visible(tags) and tags.all(tag => tag.side == :above_right)
+  frames = film(_ => [ship], _ => [panel(200.0, 180.0, 200.0, 180.0)])
+  expect never_dims(frames) and heads(frames, :above_right)
 }
 
 test "a tag dodges a moving obstacle" {
   sweeper = Obstacle { ..panel(-200.0, 100.0, -100.0, 195.0), velocity: point(100.0, 0.0) }
-  tags = film(ship, none, now => drifted([sweeper], now))
-  expect are_fully_visible(tags) and tags[0].side == :above and tags[500].side.y == 1.0
-  for frame, tag in tags {
-    expect not tag.rect.overlaps(drifted([sweeper], 20ms * frame)[0].rect)
+  frames = film(_ => [ship], now => drifted([sweeper], now))
+  expect never_dims(frames) and frames[0][0].side == :above and frames[500][0].side.y == 1.0
+  for frame, tags in frames {
+    expect not tags[0].rect.overlaps(drifted([sweeper], 20ms * frame)[0].rect)
   }
 }
 
 test "a tag with no way out has faded before an obstacle arrives, and returns once it has passed" {
   sweeper = Obstacle { ..panel(-500.0, 0.0, -100.0, 400.0), velocity: point(100.0, 0.0) }
-  tags = film(ship, none, now => drifted([sweeper], now))
-  for frame, tag in tags {
+  frames = film(_ => [ship], now => drifted([sweeper], now))
+  for frame, tags in frames {
+    tag = tags[0]
     if tag.rect.overlaps(drifted([sweeper], 20ms * frame)[0].rect) { expect tag.opacity == 0.0 }
   }
 
-  expect tags[0].opacity == 1.0 and tags[250].opacity == 0.0 and tags[500].opacity == 1.0
+  expect frames[0][0].opacity == 1.0
+    and frames[250][0].opacity == 0.0
+    and frames[500][0].opacity == 1.0
 }
 
 test "a tag fades under a menu that opens without warning, and waits before it returns" {
   (corner, menu) = (panel(600.0, 0.0, 700.0, 100.0), panel(100.0, 100.0, 300.0, 300.0))
-  tags = film(ship, none, now => if 1s <= now <= 1.5s { [corner, menu] } else { [corner] })
-  expect tags[50].status == :yielding_to_obstacle(1) and (tags[50].opacity - 0.9).abs() < 1e-12
-  expect tags[59].opacity == 0.0
-  expect tags[60..=108].all(tag => tag.status == :waiting)
-  expect tags[109].status == :showing and tags[109].side == :above
+  frames = film(_ => [ship], now => if 1s <= now <= 1.5s { [corner, menu] } else { [corner] })
+  expect frames[50][0].status == :yielding_to_obstacle(1)
+    and (frames[50][0].opacity - 0.9).abs() < 1e-12
+  expect frames[59][0].opacity == 0.0
+  expect frames[60..=108].all(tags => tags[0].status == :waiting)
+  expect frames[109][0].status == :showing and frames[109][0].side == :above
 }
 
 test "a tag sticks out of the view while an obstacle blocks its way in" {
   toolbar = panel(0.0, 12.0, 800.0, 100.0)
   high = Target { ..ship, position: point(200.0, 15.0) }
-  tags = film(high, screen, now => if now < 5s { [toolbar] } else { [] })
-  expect are_fully_visible(tags)
-  expect tags[..250].all(tag => tag.side == :above and not screen.contains(tag.rect))
-  expect tags[300..].all(tag => tag == tags[300]) and screen.contains(tags[300].rect)
+  frames = film(_ => [high], now => if now < 5s { [toolbar] } else { [] }, view_at: _ => screen)
+  expect never_dims(frames)
+  expect frames[..250].all(tags => tags[0].side == :above and not screen.contains(tags[0].rect))
+  expect frames[300..].all(tags => tags == frames[300]) and screen.contains(frames[300][0].rect)
 }
 
 test "a tag that touches an axis doesn't flicker as they scroll together" {

@@ -22,7 +22,7 @@ test "on every side, a tag is the gap away from its target" (side: Side) {
 
 test "a leader line to a corner runs straight out from the target's edge" {
   round = Target { ..named(1, 200.0, 200.0), radius: 10.0 }
-  for tags in film(_ => [round], _ => [], Options { preferred_side: :above_right }) {
+  for tags in film(_ => [round], options: Options { preferred_side: :above_right }) {
     expect tags[0].rect == Rect { left: 220.0, top: 160.0, right: 280.0, bottom: 180.0 }
     expect (tags[0].leader.from - point(207.071, 192.929)).length() < 0.001
     expect tags[0].leader.to == point(220.0, 180.0)

@@ -1,36 +1,15 @@
 // How tags near the edge of the view come to rest, when their targets stand still.
 
 import nametags { State, Options, Target, Tag, Rect, point }
-import ./helpers { screen, rect, named, flown, step }
-
-// One tag, as it is in one frame.
-data Shot { now: Duration, tag: Tag }
-
-// Plays frames 20 ms apart for 20 s, and returns each id's shots.
-fn film(
-  options: Options,
-  targets_at: fn(Duration) -> List<Target>,
-  view_at: fn(Duration) -> Rect?,
-) -> Map<Int, List<Shot>> {
-  var state = State(options), shots = Map<Int, List<Shot>>()
-  for frame in 0..=1000 {
-    now = 20ms * frame
-    for tag in step(edit state, now, targets_at(now), view_at(now)) {
-      shots.get_or_insert(tag.id, []).push(Shot { now, tag })
-    }
-  }
-
-  shots
-}
+import ./films { film, view_from, never_dims }
+import ./helpers { screen, rect, named, given, flown, step }
 
 // Expects a tag never to dim, and to keep its place and side from `time` on. Returns that place.
-fn resting_place(shots: [Shot], time: Duration) -> Rect {
-  last = shots[shots.size - 1].tag
-  for shot in shots {
-    expect shot.tag.opacity == 1.0
-    if shot.now >= time {
-      expect shot.tag.rect == last.rect and shot.tag.side == last.side
-    }
+fn resting_place(frames: [List<Tag>], time: Duration, index: Int = 0) -> Rect {
+  last = frames[frames.size - 1][index]
+  expect never_dims(frames, index)
+  for tags in frames[time / 20ms..] {
+    expect tags[index].rect == last.rect and tags[index].side == last.side
   }
 
   last.rect
@@ -38,16 +17,17 @@ fn resting_place(shots: [Shot], time: Duration) -> Rect {
 
 test "a tag whose ways into view are blocked rests, and sticks out" {
   targets = [named(1, 150.0, 20.0, priority: 1, width: 100.0), named(2, 120.0, 10.0, width: 180.0)]
-  shots = film(Options {}, _ => targets, _ => screen)
-  expect resting_place(shots[1], 0s) == rect(160.0, 10.0, 260.0, 30.0)
-  expect not screen.contains(resting_place(shots[2], 5s))
+  frames = film(_ => targets, view_at: _ => screen, until: 20s)
+  expect resting_place(frames, 0s) == rect(160.0, 10.0, 260.0, 30.0)
+  expect not screen.contains(resting_place(frames, 5s, 1))
 }
 
 test "a slow tag rests though its way is only blocked beyond the look-ahead" {
   targets = [named(1, 170.0, 50.0, priority: 1, width: 100.0), named(2, 110.0, 20.0, width: 140.0)]
-  shots = film(Options { max_speed: 120.0 }, _ => targets, _ => screen)
-  expect resting_place(shots[1], 0s) == rect(120.0, 20.0, 220.0, 40.0)
-  expect not screen.contains(resting_place(shots[2], 5s))
+  frames =
+    film(_ => targets, options: Options { max_speed: 120.0 }, view_at: _ => screen, until: 20s)
+  expect resting_place(frames, 0s) == rect(120.0, 20.0, 220.0, 40.0)
+  expect not screen.contains(resting_place(frames, 5s, 1))
 }
 
 const close_pair = [
@@ -56,47 +36,49 @@ const close_pair = [
 ]
 
 test "with a short look-ahead or none, a tag doesn't fade by trying to get into view" {
-  shots = film(Options { look_ahead: each(300ms, 0s) }, _ => close_pair, _ => screen)
-  expect resting_place(shots[1], 0s) == rect(80.0, 20.0, 160.0, 40.0)
-  expect not screen.contains(resting_place(shots[2], 5s))
+  frames = film(
+    _ => close_pair,
+    options: Options { look_ahead: each(300ms, 0s) },
+    view_at: _ => screen,
+    until: 20s,
+  )
+  expect resting_place(frames, 0s) == rect(80.0, 20.0, 160.0, 40.0)
+  expect not screen.contains(resting_place(frames, 5s, 1))
 }
 
 test "without a view, those tags never move" {
-  shots = film(Options { look_ahead: 300ms }, _ => close_pair, _ => none)
-  expect resting_place(shots[1], 0s) == rect(80.0, 20.0, 160.0, 40.0)
-  expect resting_place(shots[2], 0s) == rect(70.0, -10.0, 150.0, 10.0)
-}
-
-// The first frame has no view, so that tags appear on the preferred side.
-fn screen_after_start(now: Duration) -> Rect? {
-  if now == 0s { none } else { screen }
+  frames = film(_ => close_pair, options: Options { look_ahead: 300ms }, until: 20s)
+  expect resting_place(frames, 0s) == rect(80.0, 20.0, 160.0, 40.0)
+  expect resting_place(frames, 0s, 1) == rect(70.0, -10.0, 150.0, 10.0)
 }
 
 test "a tag takes a clear way into view, even if the slide is long" {
-  shots = film(
-    Options { max_speed: 60.0 },
+  frames = film(
     _ => [named(1, 400.0, 10.0, width: 200.0)],
-    screen_after_start,
+    options: Options { max_speed: 60.0 },
+    view_at: now => view_from(20ms, screen, now),
+    until: 20s,
   )
-  expect shots[1][0].tag.rect == rect(300.0, -20.0, 500.0, 0.0)
-  expect screen.contains(resting_place(shots[1], 10s))
+  expect frames[0][0].rect == rect(300.0, -20.0, 500.0, 0.0)
+  expect screen.contains(resting_place(frames, 10s))
 }
 
 test "a tag takes a way into view that only clears later" {
-  targets = [named(1, 150.0, 20.0, priority: 1, width: 100.0), named(2, 120.0, 10.0, width: 180.0)]
-  shots = film(Options {}, now => targets.filter(one => one.id == 2 or now < 10s), _ => screen)
-  expect resting_place(shots[1], 0s) == rect(160.0, 10.0, 260.0, 30.0)
-  expect screen.contains(resting_place(shots[2], 15s))
+  runner = named(2, 120.0, 10.0, width: 180.0)
+  wall = named(1, 150.0, 20.0, priority: 1, width: 100.0)
+  frames = film(now => [runner] + given(now < 10s, wall)[..], view_at: _ => screen, until: 20s)
+  expect resting_place(frames[..500], 0s, 1) == rect(160.0, 10.0, 260.0, 30.0)
+  expect screen.contains(resting_place(frames, 15s))
 }
 
 test "a more important tag displaces a lesser one to get into view" {
   // The lesser tag covers every side of the other's target that's in view.
   lesser = Target { ..named(2, 400.0, 115.0, width: 400.0), tag_size: point(400.0, 100.0) }
   targets = [named(1, 400.0, 10.0, priority: 1, width: 80.0), lesser]
-  shots = film(Options {}, _ => targets, screen_after_start)
-  expect shots[2][0].tag.rect == rect(200.0, 5.0, 600.0, 105.0) and shots[2][0].tag.opacity == 1.0
-  expect screen.contains(resting_place(shots[1], 5s))
-  expect shots[2][1000].tag.side != :above
+  frames = film(_ => targets, view_at: now => view_from(20ms, screen, now), until: 20s)
+  expect frames[0][1].rect == rect(200.0, 5.0, 600.0, 105.0) and frames[0][1].opacity == 1.0
+  expect screen.contains(resting_place(frames, 5s))
+  expect frames[1000][1].side != :above
 }
 
 test "a tag doesn't fade if its way into view closes after it has set off" {
@@ -108,14 +90,15 @@ test "a tag doesn't fade if its way into view closes after it has set off" {
   // The wall's tag lands just ahead of the runner's, since the view has no room for it lower down.
   wall = named(2, 180.0 + 60.0 * closing_time.float_seconds(), 200.0, priority: 1, width: 40.0)
   view = rect(0.0, 170.0, 800.0, 190.0)
-  shots = film(
-    options,
+  frames = film(
     now => if now < closing_time { [runner] } else { [runner, wall] },
-    now => if now == 0s { none } else { view },
+    options: options,
+    view_at: now => view_from(20ms, view, now),
+    until: 20s,
   )
 
-  expect shots[1][3].tag.side == :above_right
-  expect not view.contains(resting_place(shots[1], 10s))
+  expect frames[3][0].side == :above_right
+  expect not view.contains(resting_place(frames, 10s))
 }
 
 test "a tag that's shut in between two sides waits there, and goes on once it can" {
@@ -125,20 +108,21 @@ test "a tag that's shut in between two sides waits there, and goes on once it ca
     named(2, 290.0, 200.0, priority: 1, width: 40.0),
     named(3, 620.0, 200.0, priority: 1, width: 40.0),
   ]
-  shots = film(
-    Options { max_speed: 30.0 },
+  frames = film(
     now => if 1.8s <= now < 15s { [runner] + walls[..] } else { [runner] },
-    now => if now == 0s {
+    options: Options { max_speed: 30.0 },
+    view_at: now => if now == 0s {
       none
     } else if now < 1.8s {
       Rect { ..screen, left: 390.0 }
     } else {
       screen
     },
+    until: 20s,
   )
 
-  expect 310.0 < resting_place(shots[1].filter(shot => shot.now < 15s), 5s).left < 400.0
-  expect resting_place(shots[1], 18s) == rect(410.0, 170.0, 610.0, 190.0)
+  expect 310.0 < resting_place(frames[..750], 5s).left < 400.0
+  expect resting_place(frames, 18s) == rect(410.0, 170.0, 610.0, 190.0)
 }
 
 test "a tag that's waiting on its way into view doesn't fade when it grows a little" {
@@ -149,28 +133,29 @@ test "a tag that's waiting on its way into view doesn't fade when it grows a lit
     named(2, 290.0, 200.0, priority: 1, width: 40.0),
     named(3, 620.0, 200.0, priority: 1, width: 40.0),
   ]
-  shots = film(
-    Options { max_speed: 30.0 },
+  frames = film(
     now => if now < 1.8s {
       [runner]
     } else {
       [if now < 8s { runner } else { grown }] + walls[..]
     },
-    now => if now == 0s { none } else { Rect { ..screen, left: 390.0 } },
+    options: Options { max_speed: 30.0 },
+    view_at: now => view_from(20ms, Rect { ..screen, left: 390.0 }, now),
+    until: 20s,
   )
 
-  expect shots[1].all(shot => shot.tag.opacity == 1.0)
+  expect never_dims(frames)
 }
 
 // The runner's nearest side in this view is above and to the right, where its tag is 60 to 260.
-fn film_near_miss(shift: F64, wall_x: F64, wall_y: F64, options: Options) -> List<Shot> {
+fn film_near_miss(shift: F64, wall_x: F64, wall_y: F64, options: Options) -> List<List<Tag>> {
   targets = [
     named(1, 50.0 + shift, 200.0 + shift, width: 200.0),
     named(2, wall_x + shift, wall_y + shift, priority: 1, width: 40.0),
   ]
 
   view = rect(0.0, 0.0, 800.0, 211.0)
-  film(options, _ => targets, now => if now == 0s { none } else { view })[1]
+  film(_ => targets, options: options, view_at: now => view_from(20ms, view, now), until: 20s)
 }
 
 test "a tag takes a way into view that just touches a more important one" {
@@ -188,8 +173,8 @@ test "a tag rests and never fades, whichever way rounding settles such a touch" 
 test "a tag goes the long way round, if that's its only way into view" {
   // Only the sides on the right are in view, and the wall is on the first of them.
   targets = [named(1, 50.0, 200.0, width: 200.0), named(2, 200.0, 200.0, priority: 1, width: 40.0)]
-  shots = film(Options {}, _ => targets, screen_after_start)
-  expect resting_place(shots[1], 5s) == rect(60.0, 210.0, 260.0, 230.0)
+  frames = film(_ => targets, view_at: now => view_from(20ms, screen, now), until: 20s)
+  expect resting_place(frames, 5s) == rect(60.0, 210.0, 260.0, 230.0)
 }
 
 test "a tag doesn't head for a place that a more important one is on its way to" {
@@ -197,9 +182,10 @@ test "a tag doesn't head for a place that a more important one is on its way to"
   targets = [named(1, 50.0, 200.0, priority: 1, width: 400.0), named(2, 430.0, 160.0, width: 20.0)]
   view = Rect { ..screen, top: 165.0 }
   options = Options { look_ahead: each(0s, 300ms), max_speed: 60.0 }
-  shots = film(options, _ => targets, now => if now == 0s { none } else { view })
-  expect resting_place(shots[1], 5s) == rect(60.0, 170.0, 460.0, 190.0)
-  expect resting_place(shots[2], 0s) == rect(420.0, 130.0, 440.0, 150.0)
+  frames =
+    film(_ => targets, options: options, view_at: now => view_from(20ms, view, now), until: 20s)
+  expect resting_place(frames, 5s) == rect(60.0, 170.0, 460.0, 190.0)
+  expect resting_place(frames, 0s, 1) == rect(420.0, 130.0, 440.0, 150.0)
 }
 
 test "a tag that's fading recovers if its slide has room, though it would have none if it waited" {
@@ -224,10 +210,11 @@ test "a tag that's caught between two others rests, though some other target is 
   ]
 
   far_off = Target { ..named(4, 5000.0, 0.0, priority: -1, width: 50.0), velocity: point(1.0, 0.0) }
-  shots = film(
-    Options { max_speed: 60.0 },
+  frames = film(
     now => stopped + flown([far_off], now)[..],
-    screen_after_start,
+    options: Options { max_speed: 60.0 },
+    view_at: now => view_from(20ms, screen, now),
+    until: 20s,
   )
-  _ = resting_place(shots[2], 10s)
+  _ = resting_place(frames, 10s, 1)
 }

@@ -54,8 +54,7 @@ test "a tag whose size changes slides to its new place" {
 test "a tag that can't move stays fully visible when it grows over its own target" {
   frames = film(
     now => [named(1, 200.0, 200.0, width: if now < 1s { 60.0 } else { 120.0 })],
-    _ => [],
-    Options { max_speed: 0.0, preferred_side: :right },
+    options: Options { max_speed: 0.0, preferred_side: :right },
   )
 
   short = Rect { left: 210.0, top: 190.0, right: 270.0, bottom: 210.0 }

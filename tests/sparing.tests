@@ -1,7 +1,7 @@
 // How a tag that has to choose a side spares lesser ones.
 
 import nametags { State, Target, Obstacle, Rect, point }
-import ./films { film, never_dims, heads }
+import ./films { film, view_from, never_dims, heads }
 import ./helpers { named, panel, given, flown, drifted }
 
 // This comes down on the middle of a tag that's above (200, 200).
@@ -55,8 +55,11 @@ test "a tag spares a lesser one that it would only reach after the look-ahead" {
   frames = film(
     _ => [named(1, 200.0, 200.0, priority: 1, width: 300.0), named(2, 400.0, 245.0)],
     _ => [panel(-1000.0, 245.0, 1000.0, 400.0)],
-    view: Rect { left: -1000.0, top: 205.0, right: 1000.0, bottom: 400.0 },
-    view_from: 1s,
+    view_at: now => view_from(
+      1s,
+      Rect { left: -1000.0, top: 205.0, right: 1000.0, bottom: 400.0 },
+      now,
+    ),
   )
 
   expect never_dims(frames) and never_dims(frames, 1) and heads(frames[50..], :below_left)
