@@ -1,50 +1,32 @@
 // Random scenes with marked targets.
 
-import nametags { State, Options, Target, Obstacle, Rect, Point, Side }
+import nametags { State, Options, Target, Obstacle }
 import random
 import ./helpers { flown, drifted, step }
 import ./referee { Referee }
+import ./runs { Scene, play_scene }
 import ./scenes {
-  pick, random_point, random_options, random_target, disturb, brisk_options, random_view, formation,
-  row, random_obstacle,
+  pick, random_point, random_options, brisk_options, random_view, random_obstacle, marked_crowd,
+  toggle_marks,
 }
 
-// Returns a crowd, a row of wide tags, or a formation in which tags just touch tags and targets.
-pub fn marked_crowd(edit rng: random.Rng) -> List<Target> {
-  var targets = match rng.below(3) {
-    0 => List.filled_by(12, id => random_target(edit rng, id))
-    1 => row(edit rng, 10)
-    else => formation(edit rng, 10)
-  }
-
-  radius = pick(edit rng, [0.0, 10.0, 30.0])
-  for edit target in targets {
-    target.is_marked = rng.chance(0.8)
-    target.radius = pick(edit rng, [0.0, radius])
-    target.is_wanted = rng.chance(0.8)
-  }
-
-  targets
-}
-
-test "the rules hold whatever marked targets do" (seed: u32) { play_scene(seed) }
+test "the rules hold whatever marked targets do" (seed: u32) { referee_marks(seed) }
 
 test "the rules hold if a way off or into view would take centuries, and end in a touch" {
-  play_scene(each(3238315482, 1609198693))
+  referee_marks(each(3238315482, 1609198693))
 }
 
-fn play_scene(seed: u32) {
-  var rng = random.new(seed), referee = Referee(random_options(edit rng)), now = 0s
-  var targets = marked_crowd(edit rng)
-  obstacles = List.filled_by(rng.below(3), _ => random_obstacle(edit rng))
-  view = random_view(edit rng)
-  for _ in 0..40 {
-    elapsed = pick(edit rng, [0s, 16ms, 16ms, 50ms, 100ms, 700ms])
-    now += elapsed
-    for edit target in targets { disturb(edit rng, edit target, elapsed) }
-    toggle_marks(edit rng, edit targets)
-    _ = referee.play(now, targets, view, drifted(obstacles, now))
+fn referee_marks(seed: u32) {
+  var rng = random.new(seed)
+  scene = Scene {
+    options: random_options(edit rng),
+    targets: marked_crowd(edit rng),
+    obstacles: List.filled_by(rng.below(3), _ => random_obstacle(edit rng)),
+    view: random_view(edit rng),
+    surprise: :changing_marks,
   }
+
+  play_scene(edit rng, scene)
 }
 
 test "the rules hold as marks come and go, among targets that stand, pan or creep" (seed: u32) {
@@ -60,54 +42,7 @@ test "the rules hold as marks come and go, among targets that stand, pan or cree
   }
 }
 
-pub fn toggle_marks(edit rng: random.Rng, edit targets: List<Target>) {
-  for edit target in targets {
-    if rng.chance(0.05) { target.is_marked = not target.is_marked }
-  }
-}
-
-// The rest go only by what's drawn.
-test "tags come to rest among obstacles and marked targets" (seed: u32) {
-  var rng = random.new(seed)
-  for _ in 0..3 { play_until_rest(edit rng) }
-}
-
-pub fn play_until_rest(edit rng: random.Rng, go_back_after: Duration? = none) {
-  var state = State(Options { ..brisk_options(edit rng), go_back_after })
-  var targets = marked_crowd(edit rng), now = 0s
-  var obstacles = List.filled_by(rng.below(4), _ => random_obstacle(edit rng))
-  spread = pick(edit rng, [0.0, 100.0])
-  view: Rect? = if spread == 0.0 { random_view(edit rng) } else { none }
-
-  // Velocities that are smoothed, or worked out from positions, are never quite right.
-  error = pick(edit rng, [0.0, 1e-12])
-
-  // Everything moves for a second. Then the camera stands, or pans unevenly, until the tags have
-  // kept still for longer than any wait.
-  var places = List<(Point, Side, F64)>(), changed_at = 1s
-  while now - changed_at <= 2s {
-    expect now < 120s
-    if now >= 1s {
-      pan = random_point(edit rng, spread)
-      for edit target in targets { target.velocity = pan }
-      for edit obstacle in obstacles { obstacle.velocity = pan }
-    }
-
-    given = targets.map(target => Target {
-      ..target,
-      velocity: target.velocity + random_point(edit rng, error),
-    })
-
-    tags = step(edit state, now, given, view, obstacles)
-    next = tags.map(tag => (tag.offset, tag.side, tag.opacity))
-    if next != places { changed_at = max(now, 1s) }
-    places = next
-    targets = flown(targets, 100ms)
-    obstacles = drifted(obstacles, 100ms)
-    now += 100ms
-  }
-}
-
+// This goes only by what's drawn.
 test "no tag fades because it, or another, slid off a marked target" (seed: u32) {
   var rng = random.new(seed)
   for _ in 0..3 { play_marking(edit rng) }

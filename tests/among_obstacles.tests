@@ -5,24 +5,24 @@ import random
 import ./helpers { flown, drifted, step }
 import ./paths { offset_on }
 import ./referee { runs_through, Referee, check_space }
+import ./runs { Scene, play_scene }
 import ./scenes {
   pick, random_point, random_options, random_target, disturb, window, brisk_options, random_view,
   tiles, random_obstacle,
 }
 
 test "the rules hold whatever the obstacles do" (seed: u32) {
-  var rng = random.new(seed), referee = Referee(random_options(edit rng)), now = 0s
-  var targets = List.filled_by(8, id => random_target(edit rng, id))
-  var obstacles = List.filled_by(5, _ => random_obstacle(edit rng))
-  view = random_view(edit rng)
-  for _ in 0..50 {
-    elapsed = pick(edit rng, [0s, 16ms, 16ms, 50ms, 100ms, 700ms])
-    now += elapsed
-    for edit target in targets { disturb(edit rng, edit target, elapsed) }
-    obstacles = drifted(obstacles, elapsed)
-    if rng.chance(0.2) { obstacles[rng.below(5)] = random_obstacle(edit rng) }
-    _ = referee.play(now, targets, view, obstacles.filter(_ => rng.chance(0.98)))
+  var rng = random.new(seed)
+  scene = Scene {
+    options: random_options(edit rng),
+    targets: List.filled_by(8, id => random_target(edit rng, id)),
+    obstacles: List.filled_by(5, _ => random_obstacle(edit rng)),
+    view: random_view(edit rng),
+    surprise: :changing_obstacles,
+    frames: 50,
   }
+
+  play_scene(edit rng, scene)
 }
 
 test "the rules hold among obstacles that tags just touch, under a camera that starts and stops" (

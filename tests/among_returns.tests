@@ -2,15 +2,14 @@
 
 import nametags { State, Options, Target, Obstacle, Rect, point }
 import random
-import ./among_marks { marked_crowd, toggle_marks, play_until_rest }
 import ./helpers { named, panel, given, flown, drifted, step }
 import ./paths { Path }
 import ./referee { Referee }
+import ./runs { Scene, play_scene }
 import ./scenes {
   pick, random_point, random_options, disturb, brisk_options, random_view, random_obstacle,
+  marked_crowd, toggle_marks, random_wait,
 }
-
-fn random_wait(edit rng: random.Rng) -> Duration { pick(edit rng, [0s, 100ms, 500ms, 1s]) }
 
 // Returns a crowd in which no target is marked, or else some are.
 fn crowd(edit rng: random.Rng) -> List<Target> {
@@ -20,34 +19,37 @@ fn crowd(edit rng: random.Rng) -> List<Target> {
 }
 
 test "the rules hold as tags go back, whatever the targets and the clock do" (seed: u32) {
-  play_scene(seed)
+  referee_going_back(seed)
 }
 
 test "the rules hold if a slide is so slow that rounding matters" {
-  play_scene(each(8641, 20626, 27562))
+  referee_going_back(each(8641, 20626, 27562))
 }
 
 test "the rules hold if slides are so quick that all targets move as one meanwhile" {
-  play_scene(1285)
+  referee_going_back(1285)
 }
 
-test "a tag doesn't give way to a crowd that its slide would never come near" { play_scene(15250) }
+test "a tag doesn't give way to a crowd that its slide would never come near" {
+  referee_going_back(15250)
+}
 
-test "a tag that's blocked on its way back gets into view the long way round" { play_scene(45967) }
+test "a tag that's blocked on its way back gets into view the long way round" {
+  referee_going_back(45967)
+}
 
-fn play_scene(seed: u32) {
-  var rng = random.new(seed), now = 0s
+fn referee_going_back(seed: u32) {
+  var rng = random.new(seed)
   go_back_after = random_wait(edit rng)
-  var referee = Referee(Options { ..random_options(edit rng), go_back_after })
-  var targets = crowd(edit rng)
-  obstacles = List.filled_by(rng.below(4), _ => random_obstacle(edit rng))
-  view = random_view(edit rng)
-  for _ in 0..40 {
-    elapsed = pick(edit rng, [0s, 16ms, 16ms, 50ms, 100ms, 700ms])
-    now += elapsed
-    for edit target in targets { disturb(edit rng, edit target, elapsed) }
-    _ = referee.play(now, targets.filter(_ => rng.chance(0.98)), view, drifted(obstacles, now))
+  scene = Scene {
+    options: Options { ..random_options(edit rng), go_back_after },
+    targets: crowd(edit rng),
+    obstacles: List.filled_by(rng.below(4), _ => random_obstacle(edit rng)),
+    view: random_view(edit rng),
+    surprise: :missing_targets,
   }
+
+  play_scene(edit rng, scene)
 }
 
 test "the rules hold as tags go back, among targets that stand, pan or creep" (seed: u32) {
@@ -75,14 +77,6 @@ fn toggle_wanted(edit rng: random.Rng, edit targets: List<Target>) {
 }
 
 // The rest go only by what's drawn.
-test "tags that go back come to rest, among obstacles and marked targets" (seed: u32) {
-  var rng = random.new(seed)
-  for _ in 0..3 {
-    wait = random_wait(edit rng)
-    play_until_rest(edit rng, wait)
-  }
-}
-
 test "no tag fades because it, or another, went back" (seed: u32) {
   var rng = random.new(seed)
   for _ in 0..3 { play_clearing(edit rng) }

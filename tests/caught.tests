@@ -1,10 +1,8 @@
 // A tag that's caught between two more important ones, with no clear side to go to.
 
-import nametags { State, Options, Target, Tag, Rect, Point, Side, point }
-import random
+import nametags { Options, Target, Tag, Rect, Point, point }
 import ./films { film, never_dims, keep_still }
-import ./helpers { rect, named, flown, step }
-import ./scenes { pick, random_point, brisk_options, row }
+import ./helpers { rect, named, flown }
 
 const wide_screen = rect(0.0, 0.0, 1280.0, 720.0)
 const no_motion = point(0.0, 0.0)
@@ -91,36 +89,4 @@ test "a slow tag with a short look-ahead rests without a view, just as it does w
   expect late_swaps(films[0]) == 0
   expect films[0][500..].all(tags => tags == films[0][499])
   expect films[0] == films[1]
-}
-
-// This goes only by what's drawn.
-test "tags come to rest whenever their targets keep their places relative to each other" (
-  seed: u32,
-) {
-  var rng = random.new(seed)
-  for _ in 0..5 { play_row(edit rng) }
-}
-
-fn play_row(edit rng: random.Rng) {
-  var state = State(brisk_options(edit rng)), targets = row(edit rng, 10), now = 0s
-  view = pick<Rect?>(edit rng, [none, wide_screen.grown_by(1e6)])
-  for _ in 0..20 {
-    _ = step(edit state, now, targets, view)
-    targets = flown(targets, 100ms)
-    now += 100ms
-  }
-
-  // The camera stands, or pans unevenly, until the tags have kept still for longer than any wait.
-  spread = pick(edit rng, [0.0, 100.0])
-  var places = List<(Point, Side, F64)>(), changed_at = now
-  while now - changed_at <= 2s {
-    expect now < 60s
-    pan = random_point(edit rng, spread)
-    for edit target in targets { target.velocity = pan }
-    next = step(edit state, now, targets, view).map(tag => (tag.offset, tag.side, tag.opacity))
-    if next != places { changed_at = now }
-    places = next
-    targets = flown(targets, 200ms)
-    now += 200ms
-  }
 }

@@ -2,36 +2,32 @@
 
 import nametags { State, Options, Target, Tag, Rect, Point, Side, Status, point }
 import random
-import ./helpers { step }
-import ./referee { overlap, Referee, check_space }
+import ./helpers { rect, step }
+import ./referee { overlap, check_space }
+import ./runs { Scene, play_scene, play_until_rest }
 import ./scenes {
   pick, random_options, random_target, disturb, window, is_in_window, brisk_options, random_view,
 }
 
-test "the rules hold whatever the targets and the clock do" (seed: u32) { play_scene(seed) }
+test "the rules hold whatever the targets and the clock do" (seed: u32) { referee_crowd(seed) }
 
 test "leaving a target out of a frame doesn't let its tag swap sides any sooner" {
-  play_scene(2759171654)
+  referee_crowd(2759171654)
 }
 
-fn play_scene(seed: u32) {
+fn referee_crowd(seed: u32) {
   var rng = random.new(seed)
-  var referee = Referee(random_options(edit rng))
-  var targets = List.filled_by(12, id => random_target(edit rng, id))
-  var now = pick(edit rng, [0s, -1s, 24h * 365_000])
-  view = if seed % 3 == 0 {
-    Rect { left: -90.0, top: -90.0, right: 90.0, bottom: 90.0 }
-  } else {
-    none
+  scene = Scene {
+    options: random_options(edit rng),
+    targets: List.filled_by(12, id => random_target(edit rng, id)),
+    start: pick(edit rng, [0s, -1s, 24h * 365_000]),
+    view: if seed % 3 == 0 { rect(-90.0, -90.0, 90.0, 90.0) } else { none },
+    surprise: :missing_targets,
+    frames: 60,
+    frame_times: [0s, 1us, 16ms, 16ms, 16ms, 50ms, 50ms, 100ms, 700ms],
   }
 
-  for _ in 0..60 {
-    elapsed = pick(edit rng, [0s, 1us, 16ms, 16ms, 16ms, 50ms, 50ms, 100ms, 700ms])
-    now += elapsed
-    for edit target in targets { disturb(edit rng, edit target, elapsed) }
-    present = targets.filter(_ => rng.chance(0.98))
-    _ = referee.play(now, present, view)
-  }
+  play_scene(edit rng, scene)
 }
 
 test "the most important tag never moves or dims" (seed: u32) {
@@ -100,40 +96,6 @@ test "a target that's far from the rest makes no difference to them" (seed: u32)
   }
 }
 
-// Returns the space that a tag needs in order to appear on that side, with the default options.
-fn space_needed(target: Target, side: Side) -> Rect {
-  (width, height) = (target.tag_size.x, target.tag_size.y)
-  x = target.position.x + side.x * (width / 2.0 + target.radius + 10.0)
-  y = target.position.y + side.y * (height / 2.0 + target.radius + 10.0)
-  (reach_x, reach_y) = (width / 2.0 + 4.0, height / 2.0 + 4.0)
-  Rect { left: x - reach_x, top: y - reach_y, right: x + reach_x, bottom: y + reach_y }
-}
-
-test "once the targets stop, the tags settle, and only those with no room are hidden" (seed: u32) {
-  var rng = random.new(seed), state = State()
-  var targets = List.filled_by(24, id => random_target(edit rng, id))
-  for frame in 0..10 {
-    for edit target in targets { disturb(edit rng, edit target, 100ms) }
-    _ = step(edit state, 100ms * frame, targets)
-  }
-
-  still = targets.map(target => Target { ..target, velocity: point(0.0, 0.0), is_wanted: true })
-  for frame in 0..40 { _ = step(edit state, 1s + 250ms * frame, still) }
-  tags = step(edit state, 11s, still)
-  expect step(edit state, 20s, still) == tags
-
-  for tag in tags {
-    if tag.opacity == 1.0 { continue }
-    expect tag.opacity == 0.0
-    target = still[tag.id]
-    rivals =
-      tags.filter(other => other.opacity == 1.0 and still[other.id].priority >= target.priority)
-    for side in Side.all {
-      expect rivals.any(rival => overlap(rival.rect, space_needed(target, side)))
-    }
-  }
-}
-
 fn still_target(edit rng: random.Rng, id: Int) -> Target {
   Target {
     ..random_target(edit rng, id),
@@ -142,20 +104,19 @@ fn still_target(edit rng: random.Rng, id: Int) -> Target {
   }
 }
 
-// Plays frames that are all alike, until the tags have kept still for longer than any wait. Returns
-// each frame's tags.
-fn play_until_rest(edit state: State, targets: [Target]) -> List<List<Tag>> {
-  start = state.time else 0s
-  var frames = List<List<Tag>>(), changed_at = start, now = start
-  while now - changed_at <= 1.5s {
-    now += 100ms
-    expect now - start < 60s
-    tags = step(edit state, now, targets, window)
-    if frames.last() != some(tags) { changed_at = now }
-    frames.push(tags)
-  }
+// Plays frames that are all alike, until the tags have come to rest. Returns each frame's tags.
+fn settle_in_window(edit state: State, targets: [Target]) -> List<List<Tag>> {
+  last = state.time else 0s
+  frames = play_until_rest(
+    start: last + 100ms,
+    frame_time: 100ms,
+    quiet: 1.6s,
+    deadline: last + 60s,
+    play: now => step(edit state, now, targets, window),
+  )
 
-  expect frames.last() == some(step(edit state, now + 1h, targets, window))
+  later = last + 100ms * frames.size + 1h
+  expect frames.last() == some(step(edit state, later, targets, window))
   frames
 }
 
@@ -229,7 +190,7 @@ fn play_way_in(options: Options, take targets: List<Target>) {
   first = step(edit state, 0s, targets)
   if first[0].opacity == 0.0 { return }
   walls = first[1..].filter(tag => tag.opacity == 1.0 and is_in_window(tag.rect))
-  frames = play_until_rest(edit state, targets[..1] + walls.map(wall => targets[wall.id]))
+  frames = settle_in_window(edit state, targets[..1] + walls.map(wall => targets[wall.id]))
 
   // A wall gets its rim back if the tag that it touched has gone.
   expect frames[0][1..].map(place_of) == walls.map(place_of)
@@ -259,7 +220,7 @@ fn play_stop(edit rng: random.Rng) {
   }
 
   for edit target in targets { target.velocity = point(0.0, 0.0) }
-  tags = play_until_rest(edit state, targets).pop() else panic("there were frames")
+  tags = settle_in_window(edit state, targets).pop() else panic("there were frames")
 
   // No tag that rests on a side is left outside with a way in.
   for index, tag in tags {

@@ -1,4 +1,7 @@
 // The parts that random scenes are drawn from.
+//
+// Some tests keep a seed that once found a bug. Changing what's drawn here or in runs.tests, or the
+// order of the draws, would have them play other scenes, and pass without testing it.
 
 import nametags { Options, Target, Obstacle, Rect, Point, Side, point }
 import random
@@ -108,3 +111,29 @@ pub fn random_obstacle(edit rng: random.Rng) -> Obstacle {
     velocity: random_point(edit rng, pick(edit rng, [0.0, 150.0])),
   }
 }
+
+// Returns a crowd, a row of wide tags, or a formation in which tags just touch tags and targets.
+pub fn marked_crowd(edit rng: random.Rng) -> List<Target> {
+  var targets = match rng.below(3) {
+    0 => List.filled_by(12, id => random_target(edit rng, id))
+    1 => row(edit rng, 10)
+    else => formation(edit rng, 10)
+  }
+
+  radius = pick(edit rng, [0.0, 10.0, 30.0])
+  for edit target in targets {
+    target.is_marked = rng.chance(0.8)
+    target.radius = pick(edit rng, [0.0, radius])
+    target.is_wanted = rng.chance(0.8)
+  }
+
+  targets
+}
+
+pub fn toggle_marks(edit rng: random.Rng, edit targets: List<Target>) {
+  for edit target in targets {
+    if rng.chance(0.05) { target.is_marked = not target.is_marked }
+  }
+}
+
+pub fn random_wait(edit rng: random.Rng) -> Duration { pick(edit rng, [0s, 100ms, 500ms, 1s]) }
