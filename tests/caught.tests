@@ -1,8 +1,8 @@
 // A tag that's caught between two more important ones, with no clear side to go to.
 
 import nametags { Options, Target, Tag, Rect, Point, point }
-import ./films { film, never_dims, keep_still }
-import ./helpers { rect, named, flown }
+import ./support/films { film, never_dims, keep_still }
+import ./support/helpers { rect, named, flown }
 
 const wide_screen = rect(0.0, 0.0, 1280.0, 720.0)
 const no_motion = point(0.0, 0.0)

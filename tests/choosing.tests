@@ -1,7 +1,7 @@
 // Which side a tag takes when it has to choose.
 
 import nametags { State, Options, Target, point }
-import ./helpers { target, step, opacities }
+import ./support/helpers { target, step, opacities }
 
 test "a tag appears on the free side that's nearest the preferred one" {
   tags = State().next_frame(0s, [target(1, 0.0, 0.0), target(2, 40.0, 0.0)]).tags

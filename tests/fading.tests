@@ -2,9 +2,9 @@
 
 import nametags { State, Options, Target, Tag, point }
 import random
-import ./films { film, never_dims }
-import ./helpers { named, target, giant, panel, given, step, opacities }
-import ./scenes { pick }
+import ./support/films { film, never_dims }
+import ./support/helpers { named, target, giant, panel, given, step, opacities }
+import ./support/scenes { pick }
 
 const options = Options { fade_time: 1s, min_hidden_time: 2s }
 const small = target(1, 0.0, 0.0)

@@ -2,9 +2,9 @@
 
 import nametags { State, Options, Target, Obstacle, point }
 import random
-import ./films { film, never_dims }
-import ./helpers { named, buoy, panel, given, flown, drifted, step }
-import ./scenes { pick, random_point }
+import ./support/films { film, never_dims }
+import ./support/helpers { named, buoy, panel, given, flown, drifted, step }
+import ./support/scenes { pick, random_point }
 
 test "two tags that follow one another off marks both stop for a lesser one" {
   (first, second) = each((1, 2), (2, 1))

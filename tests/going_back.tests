@@ -1,8 +1,10 @@
 // How tags go back to the preferred side.
 
 import nametags { State, Options, Target, Obstacle, Tag, Rect, Side, point }
-import ./films { film, never_dims, heads, rests }
-import ./helpers { screen, patient, ship, named, target, buoy, panel, given, flown, drifted }
+import ./support/films { film, never_dims, heads, rests }
+import ./support/helpers {
+  screen, patient, ship, named, target, buoy, panel, given, flown, drifted,
+}
 
 // This leaves the ship's tag its three right-hand sides.
 const wall = panel(0.0, 0.0, 205.0, 400.0)

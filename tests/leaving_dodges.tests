@@ -2,10 +2,10 @@
 
 import nametags { State, Options, Target, Obstacle, Tag, Rect, point }
 import random
-import ./films { film, view_from, never_dims, heads }
-import ./helpers { patient, named, buoy, panel, given, flown, drifted, step }
-import ./paths { offset_on }
-import ./scenes { pick, random_point }
+import ./support/films { film, view_from, never_dims, heads }
+import ./support/helpers { patient, named, buoy, panel, given, flown, drifted, step }
+import ./support/paths { offset_on }
+import ./support/scenes { pick, random_point }
 
 test "a tag waits to go back until another has dodged" {
   targets = [

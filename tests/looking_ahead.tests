@@ -1,7 +1,7 @@
 // What's done about a collision that can be seen coming.
 
 import nametags { State, Options, Target, point }
-import ./helpers { target, giant, flown, step }
+import ./support/helpers { target, giant, flown, step }
 
 test "a tag with no way out has gone by the time that it would be hit, but stays till then" {
   // The giant's tag reaches the small one's at 2s.

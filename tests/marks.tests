@@ -1,8 +1,8 @@
 // How tags keep off marked targets.
 
 import nametags { State, Options, Target, Obstacle, Tag, Rect, Side, point }
-import ./films { film, never_dims, rests, keep_still }
-import ./helpers { ship, named, buoy, panel, flown, drifted, step }
+import ./support/films { film, never_dims, rests, keep_still }
+import ./support/helpers { ship, named, buoy, panel, flown, drifted, step }
 
 // Returns the side that the ship's tag appears on.
 fn first_side(others: [Target], view: Rect? = none) -> Side {

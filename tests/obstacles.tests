@@ -1,8 +1,8 @@
 // How tags keep off obstacles.
 
 import nametags { State, Options, Target, Obstacle, point }
-import ./films { film, never_dims, heads }
-import ./helpers { screen, ship, rect, panel, drifted, step }
+import ./support/films { film, never_dims, heads }
+import ./support/helpers { screen, ship, rect, panel, drifted, step }
 
 test "a tag appears beside an obstacle that its target is under" {
   // The vast one's center and size would be rounded.

@@ -1,8 +1,8 @@
 // Where a tag goes when nothing is in its way, and what input is refused.
 
 import nametags { State, Options, Target, Obstacle, Rect, Leader, Side, point }
-import ./films { film }
-import ./helpers { named, target, panel }
+import ./support/films { film }
+import ./support/helpers { named, target, panel }
 
 const lone = target(7, 100.0, 100.0)
 

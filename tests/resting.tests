@@ -1,8 +1,8 @@
 // How tags near the edge of the view come to rest, when their targets stand still.
 
 import nametags { State, Options, Target, Tag, Rect, point }
-import ./films { film, view_from, never_dims }
-import ./helpers { screen, rect, named, given, flown, step }
+import ./support/films { film, view_from, never_dims }
+import ./support/helpers { screen, rect, named, given, flown, step }
 
 // Expects a tag never to dim, and to keep its place and side from `time` on. Returns that place.
 fn resting_place(frames: [List<Tag>], time: Duration, index: Int = 0) -> Rect {

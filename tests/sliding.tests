@@ -1,8 +1,8 @@
 // How a tag gets out of the way.
 
 import nametags { State, Options, Target, Rect, point }
-import ./films { film, never_dims }
-import ./helpers { named, target, flown, step }
+import ./support/films { film, never_dims }
+import ./support/helpers { named, target, flown, step }
 
 test "when two targets pass, the lesser's tag slides around its target and neither fades" {
   speed = each(10.0, 60.0, 250.0)

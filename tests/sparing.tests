@@ -1,8 +1,8 @@
 // How a tag that has to choose a side spares lesser ones.
 
 import nametags { State, Target, Obstacle, Rect, point }
-import ./films { film, view_from, never_dims, heads }
-import ./helpers { named, panel, given, flown, drifted }
+import ./support/films { film, view_from, never_dims, heads }
+import ./support/helpers { named, panel, given, flown, drifted }
 
 // This comes down on the middle of a tag that's above (200, 200).
 fn falling(top: F64) -> Obstacle {

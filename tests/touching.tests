@@ -1,7 +1,7 @@
 // Tags that only touch. Once their targets move, rounding can put one a hair over the other.
 
 import nametags { State, Options, Target, point }
-import ./helpers { screen, target, flown, step }
+import ./support/helpers { screen, target, flown, step }
 
 test "while the camera pans, a tag slides into view along the edge of another, and never fades" {
   // The first tag's only way in is along the top of the last one's.

@@ -1,7 +1,7 @@
 // How tags keep inside the view.
 
 import nametags { State, Options, Target, Rect, point }
-import ./helpers { target, flown, step }
+import ./support/helpers { target, flown, step }
 
 const view = Rect { left: 0.0, top: 0.0, right: 400.0, bottom: 300.0 }
 

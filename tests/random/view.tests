@@ -3,10 +3,10 @@
 
 import nametags { State, Options, Target, point }
 import random
-import ./helpers { flown, step }
-import ./paths { offset_on }
-import ./referee { overlap }
-import ./scenes { pick, random_point, random_target, window, brisk_options }
+import ../support/helpers { flown, step }
+import ../support/paths { offset_on }
+import ../support/referee { overlap }
+import ../support/scenes { pick, random_point, random_target, window, brisk_options }
 
 // Returns a target near the window's left edge, whose tag is the least important.
 fn runner(edit rng: random.Rng) -> Target {

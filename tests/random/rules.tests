@@ -2,10 +2,10 @@
 
 import nametags { State, Options, Target, Tag, Rect, Point, Side, Status, point }
 import random
-import ./helpers { rect, step }
-import ./referee { overlap, check_space }
-import ./runs { Scene, play_scene, play_until_rest }
-import ./scenes {
+import ../support/helpers { rect, step }
+import ../support/referee { overlap, check_space }
+import ../support/runs { Scene, play_scene, play_until_rest }
+import ../support/scenes {
   pick, random_options, random_target, disturb, window, is_in_window, brisk_options, random_view,
 }
 

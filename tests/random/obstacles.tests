@@ -2,11 +2,11 @@
 
 import nametags { State, Options, Target, Obstacle, Rect, point }
 import random
-import ./helpers { flown, drifted, step }
-import ./paths { offset_on }
-import ./referee { runs_through, Referee, check_space }
-import ./runs { Scene, play_scene }
-import ./scenes {
+import ../support/helpers { flown, drifted, step }
+import ../support/paths { offset_on }
+import ../support/referee { runs_through, Referee, check_space }
+import ../support/runs { Scene, play_scene }
+import ../support/scenes {
   pick, random_point, random_options, random_target, disturb, window, brisk_options, random_view,
   tiles, random_obstacle,
 }

@@ -1,7 +1,7 @@
 // Plays frames, and holds each to the rules in NOTES.md. The referee goes by what's drawn, and by
 // which way round each tag is heading. It uses none of the package's own geometry.
 
-import ../nametags { State, Options, Target, Obstacle, Tag, Rect, Point, Side, Status, point }
+import ../../nametags { State, Options, Target, Obstacle, Tag, Rect, Point, Side, Status, point }
 import ./choices { Choice, may_cross, may_take_a_dodge }
 import ./helpers { step }
 import ./paths { Path, side_after }

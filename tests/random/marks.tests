@@ -2,10 +2,10 @@
 
 import nametags { State, Options, Target, Obstacle }
 import random
-import ./helpers { flown, drifted, step }
-import ./referee { Referee }
-import ./runs { Scene, play_scene }
-import ./scenes {
+import ../support/helpers { flown, drifted, step }
+import ../support/referee { Referee }
+import ../support/runs { Scene, play_scene }
+import ../support/scenes {
   pick, random_point, random_options, brisk_options, random_view, random_obstacle, marked_crowd,
   toggle_marks,
 }

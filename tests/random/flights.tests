@@ -2,10 +2,10 @@
 
 import nametags { State, Options, Target, Tag }
 import random
-import ./helpers { flown, step }
-import ./paths { offset_on }
-import ./referee { overlap, Referee }
-import ./scenes {
+import ../support/helpers { flown, step }
+import ../support/paths { offset_on }
+import ../support/referee { overlap, Referee }
+import ../support/scenes {
   pick, random_point, random_target, window, brisk_options, random_view, formation, tiles, row,
 }
 

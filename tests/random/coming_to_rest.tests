@@ -3,10 +3,10 @@
 
 import nametags { State, Options, Target, Rect, Side, point }
 import random
-import ./helpers { rect, flown, drifted, step, poses }
-import ./referee { overlap }
-import ./runs { play_until_rest }
-import ./scenes {
+import ../support/helpers { rect, flown, drifted, step, poses }
+import ../support/referee { overlap }
+import ../support/runs { play_until_rest }
+import ../support/scenes {
   pick, random_point, random_target, disturb, brisk_options, random_view, row, random_obstacle,
   marked_crowd, random_wait,
 }

@@ -2,11 +2,11 @@
 
 import nametags { State, Options, Target, Obstacle, Rect, point }
 import random
-import ./helpers { named, panel, given, flown, drifted, step }
-import ./paths { Path }
-import ./referee { Referee }
-import ./runs { Scene, play_scene }
-import ./scenes {
+import ../support/helpers { named, panel, given, flown, drifted, step }
+import ../support/paths { Path }
+import ../support/referee { Referee }
+import ../support/runs { Scene, play_scene }
+import ../support/scenes {
   pick, random_point, random_options, disturb, brisk_options, random_view, random_obstacle,
   marked_crowd, toggle_marks, random_wait,
 }
