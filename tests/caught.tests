@@ -1,8 +1,8 @@
 // A tag that's caught between two more important ones, with no clear side to go to.
 
 import nametags { Options, Target, Tag, Rect, Point, point }
-import ./support/films { film, never_dims, keep_still }
-import ./support/helpers { rect, named, flown }
+import ./support/films { film, view_from, never_dims, keep_still, resting_place }
+import ./support/helpers { screen, rect, named, flown }
 
 const wide_screen = rect(0.0, 0.0, 1280.0, 720.0)
 const no_motion = point(0.0, 0.0)
@@ -89,4 +89,22 @@ test "a slow tag with a short look-ahead rests without a view, just as it does w
   expect late_swaps(films[0]) == 0
   expect films[0][500..].all(tags => tags == films[0][499])
   expect films[0] == films[1]
+}
+
+test "a tag that's caught between two others rests, though some other target is moving" {
+  // The first tag slides into view at the second, which then has the third in its way.
+  stopped = [
+    named(1, 1.0, 404.0, priority: 1, width: 107.0),
+    named(2, 170.0, 413.0, width: 131.0),
+    named(3, 337.0, 412.0, priority: 1, width: 55.0),
+  ]
+
+  far_off = Target { ..named(4, 5000.0, 0.0, priority: -1, width: 50.0), velocity: point(1.0, 0.0) }
+  frames = film(
+    now => stopped + flown([far_off], now)[..],
+    options: Options { max_speed: 60.0 },
+    view_at: now => view_from(20ms, screen, now),
+    until: 20s,
+  )
+  _ = resting_place(frames, 10s, 1)
 }

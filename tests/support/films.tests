@@ -50,3 +50,15 @@ pub fn rests(frames: [List<Tag>], side: Side) -> Bool {
 pub fn keep_still(frames: [List<Tag>]) -> Bool {
   frames.all(tags => poses(tags) == poses(frames[0]))
 }
+
+// Expects a tag never to dim, and to keep its place and side from `time` on. Returns that place.
+// The frames have to begin at 0.
+pub fn resting_place(frames: [List<Tag>], time: Duration, index: Int = 0) -> Rect {
+  last = frames[frames.size - 1][index]
+  expect never_dims(frames, index)
+  for tags in frames[time / 20ms..] {
+    expect tags[index].rect == last.rect and tags[index].side == last.side
+  }
+
+  last.rect
+}
