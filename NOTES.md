@@ -17,7 +17,7 @@ An errand is a slide off a marked target, or back to the preferred side. README.
 9. A tag that has to choose a side spares the lesser tags that are wanted, if it can.
 
 ## Other rules
-What these say of a more important tag holds for an obstacle too.
+What these say of a more important tag holds for an obstacle too. README.md's known limits give the exceptions to these as well.
 
 ### Showing and fading
 - In the very first frame, tags that have room are fully visible. After that, new tags fade in.
@@ -39,10 +39,12 @@ What these say of a more important tag holds for an obstacle too.
 - A slide is blocked if a more important tag would be overlapped during it, or within the look-ahead. Between still targets, the other tag's whole slide counts too. Touching doesn't block it.
 - Some slides have to be clear for a look-ahead after they end too: a way into view, any slide near an edge of the view, and the rest of a slide that began there or has been blocked.
 - A tag whose slide is blocked changes to a clear one. If there's none, or it's too soon to swap, it holds its offset if that keeps it clear for longer than sliding would, and goes on when a way clears. It doesn't hold if it's fading out and only has room by going on.
-- A way into view ends on one of the eight sides, however long the slide, and is taken whenever it opens. A tag only goes more than halfway round near an edge of the view, if no shorter way in is clear.
+- A way into view ends on one of the eight sides, and may take any time. A tag that sticks out looks for one in every frame in which it may swap. A tag only goes more than halfway round near an edge of the view, if no shorter way in is clear.
 - When a tag's size changes, its edges move at once and its center slides. One that has grown over its own target doesn't hold there. One that's only closer than `gap` may.
+- A run without a view draws just what it would with a view whose edges no tag comes near.
 
-### Marked targets
+### Obstacles and marked targets
+- Obstacles may overlap each other. One with no width or height, like an axis, blocks any tag that it runs through. A target that's under one keeps its tag if that has room.
 - A side covers another's marked target if a tag there would come nearer to its position than its radius, or have that position inside it, both now and a look-ahead later. A touch isn't cover, and a tag that's between two sides goes by the one that it's heading for.
 - A mark counts whatever the target's priority, and whether or not its own tag is wanted or shown.
 - A showing tag whose side covers any goes on an errand to one that covers fewer, if it can. It may pass over marked targets. Of several sides, it takes the one that covers fewest, and then the nearest.
@@ -58,7 +60,7 @@ What these say of a more important tag holds for an obstacle too.
 - Between targets with the same velocity, it has to be clear of the other tag's whole slide too, or rule 6 could fail. Velocities count as the same if they'd part the targets by no more than a tag's rim during that slide.
 - It ends no worse for the view. That goes by whether the tag would stick out at its end, now and a look-ahead later, and not by how far, or on the way there.
 - It leaves every other showing tag its next foreseen dodge, whatever their priorities. It mustn't come within `spacing` of a dodge that would put off a foreseen collision, unless the other is left one that's in view, off marks and `spacing` clear of everything. That holds if the other would start to fade, or the dodge would come that close, by a look-ahead after the slide.
-- A tag doesn't set off if its errand would take a dodge, or is in reach of more than four tags that may have to dodge. One that already has turns, or else holds if that does less harm to their dodges.
+- A tag doesn't set off while its errand would take a dodge. One that already has turns, or else holds if that does less harm to the dodges. A way that's in reach of more than four tags that may have to dodge counts as the greatest harm.
 - If a lesser tag gets into an errand's way, the sliding tag changes to a clear way, or else holds its offset, even if the mark has gone. It only goes on if holding wouldn't keep it clear for longer, or would leave it in a more important tag's way or on top of its own target.
 - A tag that has set off back, and is blocked with no clear turn, takes a way into view that goes more than halfway round sooner than hold.
 - Tags that follow or cross one another on errands all turn or hold together, whatever their priorities. No errand begins through the place where such a tag is about to stop.

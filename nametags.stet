@@ -137,7 +137,7 @@ pub fn State.new(options: Options = Options {}) -> State fails Problem {
 }
 
 // Lays out the frame at `now`, which counts from any start that you like. If you give a `view`,
-// tags slide into it where they have a clear way, and never fade by trying. One may displace a
+// tags look for a clear way into it, and never fade by trying. One may displace a
 // lesser tag to get there. Every tag treats an obstacle as it does a more important tag.
 pub fn State.next_frame(
   self,
